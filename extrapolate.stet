@@ -1,0 +1,3 @@
+// Estimates the limit of a slowly converging sequence or series from its first terms.
+
+pub module
