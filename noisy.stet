@@ -1,0 +1,97 @@
+// Arithmetic that tracks how far noise may have moved each result. The rest of the package is
+// written once on top of this, for both floats and fractions.
+import ./fraction { Fraction }
+
+// The smallest positive float.
+const tiny = 5e-324
+
+pub trait Scalar: Copy + Owned {
+  plus(self, other: Self) -> Self uses nothing
+  minus(self, other: Self) -> Self uses nothing
+  times(self, other: Self) -> Self uses nothing
+
+  // Returns none if the divisor is zero, or the quotient overflows.
+  over(self, divisor: Self) -> Self? uses nothing
+
+  // A nearby float with the same sign, which is zero only if the number is.
+  roughly(self) -> F64 uses nothing
+
+  // How far rounding may have moved a result of this size.
+  rounding(self) -> F64 uses nothing
+
+  // Returns none for an infinity or a NaN.
+  from_float(x: F64) -> Self? uses nothing
+  from_int(n: Int) -> Self uses nothing
+}
+
+F64 is Scalar {
+  fn plus(self, other: F64) -> F64 { self + other }
+  fn minus(self, other: F64) -> F64 { self - other }
+  fn times(self, other: F64) -> F64 { self * other }
+  fn over(self, divisor: F64) -> F64? { if_finite(self / divisor) }
+  fn roughly(self) -> F64 { self }
+  fn rounding(self) -> F64 { @abs() * (F64.epsilon() / 2.0) + tiny }
+  fn from_float(x: F64) -> F64? { if_finite(x) }
+  fn from_int(n: Int) -> F64 { F64(n) }
+}
+
+fn if_finite(x: F64) -> F64? {
+  if x.is_finite() { x } else { none }
+}
+
+Fraction is Scalar {
+  fn plus(self, other: Fraction) -> Fraction { @add(other) }
+  fn minus(self, other: Fraction) -> Fraction { @sub(other) }
+  fn times(self, other: Fraction) -> Fraction { @mul(other) }
+  fn over(self, divisor: Fraction) -> Fraction? { @div(divisor) }
+  fn roughly(self) -> F64 { max(@to_float().abs(), tiny) * F64(@numerator.sign()) }
+  fn rounding(self) -> F64 { 0.0 }
+  fn from_float(x: F64) -> Fraction? { Fraction.of_float(x) }
+  fn from_int(n: Int) -> Fraction { Fraction(n) }
+}
+
+pub fn distance<T: Scalar>(a: T, b: T) -> F64 { a.minus(b).roughly().abs() }
+
+// A number that may be off by as much as `noise`.
+pub data Noisy<T: Scalar> { value: T, noise: F64 }
+
+// A value that had this much noise before it was rounded.
+pub fn rounded<T: Scalar>(take value: T, noise: F64 = 0.0) -> Noisy<T> {
+  Noisy { noise: noise + value.rounding(), value }
+}
+
+pub fn whole<T: Scalar>(n: Int) -> Noisy<T> { Noisy { value: T.from_int(n), noise: 0.0 } }
+
+pub fn Noisy.size(self) -> F64 { @value.roughly().abs() }
+
+pub fn Noisy.to_float(self) -> Noisy<F64> { rounded(@value.roughly(), @noise) }
+
+// Whether the number is more than `margin` times its noise away from zero.
+pub fn Noisy.stands_out(self, margin: F64 = 1.0) -> Bool { @size() > margin * @noise }
+
+pub fn Noisy.add(self, other: Noisy<T>) -> Noisy<T> {
+  rounded(@value.plus(other.value), @noise + other.noise)
+}
+
+pub fn Noisy.sub(self, other: Noisy<T>) -> Noisy<T> {
+  rounded(@value.minus(other.value), @noise + other.noise)
+}
+
+pub fn Noisy.mul(self, other: Noisy<T>) -> Noisy<T> {
+  noise = scaled(@noise, other.value) + scaled(other.noise, @value) + @noise * other.noise
+  rounded(@value.times(other.value), noise)
+}
+
+// Returns none for a zero divisor, which is any that noise alone could account for.
+pub fn Noisy.div(self, divisor: Noisy<T>) -> Noisy<T>? {
+  least = divisor.size() - divisor.noise
+  if not (least > 0.0) { return none }
+  quotient = try @value.over(divisor.value)
+  noise = (@noise + scaled(divisor.noise, quotient)) / least
+  rounded(quotient, noise)
+}
+
+// Exact numbers stay exact, even beyond the range of floats, where the product would be a NaN.
+fn scaled<T: Scalar>(noise: F64, factor: T) -> F64 {
+  if noise == 0.0 { 0.0 } else { noise * factor.roughly().abs() }
+}
