@@ -1,0 +1,60 @@
+// Picks the entry of a table that can be trusted most, and estimates its error.
+//
+// Going deeper removes more of the error and magnifies more of the noise. An entry's error estimate
+// has both parts, so the smallest one is at the depth where noise takes over.
+import ./noisy { Noisy, Scalar, distance }
+import ./transforms { Columns }
+
+// A column can be still for a while by chance, most of all if the terms don't quite fit the
+// transform. This margin costs about a digit, and was tuned on sums whose limits are known.
+pub const safety = 8.0
+
+pub data Entry<T: Scalar> { limit: T, error: F64, depth: Int }
+
+// Returns none if the table ended before it had an entry whose error can be estimated.
+pub fn best_entry<T: Scalar>(columns: Columns<T>) -> Entry<T>? {
+  var entries = List<Entry<T>>()
+  for depth in 1..columns.size {
+    error = error_at(columns, depth) else continue
+    entries.push(Entry { limit: columns[depth][0].value, error, depth })
+  }
+
+  entries.filter(entry => entry.error.is_finite()).min_by(entry => entry.error)
+}
+
+// Estimates the error of a column's first entry from how the column is still moving.
+fn error_at<T: Scalar>(columns: Columns<T>, depth: Int) -> F64? {
+  values = columns[0]
+  column = columns[depth]
+  entry = column[0]
+  gain = distance(entry.value, columns[depth - 1][0].value)
+  if column.size == 1 {
+    return if depth == 1 { safety * gain + entry.noise } else { none }
+  }
+
+  // The values have this many moves like their last to go, and the column is taken to be no slower.
+  last_move = values[0].sub(values[1])
+  correction = entry.sub(values[0])
+  moves_left = max(1.0, (try correction.value.over(last_move.value)).roughly().abs())
+
+  move = entry.sub(column[1])
+  if column.size == 2 {
+    // One move is thin evidence, unless it shows that the column has stopped.
+    if not move.stands_out() { return safety * (move.size() + entry.noise) * moves_left }
+    return safety * max(move.size() * moves_left, gain) + entry.noise
+  }
+
+  // The last move may be small by chance, so the one before it counts too.
+  earlier_move = column[1].sub(column[2])
+  shrink = last_move.div(values[1].sub(values[2]))?.size() else 1.0
+  drift = max(move.size(), earlier_move.size() * min(shrink, 1.0)) * moves_left
+  safety * max(drift, own_tail(move, earlier_move, correction)) + entry.noise
+}
+
+// How far a column has to go at its own pace, which can be slower than that of the values. If it
+// isn't slowing down at all, none of its correction to the latest value can be trusted.
+fn own_tail<T: Scalar>(move: Noisy<T>, earlier_move: Noisy<T>, correction: Noisy<T>) -> F64 {
+  if not move.stands_out() { return 0.0 }
+  ratio = move.value.over(earlier_move.value)?.roughly() else return correction.size()
+  if ratio >= 1.0 { correction.size() } else { move.size() * max(ratio, 0.0) / (1.0 - ratio) }
+}
