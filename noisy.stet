@@ -22,6 +22,9 @@ pub trait Scalar: Copy + Owned {
   // Returns none for an infinity or a NaN.
   from_float(x: F64) -> Self? uses nothing
   from_int(n: Int) -> Self uses nothing
+
+  // The partial sums, each with about one rounding however many terms it has.
+  running_sums(terms: [Self]) -> List<Self> uses nothing
 }
 
 F64 is Scalar {
@@ -33,6 +36,19 @@ F64 is Scalar {
   fn rounding(self) -> F64 { @abs() * (F64.epsilon() / 2.0) + tiny }
   fn from_float(x: F64) -> F64? { if_finite(x) }
   fn from_int(n: Int) -> F64 { F64(n) }
+
+  // Neumaier's summation, which keeps what each addition rounds away.
+  fn running_sums(terms: [F64]) -> List<F64> {
+    var sums = List<F64>(), sum = 0.0, lost = 0.0
+    for term in terms {
+      next = sum + term
+      lost += if sum.abs() >= term.abs() { (sum - next) + term } else { (term - next) + sum }
+      sum = next
+      sums.push(sum + lost)
+    }
+
+    sums
+  }
 }
 
 fn if_finite(x: F64) -> F64? {
@@ -48,6 +64,16 @@ Fraction is Scalar {
   fn rounding(self) -> F64 { 0.0 }
   fn from_float(x: F64) -> Fraction? { Fraction.of_float(x) }
   fn from_int(n: Int) -> Fraction { Fraction(n) }
+
+  fn running_sums(terms: [Fraction]) -> List<Fraction> {
+    var sums = List<Fraction>(), sum = Fraction(0)
+    for term in terms {
+      sum = sum.add(term)
+      sums.push(sum)
+    }
+
+    sums
+  }
 }
 
 pub fn distance<T: Scalar>(a: T, b: T) -> F64 { a.minus(b).roughly().abs() }
@@ -63,6 +89,9 @@ pub fn rounded<T: Scalar>(take value: T, noise: F64 = 0.0) -> Noisy<T> {
 pub fn whole<T: Scalar>(n: Int) -> Noisy<T> { Noisy { value: T.from_int(n), noise: 0.0 } }
 
 pub fn Noisy.size(self) -> F64 { @value.roughly().abs() }
+
+// Only a float can fail this. A fraction has no rounding, whatever its size.
+pub fn Noisy.is_finite(self) -> Bool { @noise.is_finite() }
 
 pub fn Noisy.to_float(self) -> Noisy<F64> { rounded(@value.roughly(), @noise) }
 

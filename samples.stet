@@ -1,0 +1,108 @@
+// Checks the caller's numbers, and puts sequences and series in one form.
+import ./noisy { Noisy, Scalar, rounded, whole }
+import ./problem { Problem }
+
+// A change that's this many times its noise is far too large to be an accident of rounding.
+pub const clear_margin = 1000.0
+
+// Values that are within this many times their noise of each other are as good as equal.
+const quiet_margin = 2.0
+
+// `change` is how far the value is from the one before. A series gives that as a term, which is
+// more accurate than a difference of sums. The first value of a sequence has none.
+pub data Sample<T: Scalar> { value: Noisy<T>, change: Noisy<T>?, step: T? }
+
+pub type Samples<T: Scalar> = List<Sample<T>>
+
+pub fn of_sequence<T: Scalar>(values: [T], steps: [T], noise: F64) -> Samples<T> fails Problem {
+  given = checked(values, steps, noise)
+  with_steps(given, steps, at => if at == 0 { none } else { given[at].sub(given[at - 1]) })
+}
+
+pub fn of_series<T: Scalar>(terms: [T], steps: [T], noise: F64) -> Samples<T> fails Problem {
+  given = checked(terms, steps, noise)
+  var sums = List<Noisy<T>>(), total_noise = 0.0
+  for at, sum in T.running_sums(terms) {
+    total_noise += given[at].noise
+    sums.push(rounded(sum, total_noise))
+  }
+
+  // With step sizes, the first term is the coarsest result, and not a correction like the others.
+  with_steps(sums, steps, at => if at == 0 and not steps.is_empty() { none } else { given[at] })
+}
+
+fn checked<T: Scalar>(numbers: [T], steps: [T], noise: F64) -> List<Noisy<T>> fails Problem {
+  if not (noise.is_finite() and noise >= 0.0) { fail :bad_noise }
+
+  // A float is allowed a second rounding, for whatever worked it out.
+  given = numbers.map(number => rounded(number, noise + number.rounding()))
+  if given.find_where(number => not number.is_finite()) is some(at) { fail :not_finite(at) }
+  if not steps.is_empty() and steps.size != numbers.size { fail :wrong_step_count }
+  for at, step in steps {
+    is_smaller = at == 0 or steps[at - 1].minus(step).roughly() > 0.0
+    if not (rounded(step).is_finite() and step.roughly() > 0.0 and is_smaller) {
+      fail :bad_step(at)
+    }
+  }
+
+  if numbers.size < 3 { fail :too_few_values }
+  given
+}
+
+fn with_steps<T: Scalar>(
+  values: [Noisy<T>],
+  steps: [T],
+  change_at: fn(Int) -> Noisy<T>?,
+) -> Samples<T> fails Problem {
+  var samples = Samples<T>()
+  for at, value in values {
+    change = change_at(at)
+    if not value.is_finite() or change?.is_finite() == false { fail :not_finite(at) }
+    samples.push(Sample { value, change, step: steps.get(at) })
+  }
+
+  samples
+}
+
+// The step size of a sample, which is 1/n for the nth if the caller gave none.
+pub fn step_at<T: Scalar>(samples: [Sample<T>], at: Int) -> Noisy<T> {
+  if samples[at].step is some(step) { return rounded(step) }
+  whole<T>(1).div(whole(at + 1)) else panic("a position isn't negative")
+}
+
+// What's left of the samples once those that say nothing are set aside.
+pub type Tidied<T: Scalar> = moving(Samples<T>) | settled(Noisy<T>)
+
+// Drops repeated values, such as the zero terms of the sine series give, and a tail that has sunk
+// into the noise. Either would end a table at once with a zero divisor.
+pub fn tidy<T: Scalar>(samples: [Sample<T>]) -> Tidied<T> fails Problem {
+  last = samples.last()?.value else fail :too_few_values
+  var end = samples.size
+  while end > 1 and not samples[end - 2].value.sub(last).stands_out(quiet_margin) { end -= 1 }
+
+  var moving = Samples<T>(), is_clear = true, gap = 0, longest_gap = 0
+  for sample in samples[..end] {
+    // Among changes that are nearly noise, a repeat is just rounding, and has to keep its place.
+    if is_clear and sample.change?.size() == 0.0 {
+      gap += 1
+      longest_gap = max(longest_gap, gap)
+    } else {
+      gap = 0
+      is_clear =
+        sample.change is not some(change) or change.size() > clear_margin * sample.value.noise
+      moving.push(sample)
+    }
+  }
+
+  // Values that stop dead have arrived, unless they've paused for about as long before. Those that
+  // fade into the noise may still have far to go.
+  quiet = samples.size - end
+  has_stopped = quiet >= 2 and (is_clear and quiet > 2 * longest_gap or end < 3)
+  if has_stopped {
+    spread = samples[end - 1..].map(sample => sample.value.sub(last).size()).max() else 0.0
+    return :settled(Noisy { value: last.value, noise: last.noise + spread })
+  }
+
+  if moving.size < 3 { fail :too_few_values }
+  :moving(moving)
+}
