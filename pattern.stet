@@ -1,0 +1,194 @@
+// Works out how the values converge from how their changes behave.
+import ./noisy { Noisy, Scalar }
+import ./problem { Problem }
+import ./samples { Sample, clear_margin }
+
+pub type Convergence =
+  | alternating  // The changes shrink, and alternate in sign.
+  | geometric    // They keep their sign, and shrink by a steady factor or faster.
+  | slower       // They keep their sign, and shrink like a power of the step.
+  | irregular    // They shrink on the whole, in none of those ways.
+  | settled      // They've stopped.
+
+pub type Order =
+  | power(F64)  // The error goes like the step to this power. Without step sizes, the step is 1/n.
+  | ratio(F64)  // Each error is this multiple of the one before.
+  | unknown
+
+pub data Pattern {
+  convergence: Convergence,
+  order: Order,
+
+  // How far a power may yet move, as a share of itself, if it goes on as it has.
+  drift: F64 = 0.0,
+
+  // Whether there are enough values to see the pattern, and it shows no sign of changing.
+  is_steady: Bool,
+}
+
+// With fewer values than this, almost anything looks like a pattern.
+const values_for_a_pattern = 5
+
+// A gentler slope than this, which is that of terms like 1/n^10, counts as geometric.
+const geometric_slope = 0.1
+
+// The harmonic series has a slope of 1. One that's this close can't be told from it.
+const harmonic_slope = 0.98
+
+pub fn classify<T: Scalar>(all: [Sample<T>]) -> Pattern fails Problem {
+  samples = clear_start(all)
+  changes = samples.filter_map(sample => sample.change).filter(change => change.stands_out(2.0))
+  if changes.size < 2 { fail :too_few_values }
+
+  // Early terms often behave differently, and it's the later ones that lead to the limit.
+  ratios = ratios_of(changes.last_items(max(4, changes.size / 2)))
+  is_alternating = ratios[0].value < 0.0
+  if ratios.any(ratio => (ratio.value < 0.0) != is_alternating) or turns(ratios) > 1 {
+    return irregular(changes)
+  }
+
+  var pattern = if is_alternating { alternating(changes) } else { monotone(samples, changes) }
+  if all.size < values_for_a_pattern or is_collapsing(ratios) { pattern.is_steady = false }
+  pattern
+}
+
+// Leaves off the values that move too little for their ratios to be measured through the noise.
+fn clear_start<T: Scalar>(samples: [Sample<T>]) -> [Sample<T>] {
+  var count = samples.size
+  while count > 6 {
+    last = samples[count - 1].value
+    earlier = [samples[count - 2].value, samples[count - 1 - block_size(count)].value]
+    if earlier.any(value => last.sub(value).stands_out(clear_margin / 2.0)) { break }
+    count = count * 7 / 8
+  }
+
+  samples[..count]
+}
+
+// Neighboring ratios in a long run differ by less than their noise, so trends are measured over
+// blocks. Four of them cover the later half of the run.
+fn block_size(count: Int) -> Int { max(1, count / 8) }
+
+// Each change divided by the one before. A ratio that can't be formed is growth beyond measure.
+fn ratios_of<T: Scalar>(changes: [Noisy<T>]) -> List<Noisy<F64>> fails Problem {
+  var ratios = List<Noisy<F64>>()
+  for at in 1..changes.size {
+    ratio = changes[at].div(changes[at - 1]) else fail :not_converging
+    ratios.push(ratio.to_float())
+  }
+
+  ratios
+}
+
+// How often the ratios go from rising to falling, or back.
+fn turns(ratios: [Noisy<F64>]) -> Int {
+  var directions = List
+    .filled_by(ratios.size - 1, at => ratios[at + 1].sub(ratios[at]))
+    .filter(rise => rise.stands_out(2.0))
+    .map(rise => rise.value > 0.0)
+  directions.dedup()
+  max(directions.size - 1, 0)
+}
+
+// Ratios that fall faster and faster belong to changes that are about to pass through zero. Until
+// they do, those look just like very good convergence.
+fn is_collapsing(ratios: [Noisy<F64>]) -> Bool {
+  [first, second, third] = ratios.last_items(3) else return false
+  noise = first.noise + second.noise + third.noise
+  second.size() - third.size() > max(first.size() - second.size(), 0.0) + 4.0 * noise
+}
+
+fn irregular<T: Scalar>(changes: [Noisy<T>]) -> Pattern fails Problem {
+  middle = changes.size - changes.size / 2
+
+  // A few samples of a steady wave can miss its peaks, so a slight fall isn't enough.
+  if largest(changes[middle..]) >= 0.75 * largest(changes[..middle]) { fail :not_converging }
+  Pattern { convergence: :irregular, order: :unknown, is_steady: false }
+}
+
+fn largest<T: Scalar>(changes: [Noisy<T>]) -> F64 {
+  changes.map(change => change.size()).max() else panic("each half has a change")
+}
+
+// For sizes that fall like 1/(n + c)^q, the number 1/(1 - ratio) rises by 1/q with each, whatever c
+// is. That's their slope, and for geometric sizes it's 0. `ahead` is where the slope is heading.
+data Slope { now: F64, ahead: F64 }
+
+// Takes up to four sizes that are evenly spaced, and the number of such spaces in the whole run.
+// Returns none if fewer than three of them are shrinking, and fails if the last isn't.
+fn slope_of<T: Scalar>(sizes: [Noisy<T>], spaces: F64) -> Slope? fails Problem {
+  var spans = List<F64>()
+  for ratio in ratios_of(sizes) {
+    if ratio.size() + ratio.noise < 1.0 {
+      spans.push(1.0 / (1.0 - ratio.size()))
+    } else {
+      spans.clear()
+    }
+  }
+
+  match spans {
+    [] => fail :not_converging
+    [first, second] => Slope { now: second - first, ahead: second - first }
+    [first, second, third] => {
+      now = third - second
+      Slope { now, ahead: now + (now - (second - first)) * (spaces - 2.0) / 2.0 }
+    }
+    else => none
+  }
+}
+
+// The slope of terms like r^n/n fades away as n grows, and that of a true power doesn't.
+fn Slope.is_power(self) -> Bool { @now >= geometric_slope and @ahead >= 0.6 * @now }
+
+fn last_ratio<T: Scalar>(changes: [Noisy<T>]) -> Order fails Problem {
+  :ratio(ratios_of(changes.last_items(2))[0].value)
+}
+
+fn alternating<T: Scalar>(changes: [Noisy<T>]) -> Pattern fails Problem {
+  block = block_size(changes.size)
+  count = min(4, changes.size)
+  sizes = List.filled_by(count, at => changes[changes.size - 1 - (count - 1 - at) * block])
+  slope = slope_of(sizes, F64(changes.size) / F64(block))
+
+  // Terms that level off above zero have a slope that keeps rising.
+  if slope is some(Slope { now, ahead }) and now > 1.0 and ahead > 1.3 * now {
+    fail :not_converging
+  }
+
+  order: Order = match slope {
+    some(found) if found.is_power() => :power(1.0 / found.now)
+    else => last_ratio(changes)
+  }
+
+  Pattern { convergence: :alternating, order, is_steady: true }
+}
+
+fn monotone<T: Scalar>(samples: [Sample<T>], changes: [Noisy<T>]) -> Pattern fails Problem {
+  block = block_size(samples.size)
+  sizes = if block == 1 {
+    changes.last_items(4).list()
+  } else {
+    List.filled_by(4, at => {
+      end = samples.size - 1 - (3 - at) * block
+      samples[end].value.sub(samples[end - block].value)
+    })
+  }
+
+  geometric = Pattern { convergence: :geometric, order: last_ratio(changes), is_steady: true }
+  slope = slope_of(sizes, F64(samples.size) / F64(block)) else return geometric
+  if not slope.is_power() {
+    is_between = slope.now >= geometric_slope and slope.ahead > 0.1 * slope.now
+    return Pattern { ..geometric, is_steady: not is_between }
+  }
+
+  if max(slope.now, slope.ahead) >= harmonic_slope { fail :not_converging }
+
+  // The error is the sum of the changes to come, so its power is one less than theirs.
+  drift = (slope.ahead - slope.now).abs() / (slope.now * (1.0 - slope.now))
+  Pattern {
+    convergence: :slower,
+    order: :power(1.0 / slope.now - 1.0),
+    drift,
+    is_steady: drift <= 0.1,
+  }
+}

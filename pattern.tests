@@ -1,0 +1,61 @@
+import ./samples { of_series }
+
+// Classifies the first `count` terms of a series, whose terms are numbered from 1.
+fn of_terms(count: Int, term: fn(F64) -> F64) -> Pattern {
+  classify(of_series(List.filled_by(count, at => term(F64(at + 1))), [], 0.0))
+}
+
+fn sign(n: F64) -> F64 { (-1.0).pow(n + 1.0) }
+
+test "terms like a power of n are slower, and the sum's order is one less" {
+  power = each(1.5, 2.0, 4.0)
+  shift = each(0.0, 5.0)
+  found = of_terms(each(12, 40, 5000), n => (n + shift).pow(-power))
+  expect found.convergence == :slower and found.is_steady
+  expect found.order is :power(order) and (order - (power - 1.0)).abs() < 0.05 * power
+}
+
+test "terms with a steady ratio are geometric" {
+  ratio = each(0.01, 0.5, 0.999)
+  found = of_terms(each(5, 12, 100), n => ratio.pow(n))
+  expect found.convergence == :geometric and found.is_steady
+  expect found.order is :ratio(observed) and (observed - ratio).abs() < 1e-12
+}
+
+test "a power of n doesn't hide a ratio, and a factorial counts as geometric" {
+  expect of_terms(40, n => 0.8.pow(n) / n).convergence == :geometric
+  expect of_terms(40, n => 0.8.pow(n) * n).convergence == :geometric
+  expect of_terms(12, n => 1.0 / n.gamma()).convergence == :geometric
+}
+
+test "alternating terms have a power or a negative ratio" {
+  slow = of_terms(each(10, 1000), n => sign(n) / n.sqrt())
+  expect slow.convergence == :alternating and slow.is_steady
+  expect slow.order is :power(order) and (order - 0.5).abs() < 0.01
+  expect of_terms(10, n => (-0.5).pow(n))
+    == Pattern { convergence: :alternating, order: :ratio(-0.5), is_steady: true }
+}
+
+test "signs or sizes without a simple pattern are irregular" {
+  expect of_terms(30, n => n.sin() / n).convergence == :irregular
+  expect of_terms(30, n => (2.0 + sign(n)) / (n * n)).convergence == :irregular
+}
+
+test "a pattern that's short or changing isn't steady" {
+  expect not of_terms(4, n => sign(n) / n).is_steady
+  expect not of_terms(12, n => (12.5 - n) / n.powi(3)).is_steady
+  expect not of_terms(15, n => 0.95.pow(n) / n).is_steady
+}
+
+test "divergent series are refused" {
+  count = each(6, 10, 25, 1000)
+  expect of_terms(count, n => 1.0 / n) fails :not_converging
+  expect of_terms(count, n => 1.0 / (2.0 * n + 9.0)) fails :not_converging
+  expect of_terms(count, n => 1.0 / n.sqrt()) fails :not_converging
+  expect of_terms(count, _ => 0.1) fails :not_converging
+  expect of_terms(count, n => 1.1.pow(n)) fails :not_converging
+  expect of_terms(count, n => (-1.1).pow(n)) fails :not_converging
+  expect of_terms(count, n => sign(n)) fails :not_converging
+  expect of_terms(count, n => sign(n) * (1.0 + 1.0 / n)) fails :not_converging
+  expect of_terms(count, n => (2.0 * n).cos()) fails :not_converging
+}
