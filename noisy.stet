@@ -120,6 +120,21 @@ pub fn Noisy.div(self, divisor: Noisy<T>) -> Noisy<T>? {
   rounded(quotient, noise)
 }
 
+// Raises a positive number to a positive power, and returns none if that overflows. A small whole
+// power of a fraction is exact. Any other has the precision of a float, and the noise to match.
+pub fn Noisy.pow(self, exponent: F64) -> Noisy<T>? {
+  if exponent == exponent.round() and exponent.to_int(1, 64) is some(count) {
+    var product = self
+    for _ in 1..count { product = product.mul(self) }
+    return if product.is_finite() { product } else { none }
+  }
+
+  base = @to_float()
+  power = base.value.pow(exponent)
+  noise = power * (exponent * base.noise / base.value + F64.epsilon())
+  rounded(try T.from_float(power), noise)
+}
+
 // Exact numbers stay exact, even beyond the range of floats, where the product would be a NaN.
 fn scaled<T: Scalar>(noise: F64, factor: T) -> F64 {
   if noise == 0.0 { 0.0 } else { noise * factor.roughly().abs() }

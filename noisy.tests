@@ -41,3 +41,11 @@ test "fractions stay exact beyond the range of floats" {
   expect small.stands_out()
   expect large.mul(small) == exact(1, 1)
 }
+
+test "a whole power of a fraction is exact, and any other has noise" {
+  expect exact(2, 3).pow(3.0) == exact(8, 27)
+  root = exact(2, 1).pow(0.5) else panic("it doesn't overflow")
+  miss = root.mul(root).sub(exact(2, 1))
+  expect miss.size() > 0.0 and not miss.stands_out()
+  expect rounded(1e200).pow(each(2.0, 2.5)) is none
+}

@@ -1,0 +1,155 @@
+// Chooses the methods that suit a pattern, and gets an estimate from each.
+import ./noisy { Scalar, distance }
+import ./pattern { Pattern }
+import ./samples { Sample, step_at }
+import ./selection { Entry, best_entry }
+import ./transforms { Point }
+
+pub table Method | title: Str {
+  richardson     | "Richardson"
+  wynn           | "Wynn"
+  levin          | "Levin"
+}
+
+// One method's limit. `depth` is the column of its table that the limit came from.
+pub data Estimate<T: Scalar> { method: Method, limit: T, error: F64, depth: Int }
+
+// The positions of the samples that one table uses, latest first.
+type Picks = List<Int>
+
+// Each method builds a few tables, of at most `table_size` values, and gives its best entry. One
+// whose tables all end too soon is left out.
+pub fn estimates<T: Scalar>(
+  samples: [Sample<T>],
+  pattern: Pattern,
+  table_size: Size,
+) -> List<Estimate<T>> {
+  var found = List<Estimate<T>>()
+  for method in Method.all {
+    entries = entries_of(method, samples, pattern, table_size)
+    best = entries.min_by(entry => entry.error) else continue
+    found.push(Estimate { method, limit: best.limit, error: best.error, depth: best.depth })
+  }
+
+  found
+}
+
+fn entries_of<T: Scalar>(
+  method: Method,
+  samples: [Sample<T>],
+  pattern: Pattern,
+  table_size: Size,
+) -> List<Entry<T>> {
+  count = samples.size
+  is_slower = pattern.convergence == :slower
+  choices = if is_slower { spreads(count, table_size) } else { strides(count, table_size) }
+  match (method, pattern.convergence) {
+    (:richardson, :slower) => choices.flat_map(picks => richardson(samples, picks, pattern))
+    (:richardson, _) => []
+
+    // A power of n is a geometric sequence where n doubles, and only there can Wynn remove it.
+    (:wynn, :slower) => [doublings(count, table_size)].filter_map(picks => wynn(samples, picks))
+    (:wynn, _) => choices.filter_map(picks => wynn(samples, picks))
+
+    // Levin's transform needs terms that vary smoothly.
+    (:levin, :irregular | :settled) => []
+    (:levin, :slower) => choices.filter_map(picks => levin(samples, picks, :u))
+    (:levin, _) =>
+      choices.flat_map(picks => Remainder.all.filter_map(kind => levin(samples, picks, kind)))
+  }
+}
+
+// Every value, every third, every ninth and so on. A ratio near 1 magnifies noise less when it's
+// raised to a power, and an odd stride keeps alternating signs alternating.
+fn strides(count: Int, table_size: Size) -> List<Picks> {
+  var choices = List<Picks>(), stride = 1
+  while 2 * stride < count {
+    choices.push(
+      List.filled_by(min(count.ceil_div(stride), table_size), at => count - 1 - at * stride)
+    )
+    stride *= 3
+  }
+
+  choices
+}
+
+// Every value, and then positions that fall by a larger and larger factor. Slow sequences have
+// nearly equal neighbors, which magnify noise far more than values that are spread out.
+fn spreads(count: Int, table_size: Size) -> List<Picks> {
+  var choices = List<Picks>()
+  for tenths in [10, 12, 15, 20] {
+    var picks = Picks(), position = count
+    while position >= 1 and picks.size < table_size {
+      picks.push(position - 1)
+      position = min(position - 1, (position * 10 + tenths / 2) / tenths)
+    }
+
+    choices.push_unique(picks)
+  }
+
+  choices
+}
+
+// Positions that halve exactly, from the latest that's a power of two or three times one.
+fn doublings(count: Int, table_size: Size) -> Picks {
+  var position = 1
+  while 2 * position <= count { position *= 2 }
+  if position + position / 2 <= count { position += position / 2 }
+
+  var picks: Picks = [position - 1]
+  while position % 2 == 0 and picks.size < table_size {
+    position /= 2
+    picks.push(position - 1)
+  }
+
+  picks
+}
+
+fn wynn<T: Scalar>(samples: [Sample<T>], picks: [Int]) -> Entry<T>? {
+  best_entry(transforms.wynn(picks.map(at => samples[at].value)))
+}
+
+// What Levin's transform takes the error to be like: the last change, or n times that.
+type Remainder = t | u
+
+fn levin<T: Scalar>(samples: [Sample<T>], picks: [Int], kind: Remainder) -> Entry<T>? {
+  best_entry(transforms.fit(picks.filter_map(at => {
+    node = step_at(samples, at)
+    change = try samples[at].change
+    remainder = match kind {
+      :t => change
+      :u => try change.div(node)
+    }
+
+    Point { value: samples[at].value, remainder, node }
+  })))
+}
+
+// Richardson's table removes the powers order, order + gap, order + 2 gap and so on of the step.
+// The observed order is never exact, so the round orders near it are tried as well.
+fn richardson<T: Scalar>(samples: [Sample<T>], picks: [Int], pattern: Pattern) -> List<Entry<T>> {
+  :power(observed) = pattern.order else return []
+  var entries = List<Entry<T>>()
+  if richardson_at(samples, picks, observed, gap: 1) is some(entry) {
+    // An order that was fitted to these values hides its own error from their table.
+    correction = distance(entry.limit, samples[picks[0]].value.value)
+    entries.push(Entry { ..entry, error: entry.error + pattern.drift * correction })
+  }
+
+  order = (2.0 * observed).round() / 2.0
+  if order > 0.0 and (observed - order).abs() < 0.15 * max(1.0, order / 2.0) {
+    // Symmetric formulas, such as the trapezoid rule, have only even powers.
+    gaps: List<Int> = if order.floor_mod(2.0) == 0.0 { [1, 2] } else { [1] }
+    entries.append(gaps.filter_map(gap => richardson_at(samples, picks, order, gap)))
+  }
+
+  entries
+}
+
+fn richardson_at<T: Scalar>(samples: [Sample<T>], picks: [Int], order: F64, gap: Int) -> Entry<T>? {
+  finest = step_at(samples, picks[0])
+  best_entry(transforms.fit(picks.filter_map(at => {
+    step = try step_at(samples, at).div(finest)
+    Point { value: samples[at].value, remainder: try step.pow(order), node: try step.pow(F64(gap)) }
+  })))
+}
