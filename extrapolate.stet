@@ -1,7 +1,94 @@
 // Estimates the limit of a slowly converging sequence or series from its first terms.
+//
+//     terms = List.filled_by(20, at => 1.0 / F64(at + 1).powi(2))
+//     match extrapolate.series(terms) {
+//       :reliable(found) => Console.print("{found.limit} ± {found.error}")
+//       :unreliable(_, doubt) => Console.print(doubt.reason)
+//     }
 
 pub module
 
+import ./answer
 import ./fraction
+import ./methods
+import ./noisy { Scalar }
+import ./pattern
+import ./problem
+import ./samples
+import ./selection
 
+pub type Answer<T: Scalar> = answer.Answer<T>
+pub type Finding<T: Scalar> = answer.Finding<T>
+pub type Doubt = answer.Doubt
+pub type Estimate<T: Scalar> = methods.Estimate<T>
+pub type Method = methods.Method
+pub type Convergence = pattern.Convergence
+pub type Order = pattern.Order
+pub type Problem = problem.Problem
 pub type Fraction = fraction.Fraction
+
+// The most values that one table uses. With floats, noise usually takes over well before the
+// default. With fractions, a larger table gives more digits, and takes much longer.
+pub type TableSize = Size where it >= 3
+
+pub const default_table_size = 30
+
+// Estimates the limit of `values`. `steps` is empty, or has the step size that gave each value,
+// from the coarsest to the finest. `noise` is how far each value may be off, apart from the
+// rounding of floats.
+pub fn sequence(
+  values: [F64],
+  steps: [F64] = [],
+  noise: F64 = 0.0,
+  table_size: TableSize = default_table_size,
+) -> Answer<F64> fails Problem {
+  analyze(samples.of_sequence(values, steps, noise), table_size)
+}
+
+// Estimates the sum of the series that begins with `terms`. The rest is as for `sequence`, with a
+// step size for each partial sum and `noise` for each term.
+pub fn series(
+  terms: [F64],
+  steps: [F64] = [],
+  noise: F64 = 0.0,
+  table_size: TableSize = default_table_size,
+) -> Answer<F64> fails Problem {
+  analyze(samples.of_series(terms, steps, noise), table_size)
+}
+
+// Like `sequence`, but the tables are worked out in exact fractions.
+pub fn exact_sequence(
+  values: [Fraction],
+  steps: [Fraction] = [],
+  table_size: TableSize = default_table_size,
+) -> Answer<Fraction> fails Problem {
+  analyze(samples.of_sequence(values, steps, 0.0), table_size)
+}
+
+// Like `series`, but the tables are worked out in exact fractions.
+pub fn exact_series(
+  terms: [Fraction],
+  steps: [Fraction] = [],
+  table_size: TableSize = default_table_size,
+) -> Answer<Fraction> fails Problem {
+  analyze(samples.of_series(terms, steps, 0.0), table_size)
+}
+
+fn analyze<T: Scalar>(given: [samples.Sample<T>], table_size: TableSize) -> Answer<T>
+    fails Problem {
+  match samples.tidy(given) {
+    :settled(last) => :reliable(Finding {
+      limit: last.value,
+      error: selection.safety * last.noise,
+      convergence: :settled,
+      order: :unknown,
+      estimates: [],
+    })
+    :moving(moving) => {
+      observed = pattern.classify(moving)
+      estimates = methods.estimates(moving, observed, table_size)
+      if estimates.is_empty() { fail :too_few_values }
+      answer.judge(estimates, observed, moving[moving.size / 2].value.value)
+    }
+  }
+}

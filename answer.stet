@@ -1,0 +1,114 @@
+// Weighs the methods' estimates against each other, and says how far to trust the result.
+import ./methods { Estimate }
+import ./noisy { Scalar, distance }
+import ./pattern { Convergence, Order, Pattern }
+
+pub data Finding<T: Scalar> {
+  limit: T,
+
+  // An estimate of the distance from `limit` to the true limit, and not a guaranteed bound.
+  error: F64,
+
+  convergence: Convergence,
+  order: Order,
+
+  // What each suitable method made of the values.
+  estimates: List<Estimate<T>>,
+}
+
+pub table Doubt     | reason: Str {
+  methods_disagree  | "the methods disagree beyond their error estimates"
+  no_steady_pattern | "the terms show no steady pattern"
+}
+
+// This is a variant, and not a flag, so that a caller can't overlook a doubt.
+pub type Answer<T: Scalar> = reliable(Finding<T>) | unreliable(Finding<T>, Doubt)
+
+// The finding, whether or not it's reliable.
+pub fn Answer.finding(self) -> read Finding<T> {
+  match self {
+    :reliable(finding) | :unreliable(finding, _) => finding
+  }
+}
+
+Answer<T: Scalar + Shown> is Shown {
+  fn text(self) -> Text {
+    finding = @finding()
+    var text = "{finding.limit} ± {brief(finding.error)} ({finding.convergence}"
+    text += match finding.order {
+      :power(power) => ", order {brief(power)})"
+      :ratio(ratio) => ", ratio {brief(ratio)})"
+      :unknown => ")"
+    }
+
+    if self is :unreliable(_, doubt) {
+      text += "\nunreliable: {doubt.reason}"
+      for estimate in finding.estimates {
+        text += "\n  {estimate.method.title}: {estimate.limit} ± {brief(estimate.error)}"
+      }
+    }
+
+    text
+  }
+}
+
+// Writes a number with three significant digits.
+fn brief(x: F64) -> Text {
+  (digits, exponent) = x.abs().decimal_digits() else return "{x}"
+  extra = max("{digits}".size - 3, 0)
+  kept = (digits + 10.pow(extra) / 2) / 10.pow(extra)
+  "{F64.from_decimal(kept, exponent + extra).copysign(x)}"
+}
+
+// Without a steady pattern, the error has to be this share of how far the later values had to go.
+// A table only gets that close if the values really do fit it.
+const decisive_share = 0.001
+
+// Takes the estimate with the least error as the limit. `midway` is the middle one of the values.
+pub fn judge<T: Scalar>(
+  take estimates: List<Estimate<T>>,
+  pattern: Pattern,
+  midway: T,
+) -> Answer<T> {
+  require not estimates.is_empty()
+
+  claim identical(result.finding().estimates, old estimates)
+  claim (result is :unreliable(_, :methods_disagree)) == not all_agree(old estimates)
+  claim if all_agree(old estimates) and pattern.is_steady { result is :reliable(_) }
+
+  best = estimates.min_by(estimate => estimate.error) else panic("there's an estimate")
+  var finding = Finding {
+    limit: best.limit,
+    error: best.error,
+    convergence: pattern.convergence,
+    order: pattern.order,
+    estimates,
+  }
+
+  if not estimates.all(a => estimates.all(b => agree(a, b))) {
+    // Any of the methods may be the right one, so the error reaches them all.
+    for estimate in estimates {
+      finding.error = max(finding.error, distance(best.limit, estimate.limit))
+    }
+
+    return :unreliable(finding, :methods_disagree)
+  }
+
+  is_decisive = best.error <= decisive_share * distance(best.limit, midway)
+  if pattern.is_steady or is_decisive {
+    :reliable(finding)
+  } else {
+    :unreliable(finding, :no_steady_pattern)
+  }
+}
+
+fn agree<T: Scalar>(a: Estimate<T>, b: Estimate<T>) -> Bool {
+  distance(a.limit, b.limit) <= a.error + b.error
+}
+
+// No two limits are further apart than their errors add up to.
+pub spec fn all_agree<T: Scalar>(estimates: [Estimate<T>]) -> Bool {
+  every a in estimates {
+    every b in estimates { distance(a.limit, b.limit) <= a.error + b.error }
+  }
+}

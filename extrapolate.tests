@@ -1,0 +1,59 @@
+import math { pi }
+
+// The first `count` numbers of a sequence that's numbered from 1.
+fn first(count: Int, nth: fn(F64) -> F64) -> List<F64> {
+  List.filled_by(count, at => nth(F64(at + 1)))
+}
+
+// Whether the answer is reliable, has the true limit within its error, and is that precise.
+fn finds(answer: Answer<F64>, limit: F64, within: F64) -> Bool {
+  answer is :reliable(found) and (found.limit - limit).abs() <= found.error <= within
+}
+
+test "twenty terms give the sum of 1/n² to eight places" {
+  answer = series(first(20, n => 1.0 / (n * n)))
+  expect finds(answer, pi * pi / 6.0, 1e-8)
+  expect answer.finding().convergence == :slower
+  expect answer.finding().order is :power(order) and (order - 1.0).abs() < 0.01
+}
+
+test "a sequence needn't come from a series" {
+  expect finds(sequence(first(20, n => (1.0 + 1.0 / n).pow(n))), 1.0.exp(), 1e-6)
+}
+
+test "fractions go beyond the precision of floats" {
+  terms = List.filled_by(30, n => Fraction(4 * (-1).pow(n), 2 * n + 1))
+  expect exact_series(terms) is :reliable(found)
+    and found.limit.to_fixed(30) == "3.141592653589793238462643383280"
+    and 0.0 < found.error < 1e-30
+}
+
+test "a telescoping sum comes out exactly" {
+  values = List.filled_by(8, n => Fraction(n + 1, n + 2))
+  expect exact_sequence(values) is :reliable(found)
+    and found.limit == Fraction(1)
+    and found.error == 0.0
+}
+
+test "values that have stopped are their own limit" {
+  expect "{exact_sequence([5, 3, 2, 2, 2].map(n => Fraction(n)))}" == "2 ± 0 (settled)"
+  expect finds(series([1.0, 0.5, 0.25, 0.0, 0.0]), 1.75, 1e-13)
+}
+
+test "zero terms are passed over" {
+  expect finds(series(first(30, n => n.floor_mod(2.0) / (n * n))), pi * pi / 8.0, 1e-7)
+}
+
+test "a zero divisor leaves the exact entries before it" {
+  terms = List.filled_by(12, n => Fraction(1, 2.pow(n)).add(Fraction(1, (-3).pow(n))))
+  expect exact_series(terms) is :reliable(found)
+    and found.limit == Fraction(11, 4)
+    and found.error == 0.0
+}
+
+test "four terms are too few to trust" {
+  expect series(first(4, n => 1.0 / (n * n))) is :unreliable(_, :no_steady_pattern)
+}
+
+expect series(first(50, n => 1.0 / n)) fails :not_converging
+expect series([1.0, F64.nan(), 0.25]) fails :not_finite(1)
