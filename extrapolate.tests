@@ -57,3 +57,54 @@ test "four terms are too few to trust" {
 
 expect series(first(50, n => 1.0 / n)) fails :not_converging
 expect series([1.0, F64.nan(), 0.25]) fails :not_finite(1)
+
+// The trapezoid rule for the integral of f from 0 to 1, at each of the resolutions.
+fn integrate(resolutions: [Int], f: fn(F64) -> F64) -> Answer<F64> {
+  values = resolutions.map(count => {
+    inner = first(count - 1, n => f(n / F64(count))).sum()
+    (inner + (f(0.0) + f(1.0)) / 2.0) / F64(count)
+  })
+
+  sequence(values, steps: resolutions.map(count => 1.0 / F64(count)))
+}
+
+fn has_order(answer: Answer<F64>, order: F64) -> Bool {
+  answer.finding().order is :power(observed) and (observed - order).abs() < 0.05
+}
+
+test "three resolutions give a limit and an order" {
+  answer = integrate([10, each(15, 20), 40], x => x.exp())
+  expect finds(answer, 1.0.exp() - 1.0, 2e-4) and has_order(answer, 2.0)
+  expect (answer.finding().limit - (1.0.exp() - 1.0)).abs() < 1e-7
+}
+
+test "halved steps get all three methods, and Romberg's precision" {
+  answer = integrate([1, 2, 4, 8, 16, 32], x => x.exp())
+  expect finds(answer, 1.0.exp() - 1.0, 1e-12) and has_order(answer, 2.0)
+  expect answer.finding().convergence == :geometric
+  expect answer.finding().estimates.map(estimate => estimate.method) == Method.all
+}
+
+test "uneven steps get only Richardson, even if a change grows" {
+  answer = integrate([8, 9, 20, 25, 60], x => x.exp())
+  expect finds(answer, 1.0.exp() - 1.0, 1e-10) and has_order(answer, 2.0)
+  expect answer.finding().estimates.map(estimate => estimate.method) == [:richardson]
+}
+
+test "a singularity shows up as a lower order" {
+  answer = integrate([8, 16, 32, 64, 128, 256, 512], x => x.sqrt())
+  expect finds(answer, 2.0 / 3.0, 1e-7) and has_order(answer, 1.5)
+}
+
+test "a polynomial in exact steps gives its exact constant" {
+  steps = [7, 5, 4, 2, 1].map(n => Fraction(n, 100))
+  values = steps.map(h => Fraction(1, 3).add(h.mul(h).mul(Fraction(1).add(h))))
+  expect exact_sequence(values, steps) is :reliable(found) and found.limit == Fraction(1, 3)
+}
+
+test "results that swing or change order aren't trusted" {
+  expect sequence([1.0, 1.5, 1.4], [4.0, 2.0, 1.0]) is :unreliable(_, :no_steady_pattern)
+  expect sequence([1.0, 1.5, 1.9, 1.95], [8.0, 4.0, 2.0, 1.0]) is :unreliable(_, _)
+}
+
+expect sequence([1.0, 2.0, 3.0], steps: [4.0, 2.0, 1.0]) fails :not_converging

@@ -3,7 +3,8 @@ import ./noisy { Scalar, distance }
 import ./pattern { Pattern }
 import ./samples { Sample, step_at }
 import ./selection { Entry, best_entry }
-import ./transforms { Point }
+import ./steps { spacing_of }
+import ./transforms { Columns, Point }
 
 pub table Method | title: Str {
   richardson     | "Richardson"
@@ -41,18 +42,26 @@ fn entries_of<T: Scalar>(
   table_size: Size,
 ) -> List<Entry<T>> {
   count = samples.size
-  is_slower = pattern.convergence == :slower
-  choices = if is_slower { spreads(count, table_size) } else { strides(count, table_size) }
+  has_steps = samples[0].step is not none
+  choices = match pattern.convergence {
+    :slower => spreads(count, table_size)
+    else => strides(count, table_size)
+  }
+
   match (method, pattern.convergence) {
-    (:richardson, :slower) => choices.flat_map(picks => richardson(samples, picks, pattern))
+    // Richardson needs an error like a power of the step. That's geometric if the steps are.
+    (:richardson, :slower | :geometric) =>
+      choices.flat_map(picks => richardson(samples, picks, pattern))
     (:richardson, _) => []
 
     // A power of n is a geometric sequence where n doubles, and only there can Wynn remove it.
+    (:wynn, :slower) if has_steps => []
     (:wynn, :slower) => [doublings(count, table_size)].filter_map(picks => wynn(samples, picks))
     (:wynn, _) => choices.filter_map(picks => wynn(samples, picks))
 
-    // Levin's transform needs terms that vary smoothly.
+    // Levin's transform needs changes that vary smoothly.
     (:levin, :irregular | :settled) => []
+    (:levin, _) if spacing_of(samples) == :uneven => []
     (:levin, :slower) => choices.filter_map(picks => levin(samples, picks, :u))
     (:levin, _) =>
       choices.flat_map(picks => Remainder.all.filter_map(kind => levin(samples, picks, kind)))
@@ -130,26 +139,52 @@ fn levin<T: Scalar>(samples: [Sample<T>], picks: [Int], kind: Remainder) -> Entr
 fn richardson<T: Scalar>(samples: [Sample<T>], picks: [Int], pattern: Pattern) -> List<Entry<T>> {
   :power(observed) = pattern.order else return []
   var entries = List<Entry<T>>()
-  if richardson_at(samples, picks, observed, gap: 1) is some(entry) {
-    // An order that was fitted to these values hides its own error from their table.
-    correction = distance(entry.limit, samples[picks[0]].value.value)
-    entries.push(Entry { ..entry, error: entry.error + pattern.drift * correction })
+  if at_observed_order(samples, picks, observed, pattern.drift) is some(entry) {
+    entries.push(entry)
   }
 
   order = (2.0 * observed).round() / 2.0
   if order > 0.0 and (observed - order).abs() < 0.15 * max(1.0, order / 2.0) {
     // Symmetric formulas, such as the trapezoid rule, have only even powers.
     gaps: List<Int> = if order.floor_mod(2.0) == 0.0 { [1, 2] } else { [1] }
-    entries.append(gaps.filter_map(gap => richardson_at(samples, picks, order, gap)))
+    entries.append(gaps.filter_map(gap => best_entry(richardson_table(samples, picks, order, gap))))
   }
 
   entries
 }
 
-fn richardson_at<T: Scalar>(samples: [Sample<T>], picks: [Int], order: F64, gap: Int) -> Entry<T>? {
+// With three values, the error is taken to be this many times the correction to the last. It's a
+// little more than the 1.25 of the usual grid convergence index.
+const three_value_safety = 1.5
+
+// An order that was fitted to the values hides its own error from their table, so that's added.
+fn at_observed_order<T: Scalar>(
+  samples: [Sample<T>],
+  picks: [Int],
+  order: F64,
+  drift: F64,
+) -> Entry<T>? {
+  columns = richardson_table(samples, picks, order, gap: 1)
+  latest = samples[picks[0]].value.value
+  if samples.size == 3 {
+    first = try columns.get(1)?.first()
+    error = three_value_safety * distance(first.value, latest) + first.noise
+    return if error.is_finite() { Entry { limit: first.value, error, depth: 1 } } else { none }
+  }
+
+  entry = try best_entry(columns)
+  Entry { ..entry, error: entry.error + drift * distance(entry.limit, latest) }
+}
+
+fn richardson_table<T: Scalar>(
+  samples: [Sample<T>],
+  picks: [Int],
+  order: F64,
+  gap: Int,
+) -> Columns<T> {
   finest = step_at(samples, picks[0])
-  best_entry(transforms.fit(picks.filter_map(at => {
+  transforms.fit(picks.filter_map(at => {
     step = try step_at(samples, at).div(finest)
     Point { value: samples[at].value, remainder: try step.pow(order), node: try step.pow(F64(gap)) }
-  })))
+  }))
 }

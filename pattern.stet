@@ -2,6 +2,7 @@
 import ./noisy { Noisy, Scalar }
 import ./problem { Problem }
 import ./samples { Sample, clear_margin }
+import ./steps { Spacing, observed_order, spacing_of }
 
 pub type Convergence =
   | alternating  // The changes shrink, and alternate in sign.
@@ -43,12 +44,25 @@ pub fn classify<T: Scalar>(all: [Sample<T>]) -> Pattern fails Problem {
   // Early terms often behave differently, and it's the later ones that lead to the limit.
   ratios = ratios_of(changes.last_items(max(4, changes.size / 2)))
   is_alternating = ratios[0].value < 0.0
-  if ratios.any(ratio => (ratio.value < 0.0) != is_alternating) or turns(ratios) > 1 {
+  spacing = spacing_of(all)
+  is_erratic = spacing != :uneven and turns(ratios) > 1
+  if is_erratic or ratios.any(ratio => (ratio.value < 0.0) != is_alternating) {
     return irregular(changes)
   }
 
-  var pattern = if is_alternating { alternating(changes) } else { monotone(samples, changes) }
-  if all.size < values_for_a_pattern or is_collapsing(ratios) { pattern.is_steady = false }
+  // The caller's steps say what a short run of values can't.
+  is_short = all.size < values_for_a_pattern
+  if not is_alternating and all[0].step is not none and (is_short or spacing != :even) {
+    return by_steps(samples, spacing)
+  }
+
+  var pattern = if is_alternating {
+    alternating(changes, spacing)
+  } else {
+    monotone(samples, changes)
+  }
+
+  if is_short or is_collapsing(ratios) { pattern.is_steady = false }
   pattern
 }
 
@@ -144,7 +158,7 @@ fn last_ratio<T: Scalar>(changes: [Noisy<T>]) -> Order fails Problem {
   :ratio(ratios_of(changes.last_items(2))[0].value)
 }
 
-fn alternating<T: Scalar>(changes: [Noisy<T>]) -> Pattern fails Problem {
+fn alternating<T: Scalar>(changes: [Noisy<T>], spacing: Spacing) -> Pattern fails Problem {
   block = block_size(changes.size)
   count = min(4, changes.size)
   sizes = List.filled_by(count, at => changes[changes.size - 1 - (count - 1 - at) * block])
@@ -156,11 +170,11 @@ fn alternating<T: Scalar>(changes: [Noisy<T>]) -> Pattern fails Problem {
   }
 
   order: Order = match slope {
-    some(found) if found.is_power() => :power(1.0 / found.now)
+    some(found) if found.is_power() and spacing == :even => :power(1.0 / found.now)
     else => last_ratio(changes)
   }
 
-  Pattern { convergence: :alternating, order, is_steady: true }
+  Pattern { convergence: :alternating, order, is_steady: spacing != :uneven }
 }
 
 fn monotone<T: Scalar>(samples: [Sample<T>], changes: [Noisy<T>]) -> Pattern fails Problem {
@@ -191,4 +205,18 @@ fn monotone<T: Scalar>(samples: [Sample<T>], changes: [Noisy<T>]) -> Pattern fai
     drift,
     is_steady: drift <= 0.1,
   }
+}
+
+// Takes the order from the last three values and their steps, and checks it with the three before.
+fn by_steps<T: Scalar>(samples: [Sample<T>], spacing: Spacing) -> Pattern fails Problem {
+  order = last_order(samples) else fail :not_converging
+  earlier = if samples.size == 3 { order } else { last_order(samples[..samples.size - 1]) else 0.0 }
+  drift = (order - earlier).abs() / order
+  convergence: Convergence = if spacing == :scaled { :geometric } else { :slower }
+  Pattern { convergence, order: :power(order), drift, is_steady: drift <= 0.25 }
+}
+
+fn last_order<T: Scalar>(samples: [Sample<T>]) -> F64? {
+  ratio = try (try samples[samples.size - 1].change).div(try samples[samples.size - 2].change)
+  observed_order(samples, ratio.size())
 }
