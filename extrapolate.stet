@@ -10,6 +10,7 @@ pub module
 
 import ./answer
 import ./fraction
+import ./geometric { converges_geometrically, is_geometric_sum }
 import ./methods
 import ./noisy { Scalar }
 import ./pattern
@@ -62,15 +63,38 @@ pub fn exact_sequence(
   steps: [Fraction] = [],
   table_size: TableSize = default_table_size,
 ) -> Answer<Fraction> fails Problem {
-  analyze(samples.of_sequence(values, steps, 0.0), table_size)
+  given = samples.of_sequence(values, steps, 0.0)
+
+  // With step sizes, changes that are geometric may be so only by chance.
+  if steps.is_empty()
+      and geometric.recognize(given.filter_map(sample => sample.change?.value)) is some(changes) {
+    return :reliable(geometric.finding(values[0].add(changes.sum), changes.ratio))
+  }
+
+  analyze(given, table_size)
 }
 
-// Like `series`, but the tables are worked out in exact fractions.
+// Like `series`, but the tables are worked out in exact fractions. A convergent geometric series
+// gives its exact sum.
 pub fn exact_series(
   terms: [Fraction],
   steps: [Fraction] = [],
   table_size: TableSize = default_table_size,
 ) -> Answer<Fraction> fails Problem {
+  claim every ratio: Fraction {
+    if converges_geometrically(terms, ratio) and (steps.is_empty() or succeeds) {
+      succeeds
+        and result is :reliable(found)
+        and is_geometric_sum(found.limit, terms[0], ratio)
+        and found.error == 0.0
+    }
+  }
+
+  samples.check_steps(steps, terms.size)
+  if geometric.recognize(terms) is some(found) {
+    return :reliable(geometric.finding(found.sum, found.ratio))
+  }
+
   analyze(samples.of_series(terms, steps, 0.0), table_size)
 }
 

@@ -108,3 +108,48 @@ test "results that swing or change order aren't trusted" {
 }
 
 expect sequence([1.0, 2.0, 3.0], steps: [4.0, 2.0, 1.0]) fails :not_converging
+
+type TermCount = Int where 3 <= it <= 12
+type Margin = u8 where it > 0
+
+fn powers(first: Fraction, ratio: Fraction, count: Int) -> List<Fraction> {
+  var terms: List<Fraction> = [first]
+  while terms.size < count { terms.push(terms[terms.size - 1].mul(ratio)) }
+  terms
+}
+
+test "a geometric series gives its exact sum" (
+  first: i8,
+  top: i8,
+  margin: Margin,
+  count: TermCount,
+) {
+  bottom = Int(top).abs() + margin
+  terms = powers(Fraction(first, 7), Fraction(top, bottom), count)
+  sum = Fraction(Int(first) * bottom, 7 * (bottom - top))
+  expect exact_series(terms) is :reliable(found) and found.limit == sum and found.error == 0.0
+
+  var partial_sums: List<Fraction> = [Fraction(0)]
+  for term in terms {
+    partial_sums.push(partial_sums[partial_sums.size - 1].add(term))
+  }
+
+  expect exact_sequence(partial_sums) is :reliable(again) and again.limit == sum
+}
+
+test "a ratio that a float would round to 1 still gives the exact sum" {
+  huge = Int.max_value()
+  terms = powers(Fraction(1), Fraction(huge - 1, huge), 3)
+  expect exact_series(terms) is :reliable(found) and found.limit == Fraction(huge)
+}
+
+test "three values alone aren't taken to be exactly geometric" {
+  answer = exact_sequence([Fraction(1), Fraction(3, 2), Fraction(7, 4)])
+  expect answer is :unreliable(found, _) and found.limit == Fraction(2) and found.error > 0.0
+}
+
+expect "{exact_series(powers(Fraction(1), Fraction(-1, 4), 3))}"
+  == "4/5 ± 0 (alternating, ratio -0.25)"
+
+expect exact_series(powers(Fraction(1), Fraction(each(-2, -1, 1, 2)), 8)) fails :not_converging
+expect exact_series(powers(Fraction(1), Fraction(1, 2), 3), [Fraction(1)]) fails :wrong_step_count

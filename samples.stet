@@ -37,16 +37,19 @@ fn checked<T: Scalar>(numbers: [T], steps: [T], noise: F64) -> List<Noisy<T>> fa
   // A float is allowed a second rounding, for whatever worked it out.
   given = numbers.map(number => rounded(number, noise + number.rounding()))
   if given.find_where(number => not number.is_finite()) is some(at) { fail :not_finite(at) }
-  if not steps.is_empty() and steps.size != numbers.size { fail :wrong_step_count }
+  check_steps(steps, numbers.size)
+  if numbers.size < 3 { fail :too_few_values }
+  given
+}
+
+pub fn check_steps<T: Scalar>(steps: [T], count: Size) fails Problem {
+  if not steps.is_empty() and steps.size != count { fail :wrong_step_count }
   for at, step in steps {
     is_smaller = at == 0 or steps[at - 1].minus(step).roughly() > 0.0
     if not (rounded(step).is_finite() and step.roughly() > 0.0 and is_smaller) {
       fail :bad_step(at)
     }
   }
-
-  if numbers.size < 3 { fail :too_few_values }
-  given
 }
 
 fn with_steps<T: Scalar>(
