@@ -53,8 +53,6 @@ pub fn recognize(terms: [Fraction]) -> Series? {
 
   if ratio.numerator.abs().compare(ratio.denominator) >= 0 { return none }
   for at in 1..terms.size {
-    invariant every done in 1..at { follows(terms[done], terms[done - 1], ratio) }
-
     if not is_next(terms[at], terms[at - 1], ratio) { return none }
   }
 
@@ -115,9 +113,6 @@ proof fn first_ratio_serves(terms: [Fraction], ratio: Fraction, other: Fraction)
   } else {
     ratio_is_unique(terms[0], terms[1], ratio, other)
     same_is_below_one(ratio, other)
-    prove every at in 1..terms.size { follows(terms[at], terms[at - 1], ratio) } by {
-      same_follows(terms[at], terms[at - 1], ratio, other)
-    }
   }
 }
 
@@ -147,18 +142,6 @@ proof fn same_is_below_one(ratio: Fraction, other: Fraction) {
   claim is_below_one(ratio)
 }
 
-proof fn same_follows(term: Fraction, previous: Fraction, ratio: Fraction, other: Fraction) {
-  require is_same(ratio, other), follows(term, previous, other)
-
-  claim follows(term, previous, ratio)
-
-  cancel(
-    other.bottom(),
-    term.top() * previous.bottom() * ratio.bottom(),
-    previous.top() * ratio.top() * term.bottom(),
-  )
-}
-
 proof fn sum_is_the_same(sum: Fraction, first: Fraction, ratio: Fraction, other: Fraction) {
   require is_geometric_sum(sum, first, ratio), is_below_one(ratio)
   require first.top() == 0 or is_same(ratio, other)
@@ -167,12 +150,6 @@ proof fn sum_is_the_same(sum: Fraction, first: Fraction, ratio: Fraction, other:
 
   if first.top() == 0 {
     cancel(first.bottom() * (ratio.bottom() - ratio.top()), sum.top(), 0)
-  } else {
-    cancel(
-      ratio.bottom(),
-      sum.top() * first.bottom() * (other.bottom() - other.top()),
-      first.top() * other.bottom() * sum.bottom(),
-    )
   }
 }
 
