@@ -153,3 +153,8 @@ expect "{exact_series(powers(Fraction(1), Fraction(-1, 4), 3))}"
 
 expect exact_series(powers(Fraction(1), Fraction(each(-2, -1, 1, 2)), 8)) fails :not_converging
 expect exact_series(powers(Fraction(1), Fraction(1, 2), 3), [Fraction(1)]) fails :wrong_step_count
+
+test "two entries that are equal by chance don't pass for an exact answer" {
+  sums = [1.0, 2.0 / 3.0, 13.0 / 15.0, 76.0 / 105.0, 263.0 / 315.0, 2578.0 / 3465.0]
+  expect finds(sequence(sums), pi / 4.0, 0.01)
+}

@@ -115,7 +115,7 @@ fn doublings(count: Int, table_size: Size) -> Picks {
 }
 
 fn wynn<T: Scalar>(samples: [Sample<T>], picks: [Int]) -> Entry<T>? {
-  best_entry(transforms.wynn(picks.map(at => samples[at].value)))
+  best_entry(transforms.wynn(picks.map(at => samples[at].value)), ends_when_exact: true)
 }
 
 // What Levin's transform takes the error to be like: the last change, or n times that.

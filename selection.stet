@@ -12,10 +12,11 @@ pub const safety = 8.0
 pub data Entry<T: Scalar> { limit: T, error: F64, depth: Int }
 
 // Returns none if the table ended before it had an entry whose error can be estimated.
-pub fn best_entry<T: Scalar>(columns: Columns<T>) -> Entry<T>? {
+// `ends_when_exact` is for Wynn's table, where two equal neighbors are a zero divisor.
+pub fn best_entry<T: Scalar>(columns: Columns<T>, ends_when_exact: Bool = false) -> Entry<T>? {
   var entries = List<Entry<T>>()
   for depth in 1..columns.size {
-    error = error_at(columns, depth) else continue
+    error = error_at(columns, depth, ends_when_exact) else continue
     entries.push(Entry { limit: columns[depth][0].value, error, depth })
   }
 
@@ -23,7 +24,7 @@ pub fn best_entry<T: Scalar>(columns: Columns<T>) -> Entry<T>? {
 }
 
 // Estimates the error of a column's first entry from how the column is still moving.
-fn error_at<T: Scalar>(columns: Columns<T>, depth: Int) -> F64? {
+fn error_at<T: Scalar>(columns: Columns<T>, depth: Int, ends_when_exact: Bool) -> F64? {
   values = columns[0]
   column = columns[depth]
   entry = column[0]
@@ -39,8 +40,13 @@ fn error_at<T: Scalar>(columns: Columns<T>, depth: Int) -> F64? {
 
   move = entry.sub(column[1])
   if column.size == 2 {
-    // One move is thin evidence, unless it shows that the column has stopped.
-    if not move.stands_out() { return safety * (move.size() + entry.noise) * moves_left }
+    // Two entries can be equal by chance, as Levin's are for six terms of Leibniz's series. So they
+    // only show that the column has stopped if there could never have been a third.
+    is_all_there_is = ends_when_exact or values.size == 3
+    if is_all_there_is and not move.stands_out() {
+      return safety * (move.size() + entry.noise) * moves_left
+    }
+
     return safety * max(move.size() * moves_left, gain) + entry.noise
   }
 

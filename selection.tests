@@ -37,7 +37,8 @@ test "a column that creeps isn't mistaken for one that has converged" {
 
 test "an exact column that has stopped has no error" {
   values = List.filled_by(6, back => rounded(Fraction(3).add(Fraction(2.pow(back), 64))))
-  expect best_entry(wynn(values)) == Entry { limit: Fraction(3), error: 0.0, depth: 1 }
+  expect best_entry(wynn(values), ends_when_exact: true)
+    == Entry { limit: Fraction(3), error: 0.0, depth: 1 }
 }
 
 expect best_entry(wynn([rounded(1.0), rounded(1.0), rounded(2.0)])) is none
