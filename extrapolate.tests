@@ -158,3 +158,8 @@ test "two entries that are equal by chance don't pass for an exact answer" {
   sums = [1.0, 2.0 / 3.0, 13.0 / 15.0, 76.0 / 105.0, 263.0 / 315.0, 2578.0 / 3465.0]
   expect finds(sequence(sums), pi / 4.0, 0.01)
 }
+
+test "the methods agree on a quadratic in halved steps" {
+  steps = first(9, n => 0.5.pow(n))
+  expect finds(sequence(steps.map(h => 2.0 + h - 3.0 * h * h), steps), 2.0, 1e-13)
+}

@@ -43,6 +43,7 @@ fn entries_of<T: Scalar>(
 ) -> List<Entry<T>> {
   count = samples.size
   has_steps = samples[0].step is not none
+  spacing = spacing_of(samples)
   choices = match pattern.convergence {
     :slower => spreads(count, table_size)
     else => strides(count, table_size)
@@ -61,7 +62,10 @@ fn entries_of<T: Scalar>(
 
     // Levin's transform needs changes that vary smoothly.
     (:levin, :irregular | :settled) => []
-    (:levin, _) if spacing_of(samples) == :uneven => []
+    (:levin, _) if spacing == :uneven => []
+
+    // The remainder u has to vanish with the step, and where steps are scaled it needn't.
+    (:levin, _) if spacing == :scaled => choices.filter_map(picks => levin(samples, picks, :t))
     (:levin, :slower) => choices.filter_map(picks => levin(samples, picks, :u))
     (:levin, _) =>
       choices.flat_map(picks => Remainder.all.filter_map(kind => levin(samples, picks, kind)))
