@@ -163,3 +163,12 @@ test "the methods agree on a quadratic in halved steps" {
   steps = first(9, n => 0.5.pow(n))
   expect finds(sequence(steps.map(h => 2.0 + h - 3.0 * h * h), steps), 2.0, 1e-13)
 }
+
+test "evenly spaced resolutions give the order of Runge and Kutta's method" {
+  steps = first(each(3, 4, 5, 6), n => 0.1 / n)
+  values =
+    steps.map(h => (1.0 + h + h.powi(2) / 2.0 + h.powi(3) / 6.0 + h.powi(4) / 24.0).pow(1.0 / h))
+  answer = sequence(values, steps)
+  expect finds(answer, 1.0.exp(), 1e-7)
+  expect answer.finding().order is :power(order) and (order - 4.0).abs() < 0.1
+}

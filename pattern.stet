@@ -52,7 +52,8 @@ pub fn classify<T: Scalar>(all: [Sample<T>]) -> Pattern fails Problem {
 
   // The caller's steps say what a short run of values can't.
   is_short = all.size < values_for_a_pattern
-  if not is_alternating and all[0].step is not none and (is_short or spacing != :even) {
+  has_steps = all[0].step is not none
+  if not is_alternating and has_steps and (is_short or spacing != :even) {
     return by_steps(samples, spacing)
   }
 
@@ -62,17 +63,25 @@ pub fn classify<T: Scalar>(all: [Sample<T>]) -> Pattern fails Problem {
     monotone(samples, changes)
   }
 
-  if is_short or is_collapsing(ratios) { pattern.is_steady = false }
+  // While the run has no need of blocks, the caller's steps also give a closer order.
+  if pattern.convergence == :slower and has_steps and block_size(samples) == 1 {
+    return by_steps(samples, spacing)
+  }
+
+  was_growing = ratios.any(ratio => ratio.size() - ratio.noise > 1.0)
+  if is_short or was_growing or is_collapsing(ratios) { pattern.is_steady = false }
   pattern
 }
 
-// Leaves off the values that move too little for their ratios to be measured through the noise.
+// Leaves off the values that move too little for their ratios to be measured through the noise. A
+// long run can afford to be strict about that.
 fn clear_start<T: Scalar>(samples: [Sample<T>]) -> [Sample<T>] {
   var count = samples.size
   while count > 6 {
+    margin = if count > 64 { clear_margin * clear_margin } else { clear_margin }
     last = samples[count - 1].value
-    earlier = [samples[count - 2].value, samples[count - 1 - block_size(count)].value]
-    if earlier.any(value => last.sub(value).stands_out(clear_margin / 2.0)) { break }
+    earlier = [samples[count - 2].value, samples[count - 1 - wide_block(count)].value]
+    if earlier.any(value => last.sub(value).stands_out(margin)) { break }
     count = count * 7 / 8
   }
 
@@ -80,8 +89,15 @@ fn clear_start<T: Scalar>(samples: [Sample<T>]) -> [Sample<T>] {
 }
 
 // Neighboring ratios in a long run differ by less than their noise, so trends are measured over
-// blocks. Four of them cover the later half of the run.
-fn block_size(count: Int) -> Int { max(1, count / 8) }
+// blocks. Four wide ones cover the later half of the run.
+fn wide_block(count: Int) -> Int { max(1, count / 8) }
+
+// Wide blocks bias the order by a percent or two, so narrow ones are used where the noise allows.
+fn block_size<T: Scalar>(samples: [Sample<T>]) -> Int {
+  narrow = max(1, samples.size / 32)
+  move = samples[samples.size - 1].value.sub(samples[samples.size - 1 - narrow].value)
+  if move.stands_out(clear_margin.powi(3)) { narrow } else { wide_block(samples.size) }
+}
 
 // Each change divided by the one before. A ratio that can't be formed is growth beyond measure.
 fn ratios_of<T: Scalar>(changes: [Noisy<T>]) -> List<Noisy<F64>> fails Problem {
@@ -124,7 +140,7 @@ fn largest<T: Scalar>(changes: [Noisy<T>]) -> F64 {
   changes.map(change => change.size()).max() else panic("each half has a change")
 }
 
-// For sizes that fall like 1/(n + c)^q, the number 1/(1 - ratio) rises by 1/q with each, whatever c
+// For sizes that fall like 1/(n + c)^q, the number -1/ln(ratio) rises by 1/q with each, whatever c
 // is. That's their slope, and for geometric sizes it's 0. `ahead` is where the slope is heading.
 data Slope { now: F64, ahead: F64 }
 
@@ -134,7 +150,7 @@ fn slope_of<T: Scalar>(sizes: [Noisy<T>], spaces: F64) -> Slope? fails Problem {
   var spans = List<F64>()
   for ratio in ratios_of(sizes) {
     if ratio.size() + ratio.noise < 1.0 {
-      spans.push(1.0 / (1.0 - ratio.size()))
+      spans.push(-1.0 / ratio.size().ln())
     } else {
       spans.clear()
     }
@@ -159,7 +175,7 @@ fn last_ratio<T: Scalar>(changes: [Noisy<T>]) -> Order fails Problem {
 }
 
 fn alternating<T: Scalar>(changes: [Noisy<T>], spacing: Spacing) -> Pattern fails Problem {
-  block = block_size(changes.size)
+  block = wide_block(changes.size)
   count = min(4, changes.size)
   sizes = List.filled_by(count, at => changes[changes.size - 1 - (count - 1 - at) * block])
   slope = slope_of(sizes, F64(changes.size) / F64(block))
@@ -178,7 +194,7 @@ fn alternating<T: Scalar>(changes: [Noisy<T>], spacing: Spacing) -> Pattern fail
 }
 
 fn monotone<T: Scalar>(samples: [Sample<T>], changes: [Noisy<T>]) -> Pattern fails Problem {
-  block = block_size(samples.size)
+  block = block_size(samples)
   sizes = if block == 1 {
     changes.last_items(4).list()
   } else {
@@ -189,7 +205,8 @@ fn monotone<T: Scalar>(samples: [Sample<T>], changes: [Noisy<T>]) -> Pattern fai
   }
 
   geometric = Pattern { convergence: :geometric, order: last_ratio(changes), is_steady: true }
-  slope = slope_of(sizes, F64(samples.size) / F64(block)) else return geometric
+  spaces = F64(samples.size) / F64(block)
+  slope = slope_of(sizes, spaces) else return geometric
   if not slope.is_power() {
     is_between = slope.now >= geometric_slope and slope.ahead > 0.1 * slope.now
     return Pattern { ..geometric, is_steady: not is_between }
@@ -203,7 +220,9 @@ fn monotone<T: Scalar>(samples: [Sample<T>], changes: [Noisy<T>]) -> Pattern fai
     convergence: :slower,
     order: :power(1.0 / slope.now - 1.0),
     drift,
-    is_steady: drift <= 0.1,
+
+    // Even a pure power seems to drift when it's measured over only a few spaces.
+    is_steady: drift <= 0.01 + 4.0 / (spaces * spaces),
   }
 }
 

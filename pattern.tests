@@ -59,3 +59,15 @@ test "divergent series are refused" {
   expect of_terms(count, n => sign(n) * (1.0 + 1.0 / n)) fails :not_converging
   expect of_terms(count, n => (2.0 * n).cos()) fails :not_converging
 }
+
+test "terms that have only just begun to shrink aren't steady" {
+  expect not of_terms(10, n => (n - 5.0) / n.powi(3)).is_steady
+}
+
+test "an order that keeps sinking isn't steady" {
+  expect not of_terms(each(12, 100, 1000), n => 1.0 / ((n + 1.0) * (n + 1.0).ln())).is_steady
+}
+
+test "rounding doesn't unsettle a sum that has nearly converged" {
+  expect of_terms(200, n => n.powi(-7)).is_steady
+}
