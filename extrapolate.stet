@@ -14,6 +14,7 @@ import ./geometric { converges_geometrically, is_geometric_sum }
 import ./methods
 import ./noisy { Scalar }
 import ./pattern
+import ./precision { Precision }
 import ./problem
 import ./samples
 import ./selection
@@ -36,14 +37,15 @@ pub const default_table_size = 30
 
 // Estimates the limit of `values`. `steps` is empty, or has the step size that gave each value,
 // from the coarsest to the finest. `noise` is how far each value may be off, apart from the
-// rounding of floats.
+// rounding of floats. Without it, values that all stop at about the same decimal digit are taken
+// to have been rounded there.
 pub fn sequence(
   values: [F64],
   steps: [F64] = [],
-  noise: F64 = 0.0,
+  noise: F64? = none,
   table_size: TableSize = default_table_size,
 ) -> Answer<F64> fails Problem {
-  analyze(samples.of_sequence(values, steps, noise), table_size)
+  analyze(samples.of_sequence(values, steps, precision_of(values, noise)), table_size)
 }
 
 // Estimates the sum of the series that begins with `terms`. The rest is as for `sequence`, with a
@@ -51,10 +53,10 @@ pub fn sequence(
 pub fn series(
   terms: [F64],
   steps: [F64] = [],
-  noise: F64 = 0.0,
+  noise: F64? = none,
   table_size: TableSize = default_table_size,
 ) -> Answer<F64> fails Problem {
-  analyze(samples.of_series(terms, steps, noise), table_size)
+  analyze(samples.of_series(terms, steps, precision_of(terms, noise)), table_size)
 }
 
 // Like `sequence`, but the tables are worked out in exact fractions.
@@ -63,7 +65,7 @@ pub fn exact_sequence(
   steps: [Fraction] = [],
   table_size: TableSize = default_table_size,
 ) -> Answer<Fraction> fails Problem {
-  given = samples.of_sequence(values, steps, 0.0)
+  given = samples.of_sequence(values, steps)
 
   // With step sizes, changes that are geometric may be so only by chance.
   if steps.is_empty()
@@ -95,7 +97,11 @@ pub fn exact_series(
     return :reliable(geometric.finding(found.sum, found.ratio))
   }
 
-  analyze(samples.of_series(terms, steps, 0.0), table_size)
+  analyze(samples.of_series(terms, steps), table_size)
+}
+
+fn precision_of(numbers: [F64], noise: F64?) -> Precision {
+  if noise is some(stated) { :within(stated) } else { precision.apparent(numbers) }
 }
 
 fn analyze<T: Scalar>(given: [samples.Sample<T>], table_size: TableSize) -> Answer<T>

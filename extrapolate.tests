@@ -172,3 +172,19 @@ test "evenly spaced resolutions give the order of Runge and Kutta's method" {
   expect finds(answer, 1.0.exp(), 1e-7)
   expect answer.finding().order is :power(order) and (order - 4.0).abs() < 0.1
 }
+
+test "results that were rounded don't get more digits than they have" {
+  places = each(5, 8, 11)
+  values = first(each(10, 40, 200), n => (1.0 + 1.0 / n).pow(n).round_to(places))
+  answer = sequence(values)
+  expect (answer.finding().limit - 1.0.exp()).abs()
+    <= answer.finding().error
+    < 10.0.powi(2 - places / 2)
+  expect answer == sequence(values, noise: F64.from_decimal(5, -places - 1))
+}
+
+test "stating the noise overrides the look of the digits" {
+  values = [1.1111, 1.2222, 1.3333, 1.3333, 1.3333]
+  expect sequence(values).finding().error >= 0.00005
+  expect finds(sequence(values, noise: 0.0), 1.3333, 1e-14)
+}

@@ -3,7 +3,7 @@ import ./pattern { classify }
 import ./samples { of_series }
 
 fn of_terms(count: Int, term: fn(F64) -> F64) -> List<Estimate<F64>> {
-  given = of_series(List.filled_by(count, at => term(F64(at + 1))), [], 0.0)
+  given = of_series(List.filled_by(count, at => term(F64(at + 1))))
   estimates(given, classify(given), 30)
 }
 

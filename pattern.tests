@@ -2,7 +2,7 @@ import ./samples { of_series }
 
 // Classifies the first `count` terms of a series, whose terms are numbered from 1.
 fn of_terms(count: Int, term: fn(F64) -> F64) -> Pattern {
-  classify(of_series(List.filled_by(count, at => term(F64(at + 1))), [], 0.0))
+  classify(of_series(List.filled_by(count, at => term(F64(at + 1)))))
 }
 
 fn sign(n: F64) -> F64 { (-1.0).pow(n + 1.0) }

@@ -1,5 +1,6 @@
 // Checks the caller's numbers, and puts sequences and series in one form.
 import ./noisy { Noisy, Scalar, rounded, whole }
+import ./precision { Precision }
 import ./problem { Problem }
 
 // A change that's this many times its noise is far too large to be an accident of rounding.
@@ -14,13 +15,21 @@ pub data Sample<T: Scalar> { value: Noisy<T>, change: Noisy<T>?, step: T? }
 
 pub type Samples<T: Scalar> = List<Sample<T>>
 
-pub fn of_sequence<T: Scalar>(values: [T], steps: [T], noise: F64) -> Samples<T> fails Problem {
-  given = checked(values, steps, noise)
+pub fn of_sequence<T: Scalar>(
+  values: [T],
+  steps: [T] = [],
+  precision: Precision = :within(0.0),
+) -> Samples<T> fails Problem {
+  given = checked(values, steps, precision)
   with_steps(given, steps, at => if at == 0 { none } else { given[at].sub(given[at - 1]) })
 }
 
-pub fn of_series<T: Scalar>(terms: [T], steps: [T], noise: F64) -> Samples<T> fails Problem {
-  given = checked(terms, steps, noise)
+pub fn of_series<T: Scalar>(
+  terms: [T],
+  steps: [T] = [],
+  precision: Precision = :within(0.0),
+) -> Samples<T> fails Problem {
+  given = checked(terms, steps, precision)
   var sums = List<Noisy<T>>(), total_noise = 0.0
   for at, sum in T.running_sums(terms) {
     total_noise += given[at].noise
@@ -31,11 +40,14 @@ pub fn of_series<T: Scalar>(terms: [T], steps: [T], noise: F64) -> Samples<T> fa
   with_steps(sums, steps, at => if at == 0 and not steps.is_empty() { none } else { given[at] })
 }
 
-fn checked<T: Scalar>(numbers: [T], steps: [T], noise: F64) -> List<Noisy<T>> fails Problem {
-  if not (noise.is_finite() and noise >= 0.0) { fail :bad_noise }
+fn checked<T: Scalar>(numbers: [T], steps: [T], precision: Precision) -> List<Noisy<T>>
+    fails Problem {
+  if precision is :within(noise) and not (noise.is_finite() and noise >= 0.0) { fail :bad_noise }
 
   // A float is allowed a second rounding, for whatever worked it out.
-  given = numbers.map(number => rounded(number, noise + number.rounding()))
+  given = numbers.map(
+    number => rounded(number, precision.noise(number.roughly().abs()) + number.rounding())
+  )
   if given.find_where(number => not number.is_finite()) is some(at) { fail :not_finite(at) }
   check_steps(steps, numbers.size)
   if numbers.size < 3 { fail :too_few_values }

@@ -1,6 +1,6 @@
 import ./samples { of_sequence }
 
-fn spacing(steps: [F64]) -> Spacing { spacing_of(of_sequence(steps, steps, 0.0)) }
+fn spacing(steps: [F64]) -> Spacing { spacing_of(of_sequence(steps, steps)) }
 
 test spacing {
   [1.0, 0.5, 0.33333, 0.25] => :even
@@ -15,11 +15,11 @@ test "the order is found for any three steps" {
   steps = [1.0, each(0.9, 0.5), each(0.45, 0.01)]
   values = steps.map(step => step.pow(order))
   ratio = (values[2] - values[1]) / (values[1] - values[0])
-  found = observed_order(of_sequence(values, steps, 0.0), ratio)
+  found = observed_order(of_sequence(values, steps), ratio)
   expect found is some(observed) and (observed - order).abs() < 1e-9
 }
 
 test "changes that don't shrink as the step halves have no order" {
   steps = [4.0, 2.0, 1.0]
-  expect observed_order(of_sequence(steps, steps, 0.0), each(1.0, 2.0)) is none
+  expect observed_order(of_sequence(steps, steps), each(1.0, 2.0)) is none
 }
