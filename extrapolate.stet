@@ -117,7 +117,7 @@ fn analyze<T: Scalar>(given: [samples.Sample<T>], table_size: TableSize) -> Answ
     :moving(moving) => {
       observed = pattern.classify(moving)
       estimates = methods.estimates(moving, observed, table_size)
-      if estimates.is_empty() { fail :too_few_values }
+      if estimates.is_empty() { fail :no_estimate }
       answer.judge(estimates, observed, moving[moving.size / 2].value.value)
     }
   }

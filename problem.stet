@@ -6,6 +6,7 @@ pub type Problem =
   | bad_noise
   | too_few_values
   | not_converging
+  | no_estimate
 
 Problem is Shown {
   fn text(self) -> Text {
@@ -16,6 +17,7 @@ Problem is Shown {
       :bad_noise => "the noise has to be finite, and not negative"
       :too_few_values => "it takes at least three values that differ by more than their noise"
       :not_converging => "these terms don't shrink fast enough to show a limit"
+      :no_estimate => "no table has an entry whose error can be estimated as a float"
     }
   }
 }
