@@ -19,6 +19,7 @@ pub data Finding<T: Scalar> {
 pub table Doubt     | reason: Str {
   methods_disagree  | "the methods disagree beyond their error estimates"
   no_steady_pattern | "the terms show no steady pattern"
+  latest_unused     | "a zero divisor kept the latest terms out of the tables"
 }
 
 // This is a variant, and not a flag, so that a caller can't overlook a doubt.
@@ -102,6 +103,18 @@ pub fn judge<T: Scalar>(
   }
 }
 
+// The answer to give if the tables had to do without the latest value.
+pub fn Answer.without(self, latest: T) -> Answer<T> {
+  found = @finding()
+  doubt: Doubt = if self is :unreliable(_, :methods_disagree) {
+    :methods_disagree
+  } else {
+    :latest_unused
+  }
+
+  :unreliable(Finding { ..found, error: found.error + distance(found.limit, latest) }, doubt)
+}
+
 fn agree<T: Scalar>(a: Estimate<T>, b: Estimate<T>) -> Bool {
   distance(a.limit, b.limit) <= a.error + b.error
 }
@@ -111,4 +124,9 @@ pub spec fn all_agree<T: Scalar>(estimates: [Estimate<T>]) -> Bool {
   every a in estimates {
     every b in estimates { distance(a.limit, b.limit) <= a.error + b.error }
   }
+}
+
+// The answer says that the methods disagree exactly when the estimates that it shows do.
+pub spec fn Answer.reports_disagreement(self) -> Bool {
+  (self is :unreliable(_, :methods_disagree)) == not all_agree(@finding().estimates)
 }

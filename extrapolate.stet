@@ -45,6 +45,8 @@ pub fn sequence(
   noise: F64? = none,
   table_size: TableSize = default_table_size,
 ) -> Answer<F64> fails Problem {
+  claim if succeeds { result.reports_disagreement() }
+
   analyze(samples.of_sequence(values, steps, precision_of(values, noise)), table_size)
 }
 
@@ -56,6 +58,8 @@ pub fn series(
   noise: F64? = none,
   table_size: TableSize = default_table_size,
 ) -> Answer<F64> fails Problem {
+  claim if succeeds { result.reports_disagreement() }
+
   analyze(samples.of_series(terms, steps, precision_of(terms, noise)), table_size)
 }
 
@@ -65,6 +69,8 @@ pub fn exact_sequence(
   steps: [Fraction] = [],
   table_size: TableSize = default_table_size,
 ) -> Answer<Fraction> fails Problem {
+  claim if succeeds { result.reports_disagreement() }
+
   given = samples.of_sequence(values, steps)
 
   // With step sizes, changes that are geometric may be so only by chance.
@@ -83,6 +89,7 @@ pub fn exact_series(
   steps: [Fraction] = [],
   table_size: TableSize = default_table_size,
 ) -> Answer<Fraction> fails Problem {
+  claim if succeeds { result.reports_disagreement() }
   claim every ratio: Fraction {
     if converges_geometrically(terms, ratio) and (steps.is_empty() or succeeds) {
       succeeds
@@ -106,6 +113,8 @@ fn precision_of(numbers: [F64], noise: F64?) -> Precision {
 
 fn analyze<T: Scalar>(given: [samples.Sample<T>], table_size: TableSize) -> Answer<T>
     fails Problem {
+  claim if succeeds { result.reports_disagreement() }
+
   match samples.tidy(given) {
     :settled(last) => :reliable(Finding {
       limit: last.value,
@@ -114,11 +123,24 @@ fn analyze<T: Scalar>(given: [samples.Sample<T>], table_size: TableSize) -> Answ
       order: :unknown,
       estimates: [],
     })
-    :moving(moving) => {
-      observed = pattern.classify(moving)
-      estimates = methods.estimates(moving, observed, table_size)
-      if estimates.is_empty() { fail :no_estimate }
-      answer.judge(estimates, observed, moving[moving.size / 2].value.value)
-    }
+    :moving(moving) => from_tables(moving, table_size)
   }
+}
+
+fn from_tables<T: Scalar>(moving: [samples.Sample<T>], table_size: TableSize) -> Answer<T>
+    fails Problem {
+  claim if succeeds { result.reports_disagreement() }
+
+  observed = pattern.classify(moving)
+
+  // Tables start from the latest value, so a zero divisor right there leaves them all empty. The
+  // values before it still have entries.
+  for unused in 0..min(table_size, moving.size - 2) {
+    estimates = methods.estimates(moving[..moving.size - unused], observed, table_size)
+    if estimates.is_empty() { continue }
+    judged = answer.judge(estimates, observed, moving[moving.size / 2].value.value)
+    return if unused == 0 { judged } else { judged.without(moving[moving.size - 1].value.value) }
+  }
+
+  fail :no_estimate
 }

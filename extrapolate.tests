@@ -188,3 +188,10 @@ test "stating the noise overrides the look of the digits" {
   expect sequence(values).finding().error >= 0.00005
   expect finds(sequence(values, noise: 0.0), 1.3333, 1e-14)
 }
+
+test "a zero divisor at the latest term leaves the entries of the earlier ones" {
+  answer = exact_series([81, -27, 9, -3, 1, 1].map(n => Fraction(n)))
+  expect answer is :unreliable(found, :latest_unused)
+    and found.limit == Fraction(243, 4)
+    and found.error > 0.0
+}

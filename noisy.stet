@@ -60,7 +60,15 @@ Fraction is Scalar {
   fn minus(self, other: Fraction) -> Fraction { @sub(other) }
   fn times(self, other: Fraction) -> Fraction { @mul(other) }
   fn over(self, divisor: Fraction) -> Fraction? { @div(divisor) }
-  fn roughly(self) -> F64 { max(@to_float().abs(), tiny) * F64(@numerator.sign()) }
+
+  fn roughly(self) -> F64 {
+    if @is_zero() {
+      0.0
+    } else {
+      max(@to_float().abs(), tiny).copysign(F64(@numerator.sign()))
+    }
+  }
+
   fn rounding(self) -> F64 { 0.0 }
   fn from_float(x: F64) -> Fraction? { Fraction.of_float(x) }
   fn from_int(n: Int) -> Fraction { Fraction(n) }
