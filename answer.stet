@@ -38,6 +38,9 @@ Answer<T: Scalar + Shown> is Shown {
     var text = "{finding.limit} ± {brief(finding.error)} ({finding.convergence}"
     text += match finding.order {
       :power(power) => ", order {brief(power)})"
+
+      // Three digits would make a ratio that's just below 1 look like divergence.
+      :ratio(ratio) if ratio.abs() > 0.999 => ", ratio {ratio.round_to(12)})"
       :ratio(ratio) => ", ratio {brief(ratio)})"
       :unknown => ")"
     }

@@ -42,3 +42,9 @@ test brief {
   1.23456e-9 => "1.23e-9"
   1995.0     => "2000"
 }
+
+test "a ratio near 1 isn't shown as 1" {
+  slow = Pattern { convergence: :geometric, order: :ratio(0.99999), is_steady: true }
+  expect "{judge(wynn_and_levin((3.0, 0.5), (3.0, 0.25)), slow, 0.0)}"
+    == "3 ± 0.25 (geometric, ratio 0.99999)"
+}
