@@ -107,9 +107,9 @@ pub fn judge<T: Scalar>(
 }
 
 // The answer to give if the tables had to do without the latest value.
-pub fn Answer.without(self, latest: T) -> Answer<T> {
-  found = @finding()
-  doubt: Doubt = if self is :unreliable(_, :methods_disagree) {
+pub fn without_latest<T: Scalar>(judged: Answer<T>, latest: T) -> Answer<T> {
+  found = judged.finding()
+  doubt: Doubt = if judged is :unreliable(_, :methods_disagree) {
     :methods_disagree
   } else {
     :latest_unused

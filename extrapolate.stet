@@ -139,7 +139,11 @@ fn from_tables<T: Scalar>(moving: [samples.Sample<T>], table_size: TableSize) ->
     estimates = methods.estimates(moving[..moving.size - unused], observed, table_size)
     if estimates.is_empty() { continue }
     judged = answer.judge(estimates, observed, moving[moving.size / 2].value.value)
-    return if unused == 0 { judged } else { judged.without(moving[moving.size - 1].value.value) }
+    return if unused == 0 {
+      judged
+    } else {
+      answer.without_latest(judged, moving[moving.size - 1].value.value)
+    }
   }
 
   fail :no_estimate
