@@ -14,3 +14,13 @@
 5. Giving more terms doesn't let noise ruin my answer.
 6. Terms that plainly diverge never give me a reliable limit.
 7. Bad input is refused with a reason. I never get a crash or a NaN.
+
+## Other rules
+- Without step sizes, fewer than five values are unreliable, unless a table fits them almost exactly. Three terms with equal ratios are taken to be geometric, but three values of a sequence aren't.
+- With step sizes, three values that move one way are reliable. Nothing can check their order, so the error is 1.5 times the correction to the last value.
+- Without a steady pattern, an answer is reliable only if its error is at most a thousandth of the distance from the middle value to the limit.
+- Zero terms and repeated values are passed over, and aren't counted in n or in a ratio.
+- Values are settled once they've repeated at least twice, and for more than twice as long as any earlier pause. A settled answer lists no methods.
+- An order below about 0.02 can't be told from divergence, and is refused.
+- Tables start from the latest value. If a zero divisor there leaves them all empty, the earlier values are used, and the answer is unreliable.
+- An error is a float even for fractions. It's 0 only if nothing was left to estimate, and a call fails if it's too large for a float.
