@@ -143,7 +143,7 @@ fn levin<T: Scalar>(samples: [Sample<T>], picks: [Int], kind: Remainder) -> Entr
 fn richardson<T: Scalar>(samples: [Sample<T>], picks: [Int], pattern: Pattern) -> List<Entry<T>> {
   :power(observed) = pattern.order else return []
   var entries = List<Entry<T>>()
-  if at_observed_order(samples, picks, observed, pattern.drift) is some(entry) {
+  if at_observed_order(samples, picks, observed, pattern.uncertainty) is some(entry) {
     entries.push(entry)
   }
 
@@ -166,18 +166,18 @@ fn at_observed_order<T: Scalar>(
   samples: [Sample<T>],
   picks: [Int],
   order: F64,
-  drift: F64,
+  uncertainty: F64,
 ) -> Entry<T>? {
   columns = richardson_table(samples, picks, order, gap: 1)
   latest = samples[picks[0]].value.value
   if samples.size == 3 {
     first = try columns.get(1)?.first()
-    error = three_value_safety * distance(first.value, latest) + first.noise
+    error = (three_value_safety + uncertainty) * distance(first.value, latest) + first.noise
     return if error.is_finite() { Entry { limit: first.value, error, depth: 1 } } else { none }
   }
 
   entry = try best_entry(columns)
-  Entry { ..entry, error: entry.error + drift * distance(entry.limit, latest) }
+  Entry { ..entry, error: entry.error + uncertainty * distance(entry.limit, latest) }
 }
 
 fn richardson_table<T: Scalar>(

@@ -1,5 +1,5 @@
 // Works out how the values converge from how their changes behave.
-import ./noisy { Noisy, Scalar }
+import ./noisy { Noisy, Scalar, rounded }
 import ./problem { Problem }
 import ./samples { Sample, clear_margin }
 import ./steps { Spacing, observed_order, spacing_of }
@@ -20,8 +20,8 @@ pub data Pattern {
   convergence: Convergence,
   order: Order,
 
-  // How far a power may yet move, as a share of itself, if it goes on as it has.
-  drift: F64 = 0.0,
+  // How far a power may be off, as a share of itself, through noise or because it's still moving.
+  uncertainty: F64 = 0.0,
 
   // Whether there are enough values to see the pattern, and it shows no sign of changing.
   is_steady: Bool,
@@ -142,15 +142,19 @@ fn largest<T: Scalar>(changes: [Noisy<T>]) -> F64 {
 
 // For sizes that fall like 1/(n + c)^q, the number -1/ln(ratio) rises by 1/q with each, whatever c
 // is. That's their slope, and for geometric sizes it's 0. `ahead` is where the slope is heading.
-data Slope { now: F64, ahead: F64 }
+data Slope { now: Noisy<F64>, ahead: Noisy<F64> }
 
 // Takes up to four sizes that are evenly spaced, and the number of such spaces in the whole run.
 // Returns none if fewer than three of them are shrinking, and fails if the last isn't.
 fn slope_of<T: Scalar>(sizes: [Noisy<T>], spaces: F64) -> Slope? fails Problem {
-  var spans = List<F64>()
+  var spans = List<Noisy<F64>>()
   for ratio in ratios_of(sizes) {
     if ratio.size() + ratio.noise < 1.0 {
-      spans.push(-1.0 / ratio.size().ln())
+      span = -1.0 / ratio.size().ln()
+      spans.push(Noisy {
+        value: span,
+        noise: span * span * ratio.noise / max(ratio.size(), ratio.noise),
+      })
     } else {
       spans.clear()
     }
@@ -158,17 +162,20 @@ fn slope_of<T: Scalar>(sizes: [Noisy<T>], spaces: F64) -> Slope? fails Problem {
 
   match spans {
     [] => fail :not_converging
-    [first, second] => Slope { now: second - first, ahead: second - first }
+    [first, second] => Slope { now: second.sub(first), ahead: second.sub(first) }
     [first, second, third] => {
-      now = third - second
-      Slope { now, ahead: now + (now - (second - first)) * (spaces - 2.0) / 2.0 }
+      now = third.sub(second)
+      bend = now.sub(second.sub(first))
+      Slope { now, ahead: now.add(bend.mul(rounded((spaces - 2.0) / 2.0))) }
     }
     else => none
   }
 }
 
 // The slope of terms like r^n/n fades away as n grows, and that of a true power doesn't.
-fn Slope.is_power(self) -> Bool { @now >= geometric_slope and @ahead >= 0.6 * @now }
+fn Slope.is_power(self) -> Bool {
+  @now.value >= geometric_slope and @ahead.value >= 0.6 * @now.value
+}
 
 fn last_ratio<T: Scalar>(changes: [Noisy<T>]) -> Order fails Problem {
   :ratio(ratios_of(changes.last_items(2))[0].value)
@@ -181,16 +188,19 @@ fn alternating<T: Scalar>(changes: [Noisy<T>], spacing: Spacing) -> Pattern fail
   slope = slope_of(sizes, F64(changes.size) / F64(block))
 
   // Terms that level off above zero have a slope that keeps rising.
-  if slope is some(Slope { now, ahead }) and now > 1.0 and ahead > 1.3 * now {
-    fail :not_converging
+  var is_steady = spacing != :uneven
+  if slope is some(Slope { now, ahead }) and now.value > 1.0 {
+    rise = ahead.value - 1.3 * now.value
+    if rise > ahead.noise { fail :not_converging }
+    if rise > 0.0 { is_steady = false }
   }
 
   order: Order = match slope {
-    some(found) if found.is_power() and spacing == :even => :power(1.0 / found.now)
+    some(found) if found.is_power() and spacing == :even => :power(1.0 / found.now.value)
     else => last_ratio(changes)
   }
 
-  Pattern { convergence: :alternating, order, is_steady: spacing != :uneven }
+  Pattern { convergence: :alternating, order, is_steady }
 }
 
 fn monotone<T: Scalar>(samples: [Sample<T>], changes: [Noisy<T>]) -> Pattern fails Problem {
@@ -207,19 +217,22 @@ fn monotone<T: Scalar>(samples: [Sample<T>], changes: [Noisy<T>]) -> Pattern fai
   geometric = Pattern { convergence: :geometric, order: last_ratio(changes), is_steady: true }
   spaces = F64(samples.size) / F64(block)
   slope = slope_of(sizes, spaces) else return geometric
+  now = slope.now.value
+  ahead = slope.ahead
   if not slope.is_power() {
-    is_between = slope.now >= geometric_slope and slope.ahead > 0.1 * slope.now
+    is_between = now >= geometric_slope and ahead.value + ahead.noise > 0.1 * now
     return Pattern { ..geometric, is_steady: not is_between }
   }
 
-  if max(slope.now, slope.ahead) >= harmonic_slope { fail :not_converging }
+  if max(now, ahead.value - ahead.noise) >= harmonic_slope { fail :not_converging }
 
   // The error is the sum of the changes to come, so its power is one less than theirs.
-  drift = (slope.ahead - slope.now).abs() / (slope.now * (1.0 - slope.now))
+  scale = now * (1.0 - now)
+  drift = (ahead.value - now).abs() / scale
   Pattern {
     convergence: :slower,
-    order: :power(1.0 / slope.now - 1.0),
-    drift,
+    order: :power(1.0 / now - 1.0),
+    uncertainty: drift + slope.now.noise / scale,
 
     // Even a pure power seems to drift when it's measured over only a few spaces.
     is_steady: drift <= 0.01 + 4.0 / (spaces * spaces),
@@ -229,13 +242,20 @@ fn monotone<T: Scalar>(samples: [Sample<T>], changes: [Noisy<T>]) -> Pattern fai
 // Takes the order from the last three values and their steps, and checks it with the three before.
 fn by_steps<T: Scalar>(samples: [Sample<T>], spacing: Spacing) -> Pattern fails Problem {
   order = last_order(samples) else fail :not_converging
+  lowest = last_order(samples, noises: 1.0) else 0.0
   earlier = if samples.size == 3 { order } else { last_order(samples[..samples.size - 1]) else 0.0 }
   drift = (order - earlier).abs() / order
   convergence: Convergence = if spacing == :scaled { :geometric } else { :slower }
-  Pattern { convergence, order: :power(order), drift, is_steady: drift <= 0.25 }
+  Pattern {
+    convergence,
+    order: :power(order),
+    uncertainty: drift + 1.0 - lowest / order,
+    is_steady: drift <= 0.25,
+  }
 }
 
-fn last_order<T: Scalar>(samples: [Sample<T>]) -> F64? {
+// The order, if the last ratio is really that many times its noise larger than it seems.
+fn last_order<T: Scalar>(samples: [Sample<T>], noises: F64 = 0.0) -> F64? {
   ratio = try (try samples[samples.size - 1].change).div(try samples[samples.size - 2].change)
-  observed_order(samples, ratio.size())
+  observed_order(samples, ratio.size() + noises * ratio.noise)
 }

@@ -74,13 +74,26 @@ test "more terms don't let noise take over" {
   expect answer is :reliable(found) and covers(answer, known.sum) and found.error <= known.precision
 }
 
+// Twenty-five partial sums, each moved at random by up to `noise`.
+fn Known.noisy_sums(self, noise: F64, seed: u64) -> List<F64> {
+  var rng = random.new(seed), sums = partial_sums(@terms(25))
+  for edit sum in sums { sum += noise * (2.0 * rng.float() - 1.0) }
+  sums
+}
+
 test "noise that's stated is within the error" (known: Known, seed: u64) {
   noise = each(1e-6, 1e-10)
-  var rng = random.new(seed)
-  values = partial_sums(known.terms(25))
-  var noisy = List<F64>()
-  for value in values { noisy.push(value + noise * (2.0 * rng.float() - 1.0)) }
-  expect covers(extrapolate.sequence(noisy, noise: noise), known.sum)
+  expect covers(extrapolate.sequence(known.noisy_sums(noise, seed), noise: noise), known.sum)
+}
+
+test "noise in the observed order is within the error" {
+  sums = Known.telescoping.noisy_sums(1e-6, 104_656_373_648)
+  expect covers(extrapolate.sequence(sums, noise: 1e-6), 1.0)
+}
+
+test "noise doesn't make an alternating series look divergent" {
+  sums = Known.eta_half.noisy_sums(1e-4, u64(each(0..20)))
+  expect covers(extrapolate.sequence(sums, noise: 1e-4), Known.eta_half.sum)
 }
 
 test "the units of the terms don't matter" {
