@@ -149,10 +149,6 @@ proof fn sum_is_the_same(sum: Fraction, first: Fraction, ratio: Fraction, other:
   require first.top() == 0 or is_same(ratio, other)
 
   claim is_geometric_sum(sum, first, other)
-
-  if first.top() == 0 {
-    cancel(first.bottom() * (ratio.bottom() - ratio.top()), sum.top(), 0)
-  }
 }
 
 proof fn cancel(factor: Int, a: Int, b: Int) {
