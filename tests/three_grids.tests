@@ -31,3 +31,58 @@ test "in fractions, only a geometric series has no error" {
     and sum.limit == Fraction(2)
     and sum.error == 0.0
 }
+
+// Round orders and equal factors come up often here, since those are what other tables can fit.
+type Tenths = Int where 1 <= it <= 60
+type Eighths = Int where 9 <= it <= 32
+type Nonzero = i8 where it != 0
+
+data Study { order: Tenths, coarse: Eighths, fine: Eighths?, limit: i8, scale: Nonzero }
+
+fn Study.steps(self) -> List<F64> {
+  middle = F64(@fine else @coarse) / 8.0
+  [middle * F64(@coarse) / 8.0, middle, 1.0]
+}
+
+// The finest step is 1, so the correction to the last value is the scale.
+fn Study.values(self) -> List<F64> {
+  @steps().map(step => F64(@limit) + F64(@scale) * step.pow(F64(@order) / 10.0))
+}
+
+fn Study.is_reported_by(self, limit: F64, error: F64) -> Bool {
+  (limit - F64(@limit)).abs() < 1e-8 and error >= 1.5 * (limit - @values()[2]).abs()
+}
+
+test "any three floats give the limit at their order, and 1.5 times the correction" (study: Study) {
+  values = study.values()
+  terms = [values[0], values[1] - values[0], values[2] - values[1]]
+  noise = each<F64?>(none, 0.0, 1e-6)
+  answer = if each(true, false) {
+    extrapolate.sequence(values, study.steps(), noise)
+  } else {
+    extrapolate.series(terms, study.steps(), noise)
+  }
+
+  expect answer is :reliable(found) and study.is_reported_by(found.limit, found.error)
+}
+
+fn exactly(x: F64) -> Fraction { Fraction.of_float(x) else panic("it's finite") }
+
+test "so do any three fractions" (study: Study) {
+  expect extrapolate.exact_sequence(study.values().map(exactly), study.steps().map(exactly))
+      is :reliable(found)
+    and study.is_reported_by(found.limit.to_float(), found.error)
+}
+
+test "a whole order gives fractions their exact limit, and no error is rounded down" (
+  scale: Nonzero,
+  divisor: Eighths,
+) {
+  steps = [Fraction(each(4, 9)), Fraction(each(2, 3)), Fraction(1)]
+  correction = Fraction(Int(scale).abs(), divisor)
+  is_square = each(true, false)
+  values = steps.map(h => Fraction(1, 3).add(correction.mul(if is_square { h.mul(h) } else { h })))
+  expect extrapolate.exact_sequence(values, steps) is :reliable(found)
+    and found.limit == Fraction(1, 3)
+    and not exactly(found.error).sub(correction.mul(Fraction(3, 2))).numerator.negative
+}
