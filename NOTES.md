@@ -1,10 +1,7 @@
 # Notes
 
 ## Open questions about the spec
-- **What about terms that fit none of the three classes?** Two more are reported: `irregular`, when the signs or sizes follow no simple pattern, and `settled`, when the values have stopped changing.
-- **What is the order of geometric convergence?** It has no power of the step, so the order is then the ratio by which the error shrinks with each term.
-- **Should a divergent series get a value?** The transforms would give 1 + 2 + 4 + … the sum -1. The package fails instead, even if later terms that it wasn't given would shrink.
-- **Is disagreement the only reason to distrust an answer?** Methods can agree and all be wrong, so an answer is also unreliable when the terms show no steady pattern and the tables don't make up for it.
+None.
 
 ## Rules that must always hold
 1. In exact fractions, a convergent geometric series gives me its exact sum.
@@ -14,10 +11,11 @@
 5. Giving more terms doesn't let noise ruin my answer.
 6. Terms that plainly diverge never give me a reliable limit.
 7. Bad input is refused with a reason. I never get a crash or a NaN.
+8. Three grids never claim less error than 1.5 times their correction, apart from an exact geometric series.
 
 ## Other rules
+- Divergent terms are refused, even if later terms that weren't given would shrink.
 - Without step sizes, fewer than five values are unreliable, unless a table fits them almost exactly. Three terms with equal ratios are taken to be geometric, but three values of a sequence aren't.
-- With step sizes, three values that move one way are reliable. Nothing can check their order, so the error is 1.5 times the correction to the last value.
 - Without a steady pattern, an answer is reliable only if its error is at most a thousandth of the distance from the middle value to the limit.
 - Zero terms and repeated values are passed over, and aren't counted in n or in a ratio.
 - Values are settled once they've repeated at least twice, and for more than twice as long as any earlier pause. A settled answer lists no methods.

@@ -25,6 +25,12 @@ pub fn estimates<T: Scalar>(
   pattern: Pattern,
   table_size: Size,
 ) -> List<Estimate<T>> {
+  is_three_grids =
+    samples.size == 3 and samples[0].step is not none and pattern.convergence != :alternating
+  if is_three_grids and pattern.order is :power(order) {
+    return three_grids(samples, order, pattern.uncertainty)
+  }
+
   var found = List<Estimate<T>>()
   for method in Method.all {
     entries = entries_of(method, samples, pattern, table_size)
@@ -33,6 +39,27 @@ pub fn estimates<T: Scalar>(
   }
 
   found
+}
+
+// Three values fix an order and leave nothing to check it with. Any other table that fitted them
+// well would do so by chance, so there's only the estimate at the observed order.
+fn three_grids<T: Scalar>(
+  samples: [Sample<T>],
+  observed: F64,
+  uncertainty: F64,
+) -> List<Estimate<T>> {
+  // The search for the order can miss a round one by a few bits, and fractions would show that.
+  order = if (observed - round_order(observed)).abs() < 1e-12 {
+    round_order(observed)
+  } else {
+    observed
+  }
+
+  entry = at_observed_order(samples, [2, 1, 0], order, uncertainty) else return []
+
+  // The error is a float, and mustn't be rounded to less than was promised.
+  error = entry.error + 4.0 * entry.error.rounding()
+  [Estimate { method: :richardson, limit: entry.limit, error, depth: entry.depth }]
 }
 
 fn entries_of<T: Scalar>(
@@ -147,7 +174,7 @@ fn richardson<T: Scalar>(samples: [Sample<T>], picks: [Int], pattern: Pattern) -
     entries.push(entry)
   }
 
-  order = (2.0 * observed).round() / 2.0
+  order = round_order(observed)
   if order > 0.0 and (observed - order).abs() < 0.15 * max(1.0, order / 2.0) {
     // Symmetric formulas, such as the trapezoid rule, have only even powers.
     gaps: List<Int> = if order.floor_mod(2.0) == 0.0 { [1, 2] } else { [1] }
@@ -156,6 +183,8 @@ fn richardson<T: Scalar>(samples: [Sample<T>], picks: [Int], pattern: Pattern) -
 
   entries
 }
+
+fn round_order(observed: F64) -> F64 { (2.0 * observed).round() / 2.0 }
 
 // With three values, the error is taken to be this many times the correction to the last. It's a
 // little more than the 1.25 of the usual grid convergence index.

@@ -57,21 +57,28 @@ test "any three floats give the limit at their order, and 1.5 times the correcti
   values = study.values()
   terms = [values[0], values[1] - values[0], values[2] - values[1]]
   noise = each<F64?>(none, 0.0, 1e-6)
-  answer = if each(true, false) {
-    extrapolate.sequence(values, study.steps(), noise)
-  } else {
-    extrapolate.series(terms, study.steps(), noise)
-  }
+  expect extrapolate.sequence(values, study.steps(), noise) is :reliable(found)
+    and study.is_reported_by(found.limit, found.error)
 
-  expect answer is :reliable(found) and study.is_reported_by(found.limit, found.error)
+  // Rounding the large second term moves the later sums, and the limit with them.
+  shift = (terms[0] + terms[1]) - values[1]
+  expect extrapolate.series(terms, study.steps(), noise) is :reliable(sum)
+    and study.is_reported_by(sum.limit - shift, sum.error)
 }
 
 fn exactly(x: F64) -> Fraction { Fraction.of_float(x) else panic("it's finite") }
 
+// This compares fractions, since rounding the limit to a float would change the correction.
+fn allows_for(error: F64, correction: Fraction) -> Bool {
+  least = correction.mul(Fraction(if correction.numerator.negative { -3 } else { 3 }, 2))
+  not exactly(error).sub(least).numerator.negative
+}
+
 test "so do any three fractions" (study: Study) {
-  expect extrapolate.exact_sequence(study.values().map(exactly), study.steps().map(exactly))
-      is :reliable(found)
-    and study.is_reported_by(found.limit.to_float(), found.error)
+  values = study.values().map(exactly)
+  expect extrapolate.exact_sequence(values, study.steps().map(exactly)) is :reliable(found)
+    and (found.limit.to_float() - F64(study.limit)).abs() < 1e-8
+    and allows_for(found.error, found.limit.sub(values[2]))
 }
 
 test "a whole order gives fractions their exact limit, and no error is rounded down" (
@@ -79,10 +86,10 @@ test "a whole order gives fractions their exact limit, and no error is rounded d
   divisor: Eighths,
 ) {
   steps = [Fraction(each(4, 9)), Fraction(each(2, 3)), Fraction(1)]
-  correction = Fraction(Int(scale).abs(), divisor)
+  correction = Fraction(scale, divisor)
   is_square = each(true, false)
   values = steps.map(h => Fraction(1, 3).add(correction.mul(if is_square { h.mul(h) } else { h })))
   expect extrapolate.exact_sequence(values, steps) is :reliable(found)
     and found.limit == Fraction(1, 3)
-    and not exactly(found.error).sub(correction.mul(Fraction(3, 2))).numerator.negative
+    and allows_for(found.error, correction)
 }
