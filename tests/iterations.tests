@@ -36,4 +36,53 @@ test "sin(n)/n has no simple pattern" {
 
 test "an iteration that ends up hopping between two values has no limit" {
   expect iterate(0.5, each(40, 60, 300), x => 3.05 * x * (1.0 - x)) fails :not_converging
+
+  // Only rounding moves the first of these, and the second still wobbles about its cycle.
+  expect iterate(0.72, 210, x => 3.33 * x * (1.0 - x)) fails :not_converging
+  expect iterate(0.92, 80, x => 3.42 * x * (1.0 - x)) fails :not_converging
+}
+
+type Slope = Int where 5 <= it <= 90
+type Count = Int where 12 <= it <= 120
+
+// Near its fixed point, any smooth map is a slope and a bend.
+test "any iteration that overshoots and converges reports its slope" (
+  slope: Slope,
+  bend: i8,
+  limit: i8,
+  count: Count,
+) {
+  ratio = -F64(slope) / 100.0
+  fixed = F64(limit) / 7.0
+  answer = iterate(fixed + 0.1, count, x => {
+    off = x - fixed
+    fixed + off * (ratio + off * F64(bend) / 256.0)
+  })
+
+  expect alternates(answer, ratio) and finds(answer, fixed)
+}
+
+type Growth = Int where 305 <= it <= 344
+type Start = Int where 1 <= it <= 99
+type LongCount = Int where 80 <= it <= 400
+
+// The logistic map has a cycle of two values at each of these rates.
+test "any cycle of two values is refused" (rate: Growth, start: Start, count: LongCount) {
+  expect iterate(
+    F64(start) / 100.0,
+    count,
+    x => F64(rate) / 100.0 * x * (1.0 - x),
+  ) fails :not_converging
+}
+
+fn is_irregular(count: Int, size: fn(F64) -> F64) -> Bool {
+  terms = List.filled_by(count, at => (-1.0).powi(at) * size(F64(at + 1)))
+  extrapolate.series(terms).finding().convergence == :irregular
+}
+
+test "a ratio that keeps swinging, or that heads for -1, is still irregular" {
+  count = each(20, 31, 40)
+  expect is_irregular(count, n => 0.7.pow(n) * (1.0 + 0.1 * n.sin()))
+  expect is_irregular(count, n => 0.5.pow(n) * n * (5.0 + (-1.0).pow(n)))
+  expect is_irregular(count, n => 1.0 / n + (-1.0).pow(n) / (n * n + 1.0))
 }
