@@ -49,6 +49,7 @@ A call fails with a `Problem` if the input is bad, if there are too few values, 
 | The terms | Methods |
 |-|-|
 | Alternating or geometric | Wynn's epsilon, and Levin's t and u |
+| Alternating, with a ratio that keeps swinging about its limit, as in x → cos x | Wynn's epsilon |
 | Slower | Richardson, Levin's u, and (without steps) Wynn's epsilon on every doubling of n |
 | Steps that shrink by one factor | Richardson, Wynn's epsilon and Levin's t |
 | Uneven steps | Richardson |

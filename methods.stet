@@ -89,7 +89,7 @@ fn entries_of<T: Scalar>(
 
     // Levin's transform needs changes that vary smoothly.
     (:levin, :irregular | :settled) => []
-    (:levin, _) if spacing == :uneven => []
+    (:levin, _) if spacing == :uneven or pattern.is_swinging => []
 
     // The remainder u has to vanish with the step, and where steps are scaled it needn't.
     (:levin, _) if spacing == :scaled => choices.filter_map(picks => levin(samples, picks, :t))

@@ -25,6 +25,9 @@ pub data Pattern {
 
   // Whether there are enough values to see the pattern, and it shows no sign of changing.
   is_steady: Bool,
+
+  // Whether the ratio of the changes keeps going from one side of its limit to the other.
+  is_swinging: Bool = false,
 }
 
 // With fewer values than this, almost anything looks like a pattern.
@@ -44,10 +47,22 @@ pub fn classify<T: Scalar>(all: [Sample<T>]) -> Pattern fails Problem {
   // Early terms often behave differently, and it's the later ones that lead to the limit.
   ratios = ratios_of(changes.last_items(max(4, changes.size / 2)))
   is_alternating = ratios[0].value < 0.0
+  if ratios.any(ratio => (ratio.value < 0.0) != is_alternating) { return irregular(changes) }
+
+  // A ratio that turns may still be closing in on one number, as a fixed-point iteration's does.
   spacing = spacing_of(all)
-  is_erratic = spacing != :uneven and turns(ratios) > 1
-  if is_erratic or ratios.any(ratio => (ratio.value < 0.0) != is_alternating) {
-    return irregular(changes)
+  turn_count = if spacing == :uneven { 0 } else { turns(ratios) }
+  is_closing_in = is_alternating and turn_count > 0 and closes_in(changes)
+  was_growing = ratios.any(ratio => ratio.size() - ratio.noise > 1.0)
+  if turn_count > 1 {
+    if not is_closing_in { return irregular(changes) }
+    order = Order.ratio(-mean_of_last_two(ratios))
+    return Pattern {
+      convergence: :alternating,
+      order,
+      is_steady: not was_growing,
+      is_swinging: true,
+    }
   }
 
   // The caller's steps say what a short run of values can't.
@@ -57,7 +72,9 @@ pub fn classify<T: Scalar>(all: [Sample<T>]) -> Pattern fails Problem {
     return by_steps(samples, spacing)
   }
 
-  var pattern = if is_alternating {
+  var pattern = if is_closing_in {
+    Pattern { convergence: :alternating, order: last_ratio(changes), is_steady: true }
+  } else if is_alternating {
     alternating(changes, spacing)
   } else {
     monotone(samples, changes)
@@ -68,7 +85,6 @@ pub fn classify<T: Scalar>(all: [Sample<T>]) -> Pattern fails Problem {
     return by_steps(samples, spacing)
   }
 
-  was_growing = ratios.any(ratio => ratio.size() - ratio.noise > 1.0)
   if is_short or was_growing or is_collapsing(ratios) { pattern.is_steady = false }
   pattern
 }
@@ -110,14 +126,54 @@ fn ratios_of<T: Scalar>(changes: [Noisy<T>]) -> List<Noisy<F64>> fails Problem {
   ratios
 }
 
+// How far each ratio is from the one before, where noise can't account for that.
+fn swings_of(ratios: [Noisy<F64>]) -> List<Noisy<F64>> {
+  List
+    .filled_by(ratios.size - 1, at => ratios[at + 1].sub(ratios[at]))
+    .filter(swing => swing.stands_out(2.0))
+}
+
 // How often the ratios go from rising to falling, or back.
 fn turns(ratios: [Noisy<F64>]) -> Int {
-  var directions = List
-    .filled_by(ratios.size - 1, at => ratios[at + 1].sub(ratios[at]))
-    .filter(rise => rise.stands_out(2.0))
-    .map(rise => rise.value > 0.0)
+  var directions = swings_of(ratios).map(swing => swing.value > 0.0)
   directions.dedup()
   max(directions.size - 1, 0)
+}
+
+// The share of its size that a change loses over two terms, where any swing cancels.
+fn shrinks_of(ratios: [Noisy<F64>]) -> List<F64> {
+  List.filled_by(ratios.size - 1, at => 1.0 - ratios[at].value * ratios[at + 1].value)
+}
+
+// The size of a ratio that swings is better measured over two changes, where the swings cancel.
+fn mean_of_last_two(ratios: [Noisy<F64>]) -> F64 {
+  ratios[ratios.size - 1].size().sqrt() * ratios[ratios.size - 2].size().sqrt()
+}
+
+// Whether the ratio of alternating changes swings less and less about a number between -1 and 0.
+// Fails if the swings die out and the changes don't, as when an iteration falls into a cycle.
+fn closes_in<T: Scalar>(changes: [Noisy<T>]) -> Bool fails Problem {
+  ratios = ratios_of(changes.last_items(max(6, changes.size / 2)))
+  swings = swings_of(ratios)
+  mean = mean_of_last_two(ratios)
+  if swings.size < 2 or shrinks_of(ratios).any(shrink => shrink <= 0.0) { return false }
+  half = swings.size.ceil_div(2)
+
+  // Swings that level off above zero shrink far more slowly than either the changes or 1/n do.
+  // Those that don't shrink every time have to halve, since they could fall a little by chance.
+  fall = if ratios_of(swings).all(ratio => ratio.size() - ratio.noise < 1.0) {
+    max(mean.powi(half), 1.0 - F64(half) / F64(changes.size)).pow(0.25)
+  } else {
+    0.5
+  }
+
+  // Rounding keeps a ratio that has settled from swinging any less.
+  negligible = 0.01 * mean * (1.0 - mean)
+  if largest(swings[half..]) >= max(fall * largest(swings[..half]), negligible) { return false }
+
+  // Changes that shrink like a power have a ratio that's heading for -1. An even block compares
+  // changes on the same side of a swing.
+  alternating_slope(changes, wide_block(changes.size).round_up(2))?.is_power() != true
 }
 
 // Ratios that fall faster and faster belong to changes that are about to pass through zero. Until
@@ -181,20 +237,23 @@ fn last_ratio<T: Scalar>(changes: [Noisy<T>]) -> Order fails Problem {
   :ratio(ratios_of(changes.last_items(2))[0].value)
 }
 
-fn alternating<T: Scalar>(changes: [Noisy<T>], spacing: Spacing) -> Pattern fails Problem {
-  block = wide_block(changes.size)
-  count = min(4, changes.size)
+// Terms that level off above zero have a slope that keeps rising.
+fn Slope.levels_off(self, margin: F64 = 0.0) -> Bool {
+  @now.value > 1.0 and @ahead.value - 1.3 * @now.value > margin
+}
+
+// The slope of the changes that are `block` apart. Fails if those plainly level off.
+fn alternating_slope<T: Scalar>(changes: [Noisy<T>], block: Int) -> Slope? fails Problem {
+  count = min(4, changes.size.ceil_div(block))
   sizes = List.filled_by(count, at => changes[changes.size - 1 - (count - 1 - at) * block])
-  slope = slope_of(sizes, F64(changes.size) / F64(block))
+  slope = try slope_of(sizes, F64(changes.size) / F64(block))
+  if slope.levels_off(margin: slope.ahead.noise) { fail :not_converging }
+  slope
+}
 
-  // Terms that level off above zero have a slope that keeps rising.
-  var is_steady = spacing != :uneven
-  if slope is some(Slope { now, ahead }) and now.value > 1.0 {
-    rise = ahead.value - 1.3 * now.value
-    if rise > ahead.noise { fail :not_converging }
-    if rise > 0.0 { is_steady = false }
-  }
-
+fn alternating<T: Scalar>(changes: [Noisy<T>], spacing: Spacing) -> Pattern fails Problem {
+  slope = alternating_slope(changes, wide_block(changes.size))
+  is_steady = spacing != :uneven and slope?.levels_off() != true
   order: Order = match slope {
     some(found) if found.is_power() and spacing == :even => :power(1.0 / found.now.value)
     else => last_ratio(changes)
