@@ -18,6 +18,7 @@ None.
 - Without step sizes, fewer than five values are unreliable, unless a table fits them almost exactly. Three terms with equal ratios are taken to be geometric, but three values of a sequence aren't.
 - Without a steady pattern, an answer is reliable only if its error is at most a thousandth of the distance from the middle value to the limit.
 - Changes that alternate, with a ratio that's closing in on one number between -1 and 0, are alternating. If the ratio keeps swinging, the one reported is the geometric mean of the last two. While it may still be heading for -1, or its swings don't die out, they're irregular.
+- Alternating changes that have all but stopped shrinking, as when an iteration hops between two values, are refused.
 - Zero terms and repeated values are passed over, and aren't counted in n or in a ratio.
 - Values are settled once they've repeated at least twice, and for more than twice as long as any earlier pause. A settled answer lists no methods.
 - An order below about 0.02 can't be told from divergence, and is refused.

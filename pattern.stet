@@ -53,9 +53,12 @@ pub fn classify<T: Scalar>(all: [Sample<T>]) -> Pattern fails Problem {
   spacing = spacing_of(all)
   turn_count = if spacing == :uneven { 0 } else { turns(ratios) }
   is_closing_in = is_alternating and turn_count > 0 and closes_in(changes)
+  is_erratic = turn_count > 1 and not is_closing_in
+  if is_alternating and is_cycling(ratios, is_erratic) { fail :not_converging }
+  if is_erratic { return irregular(changes) }
+
   was_growing = ratios.any(ratio => ratio.size() - ratio.noise > 1.0)
   if turn_count > 1 {
-    if not is_closing_in { return irregular(changes) }
     order = Order.ratio(-mean_of_last_two(ratios))
     return Pattern {
       convergence: :alternating,
@@ -174,6 +177,21 @@ fn closes_in<T: Scalar>(changes: [Noisy<T>]) -> Bool fails Problem {
   // Changes that shrink like a power have a ratio that's heading for -1. An even block compares
   // changes on the same side of a swing.
   alternating_slope(changes, wide_block(changes.size).round_up(2))?.is_power() != true
+}
+
+// Whether alternating changes have all but stopped shrinking, as those of an iteration do when it
+// ends up hopping between two values. Every table would put the limit halfway between them.
+fn is_cycling(ratios: [Noisy<F64>], is_erratic: Bool) -> Bool {
+  // A steady ratio can be as near -1 as it likes, unless rounding could make up the difference.
+  if not is_erratic {
+    return ratios.size >= 3 and shrinks_of(ratios.last_items(3)).all(shrink => shrink.abs() < 1e-12)
+  }
+
+  // Sums of whole pairs of changes even out the swings.
+  block = (ratios.size + 1) / 4 * 2
+  var sizes: List<F64> = [1.0]
+  for at, ratio in ratios.last_items(2 * block - 1) { sizes.push(sizes[at] * ratio.size()) }
+  sizes[block..].sum() > 0.98 * sizes[..block].sum()
 }
 
 // Ratios that fall faster and faster belong to changes that are about to pass through zero. Until
