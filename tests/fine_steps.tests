@@ -1,5 +1,6 @@
 // Steps that get so fine that rounding, or something else, takes over from the pattern.
-import extrapolate { Answer }
+import extrapolate { Answer, Fraction }
+import random
 
 const cos_one = 0.5403023058681398
 
@@ -38,3 +39,170 @@ test "values that rounding drives apart aren't refused" {
 }
 
 expect extrapolate.sequence([1.0, 2.0, 3.0], [4.0, 2.0, 1.0]) fails :not_converging
+
+type Curve = sine | exponential | logarithm | arctangent
+
+fn Curve.at(self, x: F64) -> F64 {
+  match self {
+    :sine => x.sin()
+    :exponential => x.exp()
+    :logarithm => x.ln()
+    :arctangent => x.atan()
+  }
+}
+
+fn Curve.slope(self, x: F64) -> F64 {
+  match self {
+    :sine => x.cos()
+    :exponential => x.exp()
+    :logarithm => 1.0 / x
+    :arctangent => 1.0 / (1.0 + x * x)
+  }
+}
+
+// From 1 to 1.4, where no curve's leading error term is near zero.
+type Thousandths = Int where 1000 <= it <= 1400
+type Halvings = Int where 25 <= it <= 60
+
+test "any central difference that's halved into its rounding keeps its limit and order" (
+  curve: Curve,
+  place: Thousandths,
+  count: Halvings,
+) {
+  x = F64(place) / 1000.0
+  answer = at_steps(halvings(count), h => (curve.at(x + h) - curve.at(x - h)) / (2.0 * h))
+  expect is_near(answer, curve.slope(x), 1e-10) and has_order(answer, 2.0)
+  expect answer is :reliable(_) or is_left_out(answer)
+}
+
+fn is_left_out(answer: Answer<F64>) -> Bool {
+  answer is :unreliable(_, doubt) and doubt.reason.contains("later values were left out")
+}
+
+type Refinement = halved | thirded | even | uneven
+
+fn Refinement.step(self, at: Int) -> F64 {
+  match self {
+    :halved => 0.5.powi(at + 2)
+    :thirded => 3.0.powi(-at - 2)
+    :even => 1.0 / F64(at + 4)
+    :uneven => [0.5, 0.2, 0.1][at % 3] * 0.1.powi(at / 3)
+  }
+}
+
+type Break = scatters | grows | freezes | freezes_elsewhere
+type Power = Int where 1 <= it <= 2
+type GoodCount = Int where 6 <= it <= 10
+type LaterCount = Int where 2 <= it <= 30
+
+test "any break leaves the limit, class and order of the values before it" (
+  refinement: Refinement,
+  kind: Break,
+  power: Power,
+  good: GoodCount,
+  later: LaterCount,
+  seed: u64,
+) {
+  steps = List.filled_by(good + later, at => refinement.step(at))
+  var values = steps[..good].map(h => 0.7.sqrt() + h.powi(power) * (1.0 + h / 7.0))
+  before = extrapolate.sequence(values, steps[..good]).finding()
+  last = values[good - 1]
+  move = values[good - 2] - last
+  var rng = random.new(seed)
+  for at in 1..=later {
+    values.push(match kind {
+      :scatters => last + move * (-1.0).powi(at) * (3.0 + rng.float())
+      :grows => last + move * 2.0.powi(at)
+      :freezes => last
+      :freezes_elsewhere => 0.0
+    })
+  }
+
+  answer = extrapolate.sequence(values, steps)
+  expect is_left_out(answer) and has_order(answer, F64(power))
+  expect answer.finding().convergence == before.convergence
+  expect (answer.finding().limit - 0.7.sqrt()).abs() <= answer.finding().error < move / 10.0
+}
+
+type Tail = List<i16> where it.size <= 12
+
+test "no later values turn a reliable answer into a refusal" (
+  refinement: Refinement,
+  start: [i8; 3],
+  tail: Tail,
+) {
+  values = start.map(n => F64(n)) + tail.map(n => F64(n))
+  steps = List.filled_by(values.size, at => refinement.step(at))
+  var was_reliable = false
+  for count in 3..=values.size {
+    answer = extrapolate.sequence(values[..count], steps[..count], noise: 0.0) catch _ {
+      expect not was_reliable
+      continue
+    }
+
+    was_reliable = was_reliable or answer is :reliable(_)
+  }
+
+  expect extrapolate.sequence(
+    [1.0, 1.5, 1.75] + values,
+    [4.0, 2.0, 1.0] + steps,
+    noise: 0.0,
+  ) succeeds
+}
+
+test "noise that swamps a long, slow run is left out, though it's small" {
+  var rng = random.new(1)
+  noise = each(1e-6, 1e-8)
+  steps = List.filled_by(5000, at => 1.0 / F64(at + 1))
+  values = steps.map(h => (1.0 + h).pow(1.0 / h) + noise * (2.0 * rng.float() - 1.0))
+  answer = extrapolate.sequence(values, steps)
+  expect is_left_out(answer) and answer.finding().convergence == :slower
+
+  // A few dozen early values still come nearer than the last one does.
+  expect is_near(answer, 1.0.exp(), (1.0.exp() - values[4999]) / 2.0)
+}
+
+test "fractions and series can break too" {
+  steps = List.filled_by(9, at => Fraction(1, 2.pow(at)))
+  terms = [729, 243, 81, 27, 9, 3, 50, -400, 3000].map(n => Fraction(n))
+  expect extrapolate.exact_series(terms, steps) is :unreliable(found, doubt)
+    and found.limit == Fraction(2187, 2)
+    and doubt.reason.contains("left out")
+}
+
+test "values that plainly diverge are refused, or unreliable if they began by converging" {
+  refinement = each(Refinement.all)
+  steps = List.filled_by(each(6, 12, 40), at => refinement.step(at))
+  expect at_steps(steps, h => 1.0 / h) fails :not_converging
+  expect at_steps(steps, h => h.ln()) fails :not_converging
+  expect is_left_out(at_steps(halvings(each(12, 40)), h => h * h + 1e-5 / h))
+}
+
+test "values that go on converging are all used" {
+  steps = halvings(each(6, 10, 20, 40))
+  expect at_steps(steps, h => 2.0 + h * h + 0.001 * h) is :reliable(mixed)
+    and (mixed.limit - 2.0).abs() <= mixed.error < 1e-12
+  expect at_steps(steps, h => 2.0 + (-1.0 / h).exp()) is :reliable(fast)
+    and (fast.limit - 2.0).abs() <= fast.error < 1e-6
+}
+
+test "three values that look steady by accident don't make the rest a break" {
+  steps = List.filled_by(each(12, 25, 40), at => 1.0 / F64(at + 1))
+  terms = steps.map(h => h * (1.0 / h).sin())
+  expect extrapolate.series(terms, steps).finding().convergence == :irregular
+}
+
+test "sinking into noise that's known isn't a break" {
+  steps = halvings(each(12, 20, 40))
+  expect at_steps(steps, h => 2.0 + h.powi(4)) is :reliable(_)
+  expect at_steps(steps, h => (0.7.sqrt() + h * h).round_to(6)) is :reliable(_)
+}
+
+test "a little more rounding than expected costs neither the order nor trust" {
+  answer = at_steps(halvings(14), h => {
+    count = (1.0 / h).to_int() else panic("it's a small power of two")
+    h * List.filled_by(count, at => ((F64(at) + 0.5) * h).exp()).sum()
+  })
+
+  expect answer is :reliable(_) and is_near(answer, 1.0.expm1(), 1e-13) and has_order(answer, 2.0)
+}
