@@ -8,16 +8,18 @@ None.
 2. A zero divisor ends its table, and I keep the entries that came before it.
 3. If the methods disagree beyond their error estimates, I'm told that the answer is unreliable, and I see each one.
 4. When my terms follow one of the three patterns, the true limit is within the error that I'm given.
-5. Giving more terms doesn't let noise ruin my answer.
+5. Giving more terms doesn't let noise ruin my answer. Going on to finer steps never turns a good answer into a refusal, or into a reliable one that noise has ruined.
 6. Terms that plainly diverge never give me a reliable limit.
 7. Bad input is refused with a reason. I never get a crash or a NaN.
 8. Three grids never claim less error than 1.5 times their correction, apart from an exact geometric series.
 
 ## Other rules
-- Divergent terms are refused, even if later terms that weren't given would shrink.
+- Divergent terms are refused, even if later terms that weren't given would shrink. With step sizes, if the first three or more values give a reliable answer by themselves, that's given as unreliable instead.
+- With step sizes, values that stop dead while their pattern called for more have frozen, and aren't settled. Fading into the known noise is no break.
+- Later values that go on converging, at another order or with no simple pattern, aren't left out.
 - Without step sizes, fewer than five values are unreliable, unless a table fits them almost exactly. Three terms with equal ratios are taken to be geometric, but three values of a sequence aren't.
 - Without a steady pattern, an answer is reliable only if its error is at most a thousandth of the distance from the middle value to the limit.
-- Changes that alternate, with a ratio that's closing in on one number between -1 and 0, are alternating. If the ratio keeps swinging, the one reported is the geometric mean of the last two. While it may still be heading for -1, or its swings don't die out, they're irregular.
+- Changes that alternate, with a ratio that's closing in on one number between -1 and 0, are alternating. If the ratio keeps swinging, the one reported is the geometric mean of the last two. While it may still be heading for -1, or its swings don't die out, they're irregular, or refused if they hardly shrink.
 - Alternating changes that have all but stopped shrinking, as when an iteration hops between two values, are refused.
 - Zero terms and repeated values are passed over, and aren't counted in n or in a ratio.
 - Values are settled once they've repeated at least twice, and for more than twice as long as any earlier pause. A settled answer lists no methods.

@@ -60,6 +60,13 @@ Three values that move one way, with their steps, are reliable. Nothing can chec
 
 A million floats take about a tenth of a second. A thousand fractions such as 1/n take about a third of a second, and ten thousand take twenty seconds.
 
+## When the steps get too fine
+Rounding often grows as the step shrinks, as it does in a finite difference. You don't have to know where it takes over. If values with step sizes converge in a steady pattern, and later ones leave it by scattering, growing again or freezing, the call isn't refused. The limit, class and order come from the values before the break, up to where the pattern was steadiest.
+
+A break may be a real change and not noise, so the answer is then unreliable, with the doubt `:later_left_out`, and its error speaks only for the earlier values. Later values that merely waver, and whose own error still covers the earlier limit, leave the answer reliable.
+
+**Noise that's too small to break the pattern goes unseen unless you state it** with `noise`. The error can then be too small, most often in the last few steps before a break.
+
 ## What's proved
 - Given three or more terms of a convergent geometric series, `exact_series` returns its exact sum as reliable, with an error of 0. If you pass step sizes, it may refuse those instead.
 - An answer is marked `:methods_disagree` exactly when two of the estimates that it shows are further apart than their errors add up to. Weighing the estimates drops none of them. How that distance is measured is only tested.
@@ -67,6 +74,6 @@ A million floats take about a tenth of a second. A thousand fractions such as 1/
 - Adding, subtracting, multiplying and dividing fractions is exact. That the common factor which is canceled really is one is checked on every call, and lowest terms are only tested.
 
 ## What's only tested
-Everything else: the classification, the transforms, the order, the refusal of bad input and of divergent series, and the error estimates. The tests compare these with known limits, at lengths from five terms to two million, with and without noise.
+Everything else: the classification, the transforms, the order, the refusal of bad input and of divergent series, finding a break, and the error estimates, including the least error of three grids. The tests compare these with known limits, at lengths from five terms to two million, with and without noise.
 
 **The error is an estimate, and not a bound,** since no first terms can fix a limit. It's usually ten to a thousand times too large. It can be too small if the terms mix two behaviors, as 1/n² + 0.01/n^1.5 does, if they hold a logarithm, or if they haven't yet settled into their final pattern.

@@ -9,6 +9,7 @@
 pub module
 
 import ./answer
+import ./breaks { Cut, Earlier }
 import ./fraction
 import ./geometric { converges_geometrically, is_geometric_sum }
 import ./methods
@@ -18,6 +19,7 @@ import ./precision { Precision }
 import ./problem
 import ./samples
 import ./selection
+import ./steps { spacing_of }
 
 pub type Answer<T: Scalar> = answer.Answer<T>
 pub type Finding<T: Scalar> = answer.Finding<T>
@@ -112,6 +114,48 @@ fn precision_of(numbers: [F64], noise: F64?) -> Precision {
 }
 
 fn analyze<T: Scalar>(given: [samples.Sample<T>], table_size: TableSize) -> Answer<T>
+    fails Problem {
+  claim if succeeds { result.reports_disagreement() }
+
+  if given[0].step is none { return from_all(given, table_size) }
+
+  // Finer steps can bring more noise, so the latest values aren't always the best.
+  spacing = spacing_of(given)
+  whole = from_all(given, table_size) catch problem {
+    earlier = before_break(given, breaks.cuts(given, spacing), table_size) else fail problem
+    return :unreliable(earlier.found, :later_left_out)
+  }
+
+  moving = breaks.up_to_freeze(given)
+  convergence = whole.finding().convergence
+  if convergence != :irregular and breaks.ends_steadily(moving, spacing) { return whole }
+
+  // Like a refusal, values that have frozen give way to any earlier answer. Others need a pattern.
+  cuts =
+    breaks.cuts(moving, spacing).filter(cut => cut.drift.is_finite() or convergence == :settled)
+  earlier = before_break(moving, cuts, table_size) else return whole
+  breaks.weigh(moving, spacing, whole, earlier)
+}
+
+// The first of the cuts that leaves a reliable answer.
+fn before_break<T: Scalar>(
+  given: [samples.Sample<T>],
+  cuts: [Cut],
+  table_size: TableSize,
+) -> Earlier<T>? {
+  claim if result is some(earlier) { answer.all_agree(earlier.found.estimates) }
+
+  for cut in cuts {
+    :reliable(found) = (from_all(given[..cut.count], table_size) catch _ { continue }) else continue
+
+    // A steady end isn't enough if the values before it leave the whole without an order.
+    if found.order is not :unknown or not cut.drift.is_finite() { return Earlier { cut, found } }
+  }
+
+  none
+}
+
+fn from_all<T: Scalar>(given: [samples.Sample<T>], table_size: TableSize) -> Answer<T>
     fails Problem {
   claim if succeeds { result.reports_disagreement() }
 

@@ -31,7 +31,7 @@ pub data Pattern {
 }
 
 // With fewer values than this, almost anything looks like a pattern.
-const values_for_a_pattern = 5
+pub const values_for_a_pattern = 5
 
 // A gentler slope than this, which is that of terms like 1/n^10, counts as geometric.
 const geometric_slope = 0.1

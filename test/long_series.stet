@@ -8,12 +8,30 @@ fn finds(term: fn(F64) -> F64, sum: F64) -> Bool {
   answer is :reliable(found) and (found.limit - sum).abs() <= found.error < 1e-10
 }
 
+// Partial sums of 1/n² at a million steps, of which the last `spoiled` are far off.
+fn survives(step: fn(F64) -> F64, spoiled: Int) -> Bool {
+  count = 1_000_000
+  steps = List.filled_by(count, at => step(F64(at + 1)))
+  terms = List.filled_by(count, at => if at < count - spoiled { F64(at + 1).powi(-2) } else { 1.0 })
+  answer = extrapolate.series(terms, steps)
+  Console.print("{answer}")
+  is_marked = if spoiled == 0 {
+    answer is :reliable(_)
+  } else {
+    answer is :unreliable(_, :later_left_out)
+  }
+
+  is_marked and (answer.finding().limit - pi * pi / 6.0).abs() <= answer.finding().error < 1e-8
+}
+
 fn main() -> u8 {
   exact = extrapolate.exact_series(List.filled_by(2000, at => Fraction(1, (at + 1).pow(2))))
   results = [
     finds(n => 1.0 / (n * n), pi * pi / 6.0),
     finds(n => (-1.0).pow(n + 1.0) / n, 2.0.ln()),
     finds(n => (1.0 - 0.5.powi(17)).pow(n) / n, 17.0 * 2.0.ln()),
+    survives(n => 1.0 / n, spoiled: 0),
+    survives(n => 1.0 / n, spoiled: 300_000),
     exact.finding().limit.to_fixed(30) == "1.644934066848226436472415166646",
   ]
 
