@@ -35,6 +35,12 @@ test "an irregular series gets only Wynn" {
   expect all_cover(found, (pi - 1.0) / 2.0) and found[0].error < 1e-4
 }
 
+test "a ratio that swings gets only Wynn" {
+  found = of_terms(each(12, 15, 20), n => (-0.7).pow(n) + 0.2 * 0.4.pow(n))
+  expect found.map(estimate => estimate.method) == [:wynn]
+  expect all_cover(found, -0.7 / 1.7 + 0.2 * 0.4 / 0.6)
+}
+
 expect strides(10, 3) == [[9, 8, 7], [9, 6, 3]]
 expect spreads(9, 5) == [[8, 7, 6, 5, 4], [8, 5, 3, 2, 1], [8, 4, 2, 1, 0]]
 expect doublings(11, 30) == [7, 3, 1, 0]

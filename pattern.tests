@@ -71,3 +71,41 @@ test "an order that keeps sinking isn't steady" {
 test "rounding doesn't unsettle a sum that has nearly converged" {
   expect of_terms(200, n => n.powi(-7)).is_steady
 }
+
+type Percent = Int where 60 <= it <= 90
+
+// With fewer terms, the widest of these swings could still be heading for -1, which is irregular.
+type SwingCount = Int where 14 <= it <= 24
+
+// Each ratio is on the other side of its limit from the one before, and `fade` times as far from
+// it.
+fn swinging_terms(limit: F64, fade: F64, count: Int) -> List<F64> {
+  var terms: List<F64> = [1.0]
+  for at in 1..count {
+    terms.push(terms[at - 1] * limit * (1.0 + 0.8 * (-fade).powi(at)))
+  }
+
+  terms
+}
+
+test "a swinging ratio is steady only once the later half of the terms all shrink" (
+  limit: Percent,
+  fade: Percent,
+  count: SwingCount,
+) {
+  terms = swinging_terms(-F64(limit) / 100.0, F64(fade) / 100.0, count)
+  found = classify(of_series(terms))
+  later = terms.last_items(count / 2)
+  expect found.convergence == :alternating and found.is_swinging
+  expect found.is_steady == every at in 1..later.size { later[at].abs() <= later[at - 1].abs() }
+
+  // The ratio that's reported is the geometric mean of the last two.
+  mean = -(terms[count - 1] / terms[count - 3]).sqrt()
+  expect found.order is :ratio(shown) and (shown - mean).abs() < 1e-14
+}
+
+test "a swinging ratio that was lately beyond -1 isn't steady" {
+  early = classify(of_series(swinging_terms(-0.9, 0.8, 12)))
+  expect early.is_swinging and not early.is_steady
+  expect classify(of_series(swinging_terms(-0.9, 0.8, 20))).is_steady
+}

@@ -86,3 +86,17 @@ test "a ratio that keeps swinging, or that heads for -1, is still irregular" {
   expect is_irregular(count, n => 0.5.pow(n) * n * (5.0 + (-1.0).pow(n)))
   expect is_irregular(count, n => 1.0 / n + (-1.0).pow(n) / (n * n + 1.0))
 }
+
+type SteepSlope = Int where 50 <= it <= 90
+type Bend = Int where 16 <= it <= 128
+type ShortCount = Int where 12 <= it <= 20
+
+// In a longer run, or with less of a bend, the swings sink into the rounding.
+test "while an iteration's ratio swings, only Wynn's table is used" (
+  slope: SteepSlope,
+  bend: Bend,
+  count: ShortCount,
+) {
+  answer = iterate(0.1, count, x => x * (x * F64(bend) / 256.0 - F64(slope) / 100.0))
+  expect answer.finding().estimates.map(estimate => estimate.method) == [:wynn]
+}
