@@ -76,10 +76,8 @@ pub fn weigh<T: Scalar>(
     gap = distance(found.limit, earlier.found.limit)
     is_borne_out = gap <= found.error
     if found.convergence == :irregular and is_borne_out {
-      return :reliable(Finding {
-        ..earlier.found,
-        error: max(earlier.found.error, found.error + gap),
-      })
+      error = max(earlier.found.error, found.error + gap)
+      return if error.is_finite() { :reliable(Finding { ..earlier.found, error }) } else { whole }
     }
 
     // Noise can make a table stand still at the wrong limit. Uneven steps get the benefit of the

@@ -159,7 +159,7 @@ fn from_all<T: Scalar>(given: [samples.Sample<T>], table_size: TableSize) -> Ans
     fails Problem {
   claim if succeeds { result.reports_disagreement() }
 
-  match samples.tidy(given) {
+  judged: Answer<T> = match samples.tidy(given) {
     :settled(last) => :reliable(Finding {
       limit: last.value,
       error: selection.safety * last.noise,
@@ -169,6 +169,13 @@ fn from_all<T: Scalar>(given: [samples.Sample<T>], table_size: TableSize) -> Ans
     })
     :moving(moving) => from_tables(moving, table_size)
   }
+
+  // A disagreement has to be reported, however wide it is.
+  if not judged.finding().error.is_finite() and judged is not :unreliable(_, :methods_disagree) {
+    fail :no_estimate
+  }
+
+  judged
 }
 
 fn from_tables<T: Scalar>(moving: [samples.Sample<T>], table_size: TableSize) -> Answer<T>

@@ -59,6 +59,7 @@ fn three_grids<T: Scalar>(
 
   // The error is a float, and mustn't be rounded to less than was promised.
   error = entry.error + 4.0 * entry.error.rounding()
+  if not error.is_finite() { return [] }
   [Estimate { method: :richardson, limit: entry.limit, error, depth: entry.depth }]
 }
 
@@ -202,11 +203,11 @@ fn at_observed_order<T: Scalar>(
   if samples.size == 3 {
     first = try columns.get(1)?.first()
     error = (three_value_safety + uncertainty) * distance(first.value, latest) + first.noise
-    return if error.is_finite() { Entry { limit: first.value, error, depth: 1 } } else { none }
+    return Entry { limit: first.value, error, depth: 1 }.if_finite()
   }
 
   entry = try best_entry(columns)
-  Entry { ..entry, error: entry.error + uncertainty * distance(entry.limit, latest) }
+  Entry { ..entry, error: entry.error + uncertainty * distance(entry.limit, latest) }.if_finite()
 }
 
 fn richardson_table<T: Scalar>(

@@ -11,6 +11,11 @@ pub const safety = 8.0
 
 pub data Entry<T: Scalar> { limit: T, error: F64, depth: Int }
 
+// Returns none if the error is too large for a float.
+pub fn Entry.if_finite(take self) -> Entry<T>? {
+  if @error.is_finite() { self } else { none }
+}
+
 // Returns none if the table ended before it had an entry whose error can be estimated.
 // `ends_when_exact` is for Wynn's table, where two equal neighbors are a zero divisor.
 pub fn best_entry<T: Scalar>(columns: Columns<T>, ends_when_exact: Bool = false) -> Entry<T>? {

@@ -8,7 +8,14 @@ fn is_usable(answer: Answer<F64>) -> Bool {
     :unknown => true
   }
 
-  has_order and found.limit.is_finite() and found.error >= 0.0 and not "{answer}".contains("NaN")
+  has_error =
+    found.error >= 0.0 and (found.error.is_finite() or answer is :unreliable(_, :methods_disagree))
+  has_estimates = found.estimates.all(each => each.limit.is_finite() and each.error.is_finite())
+  has_order
+    and has_error
+    and has_estimates
+    and found.limit.is_finite()
+    and not "{answer}".contains("NaN")
 }
 
 test "any floats" (numbers: List<F64>, steps: List<F64>, noise: F64?) {
@@ -78,4 +85,27 @@ test "an error that's too large for a float is refused" {
   huge = Fraction.of_float(1e300) else panic("it's finite")
   terms = List.filled_by(12, at => Fraction((-1).pow(at), at + 1).mul(huge).mul(huge))
   expect extrapolate.exact_series(terms) fails :no_estimate
+}
+
+test "so is one that noise, a zero divisor or a doubtful order makes too large" {
+  expect extrapolate.sequence([1.0, 1.0, 1.0], noise: 5e307) fails :no_estimate
+  expect extrapolate.series([1e307, -1e308, 1e308, -5e307, -5e307]) fails :no_estimate
+  terms = [16e307, 0.0, -10e307, -11e307, -5e307]
+  expect extrapolate.series(terms, [16.0, 8.0, 4.0, 2.0, 1.0]) fails :no_estimate
+}
+
+test "a disagreement is reported even if it's too wide for a float" {
+  terms = [7, -1, -16, 5, -10, 7].map(n => F64(n) * 1e307)
+  expect extrapolate.series(terms) is :unreliable(found, :methods_disagree)
+    and found.error == F64.infinity()
+    and found.estimates.size == 2
+}
+
+type FewRatios = List<i8> where 2 <= it.size <= 8
+
+test "terms near the largest float never give an infinite error" (size: u8, ratios: FewRatios) {
+  terms = shrinking(F64(size) * 7e305, ratios)
+  steps = List.filled_by(each(0, terms.size), at => 0.5.powi(at))
+  noise = each(0.0, 1e305, 1e307)
+  expect is_usable(extrapolate.series(terms, steps, noise) catch _ { return })
 }
