@@ -1,7 +1,7 @@
 # Notes
 
 ## Open questions about the spec
-None.
+- Should rule 5 hold in long runs, whatever that costs? Before a refusal, every start of up to 64 values is tried, and longer ones only at every eighth or so. So values that first become reliable after the 64th, and break again soon after, can still be refused. The terms 1, 2, …, 62, 0.75, 0.375, 0.1875 at steps 1/n are reliable, and are refused if 1000 and 2000 follow. Trying every start would make a refusal take time like the square of the length, so I haven't.
 
 ## Rules that must always hold
 1. In exact fractions, a convergent geometric series gives me its exact sum.

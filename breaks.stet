@@ -18,6 +18,9 @@ const most_drift = 0.5
 // A few values that drift by more than this may only look like a pattern.
 const rough_drift = 0.01
 
+// Up to this many values, it's cheap enough to try cutting them short at every place.
+pub const short_run = 64
+
 // The first `count` values, and how much they drift at their end. That's infinite if they end in no
 // pattern.
 pub data Cut { count: Int, drift: F64 }
@@ -47,7 +50,7 @@ pub fn ends_steadily<T: Scalar>(samples: [Sample<T>], spacing: Spacing) -> Bool 
 pub fn cuts<T: Scalar>(samples: [Sample<T>], spacing: Spacing) -> List<Cut> {
   var found = List<Cut>(), count = samples.size
   while count > 3 {
-    count = if count > 64 { count * 7 / 8 } else { count - 1 }
+    count = if count > short_run { count * 7 / 8 } else { count - 1 }
     drift = match last_drifts(samples[..count], spacing) {
       // Three values have no drift, so nothing speaks for them.
       some(drifts) => drifts.last_items(2).map(beyond_noise).max() else most_drift

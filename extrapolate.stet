@@ -17,7 +17,7 @@ import ./noisy { Scalar }
 import ./pattern
 import ./precision { Precision }
 import ./problem
-import ./samples
+import ./samples { Samples }
 import ./selection
 import ./steps { spacing_of }
 
@@ -49,7 +49,9 @@ pub fn sequence(
 ) -> Answer<F64> fails Problem {
   claim if succeeds { result.reports_disagreement() }
 
-  analyze(samples.of_sequence(values, steps, precision_of(values, noise)), table_size)
+  analyze(sequence_samples(values, steps, noise), table_size, count => {
+    from_all(sequence_samples(values[..count], steps[..count], noise), table_size)
+  })
 }
 
 // Estimates the sum of the series that begins with `terms`. The rest is as for `sequence`, with a
@@ -62,7 +64,9 @@ pub fn series(
 ) -> Answer<F64> fails Problem {
   claim if succeeds { result.reports_disagreement() }
 
-  analyze(samples.of_series(terms, steps, precision_of(terms, noise)), table_size)
+  analyze(series_samples(terms, steps, noise), table_size, count => {
+    from_all(series_samples(terms[..count], steps[..count], noise), table_size)
+  })
 }
 
 // Like `sequence`, but the tables are worked out in exact fractions.
@@ -81,7 +85,9 @@ pub fn exact_sequence(
     return :reliable(geometric.finding(values[0].add(changes.sum), changes.ratio))
   }
 
-  analyze(given, table_size)
+  analyze(given, table_size, count => {
+    from_all(samples.of_sequence(values[..count], steps[..count]), table_size)
+  })
 }
 
 // Like `series`, but the tables are worked out in exact fractions. A convergent geometric series
@@ -102,19 +108,37 @@ pub fn exact_series(
   }
 
   samples.check_steps(steps, terms.size)
-  if geometric.recognize(terms) is some(found) {
-    return :reliable(geometric.finding(found.sum, found.ratio))
-  }
+  if geometric_sum(terms) is some(exact) { return exact }
+  analyze(samples.of_series(terms, steps), table_size, count => {
+    geometric_sum(terms[..count])
+      else from_all(samples.of_series(terms[..count], steps[..count]), table_size)
+  })
+}
 
-  analyze(samples.of_series(terms, steps), table_size)
+fn geometric_sum(terms: [Fraction]) -> Answer<Fraction>? {
+  found = try geometric.recognize(terms)
+  :reliable(geometric.finding(found.sum, found.ratio))
+}
+
+fn sequence_samples(values: [F64], steps: [F64], noise: F64?) -> Samples<F64> fails Problem {
+  samples.of_sequence(values, steps, precision_of(values, noise))
+}
+
+fn series_samples(terms: [F64], steps: [F64], noise: F64?) -> Samples<F64> fails Problem {
+  samples.of_series(terms, steps, precision_of(terms, noise))
 }
 
 fn precision_of(numbers: [F64], noise: F64?) -> Precision {
   if noise is some(stated) { :within(stated) } else { precision.apparent(numbers) }
 }
 
-fn analyze<T: Scalar>(given: [samples.Sample<T>], table_size: TableSize) -> Answer<T>
-    fails Problem {
+// `from_first` is the answer that the caller would have had from that many numbers alone. It
+// needn't be that of the first samples, since later numbers change how rounded they all look.
+fn analyze<T: Scalar>(
+  given: [samples.Sample<T>],
+  table_size: TableSize,
+  from_first: fn(Int) -> Answer<T> fails Problem,
+) -> Answer<T> fails Problem {
   claim if succeeds { result.reports_disagreement() }
 
   if given[0].step is none { return from_all(given, table_size) }
@@ -122,8 +146,10 @@ fn analyze<T: Scalar>(given: [samples.Sample<T>], table_size: TableSize) -> Answ
   // Finer steps can bring more noise, so the latest values aren't always the best.
   spacing = spacing_of(given)
   whole = from_all(given, table_size) catch problem {
-    earlier = before_break(given, breaks.cuts(given, spacing), table_size) else fail problem
-    return :unreliable(earlier.found, :later_left_out)
+    found = before_break(given, breaks.cuts(given, spacing), table_size)?.found
+      else last_reliable(min(given.size - 1, breaks.short_run), from_first)
+      else fail problem
+    return :unreliable(found, :later_left_out)
   }
 
   moving = breaks.up_to_freeze(given)
@@ -150,6 +176,18 @@ fn before_break<T: Scalar>(
 
     // A steady end isn't enough if the values before it leave the whole without an order.
     if found.order is not :unknown or not cut.drift.is_finite() { return Earlier { cut, found } }
+  }
+
+  none
+}
+
+// The reliable answer from the most numbers, up to `most`, if there is one.
+fn last_reliable<T: Scalar>(
+  most: Int,
+  from_first: fn(Int) -> Answer<T> fails Problem,
+) -> Finding<T>? {
+  for count in reverse 3..most + 1 {
+    if (from_first(count) catch _ { continue }) is :reliable(found) { return found }
   }
 
   none

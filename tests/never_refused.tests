@@ -1,0 +1,71 @@
+// With step sizes, values that gave a reliable answer are never refused for what comes after them.
+import extrapolate { Answer, Fraction }
+
+fn even_steps(count: Int) -> List<F64> { List.filled_by(count, at => 1.0 / F64(at + 1)) }
+
+fn is_left_out(answer: Answer<F64>) -> Bool { answer is :unreliable(_, :later_left_out) }
+
+test "later values that make the earlier ones look rounded" {
+  values = [1.0, 1.001, 1.0011, 1.2345, 2.3456]
+  steps = [4.0, 2.0, 1.0, 0.5, 0.25]
+  expect extrapolate.sequence(values[..3], steps[..3]) is :reliable(good)
+    and extrapolate.sequence(values, steps) == :unreliable(good, :later_left_out)
+}
+
+test "later terms that end an exact geometric series" {
+  terms = [9, -3, 1, 50, -400].map(n => Fraction(n))
+  steps = [9, 8, 7, 6, 5].map(n => Fraction(n))
+  expect extrapolate.exact_series(terms, steps) is :unreliable(found, :later_left_out)
+    and found.limit == Fraction(27, 4)
+}
+
+test "later values that grow out of the noise that the earlier ones had settled in" {
+  values = [0.0, 0.25, 0.3, 5.0, 50.0, 500.0]
+  steps = [32.0, 16.0, 8.0, 4.0, 2.0, 1.0]
+  expect extrapolate.sequence(values[..3], steps[..3], noise: 0.1) is :reliable(good)
+    and extrapolate.sequence(values, steps, noise: 0.1) == :unreliable(good, :later_left_out)
+}
+
+type Rising = Int where 2 <= it <= 61
+type Later = Int where 1 <= it <= 100
+
+// Only the last of the good terms makes them reliable, so no other place to cut them will do.
+fn survives_a_break(rising: Int, later: Int) -> Bool {
+  good = List.filled_by(rising, at => F64(at + 1)) + [0.75, 0.375, 0.1875]
+  terms = good + List.filled_by(later, at => 1000.0 * F64(at + 1))
+  extrapolate.series(good, even_steps(good.size), noise: 0.0) is :reliable(_)
+    and is_left_out(extrapolate.series(terms, even_steps(terms.size), noise: 0.0))
+}
+
+expect survives_a_break(rising: each(55, 61), later: each(1, 7, 40))
+
+test "a pattern that only shows just before it breaks" (rising: Rising, later: Later) {
+  expect survives_a_break(rising, later)
+}
+
+type FewNumbers = List<i16> where 4 <= it.size <= 10
+type Places = Int where 0 <= it <= 4
+
+test "any later numbers, however they were rounded and whatever their noise" (
+  numbers: FewNumbers,
+  places: Places,
+  noise: u8?,
+) {
+  is_series = each(true, false)
+  given = numbers.map(number => (F64(number) / 7.0).round_to(places))
+  steps = List.filled_by(given.size, at => 0.5.powi(at))
+  stated = noise.map(size => F64(size) / 16.0)
+  var was_reliable = false
+  for count in 3..=given.size {
+    answer = (if is_series {
+      extrapolate.series(given[..count], steps[..count], stated)
+    } else {
+      extrapolate.sequence(given[..count], steps[..count], stated)
+    }) catch _ {
+      expect not was_reliable
+      continue
+    }
+
+    was_reliable = was_reliable or answer is :reliable(_)
+  }
+}
