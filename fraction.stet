@@ -90,6 +90,7 @@ pub fn Fraction.sub(self, other: Fraction) -> Fraction {
     @top() * other.bottom() - other.top() * @bottom(),
     @bottom() * other.bottom(),
   )
+  claim (result.top() == 0) == @is_ratio(other.top(), other.bottom())
 
   numerator = @numerator.mul(other.denominator).sub(other.numerator.mul(@denominator))
   reduced(numerator, @denominator.mul(other.denominator))
@@ -113,7 +114,14 @@ pub fn Fraction.div(self, divisor: Fraction) -> Fraction? {
 
 // Returns the nearest float, which is an infinity if the fraction is beyond the range of floats.
 pub fn Fraction.to_float(self) -> F64 {
-  @numerator.divide_to_float(@denominator) else (F64.infinity() * F64(@numerator.sign()))
+  claim not result.is_nan()
+
+  beyond = if @numerator.negative { -F64.infinity() } else { F64.infinity() }
+  nearest = @numerator.divide_to_float(@denominator) else beyond
+
+  // big's rounding has no proof either.
+  if nearest.is_nan() { panic("a quotient of integers is a number") }
+  nearest
 }
 
 // Writes the fraction as a decimal with that many places. A tie is rounded to an even digit.

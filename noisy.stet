@@ -62,11 +62,12 @@ Fraction is Scalar {
   fn over(self, divisor: Fraction) -> Fraction? { @div(divisor) }
 
   fn roughly(self) -> F64 {
-    if @is_zero() {
-      0.0
-    } else {
-      max(@to_float().abs(), tiny).copysign(F64(@numerator.sign()))
-    }
+    claim if @top() == 0 { result == 0.0 } else { result.abs() == max(@to_float().abs(), tiny) }
+    claim (result > 0.0) == (@top() > 0) and (result < 0.0) == (@top() < 0)
+
+    if @is_zero() { return 0.0 }
+    size = max(@to_float().abs(), tiny)
+    if @numerator.negative { -size } else { size }
   }
 
   fn rounding(self) -> F64 { 0.0 }
@@ -85,6 +86,19 @@ Fraction is Scalar {
 }
 
 pub fn distance<T: Scalar>(a: T, b: T) -> F64 { a.minus(b).roughly().abs() }
+
+// The claims about disagreement and about errors rest on `distance`, so these say what it is.
+pub proof fn distance_of_floats(a: F64, b: F64) { claim identical(distance(a, b), (a - b).abs()) }
+
+pub proof fn distance_of_fractions(a: Fraction, b: Fraction) {
+  claim if distance(a, b) returns gap {
+    if a.is_ratio(b.top(), b.bottom()) {
+      gap == 0.0
+    } else {
+      gap > 0.0 and gap == max(a.sub(b).to_float().abs(), tiny)
+    }
+  }
+}
 
 // A number that may be off by as much as `noise`.
 pub data Noisy<T: Scalar> { value: T, noise: F64 }

@@ -49,3 +49,25 @@ test "a whole power of a fraction is exact, and any other has noise" {
   expect miss.size() > 0.0 and not miss.stands_out()
   expect rounded(1e200).pow(each(2.0, 2.5)) is none
 }
+
+fn exactly(x: F64) -> Fraction { Fraction.of_float(x) else panic("it's finite") }
+
+test "the distance of two fractions is that of the same floats" (a: F64, b: F64) {
+  if not (a.is_finite() and b.is_finite()) { return }
+
+  // Subtracting floats rounds the exact difference once, to the nearest.
+  expect distance(exactly(a), exactly(b)) == (a - b).abs()
+}
+
+test "the distance of two fractions is rounded only once" (a: i16, b: u8, c: i16, d: u8) {
+  left = Fraction(a, Int(b) + 1)
+  right = Fraction(c, Int(d) + 1)
+  top = Int(a) * (Int(d) + 1) - Int(c) * (Int(b) + 1)
+  expect distance(left, right) == F64(top.abs()) / F64((Int(b) + 1) * (Int(d) + 1))
+}
+
+test "fractions that floats can't tell apart still have a distance" {
+  one = Fraction(1)
+  expect distance(one.add(exactly(1e-30)), one) == 1e-30
+  expect distance(one, one.add(exactly(1e-300).mul(exactly(1e-300)))) == tiny
+}
