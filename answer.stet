@@ -1,5 +1,5 @@
 // Weighs the methods' estimates against each other, and says how far to trust the result.
-import ./methods { Estimate }
+import ./methods { Estimate, all_finite }
 import ./noisy { Scalar, distance }
 import ./pattern { Convergence, Order, Pattern }
 
@@ -80,6 +80,9 @@ pub fn judge<T: Scalar>(
   claim identical(result.finding().estimates, old estimates)
   claim (result is :unreliable(_, :methods_disagree)) == not all_agree(old estimates)
   claim if all_agree(old estimates) and pattern.is_steady { result is :reliable(_) }
+  claim if all_finite(old estimates) and not pattern.order.is_nan() {
+    result.finding().has_numbers()
+  }
 
   best = estimates.min_by(estimate => estimate.error) else panic("there's an estimate")
   var finding = Finding {
@@ -109,6 +112,8 @@ pub fn judge<T: Scalar>(
 
 // The answer to give if the tables had to do without the latest value.
 pub fn without_latest<T: Scalar>(judged: Answer<T>, latest: T) -> Answer<T> {
+  claim if judged.finding().has_numbers() and latest.is_number() { result.finding().has_numbers() }
+
   found = judged.finding()
   doubt: Doubt = if judged is :unreliable(_, :methods_disagree) {
     :methods_disagree
@@ -133,4 +138,18 @@ pub spec fn all_agree<T: Scalar>(estimates: [Estimate<T>]) -> Bool {
 // The answer says that the methods disagree exactly when the estimates that it shows do.
 pub spec fn Answer.reports_disagreement(self) -> Bool {
   (self is :unreliable(_, :methods_disagree)) == not all_agree(@finding().estimates)
+}
+
+// Each limit is finite, and so is the error of each method. Nothing is a NaN.
+pub spec fn Finding.has_numbers(self) -> Bool {
+  @limit.is_number()
+    and (@error.is_finite() or @error == F64.infinity())
+    and not @order.is_nan()
+    and all_finite(@estimates)
+}
+
+// Only a disagreement can have an infinite error.
+pub spec fn Answer.has_numbers(self) -> Bool {
+  @finding().has_numbers()
+    and (@finding().error.is_finite() or self is :unreliable(_, :methods_disagree))
 }

@@ -17,7 +17,7 @@ import ./noisy { Scalar }
 import ./pattern
 import ./precision { Precision }
 import ./problem
-import ./samples { Samples }
+import ./samples { Samples, all_numbers }
 import ./selection
 import ./steps { spacing_of }
 
@@ -48,6 +48,7 @@ pub fn sequence(
   table_size: TableSize = default_table_size,
 ) -> Answer<F64> fails Problem {
   claim if succeeds { result.reports_disagreement() }
+  claim if succeeds { result.has_numbers() }
 
   analyze(sequence_samples(values, steps, noise), table_size, count => {
     from_all(sequence_samples(values[..count], steps[..count], noise), table_size)
@@ -63,6 +64,7 @@ pub fn series(
   table_size: TableSize = default_table_size,
 ) -> Answer<F64> fails Problem {
   claim if succeeds { result.reports_disagreement() }
+  claim if succeeds { result.has_numbers() }
 
   analyze(series_samples(terms, steps, noise), table_size, count => {
     from_all(series_samples(terms[..count], steps[..count], noise), table_size)
@@ -76,6 +78,7 @@ pub fn exact_sequence(
   table_size: TableSize = default_table_size,
 ) -> Answer<Fraction> fails Problem {
   claim if succeeds { result.reports_disagreement() }
+  claim if succeeds { result.has_numbers() }
 
   given = samples.of_sequence(values, steps)
 
@@ -98,6 +101,7 @@ pub fn exact_series(
   table_size: TableSize = default_table_size,
 ) -> Answer<Fraction> fails Problem {
   claim if succeeds { result.reports_disagreement() }
+  claim if succeeds { result.has_numbers() }
   claim every ratio: Fraction {
     if converges_geometrically(terms, ratio) and (steps.is_empty() or succeeds) {
       succeeds
@@ -140,6 +144,7 @@ fn analyze<T: Scalar>(
   from_first: fn(Int) -> Answer<T> fails Problem,
 ) -> Answer<T> fails Problem {
   claim if succeeds { result.reports_disagreement() }
+  claim if succeeds and all_numbers(given) { result.has_numbers() }
 
   if given[0].step is none { return from_all(given, table_size) }
 
@@ -170,6 +175,9 @@ fn before_break<T: Scalar>(
   table_size: TableSize,
 ) -> Earlier<T>? {
   claim if result is some(earlier) { answer.all_agree(earlier.found.estimates) }
+  claim if result is some(earlier) and all_numbers(given) {
+    earlier.found.has_numbers() and earlier.found.error.is_finite()
+  }
 
   for cut in cuts {
     :reliable(found) = (from_all(given[..cut.count], table_size) catch _ { continue }) else continue
@@ -196,6 +204,7 @@ fn last_reliable<T: Scalar>(
 fn from_all<T: Scalar>(given: [samples.Sample<T>], table_size: TableSize) -> Answer<T>
     fails Problem {
   claim if succeeds { result.reports_disagreement() }
+  claim if succeeds and all_numbers(given) { result.has_numbers() }
 
   judged: Answer<T> = match samples.tidy(given) {
     :settled(last) => :reliable(Finding {
@@ -219,6 +228,7 @@ fn from_all<T: Scalar>(given: [samples.Sample<T>], table_size: TableSize) -> Ans
 fn from_tables<T: Scalar>(moving: [samples.Sample<T>], table_size: TableSize) -> Answer<T>
     fails Problem {
   claim if succeeds { result.reports_disagreement() }
+  claim if succeeds and all_numbers(moving) { result.finding().has_numbers() }
 
   observed = pattern.classify(moving)
 

@@ -15,6 +15,10 @@ pub table Method | title: Str {
 // One method's limit. `depth` is the column of its table that the limit came from.
 pub data Estimate<T: Scalar> { method: Method, limit: T, error: F64, depth: Int }
 
+pub spec fn all_finite<T: Scalar>(estimates: [Estimate<T>]) -> Bool {
+  every estimate in estimates { estimate.limit.is_number() and estimate.error.is_finite() }
+}
+
 // The positions of the samples that one table uses, latest first.
 type Picks = List<Int>
 
@@ -25,6 +29,8 @@ pub fn estimates<T: Scalar>(
   pattern: Pattern,
   table_size: Size,
 ) -> List<Estimate<T>> {
+  claim all_finite(result)
+
   is_three_grids =
     samples.size == 3 and samples[0].step is not none and pattern.convergence != :alternating
   if is_three_grids and pattern.order is :power(order) {
@@ -69,6 +75,8 @@ fn entries_of<T: Scalar>(
   pattern: Pattern,
   table_size: Size,
 ) -> List<Entry<T>> {
+  claim every entry in result { entry.is_finite() }
+
   count = samples.size
   has_steps = samples[0].step is not none
   spacing = spacing_of(samples)
@@ -169,6 +177,8 @@ fn levin<T: Scalar>(samples: [Sample<T>], picks: [Int], kind: Remainder) -> Entr
 // Richardson's table removes the powers order, order + gap, order + 2 gap and so on of the step.
 // The observed order is never exact, so the round orders near it are tried as well.
 fn richardson<T: Scalar>(samples: [Sample<T>], picks: [Int], pattern: Pattern) -> List<Entry<T>> {
+  claim every entry in result { entry.is_finite() }
+
   :power(observed) = pattern.order else return []
   var entries = List<Entry<T>>()
   if at_observed_order(samples, picks, observed, pattern.uncertainty) is some(entry) {
@@ -198,6 +208,8 @@ fn at_observed_order<T: Scalar>(
   order: F64,
   uncertainty: F64,
 ) -> Entry<T>? {
+  claim if result is some(entry) { entry.is_finite() }
+
   columns = richardson_table(samples, picks, order, gap: 1)
   latest = samples[picks[0]].value.value
   if samples.size == 3 {

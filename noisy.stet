@@ -25,6 +25,9 @@ pub trait Scalar: Copy + Owned {
 
   // The partial sums, each with about one rounding however many terms it has.
   running_sums(terms: [Self]) -> List<Self> uses nothing
+
+  // Whether it's neither an infinity nor a NaN.
+  spec is_number(self) -> Bool
 }
 
 F64 is Scalar {
@@ -36,6 +39,7 @@ F64 is Scalar {
   fn rounding(self) -> F64 { @abs() * (F64.epsilon() / 2.0) + tiny }
   fn from_float(x: F64) -> F64? { if_finite(x) }
   fn from_int(n: Int) -> F64 { F64(n) }
+  spec fn is_number(self) -> Bool { @is_finite() }
 
   // Neumaier's summation, which keeps what each addition rounds away.
   fn running_sums(terms: [F64]) -> List<F64> {
@@ -73,6 +77,7 @@ Fraction is Scalar {
   fn rounding(self) -> F64 { 0.0 }
   fn from_float(x: F64) -> Fraction? { Fraction.of_float(x) }
   fn from_int(n: Int) -> Fraction { Fraction(n) }
+  spec fn is_number(self) -> Bool { true }
 
   fn running_sums(terms: [Fraction]) -> List<Fraction> {
     var sums = List<Fraction>(), sum = Fraction(0)

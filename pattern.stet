@@ -16,6 +16,10 @@ pub type Order =
   | ratio(F64)  // Each error is this multiple of the one before.
   | unknown
 
+pub spec fn Order.is_nan(self) -> Bool {
+  self is :power(number) | :ratio(number) and number.is_nan()
+}
+
 pub data Pattern {
   convergence: Convergence,
   order: Order,
@@ -40,6 +44,8 @@ const geometric_slope = 0.1
 const harmonic_slope = 0.98
 
 pub fn classify<T: Scalar>(all: [Sample<T>]) -> Pattern fails Problem {
+  claim if succeeds { not result.order.is_nan() }
+
   samples = clear_start(all)
   changes = samples.filter_map(sample => sample.change).filter(change => change.stands_out(2.0))
   if changes.size < 2 { fail :too_few_values }
@@ -120,6 +126,10 @@ fn block_size<T: Scalar>(samples: [Sample<T>]) -> Int {
 
 // Each change divided by the one before. A ratio that can't be formed is growth beyond measure.
 fn ratios_of<T: Scalar>(changes: [Noisy<T>]) -> List<Noisy<F64>> fails Problem {
+  claim if succeeds {
+    every ratio in result { not ratio.value.is_nan() }
+  }
+
   var ratios = List<Noisy<F64>>()
   for at in 1..changes.size {
     ratio = changes[at].div(changes[at - 1]) else fail :not_converging
@@ -270,6 +280,8 @@ fn alternating_slope<T: Scalar>(changes: [Noisy<T>], block: Int) -> Slope? fails
 }
 
 fn alternating<T: Scalar>(changes: [Noisy<T>], spacing: Spacing) -> Pattern fails Problem {
+  claim if succeeds { not result.order.is_nan() }
+
   slope = alternating_slope(changes, wide_block(changes.size))
   is_steady = spacing != :uneven and slope?.levels_off() != true
   order: Order = match slope {
@@ -281,6 +293,8 @@ fn alternating<T: Scalar>(changes: [Noisy<T>], spacing: Spacing) -> Pattern fail
 }
 
 fn monotone<T: Scalar>(samples: [Sample<T>], changes: [Noisy<T>]) -> Pattern fails Problem {
+  claim if succeeds { not result.order.is_nan() }
+
   block = block_size(samples)
   sizes = if block == 1 {
     changes.last_items(4).list()
@@ -318,6 +332,8 @@ fn monotone<T: Scalar>(samples: [Sample<T>], changes: [Noisy<T>]) -> Pattern fai
 
 // Takes the order from the last three values and their steps, and checks it with the three before.
 fn by_steps<T: Scalar>(samples: [Sample<T>], spacing: Spacing) -> Pattern fails Problem {
+  claim if succeeds { not result.order.is_nan() }
+
   order = last_order(samples) else fail :not_converging
   lowest = last_order(samples, noises: 1.0) else 0.0
   earlier = if samples.size == 3 { order } else { last_order(samples[..samples.size - 1]) else 0.0 }

@@ -15,11 +15,17 @@ pub data Sample<T: Scalar> { value: Noisy<T>, change: Noisy<T>?, step: T? }
 
 pub type Samples<T: Scalar> = List<Sample<T>>
 
+pub spec fn all_numbers<T: Scalar>(samples: [Sample<T>]) -> Bool {
+  every sample in samples { sample.value.value.is_number() }
+}
+
 pub fn of_sequence<T: Scalar>(
   values: [T],
   steps: [T] = [],
   precision: Precision = :within(0.0),
 ) -> Samples<T> fails Problem {
+  claim if succeeds { all_numbers(result) }
+
   given = checked(values, steps, precision)
   with_steps(given, steps, at => if at == 0 { none } else { given[at].sub(given[at - 1]) })
 }
@@ -29,9 +35,13 @@ pub fn of_series<T: Scalar>(
   steps: [T] = [],
   precision: Precision = :within(0.0),
 ) -> Samples<T> fails Problem {
+  claim if succeeds { all_numbers(result) }
+
   given = checked(terms, steps, precision)
   var sums = List<Noisy<T>>(), total_noise = 0.0
   for at, sum in T.running_sums(terms) {
+    invariant every earlier in sums { earlier.value.is_number() or not earlier.is_finite() }
+
     total_noise += given[at].noise
     sums.push(rounded(sum, total_noise))
   }
@@ -69,6 +79,13 @@ fn with_steps<T: Scalar>(
   steps: [T],
   change_at: fn(Int) -> Noisy<T>?,
 ) -> Samples<T> fails Problem {
+  claim if succeeds { result.size == values.size }
+  claim if succeeds {
+    every at, sample in result {
+      identical(sample.value, values[at]) and sample.value.is_finite()
+    }
+  }
+
   var samples = Samples<T>()
   for at, value in values {
     change = change_at(at)
@@ -91,6 +108,13 @@ pub type Tidied<T: Scalar> = moving(Samples<T>) | settled(Noisy<T>)
 // Drops repeated values, such as the zero terms of the sine series give, and a tail that has sunk
 // into the noise. Either would end a table at once with a zero divisor.
 pub fn tidy<T: Scalar>(samples: [Sample<T>]) -> Tidied<T> fails Problem {
+  claim if succeeds and all_numbers(samples) {
+    match result {
+      :moving(moving) => all_numbers(moving)
+      :settled(last) => last.value.is_number()
+    }
+  }
+
   last = samples.last()?.value else fail :too_few_values
   var end = samples.size
   while end > 1 and not samples[end - 2].value.sub(last).stands_out(quiet_margin) { end -= 1 }

@@ -11,6 +11,8 @@ pub const safety = 8.0
 
 pub data Entry<T: Scalar> { limit: T, error: F64, depth: Int }
 
+pub spec fn Entry.is_finite(self) -> Bool { @limit.is_number() and @error.is_finite() }
+
 // Returns none if the error is too large for a float.
 pub fn Entry.if_finite(take self) -> Entry<T>? {
   if @error.is_finite() { self } else { none }
@@ -19,6 +21,8 @@ pub fn Entry.if_finite(take self) -> Entry<T>? {
 // Returns none if the table ended before it had an entry whose error can be estimated.
 // `ends_when_exact` is for Wynn's table, where two equal neighbors are a zero divisor.
 pub fn best_entry<T: Scalar>(columns: Columns<T>, ends_when_exact: Bool = false) -> Entry<T>? {
+  claim if result is some(best) { best.is_finite() }
+
   var entries = List<Entry<T>>()
   for depth in 1..columns.size {
     error = error_at(columns, depth, ends_when_exact) else continue
@@ -30,6 +34,8 @@ pub fn best_entry<T: Scalar>(columns: Columns<T>, ends_when_exact: Bool = false)
 
 // Estimates the error of a column's first entry from how the column is still moving.
 fn error_at<T: Scalar>(columns: Columns<T>, depth: Int, ends_when_exact: Bool) -> F64? {
+  claim if result is some(error) and error.is_finite() { columns[depth][0].value.is_number() }
+
   values = columns[0]
   column = columns[depth]
   entry = column[0]

@@ -36,6 +36,8 @@ const least_order = 0.02
 // Finds the p for which `limit + c * step^p` goes through the last three samples, given the ratio
 // of their two changes. Returns none if that wouldn't converge.
 pub fn observed_order<T: Scalar>(samples: [Sample<T>], ratio: F64) -> F64? {
+  claim if result is some(order) { least_order <= order <= 1e9 }
+
   coarse = refinement(samples, samples.size - 2).log1p()
   fine = refinement(samples, samples.size - 1).log1p()
   if not (ratio < ratio_for(least_order, coarse, fine)) { return none }
@@ -43,6 +45,8 @@ pub fn observed_order<T: Scalar>(samples: [Sample<T>], ratio: F64) -> F64? {
   // The ratio falls as the order rises. A hundred halvings leave no room between two floats.
   var low = least_order, high = 1e9
   for _ in 0..100 {
+    invariant least_order <= low <= 1e9 and least_order <= high <= 1e9
+
     middle = (low + high) / 2.0
     if ratio <= ratio_for(middle, coarse, fine) { low = middle } else { high = middle }
   }
