@@ -80,8 +80,9 @@ pub fn judge<T: Scalar>(
   claim identical(result.finding().estimates, old estimates)
   claim (result is :unreliable(_, :methods_disagree)) == not all_agree(old estimates)
   claim if all_agree(old estimates) and pattern.is_steady { result is :reliable(_) }
-  claim if all_finite(old estimates) and not pattern.order.is_nan() {
-    result.finding().has_numbers()
+  claim if all_finite(old estimates) and pattern.is_of_moving_values() { result.is_well_made() }
+  claim if result is :reliable(found) and not pattern.is_steady {
+    found.error <= 0.001 * distance(found.limit, midway)
   }
 
   best = estimates.min_by(estimate => estimate.error) else panic("there's an estimate")
@@ -95,7 +96,12 @@ pub fn judge<T: Scalar>(
 
   if not estimates.all(a => estimates.all(b => agree(a, b))) {
     // Any of the methods may be the right one, so the error reaches them all.
-    for estimate in estimates {
+    for at, estimate in estimates {
+      invariant if all_finite(estimates) {
+        best.error <= finding.error
+          and every done in estimates[..at] { distance(best.limit, done.limit) <= finding.error }
+      }
+
       finding.error = max(finding.error, distance(best.limit, estimate.limit))
     }
 
@@ -112,7 +118,7 @@ pub fn judge<T: Scalar>(
 
 // The answer to give if the tables had to do without the latest value.
 pub fn without_latest<T: Scalar>(judged: Answer<T>, latest: T) -> Answer<T> {
-  claim if judged.finding().has_numbers() and latest.is_number() { result.finding().has_numbers() }
+  claim if judged.is_well_made() and latest.is_number() { result.is_well_made() }
 
   found = judged.finding()
   doubt: Doubt = if judged is :unreliable(_, :methods_disagree) {
@@ -128,6 +134,25 @@ fn agree<T: Scalar>(a: Estimate<T>, b: Estimate<T>) -> Bool {
   distance(a.limit, b.limit) <= a.error + b.error
 }
 
+// What holds of every answer that the package gives.
+pub spec fn Answer.is_sound(self) -> Bool {
+  @is_well_made() and (@finding().error.is_finite() or self is :unreliable(_, :methods_disagree))
+}
+
+// The same, except that the error may have overflowed.
+pub spec fn Answer.is_well_made(self) -> Bool {
+  found = @finding()
+  found.has_numbers()
+    and found.rests_on_estimates()
+    and (self is :unreliable(_, :methods_disagree)) == not all_agree(found.estimates)
+    and (all_agree(found.estimates) or found.reaches_each_estimate())
+}
+
+// What holds of a finding that was reliable, whatever doubt is later put on it.
+pub spec fn Finding.is_sound(self) -> Bool {
+  @has_numbers() and @error.is_finite() and @rests_on_estimates() and all_agree(@estimates)
+}
+
 // No two limits are further apart than their errors add up to.
 pub spec fn all_agree<T: Scalar>(estimates: [Estimate<T>]) -> Bool {
   every a in estimates {
@@ -135,21 +160,25 @@ pub spec fn all_agree<T: Scalar>(estimates: [Estimate<T>]) -> Bool {
   }
 }
 
-// The answer says that the methods disagree exactly when the estimates that it shows do.
-pub spec fn Answer.reports_disagreement(self) -> Bool {
-  (self is :unreliable(_, :methods_disagree)) == not all_agree(@finding().estimates)
-}
-
 // Each limit is finite, and so is the error of each method. Nothing is a NaN.
-pub spec fn Finding.has_numbers(self) -> Bool {
+spec fn Finding.has_numbers(self) -> Bool {
   @limit.is_number()
     and (@error.is_finite() or @error == F64.infinity())
     and not @order.is_nan()
     and all_finite(@estimates)
 }
 
-// Only a disagreement can have an infinite error.
-pub spec fn Answer.has_numbers(self) -> Bool {
-  @finding().has_numbers()
-    and (@finding().error.is_finite() or self is :unreliable(_, :methods_disagree))
+// The limit is that of the estimate with the least error, and its error is no less. Only values
+// that have settled show no estimates.
+spec fn Finding.rests_on_estimates(self) -> Bool {
+  if @convergence == :settled { return @estimates.is_empty() }
+  any best in @estimates {
+    identical(best.limit, @limit)
+      and best.error <= @error
+      and every other in @estimates { best.error <= other.error }
+  }
+}
+
+spec fn Finding.reaches_each_estimate(self) -> Bool {
+  every estimate in @estimates { distance(@limit, estimate.limit) <= @error }
 }

@@ -3,7 +3,7 @@
 // A value's pace is the factor by which its change shrank. Its drift is how far the pace moved, as
 // a share of the pace's distance from 0 or ±1. In a steady pattern the drifts die away, and noise
 // makes them grow again.
-import ./answer { Answer, Finding, all_agree }
+import ./answer { Answer, Finding }
 import ./noisy { Noisy, Scalar, distance, rounded }
 import ./pattern { values_for_a_pattern }
 import ./samples { Sample }
@@ -70,9 +70,7 @@ pub fn weigh<T: Scalar>(
   whole: Answer<T>,
   earlier: Earlier<T>,
 ) -> Answer<T> {
-  claim if whole.reports_disagreement() and all_agree(earlier.found.estimates) {
-    result.reports_disagreement()
-  }
+  claim if whole.is_sound() and earlier.found.is_sound() { result.is_sound() }
 
   // If the pace has only wavered, the later values may still be good.
   if whole is :reliable(found) and last_drifts(samples, spacing) is some(drifts) {

@@ -47,8 +47,7 @@ pub fn sequence(
   noise: F64? = none,
   table_size: TableSize = default_table_size,
 ) -> Answer<F64> fails Problem {
-  claim if succeeds { result.reports_disagreement() }
-  claim if succeeds { result.has_numbers() }
+  claim if succeeds { result.is_sound() }
 
   analyze(sequence_samples(values, steps, noise), table_size, count => {
     from_all(sequence_samples(values[..count], steps[..count], noise), table_size)
@@ -63,8 +62,7 @@ pub fn series(
   noise: F64? = none,
   table_size: TableSize = default_table_size,
 ) -> Answer<F64> fails Problem {
-  claim if succeeds { result.reports_disagreement() }
-  claim if succeeds { result.has_numbers() }
+  claim if succeeds { result.is_sound() }
 
   analyze(series_samples(terms, steps, noise), table_size, count => {
     from_all(series_samples(terms[..count], steps[..count], noise), table_size)
@@ -77,8 +75,7 @@ pub fn exact_sequence(
   steps: [Fraction] = [],
   table_size: TableSize = default_table_size,
 ) -> Answer<Fraction> fails Problem {
-  claim if succeeds { result.reports_disagreement() }
-  claim if succeeds { result.has_numbers() }
+  claim if succeeds { result.is_sound() }
 
   given = samples.of_sequence(values, steps)
 
@@ -100,8 +97,7 @@ pub fn exact_series(
   steps: [Fraction] = [],
   table_size: TableSize = default_table_size,
 ) -> Answer<Fraction> fails Problem {
-  claim if succeeds { result.reports_disagreement() }
-  claim if succeeds { result.has_numbers() }
+  claim if succeeds { result.is_sound() }
   claim every ratio: Fraction {
     if converges_geometrically(terms, ratio) and (steps.is_empty() or succeeds) {
       succeeds
@@ -143,8 +139,7 @@ fn analyze<T: Scalar>(
   table_size: TableSize,
   from_first: fn(Int) -> Answer<T> fails Problem,
 ) -> Answer<T> fails Problem {
-  claim if succeeds { result.reports_disagreement() }
-  claim if succeeds and all_numbers(given) { result.has_numbers() }
+  claim if succeeds and all_numbers(given) { result.is_sound() }
 
   if given[0].step is none { return from_all(given, table_size) }
 
@@ -174,10 +169,7 @@ fn before_break<T: Scalar>(
   cuts: [Cut],
   table_size: TableSize,
 ) -> Earlier<T>? {
-  claim if result is some(earlier) { answer.all_agree(earlier.found.estimates) }
-  claim if result is some(earlier) and all_numbers(given) {
-    earlier.found.has_numbers() and earlier.found.error.is_finite()
-  }
+  claim if result is some(earlier) and all_numbers(given) { earlier.found.is_sound() }
 
   for cut in cuts {
     :reliable(found) = (from_all(given[..cut.count], table_size) catch _ { continue }) else continue
@@ -203,8 +195,7 @@ fn last_reliable<T: Scalar>(
 
 fn from_all<T: Scalar>(given: [samples.Sample<T>], table_size: TableSize) -> Answer<T>
     fails Problem {
-  claim if succeeds { result.reports_disagreement() }
-  claim if succeeds and all_numbers(given) { result.has_numbers() }
+  claim if succeeds and all_numbers(given) { result.is_sound() }
 
   judged: Answer<T> = match samples.tidy(given) {
     :settled(last) => :reliable(Finding {
@@ -227,8 +218,7 @@ fn from_all<T: Scalar>(given: [samples.Sample<T>], table_size: TableSize) -> Ans
 
 fn from_tables<T: Scalar>(moving: [samples.Sample<T>], table_size: TableSize) -> Answer<T>
     fails Problem {
-  claim if succeeds { result.reports_disagreement() }
-  claim if succeeds and all_numbers(moving) { result.finding().has_numbers() }
+  claim if succeeds and all_numbers(moving) { result.is_well_made() }
 
   observed = pattern.classify(moving)
 

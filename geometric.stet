@@ -1,6 +1,6 @@
 // Sums a geometric series of fractions. The sum is what the first column of Wynn's table would
 // give, but no float takes part in recognizing it, so it's found however near 1 the ratio is.
-import ./answer { Finding, all_agree }
+import ./answer { Finding }
 import ./fraction { Fraction }
 import ./methods { Estimate }
 
@@ -84,7 +84,7 @@ fn sum_from(first: Fraction, ratio: Fraction) -> Fraction {
 
 // The finding for values whose changes are geometric, and which have this limit.
 pub fn finding(limit: Fraction, ratio: Fraction) -> Finding<Fraction> {
-  claim all_agree(result.estimates)
+  claim result.is_sound()
 
   Finding {
     limit,

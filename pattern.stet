@@ -34,6 +34,11 @@ pub data Pattern {
   is_swinging: Bool = false,
 }
 
+// Values that are still moving aren't called settled, and their order is a number if it's known.
+pub spec fn Pattern.is_of_moving_values(self) -> Bool {
+  @convergence != :settled and not @order.is_nan()
+}
+
 // With fewer values than this, almost anything looks like a pattern.
 pub const values_for_a_pattern = 5
 
@@ -44,7 +49,7 @@ const geometric_slope = 0.1
 const harmonic_slope = 0.98
 
 pub fn classify<T: Scalar>(all: [Sample<T>]) -> Pattern fails Problem {
-  claim if succeeds { not result.order.is_nan() }
+  claim if succeeds { result.is_of_moving_values() }
 
   samples = clear_start(all)
   changes = samples.filter_map(sample => sample.change).filter(change => change.stands_out(2.0))
@@ -280,7 +285,7 @@ fn alternating_slope<T: Scalar>(changes: [Noisy<T>], block: Int) -> Slope? fails
 }
 
 fn alternating<T: Scalar>(changes: [Noisy<T>], spacing: Spacing) -> Pattern fails Problem {
-  claim if succeeds { not result.order.is_nan() }
+  claim if succeeds { result.is_of_moving_values() }
 
   slope = alternating_slope(changes, wide_block(changes.size))
   is_steady = spacing != :uneven and slope?.levels_off() != true
@@ -293,7 +298,7 @@ fn alternating<T: Scalar>(changes: [Noisy<T>], spacing: Spacing) -> Pattern fail
 }
 
 fn monotone<T: Scalar>(samples: [Sample<T>], changes: [Noisy<T>]) -> Pattern fails Problem {
-  claim if succeeds { not result.order.is_nan() }
+  claim if succeeds { result.is_of_moving_values() }
 
   block = block_size(samples)
   sizes = if block == 1 {
@@ -332,7 +337,7 @@ fn monotone<T: Scalar>(samples: [Sample<T>], changes: [Noisy<T>]) -> Pattern fai
 
 // Takes the order from the last three values and their steps, and checks it with the three before.
 fn by_steps<T: Scalar>(samples: [Sample<T>], spacing: Spacing) -> Pattern fails Problem {
-  claim if succeeds { not result.order.is_nan() }
+  claim if succeeds { result.is_of_moving_values() }
 
   order = last_order(samples) else fail :not_converging
   lowest = last_order(samples, noises: 1.0) else 0.0
