@@ -9,17 +9,14 @@
 pub module
 
 import ./answer
-import ./breaks { Cut, Earlier }
+import ./calls { Call }
 import ./fraction
 import ./geometric { converges_geometrically, is_geometric_sum }
 import ./methods
 import ./noisy { Scalar }
 import ./pattern
-import ./precision { Precision }
 import ./problem
-import ./samples { Samples, all_numbers }
-import ./selection
-import ./steps { spacing_of }
+import ./samples
 
 pub type Answer<T: Scalar> = answer.Answer<T>
 pub type Finding<T: Scalar> = answer.Finding<T>
@@ -49,9 +46,8 @@ pub fn sequence(
 ) -> Answer<F64> fails Problem {
   claim if succeeds { result.is_sound() }
 
-  analyze(sequence_samples(values, steps, noise), table_size, count => {
-    from_all(sequence_samples(values[..count], steps[..count], noise), table_size)
-  })
+  call = Call { form: :sequence, numbers: values, steps, noise, table_size }
+  call.respond(call.samples())
 }
 
 // Estimates the sum of the series that begins with `terms`. The rest is as for `sequence`, with a
@@ -64,9 +60,8 @@ pub fn series(
 ) -> Answer<F64> fails Problem {
   claim if succeeds { result.is_sound() }
 
-  analyze(series_samples(terms, steps, noise), table_size, count => {
-    from_all(series_samples(terms[..count], steps[..count], noise), table_size)
-  })
+  call = Call { form: :series, numbers: terms, steps, noise, table_size }
+  call.respond(call.samples())
 }
 
 // Like `sequence`, but the tables are worked out in exact fractions.
@@ -77,7 +72,8 @@ pub fn exact_sequence(
 ) -> Answer<Fraction> fails Problem {
   claim if succeeds { result.is_sound() }
 
-  given = samples.of_sequence(values, steps)
+  call = Call { form: :sequence, numbers: values, steps, table_size }
+  given = call.samples()
 
   // With step sizes, changes that are geometric may be so only by chance.
   if steps.is_empty()
@@ -85,9 +81,7 @@ pub fn exact_sequence(
     return :reliable(geometric.finding(values[0].add(changes.sum), changes.ratio))
   }
 
-  analyze(given, table_size, count => {
-    from_all(samples.of_sequence(values[..count], steps[..count]), table_size)
-  })
+  call.respond(given)
 }
 
 // Like `series`, but the tables are worked out in exact fractions. A convergent geometric series
@@ -108,132 +102,7 @@ pub fn exact_series(
   }
 
   samples.check_steps(steps, terms.size)
-  if geometric_sum(terms) is some(exact) { return exact }
-  analyze(samples.of_series(terms, steps), table_size, count => {
-    geometric_sum(terms[..count])
-      else from_all(samples.of_series(terms[..count], steps[..count]), table_size)
-  })
-}
-
-fn geometric_sum(terms: [Fraction]) -> Answer<Fraction>? {
-  found = try geometric.recognize(terms)
-  :reliable(geometric.finding(found.sum, found.ratio))
-}
-
-fn sequence_samples(values: [F64], steps: [F64], noise: F64?) -> Samples<F64> fails Problem {
-  samples.of_sequence(values, steps, precision_of(values, noise))
-}
-
-fn series_samples(terms: [F64], steps: [F64], noise: F64?) -> Samples<F64> fails Problem {
-  samples.of_series(terms, steps, precision_of(terms, noise))
-}
-
-fn precision_of(numbers: [F64], noise: F64?) -> Precision {
-  if noise is some(stated) { :within(stated) } else { precision.apparent(numbers) }
-}
-
-// `from_first` is the answer that the caller would have had from that many numbers alone. It
-// needn't be that of the first samples, since later numbers change how rounded they all look.
-fn analyze<T: Scalar>(
-  given: [samples.Sample<T>],
-  table_size: TableSize,
-  from_first: fn(Int) -> Answer<T> fails Problem,
-) -> Answer<T> fails Problem {
-  claim if succeeds and all_numbers(given) { result.is_sound() }
-
-  if given[0].step is none { return from_all(given, table_size) }
-
-  // Finer steps can bring more noise, so the latest values aren't always the best.
-  spacing = spacing_of(given)
-  whole = from_all(given, table_size) catch problem {
-    found = before_break(given, breaks.cuts(given, spacing), table_size)?.found
-      else last_reliable(min(given.size - 1, breaks.short_run), from_first)
-      else fail problem
-    return :unreliable(found, :later_left_out)
-  }
-
-  moving = breaks.up_to_freeze(given)
-  convergence = whole.finding().convergence
-  if convergence != :irregular and breaks.ends_steadily(moving, spacing) { return whole }
-
-  // Like a refusal, values that have frozen give way to any earlier answer. Others need a pattern.
-  cuts =
-    breaks.cuts(moving, spacing).filter(cut => cut.drift.is_finite() or convergence == :settled)
-  earlier = before_break(moving, cuts, table_size) else return whole
-  breaks.weigh(moving, spacing, whole, earlier)
-}
-
-// The first of the cuts that leaves a reliable answer.
-fn before_break<T: Scalar>(
-  given: [samples.Sample<T>],
-  cuts: [Cut],
-  table_size: TableSize,
-) -> Earlier<T>? {
-  claim if result is some(earlier) and all_numbers(given) { earlier.found.is_sound() }
-
-  for cut in cuts {
-    :reliable(found) = (from_all(given[..cut.count], table_size) catch _ { continue }) else continue
-
-    // A steady end isn't enough if the values before it leave the whole without an order.
-    if found.order is not :unknown or not cut.drift.is_finite() { return Earlier { cut, found } }
-  }
-
-  none
-}
-
-// The reliable answer from the most numbers, up to `most`, if there is one.
-fn last_reliable<T: Scalar>(
-  most: Int,
-  from_first: fn(Int) -> Answer<T> fails Problem,
-) -> Finding<T>? {
-  for count in reverse 3..most + 1 {
-    if (from_first(count) catch _ { continue }) is :reliable(found) { return found }
-  }
-
-  none
-}
-
-fn from_all<T: Scalar>(given: [samples.Sample<T>], table_size: TableSize) -> Answer<T>
-    fails Problem {
-  claim if succeeds and all_numbers(given) { result.is_sound() }
-
-  judged: Answer<T> = match samples.tidy(given) {
-    :settled(last) => :reliable(Finding {
-      limit: last.value,
-      error: selection.safety * last.noise,
-      convergence: :settled,
-      order: :unknown,
-      estimates: [],
-    })
-    :moving(moving) => from_tables(moving, table_size)
-  }
-
-  // A disagreement has to be reported, however wide it is.
-  if not judged.finding().error.is_finite() and judged is not :unreliable(_, :methods_disagree) {
-    fail :no_estimate
-  }
-
-  judged
-}
-
-fn from_tables<T: Scalar>(moving: [samples.Sample<T>], table_size: TableSize) -> Answer<T>
-    fails Problem {
-  claim if succeeds and all_numbers(moving) { result.is_well_made() }
-
-  observed = pattern.classify(moving)
-
-  // Tables start from the latest value, so a zero divisor right there leaves them all empty. The
-  // values before it still have entries.
-  for unused in 0..min(table_size, moving.size - 2) {
-    estimates = methods.estimates(moving[..moving.size - unused], observed, table_size)
-    if estimates.is_empty() { continue }
-    judged = answer.judge(estimates, observed, moving[moving.size / 2].value.value)
-    return if unused == 0 {
-      judged
-    } else {
-      answer.without_latest(judged, moving[moving.size - 1].value.value)
-    }
-  }
-
-  fail :no_estimate
+  call = Call { form: :series, numbers: terms, steps, table_size }
+  if call.exact_sum() is some(found) { return :reliable(found) }
+  call.respond(call.samples())
 }

@@ -1,0 +1,89 @@
+// What the caller passed. It's kept so that, before a refusal, we can see what fewer numbers would
+// have given. Fewer samples wouldn't do, since later numbers change how rounded they all look.
+import ./analysis { analyze, from_all }
+import ./answer { Answer, Finding }
+import ./breaks { short_run }
+import ./fraction { Fraction }
+import ./geometric
+import ./noisy { Scalar }
+import ./precision { Precision }
+import ./problem { Problem }
+import ./samples { Sample, Samples, all_numbers, of_sequence, of_series }
+
+// How floats and fractions differ as input.
+pub trait Input: Scalar {
+  apparent_precision(numbers: [Self]) -> Precision uses nothing
+
+  // Returns none unless the terms are known to be exactly geometric.
+  geometric_sum(terms: [Self]) -> Finding<Self>? uses nothing
+}
+
+pub F64 is Input {
+  fn apparent_precision(numbers: [F64]) -> Precision { precision.apparent(numbers) }
+  fn geometric_sum(_terms: [F64]) -> Finding<F64>? { none }
+}
+
+pub Fraction is Input {
+  fn apparent_precision(_numbers: [Fraction]) -> Precision { :within(0.0) }
+
+  fn geometric_sum(terms: [Fraction]) -> Finding<Fraction>? {
+    found = try geometric.recognize(terms)
+    geometric.finding(found.sum, found.ratio)
+  }
+}
+
+pub type Form = sequence | series
+
+pub data Call<T: Input> {
+  form: Form,
+  numbers: [T],
+  steps: [T],
+  noise: F64? = none,
+  table_size: Size,
+}
+
+// Fails if the input is bad.
+pub fn Call.samples(self) -> Samples<T> fails Problem {
+  claim if succeeds { all_numbers(result) }
+
+  stated = @noise.map(noise => Precision.within(noise)) else T.apparent_precision(@numbers)
+  match @form {
+    :sequence => of_sequence(@numbers, @steps, stated)
+    :series => of_series(@numbers, @steps, stated)
+  }
+}
+
+pub fn Call.exact_sum(self) -> Finding<T>? {
+  claim if result is some(found) { found.is_sound() }
+
+  if @form == :series { T.geometric_sum(@numbers) } else { none }
+}
+
+// `given` is the call's samples.
+pub fn Call.respond(self, given: [Sample<T>]) -> Answer<T> fails Problem {
+  claim if succeeds and all_numbers(given) { result.is_sound() }
+
+  analyze(given, @table_size) catch problem {
+    for count in reverse 3..min(@steps.size, short_run + 1) {
+      if @first(count).reliable_finding() is some(found) {
+        return :unreliable(found, :later_left_out)
+      }
+    }
+
+    fail problem
+  }
+}
+
+// The call that only has the first `count` numbers.
+fn Call.first(self, count: Size) -> Call<T> {
+  Call { ..self, numbers: @numbers.first_items(count), steps: @steps.first_items(count) }
+}
+
+// Returns none if the call would be refused, or its answer unreliable.
+fn Call.reliable_finding(self) -> Finding<T>? {
+  claim if result is some(found) { found.is_sound() }
+
+  if @exact_sum() is some(found) { return found }
+  :reliable(found) = (from_all(@samples(), @table_size) catch _ { return none }) else return none
+  found
+}
