@@ -1,16 +1,30 @@
 // Goes from checked samples to an answer.
-import ./answer { Answer, Finding }
+import ./answer { Answer, Finding, all_agree }
 import ./breaks { Cut, Earlier }
-import ./methods
+import ./methods { Estimate }
 import ./noisy { Scalar }
-import ./pattern
+import ./pattern { Pattern }
 import ./problem { Problem }
 import ./samples { Sample, all_numbers }
 import ./selection
 import ./steps { spacing_of }
 
-pub fn analyze<T: Scalar>(given: [Sample<T>], table_size: Size) -> Answer<T> fails Problem {
+pub type TableSize = Size where it >= 3
+
+pub fn analyze<T: Scalar>(given: [Sample<T>], table_size: TableSize) -> Answer<T> fails Problem {
   claim if succeeds and all_numbers(given) { result.is_sound() }
+  claim if all_numbers(given) and dissent(given, table_size) is some(found) {
+    succeeds and reports(result, found, has_steps: given[0].step is not none)
+  }
+
+  // Any other answer than that of all the values repeats what some first ones reliably gave.
+  claim if succeeds
+      and not (from_all(given, table_size) returns whole and identical(result, whole)) {
+    any count in 0..=given.size {
+      from_all(given[..count], table_size) returns :reliable(found)
+        and identical(result.finding(), Finding { ..found, error: result.finding().error })
+    }
+  }
 
   if given[0].step is none { return from_all(given, table_size) }
 
@@ -33,8 +47,13 @@ pub fn analyze<T: Scalar>(given: [Sample<T>], table_size: Size) -> Answer<T> fai
 }
 
 // The first of the cuts that leaves a reliable answer.
-fn before_break<T: Scalar>(given: [Sample<T>], cuts: [Cut], table_size: Size) -> Earlier<T>? {
+fn before_break<T: Scalar>(given: [Sample<T>], cuts: [Cut], table_size: TableSize) -> Earlier<T>? {
   claim if result is some(earlier) and all_numbers(given) { earlier.found.is_sound() }
+  claim if result is some(earlier) {
+    0 <= earlier.cut.count <= given.size
+      and from_all(given[..earlier.cut.count], table_size) returns :reliable(found)
+      and identical(found, earlier.found)
+  }
 
   for cut in cuts {
     :reliable(found) = (from_all(given[..cut.count], table_size) catch _ { continue }) else continue
@@ -47,8 +66,11 @@ fn before_break<T: Scalar>(given: [Sample<T>], cuts: [Cut], table_size: Size) ->
 }
 
 // The answer that the samples give if none is left out for a break.
-pub fn from_all<T: Scalar>(given: [Sample<T>], table_size: Size) -> Answer<T> fails Problem {
+pub fn from_all<T: Scalar>(given: [Sample<T>], table_size: TableSize) -> Answer<T> fails Problem {
   claim if succeeds and all_numbers(given) { result.is_sound() }
+  claim if all_numbers(given) and dissent(given, table_size) is some(found) {
+    succeeds and reports(result, found, has_steps: false)
+  }
 
   judged: Answer<T> = match samples.tidy(given) {
     :settled(last) => :reliable(Finding {
@@ -69,15 +91,27 @@ pub fn from_all<T: Scalar>(given: [Sample<T>], table_size: Size) -> Answer<T> fa
   judged
 }
 
-fn from_tables<T: Scalar>(moving: [Sample<T>], table_size: Size) -> Answer<T> fails Problem {
+fn from_tables<T: Scalar>(moving: [Sample<T>], table_size: TableSize) -> Answer<T> fails Problem {
   claim if succeeds and all_numbers(moving) { result.is_well_made() }
+
+  // The answer shows all the estimates from the most values that have any.
+  claim if pattern.classify(moving) returns observed {
+    every unused in 0..min(table_size, moving.size - 2) {
+      if every fewer in 0..unused {
+        estimates_without(fewer, moving, observed, table_size).is_empty()
+      } {
+        found = estimates_without(unused, moving, observed, table_size)
+        found.is_empty() or succeeds and identical(result.finding().estimates, found)
+      }
+    }
+  }
 
   observed = pattern.classify(moving)
 
   // Tables start from the latest value, so a zero divisor right there leaves them all empty. The
   // values before it still have entries.
   for unused in 0..min(table_size, moving.size - 2) {
-    estimates = methods.estimates(moving[..moving.size - unused], observed, table_size)
+    estimates = estimates_without(unused, moving, observed, table_size)
     if estimates.is_empty() { continue }
     judged = answer.judge(estimates, observed, moving[moving.size / 2].value.value)
     return if unused == 0 {
@@ -88,4 +122,36 @@ fn from_tables<T: Scalar>(moving: [Sample<T>], table_size: Size) -> Answer<T> fa
   }
 
   fail :no_estimate
+}
+
+fn estimates_without<T: Scalar>(
+  unused: Int,
+  moving: [Sample<T>],
+  observed: Pattern,
+  table_size: TableSize,
+) -> List<Estimate<T>> {
+  methods.estimates(moving[..moving.size - unused], observed, table_size)
+}
+
+// The estimates that the suitable methods make from all of the values, if those disagree.
+pub spec fn dissent<T: Scalar>(given: [Sample<T>], table_size: TableSize) -> List<Estimate<T>>? {
+  opaque
+
+  if samples.tidy(given) returns :moving(moving) and pattern.classify(moving) returns observed {
+    found = estimates_without(0, moving, observed, table_size)
+    if not all_agree(found) { return found }
+  }
+
+  none
+}
+
+// The answer is unreliable and shows just those estimates, or else it does without the later
+// values.
+pub spec fn reports<T: Scalar>(
+  given: Answer<T>,
+  dissenting: [Estimate<T>],
+  has_steps: Bool,
+) -> Bool {
+  given is :unreliable(found, :methods_disagree) and identical(found.estimates, dissenting)
+    or has_steps and given is :unreliable(_, :later_left_out)
 }

@@ -119,6 +119,7 @@ pub fn judge<T: Scalar>(
 // The answer to give if the tables had to do without the latest value.
 pub fn without_latest<T: Scalar>(judged: Answer<T>, latest: T) -> Answer<T> {
   claim if judged.is_well_made() and latest.is_number() { result.is_well_made() }
+  claim result is :unreliable(kept, _) and identical(kept.estimates, judged.finding().estimates)
 
   found = judged.finding()
   doubt: Doubt = if judged is :unreliable(_, :methods_disagree) {

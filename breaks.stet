@@ -72,6 +72,13 @@ pub fn weigh<T: Scalar>(
 ) -> Answer<T> {
   claim if whole.is_sound() and earlier.found.is_sound() { result.is_sound() }
 
+  // A doubt about the whole never gives way to a reliable answer.
+  claim identical(result, whole)
+    or result is :unreliable(found, :later_left_out) and identical(found, earlier.found)
+    or whole is :reliable(_)
+      and result is :reliable(widened)
+      and identical(widened, Finding { ..earlier.found, error: widened.error })
+
   // If the pace has only wavered, the later values may still be good.
   if whole is :reliable(found) and last_drifts(samples, spacing) is some(drifts) {
     gap = distance(found.limit, earlier.found.limit)

@@ -1,6 +1,6 @@
 // What the caller passed. It's kept so that, before a refusal, we can see what fewer numbers would
 // have given. Fewer samples wouldn't do, since later numbers change how rounded they all look.
-import ./analysis { analyze, from_all }
+import ./analysis { TableSize, analyze, dissent, from_all, reports }
 import ./answer { Answer, Finding }
 import ./breaks { short_run }
 import ./fraction { Fraction }
@@ -39,12 +39,15 @@ pub data Call<T: Input> {
   numbers: [T],
   steps: [T],
   noise: F64? = none,
-  table_size: Size,
+  table_size: TableSize,
 }
 
 // Fails if the input is bad.
 pub fn Call.samples(self) -> Samples<T> fails Problem {
   claim if succeeds { all_numbers(result) }
+  claim if succeeds {
+    result.size == @numbers.size >= 3 and (result[0].step is none) == @steps.is_empty()
+  }
 
   stated = @noise.map(noise => Precision.within(noise)) else T.apparent_precision(@numbers)
   match @form {
@@ -62,16 +65,44 @@ pub fn Call.exact_sum(self) -> Finding<T>? {
 // `given` is the call's samples.
 pub fn Call.respond(self, given: [Sample<T>]) -> Answer<T> fails Problem {
   claim if succeeds and all_numbers(given) { result.is_sound() }
+  claim if analyze(given, @table_size) returns found { succeeds and identical(result, found) }
+  claim if all_numbers(given) and dissent(given, @table_size) is some(found) {
+    succeeds and reports(result, found, has_steps: given[0].step is not none)
+  }
+
+  // A refusal can only give way to what a shorter call would reliably have said.
+  claim if succeeds and analyze(given, @table_size) fails _ {
+    result is :unreliable(found, :later_left_out)
+      and @last_reliable() is some((_, earlier))
+      and identical(earlier, found)
+  }
 
   analyze(given, @table_size) catch problem {
-    for count in reverse 3..min(@steps.size, short_run + 1) {
-      if @first(count).reliable_finding() is some(found) {
-        return :unreliable(found, :later_left_out)
-      }
-    }
-
-    fail problem
+    (_, found) = @last_reliable() else fail problem
+    :unreliable(found, :later_left_out)
   }
+}
+
+// The longest short call that's reliable, as its count and its finding.
+fn Call.last_reliable(self) -> (Size, Finding<T>)? {
+  claim if result is some((count, found)) {
+    3 <= count < @steps.size and identical(@first(count).reliable_finding(), some(found))
+  }
+
+  for count in reverse 3..min(@steps.size, short_run + 1) {
+    if @first(count).reliable_finding() is some(found) { return (count, found) }
+  }
+
+  none
+}
+
+// If the suitable methods disagree about all of the values, the answer says so and shows each.
+pub spec fn Call.dissent_is_in(self, given: Answer<T>) -> Bool {
+  if @samples() returns all and dissent(all, @table_size) is some(found) {
+    return reports(given, found, has_steps: not @steps.is_empty())
+  }
+
+  true
 }
 
 // The call that only has the first `count` numbers.

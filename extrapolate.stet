@@ -8,6 +8,7 @@
 
 pub module
 
+import ./analysis
 import ./answer
 import ./calls { Call }
 import ./fraction
@@ -30,7 +31,7 @@ pub type Fraction = fraction.Fraction
 
 // The most values that one table uses. With floats, noise usually takes over well before the
 // default. With fractions, a larger table gives more digits, and takes much longer.
-pub type TableSize = Size where it >= 3
+pub type TableSize = analysis.TableSize
 
 pub const default_table_size = 30
 
@@ -44,7 +45,10 @@ pub fn sequence(
   noise: F64? = none,
   table_size: TableSize = default_table_size,
 ) -> Answer<F64> fails Problem {
+  spec passed = Call { form: :sequence, numbers: values, steps, noise, table_size }
+
   claim if succeeds { result.is_sound() }
+  claim if succeeds { passed.dissent_is_in(result) }
 
   call = Call { form: :sequence, numbers: values, steps, noise, table_size }
   call.respond(call.samples())
@@ -58,7 +62,10 @@ pub fn series(
   noise: F64? = none,
   table_size: TableSize = default_table_size,
 ) -> Answer<F64> fails Problem {
+  spec passed = Call { form: :series, numbers: terms, steps, noise, table_size }
+
   claim if succeeds { result.is_sound() }
+  claim if succeeds { passed.dissent_is_in(result) }
 
   call = Call { form: :series, numbers: terms, steps, noise, table_size }
   call.respond(call.samples())
@@ -70,18 +77,24 @@ pub fn exact_sequence(
   steps: [Fraction] = [],
   table_size: TableSize = default_table_size,
 ) -> Answer<Fraction> fails Problem {
+  spec passed = Call { form: :sequence, numbers: values, steps, table_size }
+
   claim if succeeds { result.is_sound() }
+  claim if succeeds and geometric_limit(passed, passed.samples()) is none {
+    passed.dissent_is_in(result)
+  }
 
   call = Call { form: :sequence, numbers: values, steps, table_size }
   given = call.samples()
-
-  // With step sizes, changes that are geometric may be so only by chance.
-  if steps.is_empty()
-      and geometric.recognize(given.filter_map(sample => sample.change?.value)) is some(changes) {
-    return :reliable(geometric.finding(values[0].add(changes.sum), changes.ratio))
-  }
-
+  if geometric_limit(call, given) is some(found) { return :reliable(found) }
   call.respond(given)
+}
+
+fn geometric_limit(call: Call<Fraction>, given: [samples.Sample<Fraction>]) -> Finding<Fraction>? {
+  // With step sizes, changes that are geometric may be so only by chance.
+  if not call.steps.is_empty() { return none }
+  changes = try geometric.recognize(given.filter_map(sample => sample.change?.value))
+  geometric.finding(call.numbers[0].add(changes.sum), changes.ratio)
 }
 
 // Like `series`, but the tables are worked out in exact fractions. A convergent geometric series
@@ -91,7 +104,10 @@ pub fn exact_series(
   steps: [Fraction] = [],
   table_size: TableSize = default_table_size,
 ) -> Answer<Fraction> fails Problem {
+  spec passed = Call { form: :series, numbers: terms, steps, table_size }
+
   claim if succeeds { result.is_sound() }
+  claim if succeeds and passed.exact_sum() is none { passed.dissent_is_in(result) }
   claim every ratio: Fraction {
     if converges_geometrically(terms, ratio) and (steps.is_empty() or succeeds) {
       succeeds

@@ -30,11 +30,39 @@ pub fn estimates<T: Scalar>(
   table_size: Size,
 ) -> List<Estimate<T>> {
   claim all_finite(result)
+  claim is_three_grids(samples) or identical(result, best_of_each(samples, pattern, table_size))
 
-  is_three_grids =
-    samples.size == 3 and samples[0].step is not none and pattern.convergence != :alternating
-  if is_three_grids and pattern.order is :power(order) {
+  if is_three_grids(samples)
+      and pattern.convergence != :alternating
+      and pattern.order is :power(order) {
     return three_grids(samples, order, pattern.uncertainty)
+  }
+
+  best_of_each(samples, pattern, table_size)
+}
+
+fn is_three_grids<T: Scalar>(samples: [Sample<T>]) -> Bool {
+  samples.size == 3 and samples[0].step is not none
+}
+
+fn best_of_each<T: Scalar>(
+  samples: [Sample<T>],
+  pattern: Pattern,
+  table_size: Size,
+) -> List<Estimate<T>> {
+  claim all_finite(result)
+
+  // No method that has an entry is left out, whatever the others make of the values.
+  claim every method in Method.all {
+    every entry in entries_of(method, samples, pattern, table_size) {
+      any shown in result { shown.method == method and shown.error <= entry.error }
+    }
+  }
+
+  claim every shown in result {
+    any entry in entries_of(shown.method, samples, pattern, table_size) {
+      identical(shown.limit, entry.limit) and shown.error == entry.error
+    }
   }
 
   var found = List<Estimate<T>>()

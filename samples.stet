@@ -25,6 +25,9 @@ pub fn of_sequence<T: Scalar>(
   precision: Precision = :within(0.0),
 ) -> Samples<T> fails Problem {
   claim if succeeds { all_numbers(result) }
+  claim if succeeds {
+    result.size == values.size >= 3 and (result[0].step is none) == steps.is_empty()
+  }
 
   given = checked(values, steps, precision)
   with_steps(given, steps, at => if at == 0 { none } else { given[at].sub(given[at - 1]) })
@@ -36,6 +39,9 @@ pub fn of_series<T: Scalar>(
   precision: Precision = :within(0.0),
 ) -> Samples<T> fails Problem {
   claim if succeeds { all_numbers(result) }
+  claim if succeeds {
+    result.size == terms.size >= 3 and (result[0].step is none) == steps.is_empty()
+  }
 
   given = checked(terms, steps, precision)
   var sums = List<Noisy<T>>(), total_noise = 0.0
@@ -52,6 +58,11 @@ pub fn of_series<T: Scalar>(
 
 fn checked<T: Scalar>(numbers: [T], steps: [T], precision: Precision) -> List<Noisy<T>>
     fails Problem {
+  claim if succeeds { result.size == numbers.size >= 3 }
+  claim if succeeds {
+    every number in result { number.value.is_number() }
+  }
+
   if precision is :within(noise) and not (noise.is_finite() and noise >= 0.0) { fail :bad_noise }
 
   // A float is allowed a second rounding, for whatever worked it out.
@@ -82,7 +93,9 @@ fn with_steps<T: Scalar>(
   claim if succeeds { result.size == values.size }
   claim if succeeds {
     every at, sample in result {
-      identical(sample.value, values[at]) and sample.value.is_finite()
+      identical(sample.value, values[at])
+        and sample.value.is_finite()
+        and identical(sample.step, steps.get(at))
     }
   }
 
@@ -108,6 +121,7 @@ pub type Tidied<T: Scalar> = moving(Samples<T>) | settled(Noisy<T>)
 // Drops repeated values, such as the zero terms of the sine series give, and a tail that has sunk
 // into the noise. Either would end a table at once with a zero divisor.
 pub fn tidy<T: Scalar>(samples: [Sample<T>]) -> Tidied<T> fails Problem {
+  claim if succeeds and result is :moving(moving) { moving.size >= 3 }
   claim if succeeds and all_numbers(samples) {
     match result {
       :moving(moving) => all_numbers(moving)
