@@ -17,6 +17,8 @@ pub fn analyze<T: Scalar>(given: [Sample<T>], table_size: TableSize) -> Answer<T
     succeeds and reports(result, found, has_steps: given[0].step is not none)
   }
 
+  claim if succeeds and result is :reliable(_) { from_all(given, table_size) returns :reliable(_) }
+
   // Any other answer than that of all the values repeats what some first ones reliably gave.
   claim if succeeds
       and not (from_all(given, table_size) returns whole and identical(result, whole)) {

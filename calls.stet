@@ -77,6 +77,8 @@ pub fn Call.respond(self, given: [Sample<T>]) -> Answer<T> fails Problem {
       and identical(earlier, found)
   }
 
+  claim if fails { @has_no_reliable_start() }
+
   analyze(given, @table_size) catch problem {
     (_, found) = @last_reliable() else fail problem
     :unreliable(found, :later_left_out)
@@ -88,6 +90,8 @@ fn Call.last_reliable(self) -> (Size, Finding<T>)? {
   claim if result is some((count, found)) {
     3 <= count < @steps.size and identical(@first(count).reliable_finding(), some(found))
   }
+
+  claim if result is none { @has_no_reliable_start() }
 
   for count in reverse 3..min(@steps.size, short_run + 1) {
     if @first(count).reliable_finding() is some(found) { return (count, found) }
@@ -105,13 +109,20 @@ pub spec fn Call.dissent_is_in(self, given: Answer<T>) -> Bool {
   true
 }
 
+// No shorter call, of up to 64 numbers, is reliable.
+pub spec fn Call.has_no_reliable_start(self) -> Bool {
+  every count in 3..min(@steps.size, 65) {
+    @first(count).reliable_finding() returns _ and @first(count).reliable_finding() is none
+  }
+}
+
 // The call that only has the first `count` numbers.
-fn Call.first(self, count: Size) -> Call<T> {
+pub fn Call.first(self, count: Size) -> Call<T> {
   Call { ..self, numbers: @numbers.first_items(count), steps: @steps.first_items(count) }
 }
 
 // Returns none if the call would be refused, or its answer unreliable.
-fn Call.reliable_finding(self) -> Finding<T>? {
+pub fn Call.reliable_finding(self) -> Finding<T>? {
   claim if result is some(found) { found.is_sound() }
 
   if @exact_sum() is some(found) { return found }

@@ -1,0 +1,113 @@
+// Rules that compare two calls of the package.
+import ./calls { Call }
+import ./extrapolate { Fraction, TableSize, exact_sequence, exact_series, sequence, series }
+import ./samples { check_steps }
+
+// Going on to finer steps never turns a reliable answer from up to 64 numbers into a refusal,
+// unless the longer input is bad.
+pub proof fn longer_sequence_is_not_refused(
+  numbers: [F64],
+  steps: [F64],
+  noise: F64?,
+  table_size: TableSize,
+  count: Size,
+) {
+  require count <= 64, count < steps.size, steps.size == numbers.size
+
+  spec longer = Call { form: :sequence, numbers, steps, noise, table_size }
+
+  claim if sequence(numbers[..count], steps[..count], noise, table_size) returns :reliable(_)
+      and longer.samples() returns _ {
+    not (sequence(numbers, steps, noise, table_size) fails _)
+  } by {
+    prove identical(longer.first(count), Call {
+      ..longer,
+      numbers: numbers[..count],
+      steps: steps[..count],
+    })
+
+    prove count >= 3
+    prove if longer.first(count).reliable_finding() returns found { found is not none }
+    prove not longer.has_no_reliable_start()
+  }
+}
+
+pub proof fn longer_series_is_not_refused(
+  numbers: [F64],
+  steps: [F64],
+  noise: F64?,
+  table_size: TableSize,
+  count: Size,
+) {
+  require count <= 64, count < steps.size, steps.size == numbers.size
+
+  spec longer = Call { form: :series, numbers, steps, noise, table_size }
+
+  claim if series(numbers[..count], steps[..count], noise, table_size) returns :reliable(_)
+      and longer.samples() returns _ {
+    not (series(numbers, steps, noise, table_size) fails _)
+  } by {
+    prove identical(longer.first(count), Call {
+      ..longer,
+      numbers: numbers[..count],
+      steps: steps[..count],
+    })
+
+    prove count >= 3
+    prove if longer.first(count).reliable_finding() returns found { found is not none }
+    prove not longer.has_no_reliable_start()
+  }
+}
+
+pub proof fn longer_exact_sequence_is_not_refused(
+  numbers: [Fraction],
+  steps: [Fraction],
+  table_size: TableSize,
+  count: Size,
+) {
+  require count <= 64, count < steps.size, steps.size == numbers.size
+
+  spec longer = Call { form: :sequence, numbers, steps, table_size }
+
+  claim if exact_sequence(numbers[..count], steps[..count], table_size) returns :reliable(_)
+      and longer.samples() returns _ {
+    not (exact_sequence(numbers, steps, table_size) fails _)
+  } by {
+    prove identical(longer.first(count), Call {
+      ..longer,
+      numbers: numbers[..count],
+      steps: steps[..count],
+    })
+
+    prove count >= 3
+    prove if longer.first(count).reliable_finding() returns found { found is not none }
+    prove not longer.has_no_reliable_start()
+  }
+}
+
+pub proof fn longer_exact_series_is_not_refused(
+  numbers: [Fraction],
+  steps: [Fraction],
+  table_size: TableSize,
+  count: Size,
+) {
+  require count <= 64, count < steps.size, steps.size == numbers.size
+
+  spec longer = Call { form: :series, numbers, steps, table_size }
+
+  claim if exact_series(numbers[..count], steps[..count], table_size) returns :reliable(_)
+      and check_steps(steps, numbers.size) succeeds
+      and longer.samples() returns _ {
+    not (exact_series(numbers, steps, table_size) fails _)
+  } by {
+    prove identical(longer.first(count), Call {
+      ..longer,
+      numbers: numbers[..count],
+      steps: steps[..count],
+    })
+
+    prove count >= 3
+    prove if longer.first(count).reliable_finding() returns found { found is not none }
+    prove not longer.has_no_reliable_start()
+  }
+}
