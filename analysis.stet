@@ -28,6 +28,10 @@ pub fn analyze<T: Scalar>(given: [Sample<T>], table_size: TableSize) -> Answer<T
     }
   }
 
+  claim if succeeds and all_numbers(given) and given.size == 3 and given[0].step is not none {
+    result.finding().allows_for_correction(given[2].value.value)
+  }
+
   if given[0].step is none { return from_all(given, table_size) }
 
   // Finer steps can bring more noise, so the latest values aren't always the best.
@@ -45,6 +49,12 @@ pub fn analyze<T: Scalar>(given: [Sample<T>], table_size: TableSize) -> Answer<T
   cuts =
     breaks.cuts(moving, spacing).filter(cut => cut.drift.is_finite() or convergence == :settled)
   earlier = before_break(moving, cuts, table_size) else return whole
+  prove if all_numbers(given) {
+    all_numbers(moving) and whole.is_sound() and earlier.found.is_sound()
+  }
+
+  prove given.size > 3
+  prove identical(moving[..earlier.cut.count], given[..earlier.cut.count])
   breaks.weigh(moving, spacing, whole, earlier)
 }
 
@@ -53,6 +63,7 @@ fn before_break<T: Scalar>(given: [Sample<T>], cuts: [Cut], table_size: TableSiz
   claim if result is some(earlier) and all_numbers(given) { earlier.found.is_sound() }
   claim if result is some(earlier) {
     0 <= earlier.cut.count <= given.size
+      and not cuts.is_empty()
       and from_all(given[..earlier.cut.count], table_size) returns :reliable(found)
       and identical(found, earlier.found)
   }
@@ -72,6 +83,10 @@ pub fn from_all<T: Scalar>(given: [Sample<T>], table_size: TableSize) -> Answer<
   claim if succeeds and all_numbers(given) { result.is_sound() }
   claim if all_numbers(given) and dissent(given, table_size) is some(found) {
     succeeds and reports(result, found, has_steps: false)
+  }
+
+  claim if succeeds and all_numbers(given) and given.size == 3 and given[0].step is not none {
+    result.finding().allows_for_correction(given[2].value.value)
   }
 
   judged: Answer<T> = match samples.tidy(given) {
@@ -106,6 +121,10 @@ fn from_tables<T: Scalar>(moving: [Sample<T>], table_size: TableSize) -> Answer<
         found.is_empty() or succeeds and identical(result.finding().estimates, found)
       }
     }
+  }
+
+  claim if succeeds and all_numbers(moving) and moving.size == 3 and moving[0].step is not none {
+    result.finding().allows_for_correction(moving[2].value.value)
   }
 
   observed = pattern.classify(moving)

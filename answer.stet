@@ -154,6 +154,11 @@ pub spec fn Finding.is_sound(self) -> Bool {
   @has_numbers() and @error.is_finite() and @rests_on_estimates() and all_agree(@estimates)
 }
 
+// The error is at least 1.5 times the correction to the latest value, if there is one.
+pub spec fn Finding.allows_for_correction(self, latest: T) -> Bool {
+  identical(@limit, latest) or @error >= 1.5 * distance(@limit, latest)
+}
+
 // No two limits are further apart than their errors add up to.
 pub spec fn all_agree<T: Scalar>(estimates: [Estimate<T>]) -> Bool {
   every a in estimates {

@@ -30,6 +30,8 @@ pub data Earlier<T: Scalar> { cut: Cut, found: Finding<T> }
 
 // Leaves off the repeats at the end, except for one that shows whether the values stopped too soon.
 pub fn up_to_freeze<T: Scalar>(samples: [Sample<T>]) -> [Sample<T>] {
+  claim result.size <= samples.size and identical(result, samples[..result.size])
+
   var count = samples.size
   while count > 3 and is_quiet(samples[count - 1]) and is_quiet(samples[count - 2]) { count -= 1 }
   samples[..count]
@@ -48,6 +50,8 @@ pub fn ends_steadily<T: Scalar>(samples: [Sample<T>], spacing: Spacing) -> Bool 
 // The places where the values could be cut short, steadiest first, and latest first among equals. A
 // long run only gets a few, since each may cost a pass over it.
 pub fn cuts<T: Scalar>(samples: [Sample<T>], spacing: Spacing) -> List<Cut> {
+  claim samples.size > 3 or result.is_empty()
+
   var found = List<Cut>(), count = samples.size
   while count > 3 {
     count = if count > short_run { count * 7 / 8 } else { count - 1 }

@@ -49,6 +49,16 @@ pub fn Call.samples(self) -> Samples<T> fails Problem {
     result.size == @numbers.size >= 3 and (result[0].step is none) == @steps.is_empty()
   }
 
+  claim if succeeds { @steps.size == 0 or @steps.size == @numbers.size }
+  claim if succeeds {
+    every at, sample in result {
+      identical(
+        sample.value.value,
+        if @form == :sequence { @numbers[at] } else { T.running_sums(@numbers)[at] },
+      )
+    }
+  }
+
   stated = @noise.map(noise => Precision.within(noise)) else T.apparent_precision(@numbers)
   match @form {
     :sequence => of_sequence(@numbers, @steps, stated)
@@ -75,6 +85,13 @@ pub fn Call.respond(self, given: [Sample<T>]) -> Answer<T> fails Problem {
     result is :unreliable(found, :later_left_out)
       and @last_reliable() is some((_, earlier))
       and identical(earlier, found)
+  }
+
+  claim if succeeds
+      and all_numbers(given)
+      and given.size == @steps.size == 3
+      and given[0].step is not none {
+    result.finding().allows_for_correction(given[2].value.value)
   }
 
   claim if fails { @has_no_reliable_start() }
@@ -104,6 +121,15 @@ fn Call.last_reliable(self) -> (Size, Finding<T>)? {
 pub spec fn Call.dissent_is_in(self, given: Answer<T>) -> Bool {
   if @samples() returns all and dissent(all, @table_size) is some(found) {
     return reports(given, found, has_steps: not @steps.is_empty())
+  }
+
+  true
+}
+
+// Three grids claim no less error than 1.5 times the correction to their last value.
+pub spec fn Call.least_error_is_in(self, given: Answer<T>) -> Bool {
+  if @steps.size == 3 and @samples() returns all {
+    return all.size == 3 and given.finding().allows_for_correction(all[2].value.value)
   }
 
   true

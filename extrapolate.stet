@@ -48,7 +48,9 @@ pub fn sequence(
   spec passed = Call { form: :sequence, numbers: values, steps, noise, table_size }
 
   claim if succeeds { result.is_sound() }
-  claim if succeeds { passed.dissent_is_in(result) }
+  claim if succeeds {
+    passed.dissent_is_in(result) and passed.least_error_is_in(result)
+  }
 
   call = Call { form: :sequence, numbers: values, steps, noise, table_size }
   call.respond(call.samples())
@@ -65,7 +67,9 @@ pub fn series(
   spec passed = Call { form: :series, numbers: terms, steps, noise, table_size }
 
   claim if succeeds { result.is_sound() }
-  claim if succeeds { passed.dissent_is_in(result) }
+  claim if succeeds {
+    passed.dissent_is_in(result) and passed.least_error_is_in(result)
+  }
 
   call = Call { form: :series, numbers: terms, steps, noise, table_size }
   call.respond(call.samples())
@@ -81,7 +85,7 @@ pub fn exact_sequence(
 
   claim if succeeds { result.is_sound() }
   claim if succeeds and geometric_limit(passed, passed.samples()) is none {
-    passed.dissent_is_in(result)
+    passed.dissent_is_in(result) and passed.least_error_is_in(result)
   }
 
   call = Call { form: :sequence, numbers: values, steps, table_size }
@@ -107,7 +111,10 @@ pub fn exact_series(
   spec passed = Call { form: :series, numbers: terms, steps, table_size }
 
   claim if succeeds { result.is_sound() }
-  claim if succeeds and passed.exact_sum() is none { passed.dissent_is_in(result) }
+  claim if succeeds and passed.exact_sum() is none {
+    passed.dissent_is_in(result) and passed.least_error_is_in(result)
+  }
+
   claim every ratio: Fraction {
     if converges_geometrically(terms, ratio) and (steps.is_empty() or succeeds) {
       succeeds

@@ -30,19 +30,50 @@ pub fn estimates<T: Scalar>(
   table_size: Size,
 ) -> List<Estimate<T>> {
   claim all_finite(result)
-  claim is_three_grids(samples) or identical(result, best_of_each(samples, pattern, table_size))
-
-  if is_three_grids(samples)
-      and pattern.convergence != :alternating
-      and pattern.order is :power(order) {
-    return three_grids(samples, order, pattern.uncertainty)
+  claim if is_three_grids(samples) {
+    every shown in result {
+      shown.error >= 1.5 * distance(shown.limit, samples[2].value.value)
+    }
+  } else {
+    identical(result, best_of_each(samples, pattern, table_size))
   }
 
-  best_of_each(samples, pattern, table_size)
+  // Three grids that alternate keep each method too, unless its least error is too large.
+  claim if is_three_grids(samples) and pattern.convergence == :alternating {
+    every made in best_of_each(samples, pattern, table_size) {
+      with_least_error(made, samples[2].value.value) is none or any shown in result {
+        shown.method == made.method and identical(shown.limit, made.limit)
+      }
+    }
+  }
+
+  if not is_three_grids(samples) { return best_of_each(samples, pattern, table_size) }
+  found = if pattern.convergence != :alternating and pattern.order is :power(order) {
+    three_grids(samples, order, pattern.uncertainty)
+  } else {
+    best_of_each(samples, pattern, table_size)
+  }
+
+  found.filter_map(estimate => with_least_error(estimate, samples[2].value.value))
 }
 
 fn is_three_grids<T: Scalar>(samples: [Sample<T>]) -> Bool {
   samples.size == 3 and samples[0].step is not none
+}
+
+// Holds an estimate from three grids to their least error. Returns none if that overflows.
+fn with_least_error<T: Scalar>(estimate: Estimate<T>, latest: T) -> Estimate<T>? {
+  claim if result is some(held) {
+    identical(held, Estimate { ..estimate, error: held.error })
+      and held.error.is_finite()
+      and held.error >= 1.5 * distance(held.limit, latest)
+  }
+
+  least = three_value_safety * distance(estimate.limit, latest)
+
+  // The error is a float, and mustn't be rounded to less than was promised.
+  error = max(estimate.error, least + 4.0 * least.rounding())
+  if error.is_finite() { Estimate { ..estimate, error } } else { none }
 }
 
 fn best_of_each<T: Scalar>(
@@ -90,11 +121,7 @@ fn three_grids<T: Scalar>(
   }
 
   entry = at_observed_order(samples, [2, 1, 0], order, uncertainty) else return []
-
-  // The error is a float, and mustn't be rounded to less than was promised.
-  error = entry.error + 4.0 * entry.error.rounding()
-  if not error.is_finite() { return [] }
-  [Estimate { method: :richardson, limit: entry.limit, error, depth: entry.depth }]
+  [Estimate { method: :richardson, limit: entry.limit, error: entry.error, depth: entry.depth }]
 }
 
 fn entries_of<T: Scalar>(

@@ -29,6 +29,10 @@ pub fn of_sequence<T: Scalar>(
     result.size == values.size >= 3 and (result[0].step is none) == steps.is_empty()
   }
 
+  claim if succeeds {
+    every at, value in values { identical(result[at].value.value, value) }
+  }
+
   given = checked(values, steps, precision)
   with_steps(given, steps, at => if at == 0 { none } else { given[at].sub(given[at - 1]) })
 }
@@ -43,10 +47,16 @@ pub fn of_series<T: Scalar>(
     result.size == terms.size >= 3 and (result[0].step is none) == steps.is_empty()
   }
 
+  claim if succeeds {
+    every at, sum in T.running_sums(terms) { identical(result[at].value.value, sum) }
+  }
+
   given = checked(terms, steps, precision)
   var sums = List<Noisy<T>>(), total_noise = 0.0
   for at, sum in T.running_sums(terms) {
     invariant every earlier in sums { earlier.value.is_number() or not earlier.is_finite() }
+    invariant sums.size == at
+      and every done in 0..at { identical(sums[done].value, T.running_sums(terms)[done]) }
 
     total_noise += given[at].noise
     sums.push(rounded(sum, total_noise))
@@ -60,7 +70,7 @@ fn checked<T: Scalar>(numbers: [T], steps: [T], precision: Precision) -> List<No
     fails Problem {
   claim if succeeds { result.size == numbers.size >= 3 }
   claim if succeeds {
-    every number in result { number.value.is_number() }
+    every at, number in numbers { number.is_number() and identical(result[at].value, number) }
   }
 
   if precision is :within(noise) and not (noise.is_finite() and noise >= 0.0) { fail :bad_noise }
@@ -122,6 +132,13 @@ pub type Tidied<T: Scalar> = moving(Samples<T>) | settled(Noisy<T>)
 // into the noise. Either would end a table at once with a zero divisor.
 pub fn tidy<T: Scalar>(samples: [Sample<T>]) -> Tidied<T> fails Problem {
   claim if succeeds and result is :moving(moving) { moving.size >= 3 }
+  claim if succeeds {
+    match result {
+      :moving(moving) => samples.size != 3 or identical(moving, samples)
+      :settled(last) => identical(last.value, samples[samples.size - 1].value.value)
+    }
+  }
+
   claim if succeeds and all_numbers(samples) {
     match result {
       :moving(moving) => all_numbers(moving)
@@ -134,7 +151,9 @@ pub fn tidy<T: Scalar>(samples: [Sample<T>]) -> Tidied<T> fails Problem {
   while end > 1 and not samples[end - 2].value.sub(last).stands_out(quiet_margin) { end -= 1 }
 
   var moving = Samples<T>(), is_clear = true, gap = 0, longest_gap = 0
-  for sample in samples[..end] {
+  for at, sample in samples[..end] {
+    invariant moving.size < at or identical(moving, samples[..at])
+
     // Among changes that are nearly noise, a repeat is just rounding, and has to keep its place.
     if is_clear and sample.change?.size() == 0.0 {
       gap += 1

@@ -93,3 +93,12 @@ test "a whole order gives fractions their exact limit, and no error is rounded d
     and found.limit == Fraction(1, 3)
     and allows_for(found.error, correction)
 }
+
+test "three values that move in any way at all keep to the least error" (
+  numbers: [i8; 3],
+  study: Study,
+) {
+  values = numbers.map(number => Fraction(number, 7))
+  answer = extrapolate.exact_sequence(values, study.steps().map(exactly)) catch _ { return }
+  expect allows_for(answer.finding().error, answer.finding().limit.sub(values[2]))
+}
