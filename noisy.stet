@@ -147,6 +147,20 @@ pub fn Noisy.div(self, divisor: Noisy<T>) -> Noisy<T>? {
   rounded(quotient, noise)
 }
 
+// A float is a zero divisor if it's within its noise of zero, or so small that the quotient
+// overflows.
+pub proof fn zero_divisor_of_floats(number: Noisy<F64>, divisor: Noisy<F64>) {
+  claim (number.div(divisor) is not none)
+    == (divisor.value.abs() > divisor.noise and (number.value / divisor.value).is_finite())
+}
+
+// An exact fraction is a zero divisor only if it's 0.
+pub proof fn zero_divisor_of_fractions(number: Noisy<Fraction>, divisor: Noisy<Fraction>) {
+  require divisor.noise == 0.0
+
+  claim if number.div(divisor) returns quotient { (quotient is none) == (divisor.value.top() == 0) }
+}
+
 // Raises a positive number to a positive power, and returns none if that overflows. A small whole
 // power of a fraction is exact. Any other has the precision of a float, and the noise to match.
 pub fn Noisy.pow(self, exponent: F64) -> Noisy<T>? {

@@ -21,15 +21,42 @@ pub fn Entry.if_finite(take self) -> Entry<T>? {
 // Returns none if the table ended before it had an entry whose error can be estimated.
 // `ends_when_exact` is for Wynn's table, where two equal neighbors are a zero divisor.
 pub fn best_entry<T: Scalar>(columns: Columns<T>, ends_when_exact: Bool = false) -> Entry<T>? {
-  claim if result is some(best) { best.is_finite() }
-
-  var entries = List<Entry<T>>()
-  for depth in 1..columns.size {
-    error = error_at(columns, depth, ends_when_exact) else continue
-    entries.push(Entry { limit: columns[depth][0].value, error, depth })
+  claim if result is some(entry) { entry.is_finite() }
+  claim if result is some(entry) {
+    1 <= entry.depth < columns.size
+      and identical(entry.limit, columns[entry.depth][0].value)
+      and error_at(columns, entry.depth, ends_when_exact) == entry.error
   }
 
-  entries.filter(entry => entry.error.is_finite()).min_by(entry => entry.error)
+  // Every column is weighed, however short the table is.
+  claim every depth in 1..columns.size {
+    if error_at(columns, depth, ends_when_exact) is some(error) and error.is_finite() {
+      result is some(entry) and entry.error <= error
+    }
+  }
+
+  var best: Entry<T>? = none
+  for depth in 1..columns.size {
+    invariant if best is some(entry) {
+      entry.is_finite()
+        and 1 <= entry.depth < depth
+        and identical(entry.limit, columns[entry.depth][0].value)
+        and error_at(columns, entry.depth, ends_when_exact) == entry.error
+    }
+
+    invariant every done in 1..depth {
+      if error_at(columns, done, ends_when_exact) is some(error) and error.is_finite() {
+        best is some(entry) and entry.error <= error
+      }
+    }
+
+    error = error_at(columns, depth, ends_when_exact) else continue
+    if error.is_finite() and error < (best?.error else F64.infinity()) {
+      best = Entry { limit: columns[depth][0].value, error, depth }
+    }
+  }
+
+  best
 }
 
 // Estimates the error of a column's first entry from how the column is still moving.

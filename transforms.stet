@@ -9,11 +9,48 @@ pub type Columns<T: Scalar> = List<List<Noisy<T>>>
 
 // Wynn's epsilon algorithm. Column k is exact for a limit plus k geometric sequences.
 pub fn wynn<T: Scalar>(values: [Noisy<T>]) -> Columns<T> {
-  var cells = Triangle<Noisy<T>>.new()
-  for value in values { cells.add_row(value, next_epsilon) }
+  // Every estimate that the table had when it ended is there.
+  claim every at, row in epsilon_table(values).rows {
+    every depth in 0..(row.size + 1) / 2 {
+      has_entry(result, depth, at - 2 * depth, row[2 * depth])
+    }
+  }
 
   // The odd columns are only working, and don't estimate the limit.
-  cells.columns().chunks(2).map(pair => pair[0])
+  columns = epsilon_table(values).columns()
+  List.filled_by((columns.size + 1) / 2, depth => columns[2 * depth])
+}
+
+spec fn has_entry<T: Scalar>(columns: Columns<T>, depth: Int, at: Int, entry: Noisy<T>) -> Bool {
+  0 <= depth < columns.size
+    and 0 <= at < columns[depth].size
+    and identical(columns[depth][at], entry)
+}
+
+fn epsilon_table<T: Scalar>(values: [Noisy<T>]) -> Triangle<Noisy<T>> {
+  spec rows = result.rows
+
+  claim rows.size <= values.size and every at, row in rows { identical(row[0], values[at]) }
+
+  // The table takes in every value, unless it meets a zero divisor, and it never goes past one.
+  claim if result.has_ended {
+    is_zero_gap(rows[rows.size - 2], rows[rows.size - 1], rows[rows.size - 1].size - 1)
+  } else {
+    rows.size == values.size
+  }
+
+  claim every at in 1..rows.size {
+    every depth in 0..rows[at].size - 1 { not is_zero_gap(rows[at - 1], rows[at], depth) }
+  }
+
+  var cells = Triangle<Noisy<T>>.new()
+  for value in values { cells.add_row(value, next_epsilon) }
+  cells
+}
+
+// Wynn's algorithm divides by the gap between a cell and the one above it.
+spec fn is_zero_gap<T: Scalar>(above: [Noisy<T>], row: [Noisy<T>], depth: Int) -> Bool {
+  whole<T>(1).div(row[depth].sub(above[depth])) is none
 }
 
 fn next_epsilon<T: Scalar>(above: [Noisy<T>], row: [Noisy<T>]) -> Noisy<T>? {
