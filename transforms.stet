@@ -68,17 +68,62 @@ data Weighted<T: Scalar> { estimate: Noisy<T>, weight: Noisy<T> }
 // both this fit, with different remainders. It's Sidi's W-algorithm, arranged so that each entry is
 // a small correction to a neighbor, which loses less to rounding.
 pub fn fit<T: Scalar>(points: [Point<T>]) -> Columns<T> {
-  var cells = Triangle<Weighted<T>>.new()
-  for point in points {
-    // Remainders and nodes are relative to the first, so that their units can't cause an overflow.
-    weight = points[0].remainder.div(point.remainder) else break
-    cells.add_row(Weighted { estimate: point.value, weight }, (above, row) => {
-      span = points[above.size - row.size].node.sub(point.node)
-      combine(above[row.size - 1], row[row.size - 1], try span.div(points[0].node))
-    })
+  // Every estimate that the table had when it ended is there.
+  claim every at, row in weighted_table(points).rows {
+    every depth, cell in row { has_entry(result, depth, at - depth, cell.estimate) }
   }
 
-  cells.columns().map(column => column.map(cell => cell.estimate))
+  weighted_table(points).columns().map(column => column.map(cell => cell.estimate))
+}
+
+fn weighted_table<T: Scalar>(points: [Point<T>]) -> Triangle<Weighted<T>> {
+  spec rows = result.rows
+
+  claim rows.size <= points.size
+    and every at, row in rows { identical(row[0].estimate, points[at].value) }
+
+  // The table takes in every point, unless it meets a zero divisor.
+  claim if result.has_ended {
+    next_weighted(points, rows[rows.size - 2], rows[rows.size - 1]) is none
+  } else {
+    rows.size == points.size or points[0].remainder.div(points[rows.size].remainder) is none
+  }
+
+  var cells = Triangle<Weighted<T>>.new()
+  for at, point in points {
+    invariant cells.rows.size == at and not cells.has_ended
+    invariant every done, row in cells.rows { identical(row[0].estimate, points[done].value) }
+
+    // Remainders and nodes are relative to the first, so that their units can't cause an overflow.
+    weight = points[0].remainder.div(point.remainder) else break
+    cells.add_row(
+      Weighted { estimate: point.value, weight },
+      (above, row) => next_weighted(points, above, row),
+    )
+    if cells.has_ended { break }
+  }
+
+  cells
+}
+
+fn next_weighted<T: Scalar>(
+  points: [Point<T>],
+  above: [Weighted<T>],
+  row: [Weighted<T>],
+) -> Weighted<T>? {
+  spec later = above[row.size - 1]
+  spec earlier = row[row.size - 1]
+  spec gap = later.weight.sub(earlier.weight)
+  spec width = points[above.size - row.size].node.sub(points[above.size].node)
+
+  // It has three divisors, and nothing else keeps it from giving a cell.
+  claim (result is not none)
+    == (width.div(points[0].node) is some(share)
+      and earlier.weight.div(gap) is not none
+      and gap.div(share) is not none)
+
+  span = points[above.size - row.size].node.sub(points[above.size].node)
+  combine(above[row.size - 1], row[row.size - 1], try span.div(points[0].node))
 }
 
 fn combine<T: Scalar>(later: Weighted<T>, earlier: Weighted<T>, span: Noisy<T>) -> Weighted<T>? {
