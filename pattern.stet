@@ -2,7 +2,7 @@
 import ./noisy { Noisy, Scalar, rounded }
 import ./problem { Problem }
 import ./samples { Sample, clear_margin }
-import ./steps { Spacing, observed_order, spacing_of }
+import ./steps { Spacing, least_order, observed_order, spacing_of }
 
 pub type Convergence =
   | alternating  // The changes shrink, and alternate in sign.
@@ -266,6 +266,11 @@ fn Slope.is_power(self) -> Bool {
   @now.value >= geometric_slope and @ahead.value >= 0.6 * @now.value
 }
 
+// Alternating changes with so low an order can't be told from those that hop between two values.
+fn Slope.is_too_low_a_power(self) -> Bool {
+  @is_power() and @now.value - @now.noise > 1.0 / least_order
+}
+
 fn last_ratio<T: Scalar>(changes: [Noisy<T>]) -> Order fails Problem {
   :ratio(ratios_of(changes.last_items(2))[0].value)
 }
@@ -288,6 +293,8 @@ fn alternating<T: Scalar>(changes: [Noisy<T>], spacing: Spacing) -> Pattern fail
   claim if succeeds { result.is_of_moving_values() }
 
   slope = alternating_slope(changes, wide_block(changes.size))
+  if slope?.is_too_low_a_power() == true { fail :not_converging }
+
   is_steady = spacing != :uneven and slope?.levels_off() != true
   order: Order = match slope {
     some(found) if found.is_power() and spacing == :even => :power(1.0 / found.now.value)

@@ -31,7 +31,7 @@ fn refinement<T: Scalar>(samples: [Sample<T>], at: Int) -> F64 {
 }
 
 // A lower order than this can't be told from a logarithm, which has no limit.
-const least_order = 0.02
+pub const least_order = 0.02
 
 // Finds the p for which `limit + c * step^p` goes through the last three samples, given the ratio
 // of their two changes. Returns none if that wouldn't converge.
