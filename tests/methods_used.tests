@@ -1,0 +1,123 @@
+// Which methods each kind of run gets, how it's classified, and that each covers the true limit.
+import extrapolate { Answer, Convergence, Method }
+
+fn first(count: Int, nth: fn(F64) -> F64) -> List<F64> {
+  List.filled_by(count, at => nth(F64(at + 1)))
+}
+
+fn is_found(answer: Answer<F64>, limit: F64, kind: Convergence, methods: [Method]) -> Bool {
+  answer is :reliable(found)
+    and found.convergence == kind
+    and found.estimates.map(estimate => estimate.method) == methods
+    and found.estimates.all(estimate => (estimate.limit - limit).abs() <= estimate.error)
+}
+
+// A limit, and a multiple of a curve that goes to zero.
+data Run { sevenths: i8, scale: Scale }
+type Scale = i8 where it != 0
+
+fn Run.limit(self) -> F64 { F64(@sevenths) / 7.0 }
+
+fn Run.answer(self, curve: [F64], steps: [F64] = []) -> Answer<F64> {
+  extrapolate.sequence(curve.map(off => @limit() + F64(@scale) * off), steps, noise: 0.0)
+}
+
+type Count = Int where 12 <= it <= 60
+type Percent = Int where 40 <= it <= 90
+type Tenths = Int where 5 <= it <= 30
+
+test "alternating and geometric values get Wynn and Levin" (
+  run: Run,
+  percent: Percent,
+  count: Count,
+) {
+  (sign, kind) = each((1.0, Convergence.geometric), (-1.0, Convergence.alternating))
+  curve = first(count, n => (sign * F64(percent) / 100.0).pow(n))
+  answer = run.answer(curve)
+
+  // Levin's transform divides by the changes, so it can drop out once they sink into the rounding.
+  has_faded = curve[count - 1].abs() < 1e-12
+  expect is_found(answer, run.limit(), kind, [:wynn, :levin])
+    or has_faded and is_found(answer, run.limit(), kind, [:wynn])
+}
+
+test "so do those that alternate like a power" (run: Run, tenths: Tenths, count: Count) {
+  answer = run.answer(first(count, n => (-1.0).pow(n) * n.pow(-F64(tenths) / 10.0)))
+  expect is_found(answer, run.limit(), :alternating, [:wynn, :levin])
+}
+
+test "slower values get all three, and no Wynn if they have steps" (
+  run: Run,
+  tenths: Tenths,
+  count: Count,
+) {
+  curve = first(count, n => n.pow(-F64(tenths) / 10.0))
+  expect is_found(run.answer(curve), run.limit(), :slower, [:richardson, :wynn, :levin])
+  steps = first(count, n => 1.0 / n)
+  expect is_found(run.answer(curve, steps), run.limit(), :slower, [:richardson, :levin])
+}
+
+type GridCount = Int where 5 <= it <= 8
+type Factor = Int where 15 <= it <= 30
+
+test "steps that shrink by one factor get all three" (
+  run: Run,
+  tenths: Tenths,
+  factor: Factor,
+  count: GridCount,
+) {
+  steps = first(count, n => (F64(factor) / 10.0).pow(1.0 - n))
+  answer = run.answer(steps.map(h => h.pow(F64(tenths) / 10.0)), steps)
+  expect is_found(answer, run.limit(), :geometric, [:richardson, :wynn, :levin])
+}
+
+test "uneven steps get only Richardson" (run: Run, tenths: Tenths, count: GridCount) {
+  steps = List.filled_by(count, at => [1.0, 0.5, 0.2][at % 3] * 0.1.powi(at / 3))
+  answer = run.answer(steps.map(h => h.pow(F64(tenths) / 10.0)), steps)
+  expect is_found(answer, run.limit(), :slower, [:richardson])
+}
+
+type Turn = Int where 7 <= it <= 20
+
+test "irregular values get only Wynn, and are reliable only if it's decisive" (
+  percent: Percent,
+  tenths: Turn,
+  count: Count,
+) {
+  values = first(count, n => (F64(percent) / 100.0).pow(n) * (F64(tenths) / 10.0 * n).sin() / n)
+  answer = extrapolate.sequence(values, noise: 0.0)
+  found = answer.finding()
+  expect found.convergence == :irregular and found.estimates.map(each => each.method) == [:wynn]
+  expect (answer is :reliable(_))
+    == (found.error <= 0.001 * (found.limit - values[count / 2]).abs())
+}
+
+type Power = Int where 1 <= it <= 3
+type Share = Int where 1 <= it <= 100
+type Halvings = Int where 6 <= it <= 24
+
+test "values that go over to a lower order aren't left out" (
+  power: Power,
+  share: Share,
+  count: Halvings,
+) {
+  steps = first(count, n => 0.5.pow(n))
+  values = steps.map(h => 0.7.sqrt() + h.powi(power + 1) + F64(share) / 1000.0 * h.powi(power))
+  answer = extrapolate.sequence(values, steps)
+  expect answer is not :unreliable(_, :later_left_out)
+  expect (answer.finding().limit - 0.7.sqrt()).abs() <= answer.finding().error
+}
+
+type Places = Int where 6 <= it <= 12
+type ManyHalvings = Int where 6 <= it <= 50
+
+test "nor are those that fade into the noise that was stated" (
+  power: Power,
+  places: Places,
+  count: ManyHalvings,
+) {
+  steps = first(count, n => 0.5.pow(n))
+  values = steps.map(h => (0.7.sqrt() + h.powi(power)).round_to(places))
+  expect extrapolate.sequence(values, steps, noise: 0.5 * 10.0.powi(-places)) is :reliable(found)
+    and (found.limit - 0.7.sqrt()).abs() <= found.error
+}

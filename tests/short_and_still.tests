@@ -1,0 +1,116 @@
+// Runs that are very short, that pause or that stop, over drawn input.
+import extrapolate { Answer, Fraction }
+
+fn fractions(numbers: [Int]) -> List<Fraction> { numbers.map(number => Fraction(number)) }
+
+// How many times each value is repeated.
+type Repeats = Int where 0 <= it <= 3
+type Pauses = List<Repeats> where 3 <= it.size <= 8
+type Stop = Int where 0 <= it <= 8
+
+test "values settle once they've repeated twice, and for over twice as long as any pause" (
+  pauses: Pauses,
+  stop: Stop,
+) {
+  var values = List<F64>()
+  for at, repeats in pauses.map(Int) + [stop] { values.grow_by(1 + repeats, 3.0 + 0.5.powi(at)) }
+  found = extrapolate.sequence(values, noise: 0.0).finding()
+  is_settled = stop >= 2 and pauses.all(pause => stop > 2 * pause)
+  expect (found.convergence == :settled) == is_settled
+  expect found.estimates.is_empty() == is_settled
+  expect found.limit == if is_settled { values[values.size - 1] } else { 3.0 }
+}
+
+type Shape = alternating | geometric | slower
+
+fn Shape.term(self, n: Int) -> Fraction {
+  match self {
+    :alternating => Fraction((-1).pow(n), n)
+    :geometric => Fraction(1, n * 3.pow(n))
+    :slower => Fraction(1, n * n)
+  }
+}
+
+test "zero terms and repeated values change nothing" (shape: Shape, pauses: Pauses) {
+  var terms = List<Fraction>(), padded = List<Fraction>()
+  var sums = List<Fraction>(), repeated: List<Fraction> = [Fraction(0)]
+  for at, zeros in pauses + [0] {
+    terms.push(shape.term(at + 1))
+    padded.push(terms[at])
+    padded.grow_by(zeros, Fraction(0))
+    sums.push(terms[at].add(sums.last() else Fraction(0)))
+    repeated.grow_by(1 + zeros, sums[at])
+  }
+
+  expect extrapolate.exact_series(padded) == extrapolate.exact_series(terms)
+  expect extrapolate.exact_sequence(repeated[1..]) == extrapolate.exact_sequence(sums)
+}
+
+type Ratio = Int where -15 <= it <= 15 and it != 0
+type Nonzero = i8 where it != 0
+
+test "three terms with equal ratios are geometric, and three values aren't" (
+  first: Nonzero,
+  sixteenths: Ratio,
+) {
+  ratio = F64(sixteenths) / 16.0
+  numbers = List.filled_by(3, at => F64(first) * ratio.powi(at))
+  expect extrapolate.series(numbers, noise: 0.0) is :reliable(found)
+    and (found.limit - F64(first) / (1.0 - ratio)).abs() <= found.error < 1e-8
+    and found.order == :ratio(ratio)
+  expect extrapolate.sequence(numbers, noise: 0.0) is :unreliable(_, :no_steady_pattern)
+}
+
+type Miss = Int where 1 <= it <= 9
+
+test "four values without steps are reliable only if a table all but fits them" (
+  sixteenths: Ratio,
+  miss: Miss,
+) {
+  ratio = F64(sixteenths) / 32.0
+  var values = List.filled_by(4, at => 2.0 + ratio.powi(at))
+  expect extrapolate.sequence(values, noise: 0.0) is :reliable(_)
+  values[3] += F64(miss) / 100.0 * (values[3] - values[2])
+  expect extrapolate.sequence(values, noise: 0.0) is :unreliable(_, _)
+}
+
+// After terms of one sign, a last term that doesn't shrink is refused before any table is built.
+type NegativeBase = Int where -30 <= it <= -2
+
+// Seven terms would also have a table of every third, which the zero divisor doesn't reach.
+type GoodCount = Int where 3 <= it <= 5
+
+test "a zero divisor at the latest term leaves the earlier terms' limit, as unreliable" (
+  base: NegativeBase,
+  count: GoodCount,
+) {
+  terms = fractions(List.filled_by(count, at => base.pow(count - 1 - at)) + [1])
+  answer = extrapolate.exact_series(terms)
+  limit = Fraction(base.pow(count), base - 1)
+  expect answer is :unreliable(found, :latest_unused) and found.limit == limit
+
+  // The error reaches the latest partial sum.
+  latest = Fraction(base.pow(count) - 1, base - 1).add(Fraction(1))
+  expect answer.finding().error >= limit.sub(latest).to_float().abs()
+}
+
+type Count = Int where 5 <= it <= 14
+
+test "fractions have an error of 0 only if their limit is exact" (shape: Shape, count: Count) {
+  expect extrapolate.exact_series(List.filled_by(count, at => shape.term(at + 1))).finding().error
+    > 0.0
+}
+
+type Base = Int where -5 <= it <= 5 and it.abs() >= 2
+type Bases = List<Base> where 1 <= it.size <= 3
+
+test "and for a sum of geometric series, it then is" (bases: Bases, count: Count) {
+  var terms = List.filled(count, Fraction(0)), sum = Fraction(0)
+  for base in bases {
+    for at in 0..count { terms[at] = terms[at].add(Fraction(1, base.pow(at))) }
+    sum = sum.add(Fraction(base, base - 1))
+  }
+
+  found = (extrapolate.exact_series(terms) catch _ { return }).finding()
+  if found.error == 0.0 { expect found.limit == sum }
+}
