@@ -109,3 +109,15 @@ test "a swinging ratio that was lately beyond -1 isn't steady" {
   expect early.is_swinging and not early.is_steady
   expect classify(of_series(swinging_terms(-0.9, 0.8, 20))).is_steady
 }
+
+test "alternating changes at uneven steps aren't steady" {
+  terms = List.filled_by(8, at => (-0.5).powi(at))
+  expect classify(of_series(terms, [128.0, 64.0, 32.0, 16.0, 8.0, 4.0, 2.0, 1.0])).is_steady
+  expect not classify(of_series(terms, [100.0, 50.0, 20.0, 10.0, 5.0, 2.0, 1.0, 0.5])).is_steady
+}
+
+test "nor are those that would be levelling off, but for their noise" {
+  terms = List.filled_by(12, at => sign(F64(at)) * (1.0 + 1.0 / F64(at + 1)))
+  expect classify(of_series(terms)) fails :not_converging
+  expect not classify(of_series(terms, [], :within(1e-4))).is_steady
+}

@@ -121,3 +121,11 @@ test "nor are those that fade into the noise that was stated" (
   expect extrapolate.sequence(values, steps, noise: 0.5 * 10.0.powi(-places)) is :reliable(found)
     and (found.limit - 0.7.sqrt()).abs() <= found.error
 }
+
+type TableSize = Int where 3 <= it <= 8
+
+test "no estimate comes from deeper than the table size allows" (size: TableSize, count: Count) {
+  sign = each(1.0, -1.0)
+  found = extrapolate.series(first(count, n => sign.pow(n) / (n * n)), table_size: size).finding()
+  expect found.estimates.all(estimate => 1 <= estimate.depth < size)
+}

@@ -78,6 +78,18 @@ test "an order below 0.02 is refused, and one a little above is found" (
     and (observed - order).abs() < 1e-9
 }
 
+type LongCount = Int where 12 <= it <= 200
+
+test "so is an order below 0.02 in a series without steps" (low: Thousandths, count: LongCount) {
+  too_low = first(count, n => n.pow(-1.0 - F64(low) / 1000.0))
+  expect extrapolate.series(too_low) fails :not_converging
+
+  order = 0.03 + F64(low) / 1000.0
+  expect extrapolate.series(first(count, n => n.pow(-1.0 - order))).finding().order
+      is :power(observed)
+    and (observed / order - 1.0).abs() < 0.2
+}
+
 test "so is an order below 0.02 in alternating terms" (low: Thousandths, count: Count) {
   too_low = first(count, n => (-1.0).pow(n) * n.pow(-F64(low) / 1000.0))
   expect extrapolate.series(too_low) fails :not_converging

@@ -114,3 +114,9 @@ test "and for a sum of geometric series, it then is" (bases: Bases, count: Count
   found = (extrapolate.exact_series(terms) catch _ { return }).finding()
   if found.error == 0.0 { expect found.limit == sum }
 }
+
+test "with steps, a sequence's geometric changes aren't taken to be exact" {
+  values = fractions([16, 8, 4, 2, 1])
+  expect extrapolate.exact_sequence(values).finding().error == 0.0
+  expect extrapolate.exact_sequence(values, fractions([100, 50, 20, 10, 5])).finding().error > 0.0
+}
