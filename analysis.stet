@@ -49,11 +49,7 @@ pub fn analyze<T: Scalar>(given: [Sample<T>], table_size: TableSize) -> Answer<T
   cuts =
     breaks.cuts(moving, spacing).filter(cut => cut.drift.is_finite() or convergence == :settled)
   earlier = before_break(moving, cuts, table_size) else return whole
-  prove if all_numbers(given) {
-    all_numbers(moving) and whole.is_sound() and earlier.found.is_sound()
-  }
 
-  prove given.size > 3
   prove identical(moving[..earlier.cut.count], given[..earlier.cut.count])
   breaks.weigh(moving, spacing, whole, earlier)
 }

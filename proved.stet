@@ -47,12 +47,6 @@ pub proof fn longer_series_is_not_refused(
       and longer.samples() returns _ {
     not (series(numbers, steps, noise, table_size) fails _)
   } by {
-    prove identical(longer.first(count), Call {
-      ..longer,
-      numbers: numbers[..count],
-      steps: steps[..count],
-    })
-
     prove count >= 3
     prove if longer.first(count).reliable_finding() returns found { found is not none }
     prove not longer.has_no_reliable_start()

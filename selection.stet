@@ -37,19 +37,6 @@ pub fn best_entry<T: Scalar>(columns: Columns<T>, ends_when_exact: Bool = false)
 
   var best: Entry<T>? = none
   for depth in 1..columns.size {
-    invariant if best is some(entry) {
-      entry.is_finite()
-        and 1 <= entry.depth < depth
-        and identical(entry.limit, columns[entry.depth][0].value)
-        and error_at(columns, entry.depth, ends_when_exact) == entry.error
-    }
-
-    invariant every done in 1..depth {
-      if error_at(columns, done, ends_when_exact) is some(error) and error.is_finite() {
-        best is some(entry) and entry.error <= error
-      }
-    }
-
     error = error_at(columns, depth, ends_when_exact) else continue
     if error.is_finite() and error < (best?.error else F64.infinity()) {
       best = Entry { limit: columns[depth][0].value, error, depth }

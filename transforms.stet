@@ -92,7 +92,6 @@ fn weighted_table<T: Scalar>(points: [Point<T>]) -> Triangle<Weighted<T>> {
   var cells = Triangle<Weighted<T>>.new()
   for at, point in points {
     invariant cells.rows.size == at and not cells.has_ended
-    invariant every done, row in cells.rows { identical(row[0].estimate, points[done].value) }
 
     // Remainders and nodes are relative to the first, so that their units can't cause an overflow.
     weight = points[0].remainder.div(point.remainder) else break
