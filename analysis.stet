@@ -85,6 +85,11 @@ pub fn from_all<T: Scalar>(given: [Sample<T>], table_size: TableSize) -> Answer<
     result.finding().allows_for_correction(given[2].value.value)
   }
 
+  // Only values that have stopped get an answer that isn't that of their tables.
+  claim if succeeds and samples.tidy(given) returns :moving(moving) {
+    from_tables(moving, table_size) returns tabled and identical(result, tabled)
+  }
+
   judged: Answer<T> = match samples.tidy(given) {
     :settled(last) => :reliable(Finding {
       limit: last.value,
