@@ -44,7 +44,7 @@ An answer is `:reliable(found)` or `:unreliable(found, doubt)`, and `answer.find
 | `order` | `:power(p)` if the error goes like step^p (or 1/n^p), `:ratio(r)` if it shrinks by r each time, or `:unknown` |
 | `estimates` | Each suitable method's `limit`, `error` and `depth` in its table |
 
-A call fails with a `Problem` if the input is bad, if there are too few values, or if the terms don't shrink fast enough to show a limit.
+A call fails with a `Problem` if the input is bad, if there are too few values, if the terms don't shrink fast enough to show a limit, or if the error is too large for a float.
 
 | The terms | Methods |
 |-|-|
@@ -68,12 +68,34 @@ A break may be a real change and not noise, so the answer is then unreliable, wi
 **Noise that's too small to break the pattern goes unseen unless you state it** with `noise`. The error can then be too small, most often in the last few steps before a break.
 
 ## What's proved
+These hold for floats and fractions alike, in every call that returns. That no call crashes is only tested.
+
+**Exact sums**
 - Given three or more terms of a convergent geometric series, `exact_series` returns its exact sum as reliable, with an error of 0. If you pass step sizes, it may refuse those instead.
-- An answer is marked `:methods_disagree` exactly when two of the estimates that it shows are further apart than their errors add up to. Weighing the estimates drops none of them. How that distance is measured is only tested.
-- Adding a row to a table leaves the earlier rows as they were. A row that's cut short ends the table, and nothing is added after it. That a zero divisor is what cuts it short is only tested.
 - Adding, subtracting, multiplying and dividing fractions is exact. That the common factor which is canceled really is one is checked on every call, and lowest terms are only tested.
 
-## What's only tested
-Everything else: the classification, the transforms, the order, the refusal of bad input and of divergent series, finding a break, and the error estimates, including the least error of three grids. The tests compare these with known limits, at lengths from five terms to two million, with and without noise.
+**Zero divisors**
+- A table takes in every value that it's given until it meets a zero divisor, and nothing else ends it. For a float, that's a divisor within its noise of zero, or one that makes the quotient overflow. For a fraction with no noise, it's just 0. How much noise a number has is only tested.
+- Adding a row leaves the earlier rows as they were, and every entry that a table had when it ended is handed on. The table offers the latest entry of the column with the least error, among those whose error can be estimated as a float, and a method offers the best of what its tables do. Which tables it builds, and what their entries and errors are, is only tested.
+- If the latest values leave every table empty, they're set aside one by one, within `table_size`, and the first estimates that turn up are all shown.
 
-**The error is an estimate, and not a bound,** since no first terms can fix a limit. It's usually ten to a thousand times too large. It can be too small if the terms mix two behaviors, as 1/n² + 0.01/n^1.5 does, if they hold a logarithm, or if they haven't yet settled into their final pattern.
+**Disagreement**
+- An answer is marked `:methods_disagree` exactly when two of the estimates that it shows are further apart than their errors add up to. Its error then reaches each of them.
+- Every method that offers an entry is shown, except that three grids which move one way get only Richardson, and an estimate from three grids is dropped if its least error overflows.
+- If the estimates from all of your values disagree, the answer is unreliable and shows just those. With step sizes it may be marked `:later_left_out` instead, and show those of a reliable start. An exact geometric series needs no tables, and is let off.
+- The limit is that of the shown estimate with the least error, and the answer's error is no less. Only a settled answer shows no estimates.
+- The distance of two floats is the size of their difference. That of two fractions is their exact difference as a float, and is 0 only if they're equal. That it's the nearest float is only tested.
+
+**Finer steps**
+- If up to 64 numbers with their steps get a reliable answer, adding more never gets them refused, unless the longer input fails the checks for bad input. Those checks are only tested. A start that only becomes reliable after 64 numbers can be missed (see NOTES.md).
+
+**Three grids**
+- With three numbers and their steps, the error is at least 1.5 times the distance from the limit to the last value or partial sum, apart from an exact geometric series. That's worked out in floats, and that rounding leaves it no less in exact fractions is only tested.
+
+**No NaN**
+- The limit, the error and the order are never NaN. Every limit is finite, and so is every error, except that of a disagreement. For errors this is checked on every call: an entry whose error isn't finite is passed over, and a call that's left with such an error fails. So is the rule that no fraction turns into a NaN.
+
+## What's only tested
+Everything else: the classification, the choice of methods, the transforms, the order, the refusal of bad input and of divergent series, finding a break, and whether the true limit is within the error. The tests compare these with known limits, at lengths from five terms to two million, with and without noise, and try the rules in NOTES.md on drawn input.
+
+**The error is an estimate, and not a bound,** since no first terms can fix a limit. It's usually ten to a thousand times too large. It can be too small if the terms mix two behaviors, as 1/n² + 0.01/n^1.5 does, if they hold a logarithm, or if they haven't yet settled into their final pattern. A dozen or so alternating terms, or fewer, that are still falling fast toward a size above zero can pass for a convergent series.
