@@ -169,3 +169,8 @@ test reason {
   :not_converging   => "these terms don't shrink fast enough to show a limit"
   :no_estimate      => "no table has an entry whose error can be estimated as a float"
 }
+
+test "a large first value doesn't give a cycle a limit" {
+  values = List.filled_by(31, at => Fraction(if at == 0 { 100 } else { 2.pow(at % 3) }))
+  expect extrapolate.exact_sequence(values) is :unreliable(_, :no_steady_pattern)
+}
