@@ -174,3 +174,22 @@ test "a large first value doesn't give a cycle a limit" {
   values = List.filled_by(31, at => Fraction(if at == 0 { 100 } else { 2.pow(at % 3) }))
   expect extrapolate.exact_sequence(values) is :unreliable(_, :no_steady_pattern)
 }
+
+// In tenths of a radian. Nearer 0 or π, a stretch of a wave can look like a steady fall.
+type Turn = Int where 5 <= it <= 26
+type WaveCount = Int where 80 <= it <= 200
+
+test "a wave that doesn't die out is never reliable, whatever fades away before it" (
+  turn: Turn,
+  start: Scale,
+  growth: Hundredths,
+  count: WaveCount,
+) {
+  numbers = first(count, n => {
+    wave = (F64(turn) / 10.0 * n).sin() * (1.0 + F64(growth) / 10_000.0).pow(n)
+    wave + F64(start) * 0.5.pow(n)
+  })
+
+  answer = call(each(true, false), numbers, []) catch :not_converging { return }
+  expect answer is :unreliable(_, _)
+}
