@@ -82,7 +82,7 @@ pub fn judge<T: Scalar>(
   claim if all_agree(old estimates) and pattern.is_steady { result is :reliable(_) }
   claim if all_finite(old estimates) and pattern.is_of_moving_values() { result.is_well_made() }
   claim if result is :reliable(found) and not pattern.is_steady {
-    found.error <= 0.001 * distance(found.limit, midway)
+    not pattern.has_stalled and found.error <= 0.001 * distance(found.limit, midway)
   }
 
   best = estimates.min_by(estimate => estimate.error) else panic("there's an estimate")
@@ -108,7 +108,9 @@ pub fn judge<T: Scalar>(
     return :unreliable(finding, :methods_disagree)
   }
 
-  is_decisive = best.error <= decisive_share * distance(best.limit, midway)
+  // A table fits a wave that never dies out just as closely, and takes its middle for the limit.
+  is_decisive =
+    not pattern.has_stalled and best.error <= decisive_share * distance(best.limit, midway)
   if pattern.is_steady or is_decisive {
     :reliable(finding)
   } else {

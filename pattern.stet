@@ -32,6 +32,9 @@ pub data Pattern {
 
   // Whether the ratio of the changes keeps going from one side of its limit to the other.
   is_swinging: Bool = false,
+
+  // Whether irregular changes fell at first, but have lately stopped falling.
+  has_stalled: Bool = false,
 }
 
 // Values that are still moving aren't called settled, and their order is a number if it's known.
@@ -55,8 +58,7 @@ pub fn classify<T: Scalar>(all: [Sample<T>]) -> Pattern fails Problem {
   changes = samples.filter_map(sample => sample.change).filter(change => change.stands_out(2.0))
   if changes.size < 2 { fail :too_few_values }
 
-  // Early terms often behave differently, and it's the later ones that lead to the limit.
-  ratios = ratios_of(changes.last_items(max(4, changes.size / 2)))
+  ratios = ratios_of(later_half(changes))
   is_alternating = ratios[0].value < 0.0
   if ratios.any(ratio => (ratio.value < 0.0) != is_alternating) { return irregular(changes) }
 
@@ -101,6 +103,11 @@ pub fn classify<T: Scalar>(all: [Sample<T>]) -> Pattern fails Problem {
 
   if is_short or was_growing or is_collapsing(ratios) { pattern.is_steady = false }
   pattern
+}
+
+// Early terms often behave differently, and it's the later ones that lead to the limit.
+fn later_half<T: Scalar>(changes: [Noisy<T>]) -> [Noisy<T>] {
+  changes.last_items(max(4, changes.size / 2))
 }
 
 // Leaves off the values that move too little for their ratios to be measured through the noise. A
@@ -222,7 +229,21 @@ fn irregular<T: Scalar>(changes: [Noisy<T>]) -> Pattern fails Problem {
 
   // A few samples of a steady wave can miss its peaks, so a slight fall isn't enough.
   if largest(changes[middle..]) >= 0.75 * largest(changes[..middle]) { fail :not_converging }
-  Pattern { convergence: :irregular, order: :unknown, is_steady: false }
+
+  // One large early change is enough to pass that, so the later half has to fall by itself too.
+  has_stalled = not is_falling(later_half(changes))
+  Pattern { convergence: :irregular, order: :unknown, is_steady: false, has_stalled }
+}
+
+// Samples of a steady wave can make either the largest or the mean size fall, but seldom both.
+fn is_falling<T: Scalar>(changes: [Noisy<T>]) -> Bool {
+  earlier = changes[..changes.size.ceil_div(2)]
+  later = changes[earlier.size..]
+  largest(later) < 0.9 * largest(earlier) and mean_size(later) < 0.9 * mean_size(earlier)
+}
+
+fn mean_size<T: Scalar>(changes: [Noisy<T>]) -> F64 {
+  changes.sum(change => change.size() / F64(changes.size))
 }
 
 fn largest<T: Scalar>(changes: [Noisy<T>]) -> F64 {
