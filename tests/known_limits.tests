@@ -123,3 +123,8 @@ test "methods that are led apart are both shown" {
   expect answer is :unreliable(found, :methods_disagree) and found.estimates.size == 2
   expect "{answer}".contains("Wynn: 0.69") and "{answer}".contains("Levin: 0.69")
 }
+
+test "a long harmonic series that was rounded hasn't settled" {
+  terms = List.filled_by(100_000, at => (1.0 / F64(at + 1)).round_to(4))
+  expect extrapolate.series(terms) fails :not_converging
+}
