@@ -128,3 +128,15 @@ test "a long harmonic series that was rounded hasn't settled" {
   terms = List.filled_by(100_000, at => (1.0 / F64(at + 1)).round_to(4))
   expect extrapolate.series(terms) fails :not_converging
 }
+
+type LongCount = Int where 1000 <= it <= 20_000
+
+test "nor does noise that adds up over a long series hide how it began" (
+  known: Known,
+  count: LongCount,
+) {
+  short = extrapolate.series(known.terms(30), noise: 1e-5).finding()
+  answer = extrapolate.series(known.terms(count), noise: 1e-5)
+  expect answer.finding().convergence == short.convergence
+  expect covers(answer, known.sum) and answer.finding().error <= 20.0 * short.error
+}
