@@ -148,7 +148,7 @@ pub fn tidy<T: Scalar>(samples: [Sample<T>]) -> Tidied<T> fails Problem {
 
   last = samples.last()?.value else fail :too_few_values
   var end = samples.size
-  while end > 1 and not samples[end - 2].value.sub(last).stands_out(quiet_margin) { end -= 1 }
+  while end > 1 and is_at_rest(samples[end - 2].value, samples[end - 1].value, last) { end -= 1 }
 
   var moving = Samples<T>(), is_clear = true, gap = 0, longest_gap = 0
   for at, sample in samples[..end] {
@@ -177,4 +177,12 @@ pub fn tidy<T: Scalar>(samples: [Sample<T>]) -> Tidied<T> fails Problem {
 
   if moving.size < 3 { fail :too_few_values }
   :moving(moving)
+}
+
+// Whether a value is as good as equal to both the next and the last. The last isn't enough, since a
+// sum has the noise of all its terms, which in a long series can hide the clearest early moves.
+fn is_at_rest<T: Scalar>(value: Noisy<T>, next: Noisy<T>, last: Noisy<T>) -> Bool {
+  // Neighbors can be on either side of the last, and so twice as far apart.
+  not value.sub(next).stands_out(2.0 * quiet_margin)
+    and not value.sub(last).stands_out(quiet_margin)
 }
