@@ -193,3 +193,8 @@ test "a wave that doesn't die out is never reliable, whatever fades away before 
   answer = call(each(true, false), numbers, []) catch :not_converging { return }
   expect answer is :unreliable(_, _)
 }
+
+test "halved steps don't give the harmonic series a sum" {
+  answer = extrapolate.series(first(30, n => 1.0 / n), first(30, n => 0.5.pow(n)))
+  expect answer is :unreliable(_, _)
+}
