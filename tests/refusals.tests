@@ -198,3 +198,17 @@ test "halved steps don't give the harmonic series a sum" {
   answer = extrapolate.series(first(30, n => 1.0 / n), first(30, n => 0.5.pow(n)))
   expect answer is :unreliable(_, _)
 }
+
+type Factor = Int where 12 <= it <= 100
+
+test "terms that fall no faster than 1/n are never reliable, by whatever factor steps shrink" (
+  power: Hundredths,
+  shift: Shift,
+  tenths: Factor,
+  count: Count,
+) {
+  terms = first(count, n => (n + F64(shift)).pow(-F64(power) / 100.0))
+  steps = first(count, n => (F64(tenths) / 10.0).pow(-n))
+  answer = extrapolate.series(terms, steps) catch :not_converging { return }
+  expect answer is :unreliable(_, _)
+}
