@@ -1,7 +1,7 @@
 // Works out how the values converge from how their changes behave.
 import ./noisy { Noisy, Scalar, rounded }
 import ./problem { Problem }
-import ./samples { Sample, clear_margin }
+import ./samples { Sample, clear_margin, step_at }
 import ./steps { Spacing, least_order, observed_order, spacing_of }
 
 pub type Convergence =
@@ -50,6 +50,9 @@ const geometric_slope = 0.1
 
 // The harmonic series has a slope of 1. One that's this close can't be told from it.
 const harmonic_slope = 0.98
+
+// A slope that's taken from step sizes is rougher, so one above this may well be 1.
+const sinking_slope = 0.7
 
 pub fn classify<T: Scalar>(all: [Sample<T>]) -> Pattern fails Problem {
   claim if succeeds { result.is_of_moving_values() }
@@ -376,8 +379,18 @@ fn by_steps<T: Scalar>(samples: [Sample<T>], spacing: Spacing) -> Pattern fails 
     convergence,
     order: :power(order),
     uncertainty: drift + 1.0 - lowest / order,
-    is_steady: drift <= 0.25,
+    is_steady: drift <= 0.25 and not is_sinking(samples, order),
   }
+}
+
+// Whether the order has been heading for 0 over the last quarter of the run. For changes like the
+// harmonic series' it drifts less and less, but 1/order keeps rising as fast as ln(1/step) does.
+fn is_sinking<T: Scalar>(samples: [Sample<T>], order: F64) -> Bool {
+  count = samples.size * 3 / 4
+  if count < 3 { return false }
+  earlier = last_order(samples[..count]) else return false
+  factor = step_at(samples, count - 2).div(step_at(samples, samples.size - 2)) else return false
+  1.0 / order - 1.0 / earlier > sinking_slope * factor.size().ln()
 }
 
 // The order, if the last ratio is really that many times its noise larger than it seems.
