@@ -206,3 +206,8 @@ test "a little more rounding than expected costs neither the order nor trust" {
 
   expect answer is :reliable(_) and is_near(answer, 1.0.expm1(), 1e-13) and has_order(answer, 2.0)
 }
+
+test "a difference that starts too fine isn't trusted when it drops to 0" {
+  steps = List.filled_by(14, at => F64.from_decimal(1, -at - 8))
+  expect at_steps(steps, h => ((1.0 + h).sin() - 1.0.sin()) / h) is :unreliable(_, _)
+}
