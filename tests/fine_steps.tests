@@ -211,3 +211,15 @@ test "a difference that starts too fine isn't trusted when it drops to 0" {
   steps = List.filled_by(14, at => F64.from_decimal(1, -at - 8))
   expect at_steps(steps, h => ((1.0 + h).sin() - 1.0.sin()) / h) is :unreliable(_, _)
 }
+
+type FirstPlace = Int where 1 <= it <= 12
+
+test "wherever a difference starts, the 0 that rounding ends it at isn't reliable" (
+  curve: Curve,
+  place: Thousandths,
+  start: FirstPlace,
+) {
+  x = F64(place) / 1000.0
+  steps = List.filled_by(30 - start, at => F64.from_decimal(1, -at - start))
+  expect at_steps(steps, h => (curve.at(x + h) - curve.at(x)) / h) is :unreliable(_, _)
+}
