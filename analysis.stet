@@ -91,13 +91,18 @@ pub fn from_all<T: Scalar>(given: [Sample<T>], table_size: TableSize) -> Answer<
   }
 
   judged: Answer<T> = match samples.tidy(given) {
-    :settled(last) => :reliable(Finding {
-      limit: last.value,
-      error: selection.safety * last.noise,
-      convergence: :settled,
-      order: :unknown,
-      estimates: [],
-    })
+    :settled(last) => {
+      found = Finding {
+        limit: last.value,
+        error: selection.safety * last.noise,
+        convergence: :settled,
+        order: :unknown,
+        estimates: [],
+      }
+
+      may_have_frozen = given[0].step is not none and breaks.ends_with_a_jump(given)
+      if may_have_frozen { :unreliable(found, :no_steady_pattern) } else { :reliable(found) }
+    }
     :moving(moving) => from_tables(moving, table_size)
   }
 

@@ -37,6 +37,14 @@ pub fn up_to_freeze<T: Scalar>(samples: [Sample<T>]) -> [Sample<T>] {
   samples[..count]
 }
 
+// Whether the last clear change is larger than the first one was. Rounding ends a run like that,
+// as when a finite difference scatters more and more and then drops to 0.
+pub fn ends_with_a_jump<T: Scalar>(samples: [Sample<T>]) -> Bool {
+  later = samples[2..]
+  at = later.find_last_where(sample => not is_quiet(sample)) else return false
+  largest_change(later[at..]) > largest_change(samples[..2])
+}
+
 // Whether the latest drifts are still dying away.
 pub fn ends_steadily<T: Scalar>(samples: [Sample<T>], spacing: Spacing) -> Bool {
   drifts = last_drifts(samples, spacing) else return false
