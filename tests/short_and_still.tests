@@ -120,3 +120,10 @@ test "with steps, a sequence's geometric changes aren't taken to be exact" {
   expect extrapolate.exact_sequence(values).finding().error == 0.0
   expect extrapolate.exact_sequence(values, fractions([100, 50, 20, 10, 5])).finding().error > 0.0
 }
+
+// These are the terms of (7 - n) (-1/2)^n, and the last three that aren't 0 have equal ratios.
+test "two ratios that are equal by chance don't make a wrong sum exact" {
+  terms = List.filled_by(8, at => Fraction(6 - at, (-2).pow(at + 1)))
+  found = extrapolate.exact_series(terms).finding()
+  expect found.limit.sub(Fraction(-19, 9)).to_float().abs() <= found.error
+}
