@@ -127,3 +127,13 @@ test "two ratios that are equal by chance don't make a wrong sum exact" {
   found = extrapolate.exact_series(terms).finding()
   expect found.limit.sub(Fraction(-19, 9)).to_float().abs() <= found.error
 }
+
+test "an error of 0 means the exact sum, wherever the terms pass through 0" {
+  base = each(-3, -2, 2, 3)
+  root = each(1..=10)
+  count = each(6..=12)
+  terms = List.filled_by(count, n => Fraction(n - root, base.pow(n)))
+  sum = Fraction(base, (base - 1).pow(2)).sub(Fraction(root * base, base - 1))
+  found = (extrapolate.exact_series(terms) catch :not_converging { return }).finding()
+  if found.error == 0.0 { expect found.limit == sum }
+}
