@@ -1,7 +1,7 @@
 # Notes
 
 ## Open questions about the spec
-- Should rule 5 hold in long runs, whatever that costs? Before a refusal, every start of up to 64 values is tried, and longer ones only at every eighth or so. So values that first become reliable after the 64th, and break again soon after, can still be refused. The terms 1, 2, …, 62, 0.75, 0.375, 0.1875 at steps 1/n are reliable, and are refused if 1000 and 2000 follow. Trying every start would make a refusal take time like the square of the length, so I haven't.
+- Should rule 5 hold in long runs, whatever that costs? Before a refusal, every start of up to 64 values is tried, and longer ones only at every eighth or so. So values that first become reliable after the 64th, and break again soon after, can still be refused. The terms 1, 2, …, 61, 0.75, 0.375, 0.1875, 0.09375 at steps 1/n are reliable, and are refused if 1000 and 2000 follow. Trying every start would make a refusal take time like the square of the length, so I haven't.
 - Are rule 4 and the second half of rule 5 meant as aims? No first terms can fix a limit, and README.md lists the cases where the error is known to be too small.
 
 ## Rules that must always hold
@@ -26,5 +26,6 @@
 - Values are settled once they've repeated at least twice, and for more than twice as long as any earlier pause. A settled answer lists no methods.
 - An order below about 0.02 can't be told from divergence, and is refused, whether or not the terms alternate. With step sizes, one that's sinking toward 0 is no steady pattern.
 - A method isn't listed if all of its tables end before they have an entry whose error can be estimated as a float.
+- Two equal entries that end Wynn's table count as exact, unless the values go back far enough for a third and it's clearly different.
 - Tables start from the latest value. If a zero divisor there leaves them all empty, the earlier values are used, and the answer is unreliable.
 - An error is a float even for fractions. It's 0 only if nothing was left to estimate, and a call fails if it's too large for a float. Only a disagreement, which always has to be reported, can have an infinite error.

@@ -1,7 +1,7 @@
 // Chooses the methods that suit a pattern, and gets an estimate from each.
-import ./noisy { Scalar, distance }
+import ./noisy { Noisy, Scalar, distance }
 import ./pattern { Pattern }
-import ./samples { Sample, step_at }
+import ./samples { Sample, clear_margin, step_at }
 import ./selection { Entry, best_entry }
 import ./steps { spacing_of }
 import ./transforms { Columns, Point }
@@ -210,7 +210,22 @@ fn doublings(count: Int, table_size: Size) -> Picks {
 }
 
 fn wynn<T: Scalar>(samples: [Sample<T>], picks: [Int]) -> Entry<T>? {
-  best_entry(transforms.wynn(picks.map(at => samples[at].value)), ends_when_exact: true)
+  values = picks.map(at => samples[at].value)
+  columns = transforms.wynn(values)
+  best_entry(columns, ends_when_exact: not ended_by_chance(columns, values))
+}
+
+// Two equal entries end Wynn's table before their column has a third. They were only equal by
+// chance if the values go back far enough for a third, and it's clearly different.
+fn ended_by_chance<T: Scalar>(columns: Columns<T>, values: [Noisy<T>]) -> Bool {
+  depth = columns.size - 1
+  [first, second] = columns[depth] else return false
+  if first.sub(second).stands_out() { return false }
+
+  // An entry rests on 2 * depth + 1 values, and the third does without the latest two.
+  earlier = transforms.wynn(values[2..].first_items(2 * depth + 1))
+  third = earlier.get(depth)?.first() else return false
+  third.sub(second).stands_out(clear_margin)
 }
 
 // What Levin's transform takes the error to be like: the last change, or n times that.

@@ -26,18 +26,18 @@ test "later values that grow out of the noise that the earlier ones had settled 
     and extrapolate.sequence(values, steps, noise: 0.1) == :unreliable(good, :later_left_out)
 }
 
-type Rising = Int where 2 <= it <= 61
+type Rising = Int where 2 <= it <= 60
 type Later = Int where 1 <= it <= 100
 
 // Only the last of the good terms makes them reliable, so no other place to cut them will do.
 fn survives_a_break(rising: Int, later: Int) -> Bool {
-  good = List.filled_by(rising, at => F64(at + 1)) + [0.75, 0.375, 0.1875]
+  good = List.filled_by(rising, at => F64(at + 1)) + [0.75, 0.375, 0.1875, 0.09375]
   terms = good + List.filled_by(later, at => 1000.0 * F64(at + 1))
   extrapolate.series(good, even_steps(good.size), noise: 0.0) is :reliable(_)
     and is_left_out(extrapolate.series(terms, even_steps(terms.size), noise: 0.0))
 }
 
-expect survives_a_break(rising: each(55, 61), later: each(1, 7, 40))
+expect survives_a_break(rising: each(54, 60), later: each(1, 7, 40))
 
 test "a pattern that only shows just before it breaks" (rising: Rising, later: Later) {
   expect survives_a_break(rising, later)
