@@ -129,3 +129,9 @@ test "no estimate comes from deeper than the table size allows" (size: TableSize
   found = extrapolate.series(first(count, n => sign.pow(n) / (n * n)), table_size: size).finding()
   expect found.estimates.all(estimate => 1 <= estimate.depth < size)
 }
+
+test "steps that are close together aren't mistaken for even ones" {
+  steps = first(100, n => (2000.0 + n).pow(-0.5))
+  found = extrapolate.sequence(steps.map(h => 1.0 + h), steps).finding()
+  expect found.order is :power(order) and (order - 1.0).abs() < 0.01
+}
