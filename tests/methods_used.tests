@@ -135,3 +135,18 @@ test "steps that are close together aren't mistaken for even ones" {
   found = extrapolate.sequence(steps.map(h => 1.0 + h), steps).finding()
   expect found.order is :power(order) and (order - 1.0).abs() < 0.01
 }
+
+type Cells = Int where 10 <= it <= 10_000
+type ManyGrids = Int where 5 <= it <= 200
+
+test "the order is a power of the step, however the step goes with the number of cells" (
+  tenths: Tenths,
+  cells: Cells,
+  count: ManyGrids,
+) {
+  dimensions = each(0.5, 2.0, 3.0)
+  steps = first(count, n => (1.0 + n / F64(cells)).pow(-1.0 / dimensions))
+  order = F64(tenths) / 10.0
+  found = extrapolate.sequence(steps.map(h => 0.7.sqrt() + h.pow(order)), steps).finding()
+  expect found.order is :power(observed) and (observed / order - 1.0).abs() < 0.01
+}
