@@ -14,9 +14,14 @@ pub fn spacing_of<T: Scalar>(samples: [Sample<T>]) -> Spacing {
   if samples[0].step is none { return :even }
   first = refinement(samples, 1)
   var is_even = true, is_scaled = true, previous = first
+
+  // Each rise in resolution is compared with the first, since in a fine run any neighbors are
+  // alike.
+  var relative_rise = 1.0
   for at in 2..samples.size {
     next = refinement(samples, at)
-    is_even = is_even and (next * (1.0 + previous) / previous - 1.0).abs() <= tolerance
+    relative_rise *= next * (1.0 + previous) / previous
+    is_even = is_even and (relative_rise - 1.0).abs() <= tolerance
     is_scaled = is_scaled and (next / first - 1.0).abs() <= tolerance
     previous = next
   }
