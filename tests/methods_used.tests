@@ -150,3 +150,9 @@ test "the order is a power of the step, however the step goes with the number of
   found = extrapolate.sequence(steps.map(h => 0.7.sqrt() + h.pow(order)), steps).finding()
   expect found.order is :power(observed) and (observed / order - 1.0).abs() < 0.01
 }
+
+test "an order that drifts a little at each of many small cuts is within the error" {
+  steps = first(20, n => n.pow(-0.5))
+  found = extrapolate.sequence(steps.map(h => 1.0 + h.pow(0.7) * (1.0 + 0.3 * h)), steps).finding()
+  expect (found.limit - 1.0).abs() <= found.error
+}
