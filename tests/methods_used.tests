@@ -156,3 +156,16 @@ test "an order that drifts a little at each of many small cuts is within the err
   found = extrapolate.sequence(steps.map(h => 1.0 + h.pow(0.7) * (1.0 + 0.3 * h)), steps).finding()
   expect (found.limit - 1.0).abs() <= found.error
 }
+
+type Bend = Int where -30 <= it <= 50
+
+test "so is that of any power with a next term, at steps that shrink gently" (
+  tenths: Tenths,
+  bend: Bend,
+  count: Count,
+) {
+  steps = first(count, n => 0.5 / n.sqrt())
+  values = steps.map(h => 0.7.sqrt() + h.pow(F64(tenths) / 10.0) * (1.0 + F64(bend) / 100.0 * h))
+  found = extrapolate.sequence(values, steps).finding()
+  expect (found.limit - 0.7.sqrt()).abs() <= found.error
+}
