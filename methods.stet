@@ -259,7 +259,16 @@ fn richardson<T: Scalar>(samples: [Sample<T>], picks: [Int], pattern: Pattern) -
   if order > 0.0 and (observed - order).abs() < 0.15 * max(1.0, order / 2.0) {
     // Symmetric formulas, such as the trapezoid rule, have only even powers.
     gaps: List<Int> = if order.floor_mod(2.0) == 0.0 { [1, 2] } else { [1] }
-    entries.append(gaps.filter_map(gap => best_entry(richardson_table(samples, picks, order, gap))))
+    var found = gaps.filter_map(gap => best_entry(richardson_table(samples, picks, order, gap)))
+
+    // While the order drifts past a round one, that one's table stands still at the wrong limit. So
+    // it only counts then if it fits far too closely for chance.
+    if (observed + pattern.drift_left - order).abs() > (observed - order).abs() + 0.02 {
+      latest = samples[picks[0]].value.value
+      found = found.filter(entry => entry.error <= 0.001 * distance(entry.limit, latest))
+    }
+
+    entries.append(found)
   }
 
   entries

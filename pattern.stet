@@ -2,7 +2,7 @@
 import ./noisy { Noisy, Scalar, rounded }
 import ./problem { Problem }
 import ./samples { Sample, clear_margin, step_at }
-import ./steps { Spacing, least_order, observed_order, spacing_of }
+import ./steps { Spacing, least_order, observed_order, refinement, spacing_of }
 
 pub type Convergence =
   | alternating  // The changes shrink, and alternate in sign.
@@ -26,6 +26,9 @@ pub data Pattern {
 
   // How far a power may be off, as a share of itself, through noise or because it's still moving.
   uncertainty: F64 = 0.0,
+
+  // How much a power has yet to rise, where step sizes show that through the noise.
+  drift_left: F64 = 0.0,
 
   // Whether there are enough values to see the pattern, and it shows no sign of changing.
   is_steady: Bool,
@@ -374,11 +377,16 @@ fn by_steps<T: Scalar>(samples: [Sample<T>], spacing: Spacing) -> Pattern fails 
   lowest = last_order(samples, noises: 1.0) else 0.0
   earlier = if samples.size == 3 { order } else { last_order(samples[..samples.size - 1]) else 0.0 }
   drift = (order - earlier).abs() / order
+
+  // The order goes on drifting until the step is 0, which is this many cuts like the last one away.
+  cuts_left = max(1.0, 1.0 / refinement(samples, samples.size - 1))
+  is_drift_clear = (order - earlier).abs() > 2.0 * (order - lowest)
   convergence: Convergence = if spacing == :scaled { :geometric } else { :slower }
   Pattern {
     convergence,
     order: :power(order),
-    uncertainty: drift + 1.0 - lowest / order,
+    uncertainty: drift * cuts_left + 1.0 - lowest / order,
+    drift_left: if is_drift_clear { (order - earlier) * cuts_left } else { 0.0 },
     is_steady: drift <= 0.25 and not is_sinking(samples, order),
   }
 }

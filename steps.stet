@@ -30,7 +30,7 @@ pub fn spacing_of<T: Scalar>(samples: [Sample<T>]) -> Spacing {
 }
 
 // How much the resolution rose at a sample, as a share of what it was. Halving the step gives 1.
-fn refinement<T: Scalar>(samples: [Sample<T>], at: Int) -> F64 {
+pub fn refinement<T: Scalar>(samples: [Sample<T>], at: Int) -> F64 {
   step = step_at(samples, at).value
   step_at(samples, at - 1).value.minus(step).over(step)?.roughly() else F64.infinity()
 }
