@@ -137,3 +137,10 @@ test "an error of 0 means the exact sum, wherever the terms pass through 0" {
   found = (extrapolate.exact_series(terms) catch :not_converging { return }).finding()
   if found.error == 0.0 { expect found.limit == sum }
 }
+
+test "a zero before a geometric series doesn't lose its exact sum" {
+  ratio = Fraction(1 - 10.pow(15), 10.pow(15))
+  var terms = fractions([0, 1])
+  for at in 1..6 { terms.push(terms[at].mul(ratio)) }
+  expect extrapolate.exact_series(terms) == extrapolate.exact_series(terms[1..])
+}
