@@ -144,3 +144,27 @@ test "a zero before a geometric series doesn't lose its exact sum" {
   for at in 1..6 { terms.push(terms[at].mul(ratio)) }
   expect extrapolate.exact_series(terms) == extrapolate.exact_series(terms[1..])
 }
+
+type Nines = Int where 1 <= it <= 18
+
+test "nor do any zeros or repeats, however near 1 or -1 its ratio is" (
+  nines: Nines,
+  pauses: Pauses,
+) {
+  ratio = Fraction(each(1, -1) * (10.pow(nines) - 1), 10.pow(nines))
+  var terms = List<Fraction>(), term = Fraction(1), sums = fractions([5])
+  for zeros in pauses {
+    terms.grow_by(zeros, Fraction(0))
+    terms.push(term)
+    term = term.mul(ratio)
+  }
+
+  for at, next in terms { sums.push(sums[at].add(next)) }
+  sum = Fraction(1).div(Fraction(1).sub(ratio)) else panic("the ratio isn't 1")
+  expect extrapolate.exact_series(terms) is :reliable(found)
+    and found.limit == sum
+    and found.error == 0.0
+  expect extrapolate.exact_sequence(sums) is :reliable(again)
+    and again.limit == sum.add(Fraction(5))
+    and again.error == 0.0
+}
