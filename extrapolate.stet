@@ -94,11 +94,14 @@ pub fn exact_sequence(
   call.respond(given)
 }
 
+// The exact limit, if the changes are geometric once those that are zero have been passed over.
 fn geometric_limit(call: Call<Fraction>, given: [samples.Sample<Fraction>]) -> Finding<Fraction>? {
   // With step sizes, changes that are geometric may be so only by chance.
   if not call.steps.is_empty() { return none }
-  changes = try geometric.recognize(given.filter_map(sample => sample.change?.value))
-  geometric.finding(call.numbers[0].add(changes.sum), changes.ratio)
+  :moving(moving) = (samples.tidy(given) catch _ { return none }) else return none
+  changes = try geometric.recognize(moving.filter_map(sample => sample.change?.value))
+  limit = if call.form == :series { changes.sum } else { call.numbers[0].add(changes.sum) }
+  geometric.finding(limit, changes.ratio)
 }
 
 // Like `series`, but the tables are worked out in exact fractions. A convergent geometric series
@@ -111,7 +114,9 @@ pub fn exact_series(
   spec passed = Call { form: :series, numbers: terms, steps, table_size }
 
   claim if succeeds { result.is_sound() }
-  claim if succeeds and passed.exact_sum() is none {
+  claim if succeeds
+      and passed.exact_sum() is none
+      and geometric_limit(passed, passed.samples()) is none {
     passed.dissent_is_in(result) and passed.least_error_is_in(result)
   }
 
@@ -127,5 +132,7 @@ pub fn exact_series(
   samples.check_steps(steps, terms.size)
   call = Call { form: :series, numbers: terms, steps, table_size }
   if call.exact_sum() is some(found) { return :reliable(found) }
-  call.respond(call.samples())
+  given = call.samples()
+  if geometric_limit(call, given) is some(found) { return :reliable(found) }
+  call.respond(given)
 }
