@@ -169,3 +169,8 @@ test "so is that of any power with a next term, at steps that shrink gently" (
   found = extrapolate.sequence(values, steps).finding()
   expect (found.limit - 0.7.sqrt()).abs() <= found.error
 }
+
+test "geometric values aren't irregular where they pass through 0" {
+  run = Run { sevenths: 15, scale: -99 }
+  expect run.answer(first(39, n => 0.9.pow(n))).finding().convergence == :geometric
+}
