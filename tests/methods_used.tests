@@ -174,3 +174,18 @@ test "geometric values aren't irregular where they pass through 0" {
   run = Run { sevenths: 15, scale: -99 }
   expect run.answer(first(39, n => 0.9.pow(n))).finding().convergence == :geometric
 }
+
+type SlowPercent = Int where 80 <= it <= 99
+
+test "they keep their ratio wherever that is" (
+  scale: Scale,
+  percent: SlowPercent,
+  crossing: Count,
+  count: Count,
+) {
+  ratio = F64(percent) / 100.0
+  values = first(count, n => F64(scale) * (ratio.pow(n) - ratio.pow(F64(crossing) - 0.5)))
+  found = extrapolate.sequence(values, noise: 0.0).finding()
+  expect found.convergence == :geometric
+  expect found.order is :ratio(observed) and (observed - ratio).abs() < 1e-6
+}
