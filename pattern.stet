@@ -166,7 +166,10 @@ fn swings_of(ratios: [Noisy<F64>]) -> List<Noisy<F64>> {
 
 // How often the ratios go from rising to falling, or back.
 fn turns(ratios: [Noisy<F64>]) -> Int {
-  var directions = swings_of(ratios).map(swing => swing.value > 0.0)
+  // A value near 0 may be a difference of larger ones, and have more rounding than its size shows.
+  least = 1e-12 * min(largest(ratios), 1.0)
+  var directions =
+    swings_of(ratios).filter(swing => swing.size() > least).map(swing => swing.value > 0.0)
   directions.dedup()
   max(directions.size - 1, 0)
 }
