@@ -223,3 +223,15 @@ test "wherever a difference starts, the 0 that rounding ends it at isn't reliabl
   steps = List.filled_by(30 - start, at => F64.from_decimal(1, -at - start))
   expect at_steps(steps, h => (curve.at(x + h) - curve.at(x)) / h) is :unreliable(_, _)
 }
+
+test "scatter that happens to shrink for a while is still a break" {
+  steps = List.filled_by(19, at => Refinement.even.step(at))
+  good = steps[..7].map(h => 0.7.sqrt() + h * (1.0 + h / 7.0))
+  scatter = [
+    0.89306867, 0.972465, 0.89620569, 0.97896813, 0.89736231, 0.98105616, 0.89464845, 0.97923627,
+    0.89700006, 0.97688764, 0.89975883, 0.97340444,
+  ]
+
+  answer = extrapolate.sequence(good + scatter, steps)
+  expect is_left_out(answer) and is_near(answer, 0.7.sqrt(), 1e-3)
+}
