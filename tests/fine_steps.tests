@@ -235,3 +235,25 @@ test "scatter that happens to shrink for a while is still a break" {
   answer = extrapolate.sequence(good + scatter, steps)
   expect is_left_out(answer) and is_near(answer, 0.7.sqrt(), 1e-3)
 }
+
+type SlowPercent = Int where 95 <= it <= 99
+
+// At uneven steps, a change can grow within a pattern.
+test "values that move further than their pattern did have left it, however smoothly" (
+  power: Power,
+  good: GoodCount,
+  later: LaterCount,
+  percent: SlowPercent,
+) {
+  refinement = each<Refinement>(:halved, :thirded, :even)
+  steps = List.filled_by(good + later, at => refinement.step(at))
+  var values = steps[..good].map(h => 0.7.sqrt() + h.powi(power) * (1.0 + h / 7.0))
+  last = values[good - 1]
+  move = values[good - 2] - last
+  for at in 1..=later {
+    values.push(last + 9.0 * move * (-F64(percent) / 100.0).powi(at))
+  }
+
+  answer = extrapolate.sequence(values, steps)
+  expect is_left_out(answer) and is_near(answer, 0.7.sqrt(), move / 10.0)
+}
