@@ -17,7 +17,7 @@
 ## Other rules
 - Divergent terms are refused, even if later terms that weren't given would shrink. With step sizes, if the first three or more values give a reliable answer by themselves, that's given as unreliable instead.
 - With step sizes, values that stop dead while their pattern called for more have frozen, and aren't settled. Fading into the known noise is no break. If they had no pattern, and their last clear change was larger than their first, they're settled but unreliable.
-- Later values that go on converging, at another order or with no simple pattern, aren't left out.
+- Later values that go on converging, at another order or with no simple pattern, aren't left out, unless they now move further than they did where five or more values were steady.
 - Without step sizes, fewer than five values are unreliable, unless a table fits them almost exactly. Three terms with equal ratios are taken to be geometric, but three values of a sequence aren't.
 - Without a steady pattern, an answer is reliable only if its error is at most a thousandth of the distance from the middle value to the limit. Irregular changes also have to be still falling: both their largest and their mean size in the last quarter must be under 0.9 times that in the quarter before.
 - Changes that alternate, with a ratio that's closing in on one number between -1 and 0, are alternating. If the ratio keeps swinging, the one reported is the geometric mean of the last two. While it may still be heading for -1, or its swings don't die out, they're irregular, or refused if they hardly shrink.

@@ -42,6 +42,11 @@ pub fn analyze<T: Scalar>(given: [Sample<T>], table_size: TableSize) -> Answer<T
   }
 
   moving = breaks.up_to_freeze(given)
+  if before_break(moving, breaks.outgrown_cuts(moving, spacing), table_size) is some(outgrown) {
+    prove identical(moving[..outgrown.cut.count], given[..outgrown.cut.count])
+    return :unreliable(outgrown.found, :later_left_out)
+  }
+
   convergence = whole.finding().convergence
   if convergence != :irregular and breaks.ends_steadily(moving, spacing) { return whole }
 

@@ -75,6 +75,27 @@ pub fn cuts<T: Scalar>(samples: [Sample<T>], spacing: Spacing) -> List<Cut> {
   found.sorted_by(cut => cut.drift)
 }
 
+// The cuts at which the values were steady, and moved less than the latest one does. Those are
+// breaks however steadily the values end, since scatter can shrink for a while by chance.
+pub fn outgrown_cuts<T: Scalar>(samples: [Sample<T>], spacing: Spacing) -> List<Cut> {
+  claim samples.size > 3 or result.is_empty()
+
+  // At uneven steps, a change can grow within a pattern.
+  latest = samples[samples.size - 1]
+  if spacing == :uneven or not samples.any(sample => moves_further(latest, sample)) { return [] }
+  cuts(samples, spacing).filter(cut => {
+    cut.count >= values_for_a_pattern
+      and cut.drift <= rough_drift
+      and moves_further(latest, samples[cut.count - 1])
+  })
+}
+
+fn moves_further<T: Scalar>(sample: Sample<T>, other: Sample<T>) -> Bool {
+  sample.change is some(change)
+    and other.change is some(less)
+    and change.size() - less.size() > quiet_margin * (change.noise + less.noise)
+}
+
 // Chooses between the answer from all of the values, and that from their steadiest part.
 pub fn weigh<T: Scalar>(
   samples: [Sample<T>],
