@@ -4,7 +4,7 @@ import ./analysis { TableSize, analyze, dissent, from_all, reports }
 import ./answer { Answer, Finding }
 import ./breaks { short_run }
 import ./fraction { Fraction }
-import ./geometric
+import ./geometric { converges_geometrically, is_geometric_sum }
 import ./noisy { Scalar }
 import ./precision { Precision }
 import ./problem { Problem }
@@ -72,6 +72,16 @@ pub fn Call.exact_sum(self) -> Finding<T>? {
   if @form == :series { T.geometric_sum(@numbers) } else { none }
 }
 
+// An exact sum is let off from the claims about tables, so this says which calls can have one.
+pub proof fn only_geometric_series_are_exact(call: Call<Fraction>) {
+  claim if call.exact_sum() returns some(found) {
+    call.form == :series and any ratio: Fraction {
+      converges_geometrically(call.numbers, ratio)
+        and is_geometric_sum(found.limit, call.numbers[0], ratio)
+    }
+  }
+}
+
 // `given` is the call's samples.
 pub fn Call.respond(self, given: [Sample<T>]) -> Answer<T> fails Problem {
   claim if succeeds and all_numbers(given) { result.is_sound() }
@@ -106,6 +116,10 @@ pub fn Call.respond(self, given: [Sample<T>]) -> Answer<T> fails Problem {
 fn Call.last_reliable(self) -> (Size, Finding<T>)? {
   claim if result is some((count, found)) {
     3 <= count < @steps.size and identical(@first(count).reliable_finding(), some(found))
+  }
+
+  claim if result is some((count, _)) {
+    every longer in count + 1..min(@steps.size, 65) { @first(longer).reliable_finding() is none }
   }
 
   claim if result is none { @has_no_reliable_start() }

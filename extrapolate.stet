@@ -96,12 +96,22 @@ pub fn exact_sequence(
 
 // The exact limit, if the changes are geometric once those that are zero have been passed over.
 fn geometric_limit(call: Call<Fraction>, given: [samples.Sample<Fraction>]) -> Finding<Fraction>? {
+  claim if result is not none {
+    call.steps.is_empty()
+      and samples.tidy(given) returns :moving(kept)
+      and any ratio: Fraction { converges_geometrically(changes_of(kept), ratio) }
+  }
+
   // With step sizes, changes that are geometric may be so only by chance.
   if not call.steps.is_empty() { return none }
   :moving(moving) = (samples.tidy(given) catch _ { return none }) else return none
-  changes = try geometric.recognize(moving.filter_map(sample => sample.change?.value))
+  changes = try geometric.recognize(changes_of(moving))
   limit = if call.form == :series { changes.sum } else { call.numbers[0].add(changes.sum) }
   geometric.finding(limit, changes.ratio)
+}
+
+fn changes_of(given: [samples.Sample<Fraction>]) -> List<Fraction> {
+  given.filter_map(sample => sample.change?.value)
 }
 
 // Like `series`, but the tables are worked out in exact fractions. A convergent geometric series
