@@ -168,3 +168,9 @@ test "nor do any zeros or repeats, however near 1 or -1 its ratio is" (
     and again.limit == sum.add(Fraction(5))
     and again.error == 0.0
 }
+
+test "a settled answer's error grows with how far its values are spread" {
+  still = extrapolate.sequence([1.0, 1.0, 1.0], noise: 0.1).finding()
+  spread = extrapolate.sequence([1.25, 0.75, 1.0], noise: 0.1).finding()
+  expect spread.convergence == :settled and spread.error >= still.error + 0.25
+}
