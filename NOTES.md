@@ -3,6 +3,8 @@
 ## Open questions about the spec
 - Should rule 5 hold in long runs, whatever that costs? Before a refusal, every start of up to 64 values is tried, and longer ones only at every eighth or so. So values that first become reliable after the 64th, and break again soon after, can still be refused. The terms 1, 2, …, 61, 0.75, 0.375, 0.1875, 0.09375 at steps 1/n are reliable, and are refused if 1000 and 2000 follow. Trying every start would make a refusal take time like the square of the length, so I haven't.
 - Are rule 4 and the second half of rule 5 meant as aims? No first terms can fix a limit, and README.md lists the cases where the error is known to be too small.
+- How plain does divergence have to be for rule 6? Terms that are still falling smoothly can be reliable though their series diverges: 100 terms of (-1)^n (1 + 100/n), 44 of sin 3n, or 40 of 1/(n ln n) at steps 1/n. Doubting every order that's still moving would catch more of those, and would make more convergent series unreliable too.
+- Should rounding be guessed from the digits at all? The values 0.0371, 0.0378, 0.0378, 0.0378 have too few digits to count as rounded, and get an error of 7e-17. The exact 1001, 1002, 1003 do count, and are settled at 1003 ± 20. Passing `noise` puts both right. The alternative is to make the caller always state it.
 
 ## Rules that must always hold
 1. In exact fractions, a convergent geometric series gives me its exact sum.
@@ -17,15 +19,16 @@
 ## Other rules
 - Divergent terms are refused, even if later terms that weren't given would shrink. With step sizes, if the first three or more values give a reliable answer by themselves, that's given as unreliable instead.
 - With step sizes, values that stop dead while their pattern called for more have frozen, and aren't settled. Fading into the known noise is no break. If they had no pattern, and their last clear change was larger than their first, they're settled but unreliable.
-- Later values that go on converging, at another order or with no simple pattern, aren't left out, unless they now move further than they did where five or more values were steady.
+- Later values that go on converging, at another order or with no simple pattern, aren't left out, unless they now move further than they did where five or more values were steady, and the steps aren't uneven.
 - Without step sizes, fewer than five values are unreliable, unless a table fits them almost exactly. Three terms with equal ratios are taken to be geometric, but three values of a sequence aren't.
 - Without a steady pattern, an answer is reliable only if its error is at most a thousandth of the distance from the middle value to the limit. Irregular changes also have to be still falling: both their largest and their mean size in the last quarter must be under 0.9 times that in the quarter before.
 - Changes that alternate, with a ratio that's closing in on one number between -1 and 0, are alternating. If the ratio keeps swinging, the one reported is the geometric mean of the last two. While it may still be heading for -1, or its swings don't die out, they're irregular, or refused if they hardly shrink.
 - Alternating changes that have all but stopped shrinking, as when an iteration hops between two values, are refused.
 - Zero terms and repeated values are passed over, and aren't counted in n or in a ratio.
-- Values are settled once they've repeated at least twice, and for more than twice as long as any earlier pause. A settled answer lists no methods.
+- Values are settled once they've repeated at least twice, and for more than twice as long as any earlier pause. So are three or more that stay within twice their noise of the last and follow at most one other. A settled answer lists no methods.
 - An order below about 0.02 can't be told from divergence, and is refused, whether or not the terms alternate. With step sizes, one that's sinking toward 0 is no steady pattern.
 - A method isn't listed if all of its tables end before they have an entry whose error can be estimated as a float.
 - Two equal entries that end Wynn's table count as exact, unless the values go back far enough for a third and it's clearly different.
 - Tables start from the latest value. If a zero divisor there leaves them all empty, the earlier values are used, and the answer is unreliable.
 - An error is a float even for fractions. It's 0 only if nothing was left to estimate, and a call fails if it's too large for a float. Only a disagreement, which always has to be reported, can have an infinite error.
+- Sizes are compared as floats too. So irregular fractions that are all below 5e-324 are refused, and estimates that differ by less than that agree.

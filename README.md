@@ -32,7 +32,7 @@ demo/main.stet shows more, and `stet run demo/main.stet` runs it.
 
 Only the first argument is needed, and it takes at least three numbers.
 - `steps` has a step size for each value or partial sum, from the coarsest to the finest.
-- `noise` is how far each number may be off. Give it if your results come from a solver with a tolerance, from 32-bit floats or from sampling. Without it, numbers that all stop at about the same decimal digit are taken to have been rounded there, and others to be good to the last bit or two.
+- `noise` is how far each number may be off. Give it if your results come from a solver with a tolerance, from 32-bit floats or from sampling. Without it, numbers that all stop at about the same decimal digit are taken to have been rounded there, if the longest has from 4 to 14 significant digits. Others are taken to be good to the last bit or two.
 - `table_size` is the most values that one table uses, 30 by default. With fractions, a larger one gives more digits.
 
 An answer is `:reliable(found)` or `:unreliable(found, doubt)`, and `answer.finding()` gives `found` from either. Printing an unreliable answer shows the doubt and each method.
@@ -71,20 +71,20 @@ A break may be a real change and not noise, so the answer is then unreliable, wi
 These hold for floats and fractions alike, in every call that returns. That no call crashes is only tested.
 
 **Exact sums**
-- Given three or more terms of a convergent geometric series, `exact_series` returns its exact sum as reliable, with an error of 0. If you pass step sizes, it may refuse those instead.
+- Given three or more terms of a convergent geometric series, `exact_series` returns its exact sum as reliable, with an error of 0. If you pass step sizes, it may refuse those instead. That it does so with zeros among the terms, and that `exact_sequence` does for the partial sums, is only tested, and is without steps.
 - Adding, subtracting, multiplying and dividing fractions is exact. That the common factor which is canceled really is one is checked on every call, and lowest terms are only tested.
 
 **Zero divisors**
 - A table takes in every value that it's given until it meets a zero divisor, and nothing else ends it. For a float, that's a divisor within its noise of zero, or one that makes the quotient overflow. For a fraction with no noise, it's just 0. How much noise a number has is only tested.
-- Adding a row leaves the earlier rows as they were, and every entry that a table had when it ended is handed on. The table offers the latest entry of the column with the least error, among those whose error can be estimated as a float, and a method offers the best of what its tables do. Which tables it builds, and what their entries and errors are, is only tested.
+- Adding a row leaves the earlier rows as they were, and every entry that a table had when it ended is handed on. The table offers the latest entry of the column with the least error, among those whose error can be estimated as a float, and a method offers the best of what its tables do. Which tables it builds and counts, and what their entries and errors are, is only tested.
 - If the latest values leave every table empty, they're set aside one by one, within `table_size`, and the first estimates that turn up are all shown.
 
 **Disagreement**
 - An answer is marked `:methods_disagree` exactly when two of the estimates that it shows are further apart than their errors add up to. Its error then reaches each of them.
 - Every method that offers an entry is shown, except that three grids which move one way get only Richardson, and an estimate from three grids is dropped if its least error overflows.
-- If the estimates from all of your values disagree, the answer is unreliable and shows just those. With step sizes it may be marked `:later_left_out` instead, and show those of a reliable start. An exact geometric series needs no tables, and is let off.
+- If the estimates from all of your values disagree, the answer is unreliable and shows just those. With step sizes it may be marked `:later_left_out` instead, and show those of a reliable start. An exact geometric series needs no tables, and is let off. Nothing else is taken for one. Which values are first set aside as repeats or noise, and whether they've settled, is only tested.
 - The limit is that of the shown estimate with the least error, and the answer's error is no less. Only a settled answer shows no estimates.
-- The distance of two floats is the size of their difference. That of two fractions is their exact difference as a float, and is 0 only if they're equal. That it's the nearest float is only tested.
+- The distance of two floats is the size of their difference. That of two fractions is their exact difference, converted to a float, and is 0 only if they're equal. The conversion is only tested.
 
 **Finer steps**
 - If up to 64 numbers with their steps get a reliable answer, adding more never gets them refused, unless the longer input fails the checks for bad input. Those checks are only tested. A start that only becomes reliable after 64 numbers can be missed (see NOTES.md).
@@ -98,4 +98,6 @@ These hold for floats and fractions alike, in every call that returns. That no c
 ## What's only tested
 Everything else: the classification, the choice of methods, the transforms, the order, the refusal of bad input and of divergent series, finding a break, and whether the true limit is within the error. The tests compare these with known limits, at lengths from five terms to two million, with and without noise, and try the rules in NOTES.md on drawn input.
 
-**The error is an estimate, and not a bound,** since no first terms can fix a limit. It's usually ten to a thousand times too large. It can be too small if the terms mix two behaviors, as 1/n² + 0.01/n^1.5 does, if they hold a logarithm, or if they haven't yet settled into their final pattern. A dozen or so alternating terms, or fewer, that are still falling fast toward a size above zero can pass for a convergent series.
+**The error is an estimate, and not a bound,** since no first terms can fix a limit. It's usually ten to a thousand times too large. It can be too small if the terms mix two behaviors, as 1/n² + 0.01/n^1.5 does, if they hold a logarithm, or if they haven't yet settled into their final pattern. That includes a few coarse steps that are close together, and terms that have only just passed through zero. Steps are taken as exact, so give them in full.
+
+**A divergent series can pass for a convergent one** while its terms are still falling. Alternating terms that level off above zero can do so until they're down to about twice that size, and a wave can while it falls from a peak. So can a short irregular run, and terms that diverge as slowly as 1/(n ln n).

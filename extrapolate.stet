@@ -38,7 +38,7 @@ pub const default_table_size = 30
 // Estimates the limit of `values`. `steps` is empty, or has the step size that gave each value,
 // from the coarsest to the finest. `noise` is how far each value may be off, apart from the
 // rounding of floats. Without it, values that all stop at about the same decimal digit are taken
-// to have been rounded there.
+// to have been rounded there, if the longest has from 4 to 14 significant digits.
 pub fn sequence(
   values: [F64],
   steps: [F64] = [],
