@@ -1,5 +1,5 @@
 // Short decimals with no stated noise, which are taken to have been rounded.
-import extrapolate
+import extrapolate { Answer, Problem }
 
 test "a steady climb isn't settled by the guess that it was rounded" {
   values = [1001.0, 1002.0, 1003.0]
@@ -12,3 +12,87 @@ test "a steady climb isn't settled by the guess that it was rounded" {
 expect extrapolate.sequence([1.0, 2.0, 3.0]) fails :not_converging
 expect extrapolate.series(List.filled(100, 1.0)) fails :not_converging
 expect extrapolate.series(List.filled_by(8, at => 0.5 * (-1.0).powi(at))) fails :not_converging
+
+fn halved(count: Int) -> List<F64> { List.filled_by(count, at => 0.5.powi(at)) }
+
+type Form = sequence | series
+type Outcome = answered(Answer<F64>) | refused(Problem)
+
+fn Form.call(self, numbers: [F64], steps: [F64] = [], noise: F64? = none) -> Outcome {
+  answer = match self {
+    :sequence => extrapolate.sequence(numbers, steps, noise)
+    :series => extrapolate.series(numbers, steps, noise)
+  } catch problem {
+    return :refused(problem)
+  }
+
+  :answered(answer)
+}
+
+fn Outcome.is_settled(self) -> Bool {
+  self is :answered(answer) and answer.finding().convergence == :settled
+}
+
+fn Form.diverges_if_exact(self, numbers: [F64], steps: [F64] = []) -> Bool {
+  @call(numbers, steps, noise: 0.0) == :refused(:not_converging)
+}
+
+// Values that move by so few units that rounding could often account for it.
+type Level = Int where 1001 <= it <= 1004
+type Walk = List<Level> where 3 <= it.size <= 9
+
+// The values themselves, or the terms that add up to them.
+fn Form.numbers(self, walk: Walk) -> List<F64> {
+  List.filled_by(
+    walk.size,
+    at => F64(if self == :series and at > 0 { walk[at] - walk[at - 1] } else { walk[at] }),
+  )
+}
+
+test "the guess is refused just where it would settle values that diverge if exact" (
+  form: Form,
+  walk: Walk,
+) {
+  numbers = form.numbers(walk)
+  guessed = form.call(numbers)
+  stated = form.call(numbers, noise: 0.5)
+  if stated.is_settled() and form.diverges_if_exact(numbers) {
+    expect guessed == :refused(:not_converging)
+  } else if stated is :answered(answer) {
+    expect guessed is :answered(same) and same.finding() == answer.finding()
+  } else {
+    expect guessed == stated
+  }
+}
+
+test "with steps, that refusal gives way only to a start that's reliable" (form: Form, walk: Walk) {
+  numbers = form.numbers(walk)
+  steps = halved(walk.size)
+  :answered(:reliable(stated)) = form.call(numbers, steps, noise: 0.5) else return
+  if stated.convergence != :settled { return }
+
+  guessed = form.call(numbers, steps)
+  has_reliable_start = any count in 3..walk.size {
+    form.call(numbers[..count], steps[..count]) is :answered(:reliable(_))
+  }
+
+  if not form.diverges_if_exact(numbers, steps) {
+    expect guessed is :answered(answer) and answer.finding() == stated
+  } else if has_reliable_start {
+    expect guessed is :answered(:unreliable(_, :later_left_out))
+  } else {
+    expect guessed == :refused(:not_converging)
+  }
+}
+
+test "a start that diverges if exact isn't settled before a break either" (walk: Walk) {
+  form = Form.sequence
+  values = form.numbers(walk) + [2001.0, 9001.0]
+  guessed = form.call(values, halved(values.size))
+  if guessed.is_settled() and guessed is :answered(answer) {
+    expect any count in 3..=walk.size {
+      values[count - 1] == answer.finding().limit
+        and not form.diverges_if_exact(values[..count], halved(count))
+    }
+  }
+}
