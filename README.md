@@ -89,6 +89,9 @@ These hold for floats and fractions alike, in every call that returns. That no c
 **Finer steps**
 - If up to 64 numbers with their steps get a reliable answer, adding more never gets them refused, unless the longer input fails the checks for bad input. Those checks are only tested. A start that only becomes reliable after 64 numbers can be missed (see NOTES.md).
 
+**Guessed rounding**
+- If numbers that are taken as rounded would be refused as not converging with `noise: 0.0`, they're never called settled, though an answer that's marked `:later_left_out` may show a start that was. That they're then refused for that reason, and that such a start is held to the same rule, is only tested.
+
 **Three grids**
 - With three numbers and their steps, the error is at least 1.5 times the distance from the limit to the last value or partial sum, apart from an exact geometric series. That's worked out in floats, and that rounding leaves it no less in exact fractions is only tested.
 

@@ -11,7 +11,13 @@ import ./steps { spacing_of }
 
 pub type TableSize = Size where it >= 3
 
-pub fn analyze<T: Scalar>(given: [Sample<T>], table_size: TableSize) -> Answer<T> fails Problem {
+// `only_seems_settled` is asked about a start that has settled, by its count, before that's used in
+// place of all the values.
+pub fn analyze<T: Scalar>(
+  given: [Sample<T>],
+  table_size: TableSize,
+  only_seems_settled: pure fn(Int) -> Bool,
+) -> Answer<T> fails Problem {
   claim if succeeds and all_numbers(given) { result.is_sound() }
   claim if all_numbers(given) and dissent(given, table_size) is some(found) {
     succeeds and reports(result, found, has_steps: given[0].step is not none)
@@ -37,12 +43,14 @@ pub fn analyze<T: Scalar>(given: [Sample<T>], table_size: TableSize) -> Answer<T
   // Finer steps can bring more noise, so the latest values aren't always the best.
   spacing = spacing_of(given)
   whole = from_all(given, table_size) catch problem {
-    earlier = before_break(given, breaks.cuts(given, spacing), table_size) else fail problem
+    earlier = before_break(given, breaks.cuts(given, spacing), table_size, only_seems_settled)
+      else fail problem
     return :unreliable(earlier.found, :later_left_out)
   }
 
   moving = breaks.up_to_freeze(given)
-  if before_break(moving, breaks.outgrown_cuts(moving, spacing), table_size) is some(outgrown) {
+  outgrown_cuts = breaks.outgrown_cuts(moving, spacing)
+  if before_break(moving, outgrown_cuts, table_size, only_seems_settled) is some(outgrown) {
     prove identical(moving[..outgrown.cut.count], given[..outgrown.cut.count])
     return :unreliable(outgrown.found, :later_left_out)
   }
@@ -53,14 +61,19 @@ pub fn analyze<T: Scalar>(given: [Sample<T>], table_size: TableSize) -> Answer<T
   // Like a refusal, values that have frozen give way to any earlier answer. Others need a pattern.
   cuts =
     breaks.cuts(moving, spacing).filter(cut => cut.drift.is_finite() or convergence == :settled)
-  earlier = before_break(moving, cuts, table_size) else return whole
+  earlier = before_break(moving, cuts, table_size, only_seems_settled) else return whole
 
   prove identical(moving[..earlier.cut.count], given[..earlier.cut.count])
   breaks.weigh(moving, spacing, whole, earlier)
 }
 
 // The first of the cuts that leaves a reliable answer.
-fn before_break<T: Scalar>(given: [Sample<T>], cuts: [Cut], table_size: TableSize) -> Earlier<T>? {
+fn before_break<T: Scalar>(
+  given: [Sample<T>],
+  cuts: [Cut],
+  table_size: TableSize,
+  only_seems_settled: pure fn(Int) -> Bool,
+) -> Earlier<T>? {
   claim if result is some(earlier) and all_numbers(given) { earlier.found.is_sound() }
   claim if result is some(earlier) {
     0 <= earlier.cut.count <= given.size
@@ -71,6 +84,7 @@ fn before_break<T: Scalar>(given: [Sample<T>], cuts: [Cut], table_size: TableSiz
 
   for cut in cuts {
     :reliable(found) = (from_all(given[..cut.count], table_size) catch _ { continue }) else continue
+    if found.convergence == :settled and only_seems_settled(cut.count) { continue }
 
     // A steady end isn't enough if the values before it leave the whole without an order.
     if found.order is not :unknown or not cut.drift.is_finite() { return Earlier { cut, found } }

@@ -108,7 +108,8 @@ pub fn weigh<T: Scalar>(
   // A doubt about the whole never gives way to a reliable answer.
   claim identical(result, whole)
     or result is :unreliable(found, :later_left_out) and identical(found, earlier.found)
-    or whole is :reliable(_)
+    or whole is :reliable(wavering)
+      and wavering.convergence == :irregular
       and result is :reliable(widened)
       and identical(widened, Finding { ..earlier.found, error: widened.error })
 

@@ -85,13 +85,13 @@ pub proof fn only_geometric_series_are_exact(call: Call<Fraction>) {
 // `given` is the call's samples.
 pub fn Call.respond(self, given: [Sample<T>]) -> Answer<T> fails Problem {
   claim if succeeds and all_numbers(given) { result.is_sound() }
-  claim if analyze(given, @table_size) returns found { succeeds and identical(result, found) }
+  claim if @answer(given) returns found { succeeds and identical(result, found) }
   claim if all_numbers(given) and dissent(given, @table_size) is some(found) {
     succeeds and reports(result, found, has_steps: given[0].step is not none)
   }
 
   // A refusal can only give way to what a shorter call would reliably have said.
-  claim if succeeds and analyze(given, @table_size) fails _ {
+  claim if succeeds and @answer(given) fails _ {
     result is :unreliable(found, :later_left_out)
       and @last_reliable() is some((_, earlier))
       and identical(earlier, found)
@@ -105,17 +105,101 @@ pub fn Call.respond(self, given: [Sample<T>]) -> Answer<T> fails Problem {
   }
 
   claim if fails { @has_no_reliable_start() }
+  claim if succeeds and @is_guessed() and is_all_settled(result) {
+    @diverges_if_exact() returns _ and not @diverges_if_exact()
+  }
 
-  analyze(given, @table_size) catch problem {
+  @answer(given) catch problem {
     (_, found) = @last_reliable() else fail problem
     :unreliable(found, :later_left_out)
   }
 }
 
+// What the samples show. A guess at their rounding mustn't settle values that diverge, whether
+// that's all of them or a start that stands in for them.
+fn Call.answer(self, given: [Sample<T>]) -> Answer<T> fails Problem {
+  claim if not @is_guessed() and @plain_answer(given) returns found {
+    succeeds and identical(result, found)
+  }
+
+  if not @is_guessed() { return @plain_answer(given) }
+  judged = analyze(given, @table_size, count => @first(count).diverges_if_exact())
+  @check_guess(judged)
+}
+
+// The same, if the samples' noise can be taken on trust.
+fn Call.plain_answer(self, given: [Sample<T>]) -> Answer<T> fails Problem {
+  analyze(given, @table_size, _ => false)
+}
+
+// Whether the numbers are taken as rounded just for how they look.
+pub fn Call.is_guessed(self) -> Bool {
+  @noise is none and T.apparent_precision(@numbers) != :within(0.0)
+}
+
+// Keeps an answer that rests on a guess at the rounding from hiding divergence.
+fn Call.check_guess(self, take judged: Answer<T>) -> Answer<T> fails Problem {
+  // It changes no finding, and only refuses one that's settled.
+  claim if succeeds {
+    identical(result.finding(), (old judged).finding())
+  } else {
+    fails :not_converging and (old judged).finding().convergence == :settled
+  }
+
+  if is_all_settled(judged) and @diverges_if_exact() { fail :not_converging }
+  judged
+}
+
+// Whether all of the values have settled, and not just some first ones.
+fn is_all_settled<T: Scalar>(judged: Answer<T>) -> Bool {
+  judged.finding().convergence == :settled and judged is not :unreliable(_, :later_left_out)
+}
+
+// Whether the call would be refused as not converging, if it had a noise of 0.
+fn Call.diverges_if_exact(self) -> Bool {
+  exact = @as_exact()
+  _ = exact.plain_answer(exact.samples()) catch problem {
+    return problem == :not_converging and not exact.has_plain_start()
+  }
+
+  false
+}
+
+// `respond` calls that function, which therefore works the refusal out for itself. The two agree.
+pub proof fn divergence_is_that_of_the_exact_call(call: Call<F64>) {
+  spec exact = Call { ..call, noise: 0.0 }
+
+  claim if exact.samples() returns given and call.diverges_if_exact() returns diverges {
+    (if exact.respond(given) returns _ { not diverges })
+      and (if exact.respond(given) fails problem { diverges == (problem == :not_converging) })
+  }
+}
+
+fn Call.as_exact(self) -> Call<T> { Call { ..self, noise: 0.0 } }
+
+// Whether `last_reliable` would find a start, for a call that has no guess to check.
+fn Call.has_plain_start(self) -> Bool {
+  claim if @noise is not none and @last_reliable() returns start { result == (start is not none) }
+
+  for count in 3..min(@steps.size, short_run + 1) {
+    invariant if @last_reliable() returns some((last, _)) { count <= last }
+
+    prove if @last_reliable() returns none {
+      @first(count).reliable_finding() returns _ and @first(count).reliable_finding() is none
+    }
+
+    if @first(count).plain_finding() is not none { return true }
+  }
+
+  false
+}
+
 // The longest short call that's reliable, as its count and its finding.
 fn Call.last_reliable(self) -> (Size, Finding<T>)? {
   claim if result is some((count, found)) {
-    3 <= count < @steps.size and identical(@first(count).reliable_finding(), some(found))
+    3 <= count < min(@steps.size, 65)
+      and @first(count).reliable_finding() returns _
+      and identical(@first(count).reliable_finding(), some(found))
   }
 
   claim if result is some((count, _)) {
@@ -164,7 +248,18 @@ pub fn Call.first(self, count: Size) -> Call<T> {
 // Returns none if the call would be refused, or its answer unreliable.
 pub fn Call.reliable_finding(self) -> Finding<T>? {
   claim if result is some(found) { found.is_sound() }
+  claim if result is not none or @noise is not none {
+    @plain_finding() returns _ and identical(result, @plain_finding())
+  }
 
+  found = try @plain_finding()
+  if not @is_guessed() { return found }
+  checked = @check_guess(:reliable(found)) catch _ { return none }
+  if checked is :reliable(_) { found } else { none }
+}
+
+// The same, if the samples' noise can be taken on trust.
+fn Call.plain_finding(self) -> Finding<T>? {
   if @exact_sum() is some(found) { return found }
   :reliable(found) = (from_all(@samples(), @table_size) catch _ { return none }) else return none
   found

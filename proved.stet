@@ -105,3 +105,37 @@ pub proof fn longer_exact_series_is_not_refused(
     prove not longer.has_no_reliable_start()
   }
 }
+
+// Guessing at the rounding never settles numbers that, taken as exact, are refused as not
+// converging. With step sizes, the rules above may still give a start of them that had settled.
+pub proof fn guess_never_settles_a_divergent_sequence(
+  numbers: [F64],
+  steps: [F64],
+  table_size: TableSize,
+) {
+  spec call = Call { form: :sequence, numbers, steps, table_size }
+  spec exact = Call { ..call, noise: 0.0 }
+
+  claim if call.is_guessed()
+      and exact.samples() returns _
+      and sequence(numbers, steps, 0.0, table_size) fails :not_converging
+      and sequence(numbers, steps, none, table_size) returns guessed {
+    guessed.finding().convergence != :settled or guessed is :unreliable(_, :later_left_out)
+  }
+}
+
+pub proof fn guess_never_settles_a_divergent_series(
+  numbers: [F64],
+  steps: [F64],
+  table_size: TableSize,
+) {
+  spec call = Call { form: :series, numbers, steps, table_size }
+  spec exact = Call { ..call, noise: 0.0 }
+
+  claim if call.is_guessed()
+      and exact.samples() returns _
+      and series(numbers, steps, 0.0, table_size) fails :not_converging
+      and series(numbers, steps, none, table_size) returns guessed {
+    guessed.finding().convergence != :settled or guessed is :unreliable(_, :later_left_out)
+  }
+}

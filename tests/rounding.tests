@@ -85,6 +85,13 @@ test "with steps, that refusal gives way only to a start that's reliable" (form:
   }
 }
 
+test "a reliable start is never refused for a climb that follows it" {
+  values = [1001.0, 1001.0, 1002.0, 1003.0]
+  expect extrapolate.sequence(values, halved(4), noise: 0.0) fails :not_converging
+  expect extrapolate.sequence(values[..3], halved(3)) is :reliable(good)
+    and extrapolate.sequence(values, halved(4)) == :unreliable(good, :later_left_out)
+}
+
 test "a start that diverges if exact isn't settled before a break either" (walk: Walk) {
   form = Form.sequence
   values = form.numbers(walk) + [2001.0, 9001.0]
