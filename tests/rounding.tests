@@ -103,3 +103,8 @@ test "a start that diverges if exact isn't settled before a break either" (walk:
     }
   }
 }
+
+test "rounded terms that level off above zero have no reliable sum" {
+  terms = List.filled_by(100, at => (-1.0).powi(at) * (0.0123 + 0.5.powi(at)).round_to(4))
+  expect extrapolate.series(terms) is :unreliable(_, :no_steady_pattern)
+}
