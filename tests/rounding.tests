@@ -108,3 +108,26 @@ test "rounded terms that level off above zero have no reliable sum" {
   terms = List.filled_by(100, at => (-1.0).powi(at) * (0.0123 + 0.5.powi(at)).round_to(4))
   expect extrapolate.series(terms) is :unreliable(_, :no_steady_pattern)
 }
+
+// In units of the last place. Changes of one or two could be rounding alone.
+type Floor = Int where 3 <= it <= 400
+type FinePlaces = Int where 3 <= it <= 6
+type LongCount = Int where 50 <= it <= 120
+
+test "nor do any that stop shrinking, however few units of their last place are left" (
+  form: Form,
+  floor: Floor,
+  places: FinePlaces,
+  count: LongCount,
+) {
+  sign = each(1, -1)
+  var units =
+    List.filled_by(count, at => sign.pow(at) * (floor + 10.pow(places) / 2.pow(min(at, 30))))
+  if form == :sequence {
+    for at in 1..count { units[at] += units[at - 1] }
+  }
+
+  numbers = units.map(number => F64.from_decimal(number, -places))
+  steps = List.filled_by(each(0, count), at => 1.0 / F64(at + 1))
+  expect form.call(numbers, steps) is not :answered(:reliable(_))
+}
