@@ -28,6 +28,7 @@
 - Alternating changes that have all but stopped shrinking, as when an iteration hops between two values, are refused.
 - Zero terms and repeated values are passed over, and aren't counted in n or in a ratio.
 - Values are settled once they've repeated at least twice, and for more than twice as long as any earlier pause. So are three or more that stay within twice their noise of the last and follow at most one other. A settled answer lists no methods.
+- If the rounding is guessed, an answer is unreliable when a change in the last quarter is over twice its guessed noise, and as large as any in the quarter before. That doesn't apply at uneven steps, or if all the values are reliable with `noise: 0.0`.
 - An order below about 0.02 can't be told from divergence, and is refused, whether or not the terms alternate. With step sizes, one that's sinking toward 0 is no steady pattern.
 - A method isn't listed if all of its tables end before they have an entry whose error can be estimated as a float.
 - Two equal entries that end Wynn's table count as exact, unless the values go back far enough for a third and it's clearly different.

@@ -124,7 +124,7 @@ fn Call.answer(self, given: [Sample<T>]) -> Answer<T> fails Problem {
 
   if not @is_guessed() { return @plain_answer(given) }
   judged = analyze(given, @table_size, count => @first(count).diverges_if_exact())
-  @check_guess(judged)
+  @check_guess(given, judged)
 }
 
 // The same, if the samples' noise can be taken on trust.
@@ -138,7 +138,7 @@ pub fn Call.is_guessed(self) -> Bool {
 }
 
 // Keeps an answer that rests on a guess at the rounding from hiding divergence.
-fn Call.check_guess(self, take judged: Answer<T>) -> Answer<T> fails Problem {
+fn Call.check_guess(self, given: [Sample<T>], take judged: Answer<T>) -> Answer<T> fails Problem {
   // It changes no finding, and only refuses one that's settled.
   claim if succeeds {
     identical(result.finding(), (old judged).finding())
@@ -147,6 +147,15 @@ fn Call.check_guess(self, take judged: Answer<T>) -> Answer<T> fails Problem {
   }
 
   if is_all_settled(judged) and @diverges_if_exact() { fail :not_converging }
+
+  // A pattern is only looked for in changes that are far above their noise, so it can miss later
+  // ones that have stopped shrinking.
+  if judged is :reliable(found)
+      and breaks.has_stopped_shrinking(given)
+      and @as_exact().plain_finding() is none {
+    return :unreliable(found, :no_steady_pattern)
+  }
+
   judged
 }
 
@@ -254,7 +263,7 @@ pub fn Call.reliable_finding(self) -> Finding<T>? {
 
   found = try @plain_finding()
   if not @is_guessed() { return found }
-  checked = @check_guess(:reliable(found)) catch _ { return none }
+  checked = @check_guess(@samples(), :reliable(found)) catch _ { return none }
   if checked is :reliable(_) { found } else { none }
 }
 

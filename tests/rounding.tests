@@ -131,3 +131,9 @@ test "nor do any that stop shrinking, however few units of their last place are 
   steps = List.filled_by(each(0, count), at => 1.0 / F64(at + 1))
   expect form.call(numbers, steps) is not :answered(:reliable(_))
 }
+
+test "terms that only level off at one unit of their rounding keep their sum" {
+  terms = List.filled_by(each(100..=140), at => F64(at + 1).powi(-2).round_to(4))
+  expect extrapolate.series(terms) is :reliable(found)
+    and (found.limit - 1.644934).abs() <= found.error
+}
