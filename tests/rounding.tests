@@ -137,3 +137,35 @@ test "terms that only level off at one unit of their rounding keep their sum" {
   expect extrapolate.series(terms) is :reliable(found)
     and (found.limit - 1.644934).abs() <= found.error
 }
+
+fn covers(answer: Answer<F64>, truth: F64) -> Bool {
+  answer is :reliable(found) and (found.limit - truth).abs() <= found.error
+}
+
+test "a study that was typed in with three digits claims no more" {
+  values = [0.546, 0.45, 0.426, 0.42]
+  expect extrapolate.sequence(values, halved(4)) is :reliable(found)
+    and found.limit.round_to(12) == 0.418
+    and 0.0005 <= found.error <= 0.005
+  expect extrapolate.sequence(values, halved(4), noise: 0.0).finding().error < 1e-14
+}
+
+test "nor do three digits that have settled" {
+  expect extrapolate.sequence([0.0371, 0.0378, 0.0378, 0.0378]) is :reliable(found)
+    and found.convergence == :settled
+    and found.limit == 0.0378
+    and found.error >= 0.00005
+}
+
+test "nor does a study whose values differ in length" {
+  expect covers(
+    extrapolate.sequence([0.7941, 0.757, 0.74772, 0.7454, 0.74482], halved(5)),
+    0.7446286,
+  )
+  expect covers(extrapolate.sequence([7.707, 7.617, 7.591, 7.5836, 7.5815], halved(5)), 7.580612)
+}
+
+test "nor do terms that were rounded down to 0" {
+  answer = extrapolate.series(List.filled_by(50, at => F64(at + 1).powi(-3).round_to(4)))
+  expect answer is :unreliable(_, _) or covers(answer, 1.202057)
+}
