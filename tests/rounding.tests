@@ -169,3 +169,22 @@ test "nor do terms that were rounded down to 0" {
   answer = extrapolate.series(List.filled_by(50, at => F64(at + 1).powi(-3).round_to(4)))
   expect answer is :unreliable(_, _) or covers(answer, 1.202057)
 }
+
+type TenThousandths = Int where 1000 <= it <= 5000
+
+test "no study that's rounded to three digits is reliable and wrong" (
+  limit: TenThousandths,
+  scale: TenThousandths,
+) {
+  truth = F64(limit) / 10_000.0
+  steps = halved(each(3, 4, 5))
+  order = each(1, 2)
+  values = steps.map(h => (truth + F64(scale) / 10_000.0 * h.powi(order)).round_to(3))
+  answer = extrapolate.sequence(values, steps) catch :too_few_values {
+    // Values such as 0.550, 0.470, 0.450 only show two digits, which may be too coarse.
+    expect values.all(value => value == value.round_to(2))
+    return
+  }
+
+  expect answer is :unreliable(_, _) or covers(answer, truth)
+}
