@@ -5,7 +5,8 @@
 - Should rule 5 hold in long runs, whatever that costs? Before a refusal, every start of up to 64 values is tried, and longer ones only at every eighth or so. So values that first become reliable after the 64th, and break again soon after, can still be refused. The terms 1, 2, …, 61, 0.75, 0.375, 0.1875, 0.09375 at steps 1/n are reliable, and are refused if 1000 and 2000 follow. Trying every start would make a refusal take time like the square of the length, so I haven't.
 - Are rule 4 and the second half of rule 5 meant as aims? No first terms can fix a limit, and README.md lists the cases where the error is known to be too small.
 - How plain does divergence have to be for rule 6? Terms that are still falling smoothly can be reliable though their series diverges: 100 terms of (-1)^n (1 + 100/n), 44 of sin 3n, or 40 of 1/(n ln n) at steps 1/n. Doubting every order that's still moving would catch more of those, and would make more convergent series unreliable too.
-- Should rounding be guessed from the digits at all? The values 0.0371, 0.0378, 0.0378, 0.0378 have too few digits to count as rounded, and get an error of 7e-17. Passing `noise` puts that right. The alternative is to make the caller always state it.
+- Should rule 5 also outrank "a call with a longer float answers as before"? A start is judged by its own digits. At halved steps, 1, 1, 2 is reliably settled, so 1, 1, 2, √50 gets that answer as unreliable, and isn't refused.
+- How far off are numbers that are all 0? They show no place, and taking them as exact would break rule 10. I take them as whole numbers, so the sequence 0, 0, 0 is settled at 0 ± 4. That's still too fine if they were rounded to tens.
 
 ## Rules that must always hold
 1. In exact fractions, a convergent geometric series gives me its exact sum.
@@ -17,6 +18,7 @@
 7. Bad input is refused with a reason. I never get a crash or a NaN.
 8. Three grids never claim less error than 1.5 times their correction, apart from an exact geometric series.
 9. Guessing at my rounding never makes values "settled" that, taken as exact, are refused as not converging.
+10. If I round my numbers to a fixed number of places or of significant digits, and none has more than 14, they're never taken as more accurate than that rounding.
 
 ## Other rules
 - Divergent terms are refused, even if later terms that weren't given would shrink. With step sizes, if the first three or more values give a reliable answer by themselves, that's given as unreliable instead.

@@ -32,7 +32,7 @@ demo/main.stet shows more, and `stet run demo/main.stet` runs it.
 
 Only the first argument is needed, and it takes at least three numbers.
 - `steps` has a step size for each value or partial sum, from the coarsest to the finest.
-- `noise` is how far each number may be off. Give it if your results come from a solver with a tolerance, from 32-bit floats or from sampling. Without it, numbers that all stop at about the same decimal digit are taken to have been rounded there, if the longest has from 4 to 14 significant digits. Others are taken to be good to the last bit or two.
+- `noise` is how far each number may be off. Give it if your results come from a solver with a tolerance, from 32-bit floats or from sampling. `noise: 0.0` means exact, which for a float is good to the last bit or two. Without `noise`, short decimals are taken as rounded (see below).
 - `table_size` is the most values that one table uses, 30 by default. With fractions, a larger one gives more digits.
 
 An answer is `:reliable(found)` or `:unreliable(found, doubt)`, and `answer.finding()` gives `found` from either. Printing an unreliable answer shows the doubt and each method.
@@ -59,6 +59,17 @@ A call fails with a `Problem` if the input is bad, if there are too few values, 
 Three values that converge from one side, with their steps, are reliable. Nothing can check their order, so the error is at least 1.5 times the correction to the last value. Only a geometric series in fractions does better, and keeps its exact sum.
 
 A million floats take about a tenth of a second. A thousand fractions such as 1/n take about a third of a second, and ten thousand take twenty seconds.
+
+## Short decimals
+Numbers can't say whether they were rounded. So without `noise`, if none of your values or terms has more than 14 significant digits in its shortest decimal form, all are taken as rounded. Each may be off by the larger of:
+- half a unit in the finest decimal place that any of them shows
+- half a unit in its own kth significant digit, where k is the most digits that any shows
+
+Trailing zeros don't count as shown, and a zero gets the finest place. So 12.5, 0.25 and 0 may be off by 0.05, 0.005 and 0.005. If any float is longer, all are taken as exact. Steps and fractions always are.
+
+**The price is that exact short decimals get a wider error or a doubt,** and that coarse studies may be refused as too few values. The series 1, 0.5, 0.25 gets an unreliable 2 ± 1.87. Pass `noise: 0.0` to say that it's exact, and it gets a reliable 2 ± 2e-14.
+
+If values would be settled under this guess, but are refused as not converging with `noise: 0.0`, as 1001, 1002, 1003 are, they're refused for that reason. As with any refusal, if there are step sizes and a start of the values is reliable, its answer is given as unreliable instead.
 
 ## When the steps get too fine
 Rounding often grows as the step shrinks, as it does in a finite difference. You don't have to know where it takes over. If values with step sizes converge in a steady pattern, and later ones leave it by scattering, growing again or freezing, the call isn't refused. The limit, class and order come from the values before the break, up to where the pattern was steadiest.
@@ -90,6 +101,7 @@ These hold for floats and fractions alike, in every call that returns. That no c
 - If up to 64 numbers with their steps get a reliable answer, adding more never gets them refused, unless the longer input fails the checks for bad input. Those checks are only tested. A start that only becomes reliable after 64 numbers can be missed (see NOTES.md).
 
 **Guessed rounding**
+- If no number has more than 14 significant digits, they're guessed to be rounded. If you rounded them to a fixed number of places or of significant digits, the place that's guessed for each is no finer than yours, except that numbers which are all 0 count as whole numbers. Reading their digits, and turning that place into each number's noise, is only tested.
 - If numbers that are taken as rounded would be refused as not converging with `noise: 0.0`, they're never called settled, though an answer that's marked `:later_left_out` may show a start that was. That they're then refused for that reason, and that such a start is held to the same rule, is only tested.
 
 **Three grids**

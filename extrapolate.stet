@@ -37,8 +37,8 @@ pub const default_table_size = 30
 
 // Estimates the limit of `values`. `steps` is empty, or has the step size that gave each value,
 // from the coarsest to the finest. `noise` is how far each value may be off, apart from the
-// rounding of floats. Without it, values that all stop at about the same decimal digit are taken
-// to have been rounded there, if the longest has from 4 to 14 significant digits.
+// rounding of floats. Without it, values of up to 14 significant digits are taken to have been
+// rounded, unless a longer one is among them. A noise of 0 says that they're exact.
 pub fn sequence(
   values: [F64],
   steps: [F64] = [],

@@ -37,7 +37,7 @@ test "a telescoping sum comes out exactly" {
 
 test "values that have stopped are their own limit" {
   expect "{exact_sequence([5, 3, 2, 2, 2].map(n => Fraction(n)))}" == "2 ± 0 (settled)"
-  expect finds(series([1.0, 0.5, 0.25, 0.0, 0.0]), 1.75, 1e-13)
+  expect finds(series([1.0, 0.5, 0.25, 0.0, 0.0], noise: 0.0), 1.75, 1e-13)
 }
 
 test "zero terms are passed over" {
@@ -103,7 +103,8 @@ test "a polynomial in exact steps gives its exact constant" {
 }
 
 test "results that swing or change order aren't trusted" {
-  expect sequence([1.0, 1.5, 1.4], [4.0, 2.0, 1.0]) is :unreliable(_, :no_steady_pattern)
+  expect sequence([1.0, 1.5, 1.4], [4.0, 2.0, 1.0], noise: 0.0)
+    is :unreliable(_, :no_steady_pattern)
   expect sequence([1.0, 1.5, 1.9, 1.95], [8.0, 4.0, 2.0, 1.0]) is :unreliable(_, _)
 }
 

@@ -4,50 +4,94 @@
 // look like a trend, and the error estimate would claim digits that were never there.
 
 pub type Precision =
-  | within(F64)  // Each number is off by at most this.
-  | significant_digits(Int)
+  | within(F64)       // Each number is off by at most this.
+  | rounded(Written)  // Each was rounded to these digits or these places, whichever is coarser.
+
+// How many significant digits and decimal places are shown. Trailing zeros don't count, so 1200 has
+// two digits and -2 places.
+pub data Written { digits: Int, places: Int }
 
 // How far a number of this size may be off.
 pub fn Precision.noise(self, size: F64) -> F64 {
   match self {
     :within(noise) => noise
-    :significant_digits(_) if size == 0.0 => 0.0
-    :significant_digits(count) => 0.5 * 10.0.pow(size.log10().floor() + 1.0 - F64(count))
+    :rounded(most) => F64.from_decimal(5, -last_place(size, most) - 1)
   }
 }
 
-// Numbers with fewer digits than this, such as 0.25, are more likely exact than rounded.
-const fewest_digits = 4
+// The decimal place at which a number is taken to have been rounded.
+fn last_place(number: F64, most: Written) -> Int {
+  own = written(number) else return most.places
+  min(most.places, own.places + most.digits - own.digits)
+}
 
 // A float that was never rounded to decimal usually needs more digits than this.
 const most_digits = 14
 
-data Written { digits: Int, places: Int }
-
-// Takes the numbers to be rounded if at least half of them stop at the same last digit, and none
-// goes on. Exact decimals, such as the powers of 0.5, have many different lengths.
+// Takes the numbers to be rounded unless one is too long for that. They can't show whether they
+// were, or whether it was to a number of places or of digits, so this allows for the worst.
 pub fn apparent(numbers: [F64]) -> Precision {
-  var written = List<Written>()
-  for at, number in numbers {
-    // A value that has stopped changing would otherwise outvote the rest.
-    if at > 0 and number == numbers[at - 1] { continue }
-    (mantissa, exponent) = number.abs().decimal_digits() else continue
-    digits = "{mantissa}".size
-    if digits > most_digits { return :within(0.0) }
-    if mantissa != 0 { written.push(Written { digits, places: -exponent }) }
-  }
-
-  digits = written.map(number => number.digits).max() else return :within(0.0)
-  places = written.map(number => number.places).max() else return :within(0.0)
-  same_digits = written.count(number => number.digits == digits)
-  same_places = written.count(number => number.places == places)
-  if digits < fewest_digits or 2 * max(same_digits, same_places) < written.size {
-    return :within(0.0)
-  }
-
-  if same_places >= same_digits {
-    :within(F64.from_decimal(5, -places - 1))
+  claim if result is :rounded(shown) {
+    is_shown(shown, numbers)
+      or shown.places == 0 and every number in numbers { written(number) is none }
   } else {
-    :significant_digits(digits)
+    any number in numbers { written(number) is some(own) and own.digits > 14 }
+  }
+
+  var most: Written? = none
+  for number in numbers {
+    own = written(number) else continue
+    if own.digits > most_digits { return :within(0.0) }
+    before = most else own
+    most = Written {
+      digits: max(before.digits, own.digits),
+      places: max(before.places, own.places),
+    }
+  }
+
+  // Zeros alone show no place. They may still have been rounded, so they count as whole numbers.
+  :rounded(most else Written { digits: 1, places: 0 })
+}
+
+// One of the numbers has that many digits, and one has that many places.
+spec fn is_shown(most: Written, numbers: [F64]) -> Bool {
+  (any number in numbers { written(number)?.digits == most.digits })
+    and any number in numbers { written(number)?.places == most.places }
+}
+
+// The shortest decimal form. Returns none for a zero, an infinity or a NaN, which show no digits.
+fn written(number: F64) -> Written? {
+  (mantissa, exponent) = try number.abs().decimal_digits()
+  if mantissa == 0 { none } else { Written { digits: mantissa.ilog10() + 1, places: -exponent } }
+}
+
+// If short decimals were rounded to `count` places, or to `count` significant digits, none is
+// taken to have been rounded at a finer place than it was.
+pub proof fn guess_is_no_finer_than_the_rounding(numbers: [F64], count: Int) {
+  require every number in numbers {
+    if written(number) is some(own) { own.digits <= 14 }
+  }
+
+  spec fits_places = every number in numbers {
+    if written(number) is some(own) { own.places <= count }
+  }
+
+  spec fits_digits = every number in numbers {
+    if written(number) is some(own) { own.digits <= count }
+  }
+
+  spec shows_a_digit = any number in numbers { written(number) is not none }
+
+  claim apparent(numbers) is :rounded(_)
+  claim if apparent(numbers) is :rounded(most) and fits_places and (shows_a_digit or count >= 0) {
+    every number in numbers { last_place(number, most) <= count }
+  }
+
+  claim if apparent(numbers) is :rounded(most) and fits_digits {
+    every number in numbers {
+      if written(number) is some(own) {
+        own.digits + (last_place(number, most) - own.places) <= count
+      }
+    }
   }
 }

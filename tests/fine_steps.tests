@@ -173,14 +173,15 @@ test "fractions and series can break too" {
 test "values that plainly diverge are refused, or unreliable if they began by converging" {
   refinement = each(Refinement.all)
   steps = List.filled_by(each(6, 12, 40), at => refinement.step(at))
-  expect at_steps(steps, h => 1.0 / h) fails :not_converging
+  expect extrapolate.sequence(steps.map(h => 1.0 / h), steps, noise: 0.0) fails :not_converging
   expect at_steps(steps, h => h.ln()) fails :not_converging
   expect is_left_out(at_steps(halvings(each(12, 40)), h => h * h + 1e-5 / h))
 }
 
 test "values that go on converging are all used" {
   steps = halvings(each(6, 10, 20, 40))
-  expect at_steps(steps, h => 2.0 + h * h + 0.001 * h) is :reliable(mixed)
+  values = steps.map(h => 2.0 + h * h + 0.001 * h)
+  expect extrapolate.sequence(values, steps, noise: 0.0) is :reliable(mixed)
     and (mixed.limit - 2.0).abs() <= mixed.error < 1e-12
   expect at_steps(steps, h => 2.0 + (-1.0 / h).exp()) is :reliable(fast)
     and (fast.limit - 2.0).abs() <= fast.error < 1e-6

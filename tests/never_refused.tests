@@ -5,9 +5,16 @@ fn even_steps(count: Int) -> List<F64> { List.filled_by(count, at => 1.0 / F64(a
 
 fn is_left_out(answer: Answer<F64>) -> Bool { answer is :unreliable(_, :later_left_out) }
 
-test "later values that make the earlier ones look rounded" {
+test "later values that dwarf the changes of the earlier ones" {
   values = [1.0, 1.001, 1.0011, 1.2345, 2.3456]
   steps = [4.0, 2.0, 1.0, 0.5, 0.25]
+  expect extrapolate.sequence(values[..3], steps[..3], noise: 0.0) is :reliable(good)
+    and extrapolate.sequence(values, steps, noise: 0.0) == :unreliable(good, :later_left_out)
+}
+
+test "a later value whose digits stop the earlier ones from looking rounded" {
+  values = [1.0, 1.0, 2.0, 50.0.sqrt()]
+  steps = [8.0, 4.0, 2.0, 1.0]
   expect extrapolate.sequence(values[..3], steps[..3]) is :reliable(good)
     and extrapolate.sequence(values, steps) == :unreliable(good, :later_left_out)
 }

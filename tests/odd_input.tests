@@ -89,14 +89,14 @@ test "an error that's too large for a float is refused" {
 
 test "so is one that noise, a zero divisor or a doubtful order makes too large" {
   expect extrapolate.sequence([1.0, 1.0, 1.0], noise: 5e307) fails :no_estimate
-  expect extrapolate.series([1e307, -1e308, 1e308, -5e307, -5e307]) fails :no_estimate
+  expect extrapolate.series([1e307, -1e308, 1e308, -5e307, -5e307], noise: 0.0) fails :no_estimate
   terms = [16e307, 0.0, -10e307, -11e307, -5e307]
-  expect extrapolate.series(terms, [16.0, 8.0, 4.0, 2.0, 1.0]) fails :no_estimate
+  expect extrapolate.series(terms, [16.0, 8.0, 4.0, 2.0, 1.0], noise: 0.0) fails :no_estimate
 }
 
 test "a disagreement is reported even if it's too wide for a float" {
   terms = [7, -1, -16, 5, -10, 7].map(n => F64(n) * 1e307)
-  expect extrapolate.series(terms) is :unreliable(found, :methods_disagree)
+  expect extrapolate.series(terms, noise: 0.0) is :unreliable(found, :methods_disagree)
     and found.error == F64.infinity()
     and found.estimates.size == 2
 }
