@@ -174,3 +174,21 @@ test "a settled answer's error grows with how far its values are spread" {
   spread = extrapolate.sequence([1.25, 0.75, 1.0], noise: 0.1).finding()
   expect spread.convergence == :settled and spread.error >= still.error + 0.25
 }
+
+test "values that go on moving beyond their noise aren't settled" {
+  values = List.filled_by(each(5, 100), at => F64(at + 1))
+  expect extrapolate.sequence(values, noise: 0.2) fails :not_converging
+}
+
+fn settles(values: [F64], noise: F64) -> Bool {
+  answer = extrapolate.sequence(values, noise: noise) catch _ { return false }
+  answer.finding().convergence == :settled
+}
+
+// The gap between two values has the noise of both, so twice its noise is 4 here.
+test "a climb is settled only if all but its first value are within twice their noise of the last" {
+  rise = (F64(each(0..100)) + 0.5) / 10.0
+  count = each(3..=12)
+  values = List.filled_by(count, at => rise * F64(at))
+  expect settles(values, noise: 1.0) == (rise * F64(max(count - 2, 2)) < 4.0)
+}
