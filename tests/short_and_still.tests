@@ -192,3 +192,15 @@ test "a climb is settled only if all but its first value are within twice their 
   values = List.filled_by(count, at => rise * F64(at))
   expect settles(values, noise: 1.0) == (rise * F64(max(count - 2, 2)) < 4.0)
 }
+
+test "values that fade into their noise after two others aren't settled" {
+  answer = extrapolate.sequence([0.0, 8.0, 12.0, 12.1, 12.2], noise: 0.1)
+  expect answer is :unreliable(found, :no_steady_pattern) and found.convergence != :settled
+}
+
+test "values that stay within their noise are settled only after at most one other" {
+  others = each(0..=6)
+  approach = List.filled_by(others, at => 12.0 - 2.0.powi(others - at))
+  still = List.filled_by(each(3..=12), at => 12.0 + 0.1 * F64(at % 3))
+  expect settles(approach + still, noise: 0.1) == (others <= 1)
+}
