@@ -212,3 +212,8 @@ test "terms that fall no faster than 1/n are never reliable, by whatever factor 
   answer = extrapolate.series(terms, steps) catch :not_converging { return }
   expect answer is :unreliable(_, _)
 }
+
+test "two waves whose peaks fall by chance have no reliable sum" {
+  terms = first(26, n => (3.0 * n).sin() + (4.0 * n).sin())
+  expect extrapolate.series(terms) is :unreliable(_, :no_steady_pattern)
+}
