@@ -2,23 +2,26 @@
 
 ## Open questions about the spec
 - Should a reliable start still save values whose divergence the guess would hide? At halved steps, 1001, 1001, 1002 is reliably settled. If 1003 follows, the guess would settle all four, which are refused with `noise: 0.0`. Refusing them would break rule 5, so they get the answer of the first three, as unreliable, with the later values left out.
-- Should rule 5 hold in long runs, whatever that costs? Before a refusal, every start of up to 64 values is tried, and longer ones only at every eighth or so. So values that first become reliable after the 64th, and break again soon after, can still be refused. The terms 1, 2, …, 61, 0.75, 0.375, 0.1875, 0.09375 at steps 1/n are reliable, and are refused if 1000 and 2000 follow. Trying every start would make a refusal take time like the square of the length, so I haven't.
-- Are rule 4 and the second half of rule 5 meant as aims? No first terms can fix a limit, and README.md lists the cases where the error is known to be too small.
-- How plain does divergence have to be for rule 6? Terms that are still falling smoothly can be reliable though their series diverges: 100 terms of (-1)^n (1 + 100/n), 44 of sin 3n, or 40 of 1/(n ln n) at steps 1/n. Doubting every order that's still moving would catch more of those, and would make more convergent series unreliable too.
 - Should rule 5 also outrank "a call with a longer float answers as before"? A start is judged by its own digits. At halved steps, 1, 1, 2 is reliably settled, so 1, 1, 2, √50 gets that answer as unreliable, and isn't refused.
-- How far off are numbers that are all 0? They show no place, and taking them as exact would break rule 10. I take them as whole numbers, so the sequence 0, 0, 0 is settled at 0 ± 4. That's still too fine if they were rounded to tens.
+- How far off are numbers that are all 0? They show no place, and taking them as exact would break rule 4. I take them as whole numbers, so the sequence 0, 0, 0 is settled at 0 ± 4. That's still too fine if they were rounded to tens.
+- Should rule 6 also allow for guessed noise? Changes that stay at one or two units of their last place can be reliable, since a rounded convergent series, such as 120 terms of 1/n² to four places, ends in the same way. Larger ones get a doubt (see the other rules).
+- Should that doubt apply to stated noise too? A hundred terms of (-1)^n (0.0123 + 1/2^n), to four places, are reliable with `noise: 0.00005`. That's against rule 6, but calls that state their noise were to answer as before.
 
 ## Rules that must always hold
 1. In exact fractions, a convergent geometric series gives me its exact sum.
 2. A zero divisor ends its table, and I keep the entries that came before it.
 3. If the methods disagree beyond their error estimates, I'm told that the answer is unreliable, and I see each one.
-4. When my terms follow one of the three patterns, the true limit is within the error that I'm given.
-5. Giving more terms doesn't let noise ruin my answer. Going on to finer steps never turns a good answer into a refusal, or into a reliable one that noise has ruined.
-6. Terms that plainly diverge never give me a reliable limit.
+4. If I round my numbers to a fixed number of places or of significant digits, and none has more than 14, they're never taken as more accurate than that rounding.
+5. Going on to finer steps never turns a reliable answer from up to 64 values into a refusal. Refusals don't take quadratic time.
+6. Terms that plainly diverge never give me a reliable limit. They plainly diverge if they've stopped shrinking, beyond any noise that I state. Terms that are still falling may pass.
 7. Bad input is refused with a reason. I never get a crash or a NaN.
 8. Three grids never claim less error than 1.5 times their correction, apart from an exact geometric series.
 9. Guessing at my rounding never makes values "settled" that, taken as exact, are refused as not converging.
-10. If I round my numbers to a fixed number of places or of significant digits, and none has more than 14, they're never taken as more accurate than that rounding.
+
+## Aims
+README.md says where these fall short.
+- When my terms follow one of the three patterns, the true limit is within the error that I'm given.
+- Giving more terms doesn't let noise ruin my answer, and going on to finer steps doesn't turn a good answer into a reliable one that noise has ruined.
 
 ## Other rules
 - Divergent terms are refused, even if later terms that weren't given would shrink. With step sizes, if the first three or more values give a reliable answer by themselves, that's given as unreliable instead.

@@ -98,7 +98,7 @@ These hold for floats and fractions alike, in every call that returns. That no c
 - The distance of two floats is the size of their difference. That of two fractions is their exact difference, converted to a float, and is 0 only if they're equal. The conversion is only tested.
 
 **Finer steps**
-- If up to 64 numbers with their steps get a reliable answer, adding more never gets them refused, unless the longer input fails the checks for bad input. Those checks are only tested. A start that only becomes reliable after 64 numbers can be missed (see NOTES.md).
+- If up to 64 numbers with their steps get a reliable answer, adding more never gets them refused, unless the longer input fails the checks for bad input. Those checks are only tested. A start that only becomes reliable after 64 numbers can be missed, since trying every start would take quadratic time.
 
 **Guessed rounding**
 - If no number has more than 14 significant digits, they're guessed to be rounded. If you rounded them to a fixed number of places or of significant digits, the place that's guessed for each is no finer than yours, except that numbers which are all 0 count as whole numbers. Reading their digits, and turning that place into each number's noise, is only tested.
@@ -115,4 +115,4 @@ Everything else: the classification, the choice of methods, the transforms, the 
 
 **The error is an estimate, and not a bound,** since no first terms can fix a limit. It's usually ten to a thousand times too large. It can be too small if the terms mix two behaviors, as 1/n² + 0.01/n^1.5 does, if they hold a logarithm, or if they haven't yet settled into their final pattern. That includes a few coarse steps that are close together, and terms that have only just passed through zero. Steps are taken as exact, so give them in full.
 
-**A divergent series can pass for a convergent one** while its terms are still falling. Alternating terms that level off above zero can do so until they're down to about twice that size, and a wave can while it falls from a peak. So can a short irregular run, and terms that diverge as slowly as 1/(n ln n).
+**A divergent series can pass for a convergent one** while its terms are still falling. Alternating terms that level off above zero can do so until they're down to about twice that size, and a wave can while it falls from a peak. So can a short irregular run, and terms that diverge as slowly as 1/(n ln n). Noise can also hide terms that have stopped shrinking, if they level off within a unit or two of their guessed rounding, or within some thousands of times a noise that you state.
