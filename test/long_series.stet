@@ -24,6 +24,16 @@ fn survives(step: fn(F64) -> F64, spoiled: Int) -> Bool {
   is_marked and (answer.finding().limit - pi * pi / 6.0).abs() <= answer.finding().error < 1e-8
 }
 
+// Each start of these would be settled by the guess at its rounding, and has to be checked as
+// exact.
+fn refuses_a_long_hop() -> Bool {
+  count = 1_000_000
+  values = List.filled_by(count, at => F64(1001 + at % 2))
+  steps = List.filled_by(count, at => 1.0 / F64(at + 1))
+  _ = extrapolate.sequence(values, steps) catch problem { return problem == :not_converging }
+  false
+}
+
 fn main() -> u8 {
   exact = extrapolate.exact_series(List.filled_by(2000, at => Fraction(1, (at + 1).pow(2))))
   results = [
@@ -32,6 +42,7 @@ fn main() -> u8 {
     finds(n => (1.0 - 0.5.powi(17)).pow(n) / n, 17.0 * 2.0.ln()),
     survives(n => 1.0 / n, spoiled: 0),
     survives(n => 1.0 / n, spoiled: 300_000),
+    refuses_a_long_hop(),
     exact.finding().limit.to_fixed(30) == "1.644934066848226436472415166646",
   ]
 
