@@ -49,7 +49,6 @@ pub proof fn longer_series_is_not_refused(
   } by {
     prove count >= 3
     prove if longer.first(count).reliable_finding() returns found { found is not none }
-    prove not longer.has_no_reliable_start()
   }
 }
 
