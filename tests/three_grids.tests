@@ -53,16 +53,32 @@ fn Study.is_reported_by(self, limit: F64, error: F64) -> Bool {
   (limit - F64(@limit)).abs() < 1e-8 and error >= 1.5 * (limit - @values()[2]).abs()
 }
 
+// A study's numbers are exact, which has to be said if they all happen to be short decimals.
+fn unrounded(numbers: [F64]) -> F64? {
+  is_short = numbers.all(
+    number => number.abs().decimal_digits() is some((digits, _)) and digits < 10.pow(14)
+  )
+  if is_short { 0.0 } else { none }
+}
+
+test "a coarse study in whole numbers is too few values, unless it's said to be exact" {
+  terms = [25.0, -5.0, -4.0]
+  steps = [1.5625, 1.25, 1.0]
+  expect extrapolate.series(terms, steps) fails :too_few_values
+  expect gives(extrapolate.series(terms, steps, noise: 0.0), 0.0, places: 8, least_error: 24.0)
+}
+
 test "any three floats give the limit at their order, and 1.5 times the correction" (study: Study) {
   values = study.values()
   terms = [values[0], values[1] - values[0], values[2] - values[1]]
   noise = each<F64?>(none, 0.0, 1e-6)
-  expect extrapolate.sequence(values, study.steps(), noise) is :reliable(found)
+  expect extrapolate.sequence(values, study.steps(), noise else unrounded(values))
+      is :reliable(found)
     and study.is_reported_by(found.limit, found.error)
 
   // Rounding the large second term moves the later sums, and the limit with them.
   shift = (terms[0] + terms[1]) - values[1]
-  expect extrapolate.series(terms, study.steps(), noise) is :reliable(sum)
+  expect extrapolate.series(terms, study.steps(), noise else unrounded(terms)) is :reliable(sum)
     and study.is_reported_by(sum.limit - shift, sum.error)
 }
 
