@@ -1,11 +1,12 @@
 # Notes
 
 ## Open questions about the spec
-- Should a reliable start still save values whose divergence the guess would hide? At halved steps, 1001, 1001, 1002 is reliably settled. If 1003 follows, the guess would settle all four, which are refused with `noise: 0.0`. Refusing them would break rule 5, so they get the answer of the first three, as unreliable, with the later values left out.
-- Should rule 5 also outrank "a call with a longer float answers as before"? A start is judged by its own digits. At halved steps, 1, 1, 2 is reliably settled, so 1, 1, 2, √50 gets that answer as unreliable, and isn't refused.
-- How far off are numbers that are all 0? They show no place, and taking them as exact would break rule 4. I take them as whole numbers, so the sequence 0, 0, 0 is settled at 0 ± 4. That's still too fine if they were rounded to tens.
-- Should rule 6 also allow for guessed noise? Changes that stay at one or two units of their last place can be reliable, since a rounded convergent series, such as 120 terms of 1/n² to four places, ends in the same way. Larger ones get a doubt (see the other rules).
-- Should that doubt apply to stated noise too? A hundred terms of (-1)^n (0.0123 + 1/2^n), to four places, are reliable with `noise: 0.00005`. That's against rule 6, but calls that state their noise were to answer as before.
+- Should rule 5 outrank "I get the refusal that I'd get without powers"? A start can be reliable only thanks to its powers, and later values can then diverge. Refusing them would break rule 5, so they get that start's answer, as unreliable, with the later values left out.
+- Can three values confirm the powers by their error? It's 1.5 times their correction, so it's only within a hundredth of that if both are 0, as for the fractions 3, 1, 0 at steps 3, 2, 1 with the power 1. That would be a reliable 0 ± 0 which nothing has checked, so three values confirm powers only by their order.
+- Do three values that are kept, from a longer call, count as three values? I take it that they do. So if they don't confirm the powers, their error is raised to that of their last two.
+
+## Known bugs
+- With stated noise, terms that level off well above it can be reliable, against rule 6. A hundred terms of (-1)^n (0.0123 + 1/2^n), to four places, are reliable with `noise: 0.00005`. The owner will ask for this separately.
 
 ## Rules that must always hold
 1. In exact fractions, a convergent geometric series gives me its exact sum.
@@ -13,10 +14,12 @@
 3. If the methods disagree beyond their error estimates, I'm told that the answer is unreliable, and I see each one.
 4. If I round my numbers to a fixed number of places or of significant digits, and none has more than 14, they're never taken as more accurate than that rounding.
 5. Going on to finer steps never turns a reliable answer from up to 64 values into a refusal. Refusals don't take quadratic time.
-6. Terms that plainly diverge never give me a reliable limit. They plainly diverge if they've stopped shrinking, beyond any noise that I state. Terms that are still falling may pass.
+6. Terms that plainly diverge never give me a reliable limit. They plainly diverge if they've stopped shrinking, beyond any noise that I state or that's guessed. Terms that are still falling may pass.
 7. Bad input is refused with a reason. I never get a crash or a NaN.
 8. Three grids never claim less error than 1.5 times their correction, apart from an exact geometric series.
 9. Guessing at my rounding never makes values "settled" that, taken as exact, are refused as not converging.
+10. Apart from settled values and exact geometric sums, my answer is reliable only if the values confirm the powers that I state.
+11. Stating powers never gets me a reliable answer for values that are refused without them.
 
 ## Aims
 README.md says where these fall short.
@@ -25,6 +28,8 @@ README.md says where these fall short.
 
 ## Other rules
 - Divergent terms are refused, even if later terms that weren't given would shrink. With step sizes, if the first three or more values give a reliable answer by themselves, that's given as unreliable instead.
+- A start is judged by its own digits, and is given even where a guess at the rounding would hide that the whole diverges. At halved steps, 1001, 1001, 1002, 1003 and 1, 1, 2, √50 each get the settled answer of their first three, as unreliable.
+- Numbers that are all 0 are taken as whole numbers, so the sequence 0, 0, 0 is settled at 0 ± 4.
 - With step sizes, values that stop dead while their pattern called for more have frozen, and aren't settled. Fading into the known noise is no break. If they had no pattern, and their last clear change was larger than their first, they're settled but unreliable.
 - Later values that go on converging, at another order or with no simple pattern, aren't left out, unless they now move further than they did where five or more values were steady, and the steps aren't uneven.
 - Without step sizes, fewer than five values are unreliable, unless a table fits them almost exactly. Three terms with equal ratios are taken to be geometric, but three values of a sequence aren't.
@@ -33,10 +38,14 @@ README.md says where these fall short.
 - Alternating changes that have all but stopped shrinking, as when an iteration hops between two values, are refused.
 - Zero terms and repeated values are passed over, and aren't counted in n or in a ratio.
 - Values are settled once they've repeated at least twice, and for more than twice as long as any earlier pause. So are three or more that stay within twice their noise of the last and follow at most one other. A settled answer lists no methods.
-- If the rounding is guessed, an answer is unreliable when a change in the last quarter is over twice its guessed noise, and as large as any in the quarter before. That doesn't apply at uneven steps, or if all the values are reliable with `noise: 0.0`.
+- If the rounding is guessed, an answer is unreliable when a change in the last quarter is over twice its guessed noise, and as large as any in the quarter before. That doesn't apply at uneven steps, or if all the values are reliable with `noise: 0.0` and no powers.
 - An order below about 0.02 can't be told from divergence, and is refused, whether or not the terms alternate. With step sizes, one that's sinking toward 0 is no steady pattern.
 - A method isn't listed if all of its tables end before they have an entry whose error can be estimated as a float.
 - Two equal entries that end Wynn's table count as exact, unless the values go back far enough for a third and it's clearly different.
 - Tables start from the latest value. If a zero divisor there leaves them all empty, the earlier values are used, and the answer is unreliable.
 - An error is a float even for fractions. It's 0 only if nothing was left to estimate, and a call fails if it's too large for a float. Only a disagreement, which always has to be reported, can have an infinite error.
 - Sizes are compared as floats too. So irregular fractions that are all below 5e-324 are refused, and estimates that differ by less than that agree.
+- Bad powers are refused before any other bad input.
+- Which values are left out is decided without the powers. If the methods then disagree about those that are kept, that's the doubt that I'm given.
+- If later values merely waver, the powers are checked on the values before them. The answer stays reliable only if the later values' own error still covers the new limit.
+- The last two values are the last two that I gave, even if they're equal, and their rounding is guessed from all of my numbers. If a zero divisor or an overflow leaves them no estimate, a refusal stands, and no error is raised.
