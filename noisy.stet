@@ -176,6 +176,14 @@ pub fn Noisy.pow(self, exponent: F64) -> Noisy<T>? {
   rounded(try T.from_float(power), noise)
 }
 
+// Like `pow`, but a whole power of a fraction is exact however large it is.
+pub fn Noisy.exact_pow(self, exponent: F64) -> Noisy<T>? {
+  if exponent <= 2.0 or exponent != exponent.round() { return @pow(exponent) }
+  root = try @exact_pow((exponent / 2.0).floor())
+  product = if exponent.floor_mod(2.0) == 0.0 { root.mul(root) } else { root.mul(root).mul(self) }
+  if product.is_finite() { product } else { none }
+}
+
 // Exact numbers stay exact, even beyond the range of floats, where the product would be a NaN.
 fn scaled<T: Scalar>(noise: F64, factor: T) -> F64 {
   if noise == 0.0 { 0.0 } else { noise * factor.roughly().abs() }

@@ -130,3 +130,76 @@ fn combine<T: Scalar>(later: Weighted<T>, earlier: Weighted<T>, span: Noisy<T>) 
   correction = later.estimate.sub(earlier.estimate).mul(try earlier.weight.div(gap))
   Weighted { estimate: later.estimate.add(correction), weight: try gap.div(span) }
 }
+
+// Richardson's table for any powers at any steps, which `fit` can't build unless the powers are
+// evenly spaced. Column k is exact for a limit plus the first k powers of the step. It's
+// Brezinski's E-algorithm, in which each entry is a neighbor plus a share of their difference.
+pub fn remove_powers<T: Scalar>(
+  values: [Noisy<T>],
+  steps: [Noisy<T>],
+  powers: [F64],
+) -> Columns<T> {
+  require steps.size == values.size
+
+  // Every estimate that the table had when it ended is there.
+  claim every at, row in shared_table(values, shares_for(steps, powers)).rows {
+    every depth, cell in row { has_entry(result, depth, at - depth, cell) }
+  }
+
+  shared_table(values, shares_for(steps, powers)).columns()
+}
+
+// The shares that lead from each column to the next. They stop at a zero divisor or an overflow.
+fn shares_for<T: Scalar>(steps: [Noisy<T>], powers: [F64]) -> Columns<T> {
+  var shares = Columns<T>(), rows = steps.size
+  for power in powers {
+    // The columns so far have changed this term of the error, just as they did the values.
+    var term = until_none(rows, at => steps[at].div(steps[0])?.exact_pow(power))
+    for earlier in shares {
+      term =
+        List.filled_by(max(term.size - 1, 0), at => shifted(term[at], term[at + 1], earlier[at]))
+    }
+
+    column = until_none(term.size - 1, at => term[at].div(term[at + 1].sub(term[at])))
+    if column.is_empty() { break }
+    rows = column.size + shares.size + 1
+    shares.push(column)
+  }
+
+  shares
+}
+
+fn until_none<T: Scalar>(count: Int, number_at: fn(Int) -> Noisy<T>?) -> List<Noisy<T>> {
+  var numbers = List<Noisy<T>>()
+  for at in 0..count { numbers.push(number_at(at) else break) }
+  numbers
+}
+
+fn shifted<T: Scalar>(later: Noisy<T>, earlier: Noisy<T>, share: Noisy<T>) -> Noisy<T> {
+  later.add(later.sub(earlier).mul(share))
+}
+
+fn shared_table<T: Scalar>(values: [Noisy<T>], shares: Columns<T>) -> Triangle<Noisy<T>> {
+  spec rows = result.rows
+
+  claim rows.size <= values.size and every at, row in rows { identical(row[0], values[at]) }
+
+  // The table takes in every value, unless it comes to a share that's missing.
+  claim if result.has_ended {
+    next_shifted(shares, rows[rows.size - 2], rows[rows.size - 1]) is none
+  } else {
+    rows.size == values.size
+  }
+
+  var cells = Triangle<Noisy<T>>.new()
+  for value in values {
+    cells.add_row(value, (above, row) => next_shifted(shares, above, row))
+  }
+
+  cells
+}
+
+fn next_shifted<T: Scalar>(shares: Columns<T>, above: [Noisy<T>], row: [Noisy<T>]) -> Noisy<T>? {
+  depth = row.size - 1
+  shifted(above[depth], row[depth], try shares.get(depth)?.get(above.size - row.size))
+}

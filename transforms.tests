@@ -79,3 +79,54 @@ test "a zero divisor ends a fit, and the entries before it stay" {
   expect shown(fit(points)) == "0 1 2 | -1"
   expect shown(fit([points[0], points[1], points[4], points[3]])) == "0 1 | -1"
 }
+
+type Gap = Int where 1 <= it <= 20
+type Terms = List<(Gap, i8)> where it.size <= 5
+
+test "any whole powers are removed exactly, at any steps" (
+  limit: i8,
+  terms: Terms,
+  gaps: [Gap; 7],
+) {
+  powers = List.filled_by(terms.size + 1, at => terms.first_items(at + 1).sum(term => term.0))
+  steps = List.filled_by(terms.size + 2, at => exact(gaps[..=at].sum(), 7))
+  values = steps.map(step => {
+    var value = exact(limit)
+    for at, (_, coefficient) in terms {
+      var term = exact(coefficient)
+      for _ in 0..powers[at] { term = term.mul(step) }
+      value = value.add(term)
+    }
+
+    value
+  })
+
+  columns = remove_powers(values, steps, powers.map(power => F64(power)))
+  expect columns[terms.size] == [exact(limit), exact(limit)]
+}
+
+test "evenly spaced powers give the same table as the fit" (numbers: [i8; 5]) {
+  steps = [2, 3, 5, 9, 10].map(n => exact(n))
+  values = numbers.map(number => exact(number))
+  points = List.filled_by(5, at => {
+    square = steps[at].mul(steps[at])
+    Point { value: values[at], remainder: square.mul(steps[at]), node: square }
+  })
+
+  expect remove_powers(values, steps, [3.0, 5.0, 7.0, 9.0]) == fit(points)
+}
+
+test "powers that aren't whole are removed to within the noise" {
+  steps = [0.1, 0.15, 0.4, 0.5]
+  values = steps.map(h => rounded(3.0 + h.sqrt() - 2.0 * h.pow(1.3), 1e-15))
+  columns = remove_powers(values, steps.map(h => rounded(h)), [0.5, 1.3, 2.1])
+  expect columns[2].all(entry => (entry.value - 3.0).abs() <= entry.noise < 1e-12)
+}
+
+test "a zero divisor or an overflow ends the removal of powers, and the entries before it stay" {
+  values = [1.0, 2.0, 4.0, 9.0, 20.0].map(value => rounded(value))
+  steps = [1.0, 2.0, 4.0, each(4.000000000000001, 1e200), 1e201].map(h => rounded(h))
+  columns = remove_powers(values, steps, [2.0, 3.0, 4.0, 5.0])
+  expect columns[0] == values[..4]
+  expect columns[1..] == remove_powers(values[..3], steps[..3], [2.0, 3.0])[1..]
+}
