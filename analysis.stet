@@ -1,6 +1,6 @@
 // Goes from checked samples to an answer.
 import ./answer { Answer, Finding, all_agree }
-import ./breaks { Cut, Earlier }
+import ./breaks { Cut, Earlier, Outcome }
 import ./methods { Estimate }
 import ./noisy { Scalar }
 import ./pattern { Pattern }
@@ -17,51 +17,59 @@ pub fn analyze<T: Scalar>(
   given: [Sample<T>],
   table_size: TableSize,
   only_seems_settled: pure fn(Int) -> Bool,
-) -> Answer<T> fails Problem {
-  claim if succeeds and all_numbers(given) { result.is_sound() }
+) -> Outcome<T> fails Problem {
+  claim if succeeds and all_numbers(given) { result.answer.is_sound() }
   claim if all_numbers(given) and dissent(given, table_size) is some(found) {
-    succeeds and reports(result, found, has_steps: given[0].step is not none)
+    succeeds and reports(result.answer, found, has_steps: given[0].step is not none)
   }
 
-  claim if succeeds and result is :reliable(_) { from_all(given, table_size) returns :reliable(_) }
+  claim if succeeds and result.answer is :reliable(_) {
+    from_all(given, table_size) returns :reliable(_)
+  }
 
   // Any other answer than that of all the values repeats what some first ones reliably gave.
   claim if succeeds
-      and not (from_all(given, table_size) returns whole and identical(result, whole)) {
+      and not (from_all(given, table_size) returns whole and identical(result.answer, whole)) {
     any count in 0..=given.size {
       from_all(given[..count], table_size) returns :reliable(found)
-        and identical(result.finding(), Finding { ..found, error: result.finding().error })
+        and identical(result.answer.finding(), Finding {
+          ..found,
+          error: result.answer.finding().error,
+        })
     }
   }
 
   claim if succeeds and all_numbers(given) and given.size == 3 and given[0].step is not none {
-    result.finding().allows_for_correction(given[2].value.value)
+    result.answer.finding().allows_for_correction(given[2].value.value)
   }
 
-  if given[0].step is none { return from_all(given, table_size) }
+  if given[0].step is none { return Outcome { answer: from_all(given, table_size) } }
 
   // Finer steps can bring more noise, so the latest values aren't always the best.
   spacing = spacing_of(given)
   whole = from_all(given, table_size) catch problem {
     earlier = before_break(given, breaks.cuts(given, spacing), table_size, only_seems_settled)
       else fail problem
-    return :unreliable(earlier.found, :later_left_out)
+    return earlier.without_the_rest()
   }
 
   moving = breaks.up_to_freeze(given)
   outgrown_cuts = breaks.outgrown_cuts(moving, spacing)
   if before_break(moving, outgrown_cuts, table_size, only_seems_settled) is some(outgrown) {
     prove identical(moving[..outgrown.cut.count], given[..outgrown.cut.count])
-    return :unreliable(outgrown.found, :later_left_out)
+    return outgrown.without_the_rest()
   }
 
   convergence = whole.finding().convergence
-  if convergence != :irregular and breaks.ends_steadily(moving, spacing) { return whole }
+  if convergence != :irregular and breaks.ends_steadily(moving, spacing) {
+    return Outcome { answer: whole }
+  }
 
   // Like a refusal, values that have frozen give way to any earlier answer. Others need a pattern.
   cuts =
     breaks.cuts(moving, spacing).filter(cut => cut.drift.is_finite() or convergence == :settled)
-  earlier = before_break(moving, cuts, table_size, only_seems_settled) else return whole
+  earlier = before_break(moving, cuts, table_size, only_seems_settled)
+    else return Outcome { answer: whole }
 
   prove identical(moving[..earlier.cut.count], given[..earlier.cut.count])
   breaks.weigh(moving, spacing, whole, earlier)

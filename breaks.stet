@@ -28,6 +28,19 @@ pub data Cut { count: Int, drift: F64 }
 // The values before a break, and what they show.
 pub data Earlier<T: Scalar> { cut: Cut, found: Finding<T> }
 
+// Which of the values an answer's limit comes from.
+pub type Basis<T: Scalar> =
+  | all
+  | before_break(Int)                 // That many, since the later ones left their pattern.
+  | before_wavering(Int, Finding<T>)  // That many, whose limit is borne out by this, from them all.
+  | shorter_call(Int)                 // That many, as if the caller had given no more.
+
+pub data Outcome<T: Scalar> { answer: Answer<T>, basis: Basis<T> = :all }
+
+pub fn Earlier.without_the_rest(self) -> Outcome<T> {
+  Outcome { answer: :unreliable(@found, :later_left_out), basis: :before_break(@cut.count) }
+}
+
 // Leaves off the repeats at the end, except for one that shows whether the values stopped too soon.
 pub fn up_to_freeze<T: Scalar>(samples: [Sample<T>]) -> [Sample<T>] {
   claim result.size <= samples.size and identical(result, samples[..result.size])
@@ -118,24 +131,26 @@ pub fn weigh<T: Scalar>(
   spacing: Spacing,
   whole: Answer<T>,
   earlier: Earlier<T>,
-) -> Answer<T> {
-  claim if whole.is_sound() and earlier.found.is_sound() { result.is_sound() }
+) -> Outcome<T> {
+  claim if whole.is_sound() and earlier.found.is_sound() { result.answer.is_sound() }
 
   // A doubt about the whole never gives way to a reliable answer.
-  claim identical(result, whole)
-    or result is :unreliable(found, :later_left_out) and identical(found, earlier.found)
+  claim identical(result.answer, whole)
+    or result.answer is :unreliable(found, :later_left_out) and identical(found, earlier.found)
     or whole is :reliable(wavering)
       and wavering.convergence == :irregular
-      and result is :reliable(widened)
+      and result.answer is :reliable(widened)
       and identical(widened, Finding { ..earlier.found, error: widened.error })
 
   // If the pace has only wavered, the later values may still be good.
   if whole is :reliable(found) and last_drifts(samples, spacing) is some(drifts) {
-    gap = distance(found.limit, earlier.found.limit)
-    is_borne_out = gap <= found.error
+    is_borne_out = bears_out(found, earlier.found)
     if found.convergence == :irregular and is_borne_out {
-      error = max(earlier.found.error, found.error + gap)
-      return if error.is_finite() { :reliable(Finding { ..earlier.found, error }) } else { whole }
+      widened = covering(found, earlier.found) else return Outcome { answer: whole }
+      return Outcome {
+        answer: :reliable(widened),
+        basis: :before_wavering(earlier.cut.count, found),
+      }
     }
 
     // Noise can make a table stand still at the wrong limit. Uneven steps get the benefit of the
@@ -143,14 +158,25 @@ pub fn weigh<T: Scalar>(
     may_be_chance = spacing != :uneven
       and not is_borne_out
       and not is_changing_order(drifts, samples.size, earlier.cut)
-    if found.convergence != :irregular and not may_be_chance { return whole }
+    if found.convergence != :irregular and not may_be_chance { return Outcome { answer: whole } }
   }
 
   if goes_on_converging(samples, earlier) {
-    whole
+    Outcome { answer: whole }
   } else {
-    :unreliable(earlier.found, :later_left_out)
+    earlier.without_the_rest()
   }
+}
+
+// Whether the error from all of the values covers the limit from the earlier ones.
+pub fn bears_out<T: Scalar>(whole: Finding<T>, earlier: Finding<T>) -> Bool {
+  distance(whole.limit, earlier.limit) <= whole.error
+}
+
+// The earlier finding, with an error that covers the whole's too. Returns none if that overflows.
+pub fn covering<T: Scalar>(whole: Finding<T>, earlier: Finding<T>) -> Finding<T>? {
+  error = max(earlier.error, whole.error + distance(whole.limit, earlier.limit))
+  if error.is_finite() { Finding { ..earlier, error } } else { none }
 }
 
 // Whether the pace is moving one way, as it does from one order to another. Noise can do that too,

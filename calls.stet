@@ -2,7 +2,7 @@
 // have given. Fewer samples wouldn't do, since later numbers change how rounded they all look.
 import ./analysis { TableSize, analyze, dissent, from_all, reports }
 import ./answer { Answer, Finding }
-import ./breaks { short_run }
+import ./breaks { Outcome, short_run }
 import ./fraction { Fraction }
 import ./geometric { converges_geometrically, is_geometric_sum }
 import ./noisy { Scalar }
@@ -83,16 +83,16 @@ pub proof fn only_geometric_series_are_exact(call: Call<Fraction>) {
 }
 
 // `given` is the call's samples.
-pub fn Call.respond(self, given: [Sample<T>]) -> Answer<T> fails Problem {
-  claim if succeeds and all_numbers(given) { result.is_sound() }
+pub fn Call.respond(self, given: [Sample<T>]) -> Outcome<T> fails Problem {
+  claim if succeeds and all_numbers(given) { result.answer.is_sound() }
   claim if @answer(given) returns found { succeeds and identical(result, found) }
   claim if all_numbers(given) and dissent(given, @table_size) is some(found) {
-    succeeds and reports(result, found, has_steps: given[0].step is not none)
+    succeeds and reports(result.answer, found, has_steps: given[0].step is not none)
   }
 
   // A refusal can only give way to what a shorter call would reliably have said.
   claim if succeeds and @answer(given) fails _ {
-    result is :unreliable(found, :later_left_out)
+    result.answer is :unreliable(found, :later_left_out)
       and @last_reliable() is some((_, earlier))
       and identical(earlier, found)
   }
@@ -101,34 +101,34 @@ pub fn Call.respond(self, given: [Sample<T>]) -> Answer<T> fails Problem {
       and all_numbers(given)
       and given.size == @steps.size == 3
       and given[0].step is not none {
-    result.finding().allows_for_correction(given[2].value.value)
+    result.answer.finding().allows_for_correction(given[2].value.value)
   }
 
   claim if fails { @has_no_reliable_start() }
-  claim if succeeds and @is_guessed() and is_all_settled(result) {
+  claim if succeeds and @is_guessed() and is_all_settled(result.answer) {
     @diverges_if_exact() returns _ and not @diverges_if_exact()
   }
 
   @answer(given) catch problem {
-    (_, found) = @last_reliable() else fail problem
-    :unreliable(found, :later_left_out)
+    (count, found) = @last_reliable() else fail problem
+    Outcome { answer: :unreliable(found, :later_left_out), basis: :shorter_call(count) }
   }
 }
 
 // What the samples show. A guess at their rounding mustn't settle values that diverge, whether
 // that's all of them or a start that stands in for them.
-fn Call.answer(self, given: [Sample<T>]) -> Answer<T> fails Problem {
+fn Call.answer(self, given: [Sample<T>]) -> Outcome<T> fails Problem {
   claim if not @is_guessed() and @plain_answer(given) returns found {
     succeeds and identical(result, found)
   }
 
   if not @is_guessed() { return @plain_answer(given) }
   judged = analyze(given, @table_size, count => @first(count).diverges_if_exact())
-  @check_guess(given, judged)
+  Outcome { answer: @check_guess(given, judged.answer), basis: judged.basis }
 }
 
 // The same, if the samples' noise can be taken on trust.
-fn Call.plain_answer(self, given: [Sample<T>]) -> Answer<T> fails Problem {
+fn Call.plain_answer(self, given: [Sample<T>]) -> Outcome<T> fails Problem {
   analyze(given, @table_size, _ => false)
 }
 

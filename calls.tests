@@ -74,3 +74,16 @@ test "a stated noise, or one longer float, leaves nothing to guess" (form: Form,
   mixed.insert(each(0, 1, numbers.size), 1.23456789012345)
   expect noise_of(form, mixed) == noise_of(form, mixed, noise: 0.0)
 }
+
+fn basis_of(values: [F64]) -> breaks.Basis<F64> {
+  steps = List.filled_by(values.size, at => 0.5.powi(at))
+  call = Call { form: :sequence, numbers: values, steps, table_size: 30 }
+  call.respond(call.samples()).basis
+}
+
+test "an outcome says which values its limit comes from" {
+  steady = List.filled_by(6, at => 0.7.sqrt() + 0.25.powi(at))
+  expect basis_of(steady) is :all
+  expect basis_of(steady + [5.0, -40.0]) is :before_break(6)
+  expect basis_of([1.0, 1.0, 2.0, 50.0.sqrt()]) is :shorter_call(3)
+}

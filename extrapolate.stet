@@ -53,7 +53,7 @@ pub fn sequence(
   }
 
   call = Call { form: :sequence, numbers: values, steps, noise, table_size }
-  call.respond(call.samples())
+  call.respond(call.samples()).answer
 }
 
 // Estimates the sum of the series that begins with `terms`. The rest is as for `sequence`, with a
@@ -72,7 +72,7 @@ pub fn series(
   }
 
   call = Call { form: :series, numbers: terms, steps, noise, table_size }
-  call.respond(call.samples())
+  call.respond(call.samples()).answer
 }
 
 // Like `sequence`, but the tables are worked out in exact fractions.
@@ -91,7 +91,7 @@ pub fn exact_sequence(
   call = Call { form: :sequence, numbers: values, steps, table_size }
   given = call.samples()
   if geometric_limit(call, given) is some(found) { return :reliable(found) }
-  call.respond(given)
+  call.respond(given).answer
 }
 
 // The exact limit, if the changes are geometric once those that are zero have been passed over.
@@ -144,5 +144,5 @@ pub fn exact_series(
   if call.exact_sum() is some(found) { return :reliable(found) }
   given = call.samples()
   if geometric_limit(call, given) is some(found) { return :reliable(found) }
-  call.respond(given)
+  call.respond(given).answer
 }
