@@ -135,11 +135,7 @@ fn entries_of<T: Scalar>(
   count = samples.size
   has_steps = samples[0].step is not none
   spacing = spacing_of(samples)
-  choices = match pattern.convergence {
-    :slower => spreads(count, table_size)
-    else => strides(count, table_size)
-  }
-
+  choices = choices_for(pattern, count, table_size)
   match (method, pattern.convergence) {
     // Richardson needs an error like a power of the step. That's geometric if the steps are.
     (:richardson, :slower | :geometric) =>
@@ -160,6 +156,13 @@ fn entries_of<T: Scalar>(
     (:levin, :slower) => choices.filter_map(picks => levin(samples, picks, :u))
     (:levin, _) =>
       choices.flat_map(picks => Remainder.all.filter_map(kind => levin(samples, picks, kind)))
+  }
+}
+
+fn choices_for(pattern: Pattern, count: Int, table_size: Size) -> List<Picks> {
+  match pattern.convergence {
+    :slower => spreads(count, table_size)
+    else => strides(count, table_size)
   }
 }
 
@@ -312,4 +315,62 @@ fn richardson_table<T: Scalar>(
     step = try step_at(samples, at).div(finest)
     Point { value: samples[at].value, remainder: try step.pow(order), node: try step.pow(F64(gap)) }
   }))
+}
+
+// Richardson's estimate if it removes just the powers that the caller stated.
+pub fn stated_estimate<T: Scalar>(
+  samples: [Sample<T>],
+  pattern: Pattern,
+  powers: [F64],
+  table_size: Size,
+) -> Estimate<T>? {
+  claim if result is some(made) {
+    made.method == :richardson and made.limit.is_number() and made.error.is_finite()
+  }
+
+  claim if result is some(made) and samples.size == 3 {
+    made.error >= 1.5 * distance(made.limit, samples[2].value.value)
+  }
+
+  if samples.size == 3 {
+    made = try deepest(stated_table(samples, [2, 1, 0], powers), three_value_safety)
+    return with_least_error(made, samples[2].value.value)
+  }
+
+  entries = choices_for(pattern, samples.size, table_size)
+    .filter_map(picks => best_entry(stated_table(samples, picks, powers)))
+  best = try entries.min_by(entry => entry.error)
+  Estimate { method: :richardson, limit: best.limit, error: best.error, depth: best.depth }
+}
+
+// A few values leave nothing to measure an error by, so it's `safety` times the correction.
+fn deepest<T: Scalar>(columns: Columns<T>, safety: F64) -> Estimate<T>? {
+  claim if result is some(made) {
+    made.method == :richardson and made.limit.is_number() and made.error.is_finite()
+  }
+
+  for depth in reverse 1..columns.size {
+    entry = columns[depth][0]
+    error = safety * distance(entry.value, columns[0][0].value) + entry.noise
+    if error.is_finite() {
+      return Estimate { method: :richardson, limit: entry.value, error, depth }
+    }
+  }
+
+  none
+}
+
+fn stated_table<T: Scalar>(samples: [Sample<T>], picks: [Int], powers: [F64]) -> Columns<T> {
+  transforms.remove_powers(
+    picks.map(at => samples[at].value),
+    picks.map(at => step_at(samples, at)),
+    continued(powers, picks.size - 1),
+  )
+}
+
+// The first `count` powers. The list goes on by its last gap, or by 1 after a single power.
+fn continued(powers: [F64], count: Size) -> List<F64> {
+  last = powers.size - 1
+  gap = if last == 0 { 1.0 } else { powers[last] - powers[last - 1] }
+  List.filled_by(count, at => powers.get(at) else (powers[last] + gap * F64(at - last)))
 }
