@@ -101,8 +101,13 @@ fn before_break<T: Scalar>(
   none
 }
 
-// The answer that the samples give if none is left out for a break.
-pub fn from_all<T: Scalar>(given: [Sample<T>], table_size: TableSize) -> Answer<T> fails Problem {
+// The answer that the samples give if none is left out for a break. A `stated` estimate takes the
+// place of Richardson's.
+pub fn from_all<T: Scalar>(
+  given: [Sample<T>],
+  table_size: TableSize,
+  stated: Estimate<T>? = none,
+) -> Answer<T> fails Problem {
   claim if succeeds and all_numbers(given) { result.is_sound() }
   claim if all_numbers(given) and dissent(given, table_size) is some(found) {
     succeeds and reports(result, found, has_steps: false)
@@ -114,7 +119,7 @@ pub fn from_all<T: Scalar>(given: [Sample<T>], table_size: TableSize) -> Answer<
 
   // Only values that have stopped get an answer that isn't that of their tables.
   claim if succeeds and samples.tidy(given) returns :moving(moving) {
-    from_tables(moving, table_size) returns tabled and identical(result, tabled)
+    from_tables(moving, table_size, stated) returns tabled and identical(result, tabled)
   }
 
   judged: Answer<T> = match samples.tidy(given) {
@@ -130,7 +135,7 @@ pub fn from_all<T: Scalar>(given: [Sample<T>], table_size: TableSize) -> Answer<
       may_have_frozen = given[0].step is not none and breaks.ends_with_a_jump(given)
       if may_have_frozen { :unreliable(found, :no_steady_pattern) } else { :reliable(found) }
     }
-    :moving(moving) => from_tables(moving, table_size)
+    :moving(moving) => from_tables(moving, table_size, stated)
   }
 
   // A disagreement has to be reported, however wide it is.
@@ -141,7 +146,11 @@ pub fn from_all<T: Scalar>(given: [Sample<T>], table_size: TableSize) -> Answer<
   judged
 }
 
-fn from_tables<T: Scalar>(moving: [Sample<T>], table_size: TableSize) -> Answer<T> fails Problem {
+fn from_tables<T: Scalar>(
+  moving: [Sample<T>],
+  table_size: TableSize,
+  stated: Estimate<T>?,
+) -> Answer<T> fails Problem {
   claim if succeeds and all_numbers(moving) { result.is_well_made() }
 
   // The answer shows all the estimates from the most values that have any.
@@ -151,7 +160,8 @@ fn from_tables<T: Scalar>(moving: [Sample<T>], table_size: TableSize) -> Answer<
         estimates_without(fewer, moving, observed, table_size).is_empty()
       } {
         found = estimates_without(unused, moving, observed, table_size)
-        found.is_empty() or succeeds and identical(result.finding().estimates, found)
+        found.is_empty()
+          or succeeds and identical(result.finding().estimates, joined(found, stated))
       }
     }
   }
@@ -167,7 +177,7 @@ fn from_tables<T: Scalar>(moving: [Sample<T>], table_size: TableSize) -> Answer<
   for unused in 0..min(table_size, moving.size - 2) {
     estimates = estimates_without(unused, moving, observed, table_size)
     if estimates.is_empty() { continue }
-    judged = answer.judge(estimates, observed, moving[moving.size / 2].value.value)
+    judged = answer.judge(joined(estimates, stated), observed, moving[moving.size / 2].value.value)
     return if unused == 0 {
       judged
     } else {
@@ -176,6 +186,11 @@ fn from_tables<T: Scalar>(moving: [Sample<T>], table_size: TableSize) -> Answer<
   }
 
   fail :no_estimate
+}
+
+fn joined<T: Scalar>(take estimates: List<Estimate<T>>, stated: Estimate<T>?) -> List<Estimate<T>> {
+  richardson = stated else return estimates
+  [richardson] + estimates.filter(estimate => estimate.method != :richardson)
 }
 
 fn estimates_without<T: Scalar>(

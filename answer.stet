@@ -16,11 +16,12 @@ pub data Finding<T: Scalar> {
   estimates: List<Estimate<T>>,
 }
 
-pub table Doubt     | reason: Str {
-  methods_disagree  | "the methods disagree beyond their error estimates"
-  no_steady_pattern | "the terms show no steady pattern"
-  latest_unused     | "a zero divisor kept the latest terms out of the tables"
-  later_left_out    | "the values left their pattern, so the later values were left out"
+pub table Doubt      | reason: Str {
+  methods_disagree   | "the methods disagree beyond their error estimates"
+  no_steady_pattern  | "the terms show no steady pattern"
+  latest_unused      | "a zero divisor kept the latest terms out of the tables"
+  later_left_out     | "the values left their pattern, so the later values were left out"
+  powers_unconfirmed | "the values don't confirm the stated powers"
 }
 
 // This is a variant, and not a flag, so that a caller can't overlook a doubt.

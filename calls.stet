@@ -138,7 +138,8 @@ pub fn Call.is_guessed(self) -> Bool {
 }
 
 // Keeps an answer that rests on a guess at the rounding from hiding divergence.
-fn Call.check_guess(self, given: [Sample<T>], take judged: Answer<T>) -> Answer<T> fails Problem {
+pub fn Call.check_guess(self, given: [Sample<T>], take judged: Answer<T>) -> Answer<T>
+    fails Problem {
   // It changes no finding, and only refuses one that's settled.
   claim if succeeds {
     identical(result.finding(), (old judged).finding())

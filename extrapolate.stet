@@ -18,6 +18,7 @@ import ./noisy { Scalar }
 import ./pattern
 import ./problem
 import ./samples
+import ./stated
 
 pub type Answer<T: Scalar> = answer.Answer<T>
 pub type Finding<T: Scalar> = answer.Finding<T>
@@ -39,11 +40,15 @@ pub const default_table_size = 30
 // from the coarsest to the finest. `noise` is how far each value may be off, apart from the
 // rounding of floats. Without it, values of up to 14 significant digits are taken to have been
 // rounded, unless a longer one is among them. A noise of 0 says that they're exact.
+//
+// `powers` are those of the step (or of 1/n) in the error, lowest first. The list goes on by its
+// last gap, or by 1 after a single power. The answer is unreliable unless the values confirm them.
 pub fn sequence(
   values: [F64],
   steps: [F64] = [],
   noise: F64? = none,
   table_size: TableSize = default_table_size,
+  powers: [F64] = [],
 ) -> Answer<F64> fails Problem {
   spec passed = Call { form: :sequence, numbers: values, steps, noise, table_size }
 
@@ -52,8 +57,9 @@ pub fn sequence(
     passed.dissent_is_in(result) and passed.least_error_is_in(result)
   }
 
+  stated.check_powers(powers)
   call = Call { form: :sequence, numbers: values, steps, noise, table_size }
-  call.respond(call.samples()).answer
+  stated.respond(call, call.samples(), powers)
 }
 
 // Estimates the sum of the series that begins with `terms`. The rest is as for `sequence`, with a
@@ -63,6 +69,7 @@ pub fn series(
   steps: [F64] = [],
   noise: F64? = none,
   table_size: TableSize = default_table_size,
+  powers: [F64] = [],
 ) -> Answer<F64> fails Problem {
   spec passed = Call { form: :series, numbers: terms, steps, noise, table_size }
 
@@ -71,8 +78,9 @@ pub fn series(
     passed.dissent_is_in(result) and passed.least_error_is_in(result)
   }
 
+  stated.check_powers(powers)
   call = Call { form: :series, numbers: terms, steps, noise, table_size }
-  call.respond(call.samples()).answer
+  stated.respond(call, call.samples(), powers)
 }
 
 // Like `sequence`, but the tables are worked out in exact fractions.
@@ -80,6 +88,7 @@ pub fn exact_sequence(
   values: [Fraction],
   steps: [Fraction] = [],
   table_size: TableSize = default_table_size,
+  powers: [F64] = [],
 ) -> Answer<Fraction> fails Problem {
   spec passed = Call { form: :sequence, numbers: values, steps, table_size }
 
@@ -88,10 +97,11 @@ pub fn exact_sequence(
     passed.dissent_is_in(result) and passed.least_error_is_in(result)
   }
 
+  stated.check_powers(powers)
   call = Call { form: :sequence, numbers: values, steps, table_size }
   given = call.samples()
   if geometric_limit(call, given) is some(found) { return :reliable(found) }
-  call.respond(given).answer
+  stated.respond(call, given, powers)
 }
 
 // The exact limit, if the changes are geometric once those that are zero have been passed over.
@@ -120,6 +130,7 @@ pub fn exact_series(
   terms: [Fraction],
   steps: [Fraction] = [],
   table_size: TableSize = default_table_size,
+  powers: [F64] = [],
 ) -> Answer<Fraction> fails Problem {
   spec passed = Call { form: :series, numbers: terms, steps, table_size }
 
@@ -139,10 +150,11 @@ pub fn exact_series(
     }
   }
 
+  stated.check_powers(powers)
   samples.check_steps(steps, terms.size)
   call = Call { form: :series, numbers: terms, steps, table_size }
   if call.exact_sum() is some(found) { return :reliable(found) }
   given = call.samples()
   if geometric_limit(call, given) is some(found) { return :reliable(found) }
-  call.respond(given).answer
+  stated.respond(call, given, powers)
 }

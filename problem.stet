@@ -7,6 +7,7 @@ pub type Problem =
   | too_few_values
   | not_converging
   | no_estimate
+  | bad_power(Int)
 
 Problem is Shown {
   fn text(self) -> Text {
@@ -18,6 +19,7 @@ Problem is Shown {
       :too_few_values => "it takes at least three values that differ by more than their noise"
       :not_converging => "these terms don't shrink fast enough to show a limit"
       :no_estimate => "no table has an entry whose error can be estimated as a float"
+      :bad_power(at) => "the power at position {at} isn't from 0.02 to 20 and above the one before"
     }
   }
 }

@@ -1,0 +1,97 @@
+// Checks the powers of the step that the caller states, and uses them if the values confirm them.
+//
+// The answer without powers always comes first. It decides what's refused and which values are
+// kept, so powers can't make values look convergent or hide a break.
+import ./analysis { TableSize, from_all }
+import ./answer { Answer, Finding }
+import ./breaks { Outcome }
+import ./calls { Call, Input }
+import ./methods { Estimate }
+import ./noisy { Scalar, distance }
+import ./pattern { Pattern }
+import ./problem { Problem }
+import ./samples { Sample, all_numbers }
+import ./steps { least_order }
+
+const highest_power = 20.0
+
+pub fn check_powers(powers: [F64]) fails Problem {
+  for at, power in powers {
+    is_higher = at == 0 or power > powers[at - 1]
+    if not (least_order <= power <= highest_power and is_higher) { fail :bad_power(at) }
+  }
+}
+
+// `given` is the call's samples, and the powers have been checked.
+pub fn respond<T: Input>(call: Call<T>, given: [Sample<T>], powers: [F64]) -> Answer<T>
+    fails Problem {
+  plain = call.respond(given)
+  if powers.is_empty() or plain.answer.finding().convergence == :settled { return plain.answer }
+  match plain.basis {
+    :all => with_powers(call, given, plain, powers)
+    :before_break(count) | :before_wavering(count, _) =>
+      with_powers(call, given[..count], plain, powers)
+    :shorter_call(count) if call.first(count).exact_sum() is not none => plain.answer
+    :shorter_call(count) => with_powers(call, call.first(count).samples(), plain, powers)
+  }
+}
+
+// What the powers make of an answer that came from the `kept` samples.
+fn with_powers<T: Input>(
+  call: Call<T>,
+  kept: [Sample<T>],
+  plain: Outcome<T>,
+  powers: [F64],
+) -> Answer<T> fails Problem {
+  judged = confirmed(kept, powers, call.table_size) else return unconfirmed(plain.answer)
+  if plain.basis is :all { return call.check_guess(kept, judged) }
+
+  // The later values cast the same doubt as before. Only a disagreement has to come ahead of it.
+  if judged is :unreliable(_, :methods_disagree) { return judged }
+  if plain.answer is :unreliable(_, doubt) { return :unreliable(judged.finding(), doubt) }
+
+  // They only wavered, and now have to bear out the new limit.
+  if plain.basis is :before_wavering(_, whole)
+      and breaks.bears_out(whole, judged.finding())
+      and breaks.covering(whole, judged.finding()) is some(widened) {
+    return match judged {
+      :reliable(_) => :reliable(widened)
+      :unreliable(_, doubt) => :unreliable(widened, doubt)
+    }
+  }
+
+  :unreliable(judged.finding(), :later_left_out)
+}
+
+// The answer with the stated estimate among its methods. Returns none if there's no such estimate,
+// or the samples don't confirm the powers.
+fn confirmed<T: Scalar>(kept: [Sample<T>], powers: [F64], table_size: TableSize) -> Answer<T>? {
+  {
+    :moving(moving) = samples.tidy(kept) else return none
+    observed = pattern.classify(moving)
+    estimate = try methods.stated_estimate(moving, observed, powers, table_size)
+    if not confirms(moving, observed, estimate, powers[0]) { return none }
+    from_all(kept, table_size, estimate)
+  } catch _ {
+    none
+  }
+}
+
+fn confirms<T: Scalar>(
+  moving: [Sample<T>],
+  observed: Pattern,
+  estimate: Estimate<T>,
+  first_power: F64,
+) -> Bool {
+  has_the_order = observed.convergence != :alternating
+    and observed.order is :power(order)
+    and (order - first_power).abs() <= first_power / 10.0
+
+  // Three values fit any powers. Their error is only this small if the correction is 0 by chance.
+  correction = distance(estimate.limit, moving[moving.size - 1].value.value)
+  has_the_order or moving.size > 3 and estimate.error <= correction / 100.0
+}
+
+fn unconfirmed<T: Scalar>(plain: Answer<T>) -> Answer<T> {
+  if plain is :reliable(found) { :unreliable(found, :powers_unconfirmed) } else { plain }
+}
