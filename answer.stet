@@ -22,6 +22,7 @@ pub table Doubt      | reason: Str {
   latest_unused      | "a zero divisor kept the latest terms out of the tables"
   later_left_out     | "the values left their pattern, so the later values were left out"
   powers_unconfirmed | "the values don't confirm the stated powers"
+  too_few_to_check   | "there are too few values to check the powers"
 }
 
 // This is a variant, and not a flag, so that a caller can't overlook a doubt.

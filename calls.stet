@@ -8,7 +8,7 @@ import ./geometric { converges_geometrically, is_geometric_sum }
 import ./noisy { Scalar }
 import ./precision { Precision }
 import ./problem { Problem }
-import ./samples { Sample, Samples, all_numbers, of_sequence, of_series }
+import ./samples { Fewest, Sample, Samples, all_numbers, of_sequence, of_series }
 
 // How floats and fractions differ as input.
 pub trait Input: Scalar {
@@ -43,10 +43,10 @@ pub data Call<T: Input> {
 }
 
 // Fails if the input is bad.
-pub fn Call.samples(self) -> Samples<T> fails Problem {
+pub fn Call.samples(self, fewest: Fewest = 3) -> Samples<T> fails Problem {
   claim if succeeds { all_numbers(result) }
   claim if succeeds {
-    result.size == @numbers.size >= 3 and (result[0].step is none) == @steps.is_empty()
+    result.size == @numbers.size >= fewest and (result[0].step is none) == @steps.is_empty()
   }
 
   claim if succeeds { @steps.size == 0 or @steps.size == @numbers.size }
@@ -61,8 +61,8 @@ pub fn Call.samples(self) -> Samples<T> fails Problem {
 
   stated = @noise.map(noise => Precision.within(noise)) else T.apparent_precision(@numbers)
   match @form {
-    :sequence => of_sequence(@numbers, @steps, stated)
-    :series => of_series(@numbers, @steps, stated)
+    :sequence => of_sequence(@numbers, @steps, stated, fewest)
+    :series => of_series(@numbers, @steps, stated, fewest)
   }
 }
 

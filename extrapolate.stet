@@ -43,6 +43,7 @@ pub const default_table_size = 30
 //
 // `powers` are those of the step (or of 1/n) in the error, lowest first. The list goes on by its
 // last gap, or by 1 after a single power. The answer is unreliable unless the values confirm them.
+// With steps and powers, two values are enough for an unreliable answer.
 pub fn sequence(
   values: [F64],
   steps: [F64] = [],
@@ -57,9 +58,8 @@ pub fn sequence(
     passed.dissent_is_in(result) and passed.least_error_is_in(result)
   }
 
-  stated.check_powers(powers)
   call = Call { form: :sequence, numbers: values, steps, noise, table_size }
-  stated.respond(call, call.samples(), powers)
+  stated.respond(call, stated.samples_of(call, powers), powers)
 }
 
 // Estimates the sum of the series that begins with `terms`. The rest is as for `sequence`, with a
@@ -78,9 +78,8 @@ pub fn series(
     passed.dissent_is_in(result) and passed.least_error_is_in(result)
   }
 
-  stated.check_powers(powers)
   call = Call { form: :series, numbers: terms, steps, noise, table_size }
-  stated.respond(call, call.samples(), powers)
+  stated.respond(call, stated.samples_of(call, powers), powers)
 }
 
 // Like `sequence`, but the tables are worked out in exact fractions.
@@ -97,9 +96,8 @@ pub fn exact_sequence(
     passed.dissent_is_in(result) and passed.least_error_is_in(result)
   }
 
-  stated.check_powers(powers)
   call = Call { form: :sequence, numbers: values, steps, table_size }
-  given = call.samples()
+  given = stated.samples_of(call, powers)
   if geometric_limit(call, given) is some(found) { return :reliable(found) }
   stated.respond(call, given, powers)
 }
@@ -154,7 +152,7 @@ pub fn exact_series(
   samples.check_steps(steps, terms.size)
   call = Call { form: :series, numbers: terms, steps, table_size }
   if call.exact_sum() is some(found) { return :reliable(found) }
-  given = call.samples()
+  given = stated.samples_of(call, powers)
   if geometric_limit(call, given) is some(found) { return :reliable(found) }
   stated.respond(call, given, powers)
 }

@@ -343,6 +343,16 @@ pub fn stated_estimate<T: Scalar>(
   Estimate { method: :richardson, limit: best.limit, error: best.error, depth: best.depth }
 }
 
+// Nothing checks even the first power of two values, so they get twice the margin of three.
+const two_value_safety = 3.0
+
+// Richardson's estimate from just the last two values. Returns none if they have no steps.
+pub fn from_last_two<T: Scalar>(samples: [Sample<T>], powers: [F64]) -> Estimate<T>? {
+  last = samples.size - 1
+  if samples[last].step is none { return none }
+  deepest(stated_table(samples, [last, last - 1], powers), two_value_safety)
+}
+
 // A few values leave nothing to measure an error by, so it's `safety` times the correction.
 fn deepest<T: Scalar>(columns: Columns<T>, safety: F64) -> Estimate<T>? {
   claim if result is some(made) {

@@ -15,6 +15,9 @@ pub data Sample<T: Scalar> { value: Noisy<T>, change: Noisy<T>?, step: T? }
 
 pub type Samples<T: Scalar> = List<Sample<T>>
 
+// The fewest numbers that a call can make do with.
+pub type Fewest = Int where 2 <= it <= 3
+
 pub spec fn all_numbers<T: Scalar>(samples: [Sample<T>]) -> Bool {
   every sample in samples { sample.value.value.is_number() }
 }
@@ -23,17 +26,18 @@ pub fn of_sequence<T: Scalar>(
   values: [T],
   steps: [T] = [],
   precision: Precision = :within(0.0),
+  fewest: Fewest = 3,
 ) -> Samples<T> fails Problem {
   claim if succeeds { all_numbers(result) }
   claim if succeeds {
-    result.size == values.size >= 3 and (result[0].step is none) == steps.is_empty()
+    result.size == values.size >= fewest and (result[0].step is none) == steps.is_empty()
   }
 
   claim if succeeds {
     every at, value in values { identical(result[at].value.value, value) }
   }
 
-  given = checked(values, steps, precision)
+  given = checked(values, steps, precision, fewest)
   with_steps(given, steps, at => if at == 0 { none } else { given[at].sub(given[at - 1]) })
 }
 
@@ -41,17 +45,18 @@ pub fn of_series<T: Scalar>(
   terms: [T],
   steps: [T] = [],
   precision: Precision = :within(0.0),
+  fewest: Fewest = 3,
 ) -> Samples<T> fails Problem {
   claim if succeeds { all_numbers(result) }
   claim if succeeds {
-    result.size == terms.size >= 3 and (result[0].step is none) == steps.is_empty()
+    result.size == terms.size >= fewest and (result[0].step is none) == steps.is_empty()
   }
 
   claim if succeeds {
     every at, sum in T.running_sums(terms) { identical(result[at].value.value, sum) }
   }
 
-  given = checked(terms, steps, precision)
+  given = checked(terms, steps, precision, fewest)
   var sums = List<Noisy<T>>(), total_noise = 0.0
   for at, sum in T.running_sums(terms) {
     invariant every earlier in sums { earlier.value.is_number() or not earlier.is_finite() }
@@ -66,9 +71,13 @@ pub fn of_series<T: Scalar>(
   with_steps(sums, steps, at => if at == 0 and not steps.is_empty() { none } else { given[at] })
 }
 
-fn checked<T: Scalar>(numbers: [T], steps: [T], precision: Precision) -> List<Noisy<T>>
-    fails Problem {
-  claim if succeeds { result.size == numbers.size >= 3 }
+fn checked<T: Scalar>(
+  numbers: [T],
+  steps: [T],
+  precision: Precision,
+  fewest: Fewest,
+) -> List<Noisy<T>> fails Problem {
+  claim if succeeds { result.size == numbers.size >= fewest }
   claim if succeeds {
     every at, number in numbers { number.is_number() and identical(result[at].value, number) }
   }
@@ -81,7 +90,7 @@ fn checked<T: Scalar>(numbers: [T], steps: [T], precision: Precision) -> List<No
   )
   if given.find_where(number => not number.is_finite()) is some(at) { fail :not_finite(at) }
   check_steps(steps, numbers.size)
-  if numbers.size < 3 { fail :too_few_values }
+  if numbers.size < fewest { fail :too_few_values }
   given
 }
 

@@ -10,7 +10,7 @@ import ./methods { Estimate }
 import ./noisy { Scalar, distance }
 import ./pattern { Pattern }
 import ./problem { Problem }
-import ./samples { Sample, all_numbers }
+import ./samples { Sample, Samples, all_numbers }
 import ./steps { least_order }
 
 const highest_power = 20.0
@@ -22,10 +22,24 @@ pub fn check_powers(powers: [F64]) fails Problem {
   }
 }
 
+// Fails if the input is bad. With steps and powers, two numbers are enough.
+pub fn samples_of<T: Input>(call: Call<T>, powers: [F64]) -> Samples<T> fails Problem {
+  check_powers(powers)
+  if call.steps.size == 2 and not powers.is_empty() {
+    call.samples(fewest: 2)
+  } else {
+    call.samples()
+  }
+}
+
 // `given` is the call's samples, and the powers have been checked.
 pub fn respond<T: Input>(call: Call<T>, given: [Sample<T>], powers: [F64]) -> Answer<T>
     fails Problem {
-  plain = call.respond(given)
+  plain = call.respond(given) catch problem {
+    if powers.is_empty() or problem != :too_few_values { fail problem }
+    return from_last_two(given, powers) else fail problem
+  }
+
   if powers.is_empty() or plain.answer.finding().convergence == :settled { return plain.answer }
   match plain.basis {
     :all => with_powers(call, given, plain, powers)
@@ -43,7 +57,8 @@ fn with_powers<T: Input>(
   plain: Outcome<T>,
   powers: [F64],
 ) -> Answer<T> fails Problem {
-  judged = confirmed(kept, powers, call.table_size) else return unconfirmed(plain.answer)
+  judged =
+    confirmed(kept, powers, call.table_size) else return unconfirmed(kept, plain.answer, powers)
   if plain.basis is :all { return call.check_guess(kept, judged) }
 
   // The later values cast the same doubt as before. Only a disagreement has to come ahead of it.
@@ -92,6 +107,29 @@ fn confirms<T: Scalar>(
   has_the_order or moving.size > 3 and estimate.error <= correction / 100.0
 }
 
-fn unconfirmed<T: Scalar>(plain: Answer<T>) -> Answer<T> {
-  if plain is :reliable(found) { :unreliable(found, :powers_unconfirmed) } else { plain }
+fn unconfirmed<T: Scalar>(kept: [Sample<T>], plain: Answer<T>, powers: [F64]) -> Answer<T>
+    fails Problem {
+  var found = copy plain.finding()
+
+  // Three values that show too high an order get too small a correction, and so too small an error.
+  if samples.tidy(kept) is :moving(moving)
+      and moving.size == 3
+      and methods.from_last_two(moving, powers) is some(estimate) {
+    found.error = max(found.error, estimate.error)
+  }
+
+  :unreliable(found, if plain is :unreliable(_, doubt) { doubt } else { :powers_unconfirmed })
+}
+
+fn from_last_two<T: Scalar>(given: [Sample<T>], powers: [F64]) -> Answer<T>? {
+  estimate = try methods.from_last_two(given, powers)
+  found = Finding {
+    limit: estimate.limit,
+    error: estimate.error,
+    convergence: :irregular,
+    order: :unknown,
+    estimates: [estimate],
+  }
+
+  :unreliable(found, :too_few_to_check)
 }

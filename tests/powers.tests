@@ -147,3 +147,69 @@ test "a bad power is refused with its position, whatever the values" {
 }
 
 expect sequence([1.0, 1.0, 1.0], powers: [0.02, 20.0]) is :reliable(_)
+
+test "two values with their steps and a power get a limit, and a doubt" {
+  values = [1.727222, 1.720519]
+  expect sequence(values, [0.25, 0.125], powers: [2.0]) is :unreliable(found, :too_few_to_check)
+    and found.limit.round_to(7) == 1.7182847
+    and 0.0067 <= found.error <= 0.0068
+    and found.convergence == :irregular
+    and found.order is :unknown
+  expect sequence(values, [0.25, 0.125]) fails :too_few_values
+  expect sequence(values, powers: [2.0]) fails :too_few_values
+  expect sequence(values[..1], [0.25], powers: [2.0]) fails :too_few_values
+  expect sequence([], powers: [2.0]) fails :too_few_values
+}
+
+test "so do two fractions, and two terms of a series" {
+  steps = [Fraction(1, 2), Fraction(1, 3)]
+  answer = extrapolate.exact_sequence([Fraction(10), Fraction(5)], steps, powers: [2.0, 4.0])
+  expect "{answer}" == """
+    1 ± 12 (irregular)
+    unreliable: there are too few values to check the powers
+      Richardson: 1 ± 12
+    """
+  expect extrapolate.exact_series([Fraction(10), Fraction(-5)], steps, powers: [2.0]) == answer
+  expect series([10.0, -5.0], [3.0, 2.0], noise: 0.0, powers: [2.0]).finding().limit.round_to(12)
+    == 1.0
+}
+
+test "the error of two values has what their noise can add" {
+  found = sequence([4.0, 1.0], [2.0, 1.0], noise: 0.3, powers: [2.0]).finding()
+  expect found.error.round_to(12) == 3.5
+}
+
+test "two values are checked like any others" {
+  expect sequence([1.0, F64.nan()], [2.0, 1.0], powers: [2.0]) fails :not_finite(1)
+  expect sequence([1.0, 2.0], [1.0, 2.0], powers: [2.0]) fails :bad_step(1)
+  expect sequence([1.0, 2.0], [2.0], powers: [2.0]) fails :wrong_step_count
+  expect sequence([1.0, 2.0], [2.0, 1.0], noise: -1.0, powers: [2.0]) fails :bad_noise
+  expect sequence([1.0, 2.0], [1.0000000000000002, 1.0], powers: [2.0]) fails :too_few_values
+}
+
+test "a longer call that's too few values gets the answer of its last two" {
+  values = [2.31, 2.35, 2.36]
+  steps = [1.0, 0.5, 0.25]
+  expect sequence(values, steps) fails :too_few_values
+  expect sequence(values, powers: [2.0]) fails :too_few_values
+  expect sequence(values, steps, powers: [2.0]) is :unreliable(found, :too_few_to_check)
+    and found.limit.round_to(5) == 2.36333
+    and 0.01 <= found.error <= 0.05
+    and found == sequence(values[1..], steps[1..], powers: [2.0]).finding()
+}
+
+test "three values at the wrong order get the error of their last two" {
+  values = [0.97, 0.999375, 1.000703]
+  expect sequence(values, three_steps) is :reliable(plain)
+    and plain.limit.round_to(6) == 1.000766
+    and plain.error.round_to(6) == 0.000095
+  answer = sequence(values, three_steps, powers: [2.0])
+  expect answer is :unreliable(found, :powers_unconfirmed)
+    and found.limit == sequence(values, three_steps).finding().limit
+    and 0.00132 <= found.error <= 0.0014
+  expect order_of(answer) == 4.47
+
+  // The same goes for three that are kept from more.
+  expect sequence(values + [7.0], halvings(4), powers: [2.0]) is :unreliable(kept, :later_left_out)
+    and 0.00132 <= kept.error <= 0.0014
+}
