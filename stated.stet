@@ -4,7 +4,7 @@
 // kept, so powers can't make values look convergent or hide a break.
 import ./analysis { TableSize, from_all }
 import ./answer { Answer, Finding }
-import ./breaks { Outcome }
+import ./breaks { Outcome, short_run }
 import ./calls { Call, Input }
 import ./methods { Estimate }
 import ./noisy { Scalar, distance }
@@ -36,8 +36,10 @@ pub fn samples_of<T: Input>(call: Call<T>, powers: [F64]) -> Samples<T> fails Pr
 pub fn respond<T: Input>(call: Call<T>, given: [Sample<T>], powers: [F64]) -> Answer<T>
     fails Problem {
   plain = call.respond(given) catch problem {
-    if powers.is_empty() or problem != :too_few_values { fail problem }
-    return from_last_two(given, powers) else fail problem
+    if powers.is_empty() { fail problem }
+    if problem == :too_few_values and from_last_two(given, powers) is some(pair) { return pair }
+    found = last_confirmed(call, powers) else fail problem
+    return :unreliable(found, :later_left_out)
   }
 
   if powers.is_empty() or plain.answer.finding().convergence == :settled { return plain.answer }
@@ -47,6 +49,27 @@ pub fn respond<T: Input>(call: Call<T>, given: [Sample<T>], powers: [F64]) -> An
       with_powers(call, given[..count], plain, powers)
     :shorter_call(count) if call.first(count).exact_sum() is not none => plain.answer
     :shorter_call(count) => with_powers(call, call.first(count).samples(), plain, powers)
+  }
+}
+
+// The finding of the longest short call that its powers make reliable. Finer steps mustn't turn
+// that into a refusal.
+fn last_confirmed<T: Input>(call: Call<T>, powers: [F64]) -> Finding<T>? {
+  for count in reverse 3..min(call.steps.size, short_run + 1) {
+    if confirmed_finding(call.first(count), powers) is some(found) { return found }
+  }
+
+  none
+}
+
+// Returns none unless all of the call's numbers confirm the powers, and get a reliable answer.
+fn confirmed_finding<T: Input>(call: Call<T>, powers: [F64]) -> Finding<T>? {
+  {
+    given = call.samples()
+    judged = call.check_guess(given, try confirmed(given, powers, call.table_size))
+    if judged is :reliable(found) { found } else { none }
+  } catch _ {
+    none
   }
 }
 

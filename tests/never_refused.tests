@@ -76,3 +76,13 @@ test "any later numbers, however they were rounded and whatever their noise" (
     was_reliable = was_reliable or answer is :reliable(_)
   }
 }
+
+test "later values after a start that only its powers made reliable" {
+  steps = List.filled_by(7, at => 0.5.powi(at))
+  values = steps[..6].map(h => 2.0 + h - 4.0 * h * h + 3.0 * h.powi(3)) + [50.0]
+  expect extrapolate.sequence(values, steps, noise: 0.0) fails :not_converging
+  expect extrapolate.sequence(values, steps, noise: 0.0, powers: [2.0]) fails :not_converging
+  expect extrapolate.sequence(values[..6], steps[..6], noise: 0.0, powers: [1.0]) is :reliable(good)
+    and extrapolate.sequence(values, steps, noise: 0.0, powers: [1.0])
+      == :unreliable(good, :later_left_out)
+}
