@@ -213,3 +213,19 @@ test "three values at the wrong order get the error of their last two" {
   expect sequence(values + [7.0], halvings(4), powers: [2.0]) is :unreliable(kept, :later_left_out)
     and 0.00132 <= kept.error <= 0.0014
 }
+
+test "confirmed powers don't lift the doubt from rounded terms that level off" {
+  terms = even_steps(200).map(h => max(h * h, 0.00012).round_to(5))
+  plain = series(terms)
+  expect plain is :unreliable(_, :no_steady_pattern)
+  expect series(terms, powers: [1.0]) is :unreliable(found, :no_steady_pattern)
+    and found.estimates != plain.finding().estimates
+}
+
+test "a difference that wavers in its rounding stays reliable with its powers" {
+  steps = halvings(14)
+  values = steps.map(h => ((1.0 + h).sin() - (1.0 - h).sin()) / (2.0 * h))
+  expect finds(sequence(values, steps, powers: [2.0, 4.0]), 1.0.cos(), 1e-12)
+  expect sequence(values, steps, powers: [3.0])
+    == :unreliable(sequence(values, steps).finding(), :powers_unconfirmed)
+}

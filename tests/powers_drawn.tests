@@ -1,0 +1,113 @@
+// The rules for stated powers, on drawn input.
+import extrapolate { Answer, Finding, sequence, series }
+
+type Spacing = halved | even | uneven
+type Count = Int where 2 <= it <= 12
+type Places = Int where 1 <= it <= 12
+type Halves = Int where 1 <= it <= 6
+type Later = List<i8> where it.size <= 3
+
+// A cubic in the step whose limit is 2. It may be rounded, and then have unrelated values after it.
+data Run { spacing: Spacing, count: Count, coefficients: [i8; 3], places: Places?, later: Later }
+
+fn Run.steps(self) -> List<F64> {
+  List.filled_by(@count + @later.size, at => match @spacing {
+    :halved => 0.5.powi(at)
+    :even => 1.0 / F64(at + 1)
+    :uneven => [1.0, 0.5, 0.2][at % 3] * 0.1.powi(at / 3)
+  })
+}
+
+fn Run.values(self) -> List<F64> {
+  [a, b, c] = @coefficients.map(n => F64(n) / 7.0) else panic("there are three")
+  exact = @steps()[..@count].map(h => 2.0 + h * (a + h * (b + h * c)))
+  exact.map(value => if @places is some(places) { value.round_to(places) } else { value })
+    + @later.map(n => F64(n))
+}
+
+// The ticket's two ways to confirm powers, as far as a finding shows them.
+fn shows_confirmation(found: Finding<F64>, power: F64, values: [F64]) -> Bool {
+  richardson = found.estimates.first_where(made => made.method == :richardson) else return false
+  is_near = found.order is :power(order) and 0.9 * power <= order + 1e-12 <= 1.1 * power + 2e-12
+  is_near and found.convergence != :alternating
+    or values.any(last => 100.0 * richardson.error <= (richardson.limit - last).abs())
+}
+
+test "powers are either confirmed, or change no more than the doubt" (run: Run, halves: Halves) {
+  values = run.values()
+  steps: List<F64> = if each(true, false) { run.steps() } else { [] }
+  power = F64(halves) / 2.0
+  plain = sequence(values, steps) catch problem {
+    answer = sequence(values, steps, powers: [power]) catch again {
+      expect again == problem and (problem != :too_few_values or steps.is_empty())
+      return
+    }
+
+    expect answer is :unreliable(_, :later_left_out)
+      or problem == :too_few_values and answer is :unreliable(_, :too_few_to_check)
+    return
+  }
+
+  answer = sequence(values, steps, powers: [power])
+  before = plain.finding()
+  found = answer.finding()
+  expect found.convergence == before.convergence and found.order == before.order
+  expect found.estimates.filter(made => made.method != :richardson)
+    == before.estimates.filter(made => made.method != :richardson)
+  if before.convergence == :settled {
+    expect answer == plain
+  } else if not shows_confirmation(found, power, values) {
+    doubt: extrapolate.Doubt = if plain is :unreliable(_, kept) {
+      kept
+    } else {
+      :powers_unconfirmed
+    }
+
+    expect answer == :unreliable(Finding { ..before, error: found.error }, doubt)
+    expect found.error >= before.error
+  }
+}
+
+test "finer steps never turn an answer that's reliable with powers into a refusal" (run: Run) {
+  values = run.values()
+  steps = run.steps()
+  var was_reliable = false
+  for count in 2..=values.size {
+    answer = sequence(values[..count], steps[..count], powers: [1.0]) catch _ {
+      expect not was_reliable
+      continue
+    }
+
+    was_reliable = was_reliable or answer is :reliable(_)
+  }
+}
+
+test "a second-order study that's reliable with its powers reaches the truth" (
+  spacing: Spacing,
+  count: Count,
+  third: i8,
+  fourth: i8,
+) {
+  steps = Run { spacing, count, coefficients: [0; 3], places: none, later: [] }.steps()
+  values = steps.map(h => 0.7.sqrt() + h * h * (1.0 + h * (F64(third) + h * F64(fourth)) / 128.0))
+  answer = sequence(values, steps, powers: [2.0]) catch _ { return }
+  if answer is :reliable(found) { expect (found.limit - 0.7.sqrt()).abs() <= found.error }
+}
+
+type Ratios = List<(i8, u8)> where 1 <= it.size <= 6
+type Rise = Int where 1 <= it <= 500
+
+test "no numbers, steps or powers give a NaN" (first: F64, ratios: Ratios, rises: [Rise; 2]) {
+  var numbers: List<F64> = [first], steps: List<F64> = [1e150]
+  shrink = each(1.0, 1e-40)
+  for at, (ratio, cut) in ratios {
+    numbers.push(numbers[at] * (F64(ratio) / 128.0))
+    steps.push(steps[at] * shrink * F64(Int(cut) + 1) / 257.0)
+  }
+
+  powers = [F64(rises[0]) / 50.0, F64(rises[0] + rises[1]) / 50.0]
+  answer = series(numbers, steps, powers: powers) catch _ { return }
+  found = answer.finding()
+  expect found.limit.is_finite() and not "{answer}".contains("NaN")
+  expect found.error.is_finite() or answer is :unreliable(_, :methods_disagree)
+}
