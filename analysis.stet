@@ -1,8 +1,8 @@
 // Goes from checked samples to an answer.
-import ./answer { Answer, Finding, all_agree }
+import ./answer { Answer, Finding, all_agree, has_pattern }
 import ./breaks { Cut, Earlier, Outcome }
-import ./methods { Estimate }
-import ./noisy { Scalar }
+import ./methods { Estimate, all_finite }
+import ./noisy { Scalar, distance }
 import ./pattern { Pattern }
 import ./problem { Problem }
 import ./samples { Sample, all_numbers }
@@ -19,13 +19,19 @@ pub fn analyze<T: Scalar>(
   only_seems_settled: pure fn(Int) -> Bool,
 ) -> Outcome<T> fails Problem {
   claim if succeeds and all_numbers(given) { result.answer.is_sound() }
-  claim if all_numbers(given) and dissent(given, table_size) is some(found) {
+  claim if all_numbers(given) and dissent(given, table_size, none) is some(found) {
     succeeds and reports(result.answer, found, has_steps: given[0].step is not none)
   }
 
   claim if succeeds and result.answer is :reliable(_) {
     from_all(given, table_size) returns :reliable(_)
   }
+
+  claim if succeeds {
+    result.is_consistent() and result.basis is not :shorter_call(_)
+  }
+
+  claim if succeeds and given.size <= 3 { given.size == 3 and result.basis is :all }
 
   // Any other answer than that of all the values repeats what some first ones reliably gave.
   claim if succeeds
@@ -108,18 +114,23 @@ pub fn from_all<T: Scalar>(
   table_size: TableSize,
   stated: Estimate<T>? = none,
 ) -> Answer<T> fails Problem {
-  claim if succeeds and all_numbers(given) { result.is_sound() }
-  claim if all_numbers(given) and dissent(given, table_size) is some(found) {
+  claim if succeeds { given.size >= 3 }
+  claim if succeeds and all_numbers(given) and is_usable(stated) { result.is_sound() }
+  claim if all_numbers(given)
+      and is_usable(stated)
+      and dissent(given, table_size, stated) is some(found) {
     succeeds and reports(result, found, has_steps: false)
   }
 
-  claim if succeeds and all_numbers(given) and given.size == 3 and given[0].step is not none {
+  claim if succeeds and all_numbers(given) and suits_three_grids(given, stated) {
     result.finding().allows_for_correction(given[2].value.value)
   }
 
   // Only values that have stopped get an answer that isn't that of their tables.
   claim if succeeds and samples.tidy(given) returns :moving(moving) {
-    from_tables(moving, table_size, stated) returns tabled and identical(result, tabled)
+    from_tables(moving, table_size, stated) returns tabled
+      and identical(result, tabled)
+      and result.finding().convergence != :settled
   }
 
   judged: Answer<T> = match samples.tidy(given) {
@@ -151,7 +162,13 @@ fn from_tables<T: Scalar>(
   table_size: TableSize,
   stated: Estimate<T>?,
 ) -> Answer<T> fails Problem {
-  claim if succeeds and all_numbers(moving) { result.is_well_made() }
+  claim if succeeds and all_numbers(moving) and is_usable(stated) { result.is_well_made() }
+  claim if succeeds {
+    pattern.classify(moving) returns observed and has_pattern(result.finding(), observed)
+  }
+
+  claim if succeeds { result.finding().convergence != :settled }
+  claim if succeeds and stated is some(made) { result.finding().shows_first(made) }
 
   // The answer shows all the estimates from the most values that have any.
   claim if pattern.classify(moving) returns observed {
@@ -166,7 +183,7 @@ fn from_tables<T: Scalar>(
     }
   }
 
-  claim if succeeds and all_numbers(moving) and moving.size == 3 and moving[0].step is not none {
+  claim if succeeds and all_numbers(moving) and suits_three_grids(moving, stated) {
     result.finding().allows_for_correction(moving[2].value.value)
   }
 
@@ -177,7 +194,14 @@ fn from_tables<T: Scalar>(
   for unused in 0..min(table_size, moving.size - 2) {
     estimates = estimates_without(unused, moving, observed, table_size)
     if estimates.is_empty() { continue }
-    judged = answer.judge(joined(estimates, stated), observed, moving[moving.size / 2].value.value)
+    shown = joined(estimates, stated)
+    prove if suits_three_grids(moving, stated) {
+      unused == 0 and every made in shown {
+        made.error >= 1.5 * distance(made.limit, moving[2].value.value)
+      }
+    }
+
+    judged = answer.judge(shown, observed, moving[moving.size / 2].value.value)
     return if unused == 0 {
       judged
     } else {
@@ -189,6 +213,20 @@ fn from_tables<T: Scalar>(
 }
 
 fn joined<T: Scalar>(take estimates: List<Estimate<T>>, stated: Estimate<T>?) -> List<Estimate<T>> {
+  claim if stated is some(made) {
+    identical(result[0], made) and every other in old estimates {
+      other.method == :richardson or any shown in result { identical(shown, other) }
+    }
+  } else {
+    identical(result, old estimates)
+  }
+
+  claim every shown in result {
+    identical(stated, some(shown)) or any other in old estimates { identical(shown, other) }
+  }
+
+  claim if all_finite(old estimates) and is_usable(stated) { all_finite(result) }
+
   richardson = stated else return estimates
   [richardson] + estimates.filter(estimate => estimate.method != :richardson)
 }
@@ -202,13 +240,31 @@ fn estimates_without<T: Scalar>(
   methods.estimates(moving[..moving.size - unused], observed, table_size)
 }
 
+pub spec fn is_usable<T: Scalar>(stated: Estimate<T>?) -> Bool {
+  if stated is some(made) { made.limit.is_number() and made.error.is_finite() } else { true }
+}
+
+// There are three grids, and any stated estimate keeps to their least error.
+spec fn suits_three_grids<T: Scalar>(given: [Sample<T>], stated: Estimate<T>?) -> Bool {
+  given.size == 3
+    and given[0].step is not none
+    and is_usable(stated)
+    and (stated is not some(made) or made.error >= 1.5 * distance(made.limit, given[2].value.value))
+}
+
 // The estimates that the suitable methods make from all of the values, if those disagree.
-pub spec fn dissent<T: Scalar>(given: [Sample<T>], table_size: TableSize) -> List<Estimate<T>>? {
+pub spec fn dissent<T: Scalar>(
+  given: [Sample<T>],
+  table_size: TableSize,
+  stated: Estimate<T>?,
+) -> List<Estimate<T>>? {
   opaque
 
   if samples.tidy(given) returns :moving(moving) and pattern.classify(moving) returns observed {
     found = estimates_without(0, moving, observed, table_size)
-    if not all_agree(found) { return found }
+    if not found.is_empty() and not all_agree(joined(found, stated)) {
+      return joined(found, stated)
+    }
   }
 
   none

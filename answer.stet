@@ -80,6 +80,7 @@ pub fn judge<T: Scalar>(
   require not estimates.is_empty()
 
   claim identical(result.finding().estimates, old estimates)
+  claim has_pattern(result.finding(), pattern)
   claim (result is :unreliable(_, :methods_disagree)) == not all_agree(old estimates)
   claim if all_agree(old estimates) and pattern.is_steady { result is :reliable(_) }
   claim if all_finite(old estimates) and pattern.is_of_moving_values() { result.is_well_made() }
@@ -123,7 +124,8 @@ pub fn judge<T: Scalar>(
 // The answer to give if the tables had to do without the latest value.
 pub fn without_latest<T: Scalar>(judged: Answer<T>, latest: T) -> Answer<T> {
   claim if judged.is_well_made() and latest.is_number() { result.is_well_made() }
-  claim result is :unreliable(kept, _) and identical(kept.estimates, judged.finding().estimates)
+  claim result is :unreliable(kept, _)
+    and identical(kept, Finding { ..judged.finding(), error: kept.error })
 
   found = judged.finding()
   doubt: Doubt = if judged is :unreliable(_, :methods_disagree) {
@@ -161,6 +163,14 @@ pub spec fn Finding.is_sound(self) -> Bool {
 // The error is at least 1.5 times the correction to the latest value, if there is one.
 pub spec fn Finding.allows_for_correction(self, latest: T) -> Bool {
   identical(@limit, latest) or @error >= 1.5 * distance(@limit, latest)
+}
+
+pub spec fn has_pattern<T: Scalar>(found: Finding<T>, observed: Pattern) -> Bool {
+  found.convergence == observed.convergence and identical(found.order, observed.order)
+}
+
+pub spec fn Finding.shows_first(self, estimate: Estimate<T>) -> Bool {
+  not @estimates.is_empty() and identical(@estimates[0], estimate)
 }
 
 // No two limits are further apart than their errors add up to.

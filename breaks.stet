@@ -37,6 +37,11 @@ pub type Basis<T: Scalar> =
 
 pub data Outcome<T: Scalar> { answer: Answer<T>, basis: Basis<T> = :all }
 
+// Methods can only disagree about all of the values.
+pub spec fn Outcome.is_consistent(self) -> Bool {
+  @basis is :all or @answer is not :unreliable(_, :methods_disagree)
+}
+
 pub fn Earlier.without_the_rest(self) -> Outcome<T> {
   Outcome { answer: :unreliable(@found, :later_left_out), basis: :before_break(@cut.count) }
 }
@@ -134,6 +139,8 @@ pub fn weigh<T: Scalar>(
 ) -> Outcome<T> {
   claim if whole.is_sound() and earlier.found.is_sound() { result.answer.is_sound() }
 
+  claim result.is_consistent() and result.basis is not :shorter_call(_)
+
   // A doubt about the whole never gives way to a reliable answer.
   claim identical(result.answer, whole)
     or result.answer is :unreliable(found, :later_left_out) and identical(found, earlier.found)
@@ -175,6 +182,12 @@ pub fn bears_out<T: Scalar>(whole: Finding<T>, earlier: Finding<T>) -> Bool {
 
 // The earlier finding, with an error that covers the whole's too. Returns none if that overflows.
 pub fn covering<T: Scalar>(whole: Finding<T>, earlier: Finding<T>) -> Finding<T>? {
+  claim if result is some(widened) {
+    identical(widened, Finding { ..earlier, error: widened.error })
+      and widened.error.is_finite()
+      and (widened.error >= earlier.error or not earlier.error.is_finite())
+  }
+
   error = max(earlier.error, whole.error + distance(whole.limit, earlier.limit))
   if error.is_finite() { Finding { ..earlier, error } } else { none }
 }

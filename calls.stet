@@ -86,7 +86,7 @@ pub proof fn only_geometric_series_are_exact(call: Call<Fraction>) {
 pub fn Call.respond(self, given: [Sample<T>]) -> Outcome<T> fails Problem {
   claim if succeeds and all_numbers(given) { result.answer.is_sound() }
   claim if @answer(given) returns found { succeeds and identical(result, found) }
-  claim if all_numbers(given) and dissent(given, @table_size) is some(found) {
+  claim if all_numbers(given) and dissent(given, @table_size, none) is some(found) {
     succeeds and reports(result.answer, found, has_steps: given[0].step is not none)
   }
 
@@ -102,6 +102,33 @@ pub fn Call.respond(self, given: [Sample<T>]) -> Outcome<T> fails Problem {
       and given.size == @steps.size == 3
       and given[0].step is not none {
     result.answer.finding().allows_for_correction(given[2].value.value)
+  }
+
+  claim if succeeds { result.is_consistent() }
+  claim if succeeds and given.size <= 3 and @steps.size <= 3 {
+    given.size == 3 and result.basis is :all
+  }
+
+  claim if succeeds and result.basis is :shorter_call(count) {
+    result.answer is :unreliable(_, :later_left_out)
+      and 3 <= count < @steps.size
+      and (@first(count).exact_sum() is not none or @first(count).samples() returns _)
+  }
+
+  claim if succeeds
+      and result.answer is :reliable(_)
+      and @samples() returns all
+      and identical(all, given)
+      and @reliable_finding() returns found {
+    found is not none
+  }
+
+  claim if fails :not_converging
+      and @noise is not none
+      and @samples() returns all
+      and identical(all, given)
+      and @diverges() returns diverges {
+    diverges
   }
 
   claim if fails { @has_no_reliable_start() }
@@ -147,6 +174,11 @@ pub fn Call.check_guess(self, given: [Sample<T>], take judged: Answer<T>) -> Ans
     fails :not_converging and (old judged).finding().convergence == :settled
   }
 
+  claim if succeeds {
+    identical(result, old judged)
+      or old judged is :reliable(_) and result is :unreliable(_, :no_steady_pattern)
+  }
+
   if is_all_settled(judged) and @diverges_if_exact() { fail :not_converging }
 
   // A pattern is only looked for in changes that are far above their noise, so it can miss later
@@ -161,15 +193,17 @@ pub fn Call.check_guess(self, given: [Sample<T>], take judged: Answer<T>) -> Ans
 }
 
 // Whether all of the values have settled, and not just some first ones.
-fn is_all_settled<T: Scalar>(judged: Answer<T>) -> Bool {
+pub fn is_all_settled<T: Scalar>(judged: Answer<T>) -> Bool {
   judged.finding().convergence == :settled and judged is not :unreliable(_, :later_left_out)
 }
 
 // Whether the call would be refused as not converging, if it had a noise of 0.
-fn Call.diverges_if_exact(self) -> Bool {
-  exact = @as_exact()
-  _ = exact.plain_answer(exact.samples()) catch problem {
-    return problem == :not_converging and not exact.has_plain_start()
+pub fn Call.diverges_if_exact(self) -> Bool { @as_exact().diverges() }
+
+// The same, for a call that states its noise.
+pub fn Call.diverges(self) -> Bool {
+  _ = @plain_answer(@samples()) catch problem {
+    return problem == :not_converging and not @has_plain_start()
   }
 
   false
@@ -227,7 +261,7 @@ fn Call.last_reliable(self) -> (Size, Finding<T>)? {
 
 // If the suitable methods disagree about all of the values, the answer says so and shows each.
 pub spec fn Call.dissent_is_in(self, given: Answer<T>) -> Bool {
-  if @samples() returns all and dissent(all, @table_size) is some(found) {
+  if @samples() returns all and dissent(all, @table_size, none) is some(found) {
     return reports(given, found, has_steps: not @steps.is_empty())
   }
 

@@ -54,12 +54,9 @@ pub fn sequence(
   spec passed = Call { form: :sequence, numbers: values, steps, noise, table_size }
 
   claim if succeeds { result.is_sound() }
-  claim if succeeds {
-    passed.dissent_is_in(result) and passed.least_error_is_in(result)
-  }
+  claim if succeeds { stated.keeps_the_rules(result, passed, powers) }
 
-  call = Call { form: :sequence, numbers: values, steps, noise, table_size }
-  stated.respond(call, stated.samples_of(call, powers), powers)
+  stated.answer_to(Call { form: :sequence, numbers: values, steps, noise, table_size }, powers)
 }
 
 // Estimates the sum of the series that begins with `terms`. The rest is as for `sequence`, with a
@@ -74,12 +71,9 @@ pub fn series(
   spec passed = Call { form: :series, numbers: terms, steps, noise, table_size }
 
   claim if succeeds { result.is_sound() }
-  claim if succeeds {
-    passed.dissent_is_in(result) and passed.least_error_is_in(result)
-  }
+  claim if succeeds { stated.keeps_the_rules(result, passed, powers) }
 
-  call = Call { form: :series, numbers: terms, steps, noise, table_size }
-  stated.respond(call, stated.samples_of(call, powers), powers)
+  stated.answer_to(Call { form: :series, numbers: terms, steps, noise, table_size }, powers)
 }
 
 // Like `sequence`, but the tables are worked out in exact fractions.
@@ -92,13 +86,14 @@ pub fn exact_sequence(
   spec passed = Call { form: :sequence, numbers: values, steps, table_size }
 
   claim if succeeds { result.is_sound() }
-  claim if succeeds and geometric_limit(passed, passed.samples()) is none {
-    passed.dissent_is_in(result) and passed.least_error_is_in(result)
+  claim if succeeds and geometric_limit(passed, stated.samples_of(passed, powers)) is none {
+    stated.keeps_the_rules(result, passed, powers)
   }
 
   call = Call { form: :sequence, numbers: values, steps, table_size }
   given = stated.samples_of(call, powers)
   if geometric_limit(call, given) is some(found) { return :reliable(found) }
+  proof stated.respond_keeps_the_rules(call, powers)
   stated.respond(call, given, powers)
 }
 
@@ -135,12 +130,13 @@ pub fn exact_series(
   claim if succeeds { result.is_sound() }
   claim if succeeds
       and passed.exact_sum() is none
-      and geometric_limit(passed, passed.samples()) is none {
-    passed.dissent_is_in(result) and passed.least_error_is_in(result)
+      and geometric_limit(passed, stated.samples_of(passed, powers)) is none {
+    stated.keeps_the_rules(result, passed, powers)
   }
 
   claim every ratio: Fraction {
-    if converges_geometrically(terms, ratio) and (steps.is_empty() or succeeds) {
+    if converges_geometrically(terms, ratio)
+        and (steps.is_empty() and stated.check_powers(powers) succeeds or succeeds) {
       succeeds
         and result is :reliable(found)
         and is_geometric_sum(found.limit, terms[0], ratio)
@@ -154,5 +150,6 @@ pub fn exact_series(
   if call.exact_sum() is some(found) { return :reliable(found) }
   given = stated.samples_of(call, powers)
   if geometric_limit(call, given) is some(found) { return :reliable(found) }
+  proof stated.respond_keeps_the_rules(call, powers)
   stated.respond(call, given, powers)
 }

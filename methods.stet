@@ -348,21 +348,33 @@ const two_value_safety = 3.0
 
 // Richardson's estimate from just the last two values. Returns none if they have no steps.
 pub fn from_last_two<T: Scalar>(samples: [Sample<T>], powers: [F64]) -> Estimate<T>? {
+  claim if result is some(made) {
+    made.limit.is_number()
+      and made.error.is_finite()
+      and made.error >= 0.0
+      and (not is_three_grids(samples)
+        or made.error >= 1.5 * distance(made.limit, samples[2].value.value))
+  }
+
   last = samples.size - 1
   if samples[last].step is none { return none }
-  deepest(stated_table(samples, [last, last - 1], powers), two_value_safety)
+  made = try deepest(stated_table(samples, [last, last - 1], powers), two_value_safety)
+  if is_three_grids(samples) { with_least_error(made, samples[2].value.value) } else { made }
 }
 
 // A few values leave nothing to measure an error by, so it's `safety` times the correction.
 fn deepest<T: Scalar>(columns: Columns<T>, safety: F64) -> Estimate<T>? {
   claim if result is some(made) {
-    made.method == :richardson and made.limit.is_number() and made.error.is_finite()
+    made.method == :richardson
+      and made.limit.is_number()
+      and made.error.is_finite()
+      and made.error >= 0.0
   }
 
   for depth in reverse 1..columns.size {
     entry = columns[depth][0]
     error = safety * distance(entry.value, columns[0][0].value) + entry.noise
-    if error.is_finite() {
+    if 0.0 <= error < F64.infinity() {
       return Estimate { method: :richardson, limit: entry.value, error, depth }
     }
   }

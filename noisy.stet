@@ -178,9 +178,14 @@ pub fn Noisy.pow(self, exponent: F64) -> Noisy<T>? {
 
 // Like `pow`, but a whole power of a fraction is exact however large it is.
 pub fn Noisy.exact_pow(self, exponent: F64) -> Noisy<T>? {
-  if exponent <= 2.0 or exponent != exponent.round() { return @pow(exponent) }
-  root = try @exact_pow((exponent / 2.0).floor())
-  product = if exponent.floor_mod(2.0) == 0.0 { root.mul(root) } else { root.mul(root).mul(self) }
+  if exponent != exponent.round() { return @pow(exponent) }
+  count = try exponent.to_int(1, Int.max_value())
+  var product = self
+  for bit in reverse 0..count.bit_width() - 1 {
+    product = product.mul(product)
+    if (count >> bit) % 2 == 1 { product = product.mul(self) }
+  }
+
   if product.is_finite() { product } else { none }
 }
 

@@ -2,6 +2,7 @@
 import ./calls { Call }
 import ./extrapolate { Fraction, TableSize, exact_sequence, exact_series, sequence, series }
 import ./samples { check_steps }
+import ./stated { has_no_reliable_start, is_confirmed }
 
 // Going on to finer steps never turns a reliable answer from up to 64 numbers into a refusal,
 // unless the longer input is bad.
@@ -10,15 +11,17 @@ pub proof fn longer_sequence_is_not_refused(
   steps: [F64],
   noise: F64?,
   table_size: TableSize,
+  powers: [F64],
   count: Size,
 ) {
   require count <= 64, count < steps.size, steps.size == numbers.size
 
   spec longer = Call { form: :sequence, numbers, steps, noise, table_size }
 
-  claim if sequence(numbers[..count], steps[..count], noise, table_size) returns :reliable(_)
-      and longer.samples() returns _ {
-    not (sequence(numbers, steps, noise, table_size) fails _)
+  claim if sequence(numbers[..count], steps[..count], noise, table_size, powers) returns :reliable(
+    _
+  ) and longer.samples() returns _ {
+    not (sequence(numbers, steps, noise, table_size, powers) fails _)
   } by {
     prove identical(longer.first(count), Call {
       ..longer,
@@ -27,8 +30,11 @@ pub proof fn longer_sequence_is_not_refused(
     })
 
     prove count >= 3
-    prove if longer.first(count).reliable_finding() returns found { found is not none }
-    prove not longer.has_no_reliable_start()
+    prove if longer.first(count).reliable_finding() returns found {
+      found is not none or not powers.is_empty() and is_confirmed(longer.first(count), powers)
+    }
+
+    prove not has_no_reliable_start(longer, powers)
   }
 }
 
@@ -37,18 +43,23 @@ pub proof fn longer_series_is_not_refused(
   steps: [F64],
   noise: F64?,
   table_size: TableSize,
+  powers: [F64],
   count: Size,
 ) {
   require count <= 64, count < steps.size, steps.size == numbers.size
 
   spec longer = Call { form: :series, numbers, steps, noise, table_size }
 
-  claim if series(numbers[..count], steps[..count], noise, table_size) returns :reliable(_)
+  claim if series(numbers[..count], steps[..count], noise, table_size, powers) returns :reliable(_)
       and longer.samples() returns _ {
-    not (series(numbers, steps, noise, table_size) fails _)
+    not (series(numbers, steps, noise, table_size, powers) fails _)
   } by {
     prove count >= 3
-    prove if longer.first(count).reliable_finding() returns found { found is not none }
+    prove if longer.first(count).reliable_finding() returns found {
+      found is not none or not powers.is_empty() and is_confirmed(longer.first(count), powers)
+    }
+
+    prove not has_no_reliable_start(longer, powers)
   }
 }
 
@@ -56,15 +67,16 @@ pub proof fn longer_exact_sequence_is_not_refused(
   numbers: [Fraction],
   steps: [Fraction],
   table_size: TableSize,
+  powers: [F64],
   count: Size,
 ) {
   require count <= 64, count < steps.size, steps.size == numbers.size
 
   spec longer = Call { form: :sequence, numbers, steps, table_size }
 
-  claim if exact_sequence(numbers[..count], steps[..count], table_size) returns :reliable(_)
+  claim if exact_sequence(numbers[..count], steps[..count], table_size, powers) returns :reliable(_)
       and longer.samples() returns _ {
-    not (exact_sequence(numbers, steps, table_size) fails _)
+    not (exact_sequence(numbers, steps, table_size, powers) fails _)
   } by {
     prove identical(longer.first(count), Call {
       ..longer,
@@ -73,8 +85,11 @@ pub proof fn longer_exact_sequence_is_not_refused(
     })
 
     prove count >= 3
-    prove if longer.first(count).reliable_finding() returns found { found is not none }
-    prove not longer.has_no_reliable_start()
+    prove if longer.first(count).reliable_finding() returns found {
+      found is not none or not powers.is_empty() and is_confirmed(longer.first(count), powers)
+    }
+
+    prove not has_no_reliable_start(longer, powers)
   }
 }
 
@@ -82,16 +97,17 @@ pub proof fn longer_exact_series_is_not_refused(
   numbers: [Fraction],
   steps: [Fraction],
   table_size: TableSize,
+  powers: [F64],
   count: Size,
 ) {
   require count <= 64, count < steps.size, steps.size == numbers.size
 
   spec longer = Call { form: :series, numbers, steps, table_size }
 
-  claim if exact_series(numbers[..count], steps[..count], table_size) returns :reliable(_)
+  claim if exact_series(numbers[..count], steps[..count], table_size, powers) returns :reliable(_)
       and check_steps(steps, numbers.size) succeeds
       and longer.samples() returns _ {
-    not (exact_series(numbers, steps, table_size) fails _)
+    not (exact_series(numbers, steps, table_size, powers) fails _)
   } by {
     prove identical(longer.first(count), Call {
       ..longer,
@@ -100,8 +116,11 @@ pub proof fn longer_exact_series_is_not_refused(
     })
 
     prove count >= 3
-    prove if longer.first(count).reliable_finding() returns found { found is not none }
-    prove not longer.has_no_reliable_start()
+    prove if longer.first(count).reliable_finding() returns found {
+      found is not none or not powers.is_empty() and is_confirmed(longer.first(count), powers)
+    }
+
+    prove not has_no_reliable_start(longer, powers)
   }
 }
 
@@ -111,14 +130,15 @@ pub proof fn guess_never_settles_a_divergent_sequence(
   numbers: [F64],
   steps: [F64],
   table_size: TableSize,
+  powers: [F64],
 ) {
   spec call = Call { form: :sequence, numbers, steps, table_size }
   spec exact = Call { ..call, noise: 0.0 }
 
   claim if call.is_guessed()
       and exact.samples() returns _
-      and sequence(numbers, steps, 0.0, table_size) fails :not_converging
-      and sequence(numbers, steps, none, table_size) returns guessed {
+      and sequence(numbers, steps, 0.0, table_size, powers) fails :not_converging
+      and sequence(numbers, steps, none, table_size, powers) returns guessed {
     guessed.finding().convergence != :settled or guessed is :unreliable(_, :later_left_out)
   }
 }
@@ -127,14 +147,66 @@ pub proof fn guess_never_settles_a_divergent_series(
   numbers: [F64],
   steps: [F64],
   table_size: TableSize,
+  powers: [F64],
 ) {
   spec call = Call { form: :series, numbers, steps, table_size }
   spec exact = Call { ..call, noise: 0.0 }
 
   claim if call.is_guessed()
       and exact.samples() returns _
-      and series(numbers, steps, 0.0, table_size) fails :not_converging
-      and series(numbers, steps, none, table_size) returns guessed {
+      and series(numbers, steps, 0.0, table_size, powers) fails :not_converging
+      and series(numbers, steps, none, table_size, powers) returns guessed {
     guessed.finding().convergence != :settled or guessed is :unreliable(_, :later_left_out)
+  }
+}
+
+// Stating powers never gets a reliable answer for numbers that are refused without them.
+pub proof fn powers_never_vouch_for_a_refused_sequence(
+  numbers: [F64],
+  steps: [F64],
+  noise: F64?,
+  table_size: TableSize,
+  powers: [F64],
+) {
+  claim if sequence(numbers, steps, noise, table_size) fails _
+      and sequence(numbers, steps, noise, table_size, powers) returns answer {
+    answer is :unreliable(_, _)
+  }
+}
+
+pub proof fn powers_never_vouch_for_a_refused_series(
+  numbers: [F64],
+  steps: [F64],
+  noise: F64?,
+  table_size: TableSize,
+  powers: [F64],
+) {
+  claim if series(numbers, steps, noise, table_size) fails _
+      and series(numbers, steps, noise, table_size, powers) returns answer {
+    answer is :unreliable(_, _)
+  }
+}
+
+pub proof fn powers_never_vouch_for_a_refused_exact_sequence(
+  numbers: [Fraction],
+  steps: [Fraction],
+  table_size: TableSize,
+  powers: [F64],
+) {
+  claim if exact_sequence(numbers, steps, table_size) fails _
+      and exact_sequence(numbers, steps, table_size, powers) returns answer {
+    answer is :unreliable(_, _)
+  }
+}
+
+pub proof fn powers_never_vouch_for_a_refused_exact_series(
+  numbers: [Fraction],
+  steps: [Fraction],
+  table_size: TableSize,
+  powers: [F64],
+) {
+  claim if exact_series(numbers, steps, table_size) fails _
+      and exact_series(numbers, steps, table_size, powers) returns answer {
+    answer is :unreliable(_, _)
   }
 }

@@ -140,6 +140,7 @@ pub type Tidied<T: Scalar> = moving(Samples<T>) | settled(Noisy<T>)
 // Drops repeated values, such as the zero terms of the sine series give, and a tail that has sunk
 // into the noise. Either would end a table at once with a zero divisor.
 pub fn tidy<T: Scalar>(samples: [Sample<T>]) -> Tidied<T> fails Problem {
+  claim if succeeds { samples.size >= 3 }
   claim if succeeds and result is :moving(moving) { moving.size >= 3 }
   claim if succeeds {
     match result {
@@ -161,6 +162,7 @@ pub fn tidy<T: Scalar>(samples: [Sample<T>]) -> Tidied<T> fails Problem {
 
   var moving = Samples<T>(), is_clear = true, gap = 0, longest_gap = 0
   for at, sample in samples[..end] {
+    invariant moving.size <= at
     invariant moving.size < at or identical(moving, samples[..at])
 
     // Among changes that are nearly noise, a repeat is just rounding, and has to keep its place.

@@ -2,8 +2,8 @@
 //
 // The answer without powers always comes first. It decides what's refused and which values are
 // kept, so powers can't make values look convergent or hide a break.
-import ./analysis { TableSize, from_all }
-import ./answer { Answer, Finding }
+import ./analysis { TableSize, dissent, from_all, is_usable, reports }
+import ./answer { Answer, Doubt, Finding, has_pattern }
 import ./breaks { Outcome, short_run }
 import ./calls { Call, Input }
 import ./methods { Estimate }
@@ -16,14 +16,38 @@ import ./steps { least_order }
 const highest_power = 20.0
 
 pub fn check_powers(powers: [F64]) fails Problem {
+  claim succeeds == every at in 0..powers.size { is_in_order(powers, at) }
+  claim if fails problem {
+    problem is :bad_power(at)
+      and 0 <= at < powers.size
+      and not is_in_order(powers, at)
+      and every before in 0..at { is_in_order(powers, before) }
+  }
+
   for at, power in powers {
     is_higher = at == 0 or power > powers[at - 1]
     if not (least_order <= power <= highest_power and is_higher) { fail :bad_power(at) }
   }
 }
 
+spec fn is_in_order(powers: [F64], at: Int) -> Bool {
+  0.02 <= powers[at] <= 20.0 and (at == 0 or powers[at - 1] < powers[at])
+}
+
 // Fails if the input is bad. With steps and powers, two numbers are enough.
 pub fn samples_of<T: Input>(call: Call<T>, powers: [F64]) -> Samples<T> fails Problem {
+  claim if succeeds {
+    all_numbers(result) and (result[0].step is none) == call.steps.is_empty()
+  }
+
+  claim if succeeds {
+    result.size == call.numbers.size and (call.steps.is_empty() or call.steps.size == result.size)
+  }
+
+  claim if succeeds and (powers.is_empty() or call.steps.size != 2) {
+    call.samples() returns all and identical(result, all)
+  }
+
   check_powers(powers)
   if call.steps.size == 2 and not powers.is_empty() {
     call.samples(fewest: 2)
@@ -32,9 +56,102 @@ pub fn samples_of<T: Input>(call: Call<T>, powers: [F64]) -> Samples<T> fails Pr
   }
 }
 
+// Checks the input, and responds to it.
+pub fn answer_to(call: Call<F64>, powers: [F64]) -> Answer<F64> fails Problem {
+  claim if succeeds { result.is_sound() and keeps_the_rules(result, call, powers) }
+  claim if succeeds and result is :reliable(_) { is_answered(call) }
+  claim if fails and powers.is_empty() { not is_answered(call) }
+  claim if succeeds and call.is_guessed() and calls.is_all_settled(result) {
+    call.diverges_if_exact() returns _ and not call.diverges_if_exact()
+  }
+
+  claim if fails :not_converging
+      and call.noise is not none
+      and call.samples() returns _
+      and call.diverges() returns diverges {
+    diverges
+  }
+
+  proof respond_keeps_the_rules(call, powers)
+  respond(call, samples_of(call, powers), powers)
+}
+
+// Whether the call isn't refused without powers.
+spec fn is_answered(call: Call<F64>) -> Bool {
+  opaque
+
+  call.samples() returns given and call.respond(given) returns _
+}
+
 // `given` is the call's samples, and the powers have been checked.
 pub fn respond<T: Input>(call: Call<T>, given: [Sample<T>], powers: [F64]) -> Answer<T>
     fails Problem {
+  claim if succeeds and all_numbers(given) { result.is_sound() }
+  claim if powers.is_empty() and call.respond(given) returns without {
+    succeeds and identical(result, without.answer)
+  }
+
+  claim if powers.is_empty() and call.respond(given) fails problem { fails problem }
+  claim if powers.is_empty()
+      and all_numbers(given)
+      and dissent(given, call.table_size, none) is some(found) {
+    succeeds and reports(result, found, has_steps: given[0].step is not none)
+  }
+
+  // Powers never bring on a refusal or change its reason, and never make one a reliable answer.
+  claim if fails problem { call.respond(given) fails without and without == problem }
+  claim if succeeds and call.respond(given) fails _ {
+    result is :unreliable(_, :later_left_out)
+      or result is :unreliable(found, :too_few_to_check) and found.convergence == :irregular
+  }
+
+  claim if succeeds and result is :reliable(_) { given.size >= 3 or call.steps.size > 3 }
+
+  claim if succeeds and call.respond(given) returns without {
+    if without.answer.finding().convergence == :settled {
+      identical(result, without.answer)
+    } else {
+      result.finding().convergence != :settled
+    }
+  }
+
+  claim if succeeds and call.is_guessed() and calls.is_all_settled(result) {
+    call.diverges_if_exact() returns _ and not call.diverges_if_exact()
+  }
+
+  claim if fails :not_converging
+      and call.noise is not none
+      and call.samples() returns all
+      and identical(all, given)
+      and call.diverges() returns diverges {
+    diverges
+  }
+
+  claim if succeeds and not powers.is_empty() {
+    is_borne_out(result, given, powers, call.table_size)
+  }
+
+  claim if succeeds and not powers.is_empty() and all_numbers(given) {
+    shows_dissent(result, call, given, powers)
+  }
+
+  claim if succeeds
+      and all_numbers(given)
+      and given.size == call.steps.size == 3
+      and given[0].step is not none {
+    result.finding().allows_for_correction(given[2].value.value)
+  }
+
+  // What keeps finer steps from turning a reliable answer into a refusal.
+  claim if fails { has_no_reliable_start(call, powers) }
+  claim if succeeds
+      and result is :reliable(_)
+      and call.samples() returns all
+      and identical(all, given)
+      and call.reliable_finding() returns found {
+    found is not none or not powers.is_empty() and is_confirmed(call, powers)
+  }
+
   plain = call.respond(given) catch problem {
     if powers.is_empty() { fail problem }
     if problem == :too_few_values and from_last_two(given, powers) is some(pair) { return pair }
@@ -43,6 +160,41 @@ pub fn respond<T: Input>(call: Call<T>, given: [Sample<T>], powers: [F64]) -> An
   }
 
   if powers.is_empty() or plain.answer.finding().convergence == :settled { return plain.answer }
+  prove if all_numbers(given) { plain.answer.is_sound() and plain.is_consistent() }
+  on_kept_values(call, given, plain, powers)
+}
+
+// Checks the powers on the values that the answer without them comes from, and applies them there.
+fn on_kept_values<T: Input>(
+  call: Call<T>,
+  given: [Sample<T>],
+  plain: Outcome<T>,
+  powers: [F64],
+) -> Answer<T> fails Problem {
+  claim if plain.basis is :all {
+    succeeds
+      and with_powers(call, given, plain, powers) returns judged
+      and identical(result, judged)
+  }
+
+  claim if succeeds and plain.answer.is_sound() and plain.is_consistent() and all_numbers(given) {
+    result.is_sound()
+  }
+
+  claim if succeeds
+      and plain.basis is :all
+      and plain.answer.is_sound()
+      and all_numbers(given)
+      and given.size == 3
+      and given[0].step is not none
+      and plain.answer.finding().allows_for_correction(given[2].value.value) {
+    result.finding().allows_for_correction(given[2].value.value)
+  }
+
+  claim if succeeds and (plain.basis is not :shorter_call(_) or plain.answer is :unreliable(_, _)) {
+    is_borne_out(result, given, powers, call.table_size)
+  }
+
   match plain.basis {
     :all => with_powers(call, given, plain, powers)
     :before_break(count) | :before_wavering(count, _) =>
@@ -55,6 +207,9 @@ pub fn respond<T: Input>(call: Call<T>, given: [Sample<T>], powers: [F64]) -> An
 // The finding of the longest short call that its powers make reliable. Finer steps mustn't turn
 // that into a refusal.
 fn last_confirmed<T: Input>(call: Call<T>, powers: [F64]) -> Finding<T>? {
+  claim if result is some(found) { found.is_sound() and call.steps.size > 3 }
+  claim if result is none { has_no_confirmed_start(call, powers) }
+
   for count in reverse 3..min(call.steps.size, short_run + 1) {
     if confirmed_finding(call.first(count), powers) is some(found) { return found }
   }
@@ -64,6 +219,8 @@ fn last_confirmed<T: Input>(call: Call<T>, powers: [F64]) -> Finding<T>? {
 
 // Returns none unless all of the call's numbers confirm the powers, and get a reliable answer.
 fn confirmed_finding<T: Input>(call: Call<T>, powers: [F64]) -> Finding<T>? {
+  claim if result is some(found) { found.is_sound() }
+
   {
     given = call.samples()
     judged = call.check_guess(given, try confirmed(given, powers, call.table_size))
@@ -80,6 +237,47 @@ fn with_powers<T: Input>(
   plain: Outcome<T>,
   powers: [F64],
 ) -> Answer<T> fails Problem {
+  claim succeeds
+  claim if succeeds and plain.answer.is_sound() and plain.is_consistent() and all_numbers(kept) {
+    result.is_sound()
+  }
+
+  claim if succeeds and plain.answer.finding().convergence != :settled {
+    result.finding().convergence != :settled
+  }
+
+  // Without confirmation, only the doubt and the error can change.
+  claim if succeeds and confirmed(kept, powers, call.table_size) returns none {
+    identical(result, unconfirmed(kept, plain.answer, powers))
+  }
+
+  claim if succeeds and result is :reliable(found) {
+    rests_on_confirmed_powers(found, kept, powers, call.table_size)
+      and (plain.basis is :all or plain.answer is :reliable(_))
+  }
+
+  claim if succeeds and result is :reliable(_) and plain.basis is :all {
+    if call.samples() returns all and identical(all, kept) { is_confirmed(call, powers) }
+  }
+
+  claim if succeeds and plain.basis is :all and all_numbers(kept) {
+    if confirmed_estimate(kept, powers, call.table_size) returns stated
+        and dissent(kept, call.table_size, stated) is some(found)
+        and (stated is not none or reports(plain.answer, found, kept[0].step is not none)) {
+      reports(result, found, kept[0].step is not none)
+    }
+  }
+
+  claim if succeeds
+      and plain.basis is :all
+      and plain.answer.is_sound()
+      and all_numbers(kept)
+      and kept.size == 3
+      and kept[0].step is not none
+      and plain.answer.finding().allows_for_correction(kept[2].value.value) {
+    result.finding().allows_for_correction(kept[2].value.value)
+  }
+
   judged =
     confirmed(kept, powers, call.table_size) else return unconfirmed(kept, plain.answer, powers)
   if plain.basis is :all { return call.check_guess(kept, judged) }
@@ -104,15 +302,41 @@ fn with_powers<T: Input>(
 // The answer with the stated estimate among its methods. Returns none if there's no such estimate,
 // or the samples don't confirm the powers.
 fn confirmed<T: Scalar>(kept: [Sample<T>], powers: [F64], table_size: TableSize) -> Answer<T>? {
-  {
-    :moving(moving) = samples.tidy(kept) else return none
-    observed = pattern.classify(moving)
-    estimate = try methods.stated_estimate(moving, observed, powers, table_size)
-    if not confirms(moving, observed, estimate, powers[0]) { return none }
-    from_all(kept, table_size, estimate)
-  } catch _ {
-    none
+  claim if result is some(judged) {
+    judged.finding().convergence != :settled
+      and rests_on_confirmed_powers(judged.finding(), kept, powers, table_size)
   }
+
+  claim if result is some(judged) and all_numbers(kept) { judged.is_sound() }
+  claim if result is some(judged)
+      and all_numbers(kept)
+      and kept.size == 3
+      and kept[0].step is not none {
+    judged.finding().allows_for_correction(kept[2].value.value)
+  }
+
+  estimate = try confirmed_estimate(kept, powers, table_size)
+  from_all(kept, table_size, estimate) catch _ { none }
+}
+
+fn confirmed_estimate<T: Scalar>(
+  kept: [Sample<T>],
+  powers: [F64],
+  table_size: TableSize,
+) -> Estimate<T>? {
+  claim is_usable(result)
+  claim if result is some(made) {
+    samples.tidy(kept) returns :moving(moving)
+      and pattern.classify(moving) returns observed
+      and methods.stated_estimate(moving, observed, powers, table_size) returns _
+      and identical(methods.stated_estimate(moving, observed, powers, table_size), result)
+      and confirms(moving, observed, made, powers[0])
+  }
+
+  :moving(moving) = (samples.tidy(kept) catch _ { return none }) else return none
+  observed = pattern.classify(moving) catch _ { return none }
+  estimate = try methods.stated_estimate(moving, observed, powers, table_size)
+  if confirms(moving, observed, estimate, powers[0]) { estimate } else { none }
 }
 
 fn confirms<T: Scalar>(
@@ -130,12 +354,20 @@ fn confirms<T: Scalar>(
   has_the_order or moving.size > 3 and estimate.error <= correction / 100.0
 }
 
-fn unconfirmed<T: Scalar>(kept: [Sample<T>], plain: Answer<T>, powers: [F64]) -> Answer<T>
-    fails Problem {
+fn unconfirmed<T: Scalar>(kept: [Sample<T>], plain: Answer<T>, powers: [F64]) -> Answer<T> {
+  claim if plain.is_sound() {
+    result.is_sound() and result.finding().error >= plain.finding().error
+  }
+
+  claim identical(result.finding(), Finding { ..plain.finding(), error: result.finding().error })
+  claim result is :unreliable(_, doubt)
+    and doubt == if plain is :unreliable(_, before) { before } else { Doubt.powers_unconfirmed }
+
   var found = copy plain.finding()
+  tidied = samples.tidy(kept) catch _ { panic("these samples gave an answer") }
 
   // Three values that show too high an order get too small a correction, and so too small an error.
-  if samples.tidy(kept) is :moving(moving)
+  if tidied is :moving(moving)
       and moving.size == 3
       and methods.from_last_two(moving, powers) is some(estimate) {
     found.error = max(found.error, estimate.error)
@@ -145,6 +377,16 @@ fn unconfirmed<T: Scalar>(kept: [Sample<T>], plain: Answer<T>, powers: [F64]) ->
 }
 
 fn from_last_two<T: Scalar>(given: [Sample<T>], powers: [F64]) -> Answer<T>? {
+  claim if result is some(pair) {
+    pair.is_sound()
+      and pair is :unreliable(found, :too_few_to_check)
+      and found.convergence == :irregular
+  }
+
+  claim if result is some(pair) and given.size == 3 and given[0].step is not none {
+    pair.finding().allows_for_correction(given[2].value.value)
+  }
+
   estimate = try methods.from_last_two(given, powers)
   found = Finding {
     limit: estimate.limit,
@@ -155,4 +397,103 @@ fn from_last_two<T: Scalar>(given: [Sample<T>], powers: [F64]) -> Answer<T>? {
   }
 
   :unreliable(found, :too_few_to_check)
+}
+
+// Unless it's settled, a reliable answer comes from some first values that confirm the powers.
+spec fn is_borne_out<T: Scalar>(
+  answer: Answer<T>,
+  given: [Sample<T>],
+  powers: [F64],
+  table_size: TableSize,
+) -> Bool {
+  opaque
+
+  answer is not :reliable(found)
+    or found.convergence == :settled
+    or rests_on_confirmed_powers(found, given, powers, table_size)
+    or any count in 0..=given.size {
+      rests_on_confirmed_powers(found, given[..count], powers, table_size)
+    }
+}
+
+// The finding shows the samples' stated estimate. Either its order is within a tenth of the first
+// power, or that estimate's error is at most a hundredth of its correction.
+spec fn rests_on_confirmed_powers<T: Scalar>(
+  found: Finding<T>,
+  kept: [Sample<T>],
+  powers: [F64],
+  table_size: TableSize,
+) -> Bool {
+  not powers.is_empty()
+    and samples.tidy(kept) returns :moving(moving)
+    and not moving.is_empty()
+    and pattern.classify(moving) returns observed
+    and has_pattern(found, observed)
+    and methods.stated_estimate(moving, observed, powers, table_size) returns _
+    and methods.stated_estimate(moving, observed, powers, table_size) is some(made)
+    and found.shows_first(made)
+    and (found.convergence != :alternating
+        and found.order is :power(order)
+        and (order - powers[0]).abs() <= powers[0] / 10.0
+      or made.error <= distance(made.limit, moving[moving.size - 1].value.value) / 100.0)
+}
+
+// If no values are left out, and the methods disagree about them, the answer says so and shows
+// each. The stated estimate is one of them if it's confirmed.
+spec fn shows_dissent<T: Input>(
+  answer: Answer<T>,
+  call: Call<T>,
+  given: [Sample<T>],
+  powers: [F64],
+) -> Bool {
+  opaque
+
+  if call.respond(given) returns plain
+      and plain.basis is :all
+      and plain.answer.finding().convergence != :settled
+      and confirmed_estimate(given, powers, call.table_size) returns stated
+      and dissent(given, call.table_size, stated) is some(found) {
+    return reports(answer, found, has_steps: given.first()?.step is not none)
+  }
+
+  true
+}
+
+// What every answer that comes from tables has to keep to, with or without powers.
+pub spec fn keeps_the_rules<T: Input>(answer: Answer<T>, call: Call<T>, powers: [F64]) -> Bool {
+  opaque
+
+  call.least_error_is_in(answer)
+    and if powers.is_empty() {
+      call.dissent_is_in(answer)
+    } else {
+      samples_of(call, powers) returns given
+        and is_borne_out(answer, given, powers, call.table_size)
+        and shows_dissent(answer, call, given, powers)
+    }
+}
+
+pub proof fn respond_keeps_the_rules<T: Input>(call: Call<T>, powers: [F64]) {
+  claim if samples_of(call, powers) returns given and respond(call, given, powers) returns answer {
+    keeps_the_rules(answer, call, powers)
+  }
+}
+
+// No shorter call, of up to 64 numbers, is reliable either with the powers or without them.
+pub spec fn has_no_reliable_start<T: Input>(call: Call<T>, powers: [F64]) -> Bool {
+  call.has_no_reliable_start() and (powers.is_empty() or has_no_confirmed_start(call, powers))
+}
+
+pub spec fn is_confirmed<T: Input>(call: Call<T>, powers: [F64]) -> Bool {
+  opaque
+
+  if confirmed_finding(call, powers) returns found { return found is not none }
+  true
+}
+
+spec fn has_no_confirmed_start<T: Input>(call: Call<T>, powers: [F64]) -> Bool {
+  every count in 3..min(call.steps.size, 65) {
+    confirmed_finding(call.first(count), powers) returns _
+      and confirmed_finding(call.first(count), powers) is none
+  }
 }
