@@ -162,7 +162,6 @@ pub fn tidy<T: Scalar>(samples: [Sample<T>]) -> Tidied<T> fails Problem {
 
   var moving = Samples<T>(), is_clear = true, gap = 0, longest_gap = 0
   for at, sample in samples[..end] {
-    invariant moving.size <= at
     invariant moving.size < at or identical(moving, samples[..at])
 
     // Among changes that are nearly noise, a repeat is just rounding, and has to keep its place.

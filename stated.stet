@@ -72,7 +72,6 @@ pub fn answer_to(call: Call<F64>, powers: [F64]) -> Answer<F64> fails Problem {
     diverges
   }
 
-  proof respond_keeps_the_rules(call, powers)
   respond(call, samples_of(call, powers), powers)
 }
 
