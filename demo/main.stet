@@ -13,6 +13,10 @@ fn main() {
   drag = extrapolate.sequence([1.753931, 1.727222, 1.720519], steps: [0.5, 0.25, 0.125])
   Console.print("On an infinitely fine grid: {drag}")
 
+  // Its scheme is meant to be of second order, but these results are of first.
+  buggy = extrapolate.sequence([5.0844, 5.0352, 5.0106], [0.5, 0.25, 0.125], powers: [2.0])
+  Console.print("With a bug in the scheme: {buggy}")
+
   geometric = extrapolate.exact_series([Fraction(1), Fraction(-2, 3), Fraction(4, 9)])
   Console.print("1 - 2/3 + 4/9 - …: {geometric}")
 

@@ -34,6 +34,26 @@ fn refuses_a_long_hop() -> Bool {
   false
 }
 
+// The tables are as large as they can be, so only noise ends them.
+fn uses_its_powers() -> Bool {
+  count = 1_000_000
+  terms = List.filled_by(count, at => F64(at + 1).powi(-2) + 0.01 * F64(at + 1).pow(-1.5))
+  answer = extrapolate.series(terms, table_size: count, powers: [0.5, 1.0])
+  Console.print("{answer}")
+  answer is :reliable(found) and (found.limit - 1.6710578203350814).abs() <= found.error < 1e-9
+}
+
+// Each of the first starts has to be tried with the powers before this is refused.
+fn refuses_despite_powers() -> Bool {
+  count = 1_000_000
+  steps = List.filled_by(count, at => 1.0 / F64(at + 1))
+  _ = extrapolate.series(steps, steps, powers: [1.0]) catch problem {
+    return problem == :not_converging
+  }
+
+  false
+}
+
 fn main() -> u8 {
   exact = extrapolate.exact_series(List.filled_by(2000, at => Fraction(1, (at + 1).pow(2))))
   results = [
@@ -43,6 +63,8 @@ fn main() -> u8 {
     survives(n => 1.0 / n, spoiled: 0),
     survives(n => 1.0 / n, spoiled: 300_000),
     refuses_a_long_hop(),
+    uses_its_powers(),
+    refuses_despite_powers(),
     exact.finding().limit.to_fixed(30) == "1.644934066848226436472415166646",
   ]
 
