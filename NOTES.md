@@ -7,6 +7,7 @@
 
 ## Known bugs
 - With stated noise, terms that level off well above it can be reliable, against rule 6. A hundred terms of (-1)^n (0.0123 + 1/2^n), to four places, are reliable with `noise: 0.00005`. The owner will ask for this separately.
+- With guessed noise, so can terms that level off just past the middle of the run, since the last quarter is then still a little below the one before. An example is 200 terms of max(1/n², 0.00009), to five places. It's left for now, since calls without powers were to answer as before.
 
 ## Rules that must always hold
 1. In exact fractions, a convergent geometric series gives me its exact sum.

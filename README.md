@@ -26,14 +26,15 @@ demo/main.stet shows more, and `stet run demo/main.stet` runs it.
 ## Calls
 | Call | What you pass |
 |-|-|
-| `sequence(values, steps, noise, table_size)` | Floats that approach the limit |
-| `series(terms, steps, noise, table_size)` | Floats whose sum is wanted |
-| `exact_sequence(values, steps, table_size)`, `exact_series(terms, steps, table_size)` | The same as `Fraction`s, which can have any size |
+| `sequence(values, steps, noise, table_size, powers)` | Floats that approach the limit |
+| `series(terms, steps, noise, table_size, powers)` | Floats whose sum is wanted |
+| `exact_sequence(values, steps, table_size, powers)`, `exact_series(terms, steps, table_size, powers)` | The same as `Fraction`s, which can have any size |
 
-Only the first argument is needed, and it takes at least three numbers.
+Only the first argument is needed, and it takes at least three numbers, or two if you give steps and powers.
 - `steps` has a step size for each value or partial sum, from the coarsest to the finest.
 - `noise` is how far each number may be off. Give it if your results come from a solver with a tolerance, from 32-bit floats or from sampling. `noise: 0.0` means exact, which for a float is good to the last bit or two. Without `noise`, short decimals are taken as rounded (see below).
 - `table_size` is the most values that one table uses, 30 by default. With fractions, a larger one gives more digits.
+- `powers` are the powers of the step in your error, if you know them (see below).
 
 An answer is `:reliable(found)` or `:unreliable(found, doubt)`, and `answer.finding()` gives `found` from either. Printing an unreliable answer shows the doubt and each method.
 
@@ -55,10 +56,54 @@ A call fails with a `Problem` if the input is bad, if there are too few values, 
 | Uneven steps | Richardson |
 | Three values that move one way, with steps | Richardson, at the observed order |
 | Irregular | Wynn's epsilon |
+| Any that confirm your powers | Richardson with just those powers, and the other methods above |
 
-Three values that converge from one side, with their steps, are reliable if their changes stand clear of their noise. Nothing can check their order, so the error is at least 1.5 times the correction to the last value. Only a geometric series in fractions does better, and keeps its exact sum.
+Three values that converge from one side, with their steps, are reliable if their changes stand clear of their noise. Nothing else in them can check their order, so the error is at least 1.5 times the correction to the last value. Only a geometric series in fractions does better, and keeps its exact sum.
 
-A million floats take about a tenth of a second. A thousand fractions such as 1/n take about a third of a second, and ten thousand take twenty seconds.
+A million floats take about a tenth of a second. A thousand fractions such as 1/n take about a third of a second, and ten thousand take twenty seconds. With powers, floats take about twice as long, and fractions up to ten times.
+
+## Stating the powers
+If you know your scheme's order, say so. The package then checks that the values show it, and removes just those powers.
+
+```stet
+import numerics/extrapolate
+
+fn main() {
+  // A second-order scheme with only even powers, on three grids.
+  steps = [0.5, 0.25, 0.125]
+  drag = extrapolate.sequence([1.753931, 1.727222, 1.720519], steps, powers: [2.0, 4.0])
+  Console.print("{drag}")  // 1.7182823777777776 ± 0.00336 (geometric, order 1.99)
+
+  // A bug has made it first-order. This prints 4.986000000000001 ± 0.0373 (geometric, order 1),
+  // and "unreliable: the values don't confirm the stated powers".
+  buggy = extrapolate.sequence([5.0844, 5.0352, 5.0106], steps, powers: [2.0, 4.0])
+  Console.print("{buggy}")
+
+  // Two grids. This prints 1.7182846666666665 ± 0.0067 (irregular),
+  // and "unreliable: there are too few values to check the powers".
+  rough = extrapolate.sequence([1.727222, 1.720519], steps[1..], powers: [2.0])
+  Console.print("{rough}")
+}
+```
+
+List them lowest first, each from 0.02 to 20. Without steps, they're powers of 1/n. The list goes on by its last gap, or by 1 after a single power, so `[2.0]` means 2, 3, 4, …, and `[1.5, 2.0, 4.0]` goes on 6, 8, …. An empty list states nothing, and a bad power fails with `:bad_power(position)`.
+
+The *stated estimate* is Richardson's, removing those powers in turn, at any spacing of steps. In fractions, whole powers are removed exactly. Its *correction* is the distance from its limit to the last value. From three values it removes two powers, and its error is 1.5 times the correction, plus what noise can add.
+
+The values confirm the powers if either holds:
+- They don't alternate, and their observed order is within a tenth of the first power.
+- There are more than three, and the stated estimate's error is at most a hundredth of its correction.
+
+| The values | What you get |
+|-|-|
+| Confirm the powers | The stated estimate replaces Richardson's, or joins the methods. The others may still disagree with it, and other doubts still apply |
+| Don't, or give no stated estimate | The answer or refusal that you'd get without powers, but a reliable answer gets the doubt `:powers_unconfirmed`. With three values and their steps, the error is at least that of the last two alone |
+| Are two, with steps, or are more but would be refused as too few | The limit from the last two without the first power, as irregular, with the doubt `:too_few_to_check`. The error is three times the correction, plus what noise can add |
+| Have settled, or are an exact geometric sum | The same answer as without powers |
+
+The class and order are always the observed ones. Where later values are left out, the powers are checked on, and applied to, those that are kept. If a start is reliable only with your powers, and the whole would be refused, you get that start's answer with the doubt `:later_left_out`.
+
+**Confirming the powers doesn't rule out a small term of a lower order.** One that moves the observed order by less than a tenth can pass, and the error can then be too small.
 
 ## Short decimals
 Numbers can't say whether they were rounded. So without `noise`, if none of your values or terms has more than 14 significant digits in its shortest decimal form, all are taken as rounded. Each may be off by the larger of:
@@ -82,23 +127,29 @@ A break may be a real change and not noise, so the answer is then unreliable, wi
 These hold for floats and fractions alike, in every call that returns. That no call crashes is only tested.
 
 **Exact sums**
-- Given three or more terms of a convergent geometric series, `exact_series` returns its exact sum as reliable, with an error of 0. If you pass step sizes, it may refuse those instead. That it does so with zeros among the terms, and that `exact_sequence` does for the partial sums, is only tested, and is without steps.
+- Given three or more terms of a convergent geometric series, `exact_series` returns its exact sum as reliable, with an error of 0. If you pass step sizes or bad powers, it may refuse those instead. That it does so with zeros among the terms, and that `exact_sequence` does for the partial sums, is only tested, and is without steps.
 - Adding, subtracting, multiplying and dividing fractions is exact. That the common factor which is canceled really is one is checked on every call, and lowest terms are only tested.
 
 **Zero divisors**
-- A table takes in every value that it's given until it meets a zero divisor, and nothing else ends it. For a float, that's a divisor within its noise of zero, or one that makes the quotient overflow. For a fraction with no noise, it's just 0. How much noise a number has is only tested.
-- Adding a row leaves the earlier rows as they were, and every entry that a table had when it ended is handed on. The table offers the latest entry of the column with the least error, among those whose error can be estimated as a float, and a method offers the best of what its tables do. Which tables it builds and counts, and what their entries and errors are, is only tested.
-- If the latest values leave every table empty, they're set aside one by one, within `table_size`, and the first estimates that turn up are all shown.
+- A table takes in every value that it's given until it meets a zero divisor, and nothing else ends it. For a float, that's a divisor within its noise of zero, or one that makes the quotient overflow. For a fraction with no noise, it's just 0. How much noise a number has is only tested. The table for stated powers ends where one of its weights is missing, and that only a zero divisor or an overflow leaves one missing is only tested.
+- Adding a row leaves the earlier rows as they were, and every entry that a table had when it ended is handed on. The table offers the latest entry of the column with the least error, among those whose error can be estimated as a float, and a method offers the best of what its tables do. Which entry becomes the stated estimate is only tested. Which tables it builds and counts, and what their entries and errors are, is only tested.
+- If the latest values leave every table empty, they're set aside one by one, within `table_size`, and the first estimates that turn up are all shown, unless a stated estimate replaces Richardson's.
 
 **Disagreement**
 - An answer is marked `:methods_disagree` exactly when two of the estimates that it shows are further apart than their errors add up to. Its error then reaches each of them.
-- Every method that offers an entry is shown, except that three grids which move one way get only Richardson, and an estimate from three grids is dropped if its least error overflows.
-- If the estimates from all of your values disagree, the answer is unreliable and shows just those. With step sizes it may be marked `:later_left_out` instead, and show those of a reliable start. An exact geometric series needs no tables, and is let off. Nothing else is taken for one. Which values are first set aside as repeats or noise, and whether they've settled, is only tested.
+- Every method that offers an entry is shown, except that three grids which move one way get only Richardson, and an estimate from three grids is dropped if its least error overflows. A stated estimate that's confirmed takes the place of Richardson's.
+- If you state no powers, and the estimates from all of your values disagree, the answer is unreliable and shows just those. With step sizes it may be marked `:later_left_out` instead, and show those of a reliable start. An exact geometric series needs no tables, and is let off. Nothing else is taken for one. With powers, the same holds if the answer without them uses all of the values and isn't settled, and the estimates then include the stated one if it's confirmed. Which values are first set aside as repeats or noise, and whether they've settled, is only tested.
 - The limit is that of the shown estimate with the least error, and the answer's error is no less. Only a settled answer shows no estimates.
 - The distance of two floats is the size of their difference. That of two fractions is their exact difference, converted to a float, and is 0 only if they're equal. The conversion is only tested.
 
 **Finer steps**
-- If up to 64 numbers with their steps get a reliable answer, adding more never gets them refused, unless the longer input fails the checks for bad input. Those checks are only tested. A start that only becomes reliable after 64 numbers can be missed, since trying every start would take quadratic time.
+- If up to 64 numbers with their steps get a reliable answer, adding more never gets them refused with the same powers, unless the longer input fails the checks for bad input. Those checks are only tested. A start that only becomes reliable after 64 numbers can be missed, since trying every start would take quadratic time.
+
+**Stated powers**
+- Apart from settled values and exact geometric sums, an answer with powers is reliable only if it shows the stated estimate of all of your values or of some first ones, has their class and order, and passes one of the two checks. That the estimate really removes your powers, that the first ones are those that were kept, and that values which pass a check do get the stated estimate, is only tested.
+- Numbers that are refused without powers never get a reliable answer with them.
+- If the powers aren't confirmed, the limit, class, order and estimates stay as they were, and so does any doubt. The error is no less, and a reliable answer gets `:powers_unconfirmed`. How far the error is raised, and the limit and error from two values, are only tested.
+- The check of the powers passes just those lists whose powers are from 0.02 to 20 and rise, and names the first that's wrong. That every call makes it is only tested.
 
 **Guessed rounding**
 - If no number has more than 14 significant digits, they're guessed to be rounded. If you rounded them to a fixed number of places or of significant digits, the place that's guessed for each is no finer than yours, except that numbers which are all 0 count as whole numbers. Reading their digits, and turning that place into each number's noise, is only tested.
@@ -115,4 +166,4 @@ Everything else: the classification, the choice of methods, the transforms, the 
 
 **The error is an estimate, and not a bound,** since no first terms can fix a limit. It's usually ten to a thousand times too large. It can be too small if the terms mix two behaviors, as 1/n² + 0.01/n^1.5 does, if they hold a logarithm, or if they haven't yet settled into their final pattern. That includes a few coarse steps that are close together, and terms that have only just passed through zero. Steps are taken as exact, so give them in full.
 
-**A divergent series can pass for a convergent one** while its terms are still falling. Alternating terms that level off above zero can do so until they're down to about twice that size, and a wave can while it falls from a peak. So can a short irregular run, and terms that diverge as slowly as 1/(n ln n). Noise can also hide terms that have stopped shrinking, if they level off within a unit or two of their guessed rounding, or within some thousands of times a noise that you state.
+**A divergent series can pass for a convergent one** while its terms are still falling. Alternating terms that level off above zero can do so until they're down to about twice that size, and a wave can while it falls from a peak. So can a short irregular run, and terms that diverge as slowly as 1/(n ln n). Noise can also hide terms that have stopped shrinking, if they level off within a unit or two of their guessed rounding, or within some thousands of times a noise that you state. That last is a known bug, as is the case in NOTES.md of rounded terms that level off just past the middle of the run.
