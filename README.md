@@ -60,7 +60,7 @@ A call fails with a `Problem` if the input is bad, if there are too few values, 
 
 Three values that converge from one side, with their steps, are reliable if their changes stand clear of their noise. Nothing else in them can check their order, so the error is at least 1.5 times the correction to the last value. Only a geometric series in fractions does better, and keeps its exact sum.
 
-A million floats take about a tenth of a second. A thousand fractions such as 1/n take about a third of a second, and ten thousand take twenty seconds. With powers, floats take about twice as long, and fractions up to ten times.
+A million floats take about a tenth of a second. A thousand fractions such as 1/n take about a third of a second, and ten thousand take twenty seconds. With powers, floats take about twice as long, and fractions from two to about fifteen times.
 
 ## Stating the powers
 If you know your scheme's order, say so. The package then checks that the values show it, and removes just those powers.
