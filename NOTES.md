@@ -1,13 +1,13 @@
 # Notes
 
 ## Open questions about the spec
-- Should rule 5 outrank "I get the refusal that I'd get without powers"? A start can be reliable only thanks to its powers, and later values can then diverge. Refusing them would break rule 5, so they get that start's answer, as unreliable, with the later values left out.
-- Can three values confirm the powers by their error? It's 1.5 times their correction, so it's only within a hundredth of that if both are 0, as for the fractions 3, 1, 0 at steps 3, 2, 1 with the power 1. That would be a reliable 0 ± 0 which nothing has checked, so three values confirm powers only by their order.
-- Do three values that are kept, from a longer call, count as three values? I take it that they do. So if they don't confirm the powers, their error is raised to that of their last two.
+- Should rule 3 outrank "it's the only method listed"? Listing just the named method would hide those that disagree with it. So where the methods disagree, the answer has the named method's limit, but keeps that doubt and lists each one. An example is 30 terms of (-1)^(n+1)/n + 0.001/n², with Wynn.
+- Should the error of such an answer reach each method's limit, as the usual answer's does? I follow the ticket, so it's the larger of the method's own and the usual answer's. That reaches the usual limit, but can fall short of a third method's on the far side of it.
 
 ## Known bugs
-- With stated noise, terms that level off well above it can be reliable, against rule 6. A hundred terms of (-1)^n (0.0123 + 1/2^n), to four places, are reliable with `noise: 0.00005`. The owner will ask for this separately.
-- With guessed noise, so can terms that level off just past the middle of the run, since the last quarter is then still a little below the one before. An example is 200 terms of max(1/n², 0.00009), to five places. It's left for now, since calls without powers were to answer as before.
+Both wait for a ticket of their own.
+- With stated noise, terms that level off well above it can be reliable, against rule 6. A hundred terms of (-1)^n (0.0123 + 1/2^n), to four places, are reliable with `noise: 0.00005`.
+- With guessed noise, so can terms that level off just past the middle of the run, since the last quarter is then still a little below the one before. An example is 200 terms of max(1/n², 0.00009), to five places.
 
 ## Rules that must always hold
 1. In exact fractions, a convergent geometric series gives me its exact sum.
@@ -21,6 +21,9 @@
 9. Guessing at my rounding never makes values "settled" that, taken as exact, are refused as not converging.
 10. Apart from settled values and exact geometric sums, my answer is reliable only if the values confirm the powers that I state.
 11. Stating powers never gets me a reliable answer for values that are refused without them.
+12. If the usual answer, which I'd get without naming a method, lists the method that I name, I get that method's limit.
+13. Naming a method never makes my error smaller.
+14. Naming a method never changes whether I'm refused, or why.
 
 ## Aims
 README.md says where these fall short.
@@ -47,6 +50,9 @@ README.md says where these fall short.
 - An error is a float even for fractions. It's 0 only if nothing was left to estimate, and a call fails if it's too large for a float. Only a disagreement, which always has to be reported, can have an infinite error.
 - Sizes are compared as floats too. So irregular fractions that are all below 5e-324 are refused, and estimates that differ by less than that agree.
 - Bad powers are refused before any other bad input.
+- If a start is reliable only thanks to its powers, and the whole would be refused, rule 5 comes first. I get that start's answer, as unreliable, with the later values left out.
+- Three values confirm powers only by their order, even if their correction happens to be 0. Three that are kept from a longer call count as three values, so their error is raised too if they don't confirm the powers.
 - Which values are left out is decided without the powers. If the methods then disagree about those that are kept, that's the doubt that I'm given.
 - If later values merely waver, the powers are checked on the values before them. The answer stays reliable only if the later values' own error still covers the new limit.
 - The last two values are the last two that I gave, even if they're equal, and their rounding is guessed from all of my numbers. If a zero divisor or an overflow leaves them no estimate, a refusal stands, and no error is raised.
+- A named method keeps its own error in the list, even where the answer's is larger. A reliable answer prints no methods, whether or not one was named.
