@@ -1,5 +1,5 @@
 // Weighs the methods' estimates against each other, and says how far to trust the result.
-import ./methods { Estimate, all_finite }
+import ./methods { Estimate, Method, all_finite }
 import ./noisy { Scalar, distance }
 import ./pattern { Convergence, Order, Pattern }
 
@@ -23,6 +23,7 @@ pub table Doubt      | reason: Str {
   later_left_out     | "the values left their pattern, so the later values were left out"
   powers_unconfirmed | "the values don't confirm the stated powers"
   too_few_to_check   | "there are too few values to check the powers"
+  method_unavailable | "the named method has no estimate for these values"
 }
 
 // This is a variant, and not a flag, so that a caller can't overlook a doubt.
@@ -135,6 +136,30 @@ pub fn without_latest<T: Scalar>(judged: Answer<T>, latest: T) -> Answer<T> {
   }
 
   :unreliable(Finding { ..found, error: found.error + distance(found.limit, latest) }, doubt)
+}
+
+// The answer for a caller who may have named a method. It's made from the usual answer, so that the
+// other methods still check the named one, and naming it can't lift a doubt or a refusal.
+pub fn by_method<T: Scalar>(take usual: Answer<T>, method: Method?) -> Answer<T> {
+  found = usual.finding()
+  if method is none or found.convergence == :settled { return usual }
+  named = found.estimates.first_where(estimate => estimate.method == method) else {
+    return if usual is :reliable(_) { :unreliable(found, :method_unavailable) } else { usual }
+  }
+
+  // A disagreement has to show each method, whichever was named.
+  shown: List<Estimate<T>> = if usual is :unreliable(_, :methods_disagree) {
+    found.estimates
+  } else {
+    [named]
+  }
+
+  error = max(named.error, found.error)
+  chosen = Finding { ..found, limit: named.limit, error, estimates: shown }
+  match usual {
+    :reliable(_) => :reliable(chosen)
+    :unreliable(_, doubt) => :unreliable(chosen, doubt)
+  }
 }
 
 fn agree<T: Scalar>(a: Estimate<T>, b: Estimate<T>) -> Bool {
