@@ -9,7 +9,7 @@
 pub module
 
 import ./analysis
-import ./answer
+import ./answer { by_method }
 import ./calls { Call }
 import ./fraction
 import ./geometric { converges_geometrically, is_geometric_sum }
@@ -44,19 +44,24 @@ pub const default_table_size = 30
 // `powers` are those of the step (or of 1/n) in the error, lowest first. The list goes on by its
 // last gap, or by 1 after a single power. The answer is unreliable unless the values confirm them.
 // With steps and powers, two values are enough for an unreliable answer.
+//
+// `method` names the one whose limit is wanted, in place of the one with the least error. If it has
+// no estimate, the usual limit is given as unreliable. Settled values and exact sums ignore it.
 pub fn sequence(
   values: [F64],
   steps: [F64] = [],
   noise: F64? = none,
   table_size: TableSize = default_table_size,
   powers: [F64] = [],
+  method: Method? = none,
 ) -> Answer<F64> fails Problem {
   spec passed = Call { form: :sequence, numbers: values, steps, noise, table_size }
 
   claim if succeeds { result.is_sound() }
   claim if succeeds { stated.keeps_the_rules(result, passed, powers) }
 
-  stated.answer_to(Call { form: :sequence, numbers: values, steps, noise, table_size }, powers)
+  call = Call { form: :sequence, numbers: values, steps, noise, table_size }
+  by_method(stated.answer_to(call, powers), method)
 }
 
 // Estimates the sum of the series that begins with `terms`. The rest is as for `sequence`, with a
@@ -67,13 +72,15 @@ pub fn series(
   noise: F64? = none,
   table_size: TableSize = default_table_size,
   powers: [F64] = [],
+  method: Method? = none,
 ) -> Answer<F64> fails Problem {
   spec passed = Call { form: :series, numbers: terms, steps, noise, table_size }
 
   claim if succeeds { result.is_sound() }
   claim if succeeds { stated.keeps_the_rules(result, passed, powers) }
 
-  stated.answer_to(Call { form: :series, numbers: terms, steps, noise, table_size }, powers)
+  call = Call { form: :series, numbers: terms, steps, noise, table_size }
+  by_method(stated.answer_to(call, powers), method)
 }
 
 // Like `sequence`, but the tables are worked out in exact fractions.
@@ -82,6 +89,7 @@ pub fn exact_sequence(
   steps: [Fraction] = [],
   table_size: TableSize = default_table_size,
   powers: [F64] = [],
+  method: Method? = none,
 ) -> Answer<Fraction> fails Problem {
   spec passed = Call { form: :sequence, numbers: values, steps, table_size }
 
@@ -94,7 +102,7 @@ pub fn exact_sequence(
   given = stated.samples_of(call, powers)
   if geometric_limit(call, given) is some(found) { return :reliable(found) }
   proof stated.respond_keeps_the_rules(call, powers)
-  stated.respond(call, given, powers)
+  by_method(stated.respond(call, given, powers), method)
 }
 
 // The exact limit, if the changes are geometric once those that are zero have been passed over.
@@ -124,6 +132,7 @@ pub fn exact_series(
   steps: [Fraction] = [],
   table_size: TableSize = default_table_size,
   powers: [F64] = [],
+  method: Method? = none,
 ) -> Answer<Fraction> fails Problem {
   spec passed = Call { form: :series, numbers: terms, steps, table_size }
 
@@ -151,5 +160,5 @@ pub fn exact_series(
   given = stated.samples_of(call, powers)
   if geometric_limit(call, given) is some(found) { return :reliable(found) }
   proof stated.respond_keeps_the_rules(call, powers)
-  stated.respond(call, given, powers)
+  by_method(stated.respond(call, given, powers), method)
 }
