@@ -163,6 +163,15 @@ test "methods that disagree are each shown, beside the named one's limit" {
   expect series(terms, method: :richardson) == usual
 }
 
+test "the error of a disagreement isn't widened again from the named limit" {
+  values = List.filled_by(20, at => 0.7.sqrt() + F64(at + 1).powi(-2) + 0.06 / F64(at + 1))
+  usual = sequence(values).finding()
+  expect sequence(values, method: :levin) is :unreliable(found, :methods_disagree)
+    and found.error == usual.error
+    and found.estimates is [_, wynn, _]
+    and (found.limit - usual.limit).abs() < found.error < (found.limit - wynn.limit).abs()
+}
+
 test "the method stays the same as the series changes" {
   method = each(Method.richardson, Method.levin)
   for hundredths in 150..=300 {

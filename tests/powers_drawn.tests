@@ -1,29 +1,8 @@
 // The rules for stated powers, on drawn input.
 import extrapolate { Answer, Finding, sequence, series }
+import ./runs { Count, Run, Spacing }
 
-type Spacing = halved | even | uneven
-type Count = Int where 2 <= it <= 12
-type Places = Int where 1 <= it <= 12
 type Halves = Int where 1 <= it <= 6
-type Later = List<i8> where it.size <= 3
-
-// A cubic in the step whose limit is 2. It may be rounded, and then have unrelated values after it.
-data Run { spacing: Spacing, count: Count, coefficients: [i8; 3], places: Places?, later: Later }
-
-fn Run.steps(self) -> List<F64> {
-  List.filled_by(@count + @later.size, at => match @spacing {
-    :halved => 0.5.powi(at)
-    :even => 1.0 / F64(at + 1)
-    :uneven => [1.0, 0.5, 0.2][at % 3] * 0.1.powi(at / 3)
-  })
-}
-
-fn Run.values(self) -> List<F64> {
-  [a, b, c] = @coefficients.map(n => F64(n) / 7.0) else panic("there are three")
-  exact = @steps()[..@count].map(h => 2.0 + h * (a + h * (b + h * c)))
-  exact.map(value => if @places is some(places) { value.round_to(places) } else { value })
-    + @later.map(n => F64(n))
-}
 
 // The ticket's two ways to confirm powers, as far as a finding shows them.
 fn shows_confirmation(found: Finding<F64>, power: F64, values: [F64]) -> Bool {
