@@ -141,6 +141,12 @@ pub fn without_latest<T: Scalar>(judged: Answer<T>, latest: T) -> Answer<T> {
 // The answer for a caller who may have named a method. It's made from the usual answer, so that the
 // other methods still check the named one, and naming it can't lift a doubt or a refusal.
 pub fn by_method<T: Scalar>(take usual: Answer<T>, method: Method?) -> Answer<T> {
+  claim if method is none { identical(result, old usual) }
+  claim if (old usual).is_sound() { result.is_sound_for(method) }
+  claim if (old usual).is_sound() and method is some(wanted) {
+    result.is_named_from(old usual, wanted) and result.is_as_cautious_as(old usual)
+  }
+
   found = usual.finding()
   if method is none or found.convergence == :settled { return usual }
   named = found.estimates.first_where(estimate => estimate.method == method) else {
@@ -166,7 +172,7 @@ fn agree<T: Scalar>(a: Estimate<T>, b: Estimate<T>) -> Bool {
   distance(a.limit, b.limit) <= a.error + b.error
 }
 
-// What holds of every answer that the package gives.
+// What holds of every answer that the package gives if no method is named.
 pub spec fn Answer.is_sound(self) -> Bool {
   @is_well_made() and (@finding().error.is_finite() or self is :unreliable(_, :methods_disagree))
 }
@@ -180,14 +186,64 @@ pub spec fn Answer.is_well_made(self) -> Bool {
     and (all_agree(found.estimates) or found.reaches_each_estimate())
 }
 
+// What holds of every answer. Where methods disagree, the named one needn't have the least error of
+// those that are shown, and the error needn't reach each of them from its limit.
+pub spec fn Answer.is_sound_for(self, method: Method?) -> Bool {
+  @is_sound()
+    or self is :unreliable(found, :methods_disagree)
+      and found.has_numbers()
+      and found.convergence != :settled
+      and not all_agree(found.estimates)
+      and any named in found.estimates {
+        named.method == method
+          and identical(named.limit, found.limit)
+          and named.error <= found.error
+      }
+}
+
+// What naming a method makes of the usual answer, unless that's an exact geometric sum.
+pub spec fn Answer.is_named_from(self, usual: Answer<T>, method: Method) -> Bool {
+  found = @finding()
+  before = usual.finding()
+  if every made in before.estimates { made.method != method } {
+    if usual is :unreliable(_, _) or before.convergence == :settled {
+      return identical(self, usual)
+    }
+
+    return self is :unreliable(_, :method_unavailable) and identical(found, before)
+  }
+
+  (self is :reliable(_)) == (usual is :reliable(_)) and any named in before.estimates {
+    named.method == method
+      and identical(found.limit, named.limit)
+      and found.error == max(named.error, before.error)
+      and (usual is :unreliable(_, :methods_disagree)
+        or found.estimates.size == 1 and found.shows_first(named))
+  }
+}
+
+// It claims no less error than the usual answer, has its class and order, and hides no doubt and no
+// method that disagrees.
+pub spec fn Answer.is_as_cautious_as(self, usual: Answer<T>) -> Bool {
+  found = @finding()
+  before = usual.finding()
+  found.error >= before.error
+    and found.convergence == before.convergence
+    and identical(found.order, before.order)
+    and (usual is not :unreliable(_, doubt) or self is :unreliable(_, kept) and kept == doubt)
+    and (all_agree(before.estimates) or identical(found.estimates, before.estimates))
+}
+
 // What holds of a finding that was reliable, whatever doubt is later put on it.
 pub spec fn Finding.is_sound(self) -> Bool {
   @has_numbers() and @error.is_finite() and @rests_on_estimates() and all_agree(@estimates)
 }
 
-// The error is at least 1.5 times the correction to the latest value, if there is one.
+// The error is at least 1.5 times the correction to the latest value, if there is one. The same
+// goes for each method, since the caller may name any of them.
 pub spec fn Finding.allows_for_correction(self, latest: T) -> Bool {
-  identical(@limit, latest) or @error >= 1.5 * distance(@limit, latest)
+  (identical(@limit, latest) or @error >= 1.5 * distance(@limit, latest))
+    and every made in @estimates { made.error >= 1.5 * distance(made.limit, latest) }
 }
 
 pub spec fn has_pattern<T: Scalar>(found: Finding<T>, observed: Pattern) -> Bool {

@@ -57,11 +57,13 @@ pub fn sequence(
 ) -> Answer<F64> fails Problem {
   spec passed = Call { form: :sequence, numbers: values, steps, noise, table_size }
 
-  claim if succeeds { result.is_sound() }
-  claim if succeeds { stated.keeps_the_rules(result, passed, powers) }
+  claim if succeeds { result.is_sound_for(method) }
+  claim if succeeds { stated.keeps_the_rules(result, passed, powers, method) }
 
   call = Call { form: :sequence, numbers: values, steps, noise, table_size }
-  by_method(stated.answer_to(call, powers), method)
+  usual = stated.answer_to(call, powers)
+  proof stated.naming_keeps_the_rules(usual, call, powers, method)
+  by_method(usual, method)
 }
 
 // Estimates the sum of the series that begins with `terms`. The rest is as for `sequence`, with a
@@ -76,11 +78,13 @@ pub fn series(
 ) -> Answer<F64> fails Problem {
   spec passed = Call { form: :series, numbers: terms, steps, noise, table_size }
 
-  claim if succeeds { result.is_sound() }
-  claim if succeeds { stated.keeps_the_rules(result, passed, powers) }
+  claim if succeeds { result.is_sound_for(method) }
+  claim if succeeds { stated.keeps_the_rules(result, passed, powers, method) }
 
   call = Call { form: :series, numbers: terms, steps, noise, table_size }
-  by_method(stated.answer_to(call, powers), method)
+  usual = stated.answer_to(call, powers)
+  proof stated.naming_keeps_the_rules(usual, call, powers, method)
+  by_method(usual, method)
 }
 
 // Like `sequence`, but the tables are worked out in exact fractions.
@@ -93,16 +97,18 @@ pub fn exact_sequence(
 ) -> Answer<Fraction> fails Problem {
   spec passed = Call { form: :sequence, numbers: values, steps, table_size }
 
-  claim if succeeds { result.is_sound() }
+  claim if succeeds { result.is_sound_for(method) }
   claim if succeeds and geometric_limit(passed, stated.samples_of(passed, powers)) is none {
-    stated.keeps_the_rules(result, passed, powers)
+    stated.keeps_the_rules(result, passed, powers, method)
   }
 
   call = Call { form: :sequence, numbers: values, steps, table_size }
   given = stated.samples_of(call, powers)
   if geometric_limit(call, given) is some(found) { return :reliable(found) }
   proof stated.respond_keeps_the_rules(call, powers)
-  by_method(stated.respond(call, given, powers), method)
+  usual = stated.respond(call, given, powers)
+  proof stated.naming_keeps_the_rules(usual, call, powers, method)
+  by_method(usual, method)
 }
 
 // The exact limit, if the changes are geometric once those that are zero have been passed over.
@@ -136,11 +142,11 @@ pub fn exact_series(
 ) -> Answer<Fraction> fails Problem {
   spec passed = Call { form: :series, numbers: terms, steps, table_size }
 
-  claim if succeeds { result.is_sound() }
+  claim if succeeds { result.is_sound_for(method) }
   claim if succeeds
       and passed.exact_sum() is none
       and geometric_limit(passed, stated.samples_of(passed, powers)) is none {
-    stated.keeps_the_rules(result, passed, powers)
+    stated.keeps_the_rules(result, passed, powers, method)
   }
 
   claim every ratio: Fraction {
@@ -160,5 +166,7 @@ pub fn exact_series(
   given = stated.samples_of(call, powers)
   if geometric_limit(call, given) is some(found) { return :reliable(found) }
   proof stated.respond_keeps_the_rules(call, powers)
-  by_method(stated.respond(call, given, powers), method)
+  usual = stated.respond(call, given, powers)
+  proof stated.naming_keeps_the_rules(usual, call, powers, method)
+  by_method(usual, method)
 }

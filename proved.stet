@@ -1,6 +1,8 @@
 // Rules that compare two calls of the package.
 import ./calls { Call }
-import ./extrapolate { Fraction, TableSize, exact_sequence, exact_series, sequence, series }
+import ./extrapolate {
+  Answer, Fraction, Method, TableSize, exact_sequence, exact_series, sequence, series,
+}
 import ./samples { check_steps }
 import ./stated { has_no_reliable_start, is_confirmed }
 
@@ -209,4 +211,90 @@ pub proof fn powers_never_vouch_for_a_refused_exact_series(
       and exact_series(numbers, steps, table_size, powers) returns answer {
     answer is :unreliable(_, _)
   }
+}
+
+// Naming a method changes no refusal, gives that method's limit if the usual answer lists it, and
+// never claims more than the usual answer does. So the rules above hold with a method too.
+pub proof fn named_sequence_follows_the_usual(
+  numbers: [F64],
+  steps: [F64],
+  noise: F64?,
+  table_size: TableSize,
+  powers: [F64],
+  method: Method,
+) {
+  claim if sequence(numbers, steps, noise, table_size, powers, method) fails problem {
+    sequence(numbers, steps, noise, table_size, powers) fails usual and usual == problem
+  }
+
+  claim if sequence(numbers, steps, noise, table_size, powers, method) returns named {
+    sequence(numbers, steps, noise, table_size, powers) returns usual
+      and named.is_as_cautious_as(usual)
+      and named.is_named_from(usual, method)
+  }
+}
+
+pub proof fn named_series_follows_the_usual(
+  numbers: [F64],
+  steps: [F64],
+  noise: F64?,
+  table_size: TableSize,
+  powers: [F64],
+  method: Method,
+) {
+  claim if series(numbers, steps, noise, table_size, powers, method) fails problem {
+    series(numbers, steps, noise, table_size, powers) fails usual and usual == problem
+  }
+
+  claim if series(numbers, steps, noise, table_size, powers, method) returns named {
+    series(numbers, steps, noise, table_size, powers) returns usual
+      and named.is_as_cautious_as(usual)
+      and named.is_named_from(usual, method)
+  }
+}
+
+pub proof fn named_exact_sequence_follows_the_usual(
+  numbers: [Fraction],
+  steps: [Fraction],
+  table_size: TableSize,
+  powers: [F64],
+  method: Method,
+) {
+  claim if exact_sequence(numbers, steps, table_size, powers, method) fails problem {
+    exact_sequence(numbers, steps, table_size, powers) fails usual and usual == problem
+  }
+
+  claim if exact_sequence(numbers, steps, table_size, powers, method) returns named {
+    exact_sequence(numbers, steps, table_size, powers) returns usual
+      and named.is_as_cautious_as(usual)
+      and (named.is_named_from(usual, method) or is_exact_sum(usual) and identical(named, usual))
+  }
+}
+
+pub proof fn named_exact_series_follows_the_usual(
+  numbers: [Fraction],
+  steps: [Fraction],
+  table_size: TableSize,
+  powers: [F64],
+  method: Method,
+) {
+  claim if exact_series(numbers, steps, table_size, powers, method) fails problem {
+    exact_series(numbers, steps, table_size, powers) fails usual and usual == problem
+  }
+
+  claim if exact_series(numbers, steps, table_size, powers, method) returns named {
+    exact_series(numbers, steps, table_size, powers) returns usual
+      and named.is_as_cautious_as(usual)
+      and (named.is_named_from(usual, method) or is_exact_sum(usual) and identical(named, usual))
+  }
+}
+
+// The form of an exact geometric sum, which lists just Wynn.
+spec fn is_exact_sum(answer: Answer<Fraction>) -> Bool {
+  answer is :reliable(found)
+    and found.error == 0.0
+    and found.order is :ratio(_)
+    and found.estimates is [only]
+    and only.method == :wynn
+    and identical(only.limit, found.limit)
 }

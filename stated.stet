@@ -3,10 +3,10 @@
 // The answer without powers always comes first. It decides what's refused and which values are
 // kept, so powers can't make values look convergent or hide a break.
 import ./analysis { TableSize, dissent, from_all, is_usable, reports }
-import ./answer { Answer, Doubt, Finding, has_pattern }
+import ./answer { Answer, Doubt, Finding, by_method, has_pattern }
 import ./breaks { Outcome, short_run }
 import ./calls { Call, Input }
-import ./methods { Estimate }
+import ./methods { Estimate, Method }
 import ./noisy { Scalar, distance }
 import ./pattern { Pattern }
 import ./problem { Problem }
@@ -58,7 +58,10 @@ pub fn samples_of<T: Input>(call: Call<T>, powers: [F64]) -> Samples<T> fails Pr
 
 // Checks the input, and responds to it.
 pub fn answer_to(call: Call<F64>, powers: [F64]) -> Answer<F64> fails Problem {
-  claim if succeeds { result.is_sound() and keeps_the_rules(result, call, powers) }
+  claim if succeeds {
+    result.is_sound() and keeps_the_rules(result, call, powers, none)
+  }
+
   claim if succeeds and result is :reliable(_) { is_answered(call) }
   claim if fails and powers.is_empty() { not is_answered(call) }
   claim if succeeds and call.is_guessed() and calls.is_all_settled(result) {
@@ -458,8 +461,14 @@ spec fn shows_dissent<T: Input>(
   true
 }
 
-// What every answer that comes from tables has to keep to, with or without powers.
-pub spec fn keeps_the_rules<T: Input>(answer: Answer<T>, call: Call<T>, powers: [F64]) -> Bool {
+// What every answer that comes from tables has to keep to, with or without powers. One with a named
+// method needn't show the stated estimate, but is only reliable if the usual answer is.
+pub spec fn keeps_the_rules<T: Input>(
+  answer: Answer<T>,
+  call: Call<T>,
+  powers: [F64],
+  method: Method?,
+) -> Bool {
   opaque
 
   call.least_error_is_in(answer)
@@ -467,15 +476,36 @@ pub spec fn keeps_the_rules<T: Input>(answer: Answer<T>, call: Call<T>, powers: 
       call.dissent_is_in(answer)
     } else {
       samples_of(call, powers) returns given
-        and is_borne_out(answer, given, powers, call.table_size)
+        and (method is not none or is_borne_out(answer, given, powers, call.table_size))
         and shows_dissent(answer, call, given, powers)
     }
 }
 
 pub proof fn respond_keeps_the_rules<T: Input>(call: Call<T>, powers: [F64]) {
   claim if samples_of(call, powers) returns given and respond(call, given, powers) returns answer {
-    keeps_the_rules(answer, call, powers)
+    keeps_the_rules(answer, call, powers, none)
   }
+
+  prove if call.steps.size == 3
+      and call.samples() returns all
+      and respond(call, all, powers) returns answer {
+    all.size == 3 and answer.finding().allows_for_correction(all[2].value.value)
+  }
+
+  prove if samples_of(call, powers) returns given and respond(call, given, powers) returns answer {
+    call.least_error_is_in(answer)
+  }
+}
+
+pub proof fn naming_keeps_the_rules<T: Input>(
+  usual: Answer<T>,
+  call: Call<T>,
+  powers: [F64],
+  method: Method?,
+) {
+  require usual.is_sound(), keeps_the_rules(usual, call, powers, none)
+
+  claim keeps_the_rules(by_method(usual, method), call, powers, method)
 }
 
 // No shorter call, of up to 64 numbers, is reliable either with the powers or without them.
