@@ -327,6 +327,10 @@ fn confirmed_estimate<T: Scalar>(
   table_size: TableSize,
 ) -> Estimate<T>? {
   claim is_usable(result)
+  claim if result is some(made) and kept.size == 3 {
+    made.error >= 1.5 * distance(made.limit, kept[2].value.value)
+  }
+
   claim if result is some(made) {
     samples.tidy(kept) returns :moving(moving)
       and pattern.classify(moving) returns observed
