@@ -25,6 +25,10 @@ fn main() {
     Console.print("π from 30 fractions: {found.limit.to_fixed(30)}")
   }
 
+  // Levin has the least error here, but a report may call for another method.
+  log_two = List.filled_by(10, at => (-1.0).powi(at) / F64(at + 1))
+  Console.print("ln 2 by Wynn: {extrapolate.series(log_two, method: :wynn)}")
+
   // A slow drift under alternating terms leads the methods apart.
   mixed = List.filled_by(30, at => (-1.0).powi(at) / F64(at + 1) + 0.001 / F64(at + 1).powi(2))
   Console.print("A mixed series: {extrapolate.series(mixed)}")

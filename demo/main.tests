@@ -10,6 +10,7 @@ test "the demo shows each kind of answer" {
   expect printed.contains("unreliable: the values don't confirm the stated powers")
   expect printed.contains("3/5 ± 0 (alternating, ratio -0.667)\n")
   expect printed.contains("3.141592653589793238462643383280\n")
+  expect printed.contains("by Wynn: 0.693147142")
   expect printed.contains("unreliable: the methods disagree")
   expect printed.contains("harmonic series: these terms don't shrink")
 }

@@ -1,5 +1,5 @@
 // Runs series of the length that the spec speaks of through a real build.
-import extrapolate { Fraction }
+import extrapolate { Fraction, Method }
 import math { pi }
 
 fn finds(term: fn(F64) -> F64, sum: F64) -> Bool {
@@ -54,6 +54,16 @@ fn refuses_despite_powers() -> Bool {
   false
 }
 
+fn finds_by(method: Method) -> Bool {
+  terms = List.filled_by(2_000_000, at => F64(at + 1).powi(-2))
+  answer = extrapolate.series(terms, method: method)
+  Console.print("{answer}")
+  answer is :reliable(found)
+    and found.estimates is [only]
+    and only.method == method
+    and (found.limit - pi * pi / 6.0).abs() <= found.error < 1e-10
+}
+
 fn main() -> u8 {
   exact = extrapolate.exact_series(List.filled_by(2000, at => Fraction(1, (at + 1).pow(2))))
   results = [
@@ -65,6 +75,7 @@ fn main() -> u8 {
     refuses_a_long_hop(),
     uses_its_powers(),
     refuses_despite_powers(),
+    Method.all.all(finds_by),
     exact.finding().limit.to_fixed(30) == "1.644934066848226436472415166646",
   ]
 
