@@ -26,19 +26,20 @@ demo/main.stet shows more, and `stet run demo/main.stet` runs it.
 ## Calls
 | Call | What you pass |
 |-|-|
-| `sequence(values, steps, noise, table_size, powers)` | Floats that approach the limit |
-| `series(terms, steps, noise, table_size, powers)` | Floats whose sum is wanted |
-| `exact_sequence(values, steps, table_size, powers)`, `exact_series(terms, steps, table_size, powers)` | The same as `Fraction`s, which can have any size |
+| `sequence(values, steps, noise, table_size, powers, method)` | Floats that approach the limit |
+| `series(terms, steps, noise, table_size, powers, method)` | Floats whose sum is wanted |
+| `exact_sequence(values, steps, table_size, powers, method)`, `exact_series(terms, steps, table_size, powers, method)` | The same as `Fraction`s, which can have any size |
 
 Only the first argument is needed, and it takes at least three numbers, or two if you give steps and powers.
 - `steps` has a step size for each value or partial sum, from the coarsest to the finest.
 - `noise` is how far each number may be off. Give it if your results come from a solver with a tolerance, from 32-bit floats or from sampling. `noise: 0.0` means exact, which for a float is good to the last bit or two. Without `noise`, short decimals are taken as rounded (see below).
 - `table_size` is the most values that one table uses, 30 by default. With fractions, a larger one gives more digits.
 - `powers` are the powers of the step in your error, if you know them (see below).
+- `method` is `:richardson`, `:wynn` or `:levin`, if you want that one's limit (see below).
 
-An answer is `:reliable(found)` or `:unreliable(found, doubt)`, and `answer.finding()` gives `found` from either. Printing an unreliable answer shows the doubt and each method.
+An answer is `:reliable(found)` or `:unreliable(found, doubt)`, and `answer.finding()` gives `found` from either. Printing an unreliable answer shows the doubt and each method that it lists.
 
-| In `found` | Meaning |
+| In `found` | Meaning, if you name no method |
 |-|-|
 | `limit`, `error` | The estimate with the least error. If the methods disagree, the error is widened to reach each of their limits |
 | `convergence` | `:alternating`, `:geometric` or `:slower`. Otherwise `:irregular`, or `:settled` if the values have stopped |
@@ -105,6 +106,34 @@ The class and order are always the observed ones. Where later values are left ou
 
 **Confirming the powers doesn't rule out a small term of a lower order.** One that moves the observed order by less than a tenth can pass, and the error can then be too small.
 
+## Naming a method
+The *usual answer* comes from whichever method has the least error, and that can change from one input to the next. Name a method to get its limit instead.
+
+```stet
+import numerics/extrapolate
+
+fn main() {
+  terms = List.filled_by(10, at => (-1.0).powi(at) / F64(at + 1))
+  wynn = extrapolate.series(terms, method: :wynn)
+  Console.print(wynn.finding().limit.to_fixed(9))  // 0.693147142, where Levin has 0.693147181
+
+  // Richardson doesn't suit alternating terms. This prints the usual limit, which is Levin's,
+  // and "unreliable: the named method has no estimate for these values".
+  Console.print("{extrapolate.series(terms, method: :richardson)}")
+}
+```
+
+| The usual answer | What you get |
+|-|-|
+| Lists your method | That method's limit, with the larger of its own error and the usual one. It's the only method listed. The class, the order, the values that are left out and any doubt are as usual |
+| Lists it, but the methods disagree | The same, except that each method is still listed. The error isn't widened again, so from your method's limit it may not reach every other |
+| Doesn't list it | The usual answer, but a reliable one gets the doubt `:method_unavailable` |
+| Is settled, or an exact geometric sum | The usual answer |
+
+With confirmed powers, Richardson means the stated estimate. All of the suitable methods still run and check each other, so naming one saves no time.
+
+**An answer that's already unreliable keeps its doubt, even if your method has no estimate.** So before you report its limit as that method's, check that `estimates` lists it.
+
 ## Short decimals
 Numbers can't say whether they were rounded. So without `noise`, if none of your values or terms has more than 14 significant digits in its shortest decimal form, all are taken as rounded. Each may be off by the larger of:
 - half a unit in the finest decimal place that any of them shows
@@ -124,10 +153,10 @@ A break may be a real change and not noise, so the answer is then unreliable, wi
 **Noise that's too small to break the pattern goes unseen unless you state it** with `noise`. The error can then be too small, most often in the last few steps before a break.
 
 ## What's proved
-These hold for floats and fractions alike, in every call that returns. That no call crashes is only tested.
+These hold for floats and fractions alike, in every call that returns. That no call crashes is only tested. What they say of the estimates that are shown, and of which one gives the limit, is about the usual answer. "A named method" says what changes if you name one.
 
 **Exact sums**
-- Given three or more terms of a convergent geometric series, `exact_series` returns its exact sum as reliable, with an error of 0. If you pass step sizes or bad powers, it may refuse those instead. That it does so with zeros among the terms, and that `exact_sequence` does for the partial sums, is only tested, and is without steps.
+- Given three or more terms of a convergent geometric series, `exact_series` returns its exact sum as reliable, with an error of 0, whichever method you name. If you pass step sizes or bad powers, it may refuse those instead. That it does so with zeros among the terms, and that `exact_sequence` does for the partial sums, is only tested, and is without steps.
 - Adding, subtracting, multiplying and dividing fractions is exact. That the common factor which is canceled really is one is checked on every call, and lowest terms are only tested.
 
 **Zero divisors**
@@ -136,7 +165,7 @@ These hold for floats and fractions alike, in every call that returns. That no c
 - If the latest values leave every table empty, they're set aside one by one, within `table_size`, and the first estimates that turn up are all shown, unless a stated estimate replaces Richardson's.
 
 **Disagreement**
-- An answer is marked `:methods_disagree` exactly when two of the estimates that it shows are further apart than their errors add up to. Its error then reaches each of them.
+- An answer is marked `:methods_disagree` exactly when two of the estimates that it shows are further apart than their errors add up to. The usual answer's error then reaches each of them.
 - Every method that offers an entry is shown, except that three grids which move one way get only Richardson, and an estimate from three grids is dropped if its least error overflows. A stated estimate that's confirmed takes the place of Richardson's.
 - If you state no powers, and the estimates from all of your values disagree, the answer is unreliable and shows just those. With step sizes it may be marked `:later_left_out` instead, and show those of a reliable start. An exact geometric series needs no tables, and is let off. Nothing else is taken for one. With powers, the same holds if the answer without them uses all of the values and isn't settled, and the estimates then include the stated one if it's confirmed. Which values are first set aside as repeats or noise, and whether they've settled, is only tested.
 - The limit is that of the shown estimate with the least error, and the answer's error is no less. Only a settled answer shows no estimates.
@@ -151,12 +180,18 @@ These hold for floats and fractions alike, in every call that returns. That no c
 - If the powers aren't confirmed, the limit, class, order and estimates stay as they were, and so does any doubt. The error is no less, and a reliable answer gets `:powers_unconfirmed`. How far the error is raised, and the limit and error from two values, are only tested.
 - The check of the powers passes just those lists whose powers are from 0.02 to 20 and rise, and names the first that's wrong. That every call makes it is only tested.
 
+**A named method**
+- If the usual answer lists your method, you get that method's limit, and the larger of its error and the usual one. It's the only one listed, unless the methods disagree. The answer then keeps that doubt, and lists them all.
+- If it doesn't, you get the usual answer, and a reliable one gets `:method_unavailable` unless it's settled. An answer that looks like an exact geometric sum, being in fractions with a ratio, an error of 0 and only Wynn, is let off that doubt. That only real sums go without it is only tested.
+- Naming a method never makes the error smaller, changes the class or the order, or removes or replaces a doubt. So an answer is reliable only if the usual one is.
+- It never changes whether you're refused, or why.
+
 **Guessed rounding**
 - If no number has more than 14 significant digits, they're guessed to be rounded. If you rounded them to a fixed number of places or of significant digits, the place that's guessed for each is no finer than yours, except that numbers which are all 0 count as whole numbers. Reading their digits, and turning that place into each number's noise, is only tested.
 - If numbers that are taken as rounded would be refused as not converging with `noise: 0.0`, they're never called settled, though an answer that's marked `:later_left_out` may show a start that was. That they're then refused for that reason, and that such a start is held to the same rule, is only tested.
 
 **Three grids**
-- With three numbers and their steps, the error is at least 1.5 times the distance from the limit to the last value or partial sum, apart from an exact geometric series. That's worked out in floats, and that rounding leaves it no less in exact fractions is only tested.
+- With three numbers and their steps, the error is at least 1.5 times the distance from the limit to the last value or partial sum, whichever method you name, apart from an exact geometric series. That's worked out in floats, and that rounding leaves it no less in exact fractions is only tested.
 
 **No NaN**
 - The limit, the error and the order are never NaN. Every limit is finite, and so is every error, except that of a disagreement. For errors this is checked on every call: an entry whose error isn't finite is passed over, and a call that's left with such an error fails. So is the rule that no fraction turns into a NaN.
