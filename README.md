@@ -153,51 +153,67 @@ A break may be a real change and not noise, so the answer is then unreliable, wi
 **Noise that's too small to break the pattern goes unseen unless you state it** with `noise`. The error can then be too small, most often in the last few steps before a break.
 
 ## What's proved
-These hold for floats and fractions alike, in every call that returns. That no call crashes is only tested. What they say of the estimates that are shown, and of which one gives the limit, is about the usual answer. "A named method" says what changes if you name one.
+These hold for floats and fractions alike, unless they name one. **None says that a reliable answer is near the true limit,** apart from an exact geometric sum.
+
+Several rules share these limits:
+- They're about calls that don't crash. That no call crashes is only tested.
+- A rule marked *(one step)* is proved of the step that does that job. That each call takes the step, and passes on what it gives, is only tested.
+- What they say of the listed estimates, and of which one gives the limit, is about the usual answer. "A named method" says what changes if you name one.
 
 **Exact sums**
-- Given three or more terms of a convergent geometric series, `exact_series` returns its exact sum as reliable, with an error of 0, whichever method you name. If you pass step sizes or bad powers, it may refuse those instead. That it does so with zeros among the terms, and that `exact_sequence` does for the partial sums, is only tested, and is without steps.
-- Adding, subtracting, multiplying and dividing fractions is exact. That the common factor which is canceled really is one is checked on every call, and lowest terms are only tested.
+- Given three or more terms of a convergent geometric series, `exact_series` returns its exact sum as reliable, with an error of 0, whichever method you name. If you pass step sizes or bad powers, it may refuse those instead.
+- Only numbers whose terms or changes are geometric are summed this way, without tables. Without steps, that's judged after zeros and repeats are passed over, so 1, 1/2, 1/4, 0 sums to 2. The sum that you then get is only tested, as is that from `exact_sequence`.
+- Adding, subtracting, multiplying and dividing fractions is exact. Each canceled factor is checked on every call, and lowest terms are only tested.
 
-**Zero divisors**
-- A table takes in every value that it's given until it meets a zero divisor, and nothing else ends it. For a float, that's a divisor within its noise of zero, or one that makes the quotient overflow. For a fraction with no noise, it's just 0. How much noise a number has is only tested. The table for stated powers ends where one of its weights is missing, and that only a zero divisor or an overflow leaves one missing is only tested.
-- Adding a row leaves the earlier rows as they were, and every entry that a table had when it ended is handed on. The table offers the latest entry of the column with the least error, among those whose error can be estimated as a float, and a method offers the best of what its tables do. Which entry becomes the stated estimate is only tested. Which tables it builds and counts, and what their entries and errors are, is only tested.
-- If the latest values leave every table empty, they're set aside one by one, within `table_size`, and the first estimates that turn up are all shown, unless a stated estimate replaces Richardson's.
+**Zero divisors** *(one step each)*
+- A table takes in every value that it's given until it meets a zero divisor, and nothing else ends it. For the table of stated powers, that's only tested.
+- For a float, a zero divisor is one within its noise of zero, or one that makes the quotient overflow. For a fraction with no noise, it's just 0.
+- A table that ends keeps every entry that it had, unchanged.
+- A table offers the latest entry of the column with the least error, among those whose error can be estimated as a float. A method offers the best of what its tables do. Which entry becomes the stated estimate is only tested.
+- If the latest values leave every table empty, they're set aside one by one, within `table_size`. The first estimates that turn up are all listed, unless a stated estimate replaces Richardson's.
 
 **Disagreement**
-- An answer is marked `:methods_disagree` exactly when two of the estimates that it shows are further apart than their errors add up to. The usual answer's error then reaches each of them.
-- Every method that offers an entry is shown, except that three grids which move one way get only Richardson, and an estimate from three grids is dropped if its least error overflows. A stated estimate that's confirmed takes the place of Richardson's.
-- If you state no powers, and the estimates from all of your values disagree, the answer is unreliable and shows just those. With step sizes it may be marked `:later_left_out` instead, and show those of a reliable start. An exact geometric series needs no tables, and is let off. Nothing else is taken for one. With powers, the same holds if the answer without them uses all of the values and isn't settled, and the estimates then include the stated one if it's confirmed. Which values are first set aside as repeats or noise, and whether they've settled, is only tested.
-- The limit is that of the shown estimate with the least error, and the answer's error is no less. Only a settled answer shows no estimates.
-- The distance of two floats is the size of their difference. That of two fractions is their exact difference, converted to a float, and is 0 only if they're equal. The conversion is only tested.
+- An answer is marked `:methods_disagree` exactly when two of its listed estimates are further apart than their errors add up to. Its error then reaches each of them.
+- If the estimates from all of your values disagree, the answer is unreliable and lists just those. With step sizes it may be marked `:later_left_out` instead, and list those of a reliable start. An exact geometric sum needs no tables, and is let off.
+- With powers, that holds if the answer without them uses all of the values and isn't settled. A confirmed stated estimate then takes the place of Richardson's.
+- Every method that offers an entry is listed *(one step)*. But three grids that move one way get only Richardson, and an estimate from three grids is dropped if its least error overflows.
+- The limit is that of the listed estimate with the least error, and the answer's error is no less. Only a settled answer lists no estimates.
+- Two fractions are compared by their exact difference, converted to a float, which is 0 only if they're equal. The conversion is only tested.
 
 **Finer steps**
-- If up to 64 numbers with their steps get a reliable answer, adding more never gets them refused with the same powers, unless the longer input fails the checks for bad input. Those checks are only tested. A start that only becomes reliable after 64 numbers can be missed, since trying every start would take quadratic time.
+- If up to 64 numbers with their steps get a reliable answer, adding more never gets them refused with the same powers, unless the longer input fails the checks for bad input. A start that only becomes reliable after 64 numbers can be missed, since trying every start would take quadratic time.
 
 **Stated powers**
-- Apart from settled values and exact geometric sums, an answer with powers is reliable only if it shows the stated estimate of all of your values or of some first ones, has their class and order, and passes one of the two checks. That the estimate really removes your powers, that the first ones are those that were kept, and that values which pass a check do get the stated estimate, is only tested.
+- Apart from settled values and exact geometric sums, an answer with powers is reliable only if your values, or some first ones, confirm them. It then lists the stated estimate of those values, and has their class and order. Three things are only tested: that the estimate really removes your powers, that those first values are the ones that were kept, and that values which confirm the powers do get the stated estimate.
 - Numbers that are refused without powers never get a reliable answer with them.
-- If the powers aren't confirmed, the limit, class, order and estimates stay as they were, and so does any doubt. The error is no less, and a reliable answer gets `:powers_unconfirmed`. How far the error is raised, and the limit and error from two values, are only tested.
-- The check of the powers passes just those lists whose powers are from 0.02 to 20 and rise, and names the first that's wrong. That every call makes it is only tested.
+- If the powers aren't confirmed, the limit, class, order, estimates and any doubt stay as they were. The error is no less, and a reliable answer gets `:powers_unconfirmed` *(one step)*. How far the error is raised, and the limit and error from two values, are only tested.
+- Powers are accepted exactly when they rise and are each from 0.02 to 20. Otherwise the first wrong one is named *(one step)*.
 
 **A named method**
-- If the usual answer lists your method, you get that method's limit, and the larger of its error and the usual one. It's the only one listed, unless the methods disagree. The answer then keeps that doubt, and lists them all.
-- If it doesn't, you get the usual answer, and a reliable one gets `:method_unavailable` unless it's settled. An answer that looks like an exact geometric sum, being in fractions with a ratio, an error of 0 and only Wynn, is let off that doubt. That only real sums go without it is only tested.
+- If the usual answer lists your method, you get the limit that's listed for it, and the larger of its error and the usual one. It's the only one listed, unless the methods disagree. The answer then keeps that doubt, and lists them all.
+- If it doesn't, you get the usual answer, and a reliable one gets `:method_unavailable`. Settled values and exact geometric sums are let off that doubt. The proof would also let off any answer that looks like such a sum: in fractions, with a ratio, an error of 0 and only Wynn.
 - Naming a method never makes the error smaller, changes the class or the order, or removes or replaces a doubt. So an answer is reliable only if the usual one is.
 - It never changes whether you're refused, or why.
 
-**Guessed rounding**
-- If no number has more than 14 significant digits, they're guessed to be rounded. If you rounded them to a fixed number of places or of significant digits, the place that's guessed for each is no finer than yours, except that numbers which are all 0 count as whole numbers. Reading their digits, and turning that place into each number's noise, is only tested.
-- If numbers that are taken as rounded would be refused as not converging with `noise: 0.0`, they're never called settled, though an answer that's marked `:later_left_out` may show a start that was. That they're then refused for that reason, and that such a start is held to the same rule, is only tested.
+**Guessed rounding,** for floats without `noise`
+- If no number has more than 14 significant digits, they're guessed to be rounded. If you rounded them to a fixed number of places or of significant digits, the guess for each is no finer than yours, except that numbers which are all 0 count as whole numbers *(one step)*. Reading their digits is only tested.
+- If such numbers would be refused as not converging with `noise: 0.0`, they're never called settled, except in an answer marked `:later_left_out`. That they're refused in place of being settled is only tested. So is the same rule for the start that such an answer comes from.
 
 **Three grids**
 - With three numbers and their steps, the error is at least 1.5 times the distance from the limit to the last value or partial sum, whichever method you name, apart from an exact geometric series. That's worked out in floats, and that rounding leaves it no less in exact fractions is only tested.
 
 **No NaN**
-- The limit, the error and the order are never NaN. Every limit is finite, and so is every error, except that of a disagreement. For errors this is checked on every call: an entry whose error isn't finite is passed over, and a call that's left with such an error fails. So is the rule that no fraction turns into a NaN.
+- The limit, the error and the order are never NaN. Every limit is finite, and so is every error, except that of a disagreement. For errors this is checked on every call: an entry whose error isn't finite is passed over, and a call that's left with such an error fails. That no fraction turns into a NaN is checked on every call too.
 
 ## What's only tested
-Everything else: the classification, the choice of methods, the transforms, the order, the refusal of bad input and of divergent series, finding a break, and whether the true limit is within the error. The tests compare these with known limits, at lengths from five terms to two million, with and without noise, and try the rules in NOTES.md on drawn input.
+Everything else, including:
+- whether the true limit is within the error
+- that bad input and divergent series are refused, and that convergent ones aren't
+- how much noise a number has, which values are set aside as repeats or noise, whether they've settled, and where they break
+- the class, the order, and the choice of methods and tables
+- each table's entries and their errors, and so that a limit listed as Richardson's, Wynn's or Levin's really is that method's
+
+The tests compare these with known limits, at lengths from five terms to two million, with and without noise, and try the rules in NOTES.md on drawn input.
 
 **The error is an estimate, and not a bound,** since no first terms can fix a limit. It's usually ten to a thousand times too large. It can be too small if the terms mix two behaviors, as 1/n² + 0.01/n^1.5 does, if they hold a logarithm, or if they haven't yet settled into their final pattern. That includes a few coarse steps that are close together, and terms that have only just passed through zero. Steps are taken as exact, so give them in full.
 
