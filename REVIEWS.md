@@ -58,3 +58,63 @@ These gaps are named in README.md or NOTES.md, or look deliberate. I saw each, a
 - **Widely spaced powers are slow in fractions.** A thousand terms of 1/n² take 0.14 s without powers, 11 s with `[1.0, 10.0]` and 53 s with `[1.0, 20.0]`. README.md says up to about fifteen times as long.
 
 Both known bugs in NOTES.md still show.
+
+## 2027-01-08, second review, at a9b203d
+I looked where the first review didn't, again through a caller that isn't committed:
+- real computations: the trapezoid and midpoint rules on about 130 integrands, bisection, Newton's method, continued fractions and Archimedes' polygons
+- 20,000 sums of two shrinking geometric parts, and 22,000 in which one part doesn't shrink
+- 13 ways to space the steps, table sizes from 3 to 2⁵⁶, and the same terms scaled by up to 2¹⁰⁰⁰ either way
+- zero terms, repeats, and one far-off value at either end
+- 5,000 geometric series and sequences in fractions, which all got their exact limit
+- 10,000 three-grid studies, where rule 8 held, and 10,000 studies with a wrong power, where no reliable answer missed
+- the times for a million values with steps, all under 0.2 s, and for fractions with steps and powers
+
+I saw no crash. Below, n counts from 1 and k from 0, floats are given in full, and a call has no other argument than those that are shown.
+
+### Bugs, worst first
+**1. A first value that's far from the rest can shrink a reliable error by thousands of times, so that it misses.** This happens in an ordinary grid study of a smooth function. The answer should cover the true limit, or be unreliable.
+
+| `sequence` of | True limit | The program gave |
+|-|-|-|
+| The trapezoid rule for exp(-10x²) from 0 to 1, on 1, 2, 4, …, 64 panels, with its steps | 0.2802473905 | Reliable, 0.2802473721 ± 4.2e-11, of order 1.97. That's 444 errors away |
+| The same for exp(-16x²) | 0.221556727947 | Reliable, 0.221556727874 ± 6.2e-16, which is 118,000 errors away |
+| The midpoint rule for exp(-10x²) on those panels, with its steps and `powers: [2.0, 4.0]` | 0.2802473905 | Reliable, 0.2802473997 ± 1.0e-11, which is 916 errors away |
+| 21 values of 1 + 0.2ᵏ + 10⁻⁷ × 0.9ᵏ | 1 | Reliable, 1.0000000122 ± 3.2e-13, with the right ratio of 0.9. That's 38,000 errors away |
+
+To twelve places, the first row is 0.500022699965, 0.291053849294, 0.280243922561, 0.280246303619, 0.280247101325, 0.28024731702, 0.280247372059, and those miss in the same way.
+
+README.md warns of terms that mix behaviors or haven't settled, but these values hold enough for the right answer. **Without its coarsest grid,** the first row is a reliable 0.2802473909 ± 3.4e-8, and the last row without its first three values is a reliable 1 ± 5.7e-13. In each row the limit is Wynn's, and is all but the last value. In the first, the error is also over a thousand times smaller than the last change.
+
+It can spoil an unreliable answer too. At steps 1, 1/2, …, 1/64, the values 500, 1.125, 1.03125, 1.007812, 1.001953, 1.000488, 1.000122 get the limit 1.000122, and the methods disagree. With 5 in place of 500, they're a reliable 1 ± 0.0000035.
+
+**2. Terms that have been growing steadily get a reliable sum, against rule 6.** Take 44 terms of (-0.5)ᵏ + 10⁻⁹ × 1.1ᵏ, as an iteration with one unstable part would give. Each of the last 14 is positive and larger than the one before, and together they rise from 1.4e-8 to 6.0e-8. They've stopped shrinking and have no sum, so they should be refused or unreliable.
+- `series` gave a reliable **0.6666666567 ± 2.3e-12**, with or without `noise: 0.0`.
+- `exact_series` gave a reliable **199999997/300000000 ± 0**.
+
+In floats, every length from 28 to 44 is reliable, as it is for 0.5ᵏ + 10⁻⁹ × (-1.1)ᵏ. Unlike the known bugs and those of the first review, this needs no rounding or noise.
+
+**3. Irregular values get a reliable limit that's called exact, and is wrong.** NOTES.md says that an error is 0 only if nothing was left to estimate. Take the midpoints from bisecting [1, 2] for √2 = 1.41421356, which are 3/2, 5/4, 11/8, and so on. The answer should cover √2, or be unreliable.
+
+| Call | The program gave | Off by |
+|-|-|-|
+| `exact_sequence` of 12 | Reliable, **181/128 ± 0**, irregular | 1.5e-4 |
+| `exact_sequence` of 18 | Reliable, **28963/20480 ± 0**, irregular | 4.6e-6 |
+| `sequence` of 18 | Reliable, 1.414208984375 ± 1.7e-14, irregular | 4.6e-6 |
+
+In fractions, 29 of the 58 lengths from 3 to 60 are reliable with an error of 0. A short run that happens to be geometric throughout can't be helped. But the answers in the table themselves say that the values follow no pattern.
+
+**4. A sum of two convergent geometric series is refused as not converging, though fewer terms or more get the right answer.** These should get an answer, if only an unreliable one. Each fails with "these terms don't shrink fast enough to show a limit".
+- `exact_series` of ten terms of 10⁻ⁿ + 10⁻⁶ × 2⁻ⁿ, where no term is over 0.37 times the one before. Eight terms, or eleven, give the exact sum, 1000009/9000000.
+- `series` of 0.9ⁿ + 0.01 × 0.99ⁿ, at every length from 42 to 78. Twenty terms give the sum, 9.99, as reliable, with an error of 1.7e-8.
+- Either call with 9 to 12 terms of 0.5ⁿ + 0.01 × 0.9ⁿ.
+
+Unlike in the first review's bug 3, the terms aren't rounded.
+
+### For the owner to decide
+These follow from rules in README.md or NOTES.md. I saw each, and each could hurt a user.
+- **Without steps, three equal values at the end outweigh all that came before.** Thirty values of 1 − 0.7ⁿ and then 0, 0, 0, as a failed solver or an unfilled list might leave, are a reliable 0 ± 8e-323. So are 40 of Archimedes' polygons for π, from a hexagon by s → √(2 − √(4 − s²)), whose sides rounding takes to 0. With halved steps, those get π and a doubt.
+- **Two zeros of padding turn off extrapolation.** Twenty terms of 1/n² and then 0, 0 are a reliable 1.59616 ± 4.3e-15, where the twenty alone give 1.644934.
+- **A series whose gaps double can be "settled" in a gap.** The power series x + x² + x⁴ + x⁸ + … at 9/10, given in fractions up to x¹⁵ with its zeros, is a reliable 2.79657 ± 0, and the sum is 3.01739. At x = 1, where it diverges, it's a reliable 4 ± 0.
+- **A tie makes a bad grid study reliable.** At steps 8, 4, 2, 1, the values 1.2345, 1.3456, 1.3456, 1.3756 are a reliable 1.3771 ± 0.0024, of order 2.18, although their last change grew from 0 to 0.03. With 1.3455 or 1.3457 as the third, they're refused.
+- **Without steps, growing rounding still ruins a reliable answer.** The central difference of exp at 1, for h = 2⁻¹ to 2⁻²⁷, is a reliable 2.7182818353 ± 2.1e-15, which is three million errors from e. With its steps, it covers e, and says that later values were left out.
+- **An iteration that's still far off can be sure of the wrong limit.** Sixteen values of Newton's method for √2, from 10⁶ down to 30.5, are a reliable 2.7e-11 ± 6.7e-10.
