@@ -1,6 +1,7 @@
 // Geometric series and sequences that are rounded, or have stated noise.
 import extrapolate { sequence, series }
-import ./judging { finds, first, is_honest }
+import random
+import ./judging { Steps, finds, first, is_honest }
 
 test "seven rounded powers of 0.99 get an honest sum" {
   terms = [1.0, 0.99, 0.98, 0.97, 0.961, 0.951, 0.941]
@@ -18,4 +19,46 @@ test "so does a slow series whose noise is only stated" {
 test "terms that show their ratio clearly stay reliable and precise" {
   expect finds(series(first(20, n => 0.999.pow(n - 1.0))), 1000.0, within: 1e-5)
   expect finds(series(first(20, n => 0.9.pow(n - 1.0).round_to(6))), 10.0, within: 0.02)
+}
+
+type Blur = guessed | rounded_and_stated | only_stated | scattered
+type Places = Int where 1 <= it <= 10
+type Count = Int where 3 <= it <= 80
+type Scale = i8 where it != 0
+
+// The ratio's size is 1 - 10^(-nearness / 100), which is from 0.02 to 0.9999.
+type Nearness = Int where 1 <= it <= 400
+
+test "no rounding or noise gets a geometric run a reliable answer that misses" (
+  nearness: Nearness,
+  scale: Scale,
+  count: Count,
+  places: Places,
+  blur: Blur,
+  steps: Steps,
+  seed: u64,
+) {
+  ratio = each(1.0, -1.0) * (1.0 - 10.0.pow(-F64(nearness) / 100.0))
+  start = F64(scale) / 17.0
+  half_unit = F64.from_decimal(5, -places - 1)
+  var rng = random.new(seed), numbers = first(count, n => start * ratio.pow(n - 1.0))
+  for edit number in numbers {
+    number = match blur {
+      :guessed | :rounded_and_stated => number.round_to(places)
+      :only_stated => number
+      :scattered => number + half_unit * (2.0 * rng.float() - 1.0)
+    }
+  }
+
+  noise: F64? = if blur == :guessed { none } else { half_unit }
+  (answer, limit) = (if each(true, false) {
+    (series(numbers, steps.list(count), noise), start / (1.0 - ratio))
+  } else {
+    (sequence(numbers, steps.list(count), noise), 0.0)
+  }) catch _ {
+    // Noise can hide that the terms shrink at all.
+    return
+  }
+
+  expect is_honest(answer, limit) or answer.finding().convergence == :settled
 }
