@@ -3,6 +3,7 @@
 ## Open questions about the spec
 - Should rule 3 outrank "it's the only method listed"? Listing just the named method would hide those that disagree with it. So where the methods disagree, the answer has the named method's limit, but keeps that doubt and lists each one. An example is 30 terms of (-1)^(n+1)/n + 0.001/n², with Wynn.
 - Should the error of such an answer reach each method's limit, as the usual answer's does? I follow the ticket, so it's the larger of the method's own and the usual answer's. That reaches the usual limit, but can fall short of a third method's on the far side of it.
+- Should rule 15 cover three values at uneven steps, or numbers rounded to 15 digits? I take it that it doesn't. Any three values are geometric, so it would cost ordinary three-grid studies their answers, and rule 4 stops at 14 digits.
 
 ## Known bugs
 Both wait for a ticket of their own.
@@ -24,6 +25,7 @@ Both wait for a ticket of their own.
 12. If the usual answer, which I'd get without naming a method, lists the method that I name, I get that method's limit.
 13. Naming a method never makes my error smaller.
 14. Naming a method never changes whether I'm refused, or why.
+15. Rounding a convergent geometric series or sequence, or stating its noise, never gets me a reliable answer that misses its limit, unless the values look settled.
 
 ## Aims
 README.md says where these fall short.
@@ -56,3 +58,5 @@ README.md says where these fall short.
 - If later values merely waver, the powers are checked on the values before them. The answer stays reliable only if the later values' own error still covers the new limit.
 - The last two values are the last two that I gave, even if they're equal, and their rounding is guessed from all of my numbers. If a zero divisor or an overflow leaves them no estimate, a refusal stands, and no error is raised.
 - A named method keeps its own error in the list, even where the answer's is larger. A reliable answer prints no methods, whether or not one was named.
+- If the values may be exactly geometric within their noise, a reliable error is widened to reach every limit that they could then have. If that would take over eight times the error, it's left as it is, and the answer has no steady pattern.
+- For geometric values, Levin's method passes over an entry that they had already gone beyond by the middle of the run, unless neither it nor Wynn's has any other.

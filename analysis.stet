@@ -1,5 +1,6 @@
 // Goes from checked samples to an answer.
 import ./answer { Answer, Finding, all_agree, has_pattern }
+import ./bounds
 import ./breaks { Cut, Earlier, Outcome }
 import ./methods { Estimate, all_finite }
 import ./noisy { Scalar, distance }
@@ -126,10 +127,10 @@ pub fn from_all<T: Scalar>(
     result.finding().allows_for_correction(given[2].value.value)
   }
 
-  // Only values that have stopped get an answer that isn't that of their tables.
+  // Only values that have stopped get a limit that isn't that of their tables.
   claim if succeeds and samples.tidy(given) returns :moving(moving) {
     from_tables(moving, table_size, stated) returns tabled
-      and identical(result, tabled)
+      and result.claims_no_more_than(tabled)
       and result.finding().convergence != :settled
   }
 
@@ -146,7 +147,7 @@ pub fn from_all<T: Scalar>(
       may_have_frozen = given[0].step is not none and breaks.ends_with_a_jump(given)
       if may_have_frozen { :unreliable(found, :no_steady_pattern) } else { :reliable(found) }
     }
-    :moving(moving) => from_tables(moving, table_size, stated)
+    :moving(moving) => within_bounds(from_tables(moving, table_size, stated), moving)
   }
 
   // A disagreement has to be reported, however wide it is.
@@ -155,6 +156,21 @@ pub fn from_all<T: Scalar>(
   }
 
   judged
+}
+
+// Keeps a reliable answer from missing the limit of values that may be geometric. If its error is
+// short by more than the tables' whole margin, they didn't see what the values are doing.
+fn within_bounds<T: Scalar>(take tabled: Answer<T>, moving: [Sample<T>]) -> Answer<T> {
+  claim if (old tabled).is_well_made() { result.is_well_made() }
+  claim result.claims_no_more_than(old tabled)
+
+  :reliable(found) = tabled else return tabled
+  error = bounds.error_to_cover(moving, found.limit, found.error)
+  if found.error <= error <= selection.safety * found.error {
+    :reliable(Finding { ..found, error })
+  } else {
+    :unreliable(found, :no_steady_pattern)
+  }
 }
 
 fn from_tables<T: Scalar>(

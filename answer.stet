@@ -234,6 +234,16 @@ pub spec fn Answer.is_as_cautious_as(self, usual: Answer<T>) -> Bool {
     and (all_agree(before.estimates) or identical(found.estimates, before.estimates))
 }
 
+// It's the other answer, except that a reliable one may have got a wider error or a doubt.
+pub spec fn Answer.claims_no_more_than(self, other: Answer<T>) -> Bool {
+  :reliable(before) = other else return identical(self, other)
+  match self {
+    :reliable(found) => identical(found, Finding { ..before, error: found.error })
+      and not (found.error < before.error)
+    :unreliable(found, doubt) => identical(found, before) and doubt == :no_steady_pattern
+  }
+}
+
 // What holds of a finding that was reliable, whatever doubt is later put on it.
 pub spec fn Finding.is_sound(self) -> Bool {
   @has_numbers() and @error.is_finite() and @rests_on_estimates() and all_agree(@estimates)

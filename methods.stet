@@ -154,9 +154,24 @@ fn entries_of<T: Scalar>(
     // The remainder u has to vanish with the step, and where steps are scaled it needn't.
     (:levin, _) if spacing == :scaled => choices.filter_map(picks => levin(samples, picks, :t))
     (:levin, :slower) => choices.filter_map(picks => levin(samples, picks, :u))
-    (:levin, _) =>
-      choices.flat_map(picks => Remainder.all.filter_map(kind => levin(samples, picks, kind)))
+    (:levin, convergence) => {
+      found =
+        choices.flat_map(picks => Remainder.all.filter_map(kind => levin(samples, picks, kind)))
+
+      // With a ratio near 1, u grows for a long time. Its table then heads for n = 0, where u also
+      // vanishes, and finds where the values came from. That's only kept to avoid a refusal.
+      ahead = found.filter(entry => convergence != :geometric or not is_behind(entry, samples))
+      is_needed = ahead.is_empty() and choices.all(picks => wynn(samples, picks) is none)
+      if is_needed { found } else { ahead }
+    }
   }
+}
+
+// Whether values that move one way had already passed the entry by the middle of the run.
+fn is_behind<T: Scalar>(entry: Entry<T>, samples: [Sample<T>]) -> Bool {
+  midway = samples[samples.size / 2].value.value
+  is_rising = samples[samples.size - 1].value.value.minus(midway).roughly() > 0.0
+  (entry.limit.minus(midway).roughly() < 0.0) == is_rising
 }
 
 fn choices_for(pattern: Pattern, count: Int, table_size: Size) -> List<Picks> {

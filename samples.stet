@@ -134,6 +134,16 @@ pub fn step_at<T: Scalar>(samples: [Sample<T>], at: Int) -> Noisy<T> {
   whole<T>(1).div(whole(at + 1)) else panic("a position isn't negative")
 }
 
+// How far the last value is from the first. Two sums share the noise of their earlier terms, so the
+// changes in between can have less than they do.
+pub fn move_over<T: Scalar>(samples: [Sample<T>]) -> Noisy<T> {
+  first = samples[0].value
+  last = samples[samples.size - 1].value
+  between = samples[1..].sum(sample => sample.change?.noise else panic("it isn't the first"))
+  unshared = between + first.value.rounding() + last.value.rounding()
+  rounded(last.value.minus(first.value), min(first.noise + last.noise, unshared))
+}
+
 // What's left of the samples once those that say nothing are set aside.
 pub type Tidied<T: Scalar> = moving(Samples<T>) | settled(Noisy<T>)
 

@@ -16,6 +16,27 @@ test "so does a slow series whose noise is only stated" {
   expect is_honest(series(first(20, n => 0.999.pow(n - 1.0)), noise: 0.0001), 1000.0)
 }
 
+test "Levin's table doesn't give the start of the series for its sum" {
+  found = series(first(20, n => 0.999.pow(n - 1.0)), noise: 0.0001).finding()
+  expect found.estimates.all(estimate => (estimate.limit - 1000.0).abs() < 1.0)
+}
+
+test "a ratio that noise disguises as a power gets a doubt" {
+  expect series([4.25227, 4.24614, 4.24002, 4.23391, 4.22781]) is :unreliable(_, :no_steady_pattern)
+}
+
+test "so do three grids whose noise leaves room for a ratio of 1" {
+  expect sequence([0.0019, 0.0039, 0.0058], [4.0, 2.0, 1.0]) is :unreliable(_, :no_steady_pattern)
+}
+
+test "an error that falls a little short of the limit is widened" {
+  // These are within the noise of -8.249157 times the powers of 0.1244251.
+  values = [-1.0264001, -0.1277062, -0.0158881, -0.0019799, -0.0002449, -0.0000312]
+  answer = sequence(values, [1.0, 0.5, 0.2, 0.1, 0.05, 0.02], noise: 5e-6)
+  expect finds(answer, 0.0, within: 3e-5)
+  expect answer.finding().estimates.all(estimate => estimate.error < answer.finding().error)
+}
+
 test "terms that show their ratio clearly stay reliable and precise" {
   expect finds(series(first(20, n => 0.999.pow(n - 1.0))), 1000.0, within: 1e-5)
   expect finds(series(first(20, n => 0.9.pow(n - 1.0).round_to(6))), 10.0, within: 0.02)
