@@ -1,6 +1,6 @@
 // Terms and changes that have stopped shrinking, whatever the earlier ones did.
-import extrapolate { Fraction, exact_series, sequence, series }
-import ./judging { finds, first }
+import extrapolate { Fraction, exact_sequence, exact_series, sequence, series }
+import ./judging { Steps, finds, first }
 
 fn to_four_digits(x: F64) -> F64 {
   x.round_to(3 - (x.log10().floor().to_int() else panic("it's positive")))
@@ -42,4 +42,77 @@ test "nor have rounded terms that level off just past the middle" {
 test "rounded terms that go on shrinking keep their sum" {
   terms = first(100, n => ((-1.0).pow(n + 1.0) / n).round_to(4))
   expect finds(series(terms, noise: 0.00005), 2.0.ln(), within: 0.05)
+}
+
+type Accuracy = fractions | floats | guessed | stated
+
+// Whether the terms, or else their partial sums, get a reliable answer. Floats that aren't given in
+// full are rounded to `places`.
+fn Accuracy.trusts(self, terms: [F64], steps: [F64], places: Int, as_sums: Bool) -> Bool {
+  var numbers = copy terms
+  if as_sums {
+    for at in 1..numbers.size { numbers[at] += numbers[at - 1] }
+  }
+
+  if self is :guessed | :stated { numbers = numbers.map(number => number.round_to(places)) }
+  noise: F64? = if self == :stated { F64.from_decimal(5, -places - 1) } else { none }
+  match (self, as_sums) {
+    (:fractions, true) => exact_sequence(exactly(numbers), exactly(steps), 6) is :reliable(_)
+    (:fractions, false) => exact_series(exactly(numbers), exactly(steps), 6) is :reliable(_)
+    (_, true) => sequence(numbers, steps, noise) is :reliable(_)
+    (_, false) => series(numbers, steps, noise) is :reliable(_)
+  } catch _ {
+    false
+  }
+}
+
+fn exactly(numbers: [F64]) -> List<Fraction> {
+  numbers.map(number => Fraction.of_float(number) else panic("it's finite"))
+}
+
+type Start = geometric | square | cube
+
+fn Start.size(self, n: F64) -> F64 {
+  match self {
+    :geometric => 0.7.pow(n)
+    :square => n.powi(-2)
+    :cube => n.powi(-3)
+  }
+}
+
+type Count = Int where 12 <= it <= 80
+type Percent = Int where 20 <= it <= 74
+type Growth = Int where 0 <= it <= 10
+type Digits = Int where 1 <= it <= 4
+
+test "no changes that stop shrinking before the last quarter get a reliable limit" (
+  start: Start,
+  accuracy: Accuracy,
+  steps: Steps,
+  count: Count,
+  stop: Percent,
+  growth: Growth,
+  digits: Digits,
+  as_sums: Bool,
+) {
+  sign = each(1.0, -1.0)
+  turn = F64(count * stop / 100)
+  terms = first(count, n => {
+    sign.pow(n) * start.size(min(n, turn)) * (1.0 + F64(growth) / 100.0).pow(max(n - turn, 0.0))
+  })
+
+  // The least term is ten units of the last place, or more.
+  places = digits - (start.size(turn).log10().floor().to_int() else panic("it's positive"))
+  expect not accuracy.trusts(terms, steps.list(count), places, as_sums)
+}
+
+type Tenths = Int where 2 <= it <= 30
+type LongCount = Int where 400 <= it <= 1000
+
+test "nor does a long climb, though its rounding could account for any one change" (
+  tenths_of_a_unit: Tenths,
+  count: LongCount,
+) {
+  terms = first(count, n => 0.5.pow(n) + F64(tenths_of_a_unit) * 1e-7)
+  expect not each<Accuracy>(:guessed, :stated).trusts(terms, [], places: 6, as_sums: true)
 }
