@@ -5,11 +5,6 @@
 - Should the error of such an answer reach each method's limit, as the usual answer's does? I follow the ticket, so it's the larger of the method's own and the usual answer's. That reaches the usual limit, but can fall short of a third method's on the far side of it.
 - Should rule 15 cover three values at uneven steps, or numbers rounded to 15 digits? I take it that it doesn't. Any three values are geometric, so it would cost ordinary three-grid studies their answers, and rule 4 stops at 14 digits.
 
-## Known bugs
-Both wait for a ticket of their own.
-- With stated noise, terms that level off well above it can be reliable, against rule 6. A hundred terms of (-1)^n (0.0123 + 1/2^n), to four places, are reliable with `noise: 0.00005`.
-- With guessed noise, so can terms that level off just past the middle of the run, since the last quarter is then still a little below the one before. An example is 200 terms of max(1/n², 0.00009), to five places.
-
 ## Rules that must always hold
 1. In exact fractions, a convergent geometric series gives me its exact sum.
 2. A zero divisor ends its table, and I keep the entries that came before it.
@@ -26,6 +21,7 @@ Both wait for a ticket of their own.
 13. Naming a method never makes my error smaller.
 14. Naming a method never changes whether I'm refused, or why.
 15. Rounding a convergent geometric series or sequence, or stating its noise, never gets me a reliable answer that misses its limit, unless the values look settled.
+16. If my terms or changes have stopped shrinking for the last quarter of the run, and neither noise nor uneven steps can account for that stretch, I never get a reliable limit.
 
 ## Aims
 README.md says where these fall short.
@@ -44,6 +40,8 @@ README.md says where these fall short.
 - Alternating changes that have all but stopped shrinking, as when an iteration hops between two values, are refused.
 - Zero terms and repeated values are passed over, and aren't counted in n or in a ratio.
 - Values are settled once they've repeated at least twice, and for more than twice as long as any earlier pause. So are three or more that stay within twice their noise of the last and follow at most one other. A settled answer lists no methods.
+- Changes have stopped shrinking if their sizes add up to no less in the second half of the last quarter than in the first. A quarter has at least two changes. If any of them grows, it's their peak that has to fall by a twentieth, or else their total by three tenths. Otherwise the answer has no steady pattern.
+- A fall that's within the noise only counts if it's a twentieth, and the quarter is clearly below the one before. Noise accounts for changes of up to 2.5 times their own, unless they carry a sequence more than four units of its rounding in half of the quarter. Uneven steps account for growth that's less than that of the logarithm of their cuts. Values that settle by stopping dead are let off.
 - If the rounding is guessed, an answer is unreliable when a change in the last quarter is over twice its guessed noise, and as large as any in the quarter before. That doesn't apply at uneven steps, or if all the values are reliable with `noise: 0.0` and no powers.
 - An order below about 0.02 can't be told from divergence, and is refused, whether or not the terms alternate. With step sizes, one that's sinking toward 0 is no steady pattern.
 - A method isn't listed if all of its tables end before they have an entry whose error can be estimated as a float.

@@ -9,6 +9,7 @@ import ./problem { Problem }
 import ./samples { Sample, all_numbers }
 import ./selection
 import ./steps { spacing_of }
+import ./trend
 
 pub type TableSize = Size where it >= 3
 
@@ -153,6 +154,13 @@ pub fn from_all<T: Scalar>(
   // A disagreement has to be reported, however wide it is.
   if not judged.finding().error.is_finite() and judged is not :unreliable(_, :methods_disagree) {
     fail :no_estimate
+  }
+
+  // Values that have stopped dead did shrink in the end, whatever came before.
+  if judged is :reliable(found)
+      and (found.convergence != :settled or given[given.size - 1].known_change().stands_out(2.0))
+      and trend.has_stalled(given) {
+    return :unreliable(found, :no_steady_pattern)
   }
 
   judged

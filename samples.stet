@@ -13,6 +13,10 @@ const quiet_margin = 2.0
 // more accurate than a difference of sums. The first value of a sequence has none.
 pub data Sample<T: Scalar> { value: Noisy<T>, change: Noisy<T>?, step: T? }
 
+pub fn Sample.known_change(self) -> read Noisy<T> {
+  @change else panic("only the first sample has no change")
+}
+
 pub type Samples<T: Scalar> = List<Sample<T>>
 
 // The fewest numbers that a call can make do with.
@@ -139,7 +143,7 @@ pub fn step_at<T: Scalar>(samples: [Sample<T>], at: Int) -> Noisy<T> {
 pub fn move_over<T: Scalar>(samples: [Sample<T>]) -> Noisy<T> {
   first = samples[0].value
   last = samples[samples.size - 1].value
-  between = samples[1..].sum(sample => sample.change?.noise else panic("it isn't the first"))
+  between = samples[1..].sum(sample => sample.known_change().noise)
   unshared = between + first.value.rounding() + last.value.rounding()
   rounded(last.value.minus(first.value), min(first.noise + last.noise, unshared))
 }
@@ -170,26 +174,13 @@ pub fn tidy<T: Scalar>(samples: [Sample<T>]) -> Tidied<T> fails Problem {
   var end = samples.size
   while end > 1 and is_at_rest(samples[end - 2].value, samples[end - 1].value, last) { end -= 1 }
 
-  var moving = Samples<T>(), is_clear = true, gap = 0, longest_gap = 0
-  for at, sample in samples[..end] {
-    invariant moving.size < at or identical(moving, samples[..at])
-
-    // Among changes that are nearly noise, a repeat is just rounding, and has to keep its place.
-    if is_clear and sample.change?.size() == 0.0 {
-      gap += 1
-      longest_gap = max(longest_gap, gap)
-    } else {
-      gap = 0
-      is_clear =
-        sample.change is not some(change) or change.size() > clear_margin * sample.value.noise
-      moving.push(sample)
-    }
-  }
+  moving = without_repeats(samples[..end])
 
   // Values that stop dead have arrived, unless they've paused for about as long before. Those that
   // fade into the noise may still have far to go.
   quiet = samples.size - end
-  has_stopped = quiet >= 2 and (is_clear and quiet > 2 * longest_gap or end < 3)
+  stops_dead = moving.last()?.is_clear() != false and quiet > 2 * longest_pause(samples[..end])
+  has_stopped = quiet >= 2 and (stops_dead or end < 3)
   if has_stopped {
     spread = samples[end - 1..].map(sample => sample.value.sub(last).size()).max() else 0.0
     return :settled(Noisy { value: last.value, noise: last.noise + spread })
@@ -197,6 +188,35 @@ pub fn tidy<T: Scalar>(samples: [Sample<T>]) -> Tidied<T> fails Problem {
 
   if moving.size < 3 { fail :too_few_values }
   :moving(moving)
+}
+
+pub fn without_repeats<T: Scalar>(samples: [Sample<T>]) -> Samples<T> {
+  var kept = Samples<T>()
+  for at, sample in samples {
+    invariant kept.size < at or identical(kept, samples[..at])
+
+    // Among changes that are nearly noise, a repeat is just rounding, and has to keep its place.
+    if not sample.is_repeat() or kept.last()?.is_clear() == false { kept.push(sample) }
+  }
+
+  kept
+}
+
+fn Sample.is_repeat(self) -> Bool { @change?.size() == 0.0 }
+
+fn Sample.is_clear(self) -> Bool {
+  @change is not some(change) or change.size() > clear_margin * @value.noise
+}
+
+// The most repeats in a row.
+fn longest_pause<T: Scalar>(samples: [Sample<T>]) -> Int {
+  var pause = 0, longest = 0
+  for sample in samples {
+    pause = if sample.is_repeat() { pause + 1 } else { 0 }
+    longest = max(longest, pause)
+  }
+
+  longest
 }
 
 // Whether a value is as good as equal to both the next and the last. The last isn't enough, since a

@@ -1,0 +1,100 @@
+// Whether the changes are dying out, judged by how far the values move over long stretches.
+//
+// A pattern is only looked for in changes that are each far above their noise, so it can come from
+// a small start of the run. A long stretch shows through much more noise than its changes do.
+import ./noisy { Noisy, Scalar, whole }
+import ./samples { Sample, move_over, without_repeats }
+import ./steps { refinement, spacing_of }
+
+// From one half of the last quarter to the other, terms like 1/√n fall to a little less than this.
+const level_share = 0.95
+
+// Whether the changes have stopped shrinking for the last quarter of the run, and neither noise nor
+// uneven steps can account for that.
+pub fn has_stalled<T: Scalar>(given: [Sample<T>]) -> Bool {
+  samples = without_repeats(given)
+  if samples.size < 3 { return false }
+
+  // Each stretch begins with the sample that its first change starts from.
+  count = max(2, samples.size / 4)
+  quarter = samples.last_items(count + 1)
+  first_half = quarter.first_items(count / 2 + 1)
+  second_half = quarter.last_items(count / 2 + 1)
+  earlier = travel(first_half)
+  later = travel(second_half)
+  is_moving = is_beyond_noise(later, second_half)
+
+  // A deeper cut in the step moves converging values further, but less than in proportion.
+  if spacing_of(samples) == :uneven and cut_over(first_half) < level_share * cut_over(second_half) {
+    return is_moving
+      and later.size() / cut_over(second_half) >= earlier.size() / cut_over(first_half)
+  }
+
+  // A wave is better judged by its peaks, unless it collapses right after the last one.
+  if is_moving and any_grows(quarter) {
+    return peak(second_half) >= level_share * peak(first_half)
+      and later.size() >= 0.7 * earlier.size()
+  }
+
+  if exceeds(earlier, later) { return false }
+  if is_moving and later.size() >= level_share * earlier.size() { return true }
+
+  // Noise leaves it open, so the whole quarter is weighed against the one before.
+  if samples.size <= 2 * count { return false }
+  last = travel(quarter)
+  before = travel(samples[..samples.size - count].last_items(count + 1))
+  last.stands_out(8.0) and not exceeds(before, last)
+}
+
+// Rounding can hold terms level at one unit of their last place, which is twice their noise, and a
+// sequence's changes at two. It can only carry a sequence a few units one way.
+fn is_beyond_noise<T: Scalar>(traveled: Noisy<T>, stretch: [Sample<T>]) -> Bool {
+  traveled.size() > 2.5 * stretch[1..].sum(sample => sample.known_change().noise)
+    or traveled.stands_out(4.5)
+}
+
+// The sizes of the changes, added up.
+fn travel<T: Scalar>(stretch: [Sample<T>]) -> Noisy<T> {
+  // A sequence that never clearly turns back only has the noise of its two ends.
+  move = move_over(stretch)
+  turns_back = stretch[1..].any(sample => {
+    change = sample.known_change()
+    change.stands_out() and is_negative(change) != is_negative(move)
+  })
+
+  if not turns_back { return magnitude(move) }
+  var total = whole<T>(0)
+  for sample in stretch[1..] { total = total.add(magnitude(sample.known_change())) }
+  total
+}
+
+fn peak<T: Scalar>(stretch: [Sample<T>]) -> F64 {
+  stretch[1..].map(sample => sample.known_change().size()).max() else panic("it has a change")
+}
+
+// The logarithm of the factor by which the step shrinks.
+fn cut_over<T: Scalar>(stretch: [Sample<T>]) -> F64 {
+  List.filled_by(stretch.size - 1, at => refinement(stretch, at + 1).log1p()).sum()
+}
+
+fn any_grows<T: Scalar>(stretch: [Sample<T>]) -> Bool {
+  for at in 2..stretch.size {
+    change = stretch[at].known_change()
+    before = stretch[at - 1].known_change()
+    if change.size() - change.noise > before.size() + before.noise { return true }
+  }
+
+  false
+}
+
+// Whether one number is above the other, whatever their noise did.
+fn exceeds<T: Scalar>(number: Noisy<T>, other: Noisy<T>) -> Bool {
+  gap = number.sub(other)
+  gap.value.roughly() > gap.noise
+}
+
+fn magnitude<T: Scalar>(number: Noisy<T>) -> Noisy<T> {
+  if is_negative(number) { whole<T>(0).sub(number) } else { number }
+}
+
+fn is_negative<T: Scalar>(number: Noisy<T>) -> Bool { number.value.roughly() < 0.0 }
