@@ -58,3 +58,4 @@ README.md says where these fall short.
 - A named method keeps its own error in the list, even where the answer's is larger. A reliable answer prints no methods, whether or not one was named.
 - If the values may be exactly geometric within their noise, a reliable error is widened to reach every limit that they could then have. If that would take over eight times the error, it's left as it is, and the answer has no steady pattern.
 - For geometric values, Levin's method passes over an entry that they had already gone beyond by the middle of the run, unless neither it nor Wynn's has any other.
+- An entry in the first column of Wynn's or Levin's table has an error of at least eight times the amount by which its correction falls short of what the latest ratio calls for.

@@ -230,7 +230,40 @@ fn doublings(count: Int, table_size: Size) -> Picks {
 fn wynn<T: Scalar>(samples: [Sample<T>], picks: [Int]) -> Entry<T>? {
   values = picks.map(at => samples[at].value)
   columns = transforms.wynn(values)
-  best_entry(columns, ends_when_exact: not ended_by_chance(columns, values))
+  entry = try best_entry(columns, ends_when_exact: not ended_by_chance(columns, values))
+  allowing_for_the_tail(entry, samples)
+}
+
+// The first column of Wynn's or Levin's table rests on one ratio. If the table skips values, a
+// far-off early one can make that tiny, and the entry's correction and error with it. So the error
+// has to allow for any further move that the latest values call for.
+fn allowing_for_the_tail<T: Scalar>(take entry: Entry<T>, samples: [Sample<T>]) -> Entry<T>? {
+  claim if (old entry).is_finite() and result is some(kept) { kept.is_finite() }
+
+  if entry.depth > 1 { return entry }
+  latest = samples[samples.size - 1].value
+  shortfall = least_tail(samples) - distance(entry.limit, latest.value) - latest.noise
+  if not (selection.safety * shortfall > entry.error) { return entry }
+  Entry { ..entry, error: selection.safety * shortfall }.if_finite()
+}
+
+// How far the values have yet to go at their latest ratio, which is measured over as few of them as
+// the noise allows.
+fn least_tail<T: Scalar>(samples: [Sample<T>]) -> F64 {
+  last = samples.size - 1
+  var stride = 1
+  while 2 * stride <= last {
+    later = samples[last].value.sub(samples[last - stride].value)
+    fall = samples[last - stride].value.sub(samples[last - 2 * stride].value).sub(later)
+    if fall.stands_out() {
+      least = max(later.size() - later.noise, 0.0)
+      return least * (least / (fall.size() + fall.noise))
+    }
+
+    stride *= 3
+  }
+
+  0.0
 }
 
 // Two equal entries end Wynn's table before their column has a third. They were only equal by
@@ -250,7 +283,7 @@ fn ended_by_chance<T: Scalar>(columns: Columns<T>, values: [Noisy<T>]) -> Bool {
 type Remainder = t | u
 
 fn levin<T: Scalar>(samples: [Sample<T>], picks: [Int], kind: Remainder) -> Entry<T>? {
-  best_entry(transforms.fit(picks.filter_map(at => {
+  points = picks.filter_map(at => {
     node = step_at(samples, at)
     change = try samples[at].change
     remainder = match kind {
@@ -259,7 +292,9 @@ fn levin<T: Scalar>(samples: [Sample<T>], picks: [Int], kind: Remainder) -> Entr
     }
 
     Point { value: samples[at].value, remainder, node }
-  })))
+  })
+
+  allowing_for_the_tail(try best_entry(transforms.fit(points)), samples)
 }
 
 // Richardson's table removes the powers order, order + gap, order + 2 gap and so on of the step.
