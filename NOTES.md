@@ -59,3 +59,4 @@ README.md says where these fall short.
 - If the values may be exactly geometric within their noise, a reliable error is widened to reach every limit that they could then have. If that would take over eight times the error, it's left as it is, and the answer has no steady pattern.
 - For geometric values, Levin's method passes over an entry that they had already gone beyond by the middle of the run, unless neither it nor Wynn's has any other.
 - An entry in the first column of Wynn's or Levin's table has an error of at least eight times the amount by which its correction falls short of what the latest ratio calls for.
+- Values that move one way are about to turn round if their ratio falls faster and faster, or is on its way to doing so. They have no steady pattern, and the thousandth is then of the distance from the last value to the limit. Richardson or Wynn has to meet it, beyond the first column.

@@ -225,7 +225,9 @@ fn from_tables<T: Scalar>(
       }
     }
 
-    judged = answer.judge(shown, observed, moving[moving.size / 2].value.value)
+    // Values all but stand still at a turn, so any table gets close to them there.
+    start = if observed.is_turning { moving.size - 1 } else { moving.size / 2 }
+    judged = answer.judge(shown, observed, moving[start].value.value)
     return if unused == 0 {
       judged
     } else {

@@ -72,11 +72,11 @@ fn brief(x: F64) -> Text {
 // A table only gets that close if the values really do fit it.
 const decisive_share = 0.001
 
-// Takes the estimate with the least error as the limit. `midway` is the middle one of the values.
+// Takes the estimate with the least error as the limit. `start` is the first of those later values.
 pub fn judge<T: Scalar>(
   take estimates: List<Estimate<T>>,
   pattern: Pattern,
-  midway: T,
+  start: T,
 ) -> Answer<T> {
   require not estimates.is_empty()
 
@@ -86,7 +86,7 @@ pub fn judge<T: Scalar>(
   claim if all_agree(old estimates) and pattern.is_steady { result is :reliable(_) }
   claim if all_finite(old estimates) and pattern.is_of_moving_values() { result.is_well_made() }
   claim if result is :reliable(found) and not pattern.is_steady {
-    not pattern.has_stalled and found.error <= 0.001 * distance(found.limit, midway)
+    not pattern.has_stalled and found.error <= 0.001 * distance(found.limit, start)
   }
 
   best = estimates.min_by(estimate => estimate.error) else panic("there's an estimate")
@@ -113,13 +113,22 @@ pub fn judge<T: Scalar>(
   }
 
   // A table fits a wave that never dies out just as closely, and takes its middle for the limit.
-  is_decisive =
-    not pattern.has_stalled and best.error <= decisive_share * distance(best.limit, midway)
+  is_decisive = not pattern.has_stalled
+    and best.error <= decisive_share * distance(best.limit, start)
+    and (not pattern.is_turning or estimates.any(estimate => fits_a_turn(estimate, start)))
   if pattern.is_steady or is_decisive {
     :reliable(finding)
   } else {
     :unreliable(finding, :no_steady_pattern)
   }
+}
+
+// Levin's table stands still at a turn, since it takes the limit to be where the changes vanish. A
+// first column can't fit one either, and only stands still by chance.
+fn fits_a_turn<T: Scalar>(estimate: Estimate<T>, start: T) -> Bool {
+  estimate.method != :levin
+    and estimate.depth > 1
+    and estimate.error <= decisive_share * distance(estimate.limit, start)
 }
 
 // The answer to give if the tables had to do without the latest value.

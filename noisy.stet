@@ -125,6 +125,9 @@ pub fn Noisy.to_float(self) -> Noisy<F64> { rounded(@value.roughly(), @noise) }
 // Whether the number is more than `margin` times its noise away from zero.
 pub fn Noisy.stands_out(self, margin: F64 = 1.0) -> Bool { @size() > margin * @noise }
 
+// Whether the number is above zero, whatever its noise did.
+pub fn Noisy.is_positive(self) -> Bool { @value.roughly() > @noise }
+
 pub fn Noisy.add(self, other: Noisy<T>) -> Noisy<T> {
   rounded(@value.plus(other.value), @noise + other.noise)
 }

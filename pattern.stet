@@ -38,6 +38,9 @@ pub data Pattern {
 
   // Whether irregular changes fell at first, but have lately stopped falling.
   has_stalled: Bool = false,
+
+  // Whether the changes are heading through zero, so that the values will turn round.
+  is_turning: Bool = false,
 }
 
 // Values that are still moving aren't called settled, and their order is a number if it's known.
@@ -107,7 +110,16 @@ pub fn classify<T: Scalar>(all: [Sample<T>]) -> Pattern fails Problem {
     return by_steps(samples, spacing)
   }
 
-  if is_short or was_growing or is_collapsing(ratios) { pattern.is_steady = false }
+  // If fast changes have gone on far into their noise, any turn is already among the later values.
+  has_faded = 5 * samples.size <= 4 * all.size and ratios[ratios.size - 1].size() < 0.75
+  pattern.is_turning = pattern.convergence == :geometric
+    and not has_faded
+    and (is_collapsing(ratios) or is_nearing_collapse(samples))
+
+  if is_short or was_growing or is_collapsing(ratios) or pattern.is_turning {
+    pattern.is_steady = false
+  }
+
   pattern
 }
 
@@ -140,6 +152,14 @@ fn block_size<T: Scalar>(samples: [Sample<T>]) -> Int {
   narrow = max(1, samples.size / 32)
   move = samples[samples.size - 1].value.sub(samples[samples.size - 1 - narrow].value)
   if move.stands_out(clear_margin.powi(3)) { narrow } else { wide_block(samples.size) }
+}
+
+// How far the values moved over each of the last `count` blocks.
+fn last_moves<T: Scalar>(samples: [Sample<T>], block: Int, count: Size) -> List<Noisy<T>> {
+  List.filled_by(count, at => {
+    end = samples.size - 1 - (count - 1 - at) * block
+    samples[end].value.sub(samples[end - block].value)
+  })
 }
 
 // Each change divided by the one before. A ratio that can't be formed is growth beyond measure.
@@ -231,6 +251,23 @@ fn is_collapsing(ratios: [Noisy<F64>]) -> Bool {
   [first, second, third] = ratios.last_items(3) else return false
   noise = first.noise + second.noise + third.noise
   second.size() - third.size() > max(first.size() - second.size(), 0.0) + 4.0 * noise
+}
+
+// Well before that, their slope falls faster and faster, or on below 0. The slope of changes that
+// are really geometric levels off at 0.
+fn is_nearing_collapse<T: Scalar>(samples: [Sample<T>]) -> Bool {
+  block = wide_block(samples.size)
+  sizes = last_moves(samples, block, min(5, samples.size - 1))
+  var slopes = List<Noisy<F64>>()
+  for end in 3..=sizes.size {
+    slope = (slope_of(sizes[end - 3..end], 3.0) catch _ { return false }) else return false
+    slopes.push(slope.now)
+  }
+
+  [before, now] = slopes.last_items(2) else return false
+  fall = before.sub(now)
+  is_quickening = slopes.size == 3 and fall.sub(slopes[0].sub(before)).is_positive()
+  fall.is_positive() and (is_quickening or now.value + now.noise < 0.0)
 }
 
 fn irregular<T: Scalar>(changes: [Noisy<T>]) -> Pattern fails Problem {
@@ -338,15 +375,7 @@ fn monotone<T: Scalar>(samples: [Sample<T>], changes: [Noisy<T>]) -> Pattern fai
   claim if succeeds { result.is_of_moving_values() }
 
   block = block_size(samples)
-  sizes = if block == 1 {
-    changes.last_items(4).list()
-  } else {
-    List.filled_by(4, at => {
-      end = samples.size - 1 - (3 - at) * block
-      samples[end].value.sub(samples[end - block].value)
-    })
-  }
-
+  sizes = if block == 1 { changes.last_items(4).list() } else { last_moves(samples, block, 4) }
   geometric = Pattern { convergence: :geometric, order: last_ratio(changes), is_steady: true }
   spaces = F64(samples.size) / F64(block)
   slope = slope_of(sizes, spaces) else return geometric

@@ -36,14 +36,14 @@ pub fn has_stalled<T: Scalar>(given: [Sample<T>]) -> Bool {
       and later.size() >= 0.7 * earlier.size()
   }
 
-  if exceeds(earlier, later) { return false }
+  if earlier.sub(later).is_positive() { return false }
   if is_moving and later.size() >= level_share * earlier.size() { return true }
 
   // Noise leaves it open, so the whole quarter is weighed against the one before.
   if samples.size <= 2 * count { return false }
   last = travel(quarter)
   before = travel(samples[..samples.size - count].last_items(count + 1))
-  last.stands_out(8.0) and not exceeds(before, last)
+  last.stands_out(8.0) and not before.sub(last).is_positive()
 }
 
 // Rounding can hold terms level at one unit of their last place, which is twice their noise, and a
@@ -85,12 +85,6 @@ fn any_grows<T: Scalar>(stretch: [Sample<T>]) -> Bool {
   }
 
   false
-}
-
-// Whether one number is above the other, whatever their noise did.
-fn exceeds<T: Scalar>(number: Noisy<T>, other: Noisy<T>) -> Bool {
-  gap = number.sub(other)
-  gap.value.roughly() > gap.noise
 }
 
 fn magnitude<T: Scalar>(number: Noisy<T>) -> Noisy<T> {
