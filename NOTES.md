@@ -3,7 +3,7 @@
 ## Open questions about the spec
 - Should rule 3 outrank "it's the only method listed"? Listing just the named method would hide those that disagree with it. So where the methods disagree, the answer has the named method's limit, but keeps that doubt and lists each one. An example is 30 terms of (-1)^(n+1)/n + 0.001/n², with Wynn.
 - Should the error of such an answer reach each method's limit, as the usual answer's does? I follow the ticket, so it's the larger of the method's own and the usual answer's. That reaches the usual limit, but can fall short of a third method's on the far side of it.
-- Should rule 15 cover three values at uneven steps, or numbers rounded to 15 digits? I take it that it doesn't. Any three values are geometric, so it would cost ordinary three-grid studies their answers, and rule 4 stops at 14 digits.
+- Should rule 15 cover values at uneven steps, or numbers rounded to 15 digits? I take it that it doesn't. Any three values look geometric, and so do first-order ones at steps 0.4, 0.3, 0.2, 0.1, so it would cost ordinary grid studies their answers. Rule 4 stops at 14 digits.
 
 ## Rules that must always hold
 1. In exact fractions, a convergent geometric series gives me its exact sum.

@@ -9,8 +9,9 @@ import ./steps { spacing_of }
 // Widens `error` to reach the limit of every geometric sequence that the values may be. It's
 // infinite if noise leaves room for a ratio of 1.
 pub fn error_to_cover<T: Scalar>(samples: [Sample<T>], limit: T, error: F64) -> F64 {
-  // Any three values are geometric, but their steps may say that these aren't.
-  if samples.size == 3 and spacing_of(samples) == :uneven { return error }
+  // At uneven steps, values can look geometric by chance. First-order ones at 0.4, 0.3, 0.2 and 0.1
+  // even have a ratio of 1.
+  if spacing_of(samples) == :uneven { return error }
 
   // These bound the distance from `limit`, and cross if no geometric sequence fits.
   var low = -F64.infinity(), high = F64.infinity(), stride = (samples.size - 1) / 2

@@ -25,9 +25,12 @@ pub fn has_stalled<T: Scalar>(given: [Sample<T>]) -> Bool {
   is_moving = is_beyond_noise(later, second_half)
 
   // A deeper cut in the step moves converging values further, but less than in proportion.
-  if spacing_of(samples) == :uneven and cut_over(first_half) < level_share * cut_over(second_half) {
-    return is_moving
-      and later.size() / cut_over(second_half) >= earlier.size() / cut_over(first_half)
+  if spacing_of(samples) == :uneven {
+    deepening = cut_over(second_half) / cut_over(first_half)
+    if deepening > 1.0 + 1e-9 {
+      return is_moving
+        and later.size() + later.noise >= deepening * (earlier.size() - earlier.noise)
+    }
   }
 
   // A wave is better judged by its peaks, unless it collapses right after the last one.

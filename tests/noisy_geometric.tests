@@ -30,11 +30,9 @@ test "so do three grids whose noise leaves room for a ratio of 1" {
 }
 
 test "an error that falls a little short of the limit is widened" {
-  // These are within the noise of -8.249157 times the powers of 0.1244251.
-  values = [-1.0264001, -0.1277062, -0.0158881, -0.0019799, -0.0002449, -0.0000312]
-  answer = sequence(values, [1.0, 0.5, 0.2, 0.1, 0.05, 0.02], noise: 5e-6)
-  expect finds(answer, 0.0, within: 3e-5)
-  expect answer.finding().estimates.all(estimate => estimate.error < answer.finding().error)
+  answer = sequence(first(7, n => (0.0887 + 1.2 * 0.34.pow(n)).round_to(3)), Steps.halved.list(7))
+  expect finds(answer, 0.0887, within: 0.003)
+  expect answer.finding().estimates.any(estimate => estimate.error < answer.finding().error)
 }
 
 test "terms that show their ratio clearly stay reliable and precise" {

@@ -116,3 +116,14 @@ test "nor does a long climb, though its rounding could account for any one chang
   terms = first(count, n => 0.5.pow(n) + F64(tenths_of_a_unit) * 1e-7)
   expect not each<Accuracy>(:guessed, :stated).trusts(terms, [], places: 6, as_sums: true)
 }
+
+test "uneven steps account for equal changes, however slightly their cuts deepen" {
+  steps = first(each(3, 5, 20), n => 1.0 - n / 100.0)
+  expect finds(sequence(steps.map(h => 0.7.sqrt() + h), steps), 0.7.sqrt())
+}
+
+test "but not for a climb that goes on whatever the cuts are" {
+  steps = List.filled_by(each(100..=112), at => [1.0, 0.5, 0.2][at % 3] * 0.1.powi(at / 3))
+  terms = first(steps.size, n => max(n.powi(-3), 1e-6 * n))
+  expect not Accuracy.guessed.trusts(terms, steps, places: 6, as_sums: false)
+}
