@@ -20,3 +20,40 @@ test "alternating terms that shrink by fits and starts get an honest sum" {
   terms = [1, -5, 7, -11, 13, -17, 19, -23, 25].map(n => 1.0 / F64(n))
   expect is_honest(series(terms[..each(5..=9)]), pi / 12.0.sqrt())
 }
+
+type Percent = Int where 10 <= it <= 99
+type Places = Int where 2 <= it <= 8
+type Units = Int where 10 <= it <= 100_000
+type Stretch = Int where 100 <= it <= 300
+
+test "any rounded iteration that has arrived gets an honest answer" (
+  percent: Percent,
+  places: Places,
+  units: Units,
+  stretch: Stretch,
+) {
+  ratio = each(1.0, -1.0) * F64(percent) / 100.0
+  unit = F64.from_decimal(1, -places)
+
+  // It starts that many units away, and goes on for at least as long as it takes to round to this.
+  limit = 200_001.0 * unit
+  arrival = (-F64(2 * units).ln() / ratio.abs().ln()).floor().to_int() else panic("it's small")
+  count = 4 + arrival * stretch / 100
+  values = first(count, n => (limit + F64(units) * unit * ratio.pow(n - 1.0)).round_to(places))
+  expect is_honest(sequence(values, noise: each<F64?>(none, unit / 2.0)), limit)
+}
+
+type Gap = Int where 1 <= it <= 6
+type Count = Int where 5 <= it <= 40
+
+test "any alternating reciprocals with two gaps in turn are answered, at any length" (
+  start: Gap,
+  gaps: [Gap; 2],
+  count: Count,
+) {
+  terms = List.filled_by(count, at => {
+    (-1.0).powi(at) / F64(start + (at + 1) / 2 * gaps[0] + at / 2 * gaps[1])
+  })
+
+  expect series(terms, noise: 0.0) succeeds
+}
