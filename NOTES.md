@@ -60,3 +60,5 @@ README.md says where these fall short.
 - For geometric values, Levin's method passes over an entry that they had already gone beyond by the middle of the run, unless neither it nor Wynn's has any other.
 - An entry in the first column of Wynn's or Levin's table has an error of at least eight times the amount by which its correction falls short of what the latest ratio calls for.
 - Values that move one way are about to turn round if their ratio falls faster and faster, or is on its way to doing so. They have no steady pattern, and the thousandth is then of the distance from the last value to the limit. Richardson or Wynn has to meet it, beyond the first column.
+- Five or more values that would be refused, and have no reliable start, get a rough answer if they plainly converge, and their changes haven't stopped shrinking. Values that end in noise plainly converge if their later half spreads under three quarters as far as the quarter before it, or if their last quarter is at rest and they've come eight times as far as it spreads. So do values whose last six changes alternate, shrink each time at a pace that goes up and down, and fall by a quarter in all.
+- A rough answer is Wynn's estimate, or the last value if that has less error, which is eight times the spread of the later half with its noise. The last value is listed as Wynn's, at depth 0. Powers don't change a rough answer.

@@ -30,7 +30,7 @@ pub fn analyze<T: Scalar>(
   }
 
   claim if succeeds {
-    result.is_consistent() and result.basis is not :shorter_call(_)
+    result.is_consistent() and result.basis is not :shorter_call(_) | :rough
   }
 
   claim if succeeds and given.size <= 3 { given.size == 3 and result.basis is :all }

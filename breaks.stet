@@ -34,6 +34,7 @@ pub type Basis<T: Scalar> =
   | before_break(Int)                 // That many, since the later ones left their pattern.
   | before_wavering(Int, Finding<T>)  // That many, whose limit is borne out by this, from them all.
   | shorter_call(Int)                 // That many, as if the caller had given no more.
+  | rough                             // All of them, though they show no pattern.
 
 pub data Outcome<T: Scalar> { answer: Answer<T>, basis: Basis<T> = :all }
 
@@ -139,7 +140,7 @@ pub fn weigh<T: Scalar>(
 ) -> Outcome<T> {
   claim if whole.is_sound() and earlier.found.is_sound() { result.answer.is_sound() }
 
-  claim result.is_consistent() and result.basis is not :shorter_call(_)
+  claim result.is_consistent() and result.basis is not :shorter_call(_) | :rough
 
   // A doubt about the whole never gives way to a reliable answer.
   claim identical(result.answer, whole)

@@ -8,6 +8,7 @@ import ./geometric { converges_geometrically, is_geometric_sum }
 import ./noisy { Scalar }
 import ./precision { Precision }
 import ./problem { Problem }
+import ./rough
 import ./samples { Fewest, Sample, Samples, all_numbers, of_sequence, of_series }
 
 // How floats and fractions differ as input.
@@ -90,11 +91,16 @@ pub fn Call.respond(self, given: [Sample<T>]) -> Outcome<T> fails Problem {
     succeeds and reports(result.answer, found, has_steps: given[0].step is not none)
   }
 
-  // A refusal can only give way to what a shorter call would reliably have said.
+  // A refusal can only give way to what a shorter call would reliably have said, or else to a rough
+  // answer that's in doubt.
   claim if succeeds and @answer(given) fails _ {
     result.answer is :unreliable(found, :later_left_out)
-      and @last_reliable() is some((_, earlier))
-      and identical(earlier, found)
+        and @last_reliable() is some((_, earlier))
+        and identical(earlier, found)
+      or result.basis is :rough
+        and result.answer is :unreliable(unclear, :no_steady_pattern)
+        and unclear.convergence == :irregular
+        and @has_no_reliable_start()
   }
 
   claim if succeeds
@@ -137,8 +143,12 @@ pub fn Call.respond(self, given: [Sample<T>]) -> Outcome<T> fails Problem {
   }
 
   @answer(given) catch problem {
-    (count, found) = @last_reliable() else fail problem
-    Outcome { answer: :unreliable(found, :later_left_out), basis: :shorter_call(count) }
+    if @last_reliable() is some((count, found)) {
+      return Outcome { answer: :unreliable(found, :later_left_out), basis: :shorter_call(count) }
+    }
+
+    found = rough.finding(given, @table_size) else fail problem
+    Outcome { answer: :unreliable(found, :no_steady_pattern), basis: :rough }
   }
 }
 
@@ -202,8 +212,11 @@ pub fn Call.diverges_if_exact(self) -> Bool { @as_exact().diverges() }
 
 // The same, for a call that states its noise.
 pub fn Call.diverges(self) -> Bool {
-  _ = @plain_answer(@samples()) catch problem {
-    return problem == :not_converging and not @has_plain_start()
+  given = @samples() catch _ { return false }
+  _ = @plain_answer(given) catch problem {
+    return problem == :not_converging
+      and not @has_plain_start()
+      and rough.finding(given, @table_size) is none
   }
 
   false

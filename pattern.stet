@@ -123,6 +123,19 @@ pub fn classify<T: Scalar>(all: [Sample<T>]) -> Pattern fails Problem {
   pattern
 }
 
+// Whether the last changes are too noisy to have a part in the pattern.
+pub fn ends_in_noise<T: Scalar>(samples: [Sample<T>]) -> Bool {
+  clear_start(samples).size < samples.size
+    or not samples[samples.size - 1].known_change().stands_out(2.0)
+}
+
+// Whether the changes alternate and shrink every time, with a slope that goes up and down.
+pub fn zigzags<T: Scalar>(changes: [Noisy<T>]) -> Bool {
+  ratios = ratios_of(changes) catch _ { return false }
+  slopes = slopes_of(changes)
+  ratios.all(ratio => ratio.value < 0.0) and not slopes.is_empty() and turns(slopes) > 0
+}
+
 // Early terms often behave differently, and it's the later ones that lead to the limit.
 fn later_half<T: Scalar>(changes: [Noisy<T>]) -> [Noisy<T>] {
   changes.last_items(max(4, changes.size / 2))
@@ -257,13 +270,7 @@ fn is_collapsing(ratios: [Noisy<F64>]) -> Bool {
 // are really geometric levels off at 0.
 fn is_nearing_collapse<T: Scalar>(samples: [Sample<T>]) -> Bool {
   block = wide_block(samples.size)
-  sizes = last_moves(samples, block, min(5, samples.size - 1))
-  var slopes = List<Noisy<F64>>()
-  for end in 3..=sizes.size {
-    slope = (slope_of(sizes[end - 3..end], 3.0) catch _ { return false }) else return false
-    slopes.push(slope.now)
-  }
-
+  slopes = slopes_of(last_moves(samples, block, min(5, samples.size - 1)))
   [before, now] = slopes.last_items(2) else return false
   fall = before.sub(now)
   is_quickening = slopes.size == 3 and fall.sub(slopes[0].sub(before)).is_positive()
@@ -326,6 +333,17 @@ fn slope_of<T: Scalar>(sizes: [Noisy<T>], spaces: F64) -> Slope? fails Problem {
     }
     else => none
   }
+}
+
+// The slope of each three neighbors. It's empty unless every size is below the one before.
+fn slopes_of<T: Scalar>(sizes: [Noisy<T>]) -> List<Noisy<F64>> {
+  var slopes = List<Noisy<F64>>()
+  for end in 3..=sizes.size {
+    slope = (slope_of(sizes[end - 3..end], 3.0) catch _ { return [] }) else return []
+    slopes.push(slope.now)
+  }
+
+  slopes
 }
 
 // The slope of terms like r^n/n fades away as n grows, and that of a true power doesn't.

@@ -193,7 +193,8 @@ fn on_kept_values<T: Input>(
     result.finding().allows_for_correction(given[2].value.value)
   }
 
-  claim if succeeds and (plain.basis is not :shorter_call(_) or plain.answer is :unreliable(_, _)) {
+  claim if succeeds
+      and (plain.basis is not :shorter_call(_) | :rough or plain.answer is :unreliable(_, _)) {
     is_borne_out(result, given, powers, call.table_size)
   }
 
@@ -201,6 +202,7 @@ fn on_kept_values<T: Input>(
     :all => with_powers(call, given, plain, powers)
     :before_break(count) | :before_wavering(count, _) =>
       with_powers(call, given[..count], plain, powers)
+    :rough => plain.answer
     :shorter_call(count) if call.first(count).exact_sum() is not none => plain.answer
     :shorter_call(count) => with_powers(call, call.first(count).samples(), plain, powers)
   }

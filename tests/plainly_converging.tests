@@ -1,5 +1,5 @@
 // Values that plainly converge get an answer, even where their pattern can't be made out.
-import extrapolate { sequence, series }
+import extrapolate { Method, sequence, series }
 import math { pi }
 import ./judging { Steps, first, is_honest }
 
@@ -19,6 +19,19 @@ test "so does a grid study that has reached its last digit" {
 test "alternating terms that shrink by fits and starts get an honest sum" {
   terms = [1, -5, 7, -11, 13, -17, 19, -23, 25].map(n => 1.0 / F64(n))
   expect is_honest(series(terms[..each(5..=9)]), pi / 12.0.sqrt())
+}
+
+test "such an answer is in doubt, and lists only Wynn" {
+  values = [1.883, 1.893, 1.895, 1.896, 1.896]
+  answer = sequence(values, method: each<Method?>(none, :wynn, :levin))
+  expect answer is :unreliable(found, :no_steady_pattern)
+    and found.convergence == :irregular
+    and found.estimates is [only]
+    and only.method == :wynn
+}
+
+test "rounding doesn't get the harmonic series one" {
+  expect series(first(each(7, 100, 1000), n => (1.0 / n).round_to(4))) fails :not_converging
 }
 
 type Percent = Int where 10 <= it <= 99
