@@ -172,6 +172,25 @@ test "the error of a disagreement isn't widened again from the named limit" {
     and (found.limit - usual.limit).abs() < found.error < (found.limit - wynn.limit).abs()
 }
 
+test "a named limit covers the truth where the usual one does" {
+  terms = List.filled_by(22, at => (-1.0).powi(at) / F64(at + 1) + 0.01 / F64(at + 1).powi(2))
+  expect series(terms, method: :levin) is :reliable(found)
+    and found.limit.round_to(6) == 0.709013
+    and found.error.round_to(6) == 0.000632
+    and (found.limit - 0.7095965).abs() <= found.error
+    and found.estimates is [own]
+    and own.error.round_to(6) == 0.000227
+}
+
+test "a disagreement's error reaches a method on the far side of the usual limit" {
+  values = List.filled_by(24, at => 2.0 + F64(at + 1).powi(-3) - 0.1 / F64(at + 1))
+  expect sequence(values, powers: [1.0], method: :levin) is :unreliable(found, :methods_disagree)
+    and found.limit.round_to(5) == 1.98797
+    and found.error.round_to(4) == 0.0295
+    and found.estimates is [_, wynn, _]
+    and (found.limit - wynn.limit).abs() <= found.error
+}
+
 test "the method stays the same as the series changes" {
   method = each(Method.richardson, Method.levin)
   for hundredths in 150..=300 {
