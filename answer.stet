@@ -196,13 +196,14 @@ pub spec fn Answer.is_well_made(self) -> Bool {
 }
 
 // What holds of every answer. Where methods disagree, the named one needn't have the least error of
-// those that are shown, and the error needn't reach each of them from its limit.
+// those that are shown, but the error still reaches each of them.
 pub spec fn Answer.is_sound_for(self, method: Method?) -> Bool {
   @is_sound()
     or self is :unreliable(found, :methods_disagree)
       and found.has_numbers()
       and found.convergence != :settled
       and not all_agree(found.estimates)
+      and found.reaches_each_estimate()
       and any named in found.estimates {
         named.method == method
           and identical(named.limit, found.limit)
@@ -231,12 +232,14 @@ pub spec fn Answer.is_named_from(self, usual: Answer<T>, method: Method) -> Bool
   }
 }
 
-// It claims no less error than the usual answer, has its class and order, and hides no doubt and no
-// method that disagrees.
+// Its error covers all that the usual answer's does. It has that one's class and order, and hides
+// no doubt and no method that disagrees.
 pub spec fn Answer.is_as_cautious_as(self, usual: Answer<T>) -> Bool {
   found = @finding()
   before = usual.finding()
   found.error >= before.error
+    and (identical(found.limit, before.limit)
+      or found.error >= before.error + distance(found.limit, before.limit))
     and found.convergence == before.convergence
     and identical(found.order, before.order)
     and (usual is not :unreliable(_, doubt) or self is :unreliable(_, kept) and kept == doubt)
