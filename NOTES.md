@@ -1,8 +1,6 @@
 # Notes
 
 ## Open questions about the spec
-- Should rule 3 outrank "it's the only method listed"? Listing just the named method would hide those that disagree with it. So where the methods disagree, the answer has the named method's limit, but keeps that doubt and lists each one. An example is 30 terms of (-1)^(n+1)/n + 0.001/n², with Wynn.
-- Should the error of such an answer reach each method's limit, as the usual answer's does? I follow the ticket, so it's the larger of the method's own and the usual answer's. That reaches the usual limit, but can fall short of a third method's on the far side of it.
 - Should rule 15 cover values at uneven steps, or numbers rounded to 15 digits? I take it that it doesn't. Any three values look geometric, and so do first-order ones at steps 0.4, 0.3, 0.2, 0.1, so it would cost ordinary grid studies their answers. Rule 4 stops at 14 digits.
 
 ## Rules that must always hold
@@ -22,6 +20,8 @@
 14. Naming a method never changes whether I'm refused, or why.
 15. Rounding a convergent geometric series or sequence, or stating its noise, never gets me a reliable answer that misses its limit, unless the values look settled.
 16. If my terms or changes have stopped shrinking for the last quarter of the run, and neither noise nor uneven steps can account for that stretch, I never get a reliable limit.
+17. With a named method, my error covers all that the usual answer's does.
+18. The error of a disagreement reaches each method's limit, whether or not I name one.
 
 ## Aims
 README.md says where these fall short.
@@ -47,7 +47,7 @@ README.md says where these fall short.
 - A method isn't listed if all of its tables end before they have an entry whose error can be estimated as a float.
 - Two equal entries that end Wynn's table count as exact, unless the values go back far enough for a third and it's clearly different.
 - Tables start from the latest value. If a zero divisor there leaves them all empty, the earlier values are used, and the answer is unreliable.
-- An error is a float even for fractions. It's 0 only if nothing was left to estimate, and a call fails if it's too large for a float. Only a disagreement, which always has to be reported, can have an infinite error.
+- An error is a float even for fractions. It's 0 only if nothing was left to estimate, and a call fails if it's too large for a float. Only a disagreement, which always has to be reported, and a named method, which can't bring on a refusal, can have an infinite error.
 - Sizes are compared as floats too. So irregular fractions that are all below 5e-324 are refused, and estimates that differ by less than that agree.
 - Bad powers are refused before any other bad input.
 - If a start is reliable only thanks to its powers, and the whole would be refused, rule 5 comes first. I get that start's answer, as unreliable, with the later values left out.

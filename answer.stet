@@ -99,16 +99,7 @@ pub fn judge<T: Scalar>(
   }
 
   if not estimates.all(a => estimates.all(b => agree(a, b))) {
-    // Any of the methods may be the right one, so the error reaches them all.
-    for at, estimate in estimates {
-      invariant if all_finite(estimates) {
-        best.error <= finding.error
-          and every done in estimates[..at] { distance(best.limit, done.limit) <= finding.error }
-      }
-
-      finding.error = max(finding.error, distance(best.limit, estimate.limit))
-    }
-
+    finding.error = reaching_each(estimates, best.limit, best.error)
     return :unreliable(finding, :methods_disagree)
   }
 
@@ -121,6 +112,32 @@ pub fn judge<T: Scalar>(
   } else {
     :unreliable(finding, :no_steady_pattern)
   }
+}
+
+// Where methods disagree, any of them may be the right one, so the error is widened to reach them.
+fn reaching_each<T: Scalar>(estimates: [Estimate<T>], limit: T, error: F64) -> F64 {
+  spec has_numbers = all_finite(estimates) and limit.is_number() and not error.is_nan()
+
+  claim if has_numbers {
+    error <= result and every made in estimates { distance(limit, made.limit) <= result }
+  }
+
+  claim if has_numbers {
+    result == error or any made in estimates { result == distance(limit, made.limit) }
+  }
+
+  var widened = error
+  for at, estimate in estimates {
+    invariant if has_numbers {
+      error <= widened
+        and (every done in estimates[..at] { distance(limit, done.limit) <= widened })
+        and (widened == error or any made in estimates { widened == distance(limit, made.limit) })
+    }
+
+    widened = max(widened, distance(limit, estimate.limit))
+  }
+
+  widened
 }
 
 // Levin's table stands still at a turn, since it takes the limit to be where the changes vanish. A
@@ -162,15 +179,19 @@ pub fn by_method<T: Scalar>(take usual: Answer<T>, method: Method?) -> Answer<T>
     return if usual is :reliable(_) { :unreliable(found, :method_unavailable) } else { usual }
   }
 
-  // A disagreement has to show each method, whichever was named.
-  shown: List<Estimate<T>> = if usual is :unreliable(_, :methods_disagree) {
-    found.estimates
+  error = max(named.error, found.error + distance(named.limit, found.limit))
+
+  // A disagreement has to show and reach each method. That sum does, unless it was rounded down.
+  chosen = if usual is :unreliable(_, :methods_disagree) {
+    Finding {
+      ..found,
+      limit: named.limit,
+      error: reaching_each(found.estimates, named.limit, error),
+    }
   } else {
-    [named]
+    Finding { ..found, limit: named.limit, error, estimates: [named] }
   }
 
-  error = max(named.error, found.error)
-  chosen = Finding { ..found, limit: named.limit, error, estimates: shown }
   match usual {
     :reliable(_) => :reliable(chosen)
     :unreliable(_, doubt) => :unreliable(chosen, doubt)
@@ -195,10 +216,12 @@ pub spec fn Answer.is_well_made(self) -> Bool {
     and (all_agree(found.estimates) or found.reaches_each_estimate())
 }
 
-// What holds of every answer. Where methods disagree, the named one needn't have the least error of
-// those that are shown, but the error still reaches each of them.
+// What holds of every answer. A named method's error may overflow, since it mustn't bring on a
+// refusal. Where methods disagree, it needn't have the least error of those that are shown, but the
+// answer's error still reaches each of them.
 pub spec fn Answer.is_sound_for(self, method: Method?) -> Bool {
   @is_sound()
+    or method is not none and @is_well_made()
     or self is :unreliable(found, :methods_disagree)
       and found.has_numbers()
       and found.convergence != :settled
@@ -224,9 +247,13 @@ pub spec fn Answer.is_named_from(self, usual: Answer<T>, method: Method) -> Bool
   }
 
   (self is :reliable(_)) == (usual is :reliable(_)) and any named in before.estimates {
+    error = max(named.error, before.error + distance(named.limit, before.limit))
     named.method == method
       and identical(found.limit, named.limit)
-      and found.error == max(named.error, before.error)
+      and (found.error == error
+        or usual is :unreliable(_, :methods_disagree) and any made in before.estimates {
+          error < found.error == distance(named.limit, made.limit)
+        })
       and (usual is :unreliable(_, :methods_disagree)
         or found.estimates.size == 1 and found.shows_first(named))
   }

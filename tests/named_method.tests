@@ -158,18 +158,18 @@ test "methods that disagree are each shown, beside the named one's limit" {
   answer = series(terms, method: method)
   expect answer is :unreliable(found, :methods_disagree)
     and found.limit == limit_listed_for(method, usual)
-    and found.error == usual.finding().error
+    and found.error == usual.finding().error + (found.limit - usual.finding().limit).abs()
   expect "{answer}".contains("Wynn: 0.69") and "{answer}".contains("Levin: 0.69")
   expect series(terms, method: :richardson) == usual
 }
 
-test "the error of a disagreement isn't widened again from the named limit" {
+test "the error of a disagreement is widened again from the named limit" {
   values = List.filled_by(20, at => 0.7.sqrt() + F64(at + 1).powi(-2) + 0.06 / F64(at + 1))
   usual = sequence(values).finding()
   expect sequence(values, method: :levin) is :unreliable(found, :methods_disagree)
-    and found.error == usual.error
+    and found.error == usual.error + (found.limit - usual.limit).abs()
     and found.estimates is [_, wynn, _]
-    and (found.limit - usual.limit).abs() < found.error < (found.limit - wynn.limit).abs()
+    and usual.error < (found.limit - wynn.limit).abs() <= found.error
 }
 
 test "a named limit covers the truth where the usual one does" {

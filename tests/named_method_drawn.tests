@@ -23,9 +23,13 @@ fn compare_with_usual(values: [F64], steps: [F64], powers: [F64], method: Method
   }
 
   found = answer.finding()
-  expect own is [made]
-    and found.limit == made.limit
-    and found.error == max(made.error, before.error)
+  [made] = own else panic("a method is listed once")
+  var errors: List<F64> = [made.error, before.error + (made.limit - before.limit).abs()]
+  if usual is :unreliable(_, :methods_disagree) {
+    errors += before.estimates.map(other => (made.limit - other.limit).abs())
+  }
+
+  expect found.limit == made.limit and found.error == errors.max()
   expect found.convergence == before.convergence and found.order == before.order
   expect doubt_of(answer) == doubt_of(usual)
   if doubt_of(usual) == :methods_disagree {
