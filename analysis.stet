@@ -156,6 +156,15 @@ pub fn from_all<T: Scalar>(
     fail :no_estimate
   }
 
+  unless_stalled(judged, given)
+}
+
+// Keeps changes that have stopped shrinking from getting a reliable answer.
+fn unless_stalled<T: Scalar>(take judged: Answer<T>, given: [Sample<T>]) -> Answer<T> {
+  claim if (old judged).is_sound() { result.is_sound() }
+  claim identical(result.finding(), (old judged).finding())
+  claim result.claims_no_more_than(old judged)
+
   // Values that have stopped dead did shrink in the end, whatever came before.
   if judged is :reliable(found)
       and (found.convergence != :settled or given[given.size - 1].known_change().stands_out(2.0))
@@ -171,6 +180,10 @@ pub fn from_all<T: Scalar>(
 fn within_bounds<T: Scalar>(take tabled: Answer<T>, moving: [Sample<T>]) -> Answer<T> {
   claim if (old tabled).is_well_made() { result.is_well_made() }
   claim result.claims_no_more_than(old tabled)
+  claim if moving.size == 3
+      and (old tabled).finding().allows_for_correction(moving[2].value.value) {
+    result.finding().allows_for_correction(moving[2].value.value)
+  }
 
   :reliable(found) = tabled else return tabled
   error = bounds.error_to_cover(moving, found.limit, found.error)

@@ -179,7 +179,7 @@ pub fn by_method<T: Scalar>(take usual: Answer<T>, method: Method?) -> Answer<T>
     return if usual is :reliable(_) { :unreliable(found, :method_unavailable) } else { usual }
   }
 
-  error = max(named.error, found.error + distance(named.limit, found.limit))
+  error = covering_error(named, found)
 
   // A disagreement has to show and reach each method. That sum does, unless it was rounded down.
   chosen = if usual is :unreliable(_, :methods_disagree) {
@@ -196,6 +196,26 @@ pub fn by_method<T: Scalar>(take usual: Answer<T>, method: Method?) -> Answer<T>
     :reliable(_) => :reliable(chosen)
     :unreliable(_, doubt) => :unreliable(chosen, doubt)
   }
+}
+
+pub proof fn naming_allows_for_correction<T: Scalar>(usual: Answer<T>, method: Method?, latest: T) {
+  require usual.is_sound()
+
+  claim if usual.finding().allows_for_correction(latest)
+      and by_method(usual, method) returns named {
+    named.finding().allows_for_correction(latest)
+  }
+}
+
+// The estimate's own error, or if it's larger, one that covers all that the usual finding's does.
+fn covering_error<T: Scalar>(named: Estimate<T>, usual: Finding<T>) -> F64 {
+  spec reach = usual.error + distance(named.limit, usual.limit)
+
+  claim if usual.has_numbers() and named.limit.is_number() and named.error.is_finite() {
+    result == max(named.error, reach) and result >= named.error and result >= reach >= usual.error
+  }
+
+  max(named.error, usual.error + distance(named.limit, usual.limit))
 }
 
 fn agree<T: Scalar>(a: Estimate<T>, b: Estimate<T>) -> Bool {
@@ -276,11 +296,10 @@ pub spec fn Answer.is_as_cautious_as(self, usual: Answer<T>) -> Bool {
 // It's the other answer, except that a reliable one may have got a wider error or a doubt.
 pub spec fn Answer.claims_no_more_than(self, other: Answer<T>) -> Bool {
   :reliable(before) = other else return identical(self, other)
-  match self {
-    :reliable(found) => identical(found, Finding { ..before, error: found.error })
-      and not (found.error < before.error)
-    :unreliable(found, doubt) => identical(found, before) and doubt == :no_steady_pattern
-  }
+  found = @finding()
+  identical(found, Finding { ..before, error: found.error })
+    and (identical(found.error, before.error) or found.error >= before.error)
+    and self is :reliable(_) | :unreliable(_, :no_steady_pattern)
 }
 
 // What holds of a finding that was reliable, whatever doubt is later put on it.

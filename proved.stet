@@ -1,4 +1,5 @@
 // Rules that compare two calls of the package.
+import ./answer { by_method }
 import ./calls { Call }
 import ./extrapolate {
   Answer, Fraction, Method, TableSize, exact_sequence, exact_series, sequence, series,
@@ -269,6 +270,8 @@ pub proof fn named_exact_sequence_follows_the_usual(
       and named.is_as_cautious_as(usual)
       and (named.is_named_from(usual, method) or is_exact_sum(usual) and identical(named, usual))
   }
+
+  naming_follows_the_tables(Call { form: :sequence, numbers, steps, table_size }, powers, method)
 }
 
 pub proof fn named_exact_series_follows_the_usual(
@@ -286,6 +289,16 @@ pub proof fn named_exact_series_follows_the_usual(
     exact_series(numbers, steps, table_size, powers) returns usual
       and named.is_as_cautious_as(usual)
       and (named.is_named_from(usual, method) or is_exact_sum(usual) and identical(named, usual))
+  }
+
+  naming_follows_the_tables(Call { form: :series, numbers, steps, table_size }, powers, method)
+}
+
+proof fn naming_follows_the_tables(call: Call<Fraction>, powers: [F64], method: Method) {
+  claim if stated.samples_of(call, powers) returns given
+      and stated.respond(call, given, powers) returns usual
+      and by_method(usual, method) returns named {
+    named.is_as_cautious_as(usual) and named.is_named_from(usual, method)
   }
 }
 

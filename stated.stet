@@ -511,7 +511,11 @@ pub proof fn naming_keeps_the_rules<T: Input>(
 ) {
   require usual.is_sound(), keeps_the_rules(usual, call, powers, none)
 
-  claim keeps_the_rules(by_method(usual, method), call, powers, method)
+  claim if by_method(usual, method) returns named { keeps_the_rules(named, call, powers, method) }
+
+  if call.steps.size == 3 and call.samples() returns all {
+    answer.naming_allows_for_correction(usual, method, all[2].value.value)
+  }
 }
 
 // No shorter call, of up to 64 numbers, is reliable either with the powers or without them.
