@@ -21,6 +21,7 @@ pub fn analyze<T: Scalar>(
   only_seems_settled: pure fn(Int) -> Bool,
 ) -> Outcome<T> fails Problem {
   claim if succeeds and all_numbers(given) { result.answer.is_sound() }
+  claim if succeeds { trend.is_heeded_by(result.answer, given) }
   claim if all_numbers(given) and dissent(given, table_size, none) is some(found) {
     succeeds and reports(result.answer, found, has_steps: given[0].step is not none)
   }
@@ -116,7 +117,7 @@ pub fn from_all<T: Scalar>(
   table_size: TableSize,
   stated: Estimate<T>? = none,
 ) -> Answer<T> fails Problem {
-  claim if succeeds { given.size >= 3 }
+  claim if succeeds { given.size >= 3 and trend.is_heeded_by(result, given) }
   claim if succeeds and all_numbers(given) and is_usable(stated) { result.is_sound() }
   claim if all_numbers(given)
       and is_usable(stated)
@@ -164,6 +165,7 @@ fn unless_stalled<T: Scalar>(take judged: Answer<T>, given: [Sample<T>]) -> Answ
   claim if (old judged).is_sound() { result.is_sound() }
   claim identical(result.finding(), (old judged).finding())
   claim result.claims_no_more_than(old judged)
+  claim trend.is_heeded_by(result, given)
 
   // Values that have stopped dead did shrink in the end, whatever came before.
   if judged is :reliable(found)

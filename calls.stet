@@ -10,6 +10,7 @@ import ./precision { Precision }
 import ./problem { Problem }
 import ./rough
 import ./samples { Fewest, Sample, Samples, all_numbers, of_sequence, of_series }
+import ./trend
 
 // How floats and fractions differ as input.
 pub trait Input: Scalar {
@@ -86,6 +87,7 @@ pub proof fn only_geometric_series_are_exact(call: Call<Fraction>) {
 // `given` is the call's samples.
 pub fn Call.respond(self, given: [Sample<T>]) -> Outcome<T> fails Problem {
   claim if succeeds and all_numbers(given) { result.answer.is_sound() }
+  claim if succeeds { trend.is_heeded_by(result.answer, given) }
   claim if @answer(given) returns found { succeeds and identical(result, found) }
   claim if all_numbers(given) and dissent(given, @table_size, none) is some(found) {
     succeeds and reports(result.answer, found, has_steps: given[0].step is not none)

@@ -12,6 +12,7 @@ import ./pattern { Pattern }
 import ./problem { Problem }
 import ./samples { Sample, Samples, all_numbers }
 import ./steps { least_order }
+import ./trend
 
 const highest_power = 20.0
 
@@ -89,6 +90,7 @@ spec fn is_answered(call: Call<F64>) -> Bool {
 pub fn respond<T: Input>(call: Call<T>, given: [Sample<T>], powers: [F64]) -> Answer<T>
     fails Problem {
   claim if succeeds and all_numbers(given) { result.is_sound() }
+  claim if succeeds { trend.is_heeded_by(result, given) }
   claim if powers.is_empty() and call.respond(given) returns without {
     succeeds and identical(result, without.answer)
   }
@@ -198,6 +200,12 @@ fn on_kept_values<T: Input>(
     is_borne_out(result, given, powers, call.table_size)
   }
 
+  claim if succeeds
+      and plain.answer.finding().convergence != :settled
+      and trend.is_heeded_by(plain.answer, given) {
+    trend.is_heeded_by(result, given)
+  }
+
   match plain.basis {
     :all => with_powers(call, given, plain, powers)
     :before_break(count) | :before_wavering(count, _) =>
@@ -242,6 +250,7 @@ fn with_powers<T: Input>(
   powers: [F64],
 ) -> Answer<T> fails Problem {
   claim succeeds
+  claim if succeeds and plain.basis is :all { trend.is_heeded_by(result, kept) }
   claim if succeeds and plain.answer.is_sound() and plain.is_consistent() and all_numbers(kept) {
     result.is_sound()
   }
@@ -312,6 +321,7 @@ fn confirmed<T: Scalar>(kept: [Sample<T>], powers: [F64], table_size: TableSize)
   }
 
   claim if result is some(judged) and all_numbers(kept) { judged.is_sound() }
+  claim if result is some(judged) { trend.is_heeded_by(judged, kept) }
   claim if result is some(judged)
       and all_numbers(kept)
       and kept.size == 3
@@ -478,6 +488,7 @@ pub spec fn keeps_the_rules<T: Input>(
   opaque
 
   call.least_error_is_in(answer)
+    and (if samples_of(call, powers) returns all { trend.is_heeded_by(answer, all) })
     and if powers.is_empty() {
       call.dissent_is_in(answer)
     } else {

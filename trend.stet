@@ -2,6 +2,7 @@
 //
 // A pattern is only looked for in changes that are each far above their noise, so it can come from
 // a small start of the run. A long stretch shows through much more noise than its changes do.
+import ./answer { Answer }
 import ./noisy { Noisy, Scalar, whole }
 import ./samples { Sample, move_over, without_repeats }
 import ./steps { refinement, spacing_of }
@@ -47,6 +48,17 @@ pub fn has_stalled<T: Scalar>(given: [Sample<T>]) -> Bool {
   last = travel(quarter)
   before = travel(samples[..samples.size - count].last_items(count + 1))
   last.stands_out(8.0) and not before.sub(last).is_positive()
+}
+
+// Unless it's settled, the answer is only reliable if the changes haven't stopped shrinking.
+pub spec fn is_heeded_by<T: Scalar>(answer: Answer<T>, given: [Sample<T>]) -> Bool {
+  answer is not :reliable(found) or found.convergence == :settled or is_shrinking(given)
+}
+
+spec fn is_shrinking<T: Scalar>(given: [Sample<T>]) -> Bool {
+  opaque
+
+  has_stalled(given) returns _ and not has_stalled(given)
 }
 
 // Rounding can hold terms level at one unit of their last place, which is twice their noise, and a
