@@ -174,12 +174,12 @@ pub fn tidy<T: Scalar>(samples: [Sample<T>]) -> Tidied<T> fails Problem {
   var end = samples.size
   while end > 1 and is_at_rest(samples[end - 2].value, samples[end - 1].value, last) { end -= 1 }
 
-  moving = without_repeats(samples[..end])
+  (moving, longest_gap) = without_repeats(samples[..end])
 
   // Values that stop dead have arrived, unless they've paused for about as long before. Those that
   // fade into the noise may still have far to go.
   quiet = samples.size - end
-  stops_dead = moving.last()?.is_clear() != false and quiet > 2 * longest_pause(samples[..end])
+  stops_dead = moving.last()?.is_clear() != false and quiet > 2 * longest_gap
   has_stopped = quiet >= 2 and (stops_dead or end < 3)
   if has_stopped {
     spread = samples[end - 1..].map(sample => sample.value.sub(last).size()).max() else 0.0
@@ -190,33 +190,29 @@ pub fn tidy<T: Scalar>(samples: [Sample<T>]) -> Tidied<T> fails Problem {
   :moving(moving)
 }
 
-pub fn without_repeats<T: Scalar>(samples: [Sample<T>]) -> Samples<T> {
-  var kept = Samples<T>()
+// Returns the samples that are kept, and the most that were dropped in a row.
+pub fn without_repeats<T: Scalar>(samples: [Sample<T>]) -> (Samples<T>, Int) {
+  var kept = Samples<T>(), gap = 0, longest_gap = 0
   for at, sample in samples {
     invariant kept.size < at or identical(kept, samples[..at])
 
     // Among changes that are nearly noise, a repeat is just rounding, and has to keep its place.
-    if not sample.is_repeat() or kept.last()?.is_clear() == false { kept.push(sample) }
+    if sample.is_repeat() and kept.last()?.is_clear() != false {
+      gap += 1
+      longest_gap = max(longest_gap, gap)
+    } else {
+      gap = 0
+      kept.push(sample)
+    }
   }
 
-  kept
+  (kept, longest_gap)
 }
 
-fn Sample.is_repeat(self) -> Bool { @change?.size() == 0.0 }
+pub fn Sample.is_repeat(self) -> Bool { @change?.size() == 0.0 }
 
 fn Sample.is_clear(self) -> Bool {
   @change is not some(change) or change.size() > clear_margin * @value.noise
-}
-
-// The most repeats in a row.
-fn longest_pause<T: Scalar>(samples: [Sample<T>]) -> Int {
-  var pause = 0, longest = 0
-  for sample in samples {
-    pause = if sample.is_repeat() { pause + 1 } else { 0 }
-    longest = max(longest, pause)
-  }
-
-  longest
 }
 
 // Whether a value is as good as equal to both the next and the last. The last isn't enough, since a

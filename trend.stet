@@ -13,7 +13,15 @@ const level_share = 0.95
 // Whether the changes have stopped shrinking for the last quarter of the run, and neither noise nor
 // uneven steps can account for that.
 pub fn has_stalled<T: Scalar>(given: [Sample<T>]) -> Bool {
-  samples = without_repeats(given)
+  // A long run is slow to copy.
+  if given.any(sample => sample.is_repeat()) {
+    stalls_at_the_end(without_repeats(given).0)
+  } else {
+    stalls_at_the_end(given)
+  }
+}
+
+fn stalls_at_the_end<T: Scalar>(samples: [Sample<T>]) -> Bool {
   if samples.size < 3 { return false }
 
   // Each stretch begins with the sample that its first change starts from.
