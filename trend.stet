@@ -48,8 +48,13 @@ fn stalls_at_the_end<T: Scalar>(samples: [Sample<T>]) -> Bool {
       and later.size() >= 0.7 * earlier.size()
   }
 
-  if earlier.sub(later).is_positive() { return false }
-  if is_moving and later.size() >= level_share * earlier.size() { return true }
+  // A slight fall may be the last trace of an early part, unless single changes show it.
+  fall = earlier.sub(later)
+  if is_moving and later.size() >= level_share * earlier.size() {
+    return not (fall.value.roughly() > summed_noise(first_half) + summed_noise(second_half))
+  }
+
+  if fall.is_positive() { return false }
 
   // Noise leaves it open, so the whole quarter is weighed against the one before.
   if samples.size <= 2 * count { return false }
@@ -72,8 +77,11 @@ spec fn is_shrinking<T: Scalar>(given: [Sample<T>]) -> Bool {
 // Rounding can hold terms level at one unit of their last place, which is twice their noise, and a
 // sequence's changes at two. It can only carry a sequence a few units one way.
 fn is_beyond_noise<T: Scalar>(traveled: Noisy<T>, stretch: [Sample<T>]) -> Bool {
-  traveled.size() > 2.5 * stretch[1..].sum(sample => sample.known_change().noise)
-    or traveled.stands_out(4.5)
+  traveled.size() > 2.5 * summed_noise(stretch) or traveled.stands_out(4.5)
+}
+
+fn summed_noise<T: Scalar>(stretch: [Sample<T>]) -> F64 {
+  stretch[1..].sum(sample => sample.known_change().noise)
 }
 
 // The sizes of the changes, added up.

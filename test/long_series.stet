@@ -64,6 +64,18 @@ fn finds_by(method: Method) -> Bool {
     and (found.limit - pi * pi / 6.0).abs() <= found.error < 1e-10
 }
 
+// Each change is one unit of the rounding, so only a long stretch shows that these still climb.
+fn doubts_a_long_climb() -> Bool {
+  values = List.filled_by(1_000_000, at => (1.0 - 1.0 / F64(at + 1) + 1e-8 * F64(at)).round_to(8))
+  extrapolate.sequence(values) is :unreliable(_, :no_steady_pattern)
+}
+
+fn answers_a_long_iteration() -> Bool {
+  values = List.filled_by(2_000_000, at => (1.0 - 0.99999.powi(at)).round_to(6))
+  found = extrapolate.sequence(values).finding()
+  (found.limit - 1.0).abs() <= found.error < 0.001
+}
+
 fn main() -> u8 {
   exact = extrapolate.exact_series(List.filled_by(2000, at => Fraction(1, (at + 1).pow(2))))
   results = [
@@ -75,6 +87,8 @@ fn main() -> u8 {
     refuses_a_long_hop(),
     uses_its_powers(),
     refuses_despite_powers(),
+    doubts_a_long_climb(),
+    answers_a_long_iteration(),
     Method.all.all(finds_by),
     exact.finding().limit.to_fixed(30) == "1.644934066848226436472415166646",
   ]

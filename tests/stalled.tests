@@ -127,3 +127,8 @@ test "but not for a climb that goes on whatever the cuts are" {
   terms = first(steps.size, n => max(n.powi(-3), 1e-6 * n))
   expect not Accuracy.guessed.trusts(terms, steps, places: 6, as_sums: false)
 }
+
+test "a climb isn't saved by a fall that's far below the rounding of its changes" {
+  values = first(10_000, n => (1.0 - 1.0 / n + 1e-6 * n).round_to(8))
+  expect sequence(values) is :unreliable(_, :no_steady_pattern)
+}
