@@ -2,6 +2,7 @@
 
 ## Open questions about the spec
 - Should rule 15 cover values at uneven steps, or numbers rounded to 15 digits? I take it that it doesn't. Any three values look geometric, and so do first-order ones at steps 0.4, 0.3, 0.2, 0.1, so it would cost ordinary grid studies their answers. Rule 4 stops at 14 digits.
+- Does rule 16 cover a steady wave? It has no single size, so I go by its peaks in the two halves of the last quarter. Where those fall by chance, as they can if the quarter has few waves, it can still be reliable. Doubting every such run would doubt most Fourier series too.
 
 ## Rules that must always hold
 1. In exact fractions, a convergent geometric series gives me its exact sum.
@@ -35,7 +36,7 @@ README.md says where these fall short.
 - With step sizes, values that stop dead while their pattern called for more have frozen, and aren't settled. Fading into the known noise is no break. If they had no pattern, and their last clear change was larger than their first, they're settled but unreliable.
 - Later values that go on converging, at another order or with no simple pattern, aren't left out, unless they now move further than they did where five or more values were steady, and the steps aren't uneven.
 - Without step sizes, fewer than five values are unreliable, unless a table fits them almost exactly. Three terms with equal ratios are taken to be geometric, but three values of a sequence aren't.
-- Without a steady pattern, an answer is reliable only if its error is at most a thousandth of the distance from the middle value to the limit. Irregular changes also have to be still falling: both their largest and their mean size in the last quarter must be under 0.9 times that in the quarter before.
+- Without a steady pattern, an answer is reliable only if its best estimate's error is at most a thousandth of the distance from the middle value to the limit. Irregular changes also have to be still falling: both their largest and their mean size in the last quarter must be under 0.9 times that in the quarter before.
 - Changes that alternate, with a ratio that's closing in on one number between -1 and 0, are alternating. If the ratio keeps swinging, the one reported is the geometric mean of the last two. While it may still be heading for -1, or its swings don't die out, they're irregular, or refused if they hardly shrink.
 - Alternating changes that have all but stopped shrinking, as when an iteration hops between two values, are refused.
 - Zero terms and repeated values are passed over, and aren't counted in n or in a ratio.

@@ -48,6 +48,8 @@ An answer is `:reliable(found)` or `:unreliable(found, doubt)`, and `answer.find
 
 A call fails with a `Problem` if the input is bad, if there are too few values, if the terms don't shrink fast enough to show a limit, or if the error is too large for a float.
 
+Five or more values that plainly converge, but whose pattern is lost in noise or in alternating terms that shrink unevenly, get a *rough answer* in place of a refusal. It's irregular and unreliable, and its limit is Wynn's or just the last value.
+
 | The terms | Methods |
 |-|-|
 | Alternating or geometric | Wynn's epsilon, and Levin's t and u |
@@ -59,9 +61,9 @@ A call fails with a `Problem` if the input is bad, if there are too few values, 
 | Irregular | Wynn's epsilon |
 | Any that confirm your powers | Richardson with just those powers, and the other methods above |
 
-Three values that converge from one side, with their steps, are reliable if their changes stand clear of their noise. Nothing else in them can check their order, so the error is at least 1.5 times the correction to the last value. Only a geometric series in fractions does better, and keeps its exact sum.
+Three values that converge from one side, with their steps, are reliable if their changes, and the fall from one to the other, stand clear of their noise. Nothing else in them can check their order, so the error is at least 1.5 times the correction to the last value. Only a geometric series in fractions does better, and keeps its exact sum.
 
-A million floats take about a tenth of a second. A thousand fractions such as 1/n take about a third of a second, and ten thousand take twenty seconds. With powers, floats take about twice as long, and fractions from two to about fifteen times.
+A million floats take about a tenth of a second. A thousand fractions such as 1/n take about a third of a second, and ten thousand take twenty seconds. With powers, floats take about twice as long. Fractions take longer the wider the powers are spaced: a thousand terms of 1/n² take 0.15 s without powers, 0.5 s with `[1.0, 2.0]`, 12 s with `[1.0, 10.0]` and a minute with `[1.0, 20.0]`.
 
 ## Stating the powers
 If you know your scheme's order, say so. The package then checks that the values show it, and removes just those powers.
@@ -100,7 +102,7 @@ The values confirm the powers if either holds:
 | Confirm the powers | The stated estimate replaces Richardson's, or joins the methods. The others may still disagree with it, and other doubts still apply |
 | Don't, or give no stated estimate | The answer or refusal that you'd get without powers, but a reliable answer gets the doubt `:powers_unconfirmed`. With three values and their steps, the error is at least that of the last two alone |
 | Are two, with steps, or are more but would be refused as too few | The limit from the last two without the first power, as irregular, with the doubt `:too_few_to_check`. The error is three times the correction, plus what noise can add |
-| Have settled, or are an exact geometric sum | The same answer as without powers |
+| Have settled, get a rough answer, or are an exact geometric sum | The same answer as without powers |
 
 The class and order are always the observed ones. Where later values are left out, the powers are checked on, and applied to, those that are kept. If a start is reliable only with your powers, and the whole would be refused, you get that start's answer with the doubt `:later_left_out`.
 
@@ -125,8 +127,8 @@ fn main() {
 
 | The usual answer | What you get |
 |-|-|
-| Lists your method | That method's limit, with the larger of its own error and the usual one. It's the only method listed. The class, the order, the values that are left out and any doubt are as usual |
-| Lists it, but the methods disagree | The same, except that each method is still listed. The error isn't widened again, so from your method's limit it may not reach every other |
+| Lists your method | That method's limit. The error is the larger of its own, and the usual error plus the distance between the two limits, so it covers all that the usual answer's does. It's the only method listed, and has its own error there. The class, the order, the values that are left out and any doubt are as usual |
+| Lists it, but the methods disagree | The same, except that each method is still listed. The error reaches each of their limits |
 | Doesn't list it | The usual answer, but a reliable one gets the doubt `:method_unavailable` |
 | Is settled, or an exact geometric sum | The usual answer |
 
@@ -173,7 +175,7 @@ Several rules share these limits:
 - If the latest values leave every table empty, they're set aside one by one, within `table_size`. The first estimates that turn up are all listed, unless a stated estimate replaces Richardson's.
 
 **Disagreement**
-- An answer is marked `:methods_disagree` exactly when two of its listed estimates are further apart than their errors add up to. Its error then reaches each of them.
+- An answer is marked `:methods_disagree` exactly when two of its listed estimates are further apart than their errors add up to. Its error then reaches each of them, whether or not you name a method.
 - If the estimates from all of your values disagree, the answer is unreliable and lists just those. With step sizes it may be marked `:later_left_out` instead, and list those of a reliable start. An exact geometric sum needs no tables, and is let off.
 - With powers, that holds if the answer without them uses all of the values and isn't settled. A confirmed stated estimate then takes the place of Richardson's.
 - Every method that offers an entry is listed *(one step)*. But three grids that move one way get only Richardson, and an estimate from three grids is dropped if its least error overflows.
@@ -183,6 +185,9 @@ Several rules share these limits:
 **Finer steps**
 - If up to 64 numbers with their steps get a reliable answer, adding more never gets them refused with the same powers, unless the longer input fails the checks for bad input. A start that only becomes reliable after 64 numbers can be missed, since trying every start would take quadratic time.
 
+**Terms that have stopped shrinking**
+- If the check of the last quarter finds that your terms or changes have stopped shrinking, the answer isn't reliable, whatever steps, powers or method you give. Settled answers and exact geometric sums are left out of this proof. That the check finds such terms is only tested.
+
 **Stated powers**
 - Apart from settled values and exact geometric sums, an answer with powers is reliable only if your values, or some first ones, confirm them. It then lists the stated estimate of those values, and has their class and order. Three things are only tested: that the estimate really removes your powers, that those first values are the ones that were kept, and that values which confirm the powers do get the stated estimate.
 - Numbers that are refused without powers never get a reliable answer with them.
@@ -190,7 +195,7 @@ Several rules share these limits:
 - Powers are accepted exactly when they rise and are each from 0.02 to 20. Otherwise the first wrong one is named *(one step)*.
 
 **A named method**
-- If the usual answer lists your method, you get the limit that's listed for it, and the larger of its error and the usual one. It's the only one listed, unless the methods disagree. The answer then keeps that doubt, and lists them all.
+- If the usual answer lists your method, you get the limit that's listed for it, and the larger of its own error, and the usual error plus the distance between the two limits. That's worked out in floats. It's the only one listed, unless the methods disagree. The answer then keeps that doubt and lists them all, and its error is raised if it doesn't yet reach one.
 - If it doesn't, you get the usual answer, and a reliable one gets `:method_unavailable`. Settled values and exact geometric sums are let off that doubt. The proof would also let off any answer that looks like such a sum: in fractions, with a ratio, an error of 0 and only Wynn.
 - Naming a method never makes the error smaller, changes the class or the order, or removes or replaces a doubt. So an answer is reliable only if the usual one is.
 - It never changes whether you're refused, or why.
@@ -203,11 +208,11 @@ Several rules share these limits:
 - With three numbers and their steps, the error is at least 1.5 times the distance from the limit to the last value or partial sum, whichever method you name, apart from an exact geometric series. That's worked out in floats, and that rounding leaves it no less in exact fractions is only tested.
 
 **No NaN**
-- The limit, the error and the order are never NaN. Every limit is finite, and so is every error, except that of a disagreement. For errors this is checked on every call: an entry whose error isn't finite is passed over, and a call that's left with such an error fails. That no fraction turns into a NaN is checked on every call too.
+- The limit, the error and the order are never NaN. Every limit is finite, and so is every error, except that of a disagreement or a named method, which can overflow. For errors this is checked on every call: an entry whose error isn't finite is passed over, and a call that's left with such an error fails. That no fraction turns into a NaN is checked on every call too.
 
 ## What's only tested
 Everything else, including:
-- whether the true limit is within the error
+- whether the true limit is within the error, even for a geometric series that's rounded or noisy
 - that bad input and divergent series are refused, and that convergent ones aren't
 - how much noise a number has, which values are set aside as repeats or noise, whether they've settled, and where they break
 - the class, the order, and the choice of methods and tables
@@ -215,6 +220,28 @@ Everything else, including:
 
 The tests compare these with known limits, at lengths from five terms to two million, with and without noise, and try the rules in NOTES.md on drawn input.
 
-**The error is an estimate, and not a bound,** since no first terms can fix a limit. It's usually ten to a thousand times too large. It can be too small if the terms mix two behaviors, as 1/n² + 0.01/n^1.5 does, if they hold a logarithm, or if they haven't yet settled into their final pattern. That includes a few coarse steps that are close together, and terms that have only just passed through zero. Steps are taken as exact, so give them in full.
+## Limits
+**The error is an estimate, and not a bound,** since no first terms can fix a limit. It's usually ten to a thousand times too large. A reliable answer can still miss in these cases:
+- The terms mix two behaviors, as 1/n² + 0.01/n^1.5 does, or hold a logarithm.
+- They haven't yet settled into their final pattern. That includes a few coarse steps that are close together, and an iteration that's still far off: 16 values of Newton's method for √2 from 10⁶ are a reliable 0.
+- They've only just passed through zero. Values that are about to turn round get a doubt, but that can be missed in about five values, in rounded ones, or at steps that shrink by a factor.
+- They're a Fourier series. A thousand terms of sin²(3n)/n² miss by thousands of errors.
+- They're irregular, and a table fits the last few by chance. Twelve midpoints from bisecting for √2, in fractions, are a reliable 181/128 ± 0.
+- They have noise that you don't state. Without steps, that includes rounding that grows, since no break is looked for.
+- The steps were rounded. They're taken as exact, so give them in full.
 
-**A divergent series can pass for a convergent one** while its terms are still falling. Alternating terms that level off above zero can do so until they're down to about twice that size, and a wave can while it falls from a peak. So can a short irregular run, and terms that diverge as slowly as 1/(n ln n). Noise can also hide terms that have stopped shrinking, if they level off within a unit or two of their guessed rounding, or within some thousands of times a noise that you state. That last is a known bug, as is the case in NOTES.md of rounded terms that level off just past the middle of the run.
+Rounding a convergent geometric series or sequence, or stating its noise, doesn't make a reliable answer miss. That leaves out values that look settled, uneven steps, and rounding to more than 14 digits that you don't state.
+
+**Terms that stop shrinking only within the last quarter of the run may still get a reliable limit.** Those that have stopped for all of that quarter don't, unless noise or uneven steps can account for it, as when they level off within a unit or two of their rounding. These divergent runs can pass too:
+- Terms that are still falling, such as those that diverge as slowly as 1/(n ln n), or alternating ones that aren't yet down to about twice the size at which they level off.
+- Rounded ones pass more easily. Twenty values of √n to two places are reliable, and so are 30 values of (-1)ⁿ(1 + 1/n) to four.
+- A short irregular run, or a wave whose peaks happen to fall in the last quarter.
+
+**Zeros and repeats are taken at their word,** so don't pad your numbers.
+- Without steps, three equal values at the end can be settled whatever came before. So twenty terms of 1/n² and then 0, 0 aren't extrapolated, and a series whose gaps double, such as x + x² + x⁴ + …, can be settled in a gap.
+- A single one is passed over. So 1, 1/2, 1/4, 0 sums to 2 in fractions, and a tie can make a grid study reliable although its last change grew.
+
+**Some good values get a doubt or a refusal.**
+- Terms that only peak in the last quarter get a doubt, and so can a dying wave whose peaks happen not to fall there. So can values that speed up as Newton's do, since that looks like a turn.
+- A sum of two convergent geometric series, such as 0.9ⁿ + 0.01 × 0.99ⁿ, can be refused at the lengths where the slower one is taking over.
+- Rounding can hide that a slow run converges, until it has nearly arrived.

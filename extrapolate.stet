@@ -45,8 +45,9 @@ pub const default_table_size = 30
 // last gap, or by 1 after a single power. The answer is unreliable unless the values confirm them.
 // With steps and powers, two values are enough for an unreliable answer.
 //
-// `method` names the one whose limit is wanted, in place of the one with the least error. If it has
-// no estimate, the usual limit is given as unreliable. Settled values and exact sums ignore it.
+// `method` names the one whose limit is wanted, in place of the one with the least error. The error
+// then covers all that the usual answer's does. If the method has no estimate, the usual limit is
+// given as unreliable. Settled values and exact sums ignore it.
 pub fn sequence(
   values: [F64],
   steps: [F64] = [],
