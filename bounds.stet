@@ -14,8 +14,11 @@ pub fn error_to_cover<T: Scalar>(samples: [Sample<T>], limit: T, error: F64) -> 
   if spacing_of(samples) == :uneven { return error }
 
   // A few first values usually show that a long run isn't geometric.
-  if samples.size > 64 and error_to_cover(samples[..16], limit, error) == error { return error }
+  if samples.size > 64 and widened(samples[..16], limit, error) == error { return error }
+  widened(samples, limit, error)
+}
 
+fn widened<T: Scalar>(samples: [Sample<T>], limit: T, error: F64) -> F64 {
   // These bound the distance from `limit`, and cross if no geometric sequence fits.
   var low = -F64.infinity(), high = F64.infinity(), stride = (samples.size - 1) / 2
   while stride >= 1 {

@@ -113,6 +113,7 @@ pub fn Call.respond(self, given: [Sample<T>]) -> Outcome<T> fails Problem {
   }
 
   claim if succeeds { result.is_consistent() }
+  claim if succeeds and result.basis is :rough { result.answer is :unreliable(_, _) }
   claim if succeeds and given.size <= 3 and @steps.size <= 3 {
     given.size == 3 and result.basis is :all
   }

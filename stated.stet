@@ -181,6 +181,32 @@ fn on_kept_values<T: Input>(
       and identical(result, judged)
   }
 
+  claim if fails {
+    plain.basis is :shorter_call(count)
+      and call.first(count).exact_sum() is none
+      and call.first(count).samples() fails _
+  }
+
+  claim if succeeds and plain.answer.finding().convergence != :settled {
+    result.finding().convergence != :settled
+  }
+
+  claim if succeeds and result is :reliable(_) {
+    if plain.basis is :all {
+      if call.samples() returns all and identical(all, given) { is_confirmed(call, powers) }
+    } else {
+      plain.answer is :reliable(_)
+    }
+  }
+
+  claim if succeeds and plain.basis is :all and all_numbers(given) {
+    if confirmed_estimate(given, powers, call.table_size) returns stated
+        and dissent(given, call.table_size, stated) is some(found)
+        and (stated is not none or reports(plain.answer, found, given[0].step is not none)) {
+      reports(result, found, given[0].step is not none)
+    }
+  }
+
   claim if succeeds and plain.answer.is_sound() and plain.is_consistent() and all_numbers(given) {
     result.is_sound()
   }
@@ -208,8 +234,11 @@ fn on_kept_values<T: Input>(
 
   match plain.basis {
     :all => with_powers(call, given, plain, powers)
-    :before_break(count) | :before_wavering(count, _) =>
-      with_powers(call, given[..count], plain, powers)
+    :before_break(count) | :before_wavering(count, _) => {
+      judged = with_powers(call, given[..count], plain, powers)
+      proof a_start_bears_out(judged, given, count, powers, call.table_size)
+      judged
+    }
     :rough => plain.answer
     :shorter_call(count) if call.first(count).exact_sum() is not none => plain.answer
     :shorter_call(count) => with_powers(call, call.first(count).samples(), plain, powers)
@@ -432,6 +461,21 @@ spec fn is_borne_out<T: Scalar>(
     or any count in 0..=given.size {
       rests_on_confirmed_powers(found, given[..count], powers, table_size)
     }
+}
+
+proof fn a_start_bears_out<T: Scalar>(
+  answer: Answer<T>,
+  given: [Sample<T>],
+  count: Int,
+  powers: [F64],
+  table_size: TableSize,
+) {
+  require 0 <= count <= given.size
+  require if answer is :reliable(found) {
+    rests_on_confirmed_powers(found, given[..count], powers, table_size)
+  }
+
+  claim is_borne_out(answer, given, powers, table_size)
 }
 
 // The finding shows the samples' stated estimate. Either its order is within a tenth of the first
