@@ -26,12 +26,6 @@ pub proof fn longer_sequence_is_not_refused(
   ) and longer.samples() returns _ {
     not (sequence(numbers, steps, noise, table_size, powers) fails _)
   } by {
-    prove identical(longer.first(count), Call {
-      ..longer,
-      numbers: numbers[..count],
-      steps: steps[..count],
-    })
-
     prove count >= 3
     prove if longer.first(count).reliable_finding() returns found {
       found is not none or not powers.is_empty() and is_confirmed(longer.first(count), powers)
