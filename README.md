@@ -171,7 +171,7 @@ Several rules share these limits:
 - A table takes in every value that it's given until it meets a zero divisor, and nothing else ends it. For the table of stated powers, that's only tested.
 - For a float, a zero divisor is one within its noise of zero, or one that makes the quotient overflow. For a fraction with no noise, it's just 0.
 - A table that ends keeps every entry that it had, unchanged.
-- A table offers the latest entry of the column with the least error, among those whose error can be estimated as a float. A method offers the best of what its tables do. Which entry becomes the stated estimate is only tested.
+- A table offers the latest entry of the column with the least error, among those whose error can be estimated as a float. A method offers the best of the entries that it accepts from its tables. Which it passes over or gives a wider error, and which becomes the stated estimate, is only tested.
 - If the latest values leave every table empty, they're set aside one by one, within `table_size`. The first estimates that turn up are all listed, unless a stated estimate replaces Richardson's.
 
 **Disagreement**
