@@ -42,9 +42,10 @@ fn stalls_at_the_end<T: Scalar>(samples: [Sample<T>]) -> Bool {
     }
   }
 
-  // A wave is better judged by its peaks, unless it collapses right after the last one.
+  // A wave is better judged by its peaks, unless it collapses right after the last one. An odd
+  // change in the middle counts with the first half.
   if is_moving and any_grows(quarter) {
-    return peak(second_half) >= level_share * peak(first_half)
+    return peak(second_half) >= level_share * peak(quarter[..=count.ceil_div(2)])
       and later.size() >= 0.7 * earlier.size()
   }
 

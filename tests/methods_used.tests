@@ -88,8 +88,15 @@ test "irregular values get only Wynn, and are reliable only if it's decisive" (
   answer = extrapolate.sequence(values, noise: 0.0)
   found = answer.finding()
   expect found.convergence == :irregular and found.estimates.map(each => each.method) == [:wynn]
-  expect (answer is :reliable(_))
-    == (found.error <= 0.001 * (found.limit - values[count / 2]).abs())
+  is_decisive = found.error <= 0.001 * (found.limit - values[count / 2]).abs()
+
+  // The last quarter can be too short to show that a wave is dying.
+  late = List.filled_by(count - 1, at => (values[at + 1] - values[at]).abs()).last_items(count / 4)
+  half = late.size / 2
+  has_stalled = late[..late.size - half].all(
+    early => late.last_items(half).any(size => size >= 0.95 * early)
+  ) and late.last_items(half).sum() >= 0.7 * late[..half].sum()
+  expect (answer is :reliable(_)) == (is_decisive and not has_stalled)
 }
 
 type Power = Int where 1 <= it <= 3

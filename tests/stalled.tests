@@ -132,3 +132,7 @@ test "a climb isn't saved by a fall that's far below the rounding of its changes
   values = first(10_000, n => (1.0 - 1.0 / n + 1e-6 * n).round_to(8))
   expect sequence(values) is :unreliable(_, :no_steady_pattern)
 }
+
+test "a dying wave that peaks in the middle of its last quarter keeps its limit" {
+  expect finds(sequence(first(14, n => 0.4.pow(n) * (0.9 * n).sin() / n)), 0.0)
+}
