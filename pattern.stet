@@ -60,6 +60,10 @@ const harmonic_slope = 0.98
 // A slope that's taken from step sizes is rougher, so one above this may well be 1.
 const sinking_slope = 0.7
 
+// A value near 0 can have more rounding than its size shows. A ratio has to move by more than this
+// to be a sign of a turn.
+const hidden_rounding = 1e-10
+
 pub fn classify<T: Scalar>(all: [Sample<T>]) -> Pattern fails Problem {
   claim if succeeds { result.is_of_moving_values() }
 
@@ -262,7 +266,7 @@ fn is_cycling(ratios: [Noisy<F64>], is_erratic: Bool) -> Bool {
 // they do, those look just like very good convergence.
 fn is_collapsing(ratios: [Noisy<F64>]) -> Bool {
   [first, second, third] = ratios.last_items(3) else return false
-  noise = first.noise + second.noise + third.noise
+  noise = first.noise + second.noise + third.noise + hidden_rounding * first.size()
   second.size() - third.size() > max(first.size() - second.size(), 0.0) + 4.0 * noise
 }
 
@@ -270,7 +274,9 @@ fn is_collapsing(ratios: [Noisy<F64>]) -> Bool {
 // are really geometric levels off at 0.
 fn is_nearing_collapse<T: Scalar>(samples: [Sample<T>]) -> Bool {
   block = wide_block(samples.size)
-  slopes = slopes_of(last_moves(samples, block, min(5, samples.size - 1)))
+  moves = last_moves(samples, block, min(5, samples.size - 1))
+    .map(move => Noisy { ..move, noise: move.noise + hidden_rounding * move.size() })
+  slopes = slopes_of(moves)
   [before, now] = slopes.last_items(2) else return false
   fall = before.sub(now)
   is_quickening = slopes.size == 3 and fall.sub(slopes[0].sub(before)).is_positive()

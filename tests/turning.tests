@@ -27,3 +27,8 @@ test "a table that really fits the turn keeps its reliable limit" {
   values = List.filled_by(each(7..=9), at => 0.7.sqrt() + 0.5.powi(at) - 0.02 * 0.8.powi(at))
   expect finds(sequence(values), 0.7.sqrt(), within: 1e-9)
 }
+
+test "rounding doesn't make geometric values turn where they pass near 0" {
+  values = List.filled_by(14, at => -24.0 / 7.0 + 16.0 * 0.9.pow(F64(at + 1)))
+  expect finds(sequence(values), -24.0 / 7.0, within: 1e-11)
+}
