@@ -42,7 +42,7 @@ README.md says where these fall short.
 - Zero terms and repeated values are passed over, and aren't counted in n or in a ratio.
 - Values are settled once they've repeated at least twice, and for more than twice as long as any earlier pause. So are three or more that stay within twice their noise of the last and follow at most one other. A settled answer lists no methods.
 - Changes have stopped shrinking if their sizes add up to no less in the second half of the last quarter than in the first. A quarter has at least two changes. If any of them grows, it's their peak that has to fall by a twentieth, or else their total by three tenths. Otherwise the answer has no steady pattern.
-- A fall of under a twentieth only counts if it's more than the noise of the changes, added up. A larger one that's within the noise only counts if the quarter is clearly below the one before. Noise accounts for changes of up to 2.5 times their own, unless they carry a sequence more than four units of its rounding in half of the quarter. Uneven steps account for growth that's less than that of the logarithm of their cuts. Values that settle by stopping dead are let off.
+- A fall of under a twentieth only counts if it's more than the noise of the changes, added up, and more than one part in 10¹². A larger one that's within the noise only counts if the quarter is clearly below the one before. Noise accounts for changes of up to 2.5 times their own, unless they carry a sequence more than four units of its rounding in half of the quarter. Uneven steps account for growth that's less than that of the logarithm of their cuts. Values that settle by stopping dead are let off.
 - If the rounding is guessed, an answer is unreliable when a change in the last quarter is over twice its guessed noise, and as large as any in the quarter before. That doesn't apply at uneven steps, or if all the values are reliable with `noise: 0.0` and no powers.
 - An order below about 0.02 can't be told from divergence, and is refused, whether or not the terms alternate. With step sizes, one that's sinking toward 0 is no steady pattern.
 - A method isn't listed if all of its tables end before they have an entry whose error can be estimated as a float.

@@ -52,7 +52,11 @@ fn stalls_at_the_end<T: Scalar>(samples: [Sample<T>]) -> Bool {
   // A slight fall may be the last trace of an early part, unless single changes show it.
   fall = earlier.sub(later)
   if is_moving and later.size() >= level_share * earlier.size() {
-    return not (fall.value.roughly() > summed_noise(first_half) + summed_noise(second_half))
+    // Fractions that were made from floats have their rounding, but no noise to show it.
+    is_real = fall.value.roughly() > summed_noise(first_half) + summed_noise(second_half)
+      and fall.div(earlier) is some(share)
+      and share.size() > 1e-12
+    return not is_real
   }
 
   if fall.is_positive() { return false }

@@ -136,3 +136,8 @@ test "a climb isn't saved by a fall that's far below the rounding of its changes
 test "a dying wave that peaks in the middle of its last quarter keeps its limit" {
   expect finds(sequence(first(14, n => 0.4.pow(n) * (0.9 * n).sin() / n)), 0.0)
 }
+
+test "a climb in fractions isn't saved by the rounding of the floats that it came from" {
+  terms = first(14, n => 0.7.pow(min(n, 4.0)))
+  expect not Accuracy.fractions.trusts(terms, [], places: 0, as_sums: true)
+}
