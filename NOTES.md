@@ -1,28 +1,21 @@
 # Notes
 
-## Open questions about the spec
-- Should rule 15 cover values at uneven steps, or numbers rounded to 15 digits? I take it that it doesn't. Any three values look geometric, and so do first-order ones at steps 0.4, 0.3, 0.2, 0.1, so it would cost ordinary grid studies their answers. Rule 4 stops at 14 digits.
-- Does rule 16 cover a steady wave? It has no single size, so I go by its peaks in the two halves of the last quarter. Where those fall by chance, as they can if the quarter has few waves, it can still be reliable. Doubting every such run would doubt most Fourier series too.
-
 ## Rules that must always hold
 1. In exact fractions, a convergent geometric series gives me its exact sum.
 2. A zero divisor ends its table, and I keep the entries that came before it.
-3. If the methods disagree beyond their error estimates, I'm told that the answer is unreliable, and I see each one.
+3. If the methods disagree beyond their error estimates, I'm told that the answer is unreliable, I see each one, and my error reaches each one's limit, whether or not I name a method.
 4. If I round my numbers to a fixed number of places or of significant digits, and none has more than 14, they're never taken as more accurate than that rounding.
 5. Going on to finer steps never turns a reliable answer from up to 64 values into a refusal. Refusals don't take quadratic time.
-6. Terms that plainly diverge never give me a reliable limit. They plainly diverge if they've stopped shrinking, beyond any noise that I state or that's guessed. Terms that are still falling may pass.
+6. Terms or changes that plainly diverge never give me a reliable limit. They plainly diverge if they've stopped shrinking for the last quarter of the run, and neither uneven steps nor any noise that I state or that's guessed can account for that stretch. Terms that are still falling may pass. So may a steady wave, if its peaks happen to fall from one half of that quarter to the other.
 7. Bad input is refused with a reason. I never get a crash or a NaN.
 8. Three grids never claim less error than 1.5 times their correction, apart from an exact geometric series.
 9. Guessing at my rounding never makes values "settled" that, taken as exact, are refused as not converging.
 10. Apart from settled values and exact geometric sums, my answer is reliable only if the values confirm the powers that I state.
 11. Stating powers never gets me a reliable answer for values that are refused without them.
 12. If the usual answer, which I'd get without naming a method, lists the method that I name, I get that method's limit.
-13. Naming a method never makes my error smaller.
+13. With a named method, my error covers all that the usual answer's does, so it's never smaller.
 14. Naming a method never changes whether I'm refused, or why.
-15. Rounding a convergent geometric series or sequence, or stating its noise, never gets me a reliable answer that misses its limit, unless the values look settled.
-16. If my terms or changes have stopped shrinking for the last quarter of the run, and neither noise nor uneven steps can account for that stretch, I never get a reliable limit.
-17. With a named method, my error covers all that the usual answer's does.
-18. The error of a disagreement reaches each method's limit, whether or not I name one.
+15. Rounding a convergent geometric series or sequence, or stating its noise, never gets me a reliable answer that misses its limit. The exceptions are values that look settled, values at uneven steps, and rounding to more than 14 digits that I don't state.
 
 ## Aims
 README.md says where these fall short.
