@@ -1,5 +1,5 @@
 // Which methods each kind of run gets, how it's classified, and that each covers the true limit.
-import extrapolate { Answer, Convergence, Method }
+import extrapolate { Answer, Convergence, Fraction, Method }
 
 fn first(count: Int, nth: fn(F64) -> F64) -> List<F64> {
   List.filled_by(count, at => nth(F64(at + 1)))
@@ -135,6 +135,15 @@ test "no estimate comes from deeper than the table size allows" (size: TableSize
   sign = each(1.0, -1.0)
   found = extrapolate.series(first(count, n => sign.pow(n) / (n * n)), table_size: size).finding()
   expect found.estimates.all(estimate => 1 <= estimate.depth < size)
+}
+
+test "a larger table gives fractions more digits" {
+  (size, error) = each((3, "0.371"), (5, "0.000185"), (10, "3.74e-11"), (30, "1.68e-15"))
+  terms = List.filled_by(20, at => Fraction(1, (at + 1).pow(2)))
+  sum = Fraction(1_644_934_066_848_226_436, 10.pow(18))
+  answer = extrapolate.exact_series(terms, table_size: size)
+  expect answer is :reliable(found) and found.limit.sub(sum).to_float().abs() <= found.error
+  expect "{answer}".contains(" ± {error} ")
 }
 
 test "steps that are close together aren't mistaken for even ones" {

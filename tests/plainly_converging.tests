@@ -1,5 +1,5 @@
 // Values that plainly converge get an answer, even where their pattern can't be made out.
-import extrapolate { Method, sequence, series }
+import extrapolate { Fraction, Method, exact_series, sequence, series }
 import math { pi }
 import ./judging { Steps, first, is_honest }
 
@@ -28,6 +28,20 @@ test "such an answer is in doubt, and lists only Wynn" {
     and found.convergence == :irregular
     and found.estimates is [only]
     and only.method == :wynn
+}
+
+test "fractions get one too, and neither powers nor a method change it" {
+  terms = [1, -5, 7, -11, 13, -17, 19, -23, 25].map(n => Fraction(1, n))
+  answer = exact_series(terms)
+  expect answer is :unreliable(found, :no_steady_pattern)
+    and found.limit == Fraction(653_069_891, 732_326_595)
+    and found.error.round_to(4) == 0.0953
+    and found.convergence == :irregular
+    and found.estimates is [only]
+    and only.method == :wynn
+    and only.depth == 2
+  expect exact_series(terms, powers: [1.0]) == answer
+  expect exact_series(terms, method: :levin) == answer
 }
 
 test "rounding doesn't get the harmonic series one" {

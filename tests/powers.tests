@@ -179,6 +179,13 @@ test "the error of two values has what their noise can add" {
   expect found.error.round_to(12) == 3.5
 }
 
+test "that of two equal values comes from their guessed rounding alone" {
+  expect sequence([2.5, 2.5], [2.0, 1.0], powers: [2.0]) is :unreliable(found, :too_few_to_check)
+    and found.limit == 2.5
+    and found.error.round_to(4) == 0.0833
+  expect sequence([2.5, 2.5], [2.0, 1.0], noise: 0.0, powers: [2.0]).finding().error < 1e-14
+}
+
 test "two values are checked like any others" {
   expect sequence([1.0, F64.nan()], [2.0, 1.0], powers: [2.0]) fails :not_finite(1)
   expect sequence([1.0, 2.0], [1.0, 2.0], powers: [2.0]) fails :bad_step(1)

@@ -158,6 +158,14 @@ test "noise is refused just when it's negative or isn't finite" (noise: F64) {
   expect not is_bad
 }
 
+test "the powers are checked first, then the noise, the numbers, the steps and the count" {
+  terms = [1.0, F64.nan(), 0.25]
+  expect extrapolate.series(terms, [1.0], noise: -1.0, powers: [0.0]) fails :bad_power(0)
+  expect extrapolate.series(terms, [1.0], noise: -1.0) fails :bad_noise
+  expect extrapolate.series(terms, [1.0]) fails :not_finite(1)
+  expect extrapolate.series([1.0, 0.5], [1.0]) fails :wrong_step_count
+}
+
 fn reason(problem: Problem) -> Text { "{problem}" }
 
 test reason {
@@ -168,6 +176,7 @@ test reason {
   :too_few_values   => "it takes at least three values that differ by more than their noise"
   :not_converging   => "these terms don't shrink fast enough to show a limit"
   :no_estimate      => "no table has an entry whose error can be estimated as a float"
+  :bad_power(0)     => "the power at position 0 isn't from 0.02 to 20 and above the one before"
 }
 
 test "a large first value doesn't give a cycle a limit" {

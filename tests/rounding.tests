@@ -170,6 +170,18 @@ test "nor do terms that were rounded down to 0" {
   expect answer is :unreliable(_, _) or covers(answer, 1.202057)
 }
 
+test "zeros alone count as whole numbers" {
+  expect "{extrapolate.sequence([0.0, 0.0, 0.0])}" == "0 ± 4 (settled)"
+}
+
+test "exact short decimals pay for the guess with a doubt" {
+  expect extrapolate.series([1.0, 0.5, 0.25]) is :unreliable(found, _)
+    and found.limit == 2.0
+    and found.error.round_to(2) == 1.87
+    and found.estimates is [only]
+    and only.method == :levin
+}
+
 type TenThousandths = Int where 1000 <= it <= 5000
 
 test "no study that's rounded to three digits is reliable and wrong" (

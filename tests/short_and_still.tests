@@ -46,6 +46,16 @@ test "zero terms and repeated values change nothing" (shape: Shape, pauses: Paus
   expect extrapolate.exact_sequence(repeated[1..]) == extrapolate.exact_sequence(sums)
 }
 
+test "a last term of 0 is passed over, unless it has a step or another 0 follows" {
+  terms = [Fraction(1), Fraction(1, 2), Fraction(1, 4), Fraction(0)]
+  expect "{extrapolate.exact_series(terms)}" == "2 ± 0 (geometric, ratio 0.5)"
+  expect extrapolate.exact_series(terms, fractions([8, 4, 2, 1]))
+      is :unreliable(found, :later_left_out)
+    and found.limit == Fraction(2)
+    and found.error.round_to(12) == 0.375
+  expect "{extrapolate.exact_series(terms + [Fraction(0)])}" == "7/4 ± 0 (settled)"
+}
+
 type Ratio = Int where -15 <= it <= 15 and it != 0
 type Nonzero = i8 where it != 0
 

@@ -141,3 +141,19 @@ test "a climb in fractions isn't saved by the rounding of the floats that it cam
   terms = first(14, n => 0.7.pow(min(n, 4.0)))
   expect not Accuracy.fractions.trusts(terms, [], places: 0, as_sums: true)
 }
+
+test "a late change that grows casts a doubt, but only if the rounding is guessed" {
+  values = [3.234, 1.877, 2.006, 2.005, 1.996, 1.999]
+  expect sequence(values) is :unreliable(found, :no_steady_pattern)
+    and found.limit.round_to(5) == 1.99825
+    and found.error.round_to(5) == 0.00804
+    and sequence(values, noise: 0.0005) == :reliable(found)
+}
+
+test "irregular terms are in doubt until their mean size falls by a tenth" {
+  terms = List.filled_by(17, k => 0.9.powi(k) * F64(k).cos())
+  expect series(terms[..16]) is :unreliable(found, :no_steady_pattern)
+    and found.convergence == :irregular
+    and found.limit.round_to(6) == 0.613439
+  expect series(terms) is :reliable(longer) and longer.limit.round_to(6) == 0.613439
+}
