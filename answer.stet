@@ -86,7 +86,7 @@ pub fn judge<T: Scalar>(
   claim if all_agree(old estimates) and pattern.is_steady { result is :reliable(_) }
   claim if all_finite(old estimates) and pattern.is_of_moving_values() { result.is_well_made() }
   claim if result is :reliable(found) and not pattern.is_steady {
-    not pattern.has_stalled and found.error <= 0.001 * distance(found.limit, start)
+    not pattern.is_undamped and found.error <= 0.001 * distance(found.limit, start)
   }
 
   best = estimates.min_by(estimate => estimate.error) else panic("there's an estimate")
@@ -104,7 +104,7 @@ pub fn judge<T: Scalar>(
   }
 
   // A table fits a wave that never dies out just as closely, and takes its middle for the limit.
-  is_decisive = not pattern.has_stalled
+  is_decisive = not pattern.is_undamped
     and best.error <= decisive_share * distance(best.limit, start)
     and (not pattern.is_turning or estimates.any(estimate => fits_a_turn(estimate, start)))
   if pattern.is_steady or is_decisive {

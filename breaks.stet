@@ -6,8 +6,8 @@
 import ./answer { Answer, Finding }
 import ./noisy { Noisy, Scalar, distance, rounded }
 import ./pattern { values_for_a_pattern }
-import ./samples { Sample }
-import ./steps { Spacing, observed_order, spacing_of }
+import ./samples { Sample, largest_change }
+import ./steps { Spacing, observed_order }
 
 // A change within this many times its noise has no pace that could be measured.
 const quiet_margin = 8.0
@@ -62,22 +62,6 @@ pub fn ends_with_a_jump<T: Scalar>(samples: [Sample<T>]) -> Bool {
   later = samples[2..]
   at = later.find_last_where(sample => not is_quiet(sample)) else return false
   largest_change(later[at..]) > largest_change(samples[..2])
-}
-
-// Whether a change in the last quarter stands clear of its noise, and is as large as any in the
-// quarter before. At uneven steps that says nothing, since a change can grow within a pattern.
-pub fn has_stopped_shrinking<T: Scalar>(samples: [Sample<T>]) -> Bool {
-  last_quarter = samples.size * 3 / 4
-  before = largest_change(samples[samples.size / 2..last_quarter])
-
-  // Equal changes can differ as floats. Half their noise is still less than a unit of rounding.
-  is_as_large = samples[last_quarter..].any(sample => {
-    sample.change is some(change)
-      and change.stands_out(2.0)
-      and change.size() + change.noise / 2.0 >= before
-  })
-
-  is_as_large and spacing_of(samples) != :uneven
 }
 
 // Whether the latest drifts are still dying away.
@@ -255,11 +239,6 @@ fn last_pace<T: Scalar>(samples: [Sample<T>], spacing: Spacing) -> Noisy<F64>? {
 }
 
 fn beyond_noise(drift: Noisy<F64>) -> F64 { max(drift.size() - 2.0 * drift.noise, 0.0) }
-
-fn largest_change<T: Scalar>(samples: [Sample<T>]) -> F64 {
-  samples.filter_map(sample => sample.change?.size()).max()
-    else panic("only the first sample has no change")
-}
 
 fn is_quiet<T: Scalar>(sample: Sample<T>) -> Bool {
   sample.change?.stands_out(quiet_margin) == false

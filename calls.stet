@@ -197,7 +197,7 @@ pub fn Call.check_guess(self, given: [Sample<T>], take judged: Answer<T>) -> Ans
   // A pattern is only looked for in changes that are far above their noise, so it can miss later
   // ones that have stopped shrinking.
   if judged is :reliable(found)
-      and breaks.has_stopped_shrinking(given)
+      and trend.has_large_late_change(given)
       and @as_exact().plain_finding() is none {
     return :unreliable(found, :no_steady_pattern)
   }

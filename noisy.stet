@@ -117,6 +117,10 @@ pub fn whole<T: Scalar>(n: Int) -> Noisy<T> { Noisy { value: T.from_int(n), nois
 
 pub fn Noisy.size(self) -> F64 { @value.roughly().abs() }
 
+pub fn largest<T: Scalar>(numbers: [Noisy<T>]) -> F64 {
+  numbers.map(number => number.size()).max() else panic("there's a number")
+}
+
 // Only a float can fail this. A fraction has no rounding, whatever its size.
 pub fn Noisy.is_finite(self) -> Bool { @noise.is_finite() }
 

@@ -1,8 +1,9 @@
 // Works out how the values converge from how their changes behave.
-import ./noisy { Noisy, Scalar, rounded }
+import ./noisy { Noisy, Scalar, largest, rounded }
 import ./problem { Problem }
 import ./samples { Sample, clear_margin, step_at }
 import ./steps { Spacing, least_order, observed_order, refinement, spacing_of }
+import ./trend
 
 pub type Convergence =
   | alternating  // The changes shrink, and alternate in sign.
@@ -37,7 +38,7 @@ pub data Pattern {
   is_swinging: Bool = false,
 
   // Whether irregular changes fell at first, but have lately stopped falling.
-  has_stalled: Bool = false,
+  is_undamped: Bool = false,
 
   // Whether the changes are heading through zero, so that the values will turn round.
   is_turning: Bool = false,
@@ -290,23 +291,8 @@ fn irregular<T: Scalar>(changes: [Noisy<T>]) -> Pattern fails Problem {
   if largest(changes[middle..]) >= 0.75 * largest(changes[..middle]) { fail :not_converging }
 
   // One large early change is enough to pass that, so the later half has to fall by itself too.
-  has_stalled = not is_falling(later_half(changes))
-  Pattern { convergence: :irregular, order: :unknown, is_steady: false, has_stalled }
-}
-
-// Samples of a steady wave can make either the largest or the mean size fall, but seldom both.
-fn is_falling<T: Scalar>(changes: [Noisy<T>]) -> Bool {
-  earlier = changes[..changes.size.ceil_div(2)]
-  later = changes[earlier.size..]
-  largest(later) < 0.9 * largest(earlier) and mean_size(later) < 0.9 * mean_size(earlier)
-}
-
-fn mean_size<T: Scalar>(changes: [Noisy<T>]) -> F64 {
-  changes.sum(change => change.size() / F64(changes.size))
-}
-
-fn largest<T: Scalar>(changes: [Noisy<T>]) -> F64 {
-  changes.map(change => change.size()).max() else panic("each half has a change")
+  is_undamped = trend.is_undamped(later_half(changes))
+  Pattern { convergence: :irregular, order: :unknown, is_steady: false, is_undamped }
 }
 
 // For sizes that fall like 1/(n + c)^q, the number -1/ln(ratio) rises by 1/q with each, whatever c

@@ -122,7 +122,7 @@ test "nor are those that would be levelling off, but for their noise" {
   expect not classify(of_series(terms, [], :within(1e-4))).is_steady
 }
 
-test "irregular changes have stalled unless their largest and mean sizes both fall by a tenth" {
+test "irregular changes are undamped unless their largest and mean sizes both fall by a tenth" {
   peak_share = each(0.6, 0.89, 0.91, 1.2)
   mean_share = each(0.7, 0.89, 0.91, 1.1)
   peak = 5.0 * peak_share
@@ -130,5 +130,5 @@ test "irregular changes have stalled unless their largest and mean sizes both fa
   early: List<F64> = [90.0, 80.0, -70.0, 60.0, 50.0, -40.0, 30.0, 20.0]
   found = classify(of_series(early + [5.0, 1.0, -1.0, 1.0] + [peak, rest, -rest, rest]))
   expect found.convergence == :irregular
-  expect found.has_stalled == (peak_share > 0.9 or mean_share > 0.9)
+  expect found.is_undamped == (peak_share > 0.9 or mean_share > 0.9)
 }

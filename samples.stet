@@ -148,6 +148,11 @@ pub fn move_over<T: Scalar>(samples: [Sample<T>]) -> Noisy<T> {
   rounded(last.value.minus(first.value), min(first.noise + last.noise, unshared))
 }
 
+pub fn largest_change<T: Scalar>(samples: [Sample<T>]) -> F64 {
+  samples.filter_map(sample => sample.change?.size()).max()
+    else panic("only the first sample has no change")
+}
+
 // What's left of the samples once those that say nothing are set aside.
 pub type Tidied<T: Scalar> = moving(Samples<T>) | settled(Noisy<T>)
 
