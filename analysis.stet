@@ -1,9 +1,10 @@
 // Goes from checked samples to an answer.
 import ./answer { Answer, Finding, all_agree, has_pattern }
 import ./bounds
-import ./breaks { Cut, Earlier, Outcome }
+import ./breaks { Cut, Earlier }
 import ./methods { Estimate, all_finite }
 import ./noisy { Scalar, distance }
+import ./outcome { Outcome }
 import ./pattern { Pattern }
 import ./problem { Problem }
 import ./samples { Sample, all_numbers }

@@ -5,6 +5,7 @@
 // makes them grow again.
 import ./answer { Answer, Finding }
 import ./noisy { Noisy, Scalar, distance, rounded }
+import ./outcome { Outcome }
 import ./pattern { values_for_a_pattern }
 import ./samples { Sample, largest_change }
 import ./steps { Spacing, observed_order }
@@ -27,21 +28,6 @@ pub data Cut { count: Int, drift: F64 }
 
 // The values before a break, and what they show.
 pub data Earlier<T: Scalar> { cut: Cut, found: Finding<T> }
-
-// Which of the values an answer's limit comes from.
-pub type Basis<T: Scalar> =
-  | all
-  | before_break(Int)                 // That many, since the later ones left their pattern.
-  | before_wavering(Int, Finding<T>)  // That many, whose limit is borne out by this, from them all.
-  | shorter_call(Int)                 // That many, as if the caller had given no more.
-  | rough                             // All of them, though they show no pattern.
-
-pub data Outcome<T: Scalar> { answer: Answer<T>, basis: Basis<T> = :all }
-
-// Methods can only disagree about all of the values.
-pub spec fn Outcome.is_consistent(self) -> Bool {
-  @basis is :all or @answer is not :unreliable(_, :methods_disagree)
-}
 
 pub fn Earlier.without_the_rest(self) -> Outcome<T> {
   Outcome { answer: :unreliable(@found, :later_left_out), basis: :before_break(@cut.count) }

@@ -2,10 +2,11 @@
 // have given. Fewer samples wouldn't do, since later numbers change how rounded they all look.
 import ./analysis { TableSize, analyze, dissent, from_all, reports }
 import ./answer { Answer, Finding }
-import ./breaks { Outcome, short_run }
+import ./breaks { short_run }
 import ./fraction { Fraction }
 import ./geometric { converges_geometrically, is_geometric_sum }
 import ./noisy { Scalar }
+import ./outcome { Outcome }
 import ./precision { Precision }
 import ./problem { Problem }
 import ./rough

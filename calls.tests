@@ -75,7 +75,7 @@ test "a stated noise, or one longer float, leaves nothing to guess" (form: Form,
   expect noise_of(form, mixed) == noise_of(form, mixed, noise: 0.0)
 }
 
-fn basis_of(values: [F64]) -> breaks.Basis<F64> {
+fn basis_of(values: [F64]) -> outcome.Basis<F64> {
   steps = List.filled_by(values.size, at => 0.5.powi(at))
   call = Call { form: :sequence, numbers: values, steps, table_size: 30 }
   call.respond(call.samples()).basis

@@ -17,6 +17,8 @@ import ./methods
 import ./noisy { Scalar }
 import ./pattern
 import ./problem
+import ./response
+import ./rules
 import ./samples
 import ./stated
 
@@ -59,11 +61,11 @@ pub fn sequence(
   spec passed = Call { form: :sequence, numbers: values, steps, noise, table_size }
 
   claim if succeeds { result.is_sound_for(method) }
-  claim if succeeds { stated.keeps_the_rules(result, passed, powers, method) }
+  claim if succeeds { rules.keeps_the_rules(result, passed, powers, method) }
 
   call = Call { form: :sequence, numbers: values, steps, noise, table_size }
-  usual = stated.answer_to(call, powers)
-  proof stated.naming_keeps_the_rules(usual, call, powers, method)
+  usual = response.answer_to(call, powers)
+  proof rules.naming_keeps_the_rules(usual, call, powers, method)
   by_method(usual, method)
 }
 
@@ -80,11 +82,11 @@ pub fn series(
   spec passed = Call { form: :series, numbers: terms, steps, noise, table_size }
 
   claim if succeeds { result.is_sound_for(method) }
-  claim if succeeds { stated.keeps_the_rules(result, passed, powers, method) }
+  claim if succeeds { rules.keeps_the_rules(result, passed, powers, method) }
 
   call = Call { form: :series, numbers: terms, steps, noise, table_size }
-  usual = stated.answer_to(call, powers)
-  proof stated.naming_keeps_the_rules(usual, call, powers, method)
+  usual = response.answer_to(call, powers)
+  proof rules.naming_keeps_the_rules(usual, call, powers, method)
   by_method(usual, method)
 }
 
@@ -99,16 +101,16 @@ pub fn exact_sequence(
   spec passed = Call { form: :sequence, numbers: values, steps, table_size }
 
   claim if succeeds { result.is_sound_for(method) }
-  claim if succeeds and geometric_limit(passed, stated.samples_of(passed, powers)) is none {
-    stated.keeps_the_rules(result, passed, powers, method)
+  claim if succeeds and geometric_limit(passed, response.samples_of(passed, powers)) is none {
+    rules.keeps_the_rules(result, passed, powers, method)
   }
 
   call = Call { form: :sequence, numbers: values, steps, table_size }
-  given = stated.samples_of(call, powers)
+  given = response.samples_of(call, powers)
   if geometric_limit(call, given) is some(found) { return :reliable(found) }
-  proof stated.respond_keeps_the_rules(call, powers)
-  usual = stated.respond(call, given, powers)
-  proof stated.naming_keeps_the_rules(usual, call, powers, method)
+  proof rules.respond_keeps_the_rules(call, powers)
+  usual = response.respond(call, given, powers)
+  proof rules.naming_keeps_the_rules(usual, call, powers, method)
   by_method(usual, method)
 }
 
@@ -146,8 +148,8 @@ pub fn exact_series(
   claim if succeeds { result.is_sound_for(method) }
   claim if succeeds
       and passed.exact_sum() is none
-      and geometric_limit(passed, stated.samples_of(passed, powers)) is none {
-    stated.keeps_the_rules(result, passed, powers, method)
+      and geometric_limit(passed, response.samples_of(passed, powers)) is none {
+    rules.keeps_the_rules(result, passed, powers, method)
   }
 
   claim every ratio: Fraction {
@@ -164,10 +166,10 @@ pub fn exact_series(
   samples.check_steps(steps, terms.size)
   call = Call { form: :series, numbers: terms, steps, table_size }
   if call.exact_sum() is some(found) { return :reliable(found) }
-  given = stated.samples_of(call, powers)
+  given = response.samples_of(call, powers)
   if geometric_limit(call, given) is some(found) { return :reliable(found) }
-  proof stated.respond_keeps_the_rules(call, powers)
-  usual = stated.respond(call, given, powers)
-  proof stated.naming_keeps_the_rules(usual, call, powers, method)
+  proof rules.respond_keeps_the_rules(call, powers)
+  usual = response.respond(call, given, powers)
+  proof rules.naming_keeps_the_rules(usual, call, powers, method)
   by_method(usual, method)
 }

@@ -4,6 +4,7 @@ import ./calls { Call }
 import ./extrapolate {
   Answer, Fraction, Method, TableSize, exact_sequence, exact_series, sequence, series,
 }
+import ./response
 import ./samples { check_steps }
 import ./stated { has_no_reliable_start, is_confirmed }
 
@@ -289,8 +290,8 @@ pub proof fn named_exact_series_follows_the_usual(
 }
 
 proof fn naming_follows_the_tables(call: Call<Fraction>, powers: [F64], method: Method) {
-  claim if stated.samples_of(call, powers) returns given
-      and stated.respond(call, given, powers) returns usual
+  claim if response.samples_of(call, powers) returns given
+      and response.respond(call, given, powers) returns usual
       and by_method(usual, method) returns named {
     named.is_as_cautious_as(usual) and named.is_named_from(usual, method)
   }

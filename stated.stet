@@ -3,14 +3,15 @@
 // The answer without powers always comes first. It decides what's refused and which values are
 // kept, so powers can't make values look convergent or hide a break.
 import ./analysis { TableSize, dissent, from_all, is_usable, reports }
-import ./answer { Answer, Doubt, Finding, by_method, has_pattern }
-import ./breaks { Outcome, short_run }
+import ./answer { Answer, Doubt, Finding, has_pattern }
+import ./breaks { short_run }
 import ./calls { Call, Input }
-import ./methods { Estimate, Method }
+import ./methods { Estimate }
 import ./noisy { Scalar, distance }
+import ./outcome { Outcome }
 import ./pattern { Pattern }
 import ./problem { Problem }
-import ./samples { Sample, Samples, all_numbers }
+import ./samples { Sample, all_numbers }
 import ./steps { least_order }
 import ./trend
 
@@ -35,141 +36,8 @@ spec fn is_in_order(powers: [F64], at: Int) -> Bool {
   0.02 <= powers[at] <= 20.0 and (at == 0 or powers[at - 1] < powers[at])
 }
 
-// Fails if the input is bad. With steps and powers, two numbers are enough.
-pub fn samples_of<T: Input>(call: Call<T>, powers: [F64]) -> Samples<T> fails Problem {
-  claim if succeeds {
-    all_numbers(result) and (result[0].step is none) == call.steps.is_empty()
-  }
-
-  claim if succeeds {
-    result.size == call.numbers.size and (call.steps.is_empty() or call.steps.size == result.size)
-  }
-
-  claim if succeeds and (powers.is_empty() or call.steps.size != 2) {
-    call.samples() returns all and identical(result, all)
-  }
-
-  check_powers(powers)
-  if call.steps.size == 2 and not powers.is_empty() {
-    call.samples(fewest: 2)
-  } else {
-    call.samples()
-  }
-}
-
-// Checks the input, and responds to it.
-pub fn answer_to(call: Call<F64>, powers: [F64]) -> Answer<F64> fails Problem {
-  claim if succeeds {
-    result.is_sound() and keeps_the_rules(result, call, powers, none)
-  }
-
-  claim if succeeds and result is :reliable(_) { is_answered(call) }
-  claim if fails and powers.is_empty() { not is_answered(call) }
-  claim if succeeds and call.is_guessed() and calls.is_all_settled(result) {
-    call.diverges_if_exact() returns _ and not call.diverges_if_exact()
-  }
-
-  claim if fails :not_converging
-      and call.noise is not none
-      and call.samples() returns _
-      and call.diverges() returns diverges {
-    diverges
-  }
-
-  respond(call, samples_of(call, powers), powers)
-}
-
-// Whether the call isn't refused without powers.
-spec fn is_answered(call: Call<F64>) -> Bool {
-  opaque
-
-  call.samples() returns given and call.respond(given) returns _
-}
-
-// `given` is the call's samples, and the powers have been checked.
-pub fn respond<T: Input>(call: Call<T>, given: [Sample<T>], powers: [F64]) -> Answer<T>
-    fails Problem {
-  claim if succeeds and all_numbers(given) { result.is_sound() }
-  claim if succeeds { trend.is_heeded_by(result, given) }
-  claim if powers.is_empty() and call.respond(given) returns without {
-    succeeds and identical(result, without.answer)
-  }
-
-  claim if powers.is_empty() and call.respond(given) fails problem { fails problem }
-  claim if powers.is_empty()
-      and all_numbers(given)
-      and dissent(given, call.table_size, none) is some(found) {
-    succeeds and reports(result, found, has_steps: given[0].step is not none)
-  }
-
-  // Powers never bring on a refusal or change its reason, and never make one a reliable answer.
-  claim if fails problem { call.respond(given) fails without and without == problem }
-  claim if succeeds and call.respond(given) fails _ {
-    result is :unreliable(_, :later_left_out)
-      or result is :unreliable(found, :too_few_to_check) and found.convergence == :irregular
-  }
-
-  claim if succeeds and result is :reliable(_) { given.size >= 3 or call.steps.size > 3 }
-
-  claim if succeeds and call.respond(given) returns without {
-    if without.answer.finding().convergence == :settled {
-      identical(result, without.answer)
-    } else {
-      result.finding().convergence != :settled
-    }
-  }
-
-  claim if succeeds and call.is_guessed() and calls.is_all_settled(result) {
-    call.diverges_if_exact() returns _ and not call.diverges_if_exact()
-  }
-
-  claim if fails :not_converging
-      and call.noise is not none
-      and call.samples() returns all
-      and identical(all, given)
-      and call.diverges() returns diverges {
-    diverges
-  }
-
-  claim if succeeds and not powers.is_empty() {
-    is_borne_out(result, given, powers, call.table_size)
-  }
-
-  claim if succeeds and not powers.is_empty() and all_numbers(given) {
-    shows_dissent(result, call, given, powers)
-  }
-
-  claim if succeeds
-      and all_numbers(given)
-      and given.size == call.steps.size == 3
-      and given[0].step is not none {
-    result.finding().allows_for_correction(given[2].value.value)
-  }
-
-  // What keeps finer steps from turning a reliable answer into a refusal.
-  claim if fails { has_no_reliable_start(call, powers) }
-  claim if succeeds
-      and result is :reliable(_)
-      and call.samples() returns all
-      and identical(all, given)
-      and call.reliable_finding() returns found {
-    found is not none or not powers.is_empty() and is_confirmed(call, powers)
-  }
-
-  plain = call.respond(given) catch problem {
-    if powers.is_empty() { fail problem }
-    if problem == :too_few_values and from_last_two(given, powers) is some(pair) { return pair }
-    found = last_confirmed(call, powers) else fail problem
-    return :unreliable(found, :later_left_out)
-  }
-
-  if powers.is_empty() or plain.answer.finding().convergence == :settled { return plain.answer }
-  prove if all_numbers(given) { plain.answer.is_sound() and plain.is_consistent() }
-  on_kept_values(call, given, plain, powers)
-}
-
 // Checks the powers on the values that the answer without them comes from, and applies them there.
-fn on_kept_values<T: Input>(
+pub fn on_kept_values<T: Input>(
   call: Call<T>,
   given: [Sample<T>],
   plain: Outcome<T>,
@@ -247,7 +115,7 @@ fn on_kept_values<T: Input>(
 
 // The finding of the longest short call that its powers make reliable. Finer steps mustn't turn
 // that into a refusal.
-fn last_confirmed<T: Input>(call: Call<T>, powers: [F64]) -> Finding<T>? {
+pub fn last_confirmed<T: Input>(call: Call<T>, powers: [F64]) -> Finding<T>? {
   claim if result is some(found) { found.is_sound() and call.steps.size > 3 }
   claim if result is none { has_no_confirmed_start(call, powers) }
 
@@ -423,7 +291,7 @@ fn unconfirmed<T: Scalar>(kept: [Sample<T>], plain: Answer<T>, powers: [F64]) ->
   :unreliable(found, if plain is :unreliable(_, doubt) { doubt } else { :powers_unconfirmed })
 }
 
-fn from_last_two<T: Scalar>(given: [Sample<T>], powers: [F64]) -> Answer<T>? {
+pub fn from_last_two<T: Scalar>(given: [Sample<T>], powers: [F64]) -> Answer<T>? {
   claim if result is some(pair) {
     pair.is_sound()
       and pair is :unreliable(found, :too_few_to_check)
@@ -447,7 +315,7 @@ fn from_last_two<T: Scalar>(given: [Sample<T>], powers: [F64]) -> Answer<T>? {
 }
 
 // Unless it's settled, a reliable answer comes from some first values that confirm the powers.
-spec fn is_borne_out<T: Scalar>(
+pub spec fn is_borne_out<T: Scalar>(
   answer: Answer<T>,
   given: [Sample<T>],
   powers: [F64],
@@ -502,7 +370,7 @@ spec fn rests_on_confirmed_powers<T: Scalar>(
 
 // If no values are left out, and the methods disagree about them, the answer says so and shows
 // each. The stated estimate is one of them if it's confirmed.
-spec fn shows_dissent<T: Input>(
+pub spec fn shows_dissent<T: Input>(
   answer: Answer<T>,
   call: Call<T>,
   given: [Sample<T>],
@@ -519,58 +387,6 @@ spec fn shows_dissent<T: Input>(
   }
 
   true
-}
-
-// What every answer that comes from tables has to keep to, with or without powers. One with a named
-// method needn't show the stated estimate, but is only reliable if the usual answer is.
-pub spec fn keeps_the_rules<T: Input>(
-  answer: Answer<T>,
-  call: Call<T>,
-  powers: [F64],
-  method: Method?,
-) -> Bool {
-  opaque
-
-  call.least_error_is_in(answer)
-    and (if samples_of(call, powers) returns all { trend.is_heeded_by(answer, all) })
-    and if powers.is_empty() {
-      call.dissent_is_in(answer)
-    } else {
-      samples_of(call, powers) returns given
-        and (method is not none or is_borne_out(answer, given, powers, call.table_size))
-        and shows_dissent(answer, call, given, powers)
-    }
-}
-
-pub proof fn respond_keeps_the_rules<T: Input>(call: Call<T>, powers: [F64]) {
-  claim if samples_of(call, powers) returns given and respond(call, given, powers) returns answer {
-    keeps_the_rules(answer, call, powers, none)
-  }
-
-  prove if call.steps.size == 3
-      and call.samples() returns all
-      and respond(call, all, powers) returns answer {
-    all.size == 3 and answer.finding().allows_for_correction(all[2].value.value)
-  }
-
-  prove if samples_of(call, powers) returns given and respond(call, given, powers) returns answer {
-    call.least_error_is_in(answer)
-  }
-}
-
-pub proof fn naming_keeps_the_rules<T: Input>(
-  usual: Answer<T>,
-  call: Call<T>,
-  powers: [F64],
-  method: Method?,
-) {
-  require usual.is_sound(), keeps_the_rules(usual, call, powers, none)
-
-  claim if by_method(usual, method) returns named { keeps_the_rules(named, call, powers, method) }
-
-  if call.steps.size == 3 and call.samples() returns all {
-    answer.naming_allows_for_correction(usual, method, all[2].value.value)
-  }
 }
 
 // No shorter call, of up to 64 numbers, is reliable either with the powers or without them.

@@ -1,5 +1,5 @@
 // The rules for stated powers, on drawn input.
-import extrapolate { Answer, Finding, sequence, series }
+import extrapolate { Finding, sequence, series }
 import ./runs { Count, Run, Spacing }
 
 type Halves = Int where 1 <= it <= 6

@@ -1,5 +1,5 @@
 // Runs that are very short, that pause or that stop, over drawn input.
-import extrapolate { Answer, Fraction }
+import extrapolate { Fraction }
 
 fn fractions(numbers: [Int]) -> List<Fraction> { numbers.map(number => Fraction(number)) }
 

@@ -1,0 +1,60 @@
+// The rules that each public call claims of its answer, and the proofs that carry them there. Those
+// that compare two calls are in proved.stet.
+import ./answer { Answer, by_method }
+import ./calls { Call, Input }
+import ./methods { Method }
+import ./response { respond, samples_of }
+import ./stated { is_borne_out, shows_dissent }
+import ./trend
+
+// What every answer that comes from tables has to keep to, with or without powers. One with a named
+// method needn't show the stated estimate, but is only reliable if the usual answer is.
+pub spec fn keeps_the_rules<T: Input>(
+  answer: Answer<T>,
+  call: Call<T>,
+  powers: [F64],
+  method: Method?,
+) -> Bool {
+  opaque
+
+  call.least_error_is_in(answer)
+    and (if samples_of(call, powers) returns all { trend.is_heeded_by(answer, all) })
+    and if powers.is_empty() {
+      call.dissent_is_in(answer)
+    } else {
+      samples_of(call, powers) returns given
+        and (method is not none or is_borne_out(answer, given, powers, call.table_size))
+        and shows_dissent(answer, call, given, powers)
+    }
+}
+
+pub proof fn respond_keeps_the_rules<T: Input>(call: Call<T>, powers: [F64]) {
+  claim if samples_of(call, powers) returns given and respond(call, given, powers) returns answer {
+    keeps_the_rules(answer, call, powers, none)
+  }
+
+  prove if call.steps.size == 3
+      and call.samples() returns all
+      and respond(call, all, powers) returns answer {
+    all.size == 3 and answer.finding().allows_for_correction(all[2].value.value)
+  }
+
+  prove if samples_of(call, powers) returns given and respond(call, given, powers) returns answer {
+    call.least_error_is_in(answer)
+  }
+}
+
+pub proof fn naming_keeps_the_rules<T: Input>(
+  usual: Answer<T>,
+  call: Call<T>,
+  powers: [F64],
+  method: Method?,
+) {
+  require usual.is_sound(), keeps_the_rules(usual, call, powers, none)
+
+  claim if by_method(usual, method) returns named { keeps_the_rules(named, call, powers, method) }
+
+  if call.steps.size == 3 and call.samples() returns all {
+    answer.naming_allows_for_correction(usual, method, all[2].value.value)
+  }
+}
