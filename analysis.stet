@@ -16,7 +16,7 @@ pub type TableSize = Size where it >= 3
 
 // `only_seems_settled` is asked about a start that has settled, by its count, before that's used in
 // place of all the values.
-pub fn analyze<T: Scalar>(
+pub fn outcome_up_to_break<T: Scalar>(
   given: [Sample<T>],
   table_size: TableSize,
   only_seems_settled: pure fn(Int) -> Bool,
@@ -28,7 +28,7 @@ pub fn analyze<T: Scalar>(
   }
 
   claim if succeeds and result.answer is :reliable(_) {
-    from_all(given, table_size) returns :reliable(_)
+    answer_from_all_values(given, table_size) returns :reliable(_)
   }
 
   claim if succeeds {
@@ -39,9 +39,10 @@ pub fn analyze<T: Scalar>(
 
   // Any other answer than that of all the values repeats what some first ones reliably gave.
   claim if succeeds
-      and not (from_all(given, table_size) returns whole and identical(result.answer, whole)) {
+      and not (answer_from_all_values(given, table_size) returns whole
+        and identical(result.answer, whole)) {
     any count in 0..=given.size {
-      from_all(given[..count], table_size) returns :reliable(found)
+      answer_from_all_values(given[..count], table_size) returns :reliable(found)
         and identical(result.answer.finding(), Finding {
           ..found,
           error: result.answer.finding().error,
@@ -53,11 +54,13 @@ pub fn analyze<T: Scalar>(
     result.answer.finding().allows_for_correction(given[2].value.value)
   }
 
-  if given[0].step is none { return Outcome { answer: from_all(given, table_size) } }
+  if given[0].step is none {
+    return Outcome { answer: answer_from_all_values(given, table_size) }
+  }
 
   // Finer steps can bring more noise, so the latest values aren't always the best.
   spacing = spacing_of(given)
-  whole = from_all(given, table_size) catch problem {
+  whole = answer_from_all_values(given, table_size) catch problem {
     earlier = before_break(given, breaks.cuts(given, spacing), table_size, only_seems_settled)
       else fail problem
     return earlier.without_the_rest()
@@ -96,12 +99,13 @@ fn before_break<T: Scalar>(
   claim if result is some(earlier) {
     0 <= earlier.cut.count <= given.size
       and not cuts.is_empty()
-      and from_all(given[..earlier.cut.count], table_size) returns :reliable(found)
+      and answer_from_all_values(given[..earlier.cut.count], table_size) returns :reliable(found)
       and identical(found, earlier.found)
   }
 
   for cut in cuts {
-    :reliable(found) = (from_all(given[..cut.count], table_size) catch _ { continue }) else continue
+    :reliable(found) =
+      (answer_from_all_values(given[..cut.count], table_size) catch _ { continue }) else continue
     if found.convergence == :settled and only_seems_settled(cut.count) { continue }
 
     // A steady end isn't enough if the values before it leave the whole without an order.
@@ -113,7 +117,7 @@ fn before_break<T: Scalar>(
 
 // The answer that the samples give if none is left out for a break. A `stated` estimate takes the
 // place of Richardson's.
-pub fn from_all<T: Scalar>(
+pub fn answer_from_all_values<T: Scalar>(
   given: [Sample<T>],
   table_size: TableSize,
   stated: Estimate<T>? = none,
@@ -132,7 +136,7 @@ pub fn from_all<T: Scalar>(
 
   // Only values that have stopped get a limit that isn't that of their tables.
   claim if succeeds and samples.tidy(given) returns :moving(moving) {
-    from_tables(moving, table_size, stated) returns tabled
+    answer_from_tables(moving, table_size, stated) returns tabled
       and result.claims_no_more_than(tabled)
       and result.finding().convergence != :settled
   }
@@ -150,7 +154,7 @@ pub fn from_all<T: Scalar>(
       may_have_frozen = given[0].step is not none and breaks.ends_with_a_jump(given)
       if may_have_frozen { :unreliable(found, :no_steady_pattern) } else { :reliable(found) }
     }
-    :moving(moving) => within_bounds(from_tables(moving, table_size, stated), moving)
+    :moving(moving) => within_bounds(answer_from_tables(moving, table_size, stated), moving)
   }
 
   // A disagreement has to be reported, however wide it is.
@@ -197,7 +201,7 @@ fn within_bounds<T: Scalar>(take tabled: Answer<T>, moving: [Sample<T>]) -> Answ
   }
 }
 
-fn from_tables<T: Scalar>(
+fn answer_from_tables<T: Scalar>(
   moving: [Sample<T>],
   table_size: TableSize,
   stated: Estimate<T>?,

@@ -23,7 +23,7 @@ fn widened<T: Scalar>(samples: [Sample<T>], limit: T, error: F64) -> F64 {
   var low = -F64.infinity(), high = F64.infinity(), stride = (samples.size - 1) / 2
   while stride >= 1 {
     for start in 0..samples.size - 2 * stride by stride {
-      found = geometric_limit(samples[start..], stride) else continue
+      found = aitken_limit(samples[start..], stride) else continue
       gap = found.sub(Noisy { value: limit, noise: 0.0 })
       if not gap.is_finite() { continue }
       low = max(low, gap.value.roughly() - gap.noise)
@@ -38,7 +38,7 @@ fn widened<T: Scalar>(samples: [Sample<T>], limit: T, error: F64) -> F64 {
 }
 
 // Aitken's limit from the first three values that are `stride` apart, or none for a zero divisor.
-fn geometric_limit<T: Scalar>(samples: [Sample<T>], stride: Int) -> Noisy<T>? {
+fn aitken_limit<T: Scalar>(samples: [Sample<T>], stride: Int) -> Noisy<T>? {
   earlier = move_over(samples[..=stride])
   later = move_over(samples[stride..=2 * stride])
   samples[2 * stride].value.add(later.mul(try later.div(earlier.sub(later))))

@@ -1,6 +1,6 @@
 // What the caller passed. It's kept so that, before a refusal, we can see what fewer numbers would
 // have given. Fewer samples wouldn't do, since later numbers change how rounded they all look.
-import ./analysis { TableSize, analyze, dissent, from_all, reports }
+import ./analysis { TableSize, answer_from_all_values, dissent, outcome_up_to_break, reports }
 import ./answer { Answer, Finding }
 import ./breaks { short_run }
 import ./fraction { Fraction }
@@ -85,18 +85,19 @@ pub proof fn only_geometric_series_are_exact(call: Call<Fraction>) {
   }
 }
 
-// `given` is the call's samples.
-pub fn Call.respond(self, given: [Sample<T>]) -> Outcome<T> fails Problem {
+// In place of a refusal, this falls back on a shorter call that's reliable, or else on a rough
+// answer. `given` is the call's samples.
+pub fn Call.outcome_with_fallbacks(self, given: [Sample<T>]) -> Outcome<T> fails Problem {
   claim if succeeds and all_numbers(given) { result.answer.is_sound() }
   claim if succeeds { trend.is_heeded_by(result.answer, given) }
-  claim if @answer(given) returns found { succeeds and identical(result, found) }
+  claim if @outcome_checking_guess(given) returns found { succeeds and identical(result, found) }
   claim if all_numbers(given) and dissent(given, @table_size, none) is some(found) {
     succeeds and reports(result.answer, found, has_steps: given[0].step is not none)
   }
 
   // A refusal can only give way to what a shorter call would reliably have said, or else to a rough
   // answer that's in doubt.
-  claim if succeeds and @answer(given) fails _ {
+  claim if succeeds and @outcome_checking_guess(given) fails _ {
     result.answer is :unreliable(found, :later_left_out)
         and @last_reliable() is some((_, earlier))
         and identical(earlier, found)
@@ -146,7 +147,7 @@ pub fn Call.respond(self, given: [Sample<T>]) -> Outcome<T> fails Problem {
     @diverges_if_exact() returns _ and not @diverges_if_exact()
   }
 
-  @answer(given) catch problem {
+  @outcome_checking_guess(given) catch problem {
     if @last_reliable() is some((count, found)) {
       return Outcome { answer: :unreliable(found, :later_left_out), basis: :shorter_call(count) }
     }
@@ -158,19 +159,19 @@ pub fn Call.respond(self, given: [Sample<T>]) -> Outcome<T> fails Problem {
 
 // What the samples show. A guess at their rounding mustn't settle values that diverge, whether
 // that's all of them or a start that stands in for them.
-fn Call.answer(self, given: [Sample<T>]) -> Outcome<T> fails Problem {
-  claim if not @is_guessed() and @plain_answer(given) returns found {
+fn Call.outcome_checking_guess(self, given: [Sample<T>]) -> Outcome<T> fails Problem {
+  claim if not @is_guessed() and @outcome_trusting_noise(given) returns found {
     succeeds and identical(result, found)
   }
 
-  if not @is_guessed() { return @plain_answer(given) }
-  judged = analyze(given, @table_size, count => @first(count).diverges_if_exact())
+  if not @is_guessed() { return @outcome_trusting_noise(given) }
+  judged = outcome_up_to_break(given, @table_size, count => @first(count).diverges_if_exact())
   Outcome { answer: @check_guess(given, judged.answer), basis: judged.basis }
 }
 
 // The same, if the samples' noise can be taken on trust.
-fn Call.plain_answer(self, given: [Sample<T>]) -> Outcome<T> fails Problem {
-  analyze(given, @table_size, _ => false)
+fn Call.outcome_trusting_noise(self, given: [Sample<T>]) -> Outcome<T> fails Problem {
+  outcome_up_to_break(given, @table_size, _ => false)
 }
 
 // Whether the numbers are taken as rounded just for how they look.
@@ -199,7 +200,7 @@ pub fn Call.check_guess(self, given: [Sample<T>], take judged: Answer<T>) -> Ans
   // ones that have stopped shrinking.
   if judged is :reliable(found)
       and trend.has_large_late_change(given)
-      and @as_exact().plain_finding() is none {
+      and @as_exact().finding_trusting_noise() is none {
     return :unreliable(found, :no_steady_pattern)
   }
 
@@ -217,29 +218,32 @@ pub fn Call.diverges_if_exact(self) -> Bool { @as_exact().diverges() }
 // The same, for a call that states its noise.
 pub fn Call.diverges(self) -> Bool {
   given = @samples() catch _ { return false }
-  _ = @plain_answer(given) catch problem {
+  _ = @outcome_trusting_noise(given) catch problem {
     return problem == :not_converging
-      and not @has_plain_start()
+      and not @has_start_trusting_noise()
       and rough.finding(given, @table_size) is none
   }
 
   false
 }
 
-// `respond` calls that function, which therefore works the refusal out for itself. The two agree.
+// `outcome_with_fallbacks` relies on `diverges`, which therefore works the refusal out for itself.
+// The two agree.
 pub proof fn divergence_is_that_of_the_exact_call(call: Call<F64>) {
   spec exact = Call { ..call, noise: 0.0 }
 
   claim if exact.samples() returns given and call.diverges_if_exact() returns diverges {
-    (if exact.respond(given) returns _ { not diverges })
-      and (if exact.respond(given) fails problem { diverges == (problem == :not_converging) })
+    (if exact.outcome_with_fallbacks(given) returns _ { not diverges })
+      and (if exact.outcome_with_fallbacks(given) fails problem {
+        diverges == (problem == :not_converging)
+      })
   }
 }
 
 fn Call.as_exact(self) -> Call<T> { Call { ..self, noise: 0.0 } }
 
 // Whether `last_reliable` would find a start, for a call that has no guess to check.
-fn Call.has_plain_start(self) -> Bool {
+fn Call.has_start_trusting_noise(self) -> Bool {
   claim if @noise is not none and @last_reliable() returns start { result == (start is not none) }
 
   for count in 3..min(@steps.size, short_run + 1) {
@@ -249,7 +253,7 @@ fn Call.has_plain_start(self) -> Bool {
       @first(count).reliable_finding() returns _ and @first(count).reliable_finding() is none
     }
 
-    if @first(count).plain_finding() is not none { return true }
+    if @first(count).finding_trusting_noise() is not none { return true }
   }
 
   false
@@ -310,18 +314,19 @@ pub fn Call.first(self, count: Size) -> Call<T> {
 pub fn Call.reliable_finding(self) -> Finding<T>? {
   claim if result is some(found) { found.is_sound() }
   claim if result is not none or @noise is not none {
-    @plain_finding() returns _ and identical(result, @plain_finding())
+    @finding_trusting_noise() returns _ and identical(result, @finding_trusting_noise())
   }
 
-  found = try @plain_finding()
+  found = try @finding_trusting_noise()
   if not @is_guessed() { return found }
   checked = @check_guess(@samples(), :reliable(found)) catch _ { return none }
   if checked is :reliable(_) { found } else { none }
 }
 
 // The same, if the samples' noise can be taken on trust.
-fn Call.plain_finding(self) -> Finding<T>? {
+fn Call.finding_trusting_noise(self) -> Finding<T>? {
   if @exact_sum() is some(found) { return found }
-  :reliable(found) = (from_all(@samples(), @table_size) catch _ { return none }) else return none
+  :reliable(found) =
+    (answer_from_all_values(@samples(), @table_size) catch _ { return none }) else return none
   found
 }

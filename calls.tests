@@ -78,7 +78,7 @@ test "a stated noise, or one longer float, leaves nothing to guess" (form: Form,
 fn basis_of(values: [F64]) -> outcome.Basis<F64> {
   steps = List.filled_by(values.size, at => 0.5.powi(at))
   call = Call { form: :sequence, numbers: values, steps, table_size: 30 }
-  call.respond(call.samples()).basis
+  call.outcome_with_fallbacks(call.samples()).basis
 }
 
 test "an outcome says which values its limit comes from" {

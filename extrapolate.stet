@@ -64,7 +64,7 @@ pub fn sequence(
   claim if succeeds { rules.keeps_the_rules(result, passed, powers, method) }
 
   call = Call { form: :sequence, numbers: values, steps, noise, table_size }
-  usual = response.answer_to(call, powers)
+  usual = response.check_and_answer(call, powers)
   proof rules.naming_keeps_the_rules(usual, call, powers, method)
   by_method(usual, method)
 }
@@ -85,7 +85,7 @@ pub fn series(
   claim if succeeds { rules.keeps_the_rules(result, passed, powers, method) }
 
   call = Call { form: :series, numbers: terms, steps, noise, table_size }
-  usual = response.answer_to(call, powers)
+  usual = response.check_and_answer(call, powers)
   proof rules.naming_keeps_the_rules(usual, call, powers, method)
   by_method(usual, method)
 }
@@ -101,15 +101,15 @@ pub fn exact_sequence(
   spec passed = Call { form: :sequence, numbers: values, steps, table_size }
 
   claim if succeeds { result.is_sound_for(method) }
-  claim if succeeds and geometric_limit(passed, response.samples_of(passed, powers)) is none {
+  claim if succeeds and geometric_limit(passed, response.checked_samples(passed, powers)) is none {
     rules.keeps_the_rules(result, passed, powers, method)
   }
 
   call = Call { form: :sequence, numbers: values, steps, table_size }
-  given = response.samples_of(call, powers)
+  given = response.checked_samples(call, powers)
   if geometric_limit(call, given) is some(found) { return :reliable(found) }
-  proof rules.respond_keeps_the_rules(call, powers)
-  usual = response.respond(call, given, powers)
+  proof rules.usual_answer_keeps_the_rules(call, powers)
+  usual = response.answer_with_any_powers(call, given, powers)
   proof rules.naming_keeps_the_rules(usual, call, powers, method)
   by_method(usual, method)
 }
@@ -148,7 +148,7 @@ pub fn exact_series(
   claim if succeeds { result.is_sound_for(method) }
   claim if succeeds
       and passed.exact_sum() is none
-      and geometric_limit(passed, response.samples_of(passed, powers)) is none {
+      and geometric_limit(passed, response.checked_samples(passed, powers)) is none {
     rules.keeps_the_rules(result, passed, powers, method)
   }
 
@@ -166,10 +166,10 @@ pub fn exact_series(
   samples.check_steps(steps, terms.size)
   call = Call { form: :series, numbers: terms, steps, table_size }
   if call.exact_sum() is some(found) { return :reliable(found) }
-  given = response.samples_of(call, powers)
+  given = response.checked_samples(call, powers)
   if geometric_limit(call, given) is some(found) { return :reliable(found) }
-  proof rules.respond_keeps_the_rules(call, powers)
-  usual = response.respond(call, given, powers)
+  proof rules.usual_answer_keeps_the_rules(call, powers)
+  usual = response.answer_with_any_powers(call, given, powers)
   proof rules.naming_keeps_the_rules(usual, call, powers, method)
   by_method(usual, method)
 }

@@ -397,7 +397,7 @@ pub fn stated_estimate<T: Scalar>(
 const two_value_safety = 3.0
 
 // Richardson's estimate from just the last two values. Returns none if they have no steps.
-pub fn from_last_two<T: Scalar>(samples: [Sample<T>], powers: [F64]) -> Estimate<T>? {
+pub fn estimate_from_last_two<T: Scalar>(samples: [Sample<T>], powers: [F64]) -> Estimate<T>? {
   claim if result is some(made) {
     made.limit.is_number()
       and made.error.is_finite()

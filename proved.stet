@@ -6,7 +6,7 @@ import ./extrapolate {
 }
 import ./response
 import ./samples { check_steps }
-import ./stated { has_no_reliable_start, is_confirmed }
+import ./stated { has_no_reliable_or_confirmed_start, is_confirmed }
 
 // Going on to finer steps never turns a reliable answer from up to 64 numbers into a refusal,
 // unless the longer input is bad.
@@ -32,7 +32,7 @@ pub proof fn longer_sequence_is_not_refused(
       found is not none or not powers.is_empty() and is_confirmed(longer.first(count), powers)
     }
 
-    prove not has_no_reliable_start(longer, powers)
+    prove not has_no_reliable_or_confirmed_start(longer, powers)
   }
 }
 
@@ -57,7 +57,7 @@ pub proof fn longer_series_is_not_refused(
       found is not none or not powers.is_empty() and is_confirmed(longer.first(count), powers)
     }
 
-    prove not has_no_reliable_start(longer, powers)
+    prove not has_no_reliable_or_confirmed_start(longer, powers)
   }
 }
 
@@ -87,7 +87,7 @@ pub proof fn longer_exact_sequence_is_not_refused(
       found is not none or not powers.is_empty() and is_confirmed(longer.first(count), powers)
     }
 
-    prove not has_no_reliable_start(longer, powers)
+    prove not has_no_reliable_or_confirmed_start(longer, powers)
   }
 }
 
@@ -118,7 +118,7 @@ pub proof fn longer_exact_series_is_not_refused(
       found is not none or not powers.is_empty() and is_confirmed(longer.first(count), powers)
     }
 
-    prove not has_no_reliable_start(longer, powers)
+    prove not has_no_reliable_or_confirmed_start(longer, powers)
   }
 }
 
@@ -290,8 +290,8 @@ pub proof fn named_exact_series_follows_the_usual(
 }
 
 proof fn naming_follows_the_tables(call: Call<Fraction>, powers: [F64], method: Method) {
-  claim if response.samples_of(call, powers) returns given
-      and response.respond(call, given, powers) returns usual
+  claim if response.checked_samples(call, powers) returns given
+      and response.answer_with_any_powers(call, given, powers) returns usual
       and by_method(usual, method) returns named {
     named.is_as_cautious_as(usual) and named.is_named_from(usual, method)
   }

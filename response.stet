@@ -1,16 +1,27 @@
-// The top of every call's path. It checks the input, gets the answer without powers, and then
-// applies any that were stated.
+// The top of a call's path. Once the input is checked, each layer adds one thing to the next:
+//
+//     answer_with_any_powers           applies the powers that were stated, by stated.stet
+//     Call.outcome_with_fallbacks      replaces a refusal by a reliable start or a rough answer
+//     Call.outcome_checking_guess      keeps a guess at the rounding from hiding divergence
+//     analysis.outcome_up_to_break     leaves out the values after a break, by breaks.stet
+//     analysis.answer_from_all_values  answers settled values, and checks the tables' answer
+//     analysis.answer_from_tables      finds the pattern, and judges the methods that suit it
+//
+// extrapolate.stet looks for an exact geometric sum before all this, and applies any named method
+// afterward.
 import ./analysis { dissent, reports }
 import ./answer { Answer }
 import ./calls { Call, Input }
 import ./problem { Problem }
 import ./rules { keeps_the_rules }
 import ./samples { Sample, Samples, all_numbers }
-import ./stated { has_no_reliable_start, is_borne_out, is_confirmed, shows_dissent }
+import ./stated {
+  has_no_reliable_or_confirmed_start, is_confirmed, is_confirmed_if_reliable, shows_dissent,
+}
 import ./trend
 
-// Checks the input, and responds to it.
-pub fn answer_to(call: Call<F64>, powers: [F64]) -> Answer<F64> fails Problem {
+// The usual answer for floats. Fractions look for an exact sum between these two steps.
+pub fn check_and_answer(call: Call<F64>, powers: [F64]) -> Answer<F64> fails Problem {
   claim if succeeds {
     result.is_sound() and keeps_the_rules(result, call, powers, none)
   }
@@ -28,18 +39,18 @@ pub fn answer_to(call: Call<F64>, powers: [F64]) -> Answer<F64> fails Problem {
     diverges
   }
 
-  respond(call, samples_of(call, powers), powers)
+  answer_with_any_powers(call, checked_samples(call, powers), powers)
 }
 
 // Whether the call isn't refused without powers.
 spec fn is_answered(call: Call<F64>) -> Bool {
   opaque
 
-  call.samples() returns given and call.respond(given) returns _
+  call.samples() returns given and call.outcome_with_fallbacks(given) returns _
 }
 
 // Fails if the input is bad. With steps and powers, two numbers are enough.
-pub fn samples_of<T: Input>(call: Call<T>, powers: [F64]) -> Samples<T> fails Problem {
+pub fn checked_samples<T: Input>(call: Call<T>, powers: [F64]) -> Samples<T> fails Problem {
   claim if succeeds {
     all_numbers(result) and (result[0].step is none) == call.steps.is_empty()
   }
@@ -60,16 +71,20 @@ pub fn samples_of<T: Input>(call: Call<T>, powers: [F64]) -> Samples<T> fails Pr
   }
 }
 
-// `given` is the call's samples, and the powers have been checked.
-pub fn respond<T: Input>(call: Call<T>, given: [Sample<T>], powers: [F64]) -> Answer<T>
-    fails Problem {
+// Gets the baseline, which is the outcome without powers, and applies any powers to it. `given` is
+// the call's samples, and the powers have been checked.
+pub fn answer_with_any_powers<T: Input>(
+  call: Call<T>,
+  given: [Sample<T>],
+  powers: [F64],
+) -> Answer<T> fails Problem {
   claim if succeeds and all_numbers(given) { result.is_sound() }
   claim if succeeds { trend.is_heeded_by(result, given) }
-  claim if powers.is_empty() and call.respond(given) returns without {
+  claim if powers.is_empty() and call.outcome_with_fallbacks(given) returns without {
     succeeds and identical(result, without.answer)
   }
 
-  claim if powers.is_empty() and call.respond(given) fails problem { fails problem }
+  claim if powers.is_empty() and call.outcome_with_fallbacks(given) fails problem { fails problem }
   claim if powers.is_empty()
       and all_numbers(given)
       and dissent(given, call.table_size, none) is some(found) {
@@ -77,15 +92,18 @@ pub fn respond<T: Input>(call: Call<T>, given: [Sample<T>], powers: [F64]) -> An
   }
 
   // Powers never bring on a refusal or change its reason, and never make one a reliable answer.
-  claim if fails problem { call.respond(given) fails without and without == problem }
-  claim if succeeds and call.respond(given) fails _ {
+  claim if fails problem {
+    call.outcome_with_fallbacks(given) fails without and without == problem
+  }
+
+  claim if succeeds and call.outcome_with_fallbacks(given) fails _ {
     result is :unreliable(_, :later_left_out)
       or result is :unreliable(found, :too_few_to_check) and found.convergence == :irregular
   }
 
   claim if succeeds and result is :reliable(_) { given.size >= 3 or call.steps.size > 3 }
 
-  claim if succeeds and call.respond(given) returns without {
+  claim if succeeds and call.outcome_with_fallbacks(given) returns without {
     if without.answer.finding().convergence == :settled {
       identical(result, without.answer)
     } else {
@@ -106,7 +124,7 @@ pub fn respond<T: Input>(call: Call<T>, given: [Sample<T>], powers: [F64]) -> An
   }
 
   claim if succeeds and not powers.is_empty() {
-    is_borne_out(result, given, powers, call.table_size)
+    is_confirmed_if_reliable(result, given, powers, call.table_size)
   }
 
   claim if succeeds and not powers.is_empty() and all_numbers(given) {
@@ -121,7 +139,7 @@ pub fn respond<T: Input>(call: Call<T>, given: [Sample<T>], powers: [F64]) -> An
   }
 
   // What keeps finer steps from turning a reliable answer into a refusal.
-  claim if fails { has_no_reliable_start(call, powers) }
+  claim if fails { has_no_reliable_or_confirmed_start(call, powers) }
   claim if succeeds
       and result is :reliable(_)
       and call.samples() returns all
@@ -130,9 +148,9 @@ pub fn respond<T: Input>(call: Call<T>, given: [Sample<T>], powers: [F64]) -> An
     found is not none or not powers.is_empty() and is_confirmed(call, powers)
   }
 
-  plain = call.respond(given) catch problem {
+  baseline = call.outcome_with_fallbacks(given) catch problem {
     if powers.is_empty() { fail problem }
-    if problem == :too_few_values and stated.from_last_two(given, powers) is some(pair) {
+    if problem == :too_few_values and stated.answer_from_too_few(given, powers) is some(pair) {
       return pair
     }
 
@@ -140,7 +158,10 @@ pub fn respond<T: Input>(call: Call<T>, given: [Sample<T>], powers: [F64]) -> An
     return :unreliable(found, :later_left_out)
   }
 
-  if powers.is_empty() or plain.answer.finding().convergence == :settled { return plain.answer }
-  prove if all_numbers(given) { plain.answer.is_sound() and plain.is_consistent() }
-  stated.on_kept_values(call, given, plain, powers)
+  if powers.is_empty() or baseline.answer.finding().convergence == :settled {
+    return baseline.answer
+  }
+
+  prove if all_numbers(given) { baseline.answer.is_sound() and baseline.is_consistent() }
+  stated.apply_to_kept_values(call, given, baseline, powers)
 }

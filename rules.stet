@@ -3,8 +3,8 @@
 import ./answer { Answer, by_method }
 import ./calls { Call, Input }
 import ./methods { Method }
-import ./response { respond, samples_of }
-import ./stated { is_borne_out, shows_dissent }
+import ./response { answer_with_any_powers, checked_samples }
+import ./stated { is_confirmed_if_reliable, shows_dissent }
 import ./trend
 
 // What every answer that comes from tables has to keep to, with or without powers. One with a named
@@ -18,28 +18,30 @@ pub spec fn keeps_the_rules<T: Input>(
   opaque
 
   call.least_error_is_in(answer)
-    and (if samples_of(call, powers) returns all { trend.is_heeded_by(answer, all) })
+    and (if checked_samples(call, powers) returns all { trend.is_heeded_by(answer, all) })
     and if powers.is_empty() {
       call.dissent_is_in(answer)
     } else {
-      samples_of(call, powers) returns given
-        and (method is not none or is_borne_out(answer, given, powers, call.table_size))
+      checked_samples(call, powers) returns given
+        and (method is not none or is_confirmed_if_reliable(answer, given, powers, call.table_size))
         and shows_dissent(answer, call, given, powers)
     }
 }
 
-pub proof fn respond_keeps_the_rules<T: Input>(call: Call<T>, powers: [F64]) {
-  claim if samples_of(call, powers) returns given and respond(call, given, powers) returns answer {
+pub proof fn usual_answer_keeps_the_rules<T: Input>(call: Call<T>, powers: [F64]) {
+  claim if checked_samples(call, powers) returns given
+      and answer_with_any_powers(call, given, powers) returns answer {
     keeps_the_rules(answer, call, powers, none)
   }
 
   prove if call.steps.size == 3
       and call.samples() returns all
-      and respond(call, all, powers) returns answer {
+      and answer_with_any_powers(call, all, powers) returns answer {
     all.size == 3 and answer.finding().allows_for_correction(all[2].value.value)
   }
 
-  prove if samples_of(call, powers) returns given and respond(call, given, powers) returns answer {
+  prove if checked_samples(call, powers) returns given
+      and answer_with_any_powers(call, given, powers) returns answer {
     call.least_error_is_in(answer)
   }
 }

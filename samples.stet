@@ -7,7 +7,7 @@ import ./problem { Problem }
 pub const clear_margin = 1000.0
 
 // Values that are within this many times their noise of each other are as good as equal.
-const quiet_margin = 2.0
+const at_rest_margin = 2.0
 
 // `change` is how far the value is from the one before. A series gives that as a term, which is
 // more accurate than a difference of sums. The first value of a sequence has none.
@@ -224,6 +224,6 @@ fn Sample.is_clear(self) -> Bool {
 // sum has the noise of all its terms, which in a long series can hide the clearest early moves.
 fn is_at_rest<T: Scalar>(value: Noisy<T>, next: Noisy<T>, last: Noisy<T>) -> Bool {
   // Neighbors can be on either side of the last, and so twice as far apart.
-  not value.sub(next).stands_out(2.0 * quiet_margin)
-    and not value.sub(last).stands_out(quiet_margin)
+  not value.sub(next).stands_out(2.0 * at_rest_margin)
+    and not value.sub(last).stands_out(at_rest_margin)
 }

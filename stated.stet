@@ -1,8 +1,8 @@
 // Checks the powers of the step that the caller states, and uses them if the values confirm them.
 //
-// The answer without powers always comes first. It decides what's refused and which values are
-// kept, so powers can't make values look convergent or hide a break.
-import ./analysis { TableSize, dissent, from_all, is_usable, reports }
+// The outcome without powers, which is called the baseline, always comes first. It decides what's
+// refused and which values are kept, so powers can't make values look convergent or hide a break.
+import ./analysis { TableSize, answer_from_all_values, dissent, is_usable, reports }
 import ./answer { Answer, Doubt, Finding, has_pattern }
 import ./breaks { short_run }
 import ./calls { Call, Input }
@@ -36,80 +36,84 @@ spec fn is_in_order(powers: [F64], at: Int) -> Bool {
   0.02 <= powers[at] <= 20.0 and (at == 0 or powers[at - 1] < powers[at])
 }
 
-// Checks the powers on the values that the answer without them comes from, and applies them there.
-pub fn on_kept_values<T: Input>(
+// Checks the powers on the values that the baseline comes from, and applies them there.
+pub fn apply_to_kept_values<T: Input>(
   call: Call<T>,
   given: [Sample<T>],
-  plain: Outcome<T>,
+  baseline: Outcome<T>,
   powers: [F64],
 ) -> Answer<T> fails Problem {
-  claim if plain.basis is :all {
+  claim if baseline.basis is :all {
     succeeds
-      and with_powers(call, given, plain, powers) returns judged
+      and with_powers(call, given, baseline, powers) returns judged
       and identical(result, judged)
   }
 
   claim if fails {
-    plain.basis is :shorter_call(count)
+    baseline.basis is :shorter_call(count)
       and call.first(count).exact_sum() is none
       and call.first(count).samples() fails _
   }
 
-  claim if succeeds and plain.answer.finding().convergence != :settled {
+  claim if succeeds and baseline.answer.finding().convergence != :settled {
     result.finding().convergence != :settled
   }
 
   claim if succeeds and result is :reliable(_) {
-    if plain.basis is :all {
+    if baseline.basis is :all {
       if call.samples() returns all and identical(all, given) { is_confirmed(call, powers) }
     } else {
-      plain.answer is :reliable(_)
+      baseline.answer is :reliable(_)
     }
   }
 
-  claim if succeeds and plain.basis is :all and all_numbers(given) {
+  claim if succeeds and baseline.basis is :all and all_numbers(given) {
     if confirmed_estimate(given, powers, call.table_size) returns stated
         and dissent(given, call.table_size, stated) is some(found)
-        and (stated is not none or reports(plain.answer, found, given[0].step is not none)) {
+        and (stated is not none or reports(baseline.answer, found, given[0].step is not none)) {
       reports(result, found, given[0].step is not none)
     }
   }
 
-  claim if succeeds and plain.answer.is_sound() and plain.is_consistent() and all_numbers(given) {
+  claim if succeeds
+      and baseline.answer.is_sound()
+      and baseline.is_consistent()
+      and all_numbers(given) {
     result.is_sound()
   }
 
   claim if succeeds
-      and plain.basis is :all
-      and plain.answer.is_sound()
+      and baseline.basis is :all
+      and baseline.answer.is_sound()
       and all_numbers(given)
       and given.size == 3
       and given[0].step is not none
-      and plain.answer.finding().allows_for_correction(given[2].value.value) {
+      and baseline.answer.finding().allows_for_correction(given[2].value.value) {
     result.finding().allows_for_correction(given[2].value.value)
   }
 
   claim if succeeds
-      and (plain.basis is not :shorter_call(_) | :rough or plain.answer is :unreliable(_, _)) {
-    is_borne_out(result, given, powers, call.table_size)
+      and (baseline.basis is not :shorter_call(_) | :rough
+        or baseline.answer is :unreliable(_, _)) {
+    is_confirmed_if_reliable(result, given, powers, call.table_size)
   }
 
   claim if succeeds
-      and plain.answer.finding().convergence != :settled
-      and trend.is_heeded_by(plain.answer, given) {
+      and baseline.answer.finding().convergence != :settled
+      and trend.is_heeded_by(baseline.answer, given) {
     trend.is_heeded_by(result, given)
   }
 
-  match plain.basis {
-    :all => with_powers(call, given, plain, powers)
+  match baseline.basis {
+    :all => with_powers(call, given, baseline, powers)
     :before_break(count) | :before_wavering(count, _) => {
-      judged = with_powers(call, given[..count], plain, powers)
+      judged = with_powers(call, given[..count], baseline, powers)
       proof a_start_bears_out(judged, given, count, powers, call.table_size)
       judged
     }
-    :rough => plain.answer
-    :shorter_call(count) if call.first(count).exact_sum() is not none => plain.answer
-    :shorter_call(count) => with_powers(call, call.first(count).samples(), plain, powers)
+    :rough => baseline.answer
+    :shorter_call(count) if call.first(count).exact_sum() is not none => baseline.answer
+    :shorter_call(count) => with_powers(call, call.first(count).samples(), baseline, powers)
   }
 }
 
@@ -143,61 +147,64 @@ fn confirmed_finding<T: Input>(call: Call<T>, powers: [F64]) -> Finding<T>? {
 fn with_powers<T: Input>(
   call: Call<T>,
   kept: [Sample<T>],
-  plain: Outcome<T>,
+  baseline: Outcome<T>,
   powers: [F64],
 ) -> Answer<T> fails Problem {
   claim succeeds
-  claim if succeeds and plain.basis is :all { trend.is_heeded_by(result, kept) }
-  claim if succeeds and plain.answer.is_sound() and plain.is_consistent() and all_numbers(kept) {
+  claim if succeeds and baseline.basis is :all { trend.is_heeded_by(result, kept) }
+  claim if succeeds
+      and baseline.answer.is_sound()
+      and baseline.is_consistent()
+      and all_numbers(kept) {
     result.is_sound()
   }
 
-  claim if succeeds and plain.answer.finding().convergence != :settled {
+  claim if succeeds and baseline.answer.finding().convergence != :settled {
     result.finding().convergence != :settled
   }
 
   // Without confirmation, only the doubt and the error can change.
   claim if succeeds and confirmed(kept, powers, call.table_size) returns none {
-    identical(result, unconfirmed(kept, plain.answer, powers))
+    identical(result, unconfirmed(kept, baseline.answer, powers))
   }
 
   claim if succeeds and result is :reliable(found) {
     rests_on_confirmed_powers(found, kept, powers, call.table_size)
-      and (plain.basis is :all or plain.answer is :reliable(_))
+      and (baseline.basis is :all or baseline.answer is :reliable(_))
   }
 
-  claim if succeeds and result is :reliable(_) and plain.basis is :all {
+  claim if succeeds and result is :reliable(_) and baseline.basis is :all {
     if call.samples() returns all and identical(all, kept) { is_confirmed(call, powers) }
   }
 
-  claim if succeeds and plain.basis is :all and all_numbers(kept) {
+  claim if succeeds and baseline.basis is :all and all_numbers(kept) {
     if confirmed_estimate(kept, powers, call.table_size) returns stated
         and dissent(kept, call.table_size, stated) is some(found)
-        and (stated is not none or reports(plain.answer, found, kept[0].step is not none)) {
+        and (stated is not none or reports(baseline.answer, found, kept[0].step is not none)) {
       reports(result, found, kept[0].step is not none)
     }
   }
 
   claim if succeeds
-      and plain.basis is :all
-      and plain.answer.is_sound()
+      and baseline.basis is :all
+      and baseline.answer.is_sound()
       and all_numbers(kept)
       and kept.size == 3
       and kept[0].step is not none
-      and plain.answer.finding().allows_for_correction(kept[2].value.value) {
+      and baseline.answer.finding().allows_for_correction(kept[2].value.value) {
     result.finding().allows_for_correction(kept[2].value.value)
   }
 
   judged =
-    confirmed(kept, powers, call.table_size) else return unconfirmed(kept, plain.answer, powers)
-  if plain.basis is :all { return call.check_guess(kept, judged) }
+    confirmed(kept, powers, call.table_size) else return unconfirmed(kept, baseline.answer, powers)
+  if baseline.basis is :all { return call.check_guess(kept, judged) }
 
   // The later values cast the same doubt as before. Only a disagreement has to come ahead of it.
   if judged is :unreliable(_, :methods_disagree) { return judged }
-  if plain.answer is :unreliable(_, doubt) { return :unreliable(judged.finding(), doubt) }
+  if baseline.answer is :unreliable(_, doubt) { return :unreliable(judged.finding(), doubt) }
 
   // They only wavered, and now have to bear out the new limit.
-  if plain.basis is :before_wavering(_, whole)
+  if baseline.basis is :before_wavering(_, whole)
       and breaks.bears_out(whole, judged.finding())
       and breaks.covering(whole, judged.finding()) is some(widened) {
     return match judged {
@@ -227,7 +234,7 @@ fn confirmed<T: Scalar>(kept: [Sample<T>], powers: [F64], table_size: TableSize)
   }
 
   estimate = try confirmed_estimate(kept, powers, table_size)
-  from_all(kept, table_size, estimate) catch _ { none }
+  answer_from_all_values(kept, table_size, estimate) catch _ { none }
 }
 
 fn confirmed_estimate<T: Scalar>(
@@ -269,29 +276,30 @@ fn confirms<T: Scalar>(
   has_the_order or moving.size > 3 and estimate.error <= correction / 100.0
 }
 
-fn unconfirmed<T: Scalar>(kept: [Sample<T>], plain: Answer<T>, powers: [F64]) -> Answer<T> {
-  claim if plain.is_sound() {
-    result.is_sound() and result.finding().error >= plain.finding().error
+fn unconfirmed<T: Scalar>(kept: [Sample<T>], baseline: Answer<T>, powers: [F64]) -> Answer<T> {
+  claim if baseline.is_sound() {
+    result.is_sound() and result.finding().error >= baseline.finding().error
   }
 
-  claim identical(result.finding(), Finding { ..plain.finding(), error: result.finding().error })
+  claim identical(result.finding(), Finding { ..baseline.finding(), error: result.finding().error })
   claim result is :unreliable(_, doubt)
-    and doubt == if plain is :unreliable(_, before) { before } else { Doubt.powers_unconfirmed }
+    and doubt == if baseline is :unreliable(_, before) { before } else { Doubt.powers_unconfirmed }
 
-  var found = copy plain.finding()
+  var found = copy baseline.finding()
   tidied = samples.tidy(kept) catch _ { panic("these samples gave an answer") }
 
   // Three values that show too high an order get too small a correction, and so too small an error.
   if tidied is :moving(moving)
       and moving.size == 3
-      and methods.from_last_two(moving, powers) is some(estimate) {
+      and methods.estimate_from_last_two(moving, powers) is some(estimate) {
     found.error = max(found.error, estimate.error)
   }
 
-  :unreliable(found, if plain is :unreliable(_, doubt) { doubt } else { :powers_unconfirmed })
+  :unreliable(found, if baseline is :unreliable(_, doubt) { doubt } else { :powers_unconfirmed })
 }
 
-pub fn from_last_two<T: Scalar>(given: [Sample<T>], powers: [F64]) -> Answer<T>? {
+// A call that has too few values to check its powers gets the estimate from its last two.
+pub fn answer_from_too_few<T: Scalar>(given: [Sample<T>], powers: [F64]) -> Answer<T>? {
   claim if result is some(pair) {
     pair.is_sound()
       and pair is :unreliable(found, :too_few_to_check)
@@ -302,7 +310,7 @@ pub fn from_last_two<T: Scalar>(given: [Sample<T>], powers: [F64]) -> Answer<T>?
     pair.finding().allows_for_correction(given[2].value.value)
   }
 
-  estimate = try methods.from_last_two(given, powers)
+  estimate = try methods.estimate_from_last_two(given, powers)
   found = Finding {
     limit: estimate.limit,
     error: estimate.error,
@@ -315,7 +323,7 @@ pub fn from_last_two<T: Scalar>(given: [Sample<T>], powers: [F64]) -> Answer<T>?
 }
 
 // Unless it's settled, a reliable answer comes from some first values that confirm the powers.
-pub spec fn is_borne_out<T: Scalar>(
+pub spec fn is_confirmed_if_reliable<T: Scalar>(
   answer: Answer<T>,
   given: [Sample<T>],
   powers: [F64],
@@ -343,7 +351,7 @@ proof fn a_start_bears_out<T: Scalar>(
     rests_on_confirmed_powers(found, given[..count], powers, table_size)
   }
 
-  claim is_borne_out(answer, given, powers, table_size)
+  claim is_confirmed_if_reliable(answer, given, powers, table_size)
 }
 
 // The finding shows the samples' stated estimate. Either its order is within a tenth of the first
@@ -378,9 +386,9 @@ pub spec fn shows_dissent<T: Input>(
 ) -> Bool {
   opaque
 
-  if call.respond(given) returns plain
-      and plain.basis is :all
-      and plain.answer.finding().convergence != :settled
+  if call.outcome_with_fallbacks(given) returns baseline
+      and baseline.basis is :all
+      and baseline.answer.finding().convergence != :settled
       and confirmed_estimate(given, powers, call.table_size) returns stated
       and dissent(given, call.table_size, stated) is some(found) {
     return reports(answer, found, has_steps: given.first()?.step is not none)
@@ -390,7 +398,7 @@ pub spec fn shows_dissent<T: Input>(
 }
 
 // No shorter call, of up to 64 numbers, is reliable either with the powers or without them.
-pub spec fn has_no_reliable_start<T: Input>(call: Call<T>, powers: [F64]) -> Bool {
+pub spec fn has_no_reliable_or_confirmed_start<T: Input>(call: Call<T>, powers: [F64]) -> Bool {
   call.has_no_reliable_start() and (powers.is_empty() or has_no_confirmed_start(call, powers))
 }
 

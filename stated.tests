@@ -4,7 +4,7 @@ import ./fraction { Fraction }
 fn after_wavering(whole_limit: F64, powers: [F64]) -> Answer<F64> {
   steps = List.filled_by(6, at => 0.5.powi(at + 2))
   call = Call { form: :sequence, numbers: steps.map(h => h.exp()), steps, table_size: 30 }
-  earlier = call.respond(call.samples()).answer
+  earlier = call.outcome_with_fallbacks(call.samples()).answer
   whole = Finding { ..earlier.finding(), limit: whole_limit, error: 0.01 }
   with_powers(
     call,
@@ -25,6 +25,6 @@ test "later values that waver have to bear out the stated estimate" {
 test "a stated estimate doesn't lift the doubt from a zero divisor" {
   given = samples.of_series([81, -27, 9, -3, 1, 1].map(n => Fraction(n)))
   estimate = Estimate { method: :richardson, limit: Fraction(243, 4), error: 0.0, depth: 1 }
-  expect from_all(given, 30, estimate) is :unreliable(found, :latest_unused)
+  expect answer_from_all_values(given, 30, estimate) is :unreliable(found, :latest_unused)
     and found.estimates.map(made => made.method) == [:richardson, :wynn]
 }

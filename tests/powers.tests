@@ -26,10 +26,10 @@ test "three grids that show their order lose two powers" {
 
 test "a first-order scheme doesn't pass for a second-order one" {
   values = [5.0844, 5.0352, 5.0106]
-  plain = sequence(values, three_steps)
-  expect plain.finding().limit.round_to(9) == 4.986 and order_of(plain) == 1.0
+  baseline = sequence(values, three_steps)
+  expect baseline.finding().limit.round_to(9) == 4.986 and order_of(baseline) == 1.0
   expect sequence(values, three_steps, powers: [2.0])
-    == :unreliable(plain.finding(), :powers_unconfirmed)
+    == :unreliable(baseline.finding(), :powers_unconfirmed)
   expect sequence(values, three_steps, powers: [1.0]) is :reliable(found)
     and found.limit.round_to(9) == 4.986
 }
@@ -90,7 +90,8 @@ test "a table that fits confirms powers that the order doesn't show yet" {
   terms = even_steps(50).map(h => h * h + 0.01 * h.pow(1.5))
   answer = series(terms, powers: [0.5, 1.0])
   expect finds(answer, 1.671057820335, 0.0001) and order_of(answer) == 0.95
-  expect series(terms) is :reliable(plain) and (plain.limit - 1.671057820335).abs() > plain.error
+  expect series(terms) is :reliable(baseline)
+    and (baseline.limit - 1.671057820335).abs() > baseline.error
 }
 
 test "the stated estimate joins the other methods, which may disagree with it" {
@@ -105,11 +106,11 @@ test "the stated estimate joins the other methods, which may disagree with it" {
 test "the powers are checked on the values that are kept, and applied to them" {
   steps = halvings(40)
   values = steps.map(h => ((1.0 + h).sin() - 1.0.sin()) / h)
-  plain = sequence(values, steps)
+  baseline = sequence(values, steps)
   expect sequence(values, steps, powers: [1.0]) is :unreliable(found, :later_left_out)
     and (found.limit - 1.0.cos()).abs() < 1e-9
-    and found.estimates[0] != plain.finding().estimates[0]
-  expect sequence(values, steps, powers: [2.0]) == plain
+    and found.estimates[0] != baseline.finding().estimates[0]
+  expect sequence(values, steps, powers: [2.0]) == baseline
 }
 
 test "alternating terms don't confirm a power by their order" {
@@ -207,9 +208,9 @@ test "a longer call that's too few values gets the answer of its last two" {
 
 test "three values at the wrong order get the error of their last two" {
   values = [0.97, 0.999375, 1.000703]
-  expect sequence(values, three_steps) is :reliable(plain)
-    and plain.limit.round_to(6) == 1.000766
-    and plain.error.round_to(6) == 0.000095
+  expect sequence(values, three_steps) is :reliable(baseline)
+    and baseline.limit.round_to(6) == 1.000766
+    and baseline.error.round_to(6) == 0.000095
   answer = sequence(values, three_steps, powers: [2.0])
   expect answer is :unreliable(found, :powers_unconfirmed)
     and found.limit == sequence(values, three_steps).finding().limit
@@ -223,10 +224,10 @@ test "three values at the wrong order get the error of their last two" {
 
 test "confirmed powers don't lift the doubt from rounded terms that level off" {
   terms = even_steps(200).map(h => max(h * h, 0.00012).round_to(5))
-  plain = series(terms)
-  expect plain is :unreliable(_, :no_steady_pattern)
+  baseline = series(terms)
+  expect baseline is :unreliable(_, :no_steady_pattern)
   expect series(terms, powers: [1.0]) is :unreliable(found, :no_steady_pattern)
-    and found.estimates != plain.finding().estimates
+    and found.estimates != baseline.finding().estimates
 }
 
 test "a difference that wavers in its rounding stays reliable with its powers" {

@@ -16,7 +16,7 @@ test "powers are either confirmed, or change no more than the doubt" (run: Run, 
   values = run.values()
   steps: List<F64> = if each(true, false) { run.steps() } else { [] }
   power = F64(halves) / 2.0
-  plain = sequence(values, steps) catch problem {
+  baseline = sequence(values, steps) catch problem {
     answer = sequence(values, steps, powers: [power]) catch again {
       expect again == problem and (problem != :too_few_values or steps.is_empty())
       return
@@ -28,15 +28,15 @@ test "powers are either confirmed, or change no more than the doubt" (run: Run, 
   }
 
   answer = sequence(values, steps, powers: [power])
-  before = plain.finding()
+  before = baseline.finding()
   found = answer.finding()
   expect found.convergence == before.convergence and found.order == before.order
   expect found.estimates.filter(made => made.method != :richardson)
     == before.estimates.filter(made => made.method != :richardson)
   if before.convergence == :settled {
-    expect answer == plain
+    expect answer == baseline
   } else if not shows_confirmation(found, power, values) {
-    doubt: extrapolate.Doubt = if plain is :unreliable(_, kept) {
+    doubt: extrapolate.Doubt = if baseline is :unreliable(_, kept) {
       kept
     } else {
       :powers_unconfirmed
