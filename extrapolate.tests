@@ -1,14 +1,5 @@
 import math { pi }
-
-// The first `count` numbers of a sequence that's numbered from 1.
-fn first(count: Int, nth: fn(F64) -> F64) -> List<F64> {
-  List.filled_by(count, at => nth(F64(at + 1)))
-}
-
-// Whether the answer is reliable, has the true limit within its error, and is that precise.
-fn finds(answer: Answer<F64>, limit: F64, within: F64) -> Bool {
-  answer is :reliable(found) and (found.limit - limit).abs() <= found.error <= within
-}
+import ./tests/judging { finds, first }
 
 test "twenty terms give the sum of 1/n² to eight places" {
   answer = series(first(20, n => 1.0 / (n * n)))

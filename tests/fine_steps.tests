@@ -1,10 +1,9 @@
 // Steps that get so fine that rounding, or something else, takes over from the pattern.
 import extrapolate { Answer, Fraction }
 import random
+import ./judging { GivenSteps, Steps }
 
 const cos_one = 0.5403023058681398
-
-fn halvings(count: Int) -> List<F64> { List.filled_by(count, at => 0.5.powi(at + 1)) }
 
 fn at_steps(steps: [F64], value: fn(F64) -> F64) -> Answer<F64> {
   extrapolate.sequence(steps.map(value), steps)
@@ -22,13 +21,16 @@ fn has_order(answer: Answer<F64>, order: F64) -> Bool {
 
 test "a forward difference keeps its limit and its order, wherever the run ends" {
   count = each(8..=60)
-  answer = at_steps(halvings(count), h => ((1.0 + h).sin() - 1.0.sin()) / h)
+  answer = at_steps(Steps.halved.list(count, from: 0.5), h => ((1.0 + h).sin() - 1.0.sin()) / h)
   expect is_near(answer, cos_one, 1e-9) and has_order(answer, 1.0)
   expect answer is :reliable(_) or count > 8
 }
 
 test "so does a central difference" {
-  answer = at_steps(halvings(each(8..=60)), h => ((1.0 + h).sin() - (1.0 - h).sin()) / (2.0 * h))
+  answer = at_steps(
+    Steps.halved.list(each(8..=60), from: 0.5),
+    h => ((1.0 + h).sin() - (1.0 - h).sin()) / (2.0 * h),
+  )
   expect is_near(answer, cos_one, 1e-10) and has_order(answer, 2.0)
 }
 
@@ -70,7 +72,10 @@ test "any central difference that's halved into its rounding keeps its limit and
   count: Halvings,
 ) {
   x = F64(place) / 1000.0
-  answer = at_steps(halvings(count), h => (curve.at(x + h) - curve.at(x - h)) / (2.0 * h))
+  answer = at_steps(
+    Steps.halved.list(count, from: 0.5),
+    h => (curve.at(x + h) - curve.at(x - h)) / (2.0 * h),
+  )
   expect is_near(answer, curve.slope(x), 1e-10) and has_order(answer, 2.0)
   expect answer is :reliable(_) or is_left_out(answer)
 }
@@ -79,15 +84,9 @@ fn is_left_out(answer: Answer<F64>) -> Bool {
   answer is :unreliable(_, doubt) and doubt.reason.contains("later values were left out")
 }
 
-type Refinement = halved | thirded | even | uneven
-
-fn Refinement.step(self, at: Int) -> F64 {
-  match self {
-    :halved => 0.5.powi(at + 2)
-    :thirded => 3.0.powi(-at - 2)
-    :even => 1.0 / F64(at + 4)
-    :uneven => [0.5, 0.2, 0.1][at % 3] * 0.1.powi(at / 3)
-  }
+// Steps that start fine enough for the lowest power of the step to lead.
+fn fine_steps(kind: Steps, count: Int) -> List<F64> {
+  kind.list(count, from: if kind == :uneven { 0.5 } else { 0.25 })
 }
 
 type Break = scatters | grows | freezes | freezes_elsewhere
@@ -96,14 +95,14 @@ type GoodCount = Int where 6 <= it <= 10
 type LaterCount = Int where 2 <= it <= 30
 
 test "any break leaves the limit, class and order of the values before it" (
-  refinement: Refinement,
+  refinement: GivenSteps,
   kind: Break,
   power: Power,
   good: GoodCount,
   later: LaterCount,
   seed: u64,
 ) {
-  steps = List.filled_by(good + later, at => refinement.step(at))
+  steps = fine_steps(refinement, good + later)
   var values = steps[..good].map(h => 0.7.sqrt() + h.powi(power) * (1.0 + h / 7.0))
   before = extrapolate.sequence(values, steps[..good]).finding()
   last = values[good - 1]
@@ -127,12 +126,12 @@ test "any break leaves the limit, class and order of the values before it" (
 type Tail = List<i16> where it.size <= 12
 
 test "no later values turn a reliable answer into a refusal" (
-  refinement: Refinement,
+  refinement: GivenSteps,
   start: [i8; 3],
   tail: Tail,
 ) {
   values = start.map(n => F64(n)) + tail.map(n => F64(n))
-  steps = List.filled_by(values.size, at => refinement.step(at))
+  steps = fine_steps(refinement, values.size)
   var was_reliable = false
   for count in 3..=values.size {
     answer = extrapolate.sequence(values[..count], steps[..count], noise: 0.0) catch _ {
@@ -153,7 +152,7 @@ test "no later values turn a reliable answer into a refusal" (
 test "noise that swamps a long, slow run is left out, though it's small" {
   var rng = random.new(1)
   noise = each(1e-6, 1e-8)
-  steps = List.filled_by(5000, at => 1.0 / F64(at + 1))
+  steps = Steps.even.list(5000)
   values = steps.map(h => (1.0 + h).pow(1.0 / h) + noise * (2.0 * rng.float() - 1.0))
   answer = extrapolate.sequence(values, steps)
   expect is_left_out(answer) and answer.finding().convergence == :slower
@@ -171,15 +170,15 @@ test "fractions and series can break too" {
 }
 
 test "values that plainly diverge are refused, or unreliable if they began by converging" {
-  refinement = each(Refinement.all)
-  steps = List.filled_by(each(6, 12, 40), at => refinement.step(at))
+  refinement = each<Steps>(:halved, :thirded, :even, :uneven)
+  steps = fine_steps(refinement, each(6, 12, 40))
   expect extrapolate.sequence(steps.map(h => 1.0 / h), steps, noise: 0.0) fails :not_converging
   expect at_steps(steps, h => h.ln()) fails :not_converging
-  expect is_left_out(at_steps(halvings(each(12, 40)), h => h * h + 1e-5 / h))
+  expect is_left_out(at_steps(Steps.halved.list(each(12, 40), from: 0.5), h => h * h + 1e-5 / h))
 }
 
 test "values that go on converging are all used" {
-  steps = halvings(each(6, 10, 20, 40))
+  steps = Steps.halved.list(each(6, 10, 20, 40), from: 0.5)
   values = steps.map(h => 2.0 + h * h + 0.001 * h)
   expect extrapolate.sequence(values, steps, noise: 0.0) is :reliable(mixed)
     and (mixed.limit - 2.0).abs() <= mixed.error < 1e-12
@@ -188,19 +187,19 @@ test "values that go on converging are all used" {
 }
 
 test "three values that look steady by accident don't make the rest a break" {
-  steps = List.filled_by(each(12, 25, 40), at => 1.0 / F64(at + 1))
+  steps = Steps.even.list(each(12, 25, 40))
   terms = steps.map(h => h * (1.0 / h).sin())
   expect extrapolate.series(terms, steps).finding().convergence == :irregular
 }
 
 test "sinking into noise that's known isn't a break" {
-  steps = halvings(each(12, 20, 40))
+  steps = Steps.halved.list(each(12, 20, 40), from: 0.5)
   expect at_steps(steps, h => 2.0 + h.powi(4)) is :reliable(_)
   expect at_steps(steps, h => (0.7.sqrt() + h * h).round_to(6)) is :reliable(_)
 }
 
 test "a little more rounding than expected costs neither the order nor trust" {
-  answer = at_steps(halvings(14), h => {
+  answer = at_steps(Steps.halved.list(14, from: 0.5), h => {
     count = (1.0 / h).to_int() else panic("it's a small power of two")
     h * List.filled_by(count, at => ((F64(at) + 0.5) * h).exp()).sum()
   })
@@ -226,7 +225,7 @@ test "wherever a difference starts, the 0 that rounding ends it at isn't reliabl
 }
 
 test "scatter that happens to shrink for a while is still a break" {
-  steps = List.filled_by(19, at => Refinement.even.step(at))
+  steps = fine_steps(:even, 19)
   good = steps[..7].map(h => 0.7.sqrt() + h * (1.0 + h / 7.0))
   scatter = [
     0.89306867, 0.972465, 0.89620569, 0.97896813, 0.89736231, 0.98105616, 0.89464845, 0.97923627,
@@ -246,8 +245,8 @@ test "values that move further than their pattern did have left it, however smoo
   later: LaterCount,
   percent: SlowPercent,
 ) {
-  refinement = each<Refinement>(:halved, :thirded, :even)
-  steps = List.filled_by(good + later, at => refinement.step(at))
+  refinement = each<Steps>(:halved, :thirded, :even)
+  steps = fine_steps(refinement, good + later)
   var values = steps[..good].map(h => 0.7.sqrt() + h.powi(power) * (1.0 + h / 7.0))
   last = values[good - 1]
   move = values[good - 2] - last

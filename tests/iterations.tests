@@ -1,5 +1,6 @@
 // Fixed-point iterations that overshoot, so that their changes alternate.
 import extrapolate { Answer }
+import ./judging { finds }
 
 fn iterate(start: F64, count: Int, next: fn(F64) -> F64) -> Answer<F64> {
   var values: List<F64> = [start]
@@ -12,10 +13,6 @@ fn alternates(answer: Answer<F64>, ratio: F64) -> Bool {
   found.convergence == :alternating
     and found.order is :ratio(shown)
     and (shown - ratio).abs() < 0.005
-}
-
-fn finds(answer: Answer<F64>, limit: F64) -> Bool {
-  answer is :reliable(found) and (found.limit - limit).abs() <= found.error
 }
 
 test "cos x alternates, however long it's iterated" {

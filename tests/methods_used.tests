@@ -1,9 +1,6 @@
 // Which methods each kind of run gets, how it's classified, and that each covers the true limit.
 import extrapolate { Answer, Convergence, Fraction, Method }
-
-fn first(count: Int, nth: fn(F64) -> F64) -> List<F64> {
-  List.filled_by(count, at => nth(F64(at + 1)))
-}
+import ./judging { Steps, first }
 
 fn is_found(answer: Answer<F64>, limit: F64, kind: Convergence, methods: [Method]) -> Bool {
   answer is :reliable(found)
@@ -53,7 +50,7 @@ test "slower values get all three, and no Wynn if they have steps" (
 ) {
   curve = first(count, n => n.pow(-F64(tenths) / 10.0))
   expect is_found(run.answer(curve), run.limit(), :slower, [:richardson, :wynn, :levin])
-  steps = first(count, n => 1.0 / n)
+  steps = Steps.even.list(count)
   expect is_found(run.answer(curve, steps), run.limit(), :slower, [:richardson, :levin])
 }
 
@@ -72,7 +69,7 @@ test "steps that shrink by one factor get all three" (
 }
 
 test "uneven steps get only Richardson" (run: Run, tenths: Tenths, count: GridCount) {
-  steps = List.filled_by(count, at => [1.0, 0.5, 0.2][at % 3] * 0.1.powi(at / 3))
+  steps = Steps.uneven.list(count)
   answer = run.answer(steps.map(h => h.pow(F64(tenths) / 10.0)), steps)
   expect is_found(answer, run.limit(), :slower, [:richardson])
 }
@@ -108,7 +105,7 @@ test "values that go over to a lower order aren't left out" (
   share: Share,
   count: Halvings,
 ) {
-  steps = first(count, n => 0.5.pow(n))
+  steps = Steps.halved.list(count, from: 0.5)
   values = steps.map(h => 0.7.sqrt() + h.powi(power + 1) + F64(share) / 1000.0 * h.powi(power))
   answer = extrapolate.sequence(values, steps)
   expect answer is not :unreliable(_, :later_left_out)
@@ -123,7 +120,7 @@ test "nor are those that fade into the noise that was stated" (
   places: Places,
   count: ManyHalvings,
 ) {
-  steps = first(count, n => 0.5.pow(n))
+  steps = Steps.halved.list(count, from: 0.5)
   values = steps.map(h => (0.7.sqrt() + h.powi(power)).round_to(places))
   expect extrapolate.sequence(values, steps, noise: 0.5 * 10.0.powi(-places)) is :reliable(found)
     and (found.limit - 0.7.sqrt()).abs() <= found.error

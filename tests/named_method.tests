@@ -1,7 +1,6 @@
 // The caller names the method whose limit they want.
 import extrapolate { Answer, Fraction, Method, exact_sequence, exact_series, sequence, series }
-
-fn halvings(count: Int) -> List<F64> { List.filled_by(count, at => 0.5.powi(at + 1)) }
+import ./judging { Steps }
 
 fn log_two_terms(count: Int) -> List<F64> {
   List.filled_by(count, at => (-1.0).powi(at) / F64(at + 1))
@@ -49,7 +48,7 @@ test "a method that has no estimate leaves the usual finding, with a doubt" {
   expect alternating == :unreliable(series(log_two_terms(10)).finding(), :method_unavailable)
   expect listed(alternating) == [:wynn, :levin]
 
-  grids = sequence([1.753931, 1.727222, 1.720519], halvings(3), method: :levin)
+  grids = sequence([1.753931, 1.727222, 1.720519], Steps.halved.list(3, from: 0.5), method: :levin)
   expect grids is :unreliable(found, :method_unavailable)
     and found.limit.round_to(7) == 1.7182732
     and found.error.round_to(5) == 0.00337
@@ -90,7 +89,7 @@ test "powers can be confirmed by an estimate that isn't the named one" {
 }
 
 test "later values are left out as usual, and one method is printed" {
-  steps = halvings(40)
+  steps = Steps.halved.list(40, from: 0.5)
   values = steps.map(h => ((1.0 + h).sin() - 1.0.sin()) / h)
   answer = sequence(values, steps, method: :richardson)
   expect answer is :unreliable(found, :later_left_out)
@@ -103,7 +102,12 @@ test "later values are left out as usual, and one method is printed" {
 }
 
 test "powers that aren't confirmed keep their doubt and their raised error" {
-  answer = sequence([0.97, 0.999375, 1.000703], halvings(3), powers: [2.0], method: :richardson)
+  answer = sequence(
+    [0.97, 0.999375, 1.000703],
+    Steps.halved.list(3, from: 0.5),
+    powers: [2.0],
+    method: :richardson,
+  )
   expect answer is :unreliable(found, :powers_unconfirmed)
     and found.limit.round_to(6) == 1.000766
     and 0.00132 <= found.error <= 0.0014
@@ -144,7 +148,8 @@ test "and so do both, where later values were left out of them" {
   steps = fractions([9, 8, 7, 6, 5])
   expect exact_series(terms, steps, method: method) == exact_series(terms, steps)
   values = [1001.0, 1001.0, 1002.0, 1003.0]
-  expect sequence(values, halvings(4), method: method) == sequence(values, halvings(4))
+  expect sequence(values, Steps.halved.list(4, from: 0.5), method: method)
+    == sequence(values, Steps.halved.list(4, from: 0.5))
 }
 
 test "no method saves values that diverge" {

@@ -1,7 +1,6 @@
 // With step sizes, values that gave a reliable answer are never refused for what comes after them.
 import extrapolate { Answer, Fraction }
-
-fn even_steps(count: Int) -> List<F64> { List.filled_by(count, at => 1.0 / F64(at + 1)) }
+import ./judging { Steps }
 
 fn is_left_out(answer: Answer<F64>) -> Bool { answer is :unreliable(_, :later_left_out) }
 
@@ -40,8 +39,8 @@ type Later = Int where 1 <= it <= 100
 fn survives_a_break(rising: Int, later: Int) -> Bool {
   good = List.filled_by(rising, at => F64(at + 1)) + [0.75, 0.375, 0.1875, 0.09375]
   terms = good + List.filled_by(later, at => 1000.0 * F64(at + 1))
-  extrapolate.series(good, even_steps(good.size), noise: 0.0) is :reliable(_)
-    and is_left_out(extrapolate.series(terms, even_steps(terms.size), noise: 0.0))
+  extrapolate.series(good, Steps.even.list(good.size), noise: 0.0) is :reliable(_)
+    and is_left_out(extrapolate.series(terms, Steps.even.list(terms.size), noise: 0.0))
 }
 
 expect survives_a_break(rising: each(54, 60), later: each(1, 7, 40))
@@ -60,7 +59,7 @@ test "any later numbers, however they were rounded and whatever their noise" (
 ) {
   is_series = each(true, false)
   given = numbers.map(number => (F64(number) / 7.0).round_to(places))
-  steps = List.filled_by(given.size, at => 0.5.powi(at))
+  steps = Steps.halved.list(given.size)
   stated = noise.map(size => F64(size) / 16.0)
   var was_reliable = false
   for count in 3..=given.size {
@@ -78,7 +77,7 @@ test "any later numbers, however they were rounded and whatever their noise" (
 }
 
 test "later values after a start that only its powers made reliable" {
-  steps = List.filled_by(7, at => 0.5.powi(at))
+  steps = Steps.halved.list(7)
   values = steps[..6].map(h => 2.0 + h - 4.0 * h * h + 3.0 * h.powi(3)) + [50.0]
   expect extrapolate.sequence(values, steps, noise: 0.0) fails :not_converging
   expect extrapolate.sequence(values, steps, noise: 0.0, powers: [2.0]) fails :not_converging

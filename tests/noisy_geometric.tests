@@ -1,7 +1,7 @@
 // Geometric series and sequences that are rounded, or have stated noise.
 import extrapolate { sequence, series }
 import random
-import ./judging { Steps, finds, first, is_honest }
+import ./judging { RegularSteps, Steps, finds, first, is_honest }
 
 test "seven rounded powers of 0.99 get an honest sum" {
   terms = [1.0, 0.99, 0.98, 0.97, 0.961, 0.951, 0.941]
@@ -54,7 +54,7 @@ test "no rounding or noise gets a geometric run a reliable answer that misses" (
   count: Count,
   places: Places,
   blur: Blur,
-  steps: Steps,
+  steps: RegularSteps,
   seed: u64,
 ) {
   ratio = each(1.0, -1.0) * (1.0 - 10.0.pow(-F64(nearness) / 100.0))

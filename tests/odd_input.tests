@@ -1,5 +1,6 @@
 // Whatever the input, the package fails with a reason or gives numbers that can be used.
 import extrapolate { Answer, Fraction }
+import ./judging { Steps }
 
 fn is_usable(answer: Answer<F64>) -> Bool {
   found = answer.finding()
@@ -105,7 +106,7 @@ type FewRatios = List<i8> where 2 <= it.size <= 8
 
 test "terms near the largest float never give an infinite error" (size: u8, ratios: FewRatios) {
   terms = shrinking(F64(size) * 7e305, ratios)
-  steps = List.filled_by(each(0, terms.size), at => 0.5.powi(at))
+  steps = Steps.halved.list(each(0, terms.size))
   noise = each(0.0, 1e305, 1e307)
   expect is_usable(extrapolate.series(terms, steps, noise) catch _ { return })
 }

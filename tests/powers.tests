@@ -1,19 +1,12 @@
 // The caller states the powers of the step in the error.
 import extrapolate { Answer, Fraction, sequence, series }
+import ./judging { Steps, finds }
 
 const three_steps: List<F64> = [0.5, 0.25, 0.125]
-
-fn halvings(count: Int) -> List<F64> { List.filled_by(count, at => 0.5.powi(at + 1)) }
-
-fn even_steps(count: Int) -> List<F64> { List.filled_by(count, at => 1.0 / F64(at + 1)) }
 
 fn order_of(answer: Answer<F64>) -> F64 {
   :power(order) = answer.finding().order else panic("the order is a power")
   order.round_to(2)
-}
-
-fn finds(answer: Answer<F64>, truth: F64, within: F64) -> Bool {
-  answer is :reliable(found) and (found.limit - truth).abs() <= found.error < within
 }
 
 test "three grids that show their order lose two powers" {
@@ -83,11 +76,12 @@ test "so do those that later values were left out of" {
   expect extrapolate.exact_series(terms, steps, powers: [2.0])
     == extrapolate.exact_series(terms, steps)
   values = [1001.0, 1001.0, 1002.0, 1003.0]
-  expect sequence(values, halvings(4), powers: [2.0]) == sequence(values, halvings(4))
+  expect sequence(values, Steps.halved.list(4, from: 0.5), powers: [2.0])
+    == sequence(values, Steps.halved.list(4, from: 0.5))
 }
 
 test "a table that fits confirms powers that the order doesn't show yet" {
-  terms = even_steps(50).map(h => h * h + 0.01 * h.pow(1.5))
+  terms = Steps.even.list(50).map(h => h * h + 0.01 * h.pow(1.5))
   answer = series(terms, powers: [0.5, 1.0])
   expect finds(answer, 1.671057820335, 0.0001) and order_of(answer) == 0.95
   expect series(terms) is :reliable(baseline)
@@ -95,7 +89,7 @@ test "a table that fits confirms powers that the order doesn't show yet" {
 }
 
 test "the stated estimate joins the other methods, which may disagree with it" {
-  steps = even_steps(20)
+  steps = Steps.even.list(20)
   values = steps.map(h => 2.0 + h * h - 0.1 * h)
   expect sequence(values, steps, powers: [1.0]) is :unreliable(found, :methods_disagree)
     and found.estimates[0].method == :richardson
@@ -104,7 +98,7 @@ test "the stated estimate joins the other methods, which may disagree with it" {
 }
 
 test "the powers are checked on the values that are kept, and applied to them" {
-  steps = halvings(40)
+  steps = Steps.halved.list(40, from: 0.5)
   values = steps.map(h => ((1.0 + h).sin() - 1.0.sin()) / h)
   baseline = sequence(values, steps)
   expect sequence(values, steps, powers: [1.0]) is :unreliable(found, :later_left_out)
@@ -218,12 +212,13 @@ test "three values at the wrong order get the error of their last two" {
   expect order_of(answer) == 4.47
 
   // The same goes for three that are kept from more.
-  expect sequence(values + [7.0], halvings(4), powers: [2.0]) is :unreliable(kept, :later_left_out)
+  expect sequence(values + [7.0], Steps.halved.list(4, from: 0.5), powers: [2.0])
+      is :unreliable(kept, :later_left_out)
     and 0.00132 <= kept.error <= 0.0014
 }
 
 test "confirmed powers don't lift the doubt from rounded terms that level off" {
-  terms = even_steps(200).map(h => max(h * h, 0.00012).round_to(5))
+  terms = Steps.even.list(200).map(h => max(h * h, 0.00012).round_to(5))
   baseline = series(terms)
   expect baseline is :unreliable(_, :no_steady_pattern)
   expect series(terms, powers: [1.0]) is :unreliable(found, :no_steady_pattern)
@@ -231,7 +226,7 @@ test "confirmed powers don't lift the doubt from rounded terms that level off" {
 }
 
 test "a difference that wavers in its rounding stays reliable with its powers" {
-  steps = halvings(14)
+  steps = Steps.halved.list(14, from: 0.5)
   values = steps.map(h => ((1.0 + h).sin() - (1.0 - h).sin()) / (2.0 * h))
   expect finds(sequence(values, steps, powers: [2.0, 4.0]), 1.0.cos(), 1e-12)
   expect sequence(values, steps, powers: [3.0])

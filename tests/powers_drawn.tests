@@ -1,10 +1,11 @@
 // The rules for stated powers, on drawn input.
 import extrapolate { Finding, sequence, series }
-import ./runs { Count, Run, Spacing }
+import ./judging { GivenSteps }
+import ./runs { Count, Run }
 
 type Halves = Int where 1 <= it <= 6
 
-// The ticket's two ways to confirm powers, as far as a finding shows them.
+// The two ways to confirm powers, as far as a finding shows them.
 fn shows_confirmation(found: Finding<F64>, power: F64, values: [F64]) -> Bool {
   richardson = found.estimates.first_where(made => made.method == :richardson) else return false
   is_near = found.order is :power(order) and 0.9 * power <= order + 1e-12 <= 1.1 * power + 2e-12
@@ -62,12 +63,12 @@ test "finer steps never turn an answer that's reliable with powers into a refusa
 }
 
 test "a second-order study that's reliable with its powers reaches the truth" (
-  spacing: Spacing,
+  refinement: GivenSteps,
   count: Count,
   third: i8,
   fourth: i8,
 ) {
-  steps = Run { spacing, count, coefficients: [0; 3], places: none, later: [] }.steps()
+  steps = refinement.list(count)
   values = steps.map(h => 0.7.sqrt() + h * h * (1.0 + h * (F64(third) + h * F64(fourth)) / 128.0))
   answer = sequence(values, steps, powers: [2.0]) catch _ { return }
   if answer is :reliable(found) { expect (found.limit - 0.7.sqrt()).abs() <= found.error }

@@ -1,12 +1,9 @@
 // What has to be refused, over drawn input: values that diverge, and input that's bad.
 import extrapolate { Answer, Fraction, Problem }
+import ./judging { Steps, first }
 
 type Count = Int where 5 <= it <= 200
 type Scale = i8 where it != 0
-
-fn first(count: Int, nth: fn(F64) -> F64) -> List<F64> {
-  List.filled_by(count, at => nth(F64(at + 1)))
-}
 
 type Hundredths = Int where 0 <= it <= 100
 type Shift = Int where 0 <= it <= 9
@@ -68,7 +65,7 @@ test "an order below 0.02 is refused, and one a little above is found" (
   low: Thousandths,
   count: FewSteps,
 ) {
-  steps = first(count, n => 0.5.pow(n))
+  steps = Steps.halved.list(count, from: 0.5)
   too_low = steps.map(h => 1.0 + h.pow(F64(low) / 1000.0))
   expect extrapolate.sequence(too_low, steps) fails :not_converging
 
@@ -121,14 +118,14 @@ test "a number that isn't finite is refused, wherever it is" (count: FewSteps, p
   at = Int(place) % count
   var numbers = first(count, n => 0.25.pow(n))
   numbers[at] = each(F64.nan(), F64.infinity(), -F64.infinity())
-  steps = first(each(0, count), n => 0.5.pow(n))
+  steps = Steps.halved.list(each(0, count), from: 0.5)
   expect call(each(true, false), numbers, steps) fails :not_finite(position) and position == at
 }
 
 test "so is a step that isn't positive and less than the one before" (count: FewSteps, place: u8) {
   at = 1 + Int(place) % (count - 1)
   numbers = first(count, n => 0.25.pow(n))
-  var steps = first(count, n => 0.5.pow(n))
+  var steps = Steps.halved.list(count, from: 0.5)
   steps[at] = each(0.0, -steps[at], steps[at - 1], 1.0, F64.nan(), F64.infinity())
   expect call(each(true, false), numbers, steps) fails :bad_step(position) and position == at
 }

@@ -1,5 +1,6 @@
 // Short decimals with no stated noise, which are taken to have been rounded.
 import extrapolate { Answer, Problem }
+import ./judging { Steps }
 
 test "a steady climb isn't settled by the guess that it was rounded" {
   values = [1001.0, 1002.0, 1003.0]
@@ -12,8 +13,6 @@ test "a steady climb isn't settled by the guess that it was rounded" {
 expect extrapolate.sequence([1.0, 2.0, 3.0]) fails :not_converging
 expect extrapolate.series(List.filled(100, 1.0)) fails :not_converging
 expect extrapolate.series(List.filled_by(8, at => 0.5 * (-1.0).powi(at))) fails :not_converging
-
-fn halved(count: Int) -> List<F64> { List.filled_by(count, at => 0.5.powi(at)) }
 
 type Form = sequence | series
 type Outcome = answered(Answer<F64>) | refused(Problem)
@@ -67,7 +66,7 @@ test "the guess is refused just where it would settle values that diverge if exa
 
 test "with steps, that refusal gives way only to a start that's reliable" (form: Form, walk: Walk) {
   numbers = form.numbers(walk)
-  steps = halved(walk.size)
+  steps = Steps.halved.list(walk.size)
   :answered(:reliable(stated)) = form.call(numbers, steps, noise: 0.5) else return
   if stated.convergence != :settled { return }
 
@@ -87,19 +86,19 @@ test "with steps, that refusal gives way only to a start that's reliable" (form:
 
 test "a reliable start is never refused for a climb that follows it" {
   values = [1001.0, 1001.0, 1002.0, 1003.0]
-  expect extrapolate.sequence(values, halved(4), noise: 0.0) fails :not_converging
-  expect extrapolate.sequence(values[..3], halved(3)) is :reliable(good)
-    and extrapolate.sequence(values, halved(4)) == :unreliable(good, :later_left_out)
+  expect extrapolate.sequence(values, Steps.halved.list(4), noise: 0.0) fails :not_converging
+  expect extrapolate.sequence(values[..3], Steps.halved.list(3)) is :reliable(good)
+    and extrapolate.sequence(values, Steps.halved.list(4)) == :unreliable(good, :later_left_out)
 }
 
 test "a start that diverges if exact isn't settled before a break either" (walk: Walk) {
   form = Form.sequence
   values = form.numbers(walk) + [2001.0, 9001.0]
-  guessed = form.call(values, halved(values.size))
+  guessed = form.call(values, Steps.halved.list(values.size))
   if guessed.is_settled() and guessed is :answered(answer) {
     expect any count in 3..=walk.size {
       values[count - 1] == answer.finding().limit
-        and not form.diverges_if_exact(values[..count], halved(count))
+        and not form.diverges_if_exact(values[..count], Steps.halved.list(count))
     }
   }
 }
@@ -128,7 +127,7 @@ test "nor do any that stop shrinking, however few units of their last place are 
   }
 
   numbers = units.map(number => F64.from_decimal(number, -places))
-  steps = List.filled_by(each(0, count), at => 1.0 / F64(at + 1))
+  steps = Steps.even.list(each(0, count))
   expect form.call(numbers, steps) is not :answered(:reliable(_))
 }
 
@@ -144,10 +143,10 @@ fn covers(answer: Answer<F64>, truth: F64) -> Bool {
 
 test "a study that was typed in with three digits claims no more" {
   values = [0.546, 0.45, 0.426, 0.42]
-  expect extrapolate.sequence(values, halved(4)) is :reliable(found)
+  expect extrapolate.sequence(values, Steps.halved.list(4)) is :reliable(found)
     and found.limit.round_to(12) == 0.418
     and 0.0005 <= found.error <= 0.005
-  expect extrapolate.sequence(values, halved(4), noise: 0.0).finding().error < 1e-14
+  expect extrapolate.sequence(values, Steps.halved.list(4), noise: 0.0).finding().error < 1e-14
 }
 
 test "nor do three digits that have settled" {
@@ -159,10 +158,13 @@ test "nor do three digits that have settled" {
 
 test "nor does a study whose values differ in length" {
   expect covers(
-    extrapolate.sequence([0.7941, 0.757, 0.74772, 0.7454, 0.74482], halved(5)),
+    extrapolate.sequence([0.7941, 0.757, 0.74772, 0.7454, 0.74482], Steps.halved.list(5)),
     0.7446286,
   )
-  expect covers(extrapolate.sequence([7.707, 7.617, 7.591, 7.5836, 7.5815], halved(5)), 7.580612)
+  expect covers(
+    extrapolate.sequence([7.707, 7.617, 7.591, 7.5836, 7.5815], Steps.halved.list(5)),
+    7.580612,
+  )
 }
 
 test "nor do terms that were rounded down to 0" {
@@ -189,7 +191,7 @@ test "no study that's rounded to three digits is reliable and wrong" (
   scale: TenThousandths,
 ) {
   truth = F64(limit) / 10_000.0
-  steps = halved(each(3, 4, 5))
+  steps = Steps.halved.list(each(3, 4, 5))
   order = each(1, 2)
   values = steps.map(h => (truth + F64(scale) / 10_000.0 * h.powi(order)).round_to(3))
   answer = extrapolate.sequence(values, steps) catch :too_few_values {

@@ -1,25 +1,20 @@
 // Grid studies for tests to draw.
-pub type Spacing = halved | even | uneven
+import ./judging { GivenSteps }
+
 pub type Count = Int where 2 <= it <= 12
 pub type Places = Int where 1 <= it <= 12
 pub type Later = List<i8> where it.size <= 3
 
 // A cubic in the step whose limit is 2. It may be rounded, and then have unrelated values after it.
 pub data Run {
-  spacing: Spacing,
+  refinement: GivenSteps,
   count: Count,
   coefficients: [i8; 3],
   places: Places?,
   later: Later,
 }
 
-pub fn Run.steps(self) -> List<F64> {
-  List.filled_by(@count + @later.size, at => match @spacing {
-    :halved => 0.5.powi(at)
-    :even => 1.0 / F64(at + 1)
-    :uneven => [1.0, 0.5, 0.2][at % 3] * 0.1.powi(at / 3)
-  })
-}
+pub fn Run.steps(self) -> List<F64> { @refinement.list(@count + @later.size) }
 
 pub fn Run.values(self) -> List<F64> {
   [a, b, c] = @coefficients.map(n => F64(n) / 7.0) else panic("there are three")

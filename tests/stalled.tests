@@ -1,6 +1,6 @@
 // Terms and changes that have stopped shrinking, whatever the earlier ones did.
 import extrapolate { Fraction, exact_sequence, exact_series, sequence, series }
-import ./judging { Steps, finds, first }
+import ./judging { RegularSteps, Steps, finds, first }
 
 fn to_four_digits(x: F64) -> F64 {
   x.round_to(3 - (x.log10().floor().to_int() else panic("it's positive")))
@@ -88,7 +88,7 @@ type Digits = Int where 1 <= it <= 4
 test "no changes that stop shrinking before the last quarter get a reliable limit" (
   start: Start,
   accuracy: Accuracy,
-  steps: Steps,
+  steps: RegularSteps,
   count: Count,
   stop: Percent,
   growth: Growth,
@@ -123,7 +123,7 @@ test "uneven steps account for equal changes, however slightly their cuts deepen
 }
 
 test "but not for a climb that goes on whatever the cuts are" {
-  steps = List.filled_by(each(100..=112), at => [1.0, 0.5, 0.2][at % 3] * 0.1.powi(at / 3))
+  steps = Steps.uneven.list(each(100..=112))
   terms = first(steps.size, n => max(n.powi(-3), 1e-6 * n))
   expect not Accuracy.guessed.trusts(terms, steps, places: 6, as_sums: false)
 }
