@@ -1,5 +1,5 @@
 import math { pi }
-import ./tests/judging { finds, first }
+import ./tests/judging { finds, first, fractions, has_order, trapezoid_study }
 
 test "twenty terms give the sum of 1/n² to eight places" {
   answer = series(first(20, n => 1.0 / (n * n)))
@@ -27,7 +27,7 @@ test "a telescoping sum comes out exactly" {
 }
 
 test "values that have stopped are their own limit" {
-  expect "{exact_sequence([5, 3, 2, 2, 2].map(n => Fraction(n)))}" == "2 ± 0 (settled)"
+  expect "{exact_sequence(fractions([5, 3, 2, 2, 2]))}" == "2 ± 0 (settled)"
   expect finds(series([1.0, 0.5, 0.25, 0.0, 0.0], noise: 0.0), 1.75, 1e-13)
 }
 
@@ -49,42 +49,28 @@ test "four terms are too few to trust" {
 expect series(first(50, n => 1.0 / n)) fails :not_converging
 expect series([1.0, F64.nan(), 0.25]) fails :not_finite(1)
 
-// The trapezoid rule for the integral of f from 0 to 1, at each of the resolutions.
-fn integrate(resolutions: [Int], f: fn(F64) -> F64) -> Answer<F64> {
-  values = resolutions.map(count => {
-    inner = first(count - 1, n => f(n / F64(count))).sum()
-    (inner + (f(0.0) + f(1.0)) / 2.0) / F64(count)
-  })
-
-  sequence(values, steps: resolutions.map(count => 1.0 / F64(count)))
-}
-
-fn has_order(answer: Answer<F64>, order: F64) -> Bool {
-  answer.finding().order is :power(observed) and (observed - order).abs() < 0.05
-}
-
 test "three resolutions give a limit and an order" {
-  answer = integrate([10, each(15, 20), 40], x => x.exp())
-  expect finds(answer, 1.0.exp() - 1.0, 2e-4) and has_order(answer, 2.0)
+  answer = trapezoid_study([10, each(15, 20), 40], x => x.exp())
+  expect finds(answer, 1.0.exp() - 1.0, 2e-4) and has_order(answer, 2.0, within: 0.05)
   expect (answer.finding().limit - (1.0.exp() - 1.0)).abs() < 1e-7
 }
 
 test "halved steps get all three methods, and Romberg's precision" {
-  answer = integrate([1, 2, 4, 8, 16, 32], x => x.exp())
-  expect finds(answer, 1.0.exp() - 1.0, 1e-12) and has_order(answer, 2.0)
+  answer = trapezoid_study([1, 2, 4, 8, 16, 32], x => x.exp())
+  expect finds(answer, 1.0.exp() - 1.0, 1e-12) and has_order(answer, 2.0, within: 0.05)
   expect answer.finding().convergence == :geometric
   expect answer.finding().estimates.map(estimate => estimate.method) == Method.all
 }
 
 test "uneven steps get only Richardson, even if a change grows" {
-  answer = integrate([8, 9, 20, 25, 60], x => x.exp())
-  expect finds(answer, 1.0.exp() - 1.0, 1e-10) and has_order(answer, 2.0)
+  answer = trapezoid_study([8, 9, 20, 25, 60], x => x.exp())
+  expect finds(answer, 1.0.exp() - 1.0, 1e-10) and has_order(answer, 2.0, within: 0.05)
   expect answer.finding().estimates.map(estimate => estimate.method) == [:richardson]
 }
 
 test "a singularity shows up as a lower order" {
-  answer = integrate([8, 16, 32, 64, 128, 256, 512], x => x.sqrt())
-  expect finds(answer, 2.0 / 3.0, 1e-7) and has_order(answer, 1.5)
+  answer = trapezoid_study([8, 16, 32, 64, 128, 256, 512], x => x.sqrt())
+  expect finds(answer, 2.0 / 3.0, 1e-7) and has_order(answer, 1.5, within: 0.05)
 }
 
 test "a polynomial in exact steps gives its exact constant" {
@@ -121,12 +107,10 @@ test "a geometric series gives its exact sum" (
   sum = Fraction(Int(first) * bottom, 7 * (bottom - top))
   expect exact_series(terms) is :reliable(found) and found.limit == sum and found.error == 0.0
 
-  var partial_sums: List<Fraction> = [Fraction(0)]
-  for term in terms {
-    partial_sums.push(partial_sums[partial_sums.size - 1].add(term))
-  }
+  var sums: List<Fraction> = [Fraction(0)]
+  for term in terms { sums.push(sums[sums.size - 1].add(term)) }
 
-  expect exact_sequence(partial_sums) is :reliable(again) and again.limit == sum
+  expect exact_sequence(sums) is :reliable(again) and again.limit == sum
 }
 
 test "a ratio that a float would round to 1 still gives the exact sum" {
@@ -182,7 +166,7 @@ test "stating the noise overrides the look of the digits" {
 }
 
 test "a zero divisor at the latest term leaves the entries of the earlier ones" {
-  answer = exact_series([81, -27, 9, -3, 1, 1].map(n => Fraction(n)))
+  answer = exact_series(fractions([81, -27, 9, -3, 1, 1]))
   expect answer is :unreliable(found, :latest_unused)
     and found.limit == Fraction(243, 4)
     and found.error > 0.0

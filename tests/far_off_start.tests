@@ -1,7 +1,7 @@
 // Smooth values whose first ones are far from the rest.
 import extrapolate { Answer, sequence }
 import math { pi }
-import ./judging { finds, first, is_honest }
+import ./judging { finds, first, is_honest, trapezoid_heights }
 
 type Rule = trapezoid | midpoint
 
@@ -10,8 +10,7 @@ fn Rule.study(self, sharpness: F64, panels: [Int], powers: [F64] = []) -> Answer
   values = panels.map(count => {
     h = 1.0 / F64(count)
     heights = match self {
-      :trapezoid =>
-        first(count - 1, n => bell(sharpness, n * h)) + [(1.0 + bell(sharpness, 1.0)) / 2.0]
+      :trapezoid => trapezoid_heights(count, x => bell(sharpness, x))
       :midpoint => first(count, n => bell(sharpness, (n - 0.5) * h))
     }
 

@@ -1,7 +1,7 @@
 // Steps that get so fine that rounding, or something else, takes over from the pattern.
 import extrapolate { Answer, Fraction }
 import random
-import ./judging { GivenSteps, Steps }
+import ./judging { GivenSteps, Steps, fractions, has_order, is_left_out }
 
 const cos_one = 0.5403023058681398
 
@@ -13,10 +13,6 @@ fn at_steps(steps: [F64], value: fn(F64) -> F64) -> Answer<F64> {
 fn is_near(answer: Answer<F64>, truth: F64, within: F64) -> Bool {
   miss = (answer.finding().limit - truth).abs()
   miss <= within and (answer is :unreliable(_, _) or miss <= answer.finding().error)
-}
-
-fn has_order(answer: Answer<F64>, order: F64) -> Bool {
-  answer.finding().order is :power(observed) and (observed - order).abs() < 0.1
 }
 
 test "a forward difference keeps its limit and its order, wherever the run ends" {
@@ -78,10 +74,6 @@ test "any central difference that's halved into its rounding keeps its limit and
   )
   expect is_near(answer, curve.slope(x), 1e-10) and has_order(answer, 2.0)
   expect answer is :reliable(_) or is_left_out(answer)
-}
-
-fn is_left_out(answer: Answer<F64>) -> Bool {
-  answer is :unreliable(_, doubt) and doubt.reason.contains("later values were left out")
 }
 
 // Steps that start fine enough for the lowest power of the step to lead.
@@ -163,7 +155,7 @@ test "noise that swamps a long, slow run is left out, though it's small" {
 
 test "fractions and series can break too" {
   steps = List.filled_by(9, at => Fraction(1, 2.pow(at)))
-  terms = [729, 243, 81, 27, 9, 3, 50, -400, 3000].map(n => Fraction(n))
+  terms = fractions([729, 243, 81, 27, 9, 3, 50, -400, 3000])
   expect extrapolate.exact_series(terms, steps) is :unreliable(found, doubt)
     and found.limit == Fraction(2187, 2)
     and doubt.reason.contains("left out")

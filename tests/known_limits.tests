@@ -1,7 +1,8 @@
 // Holds the error estimates to limits that are known in closed form, as a user would see them.
-import extrapolate { Answer, Fraction }
+import extrapolate { Fraction }
 import math { pi }
 import random
+import ./judging { covers, partial_sums }
 
 const euler_gamma = 0.5772156649015329
 
@@ -45,16 +46,6 @@ fn Known.term(self, n: F64) -> F64 {
 }
 
 fn Known.terms(self, count: Int) -> List<F64> { List.filled_by(count, at => @term(F64(at + 1))) }
-
-fn partial_sums(terms: [F64]) -> List<F64> {
-  var sums = List<F64>()
-  for term in terms { sums.push((sums.last() else 0.0) + term) }
-  sums
-}
-
-fn covers(answer: Answer<F64>, limit: F64) -> Bool {
-  (answer.finding().limit - limit).abs() <= answer.finding().error
-}
 
 test "a reliable answer has the true sum within its error, at every length" {
   known = each(Known.all)

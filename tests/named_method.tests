@@ -1,12 +1,10 @@
 // The caller names the method whose limit they want.
 import extrapolate { Answer, Fraction, Method, exact_sequence, exact_series, sequence, series }
-import ./judging { Steps }
+import ./judging { Steps, fractions, trapezoid_study }
 
 fn log_two_terms(count: Int) -> List<F64> {
   List.filled_by(count, at => (-1.0).powi(at) / F64(at + 1))
 }
-
-fn fractions(numbers: [Int]) -> List<Fraction> { numbers.map(n => Fraction(n)) }
 
 fn listed(answer: Answer<F64>) -> List<Method> {
   answer.finding().estimates.map(made => made.method)
@@ -55,17 +53,10 @@ test "a method that has no estimate leaves the usual finding, with a doubt" {
   expect listed(grids) == [:richardson]
 }
 
-fn trapezoid_of_root(powers: [F64], method: Method) -> Answer<F64> {
-  panels = [1, 2, 4, 8, 16, 32]
-  values = panels.map(count => {
-    (List.filled_by(count, at => (F64(at) / F64(count)).sqrt()).sum() + 0.5) / F64(count)
-  })
-
-  sequence(values, panels.map(count => 1.0 / F64(count)), powers: powers, method: method)
-}
+const six_grids = [1, 2, 4, 8, 16, 32]
 
 test "without powers, Richardson means the estimate that's usually listed" {
-  answer = trapezoid_of_root([], :richardson)
+  answer = trapezoid_study(six_grids, x => x.sqrt(), [], :richardson)
   expect answer is :reliable(found)
     and found.limit.round_to(7) == 0.666661
     and found.error.round_to(6) == 0.000136
@@ -73,7 +64,7 @@ test "without powers, Richardson means the estimate that's usually listed" {
 }
 
 test "with confirmed powers, Richardson means the stated estimate" {
-  answer = trapezoid_of_root([1.5, 2.0, 4.0], :richardson)
+  answer = trapezoid_study(six_grids, x => x.sqrt(), [1.5, 2.0, 4.0], :richardson)
   expect answer is :reliable(found)
     and found.limit.round_to(10) == 0.6666666666
     and found.error.round_to(10) == 2.81e-8
@@ -81,7 +72,7 @@ test "with confirmed powers, Richardson means the stated estimate" {
 }
 
 test "powers can be confirmed by an estimate that isn't the named one" {
-  answer = trapezoid_of_root([1.5, 2.0, 4.0], :wynn)
+  answer = trapezoid_study(six_grids, x => x.sqrt(), [1.5, 2.0, 4.0], :wynn)
   expect answer is :reliable(found)
     and found.limit.round_to(7) == 0.6666663
     and found.error.round_to(6) == 0.000151

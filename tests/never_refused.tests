@@ -1,8 +1,6 @@
 // With step sizes, values that gave a reliable answer are never refused for what comes after them.
-import extrapolate { Answer, Fraction }
-import ./judging { Steps }
-
-fn is_left_out(answer: Answer<F64>) -> Bool { answer is :unreliable(_, :later_left_out) }
+import extrapolate { Fraction }
+import ./judging { Form, Steps, fractions, is_left_out }
 
 test "later values that dwarf the changes of the earlier ones" {
   values = [1.0, 1.001, 1.0011, 1.2345, 2.3456]
@@ -19,8 +17,8 @@ test "a later value whose digits stop the earlier ones from looking rounded" {
 }
 
 test "later terms that end an exact geometric series" {
-  terms = [9, -3, 1, 50, -400].map(n => Fraction(n))
-  steps = [9, 8, 7, 6, 5].map(n => Fraction(n))
+  terms = fractions([9, -3, 1, 50, -400])
+  steps = fractions([9, 8, 7, 6, 5])
   expect extrapolate.exact_series(terms, steps) is :unreliable(found, :later_left_out)
     and found.limit == Fraction(27, 4)
 }
@@ -57,17 +55,13 @@ test "any later numbers, however they were rounded and whatever their noise" (
   places: Places,
   noise: u8?,
 ) {
-  is_series = each(true, false)
+  form = each(Form.all)
   given = numbers.map(number => (F64(number) / 7.0).round_to(places))
   steps = Steps.halved.list(given.size)
   stated = noise.map(size => F64(size) / 16.0)
   var was_reliable = false
   for count in 3..=given.size {
-    answer = (if is_series {
-      extrapolate.series(given[..count], steps[..count], stated)
-    } else {
-      extrapolate.sequence(given[..count], steps[..count], stated)
-    }) catch _ {
+    answer = form.answer(given[..count], steps[..count], stated) catch _ {
       expect not was_reliable
       continue
     }

@@ -1,6 +1,6 @@
 // Whatever the input, the package fails with a reason or gives numbers that can be used.
 import extrapolate { Answer, Fraction }
-import ./judging { Steps }
+import ./judging { Form, Steps }
 
 fn is_usable(answer: Answer<F64>) -> Bool {
   found = answer.finding()
@@ -57,13 +57,7 @@ test "floats at the ends of their range" {
   ratio = each(-127, -64, 1, 64, 127)
   numbers = shrinking(scale, List.filled(each(2, 3, 20), i8(ratio)))
   steps: List<F64> = if each(true, false) { numbers.map(number => number.abs()) } else { [] }
-  answer = if each(true, false) {
-    extrapolate.series(numbers, steps) catch _ { return }
-  } else {
-    extrapolate.sequence(numbers, steps) catch _ { return }
-  }
-
-  expect is_usable(answer)
+  expect is_usable(each(Form.all).answer(numbers, steps) catch _ { return })
 }
 
 type SmallTerms = List<i8> where it.size <= 12

@@ -1,6 +1,6 @@
 // The caller states the powers of the step in the error.
 import extrapolate { Answer, Fraction, sequence, series }
-import ./judging { Steps, finds }
+import ./judging { Steps, finds, fractions, trapezoid_study }
 
 const three_steps: List<F64> = [0.5, 0.25, 0.125]
 
@@ -34,18 +34,12 @@ test "the observed order may differ from the first power by a tenth of that powe
   expect (sequence(values, three_steps, powers: [power]) is :reliable(_)) == is_confirmed
 }
 
-fn trapezoid_of_root(panels: [Int], powers: [F64]) -> Answer<F64> {
-  values = panels.map(count => {
-    (List.filled_by(count, at => (F64(at) / F64(count)).sqrt()).sum() + 0.5) / F64(count)
-  })
-
-  sequence(values, panels.map(count => 1.0 / F64(count)), powers: powers)
-}
-
 test "unevenly spaced powers are removed at any steps" {
-  expect trapezoid_of_root([1, 2, 4, 8, 16, 32], []).finding().error.round_to(5) == 9e-5
-  expect finds(trapezoid_of_root([1, 2, 4, 8, 16, 32], [1.5, 2.0, 4.0]), 2.0 / 3.0, 1e-6)
-  expect finds(trapezoid_of_root([2, 3, 4, 6, 8, 12], [1.5, 2.0, 4.0]), 2.0 / 3.0, 1e-5)
+  doubled = [1, 2, 4, 8, 16, 32]
+  powers = [1.5, 2.0, 4.0]
+  expect trapezoid_study(doubled, x => x.sqrt()).finding().error.round_to(5) == 9e-5
+  expect finds(trapezoid_study(doubled, x => x.sqrt(), powers), 2.0 / 3.0, 1e-6)
+  expect finds(trapezoid_study([2, 3, 4, 6, 8, 12], x => x.sqrt(), powers), 2.0 / 3.0, 1e-5)
 }
 
 test "fractions lose whole powers exactly" {
@@ -64,15 +58,15 @@ test "exact geometric sums and settled values ignore valid powers" {
     and found.limit == Fraction(2)
     and found.error == 0.0
 
-  sums = [0, 4, 6, 7].map(n => Fraction(n))
+  sums = fractions([0, 4, 6, 7])
   expect extrapolate.exact_sequence(sums, powers: [3.0]) == extrapolate.exact_sequence(sums)
   expect sequence([1.5, 1.5, 1.5], three_steps, powers: [3.0]) is :reliable(settled)
     and settled == sequence([1.5, 1.5, 1.5], three_steps).finding()
 }
 
 test "so do those that later values were left out of" {
-  terms = [9, -3, 1, 50, -400].map(n => Fraction(n))
-  steps = [9, 8, 7, 6, 5].map(n => Fraction(n))
+  terms = fractions([9, -3, 1, 50, -400])
+  steps = fractions([9, 8, 7, 6, 5])
   expect extrapolate.exact_series(terms, steps, powers: [2.0])
     == extrapolate.exact_series(terms, steps)
   values = [1001.0, 1001.0, 1002.0, 1003.0]
@@ -114,8 +108,8 @@ test "alternating terms don't confirm a power by their order" {
 }
 
 test "three values whose correction is 0 by chance confirm nothing" {
-  values = [3, 1, 0].map(n => Fraction(n))
-  steps = [3, 2, 1].map(n => Fraction(n))
+  values = fractions([3, 1, 0])
+  steps = fractions([3, 2, 1])
   expect extrapolate.exact_sequence(values, steps, powers: [1.0])
     is :unreliable(_, :powers_unconfirmed)
 }

@@ -1,6 +1,6 @@
 // What has to be refused, over drawn input: values that diverge, and input that's bad.
-import extrapolate { Answer, Fraction, Problem }
-import ./judging { Steps, first }
+import extrapolate { Fraction, Problem }
+import ./judging { Form, Steps, first, partial_sums }
 
 type Count = Int where 5 <= it <= 200
 type Scale = i8 where it != 0
@@ -41,9 +41,7 @@ test "terms are refused while they grow, even if later ones would shrink" (peak:
 
 // Terms of alternating sign, whose size falls toward `floor`, as their partial sums.
 fn hopping(floor: F64, count: Int) -> List<F64> {
-  var sums = first(count, n => (-1.0).pow(n) * (floor + 1.0 / n))
-  for at in 1..count { sums[at] += sums[at - 1] }
-  sums
+  partial_sums(first(count, n => (-1.0).pow(n) * (floor + 1.0 / n)))
 }
 
 expect extrapolate.sequence(hopping(100.0, each(5, 6))) fails :not_converging
@@ -105,21 +103,13 @@ test "but a steady ratio can be as near -1 as it likes" (nines: Nines, count: Co
     and (found.limit - ratio / (1.0 - ratio)).abs() <= found.error
 }
 
-fn call(is_series: Bool, numbers: [F64], steps: [F64], noise: F64? = none) -> Answer<F64> {
-  if is_series {
-    extrapolate.series(numbers, steps, noise)
-  } else {
-    extrapolate.sequence(numbers, steps, noise)
-  }
-}
-
 // The values before the bad one are reliable, so this also shows that it's never just left out.
 test "a number that isn't finite is refused, wherever it is" (count: FewSteps, place: u8) {
   at = Int(place) % count
   var numbers = first(count, n => 0.25.pow(n))
   numbers[at] = each(F64.nan(), F64.infinity(), -F64.infinity())
   steps = Steps.halved.list(each(0, count), from: 0.5)
-  expect call(each(true, false), numbers, steps) fails :not_finite(position) and position == at
+  expect each(Form.all).answer(numbers, steps) fails :not_finite(position) and position == at
 }
 
 test "so is a step that isn't positive and less than the one before" (count: FewSteps, place: u8) {
@@ -127,7 +117,7 @@ test "so is a step that isn't positive and less than the one before" (count: Few
   numbers = first(count, n => 0.25.pow(n))
   var steps = Steps.halved.list(count, from: 0.5)
   steps[at] = each(0.0, -steps[at], steps[at - 1], 1.0, F64.nan(), F64.infinity())
-  expect call(each(true, false), numbers, steps) fails :bad_step(position) and position == at
+  expect each(Form.all).answer(numbers, steps) fails :bad_step(position) and position == at
 }
 
 test "and so are such steps in fractions, even for a geometric series" (
@@ -147,7 +137,7 @@ test "and so are such steps in fractions, even for a geometric series" (
 
 test "noise is refused just when it's negative or isn't finite" (noise: F64) {
   is_bad = not (0.0 <= noise < F64.infinity())
-  _ = call(each(true, false), [1.0, 0.5, 0.25], [], noise) catch problem {
+  _ = each(Form.all).answer([1.0, 0.5, 0.25], [], noise) catch problem {
     expect (problem == :bad_noise) == is_bad
     return
   }
@@ -196,7 +186,7 @@ test "a wave that doesn't die out is never reliable, whatever fades away before 
     wave + F64(start) * 0.5.pow(n)
   })
 
-  answer = call(each(true, false), numbers, []) catch :not_converging { return }
+  answer = each(Form.all).answer(numbers, []) catch :not_converging { return }
   expect answer is :unreliable(_, _)
 }
 

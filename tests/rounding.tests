@@ -1,6 +1,6 @@
 // Short decimals with no stated noise, which are taken to have been rounded.
 import extrapolate { Answer, Problem }
-import ./judging { Steps }
+import ./judging { Form, Steps, finds, is_honest }
 
 test "a steady climb isn't settled by the guess that it was rounded" {
   values = [1001.0, 1002.0, 1003.0]
@@ -14,18 +14,10 @@ expect extrapolate.sequence([1.0, 2.0, 3.0]) fails :not_converging
 expect extrapolate.series(List.filled(100, 1.0)) fails :not_converging
 expect extrapolate.series(List.filled_by(8, at => 0.5 * (-1.0).powi(at))) fails :not_converging
 
-type Form = sequence | series
 type Outcome = answered(Answer<F64>) | refused(Problem)
 
-fn Form.call(self, numbers: [F64], steps: [F64] = [], noise: F64? = none) -> Outcome {
-  answer = match self {
-    :sequence => extrapolate.sequence(numbers, steps, noise)
-    :series => extrapolate.series(numbers, steps, noise)
-  } catch problem {
-    return :refused(problem)
-  }
-
-  :answered(answer)
+fn Form.outcome(self, numbers: [F64], steps: [F64] = [], noise: F64? = none) -> Outcome {
+  :answered(@answer(numbers, steps, noise) catch problem { return :refused(problem) })
 }
 
 fn Outcome.is_settled(self) -> Bool {
@@ -33,7 +25,7 @@ fn Outcome.is_settled(self) -> Bool {
 }
 
 fn Form.diverges_if_exact(self, numbers: [F64], steps: [F64] = []) -> Bool {
-  @call(numbers, steps, noise: 0.0) == :refused(:not_converging)
+  @outcome(numbers, steps, noise: 0.0) == :refused(:not_converging)
 }
 
 // Values that move by so few units that rounding could often account for it.
@@ -53,8 +45,8 @@ test "the guess is refused just where it would settle values that diverge if exa
   walk: Walk,
 ) {
   numbers = form.numbers(walk)
-  guessed = form.call(numbers)
-  stated = form.call(numbers, noise: 0.5)
+  guessed = form.outcome(numbers)
+  stated = form.outcome(numbers, noise: 0.5)
   if stated.is_settled() and form.diverges_if_exact(numbers) {
     expect guessed == :refused(:not_converging)
   } else if stated is :answered(answer) {
@@ -67,12 +59,12 @@ test "the guess is refused just where it would settle values that diverge if exa
 test "with steps, that refusal gives way only to a start that's reliable" (form: Form, walk: Walk) {
   numbers = form.numbers(walk)
   steps = Steps.halved.list(walk.size)
-  :answered(:reliable(stated)) = form.call(numbers, steps, noise: 0.5) else return
+  :answered(:reliable(stated)) = form.outcome(numbers, steps, noise: 0.5) else return
   if stated.convergence != :settled { return }
 
-  guessed = form.call(numbers, steps)
+  guessed = form.outcome(numbers, steps)
   has_reliable_start = any count in 3..walk.size {
-    form.call(numbers[..count], steps[..count]) is :answered(:reliable(_))
+    form.outcome(numbers[..count], steps[..count]) is :answered(:reliable(_))
   }
 
   if not form.diverges_if_exact(numbers, steps) {
@@ -94,7 +86,7 @@ test "a reliable start is never refused for a climb that follows it" {
 test "a start that diverges if exact isn't settled before a break either" (walk: Walk) {
   form = Form.sequence
   values = form.numbers(walk) + [2001.0, 9001.0]
-  guessed = form.call(values, Steps.halved.list(values.size))
+  guessed = form.outcome(values, Steps.halved.list(values.size))
   if guessed.is_settled() and guessed is :answered(answer) {
     expect any count in 3..=walk.size {
       values[count - 1] == answer.finding().limit
@@ -128,17 +120,13 @@ test "nor do any that stop shrinking, however few units of their last place are 
 
   numbers = units.map(number => F64.from_decimal(number, -places))
   steps = Steps.even.list(each(0, count))
-  expect form.call(numbers, steps) is not :answered(:reliable(_))
+  expect form.outcome(numbers, steps) is not :answered(:reliable(_))
 }
 
 test "terms that only level off at one unit of their rounding keep their sum" {
   terms = List.filled_by(each(100..=140), at => F64(at + 1).powi(-2).round_to(4))
   expect extrapolate.series(terms) is :reliable(found)
     and (found.limit - 1.644934).abs() <= found.error
-}
-
-fn covers(answer: Answer<F64>, truth: F64) -> Bool {
-  answer is :reliable(found) and (found.limit - truth).abs() <= found.error
 }
 
 test "a study that was typed in with three digits claims no more" {
@@ -157,11 +145,11 @@ test "nor do three digits that have settled" {
 }
 
 test "nor does a study whose values differ in length" {
-  expect covers(
+  expect finds(
     extrapolate.sequence([0.7941, 0.757, 0.74772, 0.7454, 0.74482], Steps.halved.list(5)),
     0.7446286,
   )
-  expect covers(
+  expect finds(
     extrapolate.sequence([7.707, 7.617, 7.591, 7.5836, 7.5815], Steps.halved.list(5)),
     7.580612,
   )
@@ -169,7 +157,7 @@ test "nor does a study whose values differ in length" {
 
 test "nor do terms that were rounded down to 0" {
   answer = extrapolate.series(List.filled_by(50, at => F64(at + 1).powi(-3).round_to(4)))
-  expect answer is :unreliable(_, _) or covers(answer, 1.202057)
+  expect is_honest(answer, 1.202057)
 }
 
 test "zeros alone count as whole numbers" {
@@ -200,5 +188,5 @@ test "no study that's rounded to three digits is reliable and wrong" (
     return
   }
 
-  expect answer is :unreliable(_, _) or covers(answer, truth)
+  expect is_honest(answer, truth)
 }

@@ -1,7 +1,6 @@
 // Runs that are very short, that pause or that stop, over drawn input.
 import extrapolate { Fraction }
-
-fn fractions(numbers: [Int]) -> List<Fraction> { numbers.map(number => Fraction(number)) }
+import ./judging { fractions }
 
 // How many times each value is repeated.
 type Repeats = Int where 0 <= it <= 3

@@ -1,6 +1,6 @@
 // Terms and changes that have stopped shrinking, whatever the earlier ones did.
 import extrapolate { Fraction, exact_sequence, exact_series, sequence, series }
-import ./judging { RegularSteps, Steps, finds, first }
+import ./judging { RegularSteps, Steps, exactly, finds, first, partial_sums }
 
 fn to_four_digits(x: F64) -> F64 {
   x.round_to(3 - (x.log10().floor().to_int() else panic("it's positive")))
@@ -49,25 +49,18 @@ type Accuracy = fractions | floats | guessed | stated
 // Whether the terms, or else their partial sums, get a reliable answer. Floats that aren't given in
 // full are rounded to `places`.
 fn Accuracy.trusts(self, terms: [F64], steps: [F64], places: Int, as_sums: Bool) -> Bool {
-  var numbers = copy terms
-  if as_sums {
-    for at in 1..numbers.size { numbers[at] += numbers[at - 1] }
-  }
-
+  var numbers = if as_sums { partial_sums(terms) } else { copy terms }
   if self is :guessed | :stated { numbers = numbers.map(number => number.round_to(places)) }
   noise: F64? = if self == :stated { F64.from_decimal(5, -places - 1) } else { none }
   match (self, as_sums) {
-    (:fractions, true) => exact_sequence(exactly(numbers), exactly(steps), 6) is :reliable(_)
-    (:fractions, false) => exact_series(exactly(numbers), exactly(steps), 6) is :reliable(_)
+    (:fractions, true) =>
+      exact_sequence(numbers.map(exactly), steps.map(exactly), 6) is :reliable(_)
+    (:fractions, false) => exact_series(numbers.map(exactly), steps.map(exactly), 6) is :reliable(_)
     (_, true) => sequence(numbers, steps, noise) is :reliable(_)
     (_, false) => series(numbers, steps, noise) is :reliable(_)
   } catch _ {
     false
   }
-}
-
-fn exactly(numbers: [F64]) -> List<Fraction> {
-  numbers.map(number => Fraction.of_float(number) else panic("it's finite"))
 }
 
 type Start = geometric | square | cube

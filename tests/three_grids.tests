@@ -1,5 +1,6 @@
 // Three values and their steps, which is all that many simulations can afford.
 import extrapolate { Answer, Fraction }
+import ./judging { exactly }
 
 fn gives(answer: Answer<F64>, limit: F64, places: Int, least_error: F64) -> Bool {
   answer is :reliable(found)
@@ -81,8 +82,6 @@ test "any three floats give the limit at their order, and 1.5 times the correcti
   expect extrapolate.series(terms, study.steps(), noise else unrounded(terms)) is :reliable(sum)
     and study.is_reported_by(sum.limit - shift, sum.error)
 }
-
-fn exactly(x: F64) -> Fraction { Fraction.of_float(x) else panic("it's finite") }
 
 // This compares fractions, since rounding the limit to a float would change the correction.
 fn allows_for(error: F64, correction: Fraction) -> Bool {
