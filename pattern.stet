@@ -1,8 +1,12 @@
 // Works out how the values converge from how their changes behave.
-import ./noisy { Noisy, Scalar, largest, rounded }
+import ./noisy { Noisy, Scalar, largest }
 import ./problem { Problem }
+import ./ratios {
+  Slope, geometric_slope, mean_of_last_two, ratios_of, reversals, shrinks_of, slope_of, slopes_of,
+  swings_of,
+}
 import ./samples { Sample, clear_margin, step_at }
-import ./steps { Spacing, least_order, observed_order, refinement, spacing_of }
+import ./steps { Spacing, observed_order, refinement, spacing_of }
 import ./trend
 
 pub type Convergence =
@@ -52,9 +56,6 @@ pub spec fn Pattern.is_of_moving_values(self) -> Bool {
 // With fewer values than this, almost anything looks like a pattern.
 pub const values_for_a_pattern = 5
 
-// A gentler slope than this, which is that of terms like 1/n^10, counts as geometric.
-const geometric_slope = 0.1
-
 // The harmonic series has a slope of 1. One that's this close can't be told from it.
 const harmonic_slope = 0.98
 
@@ -78,8 +79,8 @@ pub fn classify<T: Scalar>(all: [Sample<T>]) -> Pattern fails Problem {
 
   // A ratio that turns may still be closing in on one number, as a fixed-point iteration's does.
   spacing = spacing_of(all)
-  turn_count = if spacing == :uneven { 0 } else { turns(ratios) }
-  is_closing_in = is_alternating and turn_count > 0 and closes_in(changes)
+  turn_count = if spacing == :uneven { 0 } else { reversals(ratios) }
+  is_closing_in = is_alternating and turn_count > 0 and swings_die_out(changes)
   is_erratic = turn_count > 1 and not is_closing_in
   if is_alternating and is_cycling(ratios, is_erratic) { fail :not_converging }
   if is_erratic { return irregular(changes) }
@@ -128,19 +129,6 @@ pub fn classify<T: Scalar>(all: [Sample<T>]) -> Pattern fails Problem {
   pattern
 }
 
-// Whether the last changes are too noisy to have a part in the pattern.
-pub fn ends_in_noise<T: Scalar>(samples: [Sample<T>]) -> Bool {
-  clear_start(samples).size < samples.size
-    or not samples[samples.size - 1].known_change().stands_out(2.0)
-}
-
-// Whether the changes alternate and shrink every time, with a slope that goes up and down.
-pub fn zigzags<T: Scalar>(changes: [Noisy<T>]) -> Bool {
-  ratios = ratios_of(changes) catch _ { return false }
-  slopes = slopes_of(changes)
-  ratios.all(ratio => ratio.value < 0.0) and not slopes.is_empty() and turns(slopes) > 0
-}
-
 // Early terms often behave differently, and it's the later ones that lead to the limit.
 fn later_half<T: Scalar>(changes: [Noisy<T>]) -> [Noisy<T>] {
   changes.last_items(max(4, changes.size / 2))
@@ -148,7 +136,7 @@ fn later_half<T: Scalar>(changes: [Noisy<T>]) -> [Noisy<T>] {
 
 // Leaves off the values that move too little for their ratios to be measured through the noise. A
 // long run can afford to be strict about that.
-fn clear_start<T: Scalar>(samples: [Sample<T>]) -> [Sample<T>] {
+pub fn clear_start<T: Scalar>(samples: [Sample<T>]) -> [Sample<T>] {
   var count = samples.size
   while count > 6 {
     margin = if count > 64 { clear_margin * clear_margin } else { clear_margin }
@@ -180,51 +168,9 @@ fn last_moves<T: Scalar>(samples: [Sample<T>], block: Int, count: Size) -> List<
   })
 }
 
-// Each change divided by the one before. A ratio that can't be formed is growth beyond measure.
-fn ratios_of<T: Scalar>(changes: [Noisy<T>]) -> List<Noisy<F64>> fails Problem {
-  claim if succeeds {
-    every ratio in result { not ratio.value.is_nan() }
-  }
-
-  var ratios = List<Noisy<F64>>()
-  for at in 1..changes.size {
-    ratio = changes[at].div(changes[at - 1]) else fail :not_converging
-    ratios.push(ratio.to_float())
-  }
-
-  ratios
-}
-
-// How far each ratio is from the one before, where noise can't account for that.
-fn swings_of(ratios: [Noisy<F64>]) -> List<Noisy<F64>> {
-  List
-    .filled_by(ratios.size - 1, at => ratios[at + 1].sub(ratios[at]))
-    .filter(swing => swing.stands_out(2.0))
-}
-
-// How often the ratios go from rising to falling, or back.
-fn turns(ratios: [Noisy<F64>]) -> Int {
-  // A value near 0 may be a difference of larger ones, and have more rounding than its size shows.
-  least = 1e-12 * min(largest(ratios), 1.0)
-  var directions =
-    swings_of(ratios).filter(swing => swing.size() > least).map(swing => swing.value > 0.0)
-  directions.dedup()
-  max(directions.size - 1, 0)
-}
-
-// The share of its size that a change loses over two terms, where any swing cancels.
-fn shrinks_of(ratios: [Noisy<F64>]) -> List<F64> {
-  List.filled_by(ratios.size - 1, at => 1.0 - ratios[at].value * ratios[at + 1].value)
-}
-
-// The size of a ratio that swings is better measured over two changes, where the swings cancel.
-fn mean_of_last_two(ratios: [Noisy<F64>]) -> F64 {
-  ratios[ratios.size - 1].size().sqrt() * ratios[ratios.size - 2].size().sqrt()
-}
-
 // Whether the ratio of alternating changes swings less and less about a number between -1 and 0.
 // Fails if the swings die out and the changes don't, as when an iteration falls into a cycle.
-fn closes_in<T: Scalar>(changes: [Noisy<T>]) -> Bool fails Problem {
+fn swings_die_out<T: Scalar>(changes: [Noisy<T>]) -> Bool fails Problem {
   ratios = ratios_of(changes.last_items(max(6, changes.size / 2)))
   swings = swings_of(ratios)
   mean = mean_of_last_two(ratios)
@@ -295,66 +241,8 @@ fn irregular<T: Scalar>(changes: [Noisy<T>]) -> Pattern fails Problem {
   Pattern { convergence: :irregular, order: :unknown, is_steady: false, is_undamped }
 }
 
-// For sizes that fall like 1/(n + c)^q, the number -1/ln(ratio) rises by 1/q with each, whatever c
-// is. That's their slope, and for geometric sizes it's 0. `ahead` is where the slope is heading.
-data Slope { now: Noisy<F64>, ahead: Noisy<F64> }
-
-// Takes up to four sizes that are evenly spaced, and the number of such spaces in the whole run.
-// Returns none if fewer than three of them are shrinking, and fails if the last isn't.
-fn slope_of<T: Scalar>(sizes: [Noisy<T>], spaces: F64) -> Slope? fails Problem {
-  var spans = List<Noisy<F64>>()
-  for ratio in ratios_of(sizes) {
-    if ratio.size() + ratio.noise < 1.0 {
-      span = -1.0 / ratio.size().ln()
-      spans.push(Noisy {
-        value: span,
-        noise: span * span * ratio.noise / max(ratio.size(), ratio.noise),
-      })
-    } else {
-      spans.clear()
-    }
-  }
-
-  match spans {
-    [] => fail :not_converging
-    [first, second] => Slope { now: second.sub(first), ahead: second.sub(first) }
-    [first, second, third] => {
-      now = third.sub(second)
-      bend = now.sub(second.sub(first))
-      Slope { now, ahead: now.add(bend.mul(rounded((spaces - 2.0) / 2.0))) }
-    }
-    else => none
-  }
-}
-
-// The slope of each three neighbors. It's empty unless every size is below the one before.
-fn slopes_of<T: Scalar>(sizes: [Noisy<T>]) -> List<Noisy<F64>> {
-  var slopes = List<Noisy<F64>>()
-  for end in 3..=sizes.size {
-    slope = (slope_of(sizes[end - 3..end], 3.0) catch _ { return [] }) else return []
-    slopes.push(slope.now)
-  }
-
-  slopes
-}
-
-// The slope of terms like r^n/n fades away as n grows, and that of a true power doesn't.
-fn Slope.is_power(self) -> Bool {
-  @now.value >= geometric_slope and @ahead.value >= 0.6 * @now.value
-}
-
-// Alternating changes with so low an order can't be told from those that hop between two values.
-fn Slope.is_too_low_a_power(self) -> Bool {
-  @is_power() and @now.value - @now.noise > 1.0 / least_order
-}
-
 fn last_ratio<T: Scalar>(changes: [Noisy<T>]) -> Order fails Problem {
   :ratio(ratios_of(changes.last_items(2))[0].value)
-}
-
-// Terms that level off above zero have a slope that keeps rising.
-fn Slope.levels_off(self, margin: F64 = 0.0) -> Bool {
-  @now.value > 1.0 and @ahead.value - 1.3 * @now.value > margin
 }
 
 // The slope of the changes that are `block` apart. Fails if those plainly level off.

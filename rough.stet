@@ -7,6 +7,7 @@ import ./answer { Finding }
 import ./methods { Estimate }
 import ./noisy { Noisy, Scalar, distance }
 import ./pattern { Pattern, values_for_a_pattern }
+import ./ratios { ratios_of, reversals, slopes_of }
 import ./samples { Sample, all_numbers }
 import ./selection
 import ./trend
@@ -51,9 +52,22 @@ fn by_wynn<T: Scalar>(given: [Sample<T>], table_size: TableSize) -> List<Estimat
 fn converges_obscurely<T: Scalar>(given: [Sample<T>]) -> Bool {
   changes = given.last_items(6).filter_map(sample => sample.change)
   is_zigzagging_in =
-    pattern.zigzags(changes) and changes[changes.size - 1].size() < clear_share * changes[0].size()
-  is_fading_out = pattern.ends_in_noise(given) and (closes_in(given) or has_arrived(given))
+    zigzags(changes) and changes[changes.size - 1].size() < clear_share * changes[0].size()
+  is_fading_out = ends_in_noise(given) and (closes_in(given) or has_arrived(given))
   (is_zigzagging_in or is_fading_out) and not trend.has_stalled(given)
+}
+
+// Whether the changes alternate and shrink every time, with a slope that goes up and down.
+fn zigzags<T: Scalar>(changes: [Noisy<T>]) -> Bool {
+  ratios = ratios_of(changes) catch _ { return false }
+  slopes = slopes_of(changes)
+  ratios.all(ratio => ratio.value < 0.0) and not slopes.is_empty() and reversals(slopes) > 0
+}
+
+// Whether the last changes are too noisy to have a part in the pattern.
+fn ends_in_noise<T: Scalar>(samples: [Sample<T>]) -> Bool {
+  pattern.clear_start(samples).size < samples.size
+    or not samples[samples.size - 1].known_change().stands_out(2.0)
 }
 
 // Whether the values spread clearly less when the run doubles. The harmonic series spreads just as
