@@ -2,8 +2,7 @@
 import ./noisy { Noisy, Scalar, largest }
 import ./problem { Problem }
 import ./ratios {
-  Slope, geometric_slope, mean_of_last_two, ratios_of, reversals, shrinks_of, slope_of, slopes_of,
-  swings_of,
+  Slope, mean_of_last_two, ratios_of, reversals, shrinks_of, slope_of, slopes_of, swings_of,
 }
 import ./samples { Sample, clear_margin, step_at }
 import ./steps { Spacing, observed_order, refinement, spacing_of }
@@ -56,82 +55,29 @@ pub spec fn Pattern.is_of_moving_values(self) -> Bool {
 // With fewer values than this, almost anything looks like a pattern.
 pub const values_for_a_pattern = 5
 
-// The harmonic series has a slope of 1. One that's this close can't be told from it.
-const harmonic_slope = 0.98
-
-// A slope that's taken from step sizes is rougher, so one above this may well be 1.
-const sinking_slope = 0.7
-
-// A value near 0 can have more rounding than its size shows. A ratio has to move by more than this
-// to be a sign of a turn.
-const hidden_rounding = 1e-10
+// What a pattern is judged from.
+type Run<T: Scalar> {
+  all: [Sample<T>],
+  clear: [Sample<T>],    // The start of them that moves far more than its noise.
+  changes: [Noisy<T>],   // The changes of that start, without any that noise may account for.
+  ratios: [Noisy<F64>],  // The ratios of the later half of those.
+  spacing: Spacing,
+}
+  claim every ratio in @ratios { not ratio.value.is_nan() }
 
 pub fn classify<T: Scalar>(all: [Sample<T>]) -> Pattern fails Problem {
   claim if succeeds { result.is_of_moving_values() }
 
-  samples = clear_start(all)
-  changes = samples.filter_map(sample => sample.change).filter(change => change.stands_out(2.0))
+  clear = clear_start(all)
+  changes = clear.filter_map(sample => sample.change).filter(change => change.stands_out(2.0))
   if changes.size < 2 { fail :too_few_values }
 
   ratios = ratios_of(later_half(changes))
   is_alternating = ratios[0].value < 0.0
   if ratios.any(ratio => (ratio.value < 0.0) != is_alternating) { return irregular(changes) }
 
-  // A ratio that turns may still be closing in on one number, as a fixed-point iteration's does.
-  spacing = spacing_of(all)
-  turn_count = if spacing == :uneven { 0 } else { reversals(ratios) }
-  is_closing_in = is_alternating and turn_count > 0 and swings_die_out(changes)
-  is_erratic = turn_count > 1 and not is_closing_in
-  if is_alternating and is_cycling(ratios, is_erratic) { fail :not_converging }
-  if is_erratic { return irregular(changes) }
-
-  was_growing = ratios.any(ratio => ratio.size() - ratio.noise > 1.0)
-  if turn_count > 1 {
-    order = Order.ratio(-mean_of_last_two(ratios))
-    return Pattern {
-      convergence: :alternating,
-      order,
-      is_steady: not was_growing,
-      is_swinging: true,
-    }
-  }
-
-  // The caller's steps say what a short run of values can't.
-  is_short = all.size < values_for_a_pattern
-  has_steps = all[0].step is not none
-  if not is_alternating and has_steps and (is_short or spacing != :even) {
-    return by_steps(samples, spacing)
-  }
-
-  var pattern = if is_closing_in {
-    Pattern { convergence: :alternating, order: last_ratio(changes), is_steady: true }
-  } else if is_alternating {
-    alternating(changes, spacing)
-  } else {
-    monotone(samples, changes)
-  }
-
-  // While the run has no need of blocks, the caller's steps also give a closer order.
-  if pattern.convergence == :slower and has_steps and block_size(samples) == 1 {
-    return by_steps(samples, spacing)
-  }
-
-  // If fast changes have gone on far into their noise, any turn is already among the later values.
-  has_faded = 5 * samples.size <= 4 * all.size and ratios[ratios.size - 1].size() < 0.75
-  pattern.is_turning = pattern.convergence == :geometric
-    and not has_faded
-    and (is_collapsing(ratios) or is_nearing_collapse(samples))
-
-  if is_short or was_growing or is_collapsing(ratios) or pattern.is_turning {
-    pattern.is_steady = false
-  }
-
-  pattern
-}
-
-// Early terms often behave differently, and it's the later ones that lead to the limit.
-fn later_half<T: Scalar>(changes: [Noisy<T>]) -> [Noisy<T>] {
-  changes.last_items(max(4, changes.size / 2))
+  run = Run { all, clear, changes, ratios, spacing: spacing_of(all) }
+  if is_alternating { alternating(run) } else { one_way(run) }
 }
 
 // Leaves off the values that move too little for their ratios to be measured through the noise. A
@@ -149,23 +95,77 @@ pub fn clear_start<T: Scalar>(samples: [Sample<T>]) -> [Sample<T>] {
   samples[..count]
 }
 
-// Neighboring ratios in a long run differ by less than their noise, so trends are measured over
-// blocks. Four wide ones cover the later half of the run.
-fn wide_block(count: Int) -> Int { max(1, count / 8) }
-
-// Wide blocks bias the order by a percent or two, so narrow ones are used where the noise allows.
-fn block_size<T: Scalar>(samples: [Sample<T>]) -> Int {
-  narrow = max(1, samples.size / 32)
-  move = samples[samples.size - 1].value.sub(samples[samples.size - 1 - narrow].value)
-  if move.stands_out(clear_margin.powi(3)) { narrow } else { wide_block(samples.size) }
+// Early terms often behave differently, and it's the later ones that lead to the limit.
+fn later_half<T: Scalar>(changes: [Noisy<T>]) -> [Noisy<T>] {
+  changes.last_items(max(4, changes.size / 2))
 }
 
-// How far the values moved over each of the last `count` blocks.
-fn last_moves<T: Scalar>(samples: [Sample<T>], block: Int, count: Size) -> List<Noisy<T>> {
-  List.filled_by(count, at => {
-    end = samples.size - 1 - (count - 1 - at) * block
-    samples[end].value.sub(samples[end - block].value)
-  })
+fn Run.is_short(self) -> Bool { @all.size < values_for_a_pattern }
+
+fn Run.was_growing(self) -> Bool { @ratios.any(ratio => ratio.size() - ratio.noise > 1.0) }
+
+// Whether there's enough of a smooth ratio to go by, with no sign that it's a passing phase.
+fn Run.has_a_lasting_ratio(self) -> Bool {
+  not (@is_short() or @was_growing() or is_collapsing(@ratios))
+}
+
+// At uneven steps, the ratio goes up and down within any pattern.
+fn Run.reversal_count(self) -> Int {
+  if @spacing == :uneven { 0 } else { reversals(@ratios) }
+}
+
+fn last_ratio<T: Scalar>(changes: [Noisy<T>]) -> Order fails Problem {
+  :ratio(ratios_of(changes.last_items(2))[0].value)
+}
+
+fn irregular<T: Scalar>(changes: [Noisy<T>]) -> Pattern fails Problem {
+  middle = changes.size - changes.size / 2
+
+  // A few samples of a steady wave can miss its peaks, so a slight fall isn't enough.
+  if largest(changes[middle..]) >= 0.75 * largest(changes[..middle]) { fail :not_converging }
+
+  // One large early change is enough to pass that, so the later half has to fall by itself too.
+  is_undamped = trend.is_undamped(later_half(changes))
+  Pattern { convergence: :irregular, order: :unknown, is_steady: false, is_undamped }
+}
+
+fn alternating<T: Scalar>(run: Run<T>) -> Pattern fails Problem {
+  claim if succeeds { result.is_of_moving_values() }
+
+  // An iteration can end up hopping between two values, and every table would put its limit halfway
+  // between them. So changes that have all but stopped shrinking are refused.
+  match course_of(run) {
+    :erratic if hardly_shrinks(run.ratios) => fail :not_converging
+    :erratic => irregular(run.changes)
+    _ if is_cycling(run.ratios) => fail :not_converging
+    :swinging => Pattern {
+      convergence: :alternating,
+      order: :ratio(-mean_of_last_two(run.ratios)),
+      is_steady: not run.was_growing(),
+      is_swinging: true,
+    }
+    :closing_in => Pattern {
+      convergence: :alternating,
+      order: last_ratio(run.changes),
+      is_steady: run.has_a_lasting_ratio(),
+    }
+    :smooth => smoothly_alternating(run)
+  }
+}
+
+// How the ratio of alternating changes moves.
+type Course =
+  | smooth      // It reverses at most once, and isn't seen to close in on anything.
+  | closing_in  // It reverses once, as it closes in on a number between -1 and 0.
+  | swinging    // It keeps reversing as it closes in, as that of a fixed-point iteration does.
+  | erratic     // It keeps reversing, and doesn't close in.
+
+fn course_of<T: Scalar>(run: Run<T>) -> Course fails Problem {
+  match run.reversal_count() {
+    0 => :smooth
+    1 => if swings_die_out(run.changes) { :closing_in } else { :smooth }
+    else => if swings_die_out(run.changes) { :swinging } else { :erratic }
+  }
 }
 
 // Whether the ratio of alternating changes swings less and less about a number between -1 and 0.
@@ -194,20 +194,115 @@ fn swings_die_out<T: Scalar>(changes: [Noisy<T>]) -> Bool fails Problem {
   alternating_slope(changes, wide_block(changes.size).round_up(2))?.is_power() != true
 }
 
-// Whether alternating changes have all but stopped shrinking, as those of an iteration do when it
-// ends up hopping between two values. Every table would put the limit halfway between them.
-fn is_cycling(ratios: [Noisy<F64>], is_erratic: Bool) -> Bool {
-  // A steady ratio can be as near -1 as it likes, unless rounding could make up the difference.
-  if not is_erratic {
-    return ratios.size >= 3 and shrinks_of(ratios.last_items(3)).all(shrink => shrink.abs() < 1e-12)
-  }
+// A steady ratio can be as near -1 as it likes, unless rounding could make up the difference.
+fn is_cycling(ratios: [Noisy<F64>]) -> Bool {
+  ratios.size >= 3 and shrinks_of(ratios.last_items(3)).all(shrink => shrink.abs() < 1e-12)
+}
 
-  // Sums of whole pairs of changes even out the swings.
+// An erratic ratio is judged by sums of whole pairs of changes, which even out its swings.
+fn hardly_shrinks(ratios: [Noisy<F64>]) -> Bool {
   block = (ratios.size + 1) / 4 * 2
   var sizes: List<F64> = [1.0]
   for at, ratio in ratios.last_items(2 * block - 1) { sizes.push(sizes[at] * ratio.size()) }
   sizes[block..].sum() > 0.98 * sizes[..block].sum()
 }
+
+fn smoothly_alternating<T: Scalar>(run: Run<T>) -> Pattern fails Problem {
+  claim if succeeds { result.is_of_moving_values() }
+
+  slope = alternating_slope(run.changes, wide_block(run.changes.size))
+  if slope?.is_too_low_a_power() == true { fail :not_converging }
+
+  is_steady = run.spacing != :uneven and slope?.levels_off() != true and run.has_a_lasting_ratio()
+  order: Order = match slope {
+    some(found) if found.is_power() and run.spacing == :even => :power(1.0 / found.now.value)
+    else => last_ratio(run.changes)
+  }
+
+  Pattern { convergence: :alternating, order, is_steady }
+}
+
+// The slope of the changes that are `block` apart. Fails if those plainly level off.
+fn alternating_slope<T: Scalar>(changes: [Noisy<T>], block: Int) -> Slope? fails Problem {
+  count = min(4, changes.size.ceil_div(block))
+  sizes = List.filled_by(count, at => changes[changes.size - 1 - (count - 1 - at) * block])
+  slope = try slope_of(sizes, F64(changes.size) / F64(block))
+  if slope.levels_off(margin: slope.ahead.noise) { fail :not_converging }
+  slope
+}
+
+fn one_way<T: Scalar>(run: Run<T>) -> Pattern fails Problem {
+  claim if succeeds { result.is_of_moving_values() }
+
+  if run.reversal_count() > 1 { return irregular(run.changes) }
+  match order_source(run) {
+    :steps => by_steps(run.clear, run.spacing)
+    :slope(slope) => slower(run, slope)
+    :last_ratio(slope) => geometric(run, slope)
+  }
+}
+
+// What gives the order of changes that keep their sign.
+type OrderSource =
+  | steps               // The caller's step sizes.
+  | slope(Slope)        // Their slope, which is that of a power.
+  | last_ratio(Slope?)  // Their last ratio, since any slope that they have is too gentle or fading.
+
+fn order_source<T: Scalar>(run: Run<T>) -> OrderSource fails Problem {
+  // The caller's steps say what a short run of values can't.
+  has_steps = run.all[0].step is not none
+  if has_steps and (run.is_short() or run.spacing != :even) { return :steps }
+
+  block = block_size(run.clear)
+  sizes = if block == 1 {
+    run.changes.last_items(4).list()
+  } else {
+    last_moves(run.clear, block, 4)
+  }
+
+  slope = slope_of(sizes, F64(run.clear.size) / F64(block)) else return :last_ratio(none)
+  if not slope.is_power() { return :last_ratio(slope) }
+  if slope.may_be_harmonic() { fail :not_converging }
+
+  // While the run has no need of blocks, the caller's steps give a closer order than the slope.
+  if has_steps and block == 1 { :steps } else { :slope(slope) }
+}
+
+fn slower<T: Scalar>(run: Run<T>, slope: Slope) -> Pattern {
+  // The error is the sum of the changes to come, so its power is one less than theirs.
+  now = slope.now.value
+  scale = now * (1.0 - now)
+  drift = (slope.ahead.value - now).abs() / scale
+  Pattern {
+    convergence: :slower,
+    order: :power(1.0 / now - 1.0),
+    uncertainty: drift + slope.now.noise / scale,
+
+    // Even a pure power seems to drift when it's measured over only a few spaces.
+    is_steady: drift <= 0.01 + 4.0 / (slope.spaces * slope.spaces) and run.has_a_lasting_ratio(),
+  }
+}
+
+fn geometric<T: Scalar>(run: Run<T>, slope: Slope?) -> Pattern fails Problem {
+  is_turning = is_about_to_turn(run)
+  Pattern {
+    convergence: :geometric,
+    order: last_ratio(run.changes),
+    is_steady: slope?.may_yet_be_a_power() != true and run.has_a_lasting_ratio() and not is_turning,
+    is_turning,
+  }
+}
+
+fn is_about_to_turn<T: Scalar>(run: Run<T>) -> Bool {
+  // If fast changes have gone on far into their noise, any turn is already among the later values.
+  has_faded =
+    5 * run.clear.size <= 4 * run.all.size and run.ratios[run.ratios.size - 1].size() < 0.75
+  not has_faded and (is_collapsing(run.ratios) or is_nearing_collapse(run.clear))
+}
+
+// A value near 0 can have more rounding than its size shows. A ratio has to move by more than this
+// to be a sign of a turn.
+const hidden_rounding = 1e-10
 
 // Ratios that fall faster and faster belong to changes that are about to pass through zero. Until
 // they do, those look just like very good convergence.
@@ -228,75 +323,6 @@ fn is_nearing_collapse<T: Scalar>(samples: [Sample<T>]) -> Bool {
   fall = before.sub(now)
   is_quickening = slopes.size == 3 and fall.sub(slopes[0].sub(before)).is_positive()
   fall.is_positive() and (is_quickening or now.value + now.noise < 0.0)
-}
-
-fn irregular<T: Scalar>(changes: [Noisy<T>]) -> Pattern fails Problem {
-  middle = changes.size - changes.size / 2
-
-  // A few samples of a steady wave can miss its peaks, so a slight fall isn't enough.
-  if largest(changes[middle..]) >= 0.75 * largest(changes[..middle]) { fail :not_converging }
-
-  // One large early change is enough to pass that, so the later half has to fall by itself too.
-  is_undamped = trend.is_undamped(later_half(changes))
-  Pattern { convergence: :irregular, order: :unknown, is_steady: false, is_undamped }
-}
-
-fn last_ratio<T: Scalar>(changes: [Noisy<T>]) -> Order fails Problem {
-  :ratio(ratios_of(changes.last_items(2))[0].value)
-}
-
-// The slope of the changes that are `block` apart. Fails if those plainly level off.
-fn alternating_slope<T: Scalar>(changes: [Noisy<T>], block: Int) -> Slope? fails Problem {
-  count = min(4, changes.size.ceil_div(block))
-  sizes = List.filled_by(count, at => changes[changes.size - 1 - (count - 1 - at) * block])
-  slope = try slope_of(sizes, F64(changes.size) / F64(block))
-  if slope.levels_off(margin: slope.ahead.noise) { fail :not_converging }
-  slope
-}
-
-fn alternating<T: Scalar>(changes: [Noisy<T>], spacing: Spacing) -> Pattern fails Problem {
-  claim if succeeds { result.is_of_moving_values() }
-
-  slope = alternating_slope(changes, wide_block(changes.size))
-  if slope?.is_too_low_a_power() == true { fail :not_converging }
-
-  is_steady = spacing != :uneven and slope?.levels_off() != true
-  order: Order = match slope {
-    some(found) if found.is_power() and spacing == :even => :power(1.0 / found.now.value)
-    else => last_ratio(changes)
-  }
-
-  Pattern { convergence: :alternating, order, is_steady }
-}
-
-fn monotone<T: Scalar>(samples: [Sample<T>], changes: [Noisy<T>]) -> Pattern fails Problem {
-  claim if succeeds { result.is_of_moving_values() }
-
-  block = block_size(samples)
-  sizes = if block == 1 { changes.last_items(4).list() } else { last_moves(samples, block, 4) }
-  geometric = Pattern { convergence: :geometric, order: last_ratio(changes), is_steady: true }
-  spaces = F64(samples.size) / F64(block)
-  slope = slope_of(sizes, spaces) else return geometric
-  now = slope.now.value
-  ahead = slope.ahead
-  if not slope.is_power() {
-    is_between = now >= geometric_slope and ahead.value + ahead.noise > 0.1 * now
-    return Pattern { ..geometric, is_steady: not is_between }
-  }
-
-  if max(now, ahead.value - ahead.noise) >= harmonic_slope { fail :not_converging }
-
-  // The error is the sum of the changes to come, so its power is one less than theirs.
-  scale = now * (1.0 - now)
-  drift = (ahead.value - now).abs() / scale
-  Pattern {
-    convergence: :slower,
-    order: :power(1.0 / now - 1.0),
-    uncertainty: drift + slope.now.noise / scale,
-
-    // Even a pure power seems to drift when it's measured over only a few spaces.
-    is_steady: drift <= 0.01 + 4.0 / (spaces * spaces),
-  }
 }
 
 // Takes the order from the last three values and their steps, and checks it with the three before.
@@ -321,6 +347,9 @@ fn by_steps<T: Scalar>(samples: [Sample<T>], spacing: Spacing) -> Pattern fails 
   }
 }
 
+// A slope that's taken from step sizes is rougher, so one above this may well be 1.
+const sinking_slope = 0.7
+
 // Whether the order has been heading for 0 over the last quarter of the run. For changes like the
 // harmonic series' it drifts less and less, but 1/order keeps rising as fast as ln(1/step) does.
 fn is_sinking<T: Scalar>(samples: [Sample<T>], order: F64) -> Bool {
@@ -335,4 +364,23 @@ fn is_sinking<T: Scalar>(samples: [Sample<T>], order: F64) -> Bool {
 fn last_order<T: Scalar>(samples: [Sample<T>], noises: F64 = 0.0) -> F64? {
   ratio = try (try samples[samples.size - 1].change).div(try samples[samples.size - 2].change)
   observed_order(samples, ratio.size() + noises * ratio.noise)
+}
+
+// Neighboring ratios in a long run differ by less than their noise, so trends are measured over
+// blocks. Four wide ones cover the later half of the run.
+fn wide_block(count: Int) -> Int { max(1, count / 8) }
+
+// Wide blocks bias the order by a percent or two, so narrow ones are used where the noise allows.
+fn block_size<T: Scalar>(samples: [Sample<T>]) -> Int {
+  narrow = max(1, samples.size / 32)
+  move = samples[samples.size - 1].value.sub(samples[samples.size - 1 - narrow].value)
+  if move.stands_out(clear_margin.powi(3)) { narrow } else { wide_block(samples.size) }
+}
+
+// How far the values moved over each of the last `count` blocks.
+fn last_moves<T: Scalar>(samples: [Sample<T>], block: Int, count: Size) -> List<Noisy<T>> {
+  List.filled_by(count, at => {
+    end = samples.size - 1 - (count - 1 - at) * block
+    samples[end].value.sub(samples[end - block].value)
+  })
 }

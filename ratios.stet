@@ -46,8 +46,9 @@ pub fn mean_of_last_two(ratios: [Noisy<F64>]) -> F64 {
 }
 
 // For sizes that fall like 1/(n + c)^q, the number -1/ln(ratio) rises by 1/q with each, whatever c
-// is. That's their slope, and for geometric sizes it's 0. `ahead` is where the slope is heading.
-pub data Slope { now: Noisy<F64>, ahead: Noisy<F64> }
+// is. That's their slope, and for geometric sizes it's 0. `ahead` is where the slope is heading,
+// and `spaces` is how many times the gap between two of the sizes goes into the whole run.
+pub data Slope { now: Noisy<F64>, ahead: Noisy<F64>, spaces: F64 }
 
 // Takes up to four sizes that are evenly spaced, and the number of such spaces in the whole run.
 // Returns none if fewer than three of them are shrinking, and fails if the last isn't.
@@ -67,11 +68,11 @@ pub fn slope_of<T: Scalar>(sizes: [Noisy<T>], spaces: F64) -> Slope? fails Probl
 
   match spans {
     [] => fail :not_converging
-    [first, second] => Slope { now: second.sub(first), ahead: second.sub(first) }
+    [first, second] => Slope { now: second.sub(first), ahead: second.sub(first), spaces }
     [first, second, third] => {
       now = third.sub(second)
       bend = now.sub(second.sub(first))
-      Slope { now, ahead: now.add(bend.mul(rounded((spaces - 2.0) / 2.0))) }
+      Slope { now, ahead: now.add(bend.mul(rounded((spaces - 2.0) / 2.0))), spaces }
     }
     else => none
   }
@@ -89,11 +90,23 @@ pub fn slopes_of<T: Scalar>(sizes: [Noisy<T>]) -> List<Noisy<F64>> {
 }
 
 // A gentler slope than this, which is that of terms like 1/n^10, counts as geometric.
-pub const geometric_slope = 0.1
+const geometric_slope = 0.1
 
 // The slope of terms like r^n/n fades away as n grows, and that of a true power doesn't.
 pub fn Slope.is_power(self) -> Bool {
   @now.value >= geometric_slope and @ahead.value >= 0.6 * @now.value
+}
+
+// Whether the slope is steep enough for a power, and may not be fading away.
+pub fn Slope.may_yet_be_a_power(self) -> Bool {
+  @now.value >= geometric_slope and @ahead.value + @ahead.noise > 0.1 * @now.value
+}
+
+// The harmonic series has a slope of 1. One that's this close can't be told from it.
+const harmonic_slope = 0.98
+
+pub fn Slope.may_be_harmonic(self) -> Bool {
+  max(@now.value, @ahead.value - @ahead.noise) >= harmonic_slope
 }
 
 // Alternating changes with so low an order can't be told from those that hop between two values.
