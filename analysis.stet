@@ -1,8 +1,8 @@
 // Goes from checked samples to an answer.
-import ./answer { Answer, Finding, all_agree, has_pattern }
+import ./answer { Answer, Estimate, Finding, all_agree, all_finite }
 import ./bounds
 import ./breaks { Cut, Earlier }
-import ./methods { Estimate, all_finite }
+import ./methods
 import ./noisy { Scalar, distance }
 import ./outcome { Outcome }
 import ./pattern { Pattern }
@@ -11,6 +11,7 @@ import ./samples { Sample, all_numbers }
 import ./selection
 import ./steps { spacing_of }
 import ./trend
+import ./verdict { has_pattern }
 
 pub type TableSize = Size where it >= 3
 
@@ -247,11 +248,11 @@ fn answer_from_tables<T: Scalar>(
 
     // Values all but stand still at a turn, so any table gets close to them there.
     start = if observed.is_turning { moving.size - 1 } else { moving.size / 2 }
-    judged = answer.judge(shown, observed, moving[start].value.value)
+    judged = verdict.judge(shown, observed, moving[start].value.value)
     return if unused == 0 {
       judged
     } else {
-      answer.without_latest(judged, moving[moving.size - 1].value.value)
+      verdict.without_latest(judged, moving[moving.size - 1].value.value)
     }
   }
 

@@ -9,13 +9,12 @@
 pub module
 
 import ./analysis
-import ./answer { by_method }
+import ./answer
 import ./calls { Call }
 import ./fraction
 import ./geometric { converges_geometrically, is_geometric_sum }
-import ./methods
+import ./naming { by_method }
 import ./noisy { Scalar }
-import ./pattern
 import ./problem
 import ./response
 import ./rules
@@ -25,10 +24,10 @@ import ./stated
 pub type Answer<T: Scalar> = answer.Answer<T>
 pub type Finding<T: Scalar> = answer.Finding<T>
 pub type Doubt = answer.Doubt
-pub type Estimate<T: Scalar> = methods.Estimate<T>
-pub type Method = methods.Method
-pub type Convergence = pattern.Convergence
-pub type Order = pattern.Order
+pub type Estimate<T: Scalar> = answer.Estimate<T>
+pub type Method = answer.Method
+pub type Convergence = answer.Convergence
+pub type Order = answer.Order
 pub type Problem = problem.Problem
 pub type Fraction = fraction.Fraction
 

@@ -1,8 +1,7 @@
 // Sums a geometric series of fractions. The sum is what the first column of Wynn's table would
 // give, but no float takes part in recognizing it, so it's found however near 1 the ratio is.
-import ./answer { Finding }
+import ./answer { Estimate, Finding }
 import ./fraction { Fraction }
-import ./methods { Estimate }
 
 // There are at least three terms, each is `ratio` times the one before, and -1 < ratio < 1.
 pub spec fn converges_geometrically(terms: [Fraction], ratio: Fraction) -> Bool {

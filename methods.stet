@@ -1,23 +1,11 @@
 // Chooses the methods that suit a pattern, and gets an estimate from each.
+import ./answer { Estimate, Method, all_finite }
 import ./noisy { Noisy, Scalar, distance }
 import ./pattern { Pattern }
 import ./samples { Sample, clear_margin, step_at }
 import ./selection { Entry, best_entry }
 import ./steps { spacing_of }
 import ./transforms { Columns, Point }
-
-pub table Method | title: Str {
-  richardson     | "Richardson"
-  wynn           | "Wynn"
-  levin          | "Levin"
-}
-
-// One method's limit. `depth` is the column of its table that the limit came from.
-pub data Estimate<T: Scalar> { method: Method, limit: T, error: F64, depth: Int }
-
-pub spec fn all_finite<T: Scalar>(estimates: [Estimate<T>]) -> Bool {
-  every estimate in estimates { estimate.limit.is_number() and estimate.error.is_finite() }
-}
 
 // The positions of the samples that one table uses, latest first.
 type Picks = List<Int>

@@ -1,4 +1,5 @@
 // Works out how the values converge from how their changes behave.
+import ./answer { Convergence, Order }
 import ./noisy { Noisy, Scalar, largest }
 import ./problem { Problem }
 import ./ratios {
@@ -7,22 +8,6 @@ import ./ratios {
 import ./samples { Sample, clear_margin, step_at }
 import ./steps { Spacing, observed_order, refinement, spacing_of }
 import ./trend
-
-pub type Convergence =
-  | alternating  // The changes shrink, and alternate in sign.
-  | geometric    // They keep their sign, and shrink by a steady factor or faster.
-  | slower       // They keep their sign, and shrink like a power of the step.
-  | irregular    // They shrink on the whole, in none of those ways.
-  | settled      // They've stopped.
-
-pub type Order =
-  | power(F64)  // The error goes like the step to this power. Without step sizes, the step is 1/n.
-  | ratio(F64)  // Each error is this multiple of the one before.
-  | unknown
-
-pub spec fn Order.is_nan(self) -> Bool {
-  self is :power(number) | :ratio(number) and number.is_nan()
-}
 
 pub data Pattern {
   convergence: Convergence,

@@ -1,9 +1,9 @@
 // Rules that compare two calls of the package.
-import ./answer { by_method }
 import ./calls { Call }
 import ./extrapolate {
   Answer, Fraction, Method, TableSize, exact_sequence, exact_series, sequence, series,
 }
+import ./naming { by_method }
 import ./response
 import ./samples { check_steps }
 import ./stated { has_no_reliable_or_confirmed_start, is_confirmed }

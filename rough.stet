@@ -3,8 +3,8 @@
 // A pattern is judged from a few late changes. Noise, or a ratio that goes up and down, can make
 // those look divergent or leave too few of them, while the run as a whole is closing in.
 import ./analysis { TableSize }
-import ./answer { Finding }
-import ./methods { Estimate }
+import ./answer { Estimate, Finding, all_finite }
+import ./methods
 import ./noisy { Noisy, Scalar, distance }
 import ./pattern { Pattern, values_for_a_pattern }
 import ./ratios { ratios_of, reversals, slopes_of }
@@ -43,7 +43,7 @@ pub fn finding<T: Scalar>(given: [Sample<T>], table_size: TableSize) -> Finding<
 }
 
 fn by_wynn<T: Scalar>(given: [Sample<T>], table_size: TableSize) -> List<Estimate<T>> {
-  claim methods.all_finite(result)
+  claim all_finite(result)
 
   irregular = Pattern { convergence: :irregular, order: :unknown, is_steady: false }
   methods.estimates(given, irregular, table_size)

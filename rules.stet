@@ -1,8 +1,8 @@
 // The rules that each public call claims of its answer, and the proofs that carry them there. Those
 // that compare two calls are in proved.stet.
-import ./answer { Answer, by_method }
+import ./answer { Answer, Method }
 import ./calls { Call, Input }
-import ./methods { Method }
+import ./naming { by_method }
 import ./response { answer_with_any_powers, checked_samples }
 import ./stated { is_confirmed_if_reliable, shows_dissent }
 import ./trend
@@ -57,6 +57,6 @@ pub proof fn naming_keeps_the_rules<T: Input>(
   claim if by_method(usual, method) returns named { keeps_the_rules(named, call, powers, method) }
 
   if call.steps.size == 3 and call.samples() returns all {
-    answer.naming_allows_for_correction(usual, method, all[2].value.value)
+    naming.naming_allows_for_correction(usual, method, all[2].value.value)
   }
 }

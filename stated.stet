@@ -3,10 +3,10 @@
 // The outcome without powers, which is called the baseline, always comes first. It decides what's
 // refused and which values are kept, so powers can't make values look convergent or hide a break.
 import ./analysis { TableSize, answer_from_all_values, dissent, is_usable, reports }
-import ./answer { Answer, Doubt, Finding, has_pattern }
+import ./answer { Answer, Doubt, Estimate, Finding }
 import ./breaks { short_run }
 import ./calls { Call, Input }
-import ./methods { Estimate }
+import ./methods
 import ./noisy { Scalar, distance }
 import ./outcome { Outcome }
 import ./pattern { Pattern }
@@ -14,6 +14,7 @@ import ./problem { Problem }
 import ./samples { Sample, all_numbers }
 import ./steps { least_order }
 import ./trend
+import ./verdict { has_pattern }
 
 const highest_power = 20.0
 

@@ -7,7 +7,7 @@
 //   values, in `analysis.unless_stalled`, and it rules out a rough answer too.
 // - `is_undamped` compares the whole last quarter with the one before, and ignores noise. It's only
 //   for irregular changes, where a table may fit a wave that never dies out. The pattern records
-//   it, and `judge` then trusts no fit, however close.
+//   it, and `verdict.judge` then trusts no fit, however close.
 // - `has_large_late_change` looks for a single change that's as large as those of the quarter
 //   before. It's only for values whose rounding is guessed, in `Call.check_guess`, since the guess
 //   may pass off real movement as noise.
