@@ -22,7 +22,7 @@ pub fn outcome_up_to_break<T: Scalar>(
   table_size: TableSize,
   only_seems_settled: pure fn(Int) -> Bool,
 ) -> Outcome<T> fails Problem {
-  claim if succeeds and all_numbers(given) { result.answer.is_sound() }
+  claim if succeeds and all_numbers(given) { result.answer.is_sound_without_method() }
   claim if succeeds { trend.is_heeded_by(result.answer, given) }
   claim if all_numbers(given) and dissent(given, table_size, none) is some(found) {
     succeeds and reports(result.answer, found, has_steps: given[0].step is not none)
@@ -96,7 +96,7 @@ fn before_break<T: Scalar>(
   table_size: TableSize,
   only_seems_settled: pure fn(Int) -> Bool,
 ) -> Earlier<T>? {
-  claim if result is some(earlier) and all_numbers(given) { earlier.found.is_sound() }
+  claim if result is some(earlier) and all_numbers(given) { earlier.found.is_fit_to_be_reliable() }
   claim if result is some(earlier) {
     0 <= earlier.cut.count <= given.size
       and not cuts.is_empty()
@@ -124,7 +124,10 @@ pub fn answer_from_all_values<T: Scalar>(
   stated: Estimate<T>? = none,
 ) -> Answer<T> fails Problem {
   claim if succeeds { given.size >= 3 and trend.is_heeded_by(result, given) }
-  claim if succeeds and all_numbers(given) and is_usable(stated) { result.is_sound() }
+  claim if succeeds and all_numbers(given) and is_usable(stated) {
+    result.is_sound_without_method()
+  }
+
   claim if all_numbers(given)
       and is_usable(stated)
       and dissent(given, table_size, stated) is some(found) {
@@ -138,7 +141,7 @@ pub fn answer_from_all_values<T: Scalar>(
   // Only values that have stopped get a limit that isn't that of their tables.
   claim if succeeds and samples.tidy(given) returns :moving(moving) {
     answer_from_tables(moving, table_size, stated) returns tabled
-      and result.claims_no_more_than(tabled)
+      and result.only_widens_or_doubts(tabled)
       and result.finding().convergence != :settled
   }
 
@@ -168,9 +171,9 @@ pub fn answer_from_all_values<T: Scalar>(
 
 // Keeps changes that have stopped shrinking from getting a reliable answer.
 fn unless_stalled<T: Scalar>(take judged: Answer<T>, given: [Sample<T>]) -> Answer<T> {
-  claim if (old judged).is_sound() { result.is_sound() }
+  claim if (old judged).is_sound_without_method() { result.is_sound_without_method() }
   claim identical(result.finding(), (old judged).finding())
-  claim result.claims_no_more_than(old judged)
+  claim result.only_widens_or_doubts(old judged)
   claim trend.is_heeded_by(result, given)
 
   // Values that have stopped dead did shrink in the end, whatever came before.
@@ -186,8 +189,8 @@ fn unless_stalled<T: Scalar>(take judged: Answer<T>, given: [Sample<T>]) -> Answ
 // Keeps a reliable answer from missing the limit of values that may be geometric. If its error is
 // short by more than the tables' whole margin, they didn't see what the values are doing.
 fn within_bounds<T: Scalar>(take tabled: Answer<T>, moving: [Sample<T>]) -> Answer<T> {
-  claim if (old tabled).is_well_made() { result.is_well_made() }
-  claim result.claims_no_more_than(old tabled)
+  claim if (old tabled).is_sound_but_for_overflow() { result.is_sound_but_for_overflow() }
+  claim result.only_widens_or_doubts(old tabled)
   claim if moving.size == 3
       and (old tabled).finding().allows_for_correction(moving[2].value.value) {
     result.finding().allows_for_correction(moving[2].value.value)
@@ -207,7 +210,10 @@ fn answer_from_tables<T: Scalar>(
   table_size: TableSize,
   stated: Estimate<T>?,
 ) -> Answer<T> fails Problem {
-  claim if succeeds and all_numbers(moving) and is_usable(stated) { result.is_well_made() }
+  claim if succeeds and all_numbers(moving) and is_usable(stated) {
+    result.is_sound_but_for_overflow()
+  }
+
   claim if succeeds {
     pattern.classify(moving) returns observed and has_pattern(result.finding(), observed)
   }

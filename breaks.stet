@@ -108,7 +108,9 @@ pub fn weigh<T: Scalar>(
   whole: Answer<T>,
   earlier: Earlier<T>,
 ) -> Outcome<T> {
-  claim if whole.is_sound() and earlier.found.is_sound() { result.answer.is_sound() }
+  claim if whole.is_sound_without_method() and earlier.found.is_fit_to_be_reliable() {
+    result.answer.is_sound_without_method()
+  }
 
   claim result.is_consistent() and result.basis is not :shorter_call(_) | :rough
 

@@ -70,7 +70,7 @@ pub fn Call.samples(self, fewest: Fewest = 3) -> Samples<T> fails Problem {
 }
 
 pub fn Call.exact_sum(self) -> Finding<T>? {
-  claim if result is some(found) { found.is_sound() }
+  claim if result is some(found) { found.is_fit_to_be_reliable() }
 
   if @form == :series { T.geometric_sum(@numbers) } else { none }
 }
@@ -88,7 +88,7 @@ pub proof fn only_geometric_series_are_exact(call: Call<Fraction>) {
 // In place of a refusal, this falls back on a shorter call that's reliable, or else on a rough
 // answer. `given` is the call's samples.
 pub fn Call.outcome_with_fallbacks(self, given: [Sample<T>]) -> Outcome<T> fails Problem {
-  claim if succeeds and all_numbers(given) { result.answer.is_sound() }
+  claim if succeeds and all_numbers(given) { result.answer.is_sound_without_method() }
   claim if succeeds { trend.is_heeded_by(result.answer, given) }
   claim if @outcome_checking_guess(given) returns found { succeeds and identical(result, found) }
   claim if all_numbers(given) and dissent(given, @table_size, none) is some(found) {
@@ -312,7 +312,7 @@ pub fn Call.first(self, count: Size) -> Call<T> {
 
 // Returns none if the call would be refused, or its answer unreliable.
 pub fn Call.reliable_finding(self) -> Finding<T>? {
-  claim if result is some(found) { found.is_sound() }
+  claim if result is some(found) { found.is_fit_to_be_reliable() }
   claim if result is not none or @noise is not none {
     @finding_trusting_noise() returns _ and identical(result, @finding_trusting_noise())
   }

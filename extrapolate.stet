@@ -59,7 +59,7 @@ pub fn sequence(
 ) -> Answer<F64> fails Problem {
   spec passed = Call { form: :sequence, numbers: values, steps, noise, table_size }
 
-  claim if succeeds { result.is_sound_for(method) }
+  claim if succeeds { result.is_sound_given_method(method) }
   claim if succeeds { rules.keeps_the_rules(result, passed, powers, method) }
 
   call = Call { form: :sequence, numbers: values, steps, noise, table_size }
@@ -80,7 +80,7 @@ pub fn series(
 ) -> Answer<F64> fails Problem {
   spec passed = Call { form: :series, numbers: terms, steps, noise, table_size }
 
-  claim if succeeds { result.is_sound_for(method) }
+  claim if succeeds { result.is_sound_given_method(method) }
   claim if succeeds { rules.keeps_the_rules(result, passed, powers, method) }
 
   call = Call { form: :series, numbers: terms, steps, noise, table_size }
@@ -99,7 +99,7 @@ pub fn exact_sequence(
 ) -> Answer<Fraction> fails Problem {
   spec passed = Call { form: :sequence, numbers: values, steps, table_size }
 
-  claim if succeeds { result.is_sound_for(method) }
+  claim if succeeds { result.is_sound_given_method(method) }
   claim if succeeds and geometric_limit(passed, response.checked_samples(passed, powers)) is none {
     rules.keeps_the_rules(result, passed, powers, method)
   }
@@ -144,7 +144,7 @@ pub fn exact_series(
 ) -> Answer<Fraction> fails Problem {
   spec passed = Call { form: :series, numbers: terms, steps, table_size }
 
-  claim if succeeds { result.is_sound_for(method) }
+  claim if succeeds { result.is_sound_given_method(method) }
   claim if succeeds
       and passed.exact_sum() is none
       and geometric_limit(passed, response.checked_samples(passed, powers)) is none {

@@ -7,9 +7,9 @@ import ./verdict { reaching_each }
 // other methods still check the named one, and naming it can't lift a doubt or a refusal.
 pub fn by_method<T: Scalar>(take usual: Answer<T>, method: Method?) -> Answer<T> {
   claim if method is none { identical(result, old usual) }
-  claim if (old usual).is_sound() { result.is_sound_for(method) }
-  claim if (old usual).is_sound() and method is some(wanted) {
-    result.is_named_from(old usual, wanted) and result.is_as_cautious_as(old usual)
+  claim if (old usual).is_sound_without_method() { result.is_sound_given_method(method) }
+  claim if (old usual).is_sound_without_method() and method is some(wanted) {
+    result.is_named_from(old usual, wanted) and result.covers_and_keeps_doubts_of(old usual)
   }
 
   found = usual.finding()
@@ -49,7 +49,7 @@ fn covering_error<T: Scalar>(named: Estimate<T>, usual: Finding<T>) -> F64 {
 }
 
 pub proof fn naming_allows_for_correction<T: Scalar>(usual: Answer<T>, method: Method?, latest: T) {
-  require usual.is_sound()
+  require usual.is_sound_without_method()
 
   claim if usual.finding().allows_for_correction(latest)
       and by_method(usual, method) returns named {

@@ -225,7 +225,7 @@ pub proof fn named_sequence_follows_the_usual(
 
   claim if sequence(numbers, steps, noise, table_size, powers, method) returns named {
     sequence(numbers, steps, noise, table_size, powers) returns usual
-      and named.is_as_cautious_as(usual)
+      and named.covers_and_keeps_doubts_of(usual)
       and named.is_named_from(usual, method)
   }
 }
@@ -244,7 +244,7 @@ pub proof fn named_series_follows_the_usual(
 
   claim if series(numbers, steps, noise, table_size, powers, method) returns named {
     series(numbers, steps, noise, table_size, powers) returns usual
-      and named.is_as_cautious_as(usual)
+      and named.covers_and_keeps_doubts_of(usual)
       and named.is_named_from(usual, method)
   }
 }
@@ -262,7 +262,7 @@ pub proof fn named_exact_sequence_follows_the_usual(
 
   claim if exact_sequence(numbers, steps, table_size, powers, method) returns named {
     exact_sequence(numbers, steps, table_size, powers) returns usual
-      and named.is_as_cautious_as(usual)
+      and named.covers_and_keeps_doubts_of(usual)
       and (named.is_named_from(usual, method) or is_exact_sum(usual) and identical(named, usual))
   }
 
@@ -282,7 +282,7 @@ pub proof fn named_exact_series_follows_the_usual(
 
   claim if exact_series(numbers, steps, table_size, powers, method) returns named {
     exact_series(numbers, steps, table_size, powers) returns usual
-      and named.is_as_cautious_as(usual)
+      and named.covers_and_keeps_doubts_of(usual)
       and (named.is_named_from(usual, method) or is_exact_sum(usual) and identical(named, usual))
   }
 
@@ -293,7 +293,7 @@ proof fn naming_follows_the_tables(call: Call<Fraction>, powers: [F64], method: 
   claim if response.checked_samples(call, powers) returns given
       and response.answer_with_any_powers(call, given, powers) returns usual
       and by_method(usual, method) returns named {
-    named.is_as_cautious_as(usual) and named.is_named_from(usual, method)
+    named.covers_and_keeps_doubts_of(usual) and named.is_named_from(usual, method)
   }
 }
 

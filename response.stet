@@ -23,7 +23,7 @@ import ./trend
 // The usual answer for floats. Fractions look for an exact sum between these two steps.
 pub fn check_and_answer(call: Call<F64>, powers: [F64]) -> Answer<F64> fails Problem {
   claim if succeeds {
-    result.is_sound() and keeps_the_rules(result, call, powers, none)
+    result.is_sound_without_method() and keeps_the_rules(result, call, powers, none)
   }
 
   claim if succeeds and result is :reliable(_) { is_answered(call) }
@@ -78,7 +78,7 @@ pub fn answer_with_any_powers<T: Input>(
   given: [Sample<T>],
   powers: [F64],
 ) -> Answer<T> fails Problem {
-  claim if succeeds and all_numbers(given) { result.is_sound() }
+  claim if succeeds and all_numbers(given) { result.is_sound_without_method() }
   claim if succeeds { trend.is_heeded_by(result, given) }
   claim if powers.is_empty() and call.outcome_with_fallbacks(given) returns without {
     succeeds and identical(result, without.answer)
@@ -162,6 +162,9 @@ pub fn answer_with_any_powers<T: Input>(
     return baseline.answer
   }
 
-  prove if all_numbers(given) { baseline.answer.is_sound() and baseline.is_consistent() }
+  prove if all_numbers(given) {
+    baseline.answer.is_sound_without_method() and baseline.is_consistent()
+  }
+
   stated.apply_to_kept_values(call, given, baseline, powers)
 }

@@ -52,7 +52,7 @@ pub proof fn naming_keeps_the_rules<T: Input>(
   powers: [F64],
   method: Method?,
 ) {
-  require usual.is_sound(), keeps_the_rules(usual, call, powers, none)
+  require usual.is_sound_without_method(), keeps_the_rules(usual, call, powers, none)
 
   claim if by_method(usual, method) returns named { keeps_the_rules(named, call, powers, method) }
 

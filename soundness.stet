@@ -2,12 +2,13 @@
 part of answer
 
 // What holds of every answer that the package gives if no method is named.
-pub spec fn Answer.is_sound(self) -> Bool {
-  @is_well_made() and (@finding().error.is_finite() or self is :unreliable(_, :methods_disagree))
+pub spec fn Answer.is_sound_without_method(self) -> Bool {
+  @is_sound_but_for_overflow()
+    and (@finding().error.is_finite() or self is :unreliable(_, :methods_disagree))
 }
 
 // The same, except that the error may have overflowed.
-pub spec fn Answer.is_well_made(self) -> Bool {
+pub spec fn Answer.is_sound_but_for_overflow(self) -> Bool {
   found = @finding()
   found.has_numbers()
     and found.rests_on_estimates()
@@ -18,9 +19,9 @@ pub spec fn Answer.is_well_made(self) -> Bool {
 // What holds of every answer. A named method's error may overflow, since it mustn't bring on a
 // refusal. Where methods disagree, it needn't have the least error of those that are shown, but the
 // answer's error still reaches each of them.
-pub spec fn Answer.is_sound_for(self, method: Method?) -> Bool {
-  @is_sound()
-    or method is not none and @is_well_made()
+pub spec fn Answer.is_sound_given_method(self, method: Method?) -> Bool {
+  @is_sound_without_method()
+    or method is not none and @is_sound_but_for_overflow()
     or self is :unreliable(found, :methods_disagree)
       and found.has_numbers()
       and found.convergence != :settled
@@ -58,9 +59,9 @@ pub spec fn Answer.is_named_from(self, usual: Answer<T>, method: Method) -> Bool
   }
 }
 
-// Its error covers all that the usual answer's does. It has that one's class and order, and hides
-// no doubt and no method that disagrees.
-pub spec fn Answer.is_as_cautious_as(self, usual: Answer<T>) -> Bool {
+// Naming a method may move the limit, but the error still covers all that the usual answer's does.
+// The answer has that one's class and order, and hides no doubt and no method that disagrees.
+pub spec fn Answer.covers_and_keeps_doubts_of(self, usual: Answer<T>) -> Bool {
   found = @finding()
   before = usual.finding()
   found.error >= before.error
@@ -72,8 +73,9 @@ pub spec fn Answer.is_as_cautious_as(self, usual: Answer<T>) -> Bool {
     and (all_agree(before.estimates) or identical(found.estimates, before.estimates))
 }
 
-// It's the other answer, except that a reliable one may have got a wider error or a doubt.
-pub spec fn Answer.claims_no_more_than(self, other: Answer<T>) -> Bool {
+// What a later check may do to an answer. It keeps the limit and the estimates, and may only give a
+// reliable answer a wider error, or the doubt that there's no steady pattern.
+pub spec fn Answer.only_widens_or_doubts(self, other: Answer<T>) -> Bool {
   :reliable(before) = other else return identical(self, other)
   found = @finding()
   identical(found, Finding { ..before, error: found.error })
@@ -82,7 +84,7 @@ pub spec fn Answer.claims_no_more_than(self, other: Answer<T>) -> Bool {
 }
 
 // What holds of a finding that was reliable, whatever doubt is later put on it.
-pub spec fn Finding.is_sound(self) -> Bool {
+pub spec fn Finding.is_fit_to_be_reliable(self) -> Bool {
   @has_numbers() and @error.is_finite() and @rests_on_estimates() and all_agree(@estimates)
 }
 

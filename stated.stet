@@ -77,15 +77,15 @@ pub fn apply_to_kept_values<T: Input>(
   }
 
   claim if succeeds
-      and baseline.answer.is_sound()
+      and baseline.answer.is_sound_without_method()
       and baseline.is_consistent()
       and all_numbers(given) {
-    result.is_sound()
+    result.is_sound_without_method()
   }
 
   claim if succeeds
       and baseline.basis is :all
-      and baseline.answer.is_sound()
+      and baseline.answer.is_sound_without_method()
       and all_numbers(given)
       and given.size == 3
       and given[0].step is not none
@@ -121,7 +121,7 @@ pub fn apply_to_kept_values<T: Input>(
 // The finding of the longest short call that its powers make reliable. Finer steps mustn't turn
 // that into a refusal.
 pub fn last_confirmed<T: Input>(call: Call<T>, powers: [F64]) -> Finding<T>? {
-  claim if result is some(found) { found.is_sound() and call.steps.size > 3 }
+  claim if result is some(found) { found.is_fit_to_be_reliable() and call.steps.size > 3 }
   claim if result is none { has_no_confirmed_start(call, powers) }
 
   for count in reverse 3..min(call.steps.size, short_run + 1) {
@@ -133,7 +133,7 @@ pub fn last_confirmed<T: Input>(call: Call<T>, powers: [F64]) -> Finding<T>? {
 
 // Returns none unless all of the call's numbers confirm the powers, and get a reliable answer.
 fn confirmed_finding<T: Input>(call: Call<T>, powers: [F64]) -> Finding<T>? {
-  claim if result is some(found) { found.is_sound() }
+  claim if result is some(found) { found.is_fit_to_be_reliable() }
 
   {
     given = call.samples()
@@ -154,10 +154,10 @@ fn with_powers<T: Input>(
   claim succeeds
   claim if succeeds and baseline.basis is :all { trend.is_heeded_by(result, kept) }
   claim if succeeds
-      and baseline.answer.is_sound()
+      and baseline.answer.is_sound_without_method()
       and baseline.is_consistent()
       and all_numbers(kept) {
-    result.is_sound()
+    result.is_sound_without_method()
   }
 
   claim if succeeds and baseline.answer.finding().convergence != :settled {
@@ -188,7 +188,7 @@ fn with_powers<T: Input>(
 
   claim if succeeds
       and baseline.basis is :all
-      and baseline.answer.is_sound()
+      and baseline.answer.is_sound_without_method()
       and all_numbers(kept)
       and kept.size == 3
       and kept[0].step is not none
@@ -225,7 +225,7 @@ fn confirmed<T: Scalar>(kept: [Sample<T>], powers: [F64], table_size: TableSize)
       and rests_on_confirmed_powers(judged.finding(), kept, powers, table_size)
   }
 
-  claim if result is some(judged) and all_numbers(kept) { judged.is_sound() }
+  claim if result is some(judged) and all_numbers(kept) { judged.is_sound_without_method() }
   claim if result is some(judged) { trend.is_heeded_by(judged, kept) }
   claim if result is some(judged)
       and all_numbers(kept)
@@ -278,8 +278,8 @@ fn confirms<T: Scalar>(
 }
 
 fn unconfirmed<T: Scalar>(kept: [Sample<T>], baseline: Answer<T>, powers: [F64]) -> Answer<T> {
-  claim if baseline.is_sound() {
-    result.is_sound() and result.finding().error >= baseline.finding().error
+  claim if baseline.is_sound_without_method() {
+    result.is_sound_without_method() and result.finding().error >= baseline.finding().error
   }
 
   claim identical(result.finding(), Finding { ..baseline.finding(), error: result.finding().error })
@@ -302,7 +302,7 @@ fn unconfirmed<T: Scalar>(kept: [Sample<T>], baseline: Answer<T>, powers: [F64])
 // A call that has too few values to check its powers gets the estimate from its last two.
 pub fn answer_from_too_few<T: Scalar>(given: [Sample<T>], powers: [F64]) -> Answer<T>? {
   claim if result is some(pair) {
-    pair.is_sound()
+    pair.is_sound_without_method()
       and pair is :unreliable(found, :too_few_to_check)
       and found.convergence == :irregular
   }

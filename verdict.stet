@@ -19,7 +19,10 @@ pub fn judge<T: Scalar>(
   claim has_pattern(result.finding(), pattern)
   claim (result is :unreliable(_, :methods_disagree)) == not all_agree(old estimates)
   claim if all_agree(old estimates) and pattern.is_steady { result is :reliable(_) }
-  claim if all_finite(old estimates) and pattern.is_of_moving_values() { result.is_well_made() }
+  claim if all_finite(old estimates) and pattern.is_of_moving_values() {
+    result.is_sound_but_for_overflow()
+  }
+
   claim if result is :reliable(found) and not pattern.is_steady {
     not pattern.is_undamped and found.error <= 0.001 * distance(found.limit, start)
   }
@@ -89,7 +92,10 @@ fn fits_a_turn<T: Scalar>(estimate: Estimate<T>, start: T) -> Bool {
 
 // The answer to give if the tables had to do without the latest value.
 pub fn without_latest<T: Scalar>(judged: Answer<T>, latest: T) -> Answer<T> {
-  claim if judged.is_well_made() and latest.is_number() { result.is_well_made() }
+  claim if judged.is_sound_but_for_overflow() and latest.is_number() {
+    result.is_sound_but_for_overflow()
+  }
+
   claim result is :unreliable(kept, _)
     and identical(kept, Finding { ..judged.finding(), error: kept.error })
 
