@@ -2,6 +2,7 @@
 //
 // Going deeper removes more of the error and magnifies more of the noise. An entry's error estimate
 // has both parts, so the smallest one is at the depth where noise takes over.
+import ./answer { Estimate, Method }
 import ./noisy { Noisy, Scalar, distance }
 import ./transforms { Columns }
 
@@ -16,6 +17,10 @@ pub spec fn Entry.is_finite(self) -> Bool { @limit.is_number() and @error.is_fin
 // Returns none if the error is too large for a float.
 pub fn Entry.if_finite(take self) -> Entry<T>? {
   if @error.is_finite() { self } else { none }
+}
+
+pub fn Entry.estimate_by(self, method: Method) -> Estimate<T> {
+  Estimate { method, limit: @limit, error: @error, depth: @depth }
 }
 
 // Returns none if the table ended before it had an entry whose error can be estimated.

@@ -6,12 +6,12 @@ import ./analysis { TableSize, answer_from_all_values, dissent, is_usable, repor
 import ./answer { Answer, Doubt, Estimate, Finding }
 import ./breaks { short_run }
 import ./calls { Call, Input }
-import ./methods
 import ./noisy { Scalar, distance }
 import ./outcome { Outcome }
 import ./pattern { Pattern }
 import ./problem { Problem }
 import ./samples { Sample, all_numbers }
+import ./stated_tables { estimate_from_last_two, stated_estimate }
 import ./steps { least_order }
 import ./trend
 import ./verdict { has_pattern }
@@ -251,14 +251,14 @@ fn confirmed_estimate<T: Scalar>(
   claim if result is some(made) {
     samples.tidy(kept) returns :moving(moving)
       and pattern.classify(moving) returns observed
-      and methods.stated_estimate(moving, observed, powers, table_size) returns _
-      and identical(methods.stated_estimate(moving, observed, powers, table_size), result)
+      and stated_estimate(moving, observed, powers, table_size) returns _
+      and identical(stated_estimate(moving, observed, powers, table_size), result)
       and confirms(moving, observed, made, powers[0])
   }
 
   :moving(moving) = (samples.tidy(kept) catch _ { return none }) else return none
   observed = pattern.classify(moving) catch _ { return none }
-  estimate = try methods.stated_estimate(moving, observed, powers, table_size)
+  estimate = try stated_estimate(moving, observed, powers, table_size)
   if confirms(moving, observed, estimate, powers[0]) { estimate } else { none }
 }
 
@@ -292,7 +292,7 @@ fn unconfirmed<T: Scalar>(kept: [Sample<T>], baseline: Answer<T>, powers: [F64])
   // Three values that show too high an order get too small a correction, and so too small an error.
   if tidied is :moving(moving)
       and moving.size == 3
-      and methods.estimate_from_last_two(moving, powers) is some(estimate) {
+      and estimate_from_last_two(moving, powers) is some(estimate) {
     found.error = max(found.error, estimate.error)
   }
 
@@ -311,7 +311,7 @@ pub fn answer_from_too_few<T: Scalar>(given: [Sample<T>], powers: [F64]) -> Answ
     pair.finding().allows_for_correction(given[2].value.value)
   }
 
-  estimate = try methods.estimate_from_last_two(given, powers)
+  estimate = try estimate_from_last_two(given, powers)
   found = Finding {
     limit: estimate.limit,
     error: estimate.error,
@@ -368,8 +368,8 @@ spec fn rests_on_confirmed_powers<T: Scalar>(
     and not moving.is_empty()
     and pattern.classify(moving) returns observed
     and has_pattern(found, observed)
-    and methods.stated_estimate(moving, observed, powers, table_size) returns _
-    and methods.stated_estimate(moving, observed, powers, table_size) is some(made)
+    and stated_estimate(moving, observed, powers, table_size) returns _
+    and stated_estimate(moving, observed, powers, table_size) is some(made)
     and found.shows_first(made)
     and (found.convergence != :alternating
         and found.order is :power(order)
