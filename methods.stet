@@ -3,7 +3,7 @@ import ./answer { Estimate, Method, all_finite }
 import ./few_values { is_three_grids, with_least_error }
 import ./noisy { Noisy, Scalar, distance }
 import ./pattern { Pattern }
-import ./picks { doublings, picks_for }
+import ./picks { Picks, doublings, picks_for }
 import ./richardson
 import ./samples { Sample, clear_margin, step_at }
 import ./selection { Entry, best_entry }
@@ -105,24 +105,9 @@ fn entries_of<T: Scalar>(
     // The remainder u has to vanish with the step, and where steps are scaled it needn't.
     (:levin, _) if spacing == :scaled => choices.filter_map(picks => levin(samples, picks, :t))
     (:levin, :slower) => choices.filter_map(picks => levin(samples, picks, :u))
-    (:levin, convergence) => {
-      found =
-        choices.flat_map(picks => Remainder.all.filter_map(kind => levin(samples, picks, kind)))
-
-      // With a ratio near 1, u grows for a long time. Its table then heads for n = 0, where u also
-      // vanishes, and finds where the values came from. That's only kept to avoid a refusal.
-      ahead = found.filter(entry => convergence != :geometric or not is_behind(entry, samples))
-      is_needed = ahead.is_empty() and choices.all(picks => wynn(samples, picks) is none)
-      if is_needed { found } else { ahead }
-    }
+    (:levin, :alternating) => levin_t_and_u(samples, choices)
+    (:levin, :geometric) => without_those_behind(levin_t_and_u(samples, choices), samples, choices)
   }
-}
-
-// Whether values that move one way had already passed the entry by the middle of the run.
-fn is_behind<T: Scalar>(entry: Entry<T>, samples: [Sample<T>]) -> Bool {
-  midway = samples[samples.size / 2].value.value
-  is_rising = samples[samples.size - 1].value.value.minus(midway).roughly() > 0.0
-  (entry.limit.minus(midway).roughly() < 0.0) == is_rising
 }
 
 fn wynn<T: Scalar>(samples: [Sample<T>], picks: [Int]) -> Entry<T>? {
@@ -130,6 +115,60 @@ fn wynn<T: Scalar>(samples: [Sample<T>], picks: [Int]) -> Entry<T>? {
   columns = transforms.wynn(values)
   entry = try best_entry(columns, ends_when_exact: not ended_by_chance(columns, values))
   allowing_for_the_tail(entry, samples)
+}
+
+// Two equal entries end Wynn's table before their column has a third. They were only equal by
+// chance if the values go back far enough for a third, and it's clearly different.
+fn ended_by_chance<T: Scalar>(columns: Columns<T>, values: [Noisy<T>]) -> Bool {
+  depth = columns.size - 1
+  [first, second] = columns[depth] else return false
+  if first.sub(second).stands_out() { return false }
+
+  // An entry rests on 2 * depth + 1 values, and the third does without the latest two.
+  earlier = transforms.wynn(values[2..].first_items(2 * depth + 1))
+  third = earlier.get(depth)?.first() else return false
+  third.sub(second).stands_out(clear_margin)
+}
+
+// What Levin's transform takes the error to be like: the last change, or n times that.
+type Remainder = t | u
+
+fn levin<T: Scalar>(samples: [Sample<T>], picks: [Int], kind: Remainder) -> Entry<T>? {
+  points = picks.filter_map(at => {
+    node = step_at(samples, at)
+    change = try samples[at].change
+    remainder = match kind {
+      :t => change
+      :u => try change.div(node)
+    }
+
+    Point { value: samples[at].value, remainder, node }
+  })
+
+  allowing_for_the_tail(try best_entry(transforms.fit(points)), samples)
+}
+
+fn levin_t_and_u<T: Scalar>(samples: [Sample<T>], choices: [Picks]) -> List<Entry<T>> {
+  choices.flat_map(picks => Remainder.all.filter_map(kind => levin(samples, picks, kind)))
+}
+
+// With a ratio near 1, u grows for a long time. Its table then heads for n = 0, where u also
+// vanishes, and finds where the values came from. Such an entry is only kept to avoid a refusal.
+fn without_those_behind<T: Scalar>(
+  take found: List<Entry<T>>,
+  samples: [Sample<T>],
+  choices: [Picks],
+) -> List<Entry<T>> {
+  ahead = found.filter(entry => not is_behind(entry, samples))
+  is_needed = ahead.is_empty() and choices.all(picks => wynn(samples, picks) is none)
+  if is_needed { found } else { ahead }
+}
+
+// Whether values that move one way had already passed the entry by the middle of the run.
+fn is_behind<T: Scalar>(entry: Entry<T>, samples: [Sample<T>]) -> Bool {
+  midway = samples[samples.size / 2].value.value
+  is_rising = samples[samples.size - 1].value.value.minus(midway).roughly() > 0.0
+  (entry.limit.minus(midway).roughly() < 0.0) == is_rising
 }
 
 // The first column of Wynn's or Levin's table rests on one ratio. If the table skips values, a
@@ -162,35 +201,4 @@ fn least_tail<T: Scalar>(samples: [Sample<T>]) -> F64 {
   }
 
   0.0
-}
-
-// Two equal entries end Wynn's table before their column has a third. They were only equal by
-// chance if the values go back far enough for a third, and it's clearly different.
-fn ended_by_chance<T: Scalar>(columns: Columns<T>, values: [Noisy<T>]) -> Bool {
-  depth = columns.size - 1
-  [first, second] = columns[depth] else return false
-  if first.sub(second).stands_out() { return false }
-
-  // An entry rests on 2 * depth + 1 values, and the third does without the latest two.
-  earlier = transforms.wynn(values[2..].first_items(2 * depth + 1))
-  third = earlier.get(depth)?.first() else return false
-  third.sub(second).stands_out(clear_margin)
-}
-
-// What Levin's transform takes the error to be like: the last change, or n times that.
-type Remainder = t | u
-
-fn levin<T: Scalar>(samples: [Sample<T>], picks: [Int], kind: Remainder) -> Entry<T>? {
-  points = picks.filter_map(at => {
-    node = step_at(samples, at)
-    change = try samples[at].change
-    remainder = match kind {
-      :t => change
-      :u => try change.div(node)
-    }
-
-    Point { value: samples[at].value, remainder, node }
-  })
-
-  allowing_for_the_tail(try best_entry(transforms.fit(points)), samples)
 }
