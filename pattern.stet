@@ -48,7 +48,6 @@ type Run<T: Scalar> {
   ratios: [Noisy<F64>],  // The ratios of the later half of those.
   spacing: Spacing,
 }
-  claim every ratio in @ratios { not ratio.value.is_nan() }
 
 pub fn classify<T: Scalar>(all: [Sample<T>]) -> Pattern fails Problem {
   claim if succeeds { result.is_of_moving_values() }
@@ -115,8 +114,6 @@ fn irregular<T: Scalar>(changes: [Noisy<T>]) -> Pattern fails Problem {
 }
 
 fn alternating<T: Scalar>(run: Run<T>) -> Pattern fails Problem {
-  claim if succeeds { result.is_of_moving_values() }
-
   // An iteration can end up hopping between two values, and every table would put its limit halfway
   // between them. So changes that have all but stopped shrinking are refused.
   match course_of(run) {

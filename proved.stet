@@ -1,5 +1,5 @@
 // Rules that compare two calls of the package.
-import ./calls { Call }
+import ./calls { Call, Input }
 import ./extrapolate {
   Answer, Fraction, Method, TableSize, exact_sequence, exact_series, sequence, series,
 }
@@ -32,7 +32,7 @@ pub proof fn longer_sequence_is_not_refused(
       found is not none or not powers.is_empty() and is_confirmed(longer.first(count), powers)
     }
 
-    prove not has_no_reliable_or_confirmed_start(longer, powers)
+    no_start_is_overlooked(longer, powers, count)
   }
 }
 
@@ -57,7 +57,7 @@ pub proof fn longer_series_is_not_refused(
       found is not none or not powers.is_empty() and is_confirmed(longer.first(count), powers)
     }
 
-    prove not has_no_reliable_or_confirmed_start(longer, powers)
+    no_start_is_overlooked(longer, powers, count)
   }
 }
 
@@ -87,7 +87,7 @@ pub proof fn longer_exact_sequence_is_not_refused(
       found is not none or not powers.is_empty() and is_confirmed(longer.first(count), powers)
     }
 
-    prove not has_no_reliable_or_confirmed_start(longer, powers)
+    no_start_is_overlooked(longer, powers, count)
   }
 }
 
@@ -118,7 +118,17 @@ pub proof fn longer_exact_series_is_not_refused(
       found is not none or not powers.is_empty() and is_confirmed(longer.first(count), powers)
     }
 
-    prove not has_no_reliable_or_confirmed_start(longer, powers)
+    no_start_is_overlooked(longer, powers, count)
+  }
+}
+
+proof fn no_start_is_overlooked<T: Input>(longer: Call<T>, powers: [F64], count: Size) {
+  require 3 <= count <= 64, count < longer.steps.size
+
+  claim if has_no_reliable_or_confirmed_start(longer, powers) {
+    longer.first(count).reliable_finding() returns _
+      and longer.first(count).reliable_finding() is none
+      and (powers.is_empty() or not is_confirmed(longer.first(count), powers))
   }
 }
 
