@@ -96,7 +96,10 @@ fn before_break<T: Scalar>(
   table_size: TableSize,
   only_seems_settled: pure fn(Int) -> Bool,
 ) -> Earlier<T>? {
-  claim if result is some(earlier) and all_numbers(given) { earlier.found.is_fit_to_be_reliable() }
+  claim if result is some(earlier) and all_numbers(given) {
+    earlier.found.is_sound_and_undisputed()
+  }
+
   claim if result is some(earlier) {
     0 <= earlier.cut.count <= given.size
       and not cuts.is_empty()

@@ -108,7 +108,7 @@ pub fn weigh<T: Scalar>(
   whole: Answer<T>,
   earlier: Earlier<T>,
 ) -> Outcome<T> {
-  claim if whole.is_sound_without_method() and earlier.found.is_fit_to_be_reliable() {
+  claim if whole.is_sound_without_method() and earlier.found.is_sound_and_undisputed() {
     result.answer.is_sound_without_method()
   }
 

@@ -70,7 +70,7 @@ pub fn Call.samples(self, fewest: Fewest = 3) -> Samples<T> fails Problem {
 }
 
 pub fn Call.exact_sum(self) -> Finding<T>? {
-  claim if result is some(found) { found.is_fit_to_be_reliable() }
+  claim if result is some(found) { found.is_sound_and_undisputed() }
 
   if @form == :series { T.geometric_sum(@numbers) } else { none }
 }
@@ -312,7 +312,7 @@ pub fn Call.first(self, count: Size) -> Call<T> {
 
 // Returns none if the call would be refused, or its answer unreliable.
 pub fn Call.reliable_finding(self) -> Finding<T>? {
-  claim if result is some(found) { found.is_fit_to_be_reliable() }
+  claim if result is some(found) { found.is_sound_and_undisputed() }
   claim if result is not none or @noise is not none {
     @finding_trusting_noise() returns _ and identical(result, @finding_trusting_noise())
   }

@@ -83,7 +83,7 @@ fn sum_from(first: Fraction, ratio: Fraction) -> Fraction {
 
 // The finding for values whose changes are geometric, and which have this limit.
 pub fn finding(limit: Fraction, ratio: Fraction) -> Finding<Fraction> {
-  claim result.is_fit_to_be_reliable()
+  claim result.is_sound_and_undisputed()
 
   Finding {
     limit,

@@ -1,5 +1,4 @@
-// Richardson's method at the order that the values show. stated_tables.stet has it at stated
-// powers.
+// Richardson's method at the order that the values show. For stated powers, see stated_tables.stet.
 import ./answer { Estimate }
 import ./few_values
 import ./noisy { Scalar, distance }

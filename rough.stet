@@ -18,7 +18,7 @@ const clear_share = 0.75
 // Returns none unless the values plainly converge, and something obscures how.
 pub fn finding<T: Scalar>(given: [Sample<T>], table_size: TableSize) -> Finding<T>? {
   claim if result is some(found) { given.size > 3 and found.convergence == :irregular }
-  claim if result is some(found) and all_numbers(given) { found.is_fit_to_be_reliable() }
+  claim if result is some(found) and all_numbers(given) { found.is_sound_and_undisputed() }
 
   if given.size < values_for_a_pattern or not converges_obscurely(given) { return none }
 

@@ -83,8 +83,8 @@ pub spec fn Answer.only_widens_or_doubts(self, other: Answer<T>) -> Bool {
     and self is :reliable(_) | :unreliable(_, :no_steady_pattern)
 }
 
-// What holds of a finding that was reliable, whatever doubt is later put on it.
-pub spec fn Finding.is_fit_to_be_reliable(self) -> Bool {
+// Its methods agree, so it makes a sound answer with no doubt, or with any but a disagreement.
+pub spec fn Finding.is_sound_and_undisputed(self) -> Bool {
   @has_numbers() and @error.is_finite() and @rests_on_estimates() and all_agree(@estimates)
 }
 

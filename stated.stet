@@ -121,7 +121,7 @@ pub fn apply_to_kept_values<T: Input>(
 // The finding of the longest short call that its powers make reliable. Finer steps mustn't turn
 // that into a refusal.
 pub fn last_confirmed<T: Input>(call: Call<T>, powers: [F64]) -> Finding<T>? {
-  claim if result is some(found) { found.is_fit_to_be_reliable() and call.steps.size > 3 }
+  claim if result is some(found) { found.is_sound_and_undisputed() and call.steps.size > 3 }
   claim if result is none { has_no_confirmed_start(call, powers) }
 
   for count in reverse 3..min(call.steps.size, short_run + 1) {
@@ -133,7 +133,7 @@ pub fn last_confirmed<T: Input>(call: Call<T>, powers: [F64]) -> Finding<T>? {
 
 // Returns none unless all of the call's numbers confirm the powers, and get a reliable answer.
 fn confirmed_finding<T: Input>(call: Call<T>, powers: [F64]) -> Finding<T>? {
-  claim if result is some(found) { found.is_fit_to_be_reliable() }
+  claim if result is some(found) { found.is_sound_and_undisputed() }
 
   {
     given = call.samples()
