@@ -1,5 +1,5 @@
 import math { pi }
-import ./tests/judging { finds, first, fractions, has_order, trapezoid_study }
+import ./tests/judging { Steps, finds, first, fractions, has_order, trapezoid_study }
 
 test "twenty terms give the sum of 1/n² to eight places" {
   answer = series(first(20, n => 1.0 / (n * n)))
@@ -136,7 +136,7 @@ test "two entries that are equal by chance don't pass for an exact answer" {
 }
 
 test "the methods agree on a quadratic in halved steps" {
-  steps = first(9, n => 0.5.pow(n))
+  steps = Steps.halved.list(9, from: 0.5)
   expect finds(sequence(steps.map(h => 2.0 + h - 3.0 * h * h), steps), 2.0, 1e-13)
 }
 

@@ -251,7 +251,7 @@ test "values that move further than their pattern did have left it, however smoo
 }
 
 test "steps that were typed with four places don't make a break" {
-  steps = List.filled_by(10, at => 1.0 / F64(at + 3))
+  steps = Steps.even.list(10, from: 1.0 / 3.0)
   answer = extrapolate.sequence(steps.map(h => 0.7.sqrt() + h * h), steps.map(h => h.round_to(4)))
   expect answer is :reliable(_) and is_near(answer, 0.7.sqrt(), 2e-4)
 }

@@ -26,7 +26,7 @@ test "terms with a ratio of 1 or more, of either sign, are refused" (
   ratio = each(1.0, -1.0) * (1.0 + F64(growth) / 100.0)
   terms = first(count, n => F64(scale) / 7.0 * ratio.pow(n))
   expect extrapolate.series(terms, noise: 0.0) fails :not_converging
-  expect extrapolate.series(terms, first(count, n => 1.0 / n), noise: 0.0) fails :not_converging
+  expect extrapolate.series(terms, Steps.even.list(count), noise: 0.0) fails :not_converging
 }
 
 type Peak = Int where 5 <= it <= 40
@@ -191,7 +191,7 @@ test "a wave that doesn't die out is never reliable, whatever fades away before 
 }
 
 test "halved steps don't give the harmonic series a sum" {
-  answer = extrapolate.series(first(30, n => 1.0 / n), first(30, n => 0.5.pow(n)))
+  answer = extrapolate.series(first(30, n => 1.0 / n), Steps.halved.list(30, from: 0.5))
   expect answer is :unreliable(_, _)
 }
 
