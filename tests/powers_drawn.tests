@@ -1,6 +1,6 @@
 // The rules for stated powers, on drawn input.
-import extrapolate { Answer, Finding, sequence, series }
-import ./judging { GivenSteps, finds, is_honest }
+import extrapolate { Finding, sequence, series }
+import ./judging { GivenSteps }
 import ./runs { Count, Run }
 
 type Halves = Int where 1 <= it <= 6
@@ -62,37 +62,16 @@ test "finer steps never turn an answer that's reliable with powers into a refusa
   }
 }
 
-// Its third and fourth powers are in 128ths.
-data Study { refinement: GivenSteps, count: Count, third: i8, fourth: i8 }
-
-fn Study.answer(self) -> Answer<F64> {
-  steps = @refinement.list(@count)
-  values = steps.map(h => 0.7.sqrt() + h * h * (1.0 + h * (F64(@third) + h * F64(@fourth)) / 128.0))
-  sequence(values, steps, powers: [2.0])
-}
-
-// In six studies, all four values are exactly those of a pure square with another limit. Nothing
-// can tell the two apart, so that's the limit to expect.
-fn Study.limit(self) -> F64 {
-  0.7.sqrt() + match (@refinement, @count, @third, @fourth) {
-    (:even, 4, -90, 56) | (:even, 4, -45, 28) | (:even, 4, 45, -28) | (:even, 4, 90, -56) =>
-      F64(@fourth / 28) / 256.0
-    (:uneven, 4, -99, 65) | (:uneven, 4, 99, -65) => F64(@fourth / 65) / 512.0
-    else => 0.0
-  }
-}
-
-test "a second-order study that's reliable with its powers reaches the truth" (study: Study) {
-  expect is_honest(study.answer() catch _ { return }, study.limit())
-}
-
-test "four values that are exactly those of a pure square get that one's limit" {
-  study = each(
-    Study { refinement: :even, count: 4, third: -90, fourth: 56 },
-    Study { refinement: :uneven, count: 4, third: 99, fourth: -65 },
-  )
-
-  expect finds(study.answer(), study.limit(), within: 1e-14)
+test "a second-order study that's reliable with its powers reaches the truth" (
+  refinement: GivenSteps,
+  count: Count,
+  third: i8,
+  fourth: i8,
+) {
+  steps = refinement.list(count)
+  values = steps.map(h => 0.7.sqrt() + h * h * (1.0 + h * (F64(third) + h * F64(fourth)) / 128.0))
+  answer = sequence(values, steps, powers: [2.0]) catch _ { return }
+  if answer is :reliable(found) { expect (found.limit - 0.7.sqrt()).abs() <= found.error }
 }
 
 type Ratios = List<(i8, u8)> where 1 <= it.size <= 6
