@@ -1,7 +1,7 @@
 // Three values that lie on one curve by chance, while others between them don't.
-import extrapolate { Answer, Fraction, exact_sequence, sequence }
+import extrapolate { Answer, Fraction, exact_sequence, exact_series, sequence }
 import math { pi }
-import ./judging { Steps, finds, is_honest, trapezoid_study }
+import ./judging { GivenSteps, Steps, covers, finds, is_honest, trapezoid_study }
 
 // The values of 1 + h² + (third h³ + fourth h⁴)/128, where h is one over each resolution.
 data Study { third: Int, fourth: Int, resolutions: List<Int> = [1, 2, 3, 4] }
@@ -73,4 +73,48 @@ test "values that all fit after an odd early one keep their tight answer" {
   var values = steps.map(h => 0.7.sqrt() + h * h)
   values[each(0..3)] += 0.001
   expect finds(sequence(values, steps, powers: [2.0]), 0.7.sqrt(), within: 1e-13)
+}
+
+type Count = Int where 4 <= it <= 9
+type Order = Int where 1 <= it <= 2
+type Bend = Int where -100 <= it <= 100
+
+// A line in x, with a slight bend that vanishes at each of the roots.
+fn bent_line(x: F64, bend: Bend, roots: [F64; 3]) -> F64 {
+  0.7.sqrt() + x + F64(bend) / 10_000.0 * (x - roots[0]) * (x - roots[1]) * (x - roots[2])
+}
+
+test "a straight line through any two values and the last doesn't hide a study's limit" (
+  refinement: GivenSteps,
+  count: Count,
+  order: Order,
+  bend: Bend,
+  is_stated: Bool,
+) {
+  steps = refinement.list(count)
+  xs = steps.map(h => h.powi(order))
+  powers: List<F64> = if is_stated { [F64(order), F64(2 * order)] } else { [] }
+  for middle in 1..count - 1 {
+    for first in 0..middle {
+      roots = [xs[first], xs[middle], xs[count - 1]]
+      answer = sequence(xs.map(x => bent_line(x, bend, roots)), steps, powers: powers)
+
+      // Without powers, a study can also miss because its observed order stands still by chance.
+      if is_stated or covers(answer, 0.7.sqrt()) {
+        expect is_honest(answer, bent_line(0.0, bend, roots))
+      }
+    }
+  }
+}
+
+// Levin's u is exact for 1/(n(n + 1)), whose nth sum is n times its last term short of 1. The third
+// term is moved, and the fourth is chosen so that its sum is back on that curve.
+test "Levin's table only calls four terms exact if they all fit" (bend: Bend) {
+  moved = Fraction(bend, 100_000)
+  fourth = Fraction(1, 4).sub(moved).mul(Fraction(1, 5))
+  answer = exact_series([Fraction(1, 2), Fraction(1, 6), Fraction(1, 12).add(moved), fourth])
+  expect answer.finding().error >= moved.to_float().abs()
+  if bend == 0 {
+    expect answer is :reliable(found) and found.limit == Fraction(1)
+  }
 }
