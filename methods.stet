@@ -6,7 +6,7 @@ import ./pattern { Pattern }
 import ./picks { Picks, doublings, picks_for }
 import ./richardson
 import ./samples { Sample, clear_margin, step_at }
-import ./selection { Entry, best_entry }
+import ./selection { Entry, best_entry, best_fit }
 import ./steps { spacing_of }
 import ./transforms { Columns, Point }
 
@@ -134,7 +134,14 @@ fn ended_by_chance<T: Scalar>(columns: Columns<T>, values: [Noisy<T>]) -> Bool {
 type Remainder = t | u
 
 fn levin<T: Scalar>(samples: [Sample<T>], picks: [Int], kind: Remainder) -> Entry<T>? {
-  points = picks.filter_map(at => {
+  claim if result is some(kept) { kept.is_finite() }
+
+  entry = try best_fit(picks, chosen => levin_table(samples, chosen, kind))
+  allowing_for_the_tail(entry, samples)
+}
+
+fn levin_table<T: Scalar>(samples: [Sample<T>], picks: [Int], kind: Remainder) -> Columns<T> {
+  transforms.fit(picks.filter_map(at => {
     node = step_at(samples, at)
     change = try samples[at].change
     remainder = match kind {
@@ -143,9 +150,7 @@ fn levin<T: Scalar>(samples: [Sample<T>], picks: [Int], kind: Remainder) -> Entr
     }
 
     Point { value: samples[at].value, remainder, node }
-  })
-
-  allowing_for_the_tail(try best_entry(transforms.fit(points)), samples)
+  }))
 }
 
 fn levin_t_and_u<T: Scalar>(samples: [Sample<T>], choices: [Picks]) -> List<Entry<T>> {

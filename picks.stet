@@ -56,3 +56,14 @@ pub fn doublings(count: Int, table_size: Size) -> Picks {
 
   picks
 }
+
+// Checking every value of a long run could take longer than the rest of the call.
+const most_checked = 20
+
+// The positions that three picks pass over, or an even spread of them if there are too many.
+pub fn skipped_by(picks: [Int]) -> Picks {
+  between = picks[0] - picks[picks.size - 1] - 1
+  stride = between.ceil_div(most_checked)
+  spread = List.filled_by(between.ceil_div(stride), at => picks[0] - 1 - at * stride)
+  spread.filter(at => not picks.has(at))
+}

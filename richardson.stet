@@ -4,7 +4,7 @@ import ./few_values
 import ./noisy { Scalar, distance }
 import ./pattern { Pattern }
 import ./samples { Sample, step_at }
-import ./selection { Entry, best_entry }
+import ./selection { Entry, best_fit }
 import ./transforms { Columns, Point }
 
 // Richardson's table removes the powers order, order + gap, order + 2 gap and so on of the step.
@@ -22,7 +22,7 @@ pub fn entries<T: Scalar>(samples: [Sample<T>], picks: [Int], pattern: Pattern) 
   if order > 0.0 and (observed - order).abs() < 0.15 * max(1.0, order / 2.0) {
     // Symmetric formulas, such as the trapezoid rule, have only even powers.
     gaps: List<Int> = if order.floor_mod(2.0) == 0.0 { [1, 2] } else { [1] }
-    var found = gaps.filter_map(gap => best_entry(table_at(samples, picks, order, gap)))
+    var found = gaps.filter_map(gap => best_at(samples, picks, order, gap))
 
     // While the order drifts past a round one, that one's table stands still at the wrong limit. So
     // it only counts then if it fits far too closely for chance.
@@ -66,14 +66,20 @@ fn at_observed_order<T: Scalar>(
 ) -> Entry<T>? {
   claim if result is some(entry) { entry.is_finite() }
 
-  columns = table_at(samples, picks, order, gap: 1)
   latest = samples[picks[0]].value.value
   if samples.size == 3 {
+    columns = table_at(samples, picks, order, gap: 1)
     return few_values.three_at_observed_order(columns, latest, uncertainty)
   }
 
-  entry = try best_entry(columns)
+  entry = try best_at(samples, picks, order, gap: 1)
   Entry { ..entry, error: entry.error + uncertainty * distance(entry.limit, latest) }.if_finite()
+}
+
+fn best_at<T: Scalar>(samples: [Sample<T>], picks: [Int], order: F64, gap: Int) -> Entry<T>? {
+  claim if result is some(entry) { entry.is_finite() }
+
+  best_fit(picks, chosen => table_at(samples, chosen, order, gap))
 }
 
 fn table_at<T: Scalar>(samples: [Sample<T>], picks: [Int], order: F64, gap: Int) -> Columns<T> {

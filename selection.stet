@@ -4,6 +4,7 @@
 // has both parts, so the smallest one is at the depth where noise takes over.
 import ./answer { Estimate, Method }
 import ./noisy { Noisy, Scalar, distance }
+import ./picks { skipped_by }
 import ./transforms { Columns }
 
 // A column can be still for a while by chance, most of all if the terms don't quite fit the
@@ -23,8 +24,41 @@ pub fn Entry.estimate_by(self, method: Method) -> Estimate<T> {
   Estimate { method, limit: @limit, error: @error, depth: @depth }
 }
 
+// The best entry of Richardson's or Levin's table, which `table_of` builds from any picks.
+pub fn best_fit<T: Scalar>(picks: [Int], table_of: pure fn([Int]) -> Columns<T>) -> Entry<T>? {
+  claim if result is some(entry) { entry.is_finite() }
+
+  columns = table_of(picks)
+  best_entry(columns, ends_when_exact: is_exact_fit_of_three(columns, picks, table_of))
+}
+
+// Whether the table has just three values, and they lie on one curve. If it skipped a value between
+// them that's off the curve, they only do so by chance.
+fn is_exact_fit_of_three<T: Scalar>(
+  columns: Columns<T>,
+  picks: [Int],
+  table_of: pure fn([Int]) -> Columns<T>,
+) -> Bool {
+  [values, entries, ..] = columns else return false
+  [first, second] = entries else return false
+  if values.size != 3 or first.sub(second).stands_out() { return false }
+
+  // Any value on the curve gives the same limit, when it's paired with the latest.
+  not skipped_by(picks[..3]).any(at => {
+    other = table_of([picks[0], at]).get(1)?.first() else return false
+    other.sub(first).stands_out(margin_for(values[0]))
+  })
+}
+
+// How many times their noise values like this one have to be off a curve, for that to be clear.
+// Noise that's stated or guessed is a bound, but working out a float can round it many times over.
+fn margin_for<T: Scalar>(value: Noisy<T>) -> F64 {
+  if value.noise == 0.0 { 1.0 } else { 1.0 + 100.0 * (value.value.rounding() / value.noise) }
+}
+
 // Returns none if the table ended before it had an entry whose error can be estimated.
-// `ends_when_exact` is for Wynn's table, where two equal neighbors are a zero divisor.
+// `ends_when_exact` says that a column of two equal entries can be taken as exact. Those are a zero
+// divisor in Wynn's table, and all that a table of three values has.
 pub fn best_entry<T: Scalar>(columns: Columns<T>, ends_when_exact: Bool = false) -> Entry<T>? {
   claim if result is some(entry) { entry.is_finite() }
   claim if result is some(entry) {
@@ -71,9 +105,8 @@ fn error_at<T: Scalar>(columns: Columns<T>, depth: Int, ends_when_exact: Bool) -
   move = entry.sub(column[1])
   if column.size == 2 {
     // Two entries can be equal by chance, as Levin's are for six terms of Leibniz's series. So they
-    // only show that the column has stopped if there could never have been a third.
-    is_all_there_is = ends_when_exact or values.size == 3
-    if is_all_there_is and not move.stands_out() {
+    // only show that the column has stopped if the caller has ruled that out.
+    if ends_when_exact and not move.stands_out() {
       return safety * (move.size() + entry.noise) * moves_left
     }
 

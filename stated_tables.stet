@@ -5,7 +5,7 @@ import ./noisy { Scalar, distance }
 import ./pattern { Pattern }
 import ./picks { picks_for }
 import ./samples { Sample, step_at }
-import ./selection { best_entry }
+import ./selection { best_fit }
 import ./transforms { Columns }
 
 // The best estimate from three or more values.
@@ -29,7 +29,7 @@ pub fn stated_estimate<T: Scalar>(
   }
 
   entries = picks_for(pattern, samples.size, table_size)
-    .filter_map(picks => best_entry(stated_table(samples, picks, powers)))
+    .filter_map(picks => best_fit(picks, chosen => stated_table(samples, chosen, powers)))
   best = try entries.min_by(entry => entry.error)
   best.estimate_by(:richardson)
 }

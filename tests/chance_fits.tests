@@ -47,6 +47,12 @@ test "nor does it without their steps" {
   expect is_honest_about_one(exact_sequence(values, powers: [2.0]))
 }
 
+test "a value that's off by only a few times its noise still counts" {
+  study = Study { third: -99, fourth: 65, resolutions: [1, 2, 5, 10] }
+  answer = sequence(floats(study.values()), floats(study.steps()), noise: 0.0001, powers: [2.0])
+  expect is_honest(answer, 1.0)
+}
+
 fn rippled(x: F64) -> F64 { x * x + (4.0 * pi * x).sin().powi(2) / 500.0 }
 
 test "a ripple that only three panels see isn't left out of the integral" {
@@ -60,6 +66,14 @@ test "four values that all fit keep their tight answer" {
     and found.limit == Fraction(1)
     and found.error == 0.0
   expect finds(study.in_floats([2.0]), 1.0, within: 1e-13)
+}
+
+test "so do floats that are a few last bits off" {
+  count = each(4, 9, 200)
+  steps = Steps.even.list(count)
+  var values = steps.map(h => 0.7.sqrt() + h * h)
+  values[count - 2] += F64(each(-10, 3, 10)) * F64.epsilon()
+  expect finds(sequence(values, steps, table_size: each(3, 30), powers: [2.0]), 0.7.sqrt(), 1e-14)
 }
 
 test "a study that's just off a chance fit keeps its answer" {
