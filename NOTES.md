@@ -16,6 +16,7 @@
 13. With a named method, my error covers all that the usual answer's does, so it's never smaller.
 14. Naming a method never changes whether I'm refused, or why.
 15. Rounding a convergent geometric series or sequence, or stating its noise, never gets me a reliable answer that misses its limit. The exceptions are values that look settled, values at uneven steps, and rounding to more than 14 digits that I don't state.
+16. With the power 2, a reliable answer for L + h² + (ah³ + bh⁴)/128 reaches L, for all whole a and b from -128 to 127. That's for 2 to 12 values, at the even, halved, thirded and uneven steps that the tests draw.
 
 ## Other rules
 An estimate's *correction* is the distance from its limit to the last value.
@@ -72,6 +73,7 @@ Each of these three checks can make an answer unreliable, for showing no steady 
 - A float is a zero divisor if it's within its noise of zero, or makes the quotient overflow. A fraction with no noise is one only if it's 0.
 - Tables start from the latest value. If a zero divisor there leaves them all empty, the latest values are set aside one by one, within `table_size`, and the answer is unreliable.
 - Two equal entries that end Wynn's table count as exact, unless the values go back far enough for a third and it's clearly different.
+- Three values that fit Richardson's or Levin's table count as exact, unless it skipped one between them that's off their curve by more than noise accounts for. Floats that are taken as exact may be off by up to about fifty times their noise. If more than 20 values lie between the outer two, up to 20 are checked, evenly spread.
 - For geometric values, Levin's method passes over an entry that they had already gone beyond by the middle of the run, unless neither it nor Wynn's has any other.
 - An entry in the first column of Wynn's or Levin's table has an error of at least eight times the amount by which its correction falls short of what the latest ratio calls for.
 - If the values may be exactly geometric within their noise, a reliable error is widened to reach every limit that they could then have. If that would take over eight times the error, it's left as it is, and the answer has no steady pattern.

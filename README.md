@@ -86,6 +86,7 @@ The package aims to put the true limit within the error whenever the terms follo
 - that bad input and divergent series are refused, and that convergent ones aren't
 - how much noise a number has, which values are set aside, whether they've settled, and where they leave their pattern
 - the class, the order, and the choice of methods and tables
+- that three values aren't called an exact fit if one between them is off it
 - each table's entries and their errors, and so that a limit listed as Richardson's, Wynn's or Levin's really is that method's
 - that a fraction is turned into the right float, as it is when estimates are compared
 
@@ -99,6 +100,7 @@ The tests compare answers with known limits, at lengths from five terms to two m
 - They've only just passed through zero. Values that are about to turn round get a doubt, but that can be missed in about five values, in rounded ones, or at steps that shrink by a factor.
 - They're a Fourier series. A thousand terms of sin²(3n)/n² miss by thousands of errors.
 - They're irregular, and a table fits the last few by chance. Twelve midpoints from bisecting for √2, in fractions, are a reliable 181/128 ± 0.
+- A longer run fits a table by chance. Three values only count as an exact fit if those between them fit too, but a long run has just 20 of those checked, and a fit of four or more values isn't checked this way. The trapezoid rule for x² + sin²(6πx)/5000 on one to six panels, with its steps and powers, is a reliable 1/3 ± 6e-16. It misses by 0.0001, since only four and five panels see the ripple. Without powers, the last four values can also share a slightly wrong order by chance.
 - They have noise that you don't state. With steps, it goes unseen while it's too small to break the pattern, most often in the last few steps before it does. Without steps, even rounding that grows goes unseen.
 - The steps were rounded. They're taken as exact, so give them in full.
 
@@ -125,4 +127,4 @@ Rounding a convergent geometric series or sequence, or stating its noise, doesn'
 **Long runs of fractions are slow.** A million floats take about a tenth of a second, or about twice that with powers. A thousand fractions such as 1/n take about a third of a second, and ten thousand take twenty seconds. Widely spaced powers cost more: a thousand terms of 1/n² take 0.15 s without powers, 0.5 s with `[1.0, 2.0]`, 12 s with `[1.0, 10.0]` and a minute with `[1.0, 20.0]`.
 
 ## Working on the code
-Start at extrapolate.stet, which has the four calls, and answer.stet, which has what they return. The top of response.stet maps the path of a call, and tests/judging.tests has the helpers that the tests share. A change has to pass `stet prove --thorough` and `stet test --thorough --scripts`.
+Start at extrapolate.stet, which has the four calls, and answer.stet, which has what they return. The top of response.stet maps the path of a call, and tests/judging.tests has the helpers that the tests share. A change has to pass `stet prove --thorough` and `stet test --thorough --scripts`. If it touches the tables or their errors, also build and run slow/every_study.stet, which tries 2.9 million grid studies in about three minutes.
